@@ -1,0 +1,63 @@
+// Paths as text, and how they're written in claims and reports.
+//
+// A path in a tree has its names joined by slashes, and the top of the tree is "". Names are
+// spelled as `system.decode_file_name` gives them, so they needn't be UTF-8 on the disk.
+import codec
+import system
+
+pub fn join(folder: Str, below: Str) -> Text {
+  if folder.is_empty() or below.is_empty() or folder == "/" {
+    "{folder}{below}"
+  } else {
+    "{folder}/{below}"
+  }
+}
+
+// Returns a path as one line that's safe for a terminal, and that a claim can use as it is.
+pub fn show(path: Str) -> Text {
+  if path.is_empty() { return "." }
+  if path == path.trim() and path.chars.all(is_plain) { return path }
+
+  var quoted = "\""
+  for char in path.chars {
+    if is_plain(char) {
+      quoted.push_char(char)
+    } else if char is '"' | '\\' {
+      quoted.add("\\{char}")
+    } else {
+      for byte in system.raw_name_bytes("{char}") { quoted.add("\\x{codec.hex([byte])}") }
+    }
+  }
+
+  quoted + "\""
+}
+
+fn is_plain(char: Char) -> Bool {
+  stands_for_byte = Int(char) >= 0x10fe00
+  not (stands_for_byte or char.is_unsafe_to_print() or char is '"' | '\\')
+}
+
+// Undoes the quoting of `show`. Returns none if a quote isn't closed or an escape isn't known.
+pub fn unquote(written: [u8]) -> Text? {
+  opened = written.strip_prefix("\"") else return system.decode_file_name(written)
+  var rest = try opened.strip_suffix("\""), bytes = List<u8>()
+  while rest is [first, ..] {
+    match rest {
+      ['\\', 'x', _, _, ..] => {
+        bytes.extend(try codec.from_hex(rest[2..4]))
+        rest = rest[4..]
+      }
+      ['\\', '\\' | '"', ..] => {
+        bytes.push(rest[1])
+        rest = rest[2..]
+      }
+      ['\\' | '"', ..] => return none
+      else => {
+        bytes.push(first)
+        rest = rest[1..]
+      }
+    }
+  }
+
+  system.decode_file_name(bytes)
+}
