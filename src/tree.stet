@@ -1,0 +1,77 @@
+// A snapshot of a folder and everything below it. No link is followed.
+import file_details
+import file_trees
+import io
+import system
+import unix
+
+pub type Kind = folder | file | link(target: Text) | special
+
+pub data Entry {
+  path: Text,
+  kind: Kind,
+  parent: Size,  // The top is its own parent.
+  end: Size,     // The position after the last thing inside it.
+}
+
+// The top is at position 0, and each folder comes just before its contents.
+pub type Tree {
+  pub readonly root: Text,  // The top's absolute path, with no links in it.
+  pub readonly entries: List<Entry>,
+  positions: Map<Text, Size>,
+}
+
+pub fn Tree.find(self, path: Str) -> Size? { @positions.get(path) }
+
+pub fn Tree.kind_of(self, path: Str) -> Kind? { @entries[try @find(path)].kind }
+
+pub fn Tree.ends(self) -> List<Size> { @entries.map(entry => entry.end) }
+
+// Files, links and empty folders are the material. Other folders only hold it.
+pub fn Tree.is_material(self, at: Size) -> Bool { at > 0 and @entries[at].end == at + 1 }
+
+// Fails if any folder can't be read, since what's in it could be anyone's.
+pub fn scan(folder: io.Folder, root: Str) -> Tree {
+  var tree = Tree { root, entries: [], positions: Map() }, current: Size = 0
+  tree.add("", :folder, 0)
+  file_trees.walk_in(folder, found => {
+    match found.event {
+      :failed(reason) => fail file_trees.error_at(found, reason)
+      :leaving(..) => {
+        tree.entries[current].end = tree.entries.size
+        current = tree.entries[current].parent
+      }
+      :found(_) => {
+        metadata = file_trees.metadata_of(found) else fail file_trees.error_at(found, :changed)
+        kind = read_kind(found, metadata)
+        tree.add(system.decode_file_name(found.relative_path), kind, current)
+        if kind is :folder { current = tree.entries.size - 1 }
+      }
+    }
+
+    :enter
+  })
+
+  // The walk doesn't say that it has left a folder that was moved away meanwhile.
+  if current != 0 { fail folder.error(tree.entries[current].path, :changed) }
+  tree.entries[0].end = tree.entries.size
+  tree
+}
+
+fn Tree.add(edit self, path: Str, take kind: Kind, parent: Size) {
+  @positions[path] = @entries.size
+  @entries.push(Entry { path, kind, parent, end: @entries.size + 1 })
+}
+
+fn read_kind(found: file_trees.WalkEntry, metadata: unix.Metadata) -> Kind {
+  if (metadata.kind is :folder) != (found.event is :found(:folder)) {
+    fail file_trees.error_at(found, :changed)
+  }
+
+  match metadata.kind {
+    :folder => :folder
+    :file => :file
+    :link => :link(system.decode_file_name(file_trees.link_target_of(found)))
+    :pipe | :socket | :char_device | :block_device | :unknown => :special
+  }
+}

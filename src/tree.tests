@@ -1,0 +1,24 @@
+import file_details
+import io
+import system { FakeDisk }
+
+with Fs, Disk, FileInfo, FileControl = FakeDisk.new()
+
+test "a folder comes just before its contents, and links aren't followed" {
+  io.make_folders("drive/a/empty")
+  io.save("drive/a/f", "")
+  io.save("drive/a.txt", "")
+  file_details.make_symlink("a", "drive/link")
+  tree = scan(io.Folder.open_to_read("drive"), "/here/drive")
+
+  expect tree.entries.map(entry => (entry.path, entry.parent, entry.end))
+    == [("", 0, 6), ("a", 0, 4), ("a/empty", 1, 3), ("a/f", 1, 4), ("a.txt", 0, 5), ("link", 0, 6)]
+  expect tree.kind_of("link") == :link("a")
+  expect tree.is_material(2) and not tree.is_material(1)
+}
+
+test "a folder that can't be read isn't taken to be empty" {
+  io.make_folders("drive/locked/inner")
+  file_details.chmod("drive/locked", 0)
+  expect scan(io.Folder.open_to_read("drive"), "/here/drive") fails io.Error { reason: :denied, .. }
+}
