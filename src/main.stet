@@ -1,46 +1,52 @@
-// program [FILE]
-//
-// Reads the named file, or standard input if there's none, passes the bytes to the rules module,
-// and writes the result to standard output.
+// divide plan DRIVE CLAIMS
 import cli
 import io
 import system
+import ./claims
+import ./names
+import ./report
+import ./settlement
+import ./tree
 
-// Reads a file, and writes the result.
-data Options { file: cli.File? }
+// Divides a shared drive among the teams that claim parts of it.
+data Options { command: Command }
 
-Options is cli.Cli { file as "FILE" }
+type Command =
+  | plan(Folders)  // show what would happen, and change nothing
 
-// The ways that a run can fail. Each one holds the message for the user.
-type Failure = read_failed(Text) | write_failed(Text)
-
-// This keeps the whole input in memory. If it may be large, use the reader's `each_line` instead.
-fn read_input(file: cli.File?) -> List<u8> {
-  reader = if file is some(named) { io.reader(named.path()) } else { io.stdin() }
-  reader.read_all()
+data Folders {
+  drive: cli.File,   // the old shared drive
+  claims: cli.File,  // a folder with a file TEAM.claims for each team
 }
 
-// If you add commands that change saved data, have them all save through one function, and check
-// your rules about that data there (`stet doc PROVE-MORE.change`).
-fn run(options: Options) {
-  input = read_input(options.file) catch e { fail Failure.read_failed("{e}") }
-  output = input
-  io.with_stdout(printer => printer(output)) catch e {
-    fail Failure.write_failed("the output is incomplete: {e.text()}")
+Options is cli.Cli { command as "COMMAND" }
+Folders is cli.Cli { drive as "DRIVE", claims as "CLAIMS" }
+
+fn show_plan(folders: Folders) {
+  submitted = claims.read_folder(folders.claims.path())
+  path = folders.drive.path()
+  drive = tree.scan(io.Folder.open_to_read(path), io.real_path(path))
+  io.write_stdout(report.describe(drive, settlement.settle(drive, submitted)))
+}
+
+fn explain(unreadable: claims.Unreadable) -> Text {
+  match unreadable {
+    :bad_line(team, line_number, mistake) => "{claims.source(team, line_number)}: {mistake.message}"
+    :stray_file(name) => "{names.show(name)} is among the claims, but isn't named TEAM.claims"
   }
 }
 
-// Prints the message on standard error, with any control characters escaped, and returns the code.
-fn report_error(exit_code: u8, message: Str) -> u8 {
-  io.report(exit_code, "program: {system.unquoted_line(message)}")
+fn complain(exit_code: u8, message: Str) -> u8 {
+  io.report(exit_code, "divide: {system.unquoted_line(message)}")
 }
 
 fn main() -> u8 {
-  options = cli.read<Options>("program") catch e { return cli.report(e) }
-  run(options) catch failure {
+  options = cli.read<Options>("divide") catch e { return cli.report(e) }
+  :plan(folders) = options.command
+  show_plan(folders) catch failure {
     return match failure {
-      :read_failed(message) => report_error(2, message)
-      :write_failed(message) => report_error(3, message)
+      claims.Unreadable(unreadable) => complain(2, explain(unreadable))
+      io.Error(e) => complain(2, "{e}")
     }
   }
 

@@ -1,68 +1,61 @@
-// These tests run the real main on a simulated machine. Add your spec's examples here.
-import server/scenarios { CommandResult, check_concurrent, run_command, start_command }
+// These tests run the real main on a simulated machine.
+import io
+import server/scenarios { CommandResult, run_command }
+import ./helpers { contents, make, submit }
 
-// Runs a test's commands on a machine that starts with these files.
-fn with_tool(scene: fn()) {
-  scenarios.run(main, autostart: false, files: [("in", "a\nb\n")], scene)
-}
+const plan_command = "plan drive claims"
 
-// Commands that may run at the same time on the same files. List every command that writes, and one
-// that reads. The test pauses one command at each of its file operations in turn, and runs the
-// other meanwhile. If two runs never share a file, delete this table and its test.
-table Concurrent | arguments: Str {
-  read           | "in"
-}
-
-test "two commands at once act as if one ran after the other" (
-  first: Concurrent,
-  second: Concurrent,
-) with scenarios {
-  // `busy` lists the messages with which a command refuses to run beside another on purpose.
-  with_tool(() => check_concurrent(first.arguments, second.arguments, busy: ["it's busy"]))
-}
-
-// A test like this one suits a command that writes files. It tries a kill, a power loss and a
-// failing disk at each of the command's file operations, and then runs the command again. `reads`
-// are commands that print the state. Without them, it compares the files.
-//
-//   test "whatever fails, the state is the old one or the new one" with scenarios {
-//     with_tool(() => check_all_or_nothing("append in c", reads: ["show c"]))
-//   }
-
-// The generated input uses only a few words, so that the same word often appears more than once.
-table Word | text: Str {
-  a        | "a"
-  b        | "b"
-  blank    | ""
-}
-
-// Replace this with a model of your spec: work out the answer in a slow and obvious way, and
-// compare the whole output.
-test "matches a simple model" (words: List<Word>, ends_with_newline: Bool) with scenarios {
-  var input = words.map(word => word.text).join("\n")
-  if ends_with_newline { input += "\n" }
-  expected = input  // Compute this from `words`, as the spec describes.
-  with_tool(() => {
-    expect run_command("", input: input) == CommandResult { stdout: expected }
+fn with_drive(items: [Str], submitted: [Str], scene: fn()) {
+  scenarios.run(main, autostart: false, () => {
+    make("drive", items)
+    submit(submitted)
+    scene()
   })
 }
 
-// Write one line for each case. Keep long output in a file:
-// `const expected: [u8] = embed "../test/a.out"`.
-test "the spec's examples, and each exit code" with scenarios {
-  with_tool(() => {
-    expect run_command("in") == CommandResult { stdout: "a\nb\n" }
-    expect run_command("x")
-      == CommandResult { exit_code: 2, stderr: "program: \"x\": no such file or folder\n" }
-    expect run_command("--help").stdout.contains("usage")
+fn printed(lines: [Str]) -> CommandResult {
+  CommandResult { stdout: lines.map(line => "{line}\n").join("") }
+}
+
+fn refusal(message: Str) -> CommandResult {
+  CommandResult { exit_code: 2, stderr: "divide: {message}\n" }
+}
+
+test "a plan shows moves, disputes and what's unclaimed, and changes nothing" with scenarios {
+  items: List<Str> = ["budget/2026", "misc/party", "site/css/main", "site/index", "site/pay/form"]
+  submitted = ["web: own site", "pay: own site/pay", "web: own budget", "pay: own budget"]
+  with_drive(items, submitted, () => {
+    expect run_command(plan_command) == printed([
+      "move      site/css/ to web",
+      "move      site/index to web",
+      "move      site/pay/ to pay",
+      "disputed  budget/ between pay, web",
+      "unclaimed misc/",
+    ])
+    expect contents("drive").join(" ") == items.join(" ")
   })
 }
 
-// To choose another code, print with `io.write_stdout`.
-test "a reader that goes away ends the tool with 141" with scenarios {
-  with_tool(() => {
-    process = start_command("in")
-    process.close_output()
-    expect process.wait_for_exit(1m) == 141
+test "a claim covers its branch, and not a name that begins the same" with scenarios {
+  with_drive(["a/f", "ab/f"], ["web: own a"], () => {
+    expect run_command(plan_command) == printed(["move      a/ to web", "unclaimed ab/"])
+  })
+}
+
+test "one disputed file keeps its branch from moving whole" with scenarios {
+  with_drive(["a/b/f", "a/b/g"], ["web: own .", "pay: own a/b/g", "ops: own a/b/g"], () => {
+    expect run_command(plan_command)
+      == printed(["move      a/b/f to web", "disputed  a/b/g between ops, pay"])
+  })
+}
+
+test "claims that can't be read are refused" with scenarios {
+  with_drive(["f"], ["web: own f", "web: take f"], () => {
+    expect run_command(plan_command)
+      == refusal("web.claims:2: a claim begins with own, copy or refer")
+    io.save("claims/pay.txt", "own f")
+    expect run_command(plan_command)
+      == refusal("pay.txt is among the claims, but isn't named TEAM.claims")
+    expect run_command("plan drive nowhere") == refusal(`"nowhere": no such file or folder`)
   })
 }

@@ -1,0 +1,49 @@
+// Builds and inspects the folders that the tests divide.
+import file_details
+import io
+import system
+
+// Each item is a file, a folder that ends in a slash, or "link -> target". A file holds its own
+// first path, so that it can be recognized wherever it ends up.
+pub fn make(top: Path, items: [Str]) {
+  folder = io.Folder.open_or_create(top)
+  for item in items {
+    (path, target) = item.cut_text(" -> ")
+    if path.cut_last('/') is (parent, some(_)) { folder.make_folders(parent) }
+    if target is some(text) {
+      folder.with_parent(path, (parent, name) => {
+        expect FileControl.any_link_in(text, parent.handle, name) is :done
+      })
+    } else if not path.ends_with("/") {
+      folder.save(path, path)
+    }
+  }
+}
+
+// Lists the files, links and empty folders below `top`, in the form that `make` takes.
+pub fn contents(top: Path) -> List<Text> {
+  folder = io.Folder.open_to_read(top)
+  var items = List<Text>()
+  for entry in folder.walk("", _ => true) {
+    if entry.stat.kind is :link {
+      target = system.decode_file_name(file_details.link_target_in(folder, entry.name))
+      items.push("{entry.name} -> {target}")
+    } else if entry.stat.kind is not :folder {
+      items.push(entry.name)
+    } else if folder.list_names(entry.name).is_empty() {
+      items.push("{entry.name}/")
+    }
+  }
+
+  items.sorted()
+}
+
+// Replaces all the claims. Each is written as "team: claim".
+pub fn submit(lines: [Str]) {
+  io.remove_tree("claims")
+  io.make_folders("claims")
+  for line in lines {
+    (team, some(text)) = line.cut_text(": ") else panic("a claim names its team")
+    io.append_lines("claims/{team}.claims", "{text}\n")
+  }
+}
