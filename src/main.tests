@@ -3,11 +3,12 @@ import io
 import server/scenarios { CommandResult, run_command }
 import ./helpers { contents, make, submit }
 
-const plan_command = "plan drive claims"
+const plan_command = "plan drive claims teams"
 
 fn with_drive(items: [Str], submitted: [Str], scene: fn()) {
   scenarios.run(main, autostart: false, () => {
     make("drive", items)
+    make("teams", [])
     submit(submitted)
     scene()
   })
@@ -56,6 +57,41 @@ test "claims that can't be read are refused" with scenarios {
     io.save("claims/pay.txt", "own f")
     expect run_command(plan_command)
       == refusal("pay.txt is among the claims, but isn't named TEAM.claims")
-    expect run_command("plan drive nowhere") == refusal(`"nowhere": no such file or folder`)
+    expect run_command("plan drive nowhere teams") == refusal(`"nowhere": no such file or folder`)
+  })
+}
+
+fn blocked(lines: [Str]) -> CommandResult {
+  CommandResult { ..printed(lines), exit_code: 1, stderr: "divide: the split is blocked\n" }
+}
+
+test "a mistyped claim blocks the split" with scenarios {
+  with_drive(["a/secret"], ["web: own a", "pay: own a/secert"], () => {
+    expect run_command(plan_command)
+      == blocked(["move      a/ to web", "blocked   pay.claims:1: a/secert isn't in the drive"])
+  })
+}
+
+test "a claim on what has already moved is met, or late" with scenarios {
+  with_drive([], ["web: own a", "pay: own a/f"], () => {
+    make("teams", ["web/owned/a/f"])
+    expect run_command(plan_command)
+      == printed(["late      pay.claims:1: a/f has already moved to web"])
+  })
+}
+
+test "nothing is moved onto something that a team has" with scenarios {
+  with_drive(["a/f"], ["web: own a/f"], () => {
+    taken = each("web", "web/owned", "web/owned/a", "web/owned/a/f")
+    make("teams", [if each(true, false) { taken } else { "{taken} -> /tmp" }])
+    expect run_command(plan_command)
+      == blocked(["move      a/f to web", "blocked   {taken} is in the way, in the teams' folder"])
+  })
+}
+
+test "the teams' folder can't be in the drive, or hold it" with scenarios {
+  with_drive(["inner/"], [], () => {
+    expect run_command("plan drive claims {each("drive", "drive/inner", ".")}")
+      == refusal("the drive and the teams' folder have to be apart, with neither inside the other")
   })
 }

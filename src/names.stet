@@ -13,6 +13,17 @@ pub fn join(folder: Str, below: Str) -> Text {
   }
 }
 
+pub fn parent(path: Str) -> Str {
+  (folder, some(_)) = path.cut_last('/') else return ""
+  if folder.is_empty() { "/" } else { folder }
+}
+
+// Returns what follows `folder` in `path`, or none if `path` isn't that folder or below it.
+pub fn below(path: Str, folder: Str) -> Text? {
+  if path == folder { return "" }
+  try path.strip_prefix(if folder == "/" { "/" } else { "{folder}/" })
+}
+
 // Returns a path as one line that's safe for a terminal, and that a claim can use as it is.
 pub fn show(path: Str) -> Text {
   if path.is_empty() { return "." }

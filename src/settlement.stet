@@ -7,7 +7,7 @@ import ./tree { Tree }
 data Ruling { bids: List<Bid>, verdict: Verdict }
 
 // There's a ruling for each entry of the drive. One that no claim names shares its folder's.
-pub type Settlement { rulings: List<Frozen<Ruling>> }
+pub type Settlement { rulings: List<Frozen<Ruling>>, remaining: List<Bool> }
 
 pub fn settle(drive: Tree, submitted: [Claim]) -> Settlement {
   by_path = submitted.group_by(each => each.path)
@@ -21,7 +21,18 @@ pub fn settle(drive: Tree, submitted: [Claim]) -> Settlement {
     })
   }
 
-  Settlement { rulings }
+  Settlement { remaining: find_remaining(drive, rulings), rulings }
+}
+
+// What has no owner remains, along with the folders that hold it.
+fn find_remaining(drive: Tree, rulings: [Frozen<Ruling>]) -> List<Bool> {
+  var remaining = List.filled_by(rulings.size, at => at == 0)
+  for at, entry in reverse drive.entries {
+    if drive.is_material(at) and rulings[at].verdict is not :owned(_) { remaining[at] = true }
+    if remaining[at] { remaining[entry.parent] = true }
+  }
+
+  remaining
 }
 
 fn bid_for(submitted: Claim) -> Bid {
@@ -36,6 +47,8 @@ pub fn Settlement.verdict(self, at: Size) -> read Verdict { @rulings[at].verdict
 pub fn Settlement.owner(self, at: Size) -> Team? {
   if @rulings[at].verdict is :owned(team) { team } else { none }
 }
+
+pub fn Settlement.remains(self, at: Size) -> Bool { @remaining[at] }
 
 // Returns the largest branches that have one owner throughout. Those that are `fixed` in place
 // don't count, though what's in them may.

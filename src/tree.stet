@@ -10,6 +10,7 @@ pub type Kind = folder | file | link(target: Text) | special
 pub data Entry {
   path: Text,
   kind: Kind,
+  mode: Int,
   parent: Size,  // The top is its own parent.
   end: Size,     // The position after the last thing inside it.
 }
@@ -27,13 +28,17 @@ pub fn Tree.kind_of(self, path: Str) -> Kind? { @entries[try @find(path)].kind }
 
 pub fn Tree.ends(self) -> List<Size> { @entries.map(entry => entry.end) }
 
+pub fn Tree.top_names(self) -> List<Text> {
+  @entries[1..].filter(entry => entry.parent == 0).map(entry => entry.path)
+}
+
 // Files, links and empty folders are the material. Other folders only hold it.
 pub fn Tree.is_material(self, at: Size) -> Bool { at > 0 and @entries[at].end == at + 1 }
 
 // Fails if any folder can't be read, since what's in it could be anyone's.
 pub fn scan(folder: io.Folder, root: Str) -> Tree {
   var tree = Tree { root, entries: [], positions: Map() }, current: Size = 0
-  tree.add("", :folder, 0)
+  tree.add("", :folder, file_details.metadata_of(folder), 0)
   file_trees.walk_in(folder, found => {
     match found.event {
       :failed(reason) => fail file_trees.error_at(found, reason)
@@ -44,7 +49,7 @@ pub fn scan(folder: io.Folder, root: Str) -> Tree {
       :found(_) => {
         metadata = file_trees.metadata_of(found) else fail file_trees.error_at(found, :changed)
         kind = read_kind(found, metadata)
-        tree.add(system.decode_file_name(found.relative_path), kind, current)
+        tree.add(system.decode_file_name(found.relative_path), kind, metadata, current)
         if kind is :folder { current = tree.entries.size - 1 }
       }
     }
@@ -58,9 +63,9 @@ pub fn scan(folder: io.Folder, root: Str) -> Tree {
   tree
 }
 
-fn Tree.add(edit self, path: Str, take kind: Kind, parent: Size) {
+fn Tree.add(edit self, path: Str, take kind: Kind, metadata: unix.Metadata, parent: Size) {
   @positions[path] = @entries.size
-  @entries.push(Entry { path, kind, parent, end: @entries.size + 1 })
+  @entries.push(Entry { path, kind, mode: metadata.mode, parent, end: @entries.size + 1 })
 }
 
 fn read_kind(found: file_trees.WalkEntry, metadata: unix.Metadata) -> Kind {

@@ -1,0 +1,111 @@
+// Works out the steps of a split, and what would stand in their way. It touches no disk.
+import ./claims { Claim, Team }
+import ./names
+import ./settlement { Settlement }
+import ./steps { Home, Step }
+import ./tree { Entry, Tree }
+
+// The old drive and the teams' folders as they are now, and what the claims say of them.
+pub data Survey { drive: Tree, teams: Tree, submitted: List<Claim>, settled: Settlement }
+
+// Any one of these stops the whole split before it begins.
+pub type Obstacle =
+  | matches_nothing(Claim)  // If it's mistyped, a broader claim would get its files.
+  | taken(at: Text)
+
+pub type Plan {
+  pub steps: List<Step> = [],
+  pub obstacles: List<Obstacle> = [],
+  pub late: List<(Claim, Team)> = [],  // Claims on what an earlier split gave to another team.
+  seen_folders: Set<Text> = Set(),
+  tidying: List<Step> = [],
+}
+
+pub fn make(survey: Survey) -> Plan {
+  var plan = Plan {}
+  plan.check_claims(survey)
+  plan.add_moves(survey)
+  plan.add_tidying()
+  plan
+}
+
+fn Plan.check_claims(edit self, survey: Survey) {
+  present = survey.teams.top_names()
+  for each in survey.submitted {
+    if survey.drive.find(each.path) is not none { continue }
+    if survey.has(:owned(each.team), each.path) { continue }
+    shares: List<Home> = [:copies(each.team), :references(each.team)]
+    if each.ask is not :to_own and shares.any(home => survey.has(home, each.path)) { continue }
+    match present.first_where(team => survey.has(:owned(team), each.path)) {
+      some(team) => @late.push((each, team))
+      none => @obstacles.push(:matches_nothing(each))
+    }
+  }
+}
+
+// Whether a team's home already has something for this path of the drive's.
+fn Survey.has(self, home: Home, path: Str) -> Bool { @teams.find(home.spot(path).path) is not none }
+
+fn Plan.add_moves(edit self, survey: Survey) {
+  // The drive itself never moves, and a folder is merged into one that its owner already has.
+  entries = survey.drive.entries
+  fixed = List.filled_by(entries.size, at => {
+    team = survey.settled.owner(at) else return true
+    at == 0 or (entries[at].kind is :folder and survey.has(:owned(team), entries[at].path))
+  })
+
+  tops = Set.of(survey.settled.movable(survey.drive.ends(), fixed))
+  var at = 0
+  while at < entries.size {
+    entry = entries[at]
+    owner = survey.settled.owner(at)
+    if tops.has(at) {
+      @add_move(survey, entry, owner else panic("what moves has an owner"))
+      at = entry.end
+    } else {
+      if owner is some(team) { @provide_folder(survey, :owned(team), at) }
+      if not survey.settled.remains(at) { @tidying.push(:remove_folder(entry.path)) }
+      at += 1
+    }
+  }
+}
+
+fn Plan.add_move(edit self, survey: Survey, entry: Entry, team: Team) {
+  @provide_folder(survey, :owned(team), entry.parent)
+  at = Home.owned(team).spot(entry.path).path
+  if survey.teams.find(at) is not none { @obstacles.push(:taken(at)) }
+  @steps.push(:move(entry.path, team))
+}
+
+// Sees that a team's home has a folder that mirrors this one of the drive's, and those above it.
+fn Plan.provide_folder(edit self, survey: Survey, home: Home, folder: Size) {
+  entry = survey.drive.entries[folder]
+  at = home.spot(entry.path).path
+  if @seen_folders.has(at) { return }
+  if folder > 0 {
+    @provide_folder(survey, home, entry.parent)
+  } else if @needs_folder(survey, names.parent(at)) {
+    @steps.push(:make_team_folder(names.parent(at)))
+  }
+
+  if @needs_folder(survey, at) {
+    @steps.push(:mirror_folder(entry.path, at))
+
+    // A read-only folder has to be filled first.
+    if (entry.mode & 0o700) != 0o700 { @tidying.push(:set_mode(at, entry.mode)) }
+  }
+}
+
+// Returns true the first time that it's asked about a folder that doesn't exist.
+fn Plan.needs_folder(edit self, survey: Survey, at: Str) -> Bool {
+  if @seen_folders.has(at) { return false }
+  @seen_folders.add(at)
+  kind = survey.teams.kind_of(at) else return true
+  if kind is not :folder { @obstacles.push(:taken(at)) }
+  false
+}
+
+// Folders are removed, or made read-only, from the inside out and after all the rest is safe.
+fn Plan.add_tidying(edit self) {
+  if not @tidying.is_empty() { @steps.append([:sync] + @tidying.reversed()) }
+}

@@ -1,0 +1,31 @@
+// The changes that a split makes on the disk.
+import ./claims { Team }
+import ./names
+
+// Where something lives after the split. Each team has a folder for each kind of claim, laid out
+// like the old drive, so that a copy is never mistaken for the original.
+pub type Home = old_drive | owned(Team) | copies(Team) | references(Team)
+
+pub type Side = drive | teams
+pub data Spot { side: Side, path: Text }
+
+// Returns the place in this home for a path of the old drive.
+pub fn Home.spot(self, path: Str) -> Spot {
+  section = match self {
+    :old_drive => return Spot { side: :drive, path }
+    :owned(team) => "{team}/owned"
+    :copies(team) => "{team}/copies"
+    :references(team) => "{team}/references"
+  }
+
+  Spot { side: :teams, path: names.join(section, path) }
+}
+
+// `path` is in the old drive, and `at` is in the teams' folder.
+pub type Step =
+  | make_team_folder(at: Text)
+  | mirror_folder(path: Text, at: Text)  // Makes an empty folder with the original's permissions.
+  | move(path: Text, team: Team)
+  | sync  // The steps before this are durable before any later one begins.
+  | remove_folder(path: Text)
+  | set_mode(at: Text, mode: Int)
