@@ -1,10 +1,12 @@
 // divide plan DRIVE CLAIMS TEAMS
+// divide apply DRIVE CLAIMS TEAMS
 import cli
 import io
 import system
 import ./claims
+import ./journal
 import ./names
-import ./plan
+import ./plan { Plan }
 import ./report
 import ./settlement
 import ./site { Site }
@@ -14,7 +16,8 @@ import ./tree
 data Options { command: Command }
 
 type Command =
-  | plan(Folders)  // show what would happen, and change nothing
+  | plan(Folders)   // show what would happen, and change nothing
+  | apply(Folders)  // show it and do it, after finishing any split that was interrupted
 
 data Folders {
   drive: cli.File,   // the old shared drive
@@ -25,15 +28,40 @@ data Folders {
 Options is cli.Cli { command as "COMMAND" }
 Folders is cli.Cli { drive as "DRIVE", claims as "CLAIMS", teams as "TEAMS" }
 
-fn show_plan(folders: Folders) -> u8 {
+data Blocked {}
+
+fn preview(folders: Folders) {
   opened = Site.open_to_read(folders.drive.path(), folders.teams.path())
-  submitted = claims.read_folder(folders.claims.path())
+  if journal.is_pending(opened) { fail site.Refusal.pending }
+  _ = show_plan(opened, folders.claims.path())
+}
+
+fn apply(folders: Folders) {
+  opened = Site.open_to_edit(folders.drive.path(), folders.teams.path())
+  if journal.recover(opened) {
+    io.print_error("divide: finished the split that was interrupted")
+  }
+
+  journal.carry_out(opened, show_plan(opened, folders.claims.path()).steps)
+}
+
+// Prints the plan, and returns it unless something blocks it.
+fn show_plan(opened: Site, claims_folder: Path) -> Plan {
+  submitted = claims.read_folder(claims_folder)
   drive = tree.scan(opened.drive, opened.drive_root)
-  teams = tree.scan(opened.teams, opened.teams_root)
+  teams = tree.scan(opened.teams, opened.teams_root, leaving_out: journal.work_folder)
   survey = plan.Survey { settled: settlement.settle(drive, submitted), drive, teams, submitted }
   planned = plan.make(survey)
   io.write_stdout(report.describe(survey, planned))
-  if planned.obstacles.is_empty() { 0 } else { complain(1, "the split is blocked") }
+  if not planned.obstacles.is_empty() { fail Blocked {} }
+  planned
+}
+
+fn run(command: Command) {
+  match command {
+    :plan(folders) => preview(folders)
+    :apply(folders) => apply(folders)
+  }
 }
 
 fn explain(unreadable: claims.Unreadable) -> Text {
@@ -49,12 +77,15 @@ fn complain(exit_code: u8, message: Str) -> u8 {
 
 fn main() -> u8 {
   options = cli.read<Options>("divide") catch e { return cli.report(e) }
-  :plan(folders) = options.command
-  show_plan(folders) catch failure {
+  run(options.command) catch failure {
     return match failure {
+      Blocked(_) => complain(1, "the split is blocked")
       claims.Unreadable(unreadable) => complain(2, explain(unreadable))
       site.Refusal(refusal) => complain(2, refusal.message)
       io.Error(e) => complain(2, "{e}")
+      journal.Unfinished(e) => complain(3, "{e.cause}; mend that, and apply again to finish")
     }
   }
+
+  0
 }

@@ -1,9 +1,12 @@
 // These tests run the real main on a simulated machine.
+import file_details
 import io
+import unix
 import server/scenarios { CommandResult, run_command }
 import ./helpers { contents, make, submit }
 
 const plan_command = "plan drive claims teams"
+const apply_command = "apply drive claims teams"
 
 fn with_drive(items: [Str], submitted: [Str], scene: fn()) {
   scenarios.run(main, autostart: false, () => {
@@ -93,5 +96,65 @@ test "the teams' folder can't be in the drive, or hold it" with scenarios {
   with_drive(["inner/"], [], () => {
     expect run_command("plan drive claims {each("drive", "drive/inner", ".")}")
       == refusal("the drive and the teams' folder have to be apart, with neither inside the other")
+  })
+}
+
+fn apply_cleanly() {
+  outcome = run_command(apply_command)
+  expect outcome.stderr == "" and outcome.exit_code == 0
+}
+
+fn metadata(path: Path) -> unix.Metadata {
+  file_details.metadata(path, false) else panic("missing")
+}
+
+test "what's settled moves, and exactly the rest remains" with scenarios {
+  items: List<Str> = ["budget/f", "empty/", "projects/a/f", "projects/b/", "site/f", "site/g"]
+  submitted: List<Str> = [
+    "web: own budget",
+    "web: own projects/a",
+    "web: own site",
+    "pay: own budget",
+    "pay: own projects/b",
+    "pay: own site/g",
+  ]
+  with_drive(items, submitted, () => {
+    branch = metadata("drive/projects/a")
+    shown = run_command(plan_command)
+    expect run_command(apply_command) == shown
+    expect contents("drive") == ["budget/f", "empty/"]
+    expect contents("teams")
+      == ["pay/owned/projects/b/", "pay/owned/site/g", "web/owned/projects/a/f", "web/owned/site/f"]
+    expect metadata("teams/web/owned/projects/a").is_same_file(branch)
+    expect run_command(apply_command)
+      == printed(["disputed  budget/ between pay, web", "unclaimed empty/"])
+  })
+}
+
+test "a dispute that's settled later joins what moved before" with scenarios {
+  with_drive(["a/f", "a/g"], ["web: own a", "web: own a/g", "pay: own a/g"], () => {
+    apply_cleanly()
+    submit(["web: own a"])
+    expect run_command(apply_command) == printed(["move      a/g to web"])
+    expect contents("drive") == [] and contents("teams") == ["web/owned/a/f", "web/owned/a/g"]
+  })
+}
+
+test "a blocked split changes nothing" with scenarios {
+  with_drive(["f", "g"], ["web: own f", "web: own g"], () => {
+    make("teams", ["web/owned/g"])
+    expect run_command(apply_command).exit_code == 1
+    expect contents("drive") == ["f", "g"] and contents("teams") == ["web/owned/g"]
+    expect io.read_text("teams/web/owned/g") == "web/owned/g"
+  })
+}
+
+test "each part of a divided folder is as private as it was" with scenarios {
+  with_drive(["hr/f", "hr/g"], ["web: own hr/f", "pay: own hr/g"], () => {
+    file_details.chown("drive/hr", 7, 8)
+    file_details.chmod("drive/hr", 0o2750)
+    apply_cleanly()
+    part = metadata("teams/{each("web", "pay")}/owned/hr")
+    expect (part.mode, part.user, part.group) == (0o2750, 7, 8)
   })
 }

@@ -1,6 +1,7 @@
 // The changes that a split makes on the disk.
 import ./claims { Team }
 import ./names
+import ./tree { Mode }
 
 // Where something lives after the split. Each team has a folder for each kind of claim, laid out
 // like the old drive, so that a copy is never mistaken for the original.
@@ -28,4 +29,17 @@ pub type Step =
   | move(path: Text, team: Team)
   | sync  // The steps before this are durable before any later one begins.
   | remove_folder(path: Text)
-  | set_mode(at: Text, mode: Int)
+  | set_mode(at: Text, mode: Mode)
+
+// Returns the folders whose names or permissions the step changes.
+pub fn Step.changed_folders(self) -> List<Spot> {
+  match self {
+    :make_team_folder(at) | :mirror_folder(_, at) => [Spot { side: :teams, path: at }.parent()]
+    :move(path, team) => [Home.old_drive.spot(path).parent(), Home.owned(team).spot(path).parent()]
+    :sync => []
+    :remove_folder(path) => [Home.old_drive.spot(path).parent()]
+    :set_mode(at, _) => [Spot { side: :teams, path: at }]
+  }
+}
+
+fn Spot.parent(self) -> Spot { Spot { side: @side, path: names.parent(@path) } }

@@ -5,12 +5,13 @@ import io
 import system
 import unix
 
+pub type Mode = Int where 0 <= it <= 0o7777
 pub type Kind = folder | file | link(target: Text) | special
 
 pub data Entry {
   path: Text,
   kind: Kind,
-  mode: Int,
+  mode: Mode,
   parent: Size,  // The top is its own parent.
   end: Size,     // The position after the last thing inside it.
 }
@@ -36,10 +37,11 @@ pub fn Tree.top_names(self) -> List<Text> {
 pub fn Tree.is_material(self, at: Size) -> Bool { at > 0 and @entries[at].end == at + 1 }
 
 // Fails if any folder can't be read, since what's in it could be anyone's.
-pub fn scan(folder: io.Folder, root: Str) -> Tree {
+pub fn scan(folder: io.Folder, root: Str, leaving_out: Str = "") -> Tree {
   var tree = Tree { root, entries: [], positions: Map() }, current: Size = 0
   tree.add("", :folder, file_details.metadata_of(folder), 0)
   file_trees.walk_in(folder, found => {
+    if found.relative_path == leaving_out.bytes { return :skip }
     match found.event {
       :failed(reason) => fail file_trees.error_at(found, reason)
       :leaving(..) => {

@@ -1,0 +1,132 @@
+// Carries out a split so that it can be finished after any interruption.
+//
+// The steps are saved before the first is taken, and each does nothing if it's already done. So
+// finishing an interrupted split is just taking all of its steps again.
+import bytes { Bytes }
+import file_details
+import io
+import unix
+import ./names
+import ./site { Refusal, Site }
+import ./staging
+import ./steps { Home, Spot, Step }
+
+// This is in the teams' folder. No team has the name, as hidden files of claims are ignored.
+pub const work_folder = ".divide"
+const journal_name = "journal"
+
+data Journal { drive_root: Text, teams_root: Text, steps: List<Step> }
+Journal is Bytes { is_saved = true }
+
+// The split has begun, and has to be finished by another run.
+pub data Unfinished { cause: io.Error }
+
+pub fn is_pending(site: Site) -> Bool { site.teams.exists("{work_folder}/{journal_name}") }
+
+pub fn carry_out(site: Site, planned: [Step]) {
+  if planned.is_empty() { return }
+  site.teams.make_folders(work_folder, mode: 0o700)
+  work = open_work_folder(site)
+  staging.prepare(site, work, planned) catch e {
+    clear(site, work) catch _ {}  // The next run clears it, and `e` says more.
+    fail e
+  }
+
+  journal = Journal { drive_root: site.drive_root, teams_root: site.teams_root, steps: planned }
+  {
+    work.save(journal_name, bytes.encode(journal))
+    finish(site, work, planned)
+  } catch cause {
+    fail Unfinished { cause }
+  }
+}
+
+// Finishes a split that had begun, and returns true, or clears away one that hadn't.
+pub fn recover(site: Site) -> Bool {
+  if not site.teams.exists(work_folder) { return false }
+  work = open_work_folder(site)
+  if not is_pending(site) {
+    clear(site, work)
+    return false
+  }
+
+  journal = bytes.try_decode<Journal>(work.read(journal_name)) else fail Refusal.damaged_journal
+  if journal.drive_root != site.drive_root or journal.teams_root != site.teams_root {
+    fail Refusal.other_split
+  }
+
+  {
+    work.sync()  // The last run may have been killed before the journal's name was durable.
+    finish(site, work, journal.steps)
+  } catch cause {
+    fail Unfinished { cause }
+  }
+
+  true
+}
+
+// Whoever can write a journal can have any file moved, so it has to be this user's.
+fn open_work_folder(site: Site) -> io.Folder {
+  work = site.teams.subfolder(work_folder)
+  if file_details.metadata_of(work).user != Process.user() { fail Refusal.other_user }
+  work
+}
+
+fn finish(site: Site, work: io.Folder, planned: [Step]) {
+  var unsynced = Set<Spot>()
+  for position, step in planned {
+    staged = staging.name_for(position)
+    match step {
+      :make_team_folder(at) | :mirror_folder(_, at) => move_once(work, staged, site.teams, at)
+      :move(path, team) => move_once(site.drive, path, site.teams, Home.owned(team).spot(path).path)
+      :sync => sync_folders(site, replace(edit unsynced, Set()))
+      :remove_folder(path) => remove_emptied(site.drive, path)
+      :set_mode(at, mode) => file_details.set_metadata(site.teams, at, mode: mode)
+    }
+
+    unsynced.extend(step.changed_folders())
+  }
+
+  sync_folders(site, unsynced)
+  work.remove(journal_name)
+  clear(site, work)
+}
+
+// Never replaces anything. If `from` is gone, it was moved before the interruption.
+fn move_once(source: io.Folder, from: Str, destination: io.Folder, to: Str) {
+  source.rename_new(from, to, durable: false, into: destination) catch e {
+    original = source.stat(from) else return
+    if e.reason is not :exists { fail e }
+
+    // On NFS a move is a link and then a removal, and may have been cut short in between.
+    if destination.stat(to) is some(moved) and moved.is_same_file(original) {
+      source.remove(from, durable: false)
+    } else {
+      fail e
+    }
+  }
+}
+
+fn remove_emptied(drive: io.Folder, path: Str) {
+  if not drive.remove_folder_if_empty(path, durable: false) and drive.exists(path) {
+    io.print_error("divide: {names.show(path)} stays, as something was added to it meanwhile")
+  }
+}
+
+fn sync_folders(site: Site, folders: Set<Spot>) {
+  for side in steps.Side.all {
+    top = site.folder(side)
+    var paths = List<Text>()
+    for spot in folders {
+      if spot.side == side and top.stat(spot.path) is not none { paths.push(spot.path) }
+    }
+
+    top.sync_all(paths)
+  }
+}
+
+// This doesn't descend into folders, so it can't delete what has been moved into one.
+fn clear(site: Site, work: io.Folder) {
+  for name in work.list_names() { work.remove(name, durable: false) }
+  site.teams.remove(work_folder)
+}
