@@ -43,7 +43,11 @@ pub fn carry_out(site: Site, planned: [Step]) {
 
 // Finishes a split that had begun, and returns true, or clears away one that hadn't.
 pub fn recover(site: Site) -> Bool {
-  if not site.teams.exists(work_folder) { return false }
+  if not site.teams.exists(work_folder) {
+    site.teams.sync()  // The last run may have stopped before that folder's removal was durable.
+    return false
+  }
+
   work = open_work_folder(site)
   if not is_pending(site) {
     clear(site, work)
@@ -95,8 +99,8 @@ fn finish(site: Site, work: io.Folder, planned: [Step]) {
 // Never replaces anything. If `from` is gone, it was moved before the interruption.
 fn move_once(source: io.Folder, from: Str, destination: io.Folder, to: Str) {
   source.rename_new(from, to, durable: false, into: destination) catch e {
+    if e.reason is not (:missing | :exists) { fail e }
     original = source.stat(from) else return
-    if e.reason is not :exists { fail e }
 
     // On NFS a move is a link and then a removal, and may have been cut short in between.
     if destination.stat(to) is some(moved) and moved.is_same_file(original) {

@@ -18,6 +18,7 @@ pub type Plan {
   pub obstacles: List<Obstacle> = [],
   pub late: List<(Claim, Team)> = [],  // Claims on what an earlier split gave to another team.
   seen_folders: Set<Text> = Set(),
+  folders: List<Step> = [],
   tidying: List<Step> = [],
 }
 
@@ -25,7 +26,7 @@ pub fn make(survey: Survey) -> Plan {
   var plan = Plan {}
   plan.check_claims(survey)
   plan.add_moves(survey)
-  plan.add_tidying()
+  plan.order_steps()
   plan
 }
 
@@ -85,11 +86,11 @@ fn Plan.provide_folder(edit self, survey: Survey, home: Home, folder: Size) {
   if folder > 0 {
     @provide_folder(survey, home, entry.parent)
   } else if @needs_folder(survey, names.parent(at)) {
-    @steps.push(:make_team_folder(names.parent(at)))
+    @folders.push(:make_team_folder(names.parent(at)))
   }
 
   if @needs_folder(survey, at) {
-    @steps.push(:mirror_folder(entry.path, at))
+    @folders.push(:mirror_folder(entry.path, at))
 
     // A read-only folder has to be filled first.
     if (entry.mode & 0o700) != 0o700 { @tidying.push(:set_mode(at, entry.mode)) }
@@ -105,7 +106,9 @@ fn Plan.needs_folder(edit self, survey: Survey, at: Str) -> Bool {
   false
 }
 
-// Folders are removed, or made read-only, from the inside out and after all the rest is safe.
-fn Plan.add_tidying(edit self) {
-  if not @tidying.is_empty() { @steps.append([:sync] + @tidying.reversed()) }
+// New folders are durable before anything goes into them, or a power cut could leave a file in one
+// that has no place yet. Folders are removed, or made read-only, last and from the inside out.
+fn Plan.order_steps(edit self) {
+  stages = [@folders, @steps, @tidying.reversed()].filter(stage => not stage.is_empty())
+  @steps = stages.join([Step.sync])
 }

@@ -1,0 +1,117 @@
+// Interrupts the real main in every way that the simulated machine can.
+import file_details
+import io
+import server/scenarios { check_concurrent, main_host, power_loss, run_command }
+import ./helpers { contents, make, submit }
+import ./main
+
+const apply_command = "apply drive claims teams"
+
+const items: List<Text> = ["a/f", "a/g/h", "a/tie", "b/f"]
+
+const submitted: List<Text> = [
+  "web: own a", "web: own a/tie", "pay: own a/tie", "pay: own a/g", "pay: own b/f",
+]
+
+const left: List<Text> = ["a/tie"]
+const divided: List<Text> = ["pay/owned/a/g/h", "pay/owned/b/f", "web/owned/a/f"]
+
+fn start_afresh() {
+  io.remove_tree("drive")
+  io.remove_tree("teams")
+  make("drive", items.map(item => item[..]))
+  make("teams", [])
+}
+
+fn with_drive(scene: fn()) {
+  scenarios.run(main.main, autostart: false, () => {
+    start_afresh()
+    submit(submitted.map(line => line[..]))
+    scene()
+  })
+}
+
+fn expect_divided() {
+  expect contents("drive") == left and contents("teams") == divided
+}
+
+test "whatever fails, no file is lost, and applying again finishes the split" with scenarios {
+  set_time_limit(120s)
+  with_drive(() => {
+    first = simulate(() => run_command(apply_command))
+    for item in items.filter(each => not each.contains(" -> ")) {
+      places: List<Text> = ["drive", "teams/web/owned", "teams/pay/owned"]
+      here = io.Folder.open_to_read(".")
+      expect places.count(place => here.exists("{place}/{item}")) == 1
+    }
+
+    if first.exit_code != 0 { expect run_command(apply_command).exit_code == 0 }
+    power_loss()
+    expect_divided()
+  })
+}
+
+test "two commands at once act as if one ran after the other" with scenarios {
+  set_time_limit(120s)
+  with_drive(() => {
+    check_concurrent(
+      "{each("plan", "apply")} drive claims teams",
+      "{each("plan", "apply")} drive claims teams",
+    )
+  })
+}
+
+// Lets the disk fail later each time, until the split stops just before it moves b/f.
+fn interrupt() {
+  var changes = 0
+  while not (io.exists("teams/.divide/journal") and io.exists("teams/pay/owned/b")) {
+    start_afresh()
+    main_host().edit_disk(disk => { disk.failing_changes = [changes] })
+    _ = run_command(apply_command)
+    changes += 1
+  }
+
+  expect io.exists("drive/b/f")
+}
+
+test "an interrupted split is finished before anything else is done" with scenarios {
+  with_drive(() => {
+    interrupt()
+    expect run_command("plan drive claims teams").stderr
+      == "divide: a split was interrupted; apply it again to finish it\n"
+    make("other", ["b/f"])
+    expect run_command("apply other claims teams").stderr.contains("the folders it began with")
+    expect contents("other") == ["b/f"]
+    expect run_command(apply_command).stderr == "divide: finished the split that was interrupted\n"
+    expect_divided()
+  })
+}
+
+test "finishing a split overwrites nothing that has appeared meanwhile" with scenarios {
+  with_drive(() => {
+    interrupt()
+    io.save("teams/pay/owned/b/f", "new")
+    expect run_command(apply_command).exit_code == 3
+    expect io.read_text("teams/pay/owned/b/f") == "new" and io.read_text("drive/b/f") == "b/f"
+  })
+}
+
+test "a move that left both names, as on NFS, is finished" with scenarios {
+  with_drive(() => {
+    interrupt()
+    file_details.make_hard_link("drive/b/f", "teams/pay/owned/b/f")
+    expect run_command(apply_command).exit_code == 0
+    expect_divided()
+  })
+}
+
+test "a journal that's damaged, or another user's, isn't followed" with scenarios {
+  with_drive(() => {
+    interrupt()
+    io.save("teams/.divide/journal", "nonsense")
+    expect run_command(apply_command).stderr.contains("is damaged")
+    file_details.chown("teams/.divide", 7, none)
+    expect run_command(apply_command).stderr.contains("another user")
+    expect io.exists("drive/b/f")
+  })
+}
