@@ -67,7 +67,7 @@ fn parse_line(line: [u8]) -> (Ask, Text) {
   if written.is_empty() { fail Mistake.no_path }
 
   // One path has one spelling, so that `a/./b/` is no more specific than `a/b`.
-  parts = written.split('/').filter(name => name != "" and name != ".")
+  parts = names.parts(written)
   if written.starts_with("/") or parts.has("..") { fail Mistake.outside_drive }
   (ask, parts.join("/"))
 }

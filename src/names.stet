@@ -13,6 +13,8 @@ pub fn join(folder: Str, below: Str) -> Text {
   }
 }
 
+pub fn parts(path: Str) -> List<Str> { path.split('/').filter(name => name != "" and name != ".") }
+
 pub fn parent(path: Str) -> Str {
   (folder, some(_)) = path.cut_last('/') else return ""
   if folder.is_empty() { "/" } else { folder }

@@ -1,0 +1,94 @@
+// Finds where a symbolic link leads, and what it goes through on the way, as the kernel would.
+import file_details
+import io
+import system
+import ./names
+import ./tree { Kind, Tree }
+
+const max_links_followed = 40  // This is Linux's limit.
+
+// Every path here is absolute, and has no links before its last name.
+pub data Route {
+  passed: List<Text> = [],  // The folders that the link's text goes through.
+  stops: List<Text> = [],   // The links that it goes through in the two trees, and where they lead.
+  target: Text,
+}
+
+// The links in these trees can be repointed, so a route can rely on them and may end at one. Other
+// links can't be, so a route includes their routes.
+pub data Trees { drive: read Tree, teams: read Tree }
+
+// Returns the route of a link in `folder` that holds `text`, or none if the link is broken. What
+// can't be found outside the two trees is taken to be there, as its disk may just be unmounted.
+pub fn Trees.trace(self, folder: Str, text: Str) -> Route? {
+  var followed = 0
+  @walk(folder, text, false, edit followed)
+}
+
+fn Trees.walk(self, folder: Str, text: Str, follows_last: Bool, edit followed: Int) -> Route? {
+  var route = Route { target: folder }, pending = List<Text>(), outside_link: Text? = none
+  route.start(text, edit pending)
+  while pending.pop() is some(name) {
+    place = if name == ".." {
+      Text(names.parent(route.target))
+    } else {
+      names.join(route.target, name)
+    }
+
+    is_ours = @holds(place)
+    if is_ours { outside_link = none }
+    kind = @kind_at(place)
+    if kind is some(:link(inner)) and (follows_last or not is_ours or not pending.is_empty()) {
+      followed += 1
+      if followed > max_links_followed { return none }
+      if not is_ours {
+        if pending.is_empty() and outside_link is none { outside_link = place }
+        route.start(inner, edit pending)
+        continue
+      }
+
+      route.target = (try @walk(route.target, inner, true, edit followed)).target
+      route.stops.append([place, route.target])
+    } else {
+      route.target = place
+      if kind is some(:folder) { route.passed.push(place) }
+    }
+
+    if @kind_at(route.target) is some(found) and (found is :folder or pending.is_empty()) {
+      continue
+    }
+
+    if @holds(route.target) { return none }
+    while pending.pop() is some(rest) { route.target = names.join(route.target, rest) }
+  }
+
+  // A link that ends at someone else's link goes on doing so, unless that one leads back here.
+  if outside_link is some(link) and not follows_last { route.target = link }
+  route
+}
+
+// Puts the names in a link's text before those that are pending.
+fn Route.start(edit self, text: Str, edit pending: List<Text>) {
+  if text.starts_with("/") { @target = "/" }
+  for name in reverse names.parts(text) { pending.push(name) }
+}
+
+fn Trees.holds(self, place: Str) -> Bool {
+  (names.below(place, @drive.root) else names.below(place, @teams.root)) is not none
+}
+
+fn Trees.kind_at(self, place: Str) -> Kind? {
+  if names.below(place, @drive.root) is some(path) { return @drive.kind_of(path) }
+  if names.below(place, @teams.root) is some(path) { return @teams.kind_of(path) }
+  kind_outside(place) catch io.Error { reason: :denied | :invalid, .. } { none }
+}
+
+// A link can name any path. Only its kind is read, and never a file's contents.
+fn kind_outside(place: Str) -> Kind? {
+  path = system.any_path(place)
+  match (try file_details.metadata(path, false)).kind {
+    :folder => :folder
+    :link => :link(system.decode_file_name(file_details.link_target(path)))
+    else => :file
+  }
+}
