@@ -18,6 +18,8 @@ pub fn make(top: Path, items: [Str]) {
       folder.save(path, path)
     }
   }
+
+  folder.sync_tree()
 }
 
 // Lists the files, links and empty folders below `top`, in the form that `make` takes.

@@ -5,11 +5,12 @@
 import bytes { Bytes }
 import file_details
 import io
+import system
 import unix
 import ./names
 import ./site { Refusal, Site }
 import ./staging
-import ./steps { Home, Spot, Step }
+import ./steps { Home, Repointing, Spot, Step }
 
 // This is in the teams' folder. No team has the name, as hidden files of claims are ignored.
 pub const work_folder = ".divide"
@@ -83,6 +84,7 @@ fn finish(site: Site, work: io.Folder, planned: [Step]) {
     match step {
       :make_team_folder(at) | :mirror_folder(_, at) => move_once(work, staged, site.teams, at)
       :move(path, team) => move_once(site.drive, path, site.teams, Home.owned(team).spot(path).path)
+      :repoint(link) => replace_link(site, link, work, staged)
       :sync => sync_folders(site, replace(edit unsynced, Set()))
       :remove_folder(path) => remove_emptied(site.drive, path)
       :set_mode(at, mode) => file_details.set_metadata(site.teams, at, mode: mode)
@@ -109,6 +111,24 @@ fn move_once(source: io.Folder, from: Str, destination: io.Folder, to: Str) {
       fail e
     }
   }
+}
+
+// This is the only step that replaces something, and that's only ever the link that was planned.
+fn replace_link(site: Site, link: Repointing, work: io.Folder, staged: Str) {
+  if not work.exists(staged) { return }
+  folder = site.folder(link.spot.side)
+  if is_link_to(folder, link.spot.path, link.from) {
+    work.rename(staged, link.spot.path, durable: false, into: folder)
+  } else {
+    io.print_error(
+      "divide: {names.show(link.spot.path)} was changed meanwhile, and is left as it is"
+    )
+  }
+}
+
+fn is_link_to(folder: io.Folder, path: Str, text: Str) -> Bool {
+  folder.stat(path)?.kind is some(:link)
+    and file_details.link_target_in(folder, path) == system.raw_name_bytes(text)
 }
 
 fn remove_emptied(drive: io.Folder, path: Str) {

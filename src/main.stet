@@ -8,8 +8,8 @@ import ./journal
 import ./names
 import ./plan { Plan }
 import ./report
-import ./settlement
 import ./site { Site }
+import ./survey { Survey }
 import ./tree
 
 // Divides a shared drive among the teams that claim parts of it.
@@ -50,7 +50,7 @@ fn show_plan(opened: Site, claims_folder: Path) -> Plan {
   submitted = claims.read_folder(claims_folder)
   drive = tree.scan(opened.drive, opened.drive_root)
   teams = tree.scan(opened.teams, opened.teams_root, leaving_out: journal.work_folder)
-  survey = plan.Survey { settled: settlement.settle(drive, submitted), drive, teams, submitted }
+  survey = Survey(drive, teams, submitted)
   planned = plan.make(survey)
   io.write_stdout(report.describe(survey, planned))
   if not planned.obstacles.is_empty() { fail Blocked {} }

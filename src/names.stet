@@ -26,6 +26,16 @@ pub fn below(path: Str, folder: Str) -> Text? {
   try path.strip_prefix(if folder == "/" { "/" } else { "{folder}/" })
 }
 
+// Returns the way from one absolute path, a folder with no links in it, to another.
+pub fn relative(folder: Str, target: Str) -> Text {
+  from = parts(folder)
+  to = parts(target)
+  var common = 0
+  while common < min(from.size, to.size) and from[common] == to[common] { common += 1 }
+  way = List<Str>.filled(from.size - common, "..") + to[common..]
+  if way.is_empty() { "." } else { way.join("/") }
+}
+
 // Returns a path as one line that's safe for a terminal, and that a claim can use as it is.
 pub fn show(path: Str) -> Text {
   if path.is_empty() { return "." }

@@ -18,3 +18,8 @@ test "any name reads back as it was shown" (bytes: List<u8>) {
   expect unquote(show(name)) == name
   expect not show(name).chars.any(char => char.is_unsafe_to_print())
 }
+
+test "a relative path climbs only as far as it has to" {
+  expect relative("/a/b", "/a/b") == "." and relative("/", "/a") == "a"
+  expect relative("/a/b", "/a/bc/d") == "../bc/d" and relative("/a/b", "/") == "../.."
+}

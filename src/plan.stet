@@ -1,12 +1,10 @@
 // Works out the steps of a split, and what would stand in their way. It touches no disk.
 import ./claims { Claim, Team }
+import ./links
 import ./names
-import ./settlement { Settlement }
-import ./steps { Home, Step }
-import ./tree { Entry, Tree }
-
-// The old drive and the teams' folders as they are now, and what the claims say of them.
-pub data Survey { drive: Tree, teams: Tree, submitted: List<Claim>, settled: Settlement }
+import ./steps { Home, Repointing, Step }
+import ./survey { Survey }
+import ./tree { Entry }
 
 // Any one of these stops the whole split before it begins.
 pub type Obstacle =
@@ -26,6 +24,7 @@ pub fn make(survey: Survey) -> Plan {
   var plan = Plan {}
   plan.check_claims(survey)
   plan.add_moves(survey)
+  plan.add_repointing(survey)
   plan.order_steps()
   plan
 }
@@ -43,9 +42,6 @@ fn Plan.check_claims(edit self, survey: Survey) {
     }
   }
 }
-
-// Whether a team's home already has something for this path of the drive's.
-fn Survey.has(self, home: Home, path: Str) -> Bool { @teams.find(home.spot(path).path) is not none }
 
 fn Plan.add_moves(edit self, survey: Survey) {
   // The drive itself never moves, and a folder is merged into one that its owner already has.
@@ -65,7 +61,10 @@ fn Plan.add_moves(edit self, survey: Survey) {
       at = entry.end
     } else {
       if owner is some(team) { @provide_folder(survey, :owned(team), at) }
-      if not survey.settled.remains(at) { @tidying.push(:remove_folder(entry.path)) }
+      if not survey.settled.has_part_in(at, :old_drive) {
+        @tidying.push(:remove_folder(entry.path))
+      }
+
       at += 1
     }
   }
@@ -76,6 +75,17 @@ fn Plan.add_move(edit self, survey: Survey, entry: Entry, team: Team) {
   at = Home.owned(team).spot(entry.path).path
   if survey.teams.find(at) is not none { @obstacles.push(:taken(at)) }
   @steps.push(:move(entry.path, team))
+}
+
+fn Plan.add_repointing(edit self, survey: Survey) {
+  for link in survey.links {
+    home = links.home_of(survey, survey.absolute(link.spot))
+    text = links.text_after(survey, link, home)
+    if text != link.text {
+      spot = link.spot_in(home)
+      @steps.push(:repoint(Repointing { original: link.spot, spot, from: link.text, to: text }))
+    }
+  }
 }
 
 // Sees that a team's home has a folder that mirrors this one of the drive's, and those above it.

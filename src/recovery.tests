@@ -7,14 +7,20 @@ import ./main
 
 const apply_command = "apply drive claims teams"
 
-const items: List<Text> = ["a/f", "a/g/h", "a/tie", "b/f"]
+const items: List<Text> = ["a/f", "a/g/h", "a/link -> g/h", "a/tie", "b/f", "link -> b/f"]
 
 const submitted: List<Text> = [
   "web: own a", "web: own a/tie", "pay: own a/tie", "pay: own a/g", "pay: own b/f",
 ]
 
-const left: List<Text> = ["a/tie"]
-const divided: List<Text> = ["pay/owned/a/g/h", "pay/owned/b/f", "web/owned/a/f"]
+const left: List<Text> = ["a/tie", "link -> ../teams/pay/owned/b/f"]
+
+const divided: List<Text> = [
+  "pay/owned/a/g/h",
+  "pay/owned/b/f",
+  "web/owned/a/f",
+  "web/owned/a/link -> ../../../pay/owned/a/g/h",
+]
 
 fn start_afresh() {
   io.remove_tree("drive")
@@ -93,6 +99,16 @@ test "finishing a split overwrites nothing that has appeared meanwhile" with sce
     io.save("teams/pay/owned/b/f", "new")
     expect run_command(apply_command).exit_code == 3
     expect io.read_text("teams/pay/owned/b/f") == "new" and io.read_text("drive/b/f") == "b/f"
+  })
+}
+
+test "a file that has taken a link's place isn't replaced" with scenarios {
+  with_drive(() => {
+    interrupt()
+    io.remove("drive/link")
+    io.save("drive/link", "new")
+    expect run_command(apply_command).stderr.contains("link was changed meanwhile")
+    expect io.read_text("drive/link") == "new"
   })
 }
 

@@ -1,24 +1,53 @@
 // Describes a split, with a line for each thing that happens or is left.
 import ./claims { Claim }
 import ./names
-import ./plan { Obstacle, Plan, Survey }
+import ./plan { Obstacle, Plan }
 import ./settlement { Settlement }
+import ./steps { Spot, Step }
+import ./survey { Survey }
 import ./tree { Tree }
 
 pub fn describe(survey: Survey, planned: Plan) -> Text {
-  var text = ""
-  for step in planned.steps {
-    if step is :move(path, team) {
-      text.add(line("move", "{show_path(survey.drive, path)} to {names.show(team)}"))
-    }
-  }
-
+  var text = planned.steps.filter_map(step => describe_step(survey.drive, step)).join("")
+  text.add(describe_unmended_links(survey))
   text.add(describe_leftovers(survey.drive, survey.settled))
   for (late, owner) in planned.late {
     text.add(line("late", "{show_claim(late)} has already moved to {names.show(owner)}"))
   }
 
   for obstacle in planned.obstacles { text.add(line("blocked", explain(obstacle))) }
+  text
+}
+
+fn describe_step(drive: Tree, step: Step) -> Text? {
+  match step {
+    :move(path, team) => line("move", "{show_path(drive, path)} to {names.show(team)}")
+    :repoint(link) => {
+      change = "from {names.show(link.from)} to {names.show(link.to)}"
+      line("repoint", "{show_spot(link.original)} {change}")
+    }
+    else => none
+  }
+}
+
+fn describe_unmended_links(survey: Survey) -> Text {
+  var text = ""
+  for link in survey.links {
+    if link.route is some(route) {
+      if survey.locate(route.target) is some(at) and survey.settled.is_divided(at) {
+        folder = show_entry(survey.drive, at)
+        text.add(
+          line(
+            "partial",
+            "{show_spot(link.spot)} leads to only a part of {folder}, which is divided",
+          )
+        )
+      }
+    } else if link.spot.side is :drive {
+      text.add(line("broken", "{show_spot(link.spot)} already leads nowhere"))
+    }
+  }
+
   text
 }
 
@@ -57,4 +86,8 @@ fn show_entry(drive: Tree, at: Size) -> Text {
 
 fn show_path(drive: Tree, path: Str) -> Text {
   show_entry(drive, drive.find(path) else panic("the plan names only what's in the drive"))
+}
+
+fn show_spot(spot: Spot) -> Text {
+  names.show(spot.path) + if spot.side is :teams { " (in the teams' folder)" } else { "" }
 }

@@ -2,12 +2,16 @@
 import ./branches
 import ./claims { Claim, Team }
 import ./rules { Bid, Verdict }
+import ./steps { Home }
 import ./tree { Tree }
 
 data Ruling { bids: List<Bid>, verdict: Verdict }
 
-// There's a ruling for each entry of the drive. One that no claim names shares its folder's.
-pub type Settlement { rulings: List<Frozen<Ruling>>, remaining: List<Bool> }
+// Both lists have an item for each entry of the drive.
+pub type Settlement {
+  rulings: List<Frozen<Ruling>>,  // An entry that no claim names shares its folder's.
+  parts: List<List<Home>>,        // The homes that get the entry, or a part of it.
+}
 
 pub fn settle(drive: Tree, submitted: [Claim]) -> Settlement {
   by_path = submitted.group_by(each => each.path)
@@ -21,18 +25,23 @@ pub fn settle(drive: Tree, submitted: [Claim]) -> Settlement {
     })
   }
 
-  Settlement { remaining: find_remaining(drive, rulings), rulings }
+  Settlement { parts: find_parts(drive, rulings), rulings }
 }
 
-// What has no owner remains, along with the folders that hold it.
-fn find_remaining(drive: Tree, rulings: [Frozen<Ruling>]) -> List<Bool> {
-  var remaining = List.filled_by(rulings.size, at => at == 0)
+// A folder that nobody owns is only kept where it's needed to hold something.
+fn find_parts(drive: Tree, rulings: [Frozen<Ruling>]) -> List<List<Home>> {
+  var parts = List.filled(rulings.size, List<Home>())
   for at, entry in reverse drive.entries {
-    if drive.is_material(at) and rulings[at].verdict is not :owned(_) { remaining[at] = true }
-    if remaining[at] { remaining[entry.parent] = true }
+    if rulings[at].verdict is :owned(team) {
+      parts[at].push_unique(:owned(team))
+    } else if drive.is_material(at) {
+      parts[at].push(:old_drive)
+    }
+
+    for home in copy parts[at] { parts[entry.parent].push_unique(home) }
   }
 
-  remaining
+  parts
 }
 
 fn bid_for(submitted: Claim) -> Bid {
@@ -48,7 +57,20 @@ pub fn Settlement.owner(self, at: Size) -> Team? {
   if @rulings[at].verdict is :owned(team) { team } else { none }
 }
 
-pub fn Settlement.remains(self, at: Size) -> Bool { @remaining[at] }
+// The top of the old drive remains even if nothing is left in it.
+pub fn Settlement.has_part_in(self, at: Size, home: Home) -> Bool {
+  @parts[at].has(home) or (at == 0 and home is :old_drive)
+}
+
+// Returns where links to the entry lead. For a divided folder that's its owner's part, or else the
+// part that remains, or else the part of the first team by name.
+pub fn Settlement.home(self, at: Size) -> Home {
+  if @owner(at) is some(team) { return :owned(team) }
+  if @has_part_in(at, :old_drive) { return :old_drive }
+  @parts[at].min_by(home => home.spot("").path) else panic("everything goes somewhere")
+}
+
+pub fn Settlement.is_divided(self, at: Size) -> Bool { @parts[at].any(home => home != @home(at)) }
 
 // Returns the largest branches that have one owner throughout. Those that are `fixed` in place
 // don't count, though what's in them may.

@@ -5,7 +5,7 @@ import io
 import system
 import unix
 import ./site { Site }
-import ./steps { Step }
+import ./steps { Spot, Step }
 
 // The extended attributes that control access or hold people's notes. The ordinary ACL isn't here,
 // as it's copied with the mode.
@@ -23,6 +23,7 @@ pub fn prepare(site: Site, work: io.Folder, planned: [Step]) {
       :make_team_folder(_) => work.make_folders(name, durable: false)
       :mirror_folder("", _) => mirror_folder(site.drive, work, name)
       :mirror_folder(path, _) => mirror_folder(site.drive.subfolder(path), work, name)
+      :repoint(link) => remake_link(site, link.original, link.to, work, name)
       :move(_, _) | :sync | :remove_folder(_) | :set_mode(_, _) => {}
     }
   }
@@ -36,6 +37,22 @@ fn mirror_folder(original: io.Folder, work: io.Folder, name: Str) {
   copy_attributes(original.handle, mirror.handle) catch reason { fail original.error("", reason) }
   if not file_details.copy_permissions(original, mirror) { fail original.error("", :denied) }
   file_details.set_metadata(mirror, mode: file_details.metadata_of(original).mode | 0o700)
+}
+
+fn make_link(work: io.Folder, name: Str, text: Str) {
+  outcome = FileControl.any_link_in(system.raw_name_bytes(text), work.handle, name)
+  if outcome is :failed(reason) { fail work.error(name, reason) }
+}
+
+// Only root can keep the link's owner. Otherwise it becomes this user's, and works as well.
+fn remake_link(site: Site, original: Spot, text: Str, work: io.Folder, name: Str) {
+  folder = site.folder(original.side)
+  before =
+    file_details.metadata_in(folder, original.path) else fail folder.error(original.path, :missing)
+  make_link(work, name, text)
+  if Process.user() == 0 {
+    file_details.set_metadata(work, name, user: before.user, group: before.group)
+  }
 }
 
 fn copy_attributes(from: system.OpenFile, to: system.OpenFile) {

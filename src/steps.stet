@@ -22,11 +22,15 @@ pub fn Home.spot(self, path: Str) -> Spot {
   Spot { side: :teams, path: names.join(section, path) }
 }
 
+// The link is at `original` before the moves, and at `spot` after them.
+pub data Repointing { original: Spot, spot: Spot, from: Text, to: Text }
+
 // `path` is in the old drive, and `at` is in the teams' folder.
 pub type Step =
   | make_team_folder(at: Text)
   | mirror_folder(path: Text, at: Text)  // Makes an empty folder with the original's permissions.
   | move(path: Text, team: Team)
+  | repoint(Repointing)
   | sync  // The steps before this are durable before any later one begins.
   | remove_folder(path: Text)
   | set_mode(at: Text, mode: Mode)
@@ -36,6 +40,7 @@ pub fn Step.changed_folders(self) -> List<Spot> {
   match self {
     :make_team_folder(at) | :mirror_folder(_, at) => [Spot { side: :teams, path: at }.parent()]
     :move(path, team) => [Home.old_drive.spot(path).parent(), Home.owned(team).spot(path).parent()]
+    :repoint(link) => [link.spot.parent()]
     :sync => []
     :remove_folder(path) => [Home.old_drive.spot(path).parent()]
     :set_mode(at, _) => [Spot { side: :teams, path: at }]

@@ -1,0 +1,88 @@
+// Divides drives that have links in them, with the real main.
+import io
+import server/scenarios { run_command }
+import ./helpers { contents, make, submit }
+import ./main
+
+fn with_drive(items: [Str], submitted: [Str], scene: fn()) {
+  scenarios.run(main.main, autostart: false, () => {
+    make("drive", items)
+    make("teams", [])
+    submit(submitted)
+    scene()
+  })
+}
+
+// Returns the lines of the report.
+fn apply() -> List<Text> {
+  outcome = run_command("apply drive claims teams")
+  expect outcome.stderr == "" and outcome.exit_code == 0
+  outcome.stdout.lines().map(line => Text(line))
+}
+
+test "a link is repointed whether it moves, its target does, or both" with scenarios {
+  items: List<Str> = [
+    "a/f", "a/to_b -> ../b/f", "a/to_c -> ../c/f", "b/f", "c/f", "c/to_a -> ../a/f",
+  ]
+  with_drive(items, ["web: own a", "pay: own b"], () => {
+    expect apply() == [
+      "move      a/ to web",
+      "move      b/ to pay",
+      "repoint   a/to_b from ../b/f to ../../../pay/owned/b/f",
+      "repoint   a/to_c from ../c/f to ../../../../drive/c/f",
+      "repoint   c/to_a from ../a/f to ../../teams/web/owned/a/f",
+      "unclaimed c/",
+    ]
+    expect contents("drive") == ["c/f", "c/to_a -> ../../teams/web/owned/a/f"]
+    expect contents("teams/web/owned/a")
+      == ["f", "to_b -> ../../../pay/owned/b/f", "to_c -> ../../../../drive/c/f"]
+  })
+}
+
+test "a link that the split doesn't cut is left as it was written" with scenarios {
+  items: List<Str> = [
+    "a/abs -> /tmp/./x", "a/now -> ./v1/", "a/run -> now/f", "a/up -> ../b/", "a/v1/f", "b/",
+  ]
+  with_drive(items, ["web: own a", "web: own b"], () => {
+    expect apply() == ["move      a/ to web", "move      b/ to web"]
+    expect contents("teams/web/owned").join(" ") == items.join(" ")
+  })
+}
+
+test "an absolute link stays absolute, and one out of the drive still gets there" with scenarios {
+  with_drive(["a/abs -> /here/drive/a/f", "a/f", "a/out -> ../../notes"], ["web: own a"], () => {
+    _ = apply()
+    expect contents("teams/web/owned/a")
+      == ["abs -> /here/teams/web/owned/a/f", "f", "out -> ../../../../notes"]
+  })
+}
+
+test "a link through a divided folder follows its file" with scenarios {
+  with_drive(["all -> p", "one -> all/g", "p/f", "p/g"], ["web: own .", "pay: own p/g"], () => {
+    expect apply().has("partial   all leads to only a part of p/, which is divided")
+    expect contents("teams/web/owned") == ["all -> p", "one -> ../../pay/owned/p/g", "p/f"]
+  })
+}
+
+test "a link to a folder that nobody owns, and that's emptied, leads to a part" with scenarios {
+  with_drive(["all -> p", "p/f", "p/g"], ["web: own p/f", "pay: own p/g"], () => {
+    _ = apply()
+    expect contents("drive") == ["all -> ../teams/pay/owned/p"]
+  })
+}
+
+test "a broken link is reported, and moves as it is" with scenarios {
+  with_drive(["a/old -> ../gone"], ["web: own a"], () => {
+    expect apply() == ["move      a/ to web", "broken    a/old already leads nowhere"]
+    expect contents("teams") == ["web/owned/a/old -> ../gone"]
+  })
+}
+
+test "a team's link to a disputed file follows it once that's settled" with scenarios {
+  with_drive(["a/link -> ../f", "f"], ["web: own a", "web: own f", "pay: own f"], () => {
+    _ = apply()
+    submit(["web: own a", "pay: own f"])
+    expect apply()[1].starts_with("repoint   web/owned/a/link (in the teams' folder) from")
+    expect io.read_text("teams/web/owned/a/link") == "f"
+  })
+}

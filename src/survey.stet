@@ -1,0 +1,49 @@
+// Everything that's known before a split is planned.
+import ./claims { Claim }
+import ./names
+import ./routes { Route, Trees }
+import ./settlement { Settlement }
+import ./steps { Home, Side, Spot }
+import ./tree { Tree }
+
+// A symbolic link. It has no route if it's broken.
+pub data Link { spot: Spot, text: Text, route: Route? }
+
+// Returns where the link is once it has gone to `home`. One that a team already has stays put.
+pub fn Link.spot_in(self, home: Home) -> Spot {
+  if @spot.side is :drive { home.spot(@spot.path) } else { @spot }
+}
+
+pub data Survey {
+  drive: Tree,
+  teams: Tree,
+  submitted: List<Claim>,
+  settled: Settlement,
+  links: List<Link>,  // The teams' links are here too, as they may lead to what moves now.
+}
+
+pub fn Survey.new(take drive: Tree, take teams: Tree, take submitted: List<Claim>) -> Survey {
+  trees = Trees { drive, teams }
+  links = find_links(trees, :drive, drive) + find_links(trees, :teams, teams)
+  Survey { settled: settlement.settle(drive, submitted), drive, teams, submitted, links }
+}
+
+fn find_links(trees: Trees, side: Side, within: Tree) -> List<Link> {
+  within.entries.filter_map(entry => {
+    :link(text) = entry.kind else return none
+    route = trees.trace(names.join(within.root, names.parent(entry.path)), text)
+    Link { spot: Spot { side, path: entry.path }, text, route }
+  })
+}
+
+// Whether a team's home already has something for this path of the drive's.
+pub fn Survey.has(self, home: Home, path: Str) -> Bool {
+  @teams.find(home.spot(path).path) is not none
+}
+
+pub fn Survey.absolute(self, spot: Spot) -> Text {
+  names.join(if spot.side is :drive { @drive.root } else { @teams.root }, spot.path)
+}
+
+// Returns the position of an absolute path, if it's in the drive.
+pub fn Survey.locate(self, place: Str) -> Size? { @drive.find(try names.below(place, @drive.root)) }
