@@ -2,6 +2,9 @@
 import file_details
 import io
 import system
+import unix
+import server/scenarios { run_command }
+import ./main
 
 // Each item is a file, a folder that ends in a slash, or "link -> target". A file holds its own
 // first path, so that it can be recognized wherever it ends up.
@@ -48,4 +51,24 @@ pub fn submit(lines: [Str]) {
     (team, some(text)) = line.cut_text(": ") else panic("a claim names its team")
     io.append_lines("claims/{team}.claims", "{text}\n")
   }
+}
+
+pub fn with_drive(items: [Str], submitted: [Str], scene: fn()) {
+  scenarios.run(main.main, autostart: false, () => {
+    make("drive", items)
+    make("teams", [])
+    submit(submitted)
+    scene()
+  })
+}
+
+// Returns the lines of the report.
+pub fn apply() -> List<Text> {
+  outcome = run_command("apply drive claims teams")
+  expect outcome.stderr == "" and outcome.exit_code == 0
+  outcome.stdout.lines().map(line => Text(line))
+}
+
+pub fn metadata(path: Path) -> unix.Metadata {
+  file_details.metadata(path, false) else panic("missing")
 }

@@ -82,7 +82,8 @@ fn finish(site: Site, work: io.Folder, planned: [Step]) {
   for position, step in planned {
     staged = staging.name_for(position)
     match step {
-      :make_team_folder(at) | :mirror_folder(_, at) => move_once(work, staged, site.teams, at)
+      :make_team_folder(at) | :mirror_folder(_, at) | :copy_file(_, at) | :copy_link(_, at, _) =>
+        move_once(work, staged, site.teams, at)
       :move(path, team) => move_once(site.drive, path, site.teams, Home.owned(team).spot(path).path)
       :repoint(link) => replace_link(site, link, work, staged)
       :sync => sync_folders(site, replace(edit unsynced, Set()))

@@ -4,35 +4,42 @@ import ./routes { Route }
 import ./steps { Home }
 import ./survey { Link, Survey }
 
-// Returns the text for a link that ends up in `home`. It's only changed if something on its route
-// goes another way, and it stays absolute or relative as it was.
-pub fn text_after(survey: Survey, link: Link, home: Home) -> Text {
-  route = link.route else return link.text
-  is_absolute = link.text.starts_with("/")
-  if stays_together(survey, route, if is_absolute { :old_drive } else { home }) { return link.text }
+// The split as it looks to a link that ends up in `home`. A copied link prefers its team's copies.
+pub data View { survey: read Survey, home: Home }
 
-  target = place_after(survey, route.target)
-  if is_absolute { return target }
-  names.relative(names.parent(survey.absolute(link.spot_in(home))), target)
+// A link's text is only changed if something on its route goes another way.
+pub fn View.text_for(self, link: Link) -> Text {
+  route = link.route else return link.text
+  if @is_intact(link, route) { link.text } else { @direct_text(link, route) }
 }
 
 // What's outside the drive doesn't move, so it stays together with what remains in the old drive.
-fn stays_together(survey: Survey, route: Route, home: Home) -> Bool {
-  route.passed.all(place => has_part_in(survey, place, home))
-    and route.stops.all(place => home_of(survey, place) == home)
-    and home_of(survey, route.target) == home
+fn View.is_intact(self, link: Link, route: Route) -> Bool {
+  start = if link.is_absolute() { Home.old_drive } else { @home }
+  route.passed.all(place => @has_part_in(place, start))
+    and route.stops.all(place => @home_of(place) == start)
+    and @home_of(route.target) == start
 }
 
-fn has_part_in(survey: Survey, place: Str, home: Home) -> Bool {
-  at = survey.locate(place) else return home is :old_drive
-  survey.settled.has_part_in(at, home)
+// The link stays absolute or relative, as it was.
+fn View.direct_text(self, link: Link, route: Route) -> Text {
+  target = match @survey.locate(route.target) {
+    some(at) => @survey.absolute(@home_of(route.target).spot(@survey.drive.entries[at].path))
+    none => route.target
+  }
+
+  if link.is_absolute() { return target }
+  names.relative(names.parent(@survey.absolute(link.spot_in(@home))), target)
 }
 
-pub fn home_of(survey: Survey, place: Str) -> Home {
-  survey.settled.home(survey.locate(place) else return :old_drive)
+fn View.has_part_in(self, place: Str, home: Home) -> Bool {
+  at = @survey.locate(place) else return home is :old_drive
+  if home is :copies(team) { return @survey.is_copied(at, team) }
+  @survey.settled.has_part_in(at, home)
 }
 
-fn place_after(survey: Survey, place: Str) -> Text {
-  at = survey.locate(place) else return place
-  survey.absolute(home_of(survey, place).spot(survey.drive.entries[at].path))
+fn View.home_of(self, place: Str) -> Home {
+  at = @survey.locate(place) else return :old_drive
+  if @home is :copies(team) and @survey.is_copied(at, team) { return @home }
+  @survey.settled.home(at)
 }

@@ -1,24 +1,7 @@
 // Divides drives that have links in them, with the real main.
 import io
-import server/scenarios { run_command }
-import ./helpers { contents, make, submit }
-import ./main
-
-fn with_drive(items: [Str], submitted: [Str], scene: fn()) {
-  scenarios.run(main.main, autostart: false, () => {
-    make("drive", items)
-    make("teams", [])
-    submit(submitted)
-    scene()
-  })
-}
-
-// Returns the lines of the report.
-fn apply() -> List<Text> {
-  outcome = run_command("apply drive claims teams")
-  expect outcome.stderr == "" and outcome.exit_code == 0
-  outcome.stdout.lines().map(line => Text(line))
-}
+import server/scenarios
+import ./helpers { apply, contents, submit, with_drive }
 
 test "a link is repointed whether it moves, its target does, or both" with scenarios {
   items: List<Str> = [

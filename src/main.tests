@@ -1,21 +1,11 @@
 // These tests run the real main on a simulated machine.
 import file_details
 import io
-import unix
 import server/scenarios { CommandResult, run_command }
-import ./helpers { contents, make, submit }
+import ./helpers { contents, make, metadata, submit, with_drive }
 
 const plan_command = "plan drive claims teams"
 const apply_command = "apply drive claims teams"
-
-fn with_drive(items: [Str], submitted: [Str], scene: fn()) {
-  scenarios.run(main, autostart: false, () => {
-    make("drive", items)
-    make("teams", [])
-    submit(submitted)
-    scene()
-  })
-}
 
 fn printed(lines: [Str]) -> CommandResult {
   CommandResult { stdout: lines.map(line => "{line}\n").join("") }
@@ -99,15 +89,6 @@ test "the teams' folder can't be in the drive, or hold it" with scenarios {
   })
 }
 
-fn apply_cleanly() {
-  outcome = run_command(apply_command)
-  expect outcome.stderr == "" and outcome.exit_code == 0
-}
-
-fn metadata(path: Path) -> unix.Metadata {
-  file_details.metadata(path, false) else panic("missing")
-}
-
 test "what's settled moves, and exactly the rest remains" with scenarios {
   items: List<Str> = ["budget/f", "empty/", "projects/a/f", "projects/b/", "site/f", "site/g"]
   submitted: List<Str> = [
@@ -133,7 +114,7 @@ test "what's settled moves, and exactly the rest remains" with scenarios {
 
 test "a dispute that's settled later joins what moved before" with scenarios {
   with_drive(["a/f", "a/g"], ["web: own a", "web: own a/g", "pay: own a/g"], () => {
-    apply_cleanly()
+    _ = helpers.apply()
     submit(["web: own a"])
     expect run_command(apply_command) == printed(["move      a/g to web"])
     expect contents("drive") == [] and contents("teams") == ["web/owned/a/f", "web/owned/a/g"]
@@ -153,7 +134,7 @@ test "each part of a divided folder is as private as it was" with scenarios {
   with_drive(["hr/f", "hr/g"], ["web: own hr/f", "pay: own hr/g"], () => {
     file_details.chown("drive/hr", 7, 8)
     file_details.chmod("drive/hr", 0o2750)
-    apply_cleanly()
+    _ = helpers.apply()
     part = metadata("teams/{each("web", "pay")}/owned/hr")
     expect (part.mode, part.user, part.group) == (0o2750, 7, 8)
   })

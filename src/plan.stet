@@ -1,6 +1,7 @@
 // Works out the steps of a split, and what would stand in their way. It touches no disk.
+import ./branches
 import ./claims { Claim, Team }
-import ./links
+import ./links { View }
 import ./names
 import ./steps { Home, Repointing, Step }
 import ./survey { Survey }
@@ -14,7 +15,8 @@ pub type Obstacle =
 pub type Plan {
   pub steps: List<Step> = [],
   pub obstacles: List<Obstacle> = [],
-  pub late: List<(Claim, Team)> = [],  // Claims on what an earlier split gave to another team.
+  pub copied: List<(Size, Team)> = [],  // The largest branches that are copied in full.
+  pub late: List<(Claim, Team)> = [],   // Claims on what an earlier split gave to another team.
   seen_folders: Set<Text> = Set(),
   folders: List<Step> = [],
   tidying: List<Step> = [],
@@ -25,6 +27,7 @@ pub fn make(survey: Survey) -> Plan {
   plan.check_claims(survey)
   plan.add_moves(survey)
   plan.add_repointing(survey)
+  for team in survey.teams_asking(:to_copy) { plan.add_copies(survey, team) }
   plan.order_steps()
   plan
 }
@@ -78,14 +81,36 @@ fn Plan.add_move(edit self, survey: Survey, entry: Entry, team: Team) {
 }
 
 fn Plan.add_repointing(edit self, survey: Survey) {
-  for link in survey.links {
-    home = links.home_of(survey, survey.absolute(link.spot))
-    text = links.text_after(survey, link, home)
+  for _, link in survey.links {
+    home = match survey.locate(survey.absolute(link.spot)) {
+      some(at) => survey.settled.home(at)
+      none => Home.old_drive
+    }
+
+    text = View { survey, home }.text_for(link)
     if text != link.text {
       spot = link.spot_in(home)
       @steps.push(:repoint(Repointing { original: link.spot, spot, from: link.text, to: text }))
     }
   }
+}
+
+// A copy that's already there is the team's to change, so it's never made again.
+fn Plan.add_copies(edit self, survey: Survey, team: Team) {
+  home = Home.copies(team)
+  var new_copies: List<Bool?> = List.filled(survey.drive.entries.size, none)
+  for at, entry in survey.drive.entries {
+    if at == 0 or not survey.is_copied(at, team) or survey.has(home, entry.path) { continue }
+    new_copies[at] = true
+    @provide_folder(survey, home, if entry.kind is :folder { at } else { entry.parent })
+    place = home.spot(entry.path).path
+    if entry.kind is :file { @steps.push(:copy_file(entry.path, place)) }
+    if survey.links.get(Home.old_drive.spot(entry.path)) is some(link) {
+      @steps.push(:copy_link(entry.path, place, View { survey, home }.text_for(link)))
+    }
+  }
+
+  for top in branches.largest_uniform(survey.drive.ends(), new_copies) { @copied.push((top, team)) }
 }
 
 // Sees that a team's home has a folder that mirrors this one of the drive's, and those above it.

@@ -10,7 +10,7 @@ const apply_command = "apply drive claims teams"
 const items: List<Text> = ["a/f", "a/g/h", "a/link -> g/h", "a/tie", "b/f", "link -> b/f"]
 
 const submitted: List<Text> = [
-  "web: own a", "web: own a/tie", "pay: own a/tie", "pay: own a/g", "pay: own b/f",
+  "web: own a", "web: own a/tie", "pay: own a/tie", "pay: own a/g", "pay: own b/f", "web: copy b",
 ]
 
 const left: List<Text> = ["a/tie", "link -> ../teams/pay/owned/b/f"]
@@ -18,6 +18,7 @@ const left: List<Text> = ["a/tie", "link -> ../teams/pay/owned/b/f"]
 const divided: List<Text> = [
   "pay/owned/a/g/h",
   "pay/owned/b/f",
+  "web/copies/b/f",
   "web/owned/a/f",
   "web/owned/a/link -> ../../../pay/owned/a/g/h",
 ]
@@ -39,6 +40,7 @@ fn with_drive(scene: fn()) {
 
 fn expect_divided() {
   expect contents("drive") == left and contents("teams") == divided
+  expect io.read_text("teams/web/copies/b/f") == "b/f"
 }
 
 test "whatever fails, no file is lost, and applying again finishes the split" with scenarios {

@@ -9,6 +9,10 @@ import ./tree { Tree }
 
 pub fn describe(survey: Survey, planned: Plan) -> Text {
   var text = planned.steps.filter_map(step => describe_step(survey.drive, step)).join("")
+  for (top, team) in planned.copied {
+    text.add(line("copy", "{show_entry(survey.drive, top)} to {names.show(team)}"))
+  }
+
   text.add(describe_unmended_links(survey))
   text.add(describe_leftovers(survey.drive, survey.settled))
   for (late, owner) in planned.late {
@@ -32,7 +36,7 @@ fn describe_step(drive: Tree, step: Step) -> Text? {
 
 fn describe_unmended_links(survey: Survey) -> Text {
   var text = ""
-  for link in survey.links {
+  for _, link in survey.links {
     if link.route is some(route) {
       if survey.locate(route.target) is some(at) and survey.settled.is_divided(at) {
         folder = show_entry(survey.drive, at)

@@ -5,7 +5,7 @@ import ./rules { Bid, Verdict }
 import ./steps { Home }
 import ./tree { Tree }
 
-data Ruling { bids: List<Bid>, verdict: Verdict }
+data Ruling { bids: List<Bid>, verdict: Verdict, copiers: Set<Team> }
 
 // Both lists have an item for each entry of the drive.
 pub type Settlement {
@@ -15,7 +15,7 @@ pub type Settlement {
 
 pub fn settle(drive: Tree, submitted: [Claim]) -> Settlement {
   by_path = submitted.group_by(each => each.path)
-  unclaimed = Frozen.of(Ruling { bids: [], verdict: :unclaimed })
+  unclaimed = Frozen.of(rule_on([]))
   var rulings = List<Frozen<Ruling>>()
   for at, entry in drive.entries {
     inherited = if at == 0 { unclaimed } else { rulings[entry.parent] }
@@ -49,13 +49,18 @@ fn bid_for(submitted: Claim) -> Bid {
   Bid { team: submitted.team, ask: submitted.ask, depth }
 }
 
-fn rule_on(take bids: List<Bid>) -> Ruling { Ruling { verdict: rules.decide(bids), bids } }
+fn rule_on(take bids: List<Bid>) -> Ruling {
+  copiers = Set.of(rules.standing(bids, :to_copy).map(bid => bid.team))
+  Ruling { verdict: rules.decide(bids), copiers, bids }
+}
 
 pub fn Settlement.verdict(self, at: Size) -> read Verdict { @rulings[at].verdict }
 
 pub fn Settlement.owner(self, at: Size) -> Team? {
   if @rulings[at].verdict is :owned(team) { team } else { none }
 }
+
+pub fn Settlement.wants_copy(self, at: Size, team: Str) -> Bool { @rulings[at].copiers.has(team) }
 
 // The top of the old drive remains even if nothing is left in it.
 pub fn Settlement.has_part_in(self, at: Size, home: Home) -> Bool {

@@ -5,7 +5,7 @@ import io
 import system
 import unix
 import ./site { Site }
-import ./steps { Spot, Step }
+import ./steps { Home, Spot, Step }
 
 // The extended attributes that control access or hold people's notes. The ordinary ACL isn't here,
 // as it's copied with the mode.
@@ -23,6 +23,8 @@ pub fn prepare(site: Site, work: io.Folder, planned: [Step]) {
       :make_team_folder(_) => work.make_folders(name, durable: false)
       :mirror_folder("", _) => mirror_folder(site.drive, work, name)
       :mirror_folder(path, _) => mirror_folder(site.drive.subfolder(path), work, name)
+      :copy_file(path, _) => copy_file(site.drive.open(path), work, name)
+      :copy_link(path, _, text) => remake_link(site, Home.old_drive.spot(path), text, work, name)
       :repoint(link) => remake_link(site, link.original, link.to, work, name)
       :move(_, _) | :sync | :remove_folder(_) | :set_mode(_, _) => {}
     }
@@ -37,6 +39,27 @@ fn mirror_folder(original: io.Folder, work: io.Folder, name: Str) {
   copy_attributes(original.handle, mirror.handle) catch reason { fail original.error("", reason) }
   if not file_details.copy_permissions(original, mirror) { fail original.error("", :denied) }
   file_details.set_metadata(mirror, mode: file_details.metadata_of(original).mode | 0o700)
+}
+
+// The copy doesn't get a set-user-ID or set-group-ID bit.
+fn copy_file(original: io.File, work: io.Folder, name: Str) {
+  before = file_details.metadata_of(original)
+  made = work.create_new(name, none, mode: 0o600)
+  original.fail_if_changed(() => {
+    var size = 0
+    original.read_with(chunk => {
+      // Zeros are left as a hole, so that a sparse file stays small.
+      if chunk.any(byte => byte != 0) { made.write_at(size, chunk) }
+      size += chunk.size
+    })
+
+    made.resize(size)
+  })
+
+  copy_attributes(original.handle, made.handle) catch reason { fail original.error(reason) }
+  if not file_details.copy_permissions(original, made) { fail original.error(:denied) }
+  file_details.set_metadata(made, modified: before.modified, accessed: before.accessed)
+  made.close()
 }
 
 fn make_link(work: io.Folder, name: Str, text: Str) {

@@ -30,6 +30,8 @@ pub type Step =
   | make_team_folder(at: Text)
   | mirror_folder(path: Text, at: Text)  // Makes an empty folder with the original's permissions.
   | move(path: Text, team: Team)
+  | copy_file(path: Text, at: Text)
+  | copy_link(path: Text, at: Text, text: Text)
   | repoint(Repointing)
   | sync  // The steps before this are durable before any later one begins.
   | remove_folder(path: Text)
@@ -38,7 +40,9 @@ pub type Step =
 // Returns the folders whose names or permissions the step changes.
 pub fn Step.changed_folders(self) -> List<Spot> {
   match self {
-    :make_team_folder(at) | :mirror_folder(_, at) => [Spot { side: :teams, path: at }.parent()]
+    :make_team_folder(at) | :mirror_folder(_, at) | :copy_file(_, at) | :copy_link(_, at, _) => [
+      Spot { side: :teams, path: at }.parent(),
+    ]
     :move(path, team) => [Home.old_drive.spot(path).parent(), Home.owned(team).spot(path).parent()]
     :repoint(link) => [link.spot.parent()]
     :sync => []

@@ -1,5 +1,5 @@
 // Everything that's known before a split is planned.
-import ./claims { Claim }
+import ./claims { Ask, Claim, Team }
 import ./names
 import ./routes { Route, Trees }
 import ./settlement { Settlement }
@@ -8,6 +8,8 @@ import ./tree { Tree }
 
 // A symbolic link. It has no route if it's broken.
 pub data Link { spot: Spot, text: Text, route: Route? }
+
+pub fn Link.is_absolute(self) -> Bool { @text.starts_with("/") }
 
 // Returns where the link is once it has gone to `home`. One that a team already has stays put.
 pub fn Link.spot_in(self, home: Home) -> Spot {
@@ -19,12 +21,13 @@ pub data Survey {
   teams: Tree,
   submitted: List<Claim>,
   settled: Settlement,
-  links: List<Link>,  // The teams' links are here too, as they may lead to what moves now.
+  links: Map<Spot, Link>,  // The teams' links are here too, as they may lead to what moves now.
 }
 
 pub fn Survey.new(take drive: Tree, take teams: Tree, take submitted: List<Claim>) -> Survey {
   trees = Trees { drive, teams }
-  links = find_links(trees, :drive, drive) + find_links(trees, :teams, teams)
+  found = find_links(trees, :drive, drive) + find_links(trees, :teams, teams)
+  links = Map.of(found, link => (link.spot, link))
   Survey { settled: settlement.settle(drive, submitted), drive, teams, submitted, links }
 }
 
@@ -34,6 +37,15 @@ fn find_links(trees: Trees, side: Side, within: Tree) -> List<Link> {
     route = trees.trace(names.join(within.root, names.parent(entry.path)), text)
     Link { spot: Spot { side, path: entry.path }, text, route }
   })
+}
+
+pub fn Survey.teams_asking(self, ask: Ask) -> Set<Team> {
+  Set.of(@submitted.filter(each => each.ask == ask).map(each => each.team))
+}
+
+// A pipe, a socket or a device has no contents to copy.
+pub fn Survey.is_copied(self, at: Size, team: Str) -> Bool {
+  @settled.wants_copy(at, team) and @drive.entries[at].kind is not :special
 }
 
 // Whether a team's home already has something for this path of the drive's.

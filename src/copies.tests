@@ -1,0 +1,66 @@
+// Claims to copy, through the real main.
+import file_details
+import io
+import system { FileTime }
+import server/scenarios { main_host, run_command }
+import ./helpers { apply, contents, make, metadata, submit, with_drive }
+
+test "a team gets its own copy, whoever has the original" with scenarios {
+  submitted: List<Str> = ["web: own a", "web: own b", "ops: own b", "pay: copy ."]
+  with_drive(["a/e/", "a/f", "b", "c"], submitted, () => {
+    expect apply() == [
+      "move      a/ to web",
+      "copy      a/ to pay",
+      "copy      b to pay",
+      "copy      c to pay",
+      "disputed  b between ops, web",
+      "unclaimed c",
+    ]
+    expect contents("teams/pay/copies") == ["a/e/", "a/f", "b", "c"]
+    expect contents("drive") == ["b", "c"]
+    io.open_to_write("teams/pay/copies/a/f").write_at(0, "A")
+    expect io.read_text("teams/pay/copies/a/f") == "A/f"
+    expect io.read_text("teams/web/owned/a/f") == "a/f"
+  })
+}
+
+test "a copy that's already there is the team's, and isn't made again" with scenarios {
+  with_drive(["a/f"], ["pay: copy a"], () => {
+    _ = apply()
+    io.save("teams/pay/copies/a/f", "edited")
+    make("drive", ["a/new"])
+    expect apply() == ["copy      a/new to pay", "unclaimed a/"]
+    expect io.read_text("teams/pay/copies/a/f") == "edited"
+  })
+}
+
+test "a copy keeps permissions, owner and time, but never runs as its owner" with scenarios {
+  with_drive(["a/f"], ["pay: copy a"], () => {
+    file_details.chown("drive/a/f", 7, 8)
+    file_details.chmod("drive/a/f", 0o4750)
+    file_details.set_times("drive/a/f", FileTime.from_seconds(9), FileTime.from_seconds(9))
+    file_details.chmod("drive/a", 0o550)
+    _ = apply()
+    made = metadata("teams/pay/copies/a/f")
+    expect (made.mode, made.user, made.group, made.modified.seconds) == (0o750, 7, 8, 9)
+    expect metadata("teams/pay/copies/a").mode == 0o550
+  })
+}
+
+test "a copied link leads to the team's copy, or else to the original" with scenarios {
+  items: List<Str> = ["a/abs -> /here/drive/a/f", "a/f", "a/in -> f", "a/out -> ../g", "g"]
+  with_drive(items, ["web: own .", "pay: copy a"], () => {
+    _ = apply()
+    expect contents("teams/pay/copies/a")
+      == ["abs -> /here/teams/pay/copies/a/f", "f", "in -> f", "out -> ../../../web/owned/g"]
+  })
+}
+
+test "a copy that doesn't fit stops the split before anything moves" with scenarios {
+  with_drive(["f"], ["web: own f", "pay: copy f"], () => {
+    io.save("drive/f", "x".repeat(100_000))
+    main_host().edit_disk(disk => { disk.free_bytes = 50_000 })
+    expect run_command("apply drive claims teams").exit_code == 2
+    expect contents("drive") == ["f"] and contents("teams") == []
+  })
+}
