@@ -85,6 +85,11 @@ fn finish(site: Site, work: io.Folder, planned: [Step]) {
       :make_team_folder(at) | :mirror_folder(_, at) | :copy_file(_, at) | :copy_link(_, at, _) =>
         move_once(work, staged, site.teams, at)
       :move(path, team) => move_once(site.drive, path, site.teams, Home.owned(team).spot(path).path)
+      :refer(path, team, _) =>
+        move_once(work, staged, site.teams, Home.references(team).spot(path).path)
+      :remove_link(at, text) => if is_link_to(site.teams, at, text) {
+        site.teams.remove(at, durable: false)
+      }
       :repoint(link) => replace_link(site, link, work, staged)
       :sync => sync_folders(site, replace(edit unsynced, Set()))
       :remove_folder(path) => remove_emptied(site.drive, path)
@@ -114,7 +119,7 @@ fn move_once(source: io.Folder, from: Str, destination: io.Folder, to: Str) {
   }
 }
 
-// This is the only step that replaces something, and that's only ever the link that was planned.
+// Replaces only the link that was planned, and nothing that has taken its place.
 fn replace_link(site: Site, link: Repointing, work: io.Folder, staged: Str) {
   if not work.exists(staged) { return }
   folder = site.folder(link.spot.side)

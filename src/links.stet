@@ -1,11 +1,18 @@
 // Works out what a link has to say after the split, to lead where it does now.
+import ./claims { Team }
 import ./names
 import ./routes { Route }
 import ./steps { Home }
 import ./survey { Link, Survey }
 
+// Returns the text of a team's reference to something in the drive that will be in `home`.
+pub fn reference_text(survey: Survey, team: Team, path: Str, home: Home) -> Text {
+  reference = survey.absolute(Home.references(team).spot(path))
+  names.relative(names.parent(reference), survey.absolute(home.spot(path)))
+}
+
 // The split as it looks to a link that ends up in `home`. A copied link prefers its team's copies.
-pub data View { survey: read Survey, home: Home }
+pub data View { survey: read Survey, home: Home, replaced_links: read Set<Text> }
 
 // A link's text is only changed if something on its route goes another way.
 pub fn View.text_for(self, link: Link) -> Text {
@@ -17,7 +24,7 @@ pub fn View.text_for(self, link: Link) -> Text {
 fn View.is_intact(self, link: Link, route: Route) -> Bool {
   start = if link.is_absolute() { Home.old_drive } else { @home }
   route.passed.all(place => @has_part_in(place, start))
-    and route.stops.all(place => @home_of(place) == start)
+    and route.stops.all(place => @home_of(place) == start and not @replaced_links.has(place))
     and @home_of(route.target) == start
 }
 

@@ -3,8 +3,8 @@ import ./branches
 import ./claims { Claim, Team }
 import ./links { View }
 import ./names
-import ./steps { Home, Repointing, Step }
-import ./survey { Survey }
+import ./steps { Home, Repointing, Spot, Step }
+import ./survey { Link, Survey }
 import ./tree { Entry }
 
 // Any one of these stops the whole split before it begins.
@@ -15,8 +15,9 @@ pub type Obstacle =
 pub type Plan {
   pub steps: List<Step> = [],
   pub obstacles: List<Obstacle> = [],
-  pub copied: List<(Size, Team)> = [],  // The largest branches that are copied in full.
-  pub late: List<(Claim, Team)> = [],   // Claims on what an earlier split gave to another team.
+  pub copied: List<(Size, Team)> = [],    // The largest branches that are copied in full.
+  pub late: List<(Claim, Team)> = [],     // Claims on what an earlier split gave to another team.
+  pub replaced_links: Set<Text> = Set(),  // The absolute paths of references that become folders.
   seen_folders: Set<Text> = Set(),
   folders: List<Step> = [],
   tidying: List<Step> = [],
@@ -26,8 +27,10 @@ pub fn make(survey: Survey) -> Plan {
   var plan = Plan {}
   plan.check_claims(survey)
   plan.add_moves(survey)
+  copiers = survey.teams_asking(:to_copy)
+  for team in survey.teams_asking(:to_refer).union(copiers) { plan.add_references(survey, team) }
+  for team in copiers { plan.add_copies(survey, team) }
   plan.add_repointing(survey)
-  for team in survey.teams_asking(:to_copy) { plan.add_copies(survey, team) }
   plan.order_steps()
   plan
 }
@@ -82,17 +85,53 @@ fn Plan.add_move(edit self, survey: Survey, entry: Entry, team: Team) {
 
 fn Plan.add_repointing(edit self, survey: Survey) {
   for _, link in survey.links {
-    home = match survey.locate(survey.absolute(link.spot)) {
+    place = survey.absolute(link.spot)
+    if @replaced_links.has(place) { continue }
+    home = match survey.locate(place) {
       some(at) => survey.settled.home(at)
       none => Home.old_drive
     }
 
-    text = View { survey, home }.text_for(link)
+    text = @link_text(survey, link, home)
     if text != link.text {
       spot = link.spot_in(home)
       @steps.push(:repoint(Repointing { original: link.spot, spot, from: link.text, to: text }))
     }
   }
+}
+
+fn Plan.link_text(self, survey: Survey, link: Link, home: Home) -> Text {
+  View { survey, home, replaced_links: @replaced_links }.text_for(link)
+}
+
+// A branch that ends up in one place gets one link. Any other gets a folder of links to its parts.
+fn Plan.add_references(edit self, survey: Survey, team: Team) {
+  home = Home.references(team)
+  entries = survey.drive.entries
+  destinations: List<Home?> = List.filled_by(entries.size, at => {
+    if at == 0 or not survey.is_referred_to(at, team) { return none }
+    if survey.has_folder(home, entries[at].path) { none } else { survey.settled.home(at) }
+  })
+
+  tops = Set.of(branches.largest_uniform(survey.drive.ends(), destinations))
+  var at = 0
+  while at < entries.size {
+    entry = entries[at]
+    if tops.has(at) {
+      if not survey.has(home, entry.path) { @add_reference(survey, at, team) }
+      at = entry.end
+    } else {
+      if survey.is_referred_to(at, team) { @provide_folder(survey, home, at) }
+      at += 1
+    }
+  }
+}
+
+fn Plan.add_reference(edit self, survey: Survey, at: Size, team: Team) {
+  entry = survey.drive.entries[at]
+  @provide_folder(survey, :references(team), entry.parent)
+  text = links.reference_text(survey, team, entry.path, survey.settled.home(at))
+  @steps.push(:refer(entry.path, team, text))
 }
 
 // A copy that's already there is the team's to change, so it's never made again.
@@ -106,7 +145,7 @@ fn Plan.add_copies(edit self, survey: Survey, team: Team) {
     place = home.spot(entry.path).path
     if entry.kind is :file { @steps.push(:copy_file(entry.path, place)) }
     if survey.links.get(Home.old_drive.spot(entry.path)) is some(link) {
-      @steps.push(:copy_link(entry.path, place, View { survey, home }.text_for(link)))
+      @steps.push(:copy_link(entry.path, place, @link_text(survey, link, home)))
     }
   }
 
@@ -124,6 +163,7 @@ fn Plan.provide_folder(edit self, survey: Survey, home: Home, folder: Size) {
     @folders.push(:make_team_folder(names.parent(at)))
   }
 
+  if home is :references(team) { @replace_reference(survey, team, entry.path) }
   if @needs_folder(survey, at) {
     @folders.push(:mirror_folder(entry.path, at))
 
@@ -132,11 +172,22 @@ fn Plan.provide_folder(edit self, survey: Survey, home: Home, folder: Size) {
   }
 }
 
+// An earlier split's link to a branch makes way for a folder, if the branch is now to be divided.
+fn Plan.replace_reference(edit self, survey: Survey, team: Team, path: Str) {
+  spot = Home.references(team).spot(path)
+  text = links.reference_text(survey, team, path, :old_drive)
+  if survey.teams.kind_of(spot.path) == :link(text) {
+    @folders.push(:remove_link(spot.path, text))
+    @replaced_links.add(survey.absolute(spot))
+  }
+}
+
 // Returns true the first time that it's asked about a folder that doesn't exist.
 fn Plan.needs_folder(edit self, survey: Survey, at: Str) -> Bool {
   if @seen_folders.has(at) { return false }
   @seen_folders.add(at)
   kind = survey.teams.kind_of(at) else return true
+  if @replaced_links.has(survey.absolute(Spot { side: :teams, path: at })) { return true }
   if kind is not :folder { @obstacles.push(:taken(at)) }
   false
 }

@@ -11,6 +11,7 @@ const items: List<Text> = ["a/f", "a/g/h", "a/link -> g/h", "a/tie", "b/f", "lin
 
 const submitted: List<Text> = [
   "web: own a", "web: own a/tie", "pay: own a/tie", "pay: own a/g", "pay: own b/f", "web: copy b",
+  "pay: refer a",
 ]
 
 const left: List<Text> = ["a/tie", "link -> ../teams/pay/owned/b/f"]
@@ -18,6 +19,8 @@ const left: List<Text> = ["a/tie", "link -> ../teams/pay/owned/b/f"]
 const divided: List<Text> = [
   "pay/owned/a/g/h",
   "pay/owned/b/f",
+  "pay/references/a/f -> ../../../web/owned/a/f",
+  "pay/references/a/link -> ../../../web/owned/a/link",
   "web/copies/b/f",
   "web/owned/a/f",
   "web/owned/a/link -> ../../../pay/owned/a/g/h",
@@ -27,7 +30,7 @@ fn start_afresh() {
   io.remove_tree("drive")
   io.remove_tree("teams")
   make("drive", items.map(item => item[..]))
-  make("teams", [])
+  make("teams", ["pay/references/a -> ../../../drive/a"])  // As an earlier split would leave it.
 }
 
 fn with_drive(scene: fn()) {

@@ -13,7 +13,7 @@ pub fn describe(survey: Survey, planned: Plan) -> Text {
     text.add(line("copy", "{show_entry(survey.drive, top)} to {names.show(team)}"))
   }
 
-  text.add(describe_unmended_links(survey))
+  text.add(describe_unmended_links(survey, planned))
   text.add(describe_leftovers(survey.drive, survey.settled))
   for (late, owner) in planned.late {
     text.add(line("late", "{show_claim(late)} has already moved to {names.show(owner)}"))
@@ -26,6 +26,7 @@ pub fn describe(survey: Survey, planned: Plan) -> Text {
 fn describe_step(drive: Tree, step: Step) -> Text? {
   match step {
     :move(path, team) => line("move", "{show_path(drive, path)} to {names.show(team)}")
+    :refer(path, team, _) => line("refer", "{show_path(drive, path)} for {names.show(team)}")
     :repoint(link) => {
       change = "from {names.show(link.from)} to {names.show(link.to)}"
       line("repoint", "{show_spot(link.original)} {change}")
@@ -34,9 +35,10 @@ fn describe_step(drive: Tree, step: Step) -> Text? {
   }
 }
 
-fn describe_unmended_links(survey: Survey) -> Text {
+fn describe_unmended_links(survey: Survey, planned: Plan) -> Text {
   var text = ""
   for _, link in survey.links {
+    if planned.replaced_links.has(survey.absolute(link.spot)) { continue }
     if link.route is some(route) {
       if survey.locate(route.target) is some(at) and survey.settled.is_divided(at) {
         folder = show_entry(survey.drive, at)

@@ -5,7 +5,7 @@ import ./rules { Bid, Verdict }
 import ./steps { Home }
 import ./tree { Tree }
 
-data Ruling { bids: List<Bid>, verdict: Verdict, copiers: Set<Team> }
+data Ruling { bids: List<Bid>, verdict: Verdict, copiers: Set<Team>, referrers: Set<Team> }
 
 // Both lists have an item for each entry of the drive.
 pub type Settlement {
@@ -51,7 +51,8 @@ fn bid_for(submitted: Claim) -> Bid {
 
 fn rule_on(take bids: List<Bid>) -> Ruling {
   copiers = Set.of(rules.standing(bids, :to_copy).map(bid => bid.team))
-  Ruling { verdict: rules.decide(bids), copiers, bids }
+  referrers = Set.of(rules.standing(bids, :to_refer).map(bid => bid.team))
+  Ruling { verdict: rules.decide(bids), copiers, referrers, bids }
 }
 
 pub fn Settlement.verdict(self, at: Size) -> read Verdict { @rulings[at].verdict }
@@ -61,6 +62,10 @@ pub fn Settlement.owner(self, at: Size) -> Team? {
 }
 
 pub fn Settlement.wants_copy(self, at: Size, team: Str) -> Bool { @rulings[at].copiers.has(team) }
+
+pub fn Settlement.wants_reference(self, at: Size, team: Str) -> Bool {
+  @rulings[at].referrers.has(team)
+}
 
 // The top of the old drive remains even if nothing is left in it.
 pub fn Settlement.has_part_in(self, at: Size, home: Home) -> Bool {

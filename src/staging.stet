@@ -25,8 +25,9 @@ pub fn prepare(site: Site, work: io.Folder, planned: [Step]) {
       :mirror_folder(path, _) => mirror_folder(site.drive.subfolder(path), work, name)
       :copy_file(path, _) => copy_file(site.drive.open(path), work, name)
       :copy_link(path, _, text) => remake_link(site, Home.old_drive.spot(path), text, work, name)
+      :refer(_, _, text) => make_link(work, name, text)
       :repoint(link) => remake_link(site, link.original, link.to, work, name)
-      :move(_, _) | :sync | :remove_folder(_) | :set_mode(_, _) => {}
+      :move(_, _) | :remove_link(_, _) | :sync | :remove_folder(_) | :set_mode(_, _) => {}
     }
   }
 

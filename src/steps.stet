@@ -32,6 +32,8 @@ pub type Step =
   | move(path: Text, team: Team)
   | copy_file(path: Text, at: Text)
   | copy_link(path: Text, at: Text, text: Text)
+  | refer(path: Text, team: Team, text: Text)
+  | remove_link(at: Text, text: Text)
   | repoint(Repointing)
   | sync  // The steps before this are durable before any later one begins.
   | remove_folder(path: Text)
@@ -44,6 +46,8 @@ pub fn Step.changed_folders(self) -> List<Spot> {
       Spot { side: :teams, path: at }.parent(),
     ]
     :move(path, team) => [Home.old_drive.spot(path).parent(), Home.owned(team).spot(path).parent()]
+    :refer(path, team, _) => [Home.references(team).spot(path).parent()]
+    :remove_link(at, _) => [Spot { side: :teams, path: at }.parent()]
     :repoint(link) => [link.spot.parent()]
     :sync => []
     :remove_folder(path) => [Home.old_drive.spot(path).parent()]

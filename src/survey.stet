@@ -43,14 +43,22 @@ pub fn Survey.teams_asking(self, ask: Ask) -> Set<Team> {
   Set.of(@submitted.filter(each => each.ask == ask).map(each => each.team))
 }
 
-// A pipe, a socket or a device has no contents to copy.
+// A pipe, a socket or a device has no contents to copy, so it's referred to instead.
 pub fn Survey.is_copied(self, at: Size, team: Str) -> Bool {
   @settled.wants_copy(at, team) and @drive.entries[at].kind is not :special
+}
+
+pub fn Survey.is_referred_to(self, at: Size, team: Str) -> Bool {
+  @settled.wants_reference(at, team) or (@settled.wants_copy(at, team) and not @is_copied(at, team))
 }
 
 // Whether a team's home already has something for this path of the drive's.
 pub fn Survey.has(self, home: Home, path: Str) -> Bool {
   @teams.find(home.spot(path).path) is not none
+}
+
+pub fn Survey.has_folder(self, home: Home, path: Str) -> Bool {
+  @teams.kind_of(home.spot(path).path) is some(:folder)
 }
 
 pub fn Survey.absolute(self, spot: Spot) -> Text {

@@ -1,0 +1,52 @@
+// Claims to refer, through the real main.
+import file_details
+import io
+import server/scenarios
+import ./helpers { apply, contents, make, submit, with_drive }
+
+test "a branch that stays together gets one link, wherever it ends up" with scenarios {
+  with_drive(["a/f", "b/f"], ["web: own a", "pay: refer ."], () => {
+    expect apply()
+      == ["move      a/ to web", "refer     a/ for pay", "refer     b/ for pay", "unclaimed b/"]
+    expect contents("teams/pay/references") == ["a -> ../../web/owned/a", "b -> ../../../drive/b"]
+    expect apply() == ["unclaimed b/"]
+  })
+}
+
+test "a divided branch gets a link to each part" with scenarios {
+  with_drive(["a/f", "a/g/h"], ["web: own a", "ops: own a/g", "pay: refer a"], () => {
+    _ = apply()
+    expect contents("teams/pay/references")
+      == ["a/f -> ../../../web/owned/a/f", "a/g -> ../../../ops/owned/a/g"]
+  })
+}
+
+test "a team's most specific claim says what it gets" with scenarios {
+  with_drive(["a/b/f", "a/b/g", "a/h"], ["web: own a", "web: copy a/b", "web: refer a/b/g"], () => {
+    _ = apply()
+    expect contents("teams/web")
+      == ["copies/a/b/f", "owned/a/h", "references/a/b/g -> ../../../../../drive/a/b/g"]
+  })
+}
+
+test "a reference to a disputed branch follows its parts when it's divided" with scenarios {
+  with_drive(["a/f", "a/g"], ["web: own a", "ops: own a", "pay: refer a"], () => {
+    _ = apply()
+    make("teams", ["pay/shortcut -> references/a/g"])
+    submit(["web: own a", "ops: own a/g", "pay: refer a"])
+    expect not apply().any(line => line.starts_with("partial"))
+    expect contents("teams/pay") == [
+      "references/a/f -> ../../../web/owned/a/f",
+      "references/a/g -> ../../../ops/owned/a/g",
+      "shortcut -> ../ops/owned/a/g",
+    ]
+  })
+}
+
+test "a pipe can't be copied, so it's referred to" with scenarios {
+  with_drive(["a/f"], ["pay: copy a"], () => {
+    file_details.make_pipe("drive/a/pipe", 0o600)
+    expect apply().has("refer     a/pipe for pay")
+    expect io.stat("teams/pay/references/a/pipe")?.kind == :pipe
+  })
+}
