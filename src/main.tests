@@ -139,3 +139,27 @@ test "each part of a divided folder is as private as it was" with scenarios {
     expect (part.mode, part.user, part.group) == (0o2750, 7, 8)
   })
 }
+
+test "a file doesn't go to two teams under two names" with scenarios {
+  with_drive(["a/f", "a/g", "b/h"], ["web: own a", "pay: own b"], () => {
+    file_details.make_hard_link("drive/a/f", "drive/b/same")
+    file_details.make_hard_link("drive/a/g", "drive/a/same")
+    expect helpers.apply() == [
+      "move      a/g to web",
+      "move      a/same to web",
+      "move      b/h to pay",
+      "disputed  a/f between pay, web (it has hard links)",
+      "disputed  b/same between pay, web (it has hard links)",
+    ]
+    expect metadata("teams/web/owned/a/g").links == 2
+  })
+}
+
+test "nor does it in two splits" with scenarios {
+  with_drive(["f"], ["web: own f"], () => {
+    file_details.make_hard_link("drive/f", "drive/same")
+    expect helpers.apply() == ["move      f to web", "unclaimed same"]
+    submit(["pay: own same"])
+    expect helpers.apply() == ["disputed  same between pay, web (it has hard links)"]
+  })
+}

@@ -73,7 +73,8 @@ fn describe_leftovers(drive: Tree, settled: Settlement) -> Text {
   for top in settled.leftovers(drive) {
     if settled.verdict(top) is :disputed(teams) {
       rivals = teams.keys().sorted().map(team => names.show(team)).join(", ")
-      disputed.add(line("disputed", "{show_entry(drive, top)} between {rivals}"))
+      note = if drive.entries[top].shared_inode is none { "" } else { " (it has hard links)" }
+      disputed.add(line("disputed", "{show_entry(drive, top)} between {rivals}{note}"))
     } else {
       unclaimed.add(line("unclaimed", show_entry(drive, top)))
     }

@@ -70,6 +70,14 @@ pub fn Verdict.among(take teams: Set<Team>) -> Verdict {
   }
 }
 
+pub fn Verdict.teams(self) -> Set<Team> {
+  match self {
+    :unclaimed => Set()
+    :owned(owner) => Set.of([owner])
+    :disputed(teams) => teams
+  }
+}
+
 spec fn Verdict.involves(self, team: Team) -> Bool {
   match self {
     :unclaimed => false

@@ -3,7 +3,7 @@ import ./branches
 import ./claims { Claim, Team }
 import ./rules { Bid, Verdict }
 import ./steps { Home }
-import ./tree { Tree }
+import ./tree { Inode, Tree }
 
 data Ruling { bids: List<Bid>, verdict: Verdict, copiers: Set<Team>, referrers: Set<Team> }
 
@@ -13,7 +13,7 @@ pub type Settlement {
   parts: List<List<Home>>,        // The homes that get the entry, or a part of it.
 }
 
-pub fn settle(drive: Tree, submitted: [Claim]) -> Settlement {
+pub fn settle(drive: Tree, teams: Tree, submitted: [Claim]) -> Settlement {
   by_path = submitted.group_by(each => each.path)
   unclaimed = Frozen.of(rule_on([]))
   var rulings = List<Frozen<Ruling>>()
@@ -25,7 +25,30 @@ pub fn settle(drive: Tree, submitted: [Claim]) -> Settlement {
     })
   }
 
+  reconcile_hard_links(drive, teams, edit rulings)
   Settlement { parts: find_parts(drive, rulings), rulings }
+}
+
+// A file can't have two owners under two names. So all the teams that would get one of its names,
+// or already have one, are in dispute over those that are claimed.
+fn reconcile_hard_links(drive: Tree, teams: Tree, edit rulings: List<Frozen<Ruling>>) {
+  var contenders = Map<Inode, Set<Team>>()
+  for entry in teams.entries {
+    if entry.shared_inode is some(inode) and steps.owner_of(entry.path) is some(team) {
+      contenders.get_or_insert(inode, Set()).add(team)
+    }
+  }
+
+  for at, entry in drive.entries {
+    inode = entry.shared_inode else continue
+    contenders.get_or_insert(inode, Set()).add_all(rulings[at].verdict.teams())
+  }
+
+  for at, entry in drive.entries {
+    inode = entry.shared_inode else continue
+    if rulings[at].verdict is :unclaimed { continue }
+    rulings[at].edit_value(ruling => { ruling.verdict = Verdict.among(contenders[inode]) })
+  }
 }
 
 // A folder that nobody owns is only kept where it's needed to hold something.

@@ -22,6 +22,12 @@ pub fn Home.spot(self, path: Str) -> Spot {
   Spot { side: :teams, path: names.join(section, path) }
 }
 
+// Returns the team that owns what's at a path in the teams' folder, if it's among its owned files.
+pub fn owner_of(at: Str) -> Team? {
+  [team, "owned", ..] = names.parts(at) else return none
+  team
+}
+
 // The link is at `original` before the moves, and at `spot` after them.
 pub data Repointing { original: Spot, spot: Spot, from: Text, to: Text }
 

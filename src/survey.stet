@@ -28,7 +28,7 @@ pub fn Survey.new(take drive: Tree, take teams: Tree, take submitted: List<Claim
   trees = Trees { drive, teams }
   found = find_links(trees, :drive, drive) + find_links(trees, :teams, teams)
   links = Map.of(found, link => (link.spot, link))
-  Survey { settled: settlement.settle(drive, submitted), drive, teams, submitted, links }
+  Survey { settled: settlement.settle(drive, teams, submitted), drive, teams, submitted, links }
 }
 
 fn find_links(trees: Trees, side: Side, within: Tree) -> List<Link> {

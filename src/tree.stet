@@ -8,12 +8,15 @@ import unix
 pub type Mode = Int where 0 <= it <= 0o7777
 pub type Kind = folder | file | link(target: Text) | special
 
+pub data Inode { device: Int, number: Int }
+
 pub data Entry {
   path: Text,
   kind: Kind,
   mode: Mode,
-  parent: Size,  // The top is its own parent.
-  end: Size,     // The position after the last thing inside it.
+  shared_inode: Inode?,  // Only set for a file that has other names, which are hard links.
+  parent: Size,          // The top is its own parent.
+  end: Size,             // The position after the last thing inside it.
 }
 
 // The top is at position 0, and each folder comes just before its contents.
@@ -66,8 +69,18 @@ pub fn scan(folder: io.Folder, root: Str, leaving_out: Str = "") -> Tree {
 }
 
 fn Tree.add(edit self, path: Str, take kind: Kind, metadata: unix.Metadata, parent: Size) {
+  has_other_names = kind is not :folder and metadata.links > 1
+  inode = Inode { device: metadata.device, number: metadata.inode }
+  shared_inode = if has_other_names { some(inode) } else { none }
   @positions[path] = @entries.size
-  @entries.push(Entry { path, kind, mode: metadata.mode, parent, end: @entries.size + 1 })
+  @entries.push(Entry {
+    path,
+    kind,
+    mode: metadata.mode,
+    shared_inode,
+    parent,
+    end: @entries.size + 1,
+  })
 }
 
 fn read_kind(found: file_trees.WalkEntry, metadata: unix.Metadata) -> Kind {
