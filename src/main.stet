@@ -3,6 +3,7 @@
 import cli
 import io
 import system
+import ./access
 import ./claims
 import ./journal
 import ./names
@@ -51,7 +52,8 @@ fn show_plan(opened: Site, claims_folder: Path) -> Plan {
   drive = tree.scan(opened.drive, opened.drive_root)
   teams = tree.scan(opened.teams, opened.teams_root, leaving_out: journal.work_folder)
   survey = Survey(drive, teams, submitted)
-  planned = plan.make(survey)
+  var planned = plan.make(survey)
+  planned.obstacles.append(access.find_obstacles(opened, survey, planned.steps))
   io.write_stdout(report.describe(survey, planned))
   if not planned.obstacles.is_empty() { fail Blocked {} }
   planned

@@ -1,7 +1,7 @@
 // These tests run the real main on a simulated machine.
 import file_details
 import io
-import server/scenarios { CommandResult, run_command }
+import server/scenarios { CommandResult, main_host, run_command }
 import ./helpers { contents, make, metadata, submit, with_drive }
 
 const plan_command = "plan drive claims teams"
@@ -161,5 +161,25 @@ test "nor does it in two splits" with scenarios {
     expect helpers.apply() == ["move      f to web", "unclaimed same"]
     submit(["pay: own same"])
     expect helpers.apply() == ["disputed  same between pay, web (it has hard links)"]
+  })
+}
+
+test "a folder that can't be changed blocks the split" with scenarios {
+  with_drive(["a/b/c/link -> ../../../f", "f"], ["web: own a/b"], () => {
+    folder = each("a", "a/b", "a/b/c")
+    file_details.set_metadata(io.Folder.open_to_edit("drive"), folder, mode: 0o555)
+    outcome = run_command(each(plan_command, apply_command))
+    expect outcome.exit_code == 1 and contents("teams") == []
+    expect outcome.stdout.ends_with("blocked   {folder} has to be changed, and this user may not\n")
+  })
+}
+
+test "a move to another disk blocks the split" with scenarios {
+  with_drive(["a/"], ["web: own a"], () => {
+    main_host().edit_disk(disk => disk.mount("drive/a"))
+    expect run_command(apply_command) == blocked([
+      "move      a/ to web",
+      "blocked   a isn't on the same mount as the teams' folder",
+    ])
   })
 }

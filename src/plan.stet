@@ -11,6 +11,8 @@ import ./tree { Entry }
 pub type Obstacle =
   | matches_nothing(Claim)  // If it's mistyped, a broader claim would get its files.
   | taken(at: Text)
+  | read_only(folder: Spot)
+  | other_volume(folder: Spot)
 
 pub type Plan {
   pub steps: List<Step> = [],

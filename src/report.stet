@@ -61,6 +61,8 @@ fn explain(obstacle: Obstacle) -> Text {
   match obstacle {
     :matches_nothing(submitted) => "{show_claim(submitted)} isn't in the drive"
     :taken(at) => "{names.show(at)} is in the way, in the teams' folder"
+    :read_only(folder) => "{show_spot(folder)} has to be changed, and this user may not"
+    :other_volume(folder) => "{show_spot(folder)} isn't on the same mount as the teams' folder"
   }
 }
 

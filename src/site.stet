@@ -1,7 +1,7 @@
 // Opens the old drive and the teams' folder, and keeps other runs out of them.
 import io
 import ./names
-import ./steps { Side }
+import ./steps { Side, Spot }
 
 // Every change goes through these handles, so none follows a link or leaves the two folders.
 pub type Site {
@@ -9,6 +9,7 @@ pub type Site {
   pub readonly teams: io.Folder,
   pub readonly drive_root: Text,
   pub readonly teams_root: Text,
+  paths: (Path, Path),
   locks: (io.Lock, io.Lock),
 }
 
@@ -20,27 +21,44 @@ pub table Refusal | message: Str {
   damaged_journal | "the journal of an interrupted split is damaged"
 }
 
+// Runs that only read share the folders. One that edits waits until it has them to itself.
 pub fn Site.open_to_read(drive: Path, teams: Path) -> Site {
-  lock(io.Folder.open_to_read(drive), io.Folder.open_to_read(teams), roots(drive, teams), true)
+  lock(
+    io.Folder.open_to_read(drive),
+    io.Folder.open_to_read(teams),
+    (drive, teams),
+    is_shared: true,
+  )
 }
 
 pub fn Site.open_to_edit(drive: Path, teams: Path) -> Site {
-  lock(io.Folder.open_to_edit(drive), io.Folder.open_to_edit(teams), roots(drive, teams), false)
+  lock(
+    io.Folder.open_to_edit(drive),
+    io.Folder.open_to_edit(teams),
+    (drive, teams),
+    is_shared: false,
+  )
 }
 
-fn roots(drive: Path, teams: Path) -> (Text, Text) {
-  drive_root = io.real_path(drive)
-  teams_root = io.real_path(teams)
-  if (names.below(drive_root, teams_root) else names.below(teams_root, drive_root)) is not none {
-    fail Refusal.nested
-  }
+fn lock(
+  take drive: io.Folder,
+  take teams: io.Folder,
+  paths: (Path, Path),
+  is_shared: Bool,
+) -> Site {
+  drive_root = io.real_path(paths.0)
+  teams_root = io.real_path(paths.1)
+  is_nested =
+    (names.below(drive_root, teams_root) else names.below(teams_root, drive_root)) is not none
+  if is_nested or drive.stat() == teams.stat() { fail Refusal.nested }
 
-  (drive_root, teams_root)
-}
-
-fn lock(take drive: io.Folder, take teams: io.Folder, real: (Text, Text), is_shared: Bool) -> Site {
   locks = (drive.lock(shared: is_shared), teams.lock(shared: is_shared))
-  Site { drive, teams, drive_root: real.0, teams_root: real.1, locks }
+  Site { drive, teams, drive_root, teams_root, paths, locks }
+}
+
+pub fn Site.path_of(self, spot: Spot) -> Path? {
+  top = if spot.side is :drive { @paths.0 } else { @paths.1 }
+  if spot.path.is_empty() { top } else { top.inside(spot.path) }
 }
 
 pub fn Site.folder(self, side: Side) -> read io.Folder {

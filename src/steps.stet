@@ -61,4 +61,4 @@ pub fn Step.changed_folders(self) -> List<Spot> {
   }
 }
 
-fn Spot.parent(self) -> Spot { Spot { side: @side, path: names.parent(@path) } }
+pub fn Spot.parent(self) -> Spot { Spot { side: @side, path: names.parent(@path) } }

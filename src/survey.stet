@@ -61,8 +61,10 @@ pub fn Survey.has_folder(self, home: Home, path: Str) -> Bool {
   @teams.kind_of(home.spot(path).path) is some(:folder)
 }
 
-pub fn Survey.absolute(self, spot: Spot) -> Text {
-  names.join(if spot.side is :drive { @drive.root } else { @teams.root }, spot.path)
+pub fn Survey.absolute(self, spot: Spot) -> Text { names.join(@tree(spot.side).root, spot.path) }
+
+pub fn Survey.tree(self, side: Side) -> read Tree {
+  if side is :drive { @drive } else { @teams }
 }
 
 // Returns the position of an absolute path, if it's in the drive.
