@@ -69,3 +69,10 @@ test "a team's link to a disputed file follows it once that's settled" with scen
     expect io.read_text("teams/web/owned/a/link") == "f"
   })
 }
+
+test "a link that stays with its file is still cut if a link on the way doesn't" with scenarios {
+  with_drive(["one -> short/f", "p/f", "short -> p"], ["web: own .", "pay: own short"], () => {
+    _ = apply()
+    expect contents("teams/web/owned") == ["one -> p/f", "p/f"]
+  })
+}
