@@ -1,7 +1,30 @@
 #!/bin/sh
-# Runs the built program, $PROGRAM, on a real disk. It starts in an empty folder.
+# Runs the README's example with the built program, $PROGRAM. It starts in an empty folder.
 set -eu
 
-mkdir -p drive/site claims teams
-echo 'own site' > claims/web.claims
-test "$("$PROGRAM" plan drive claims teams)" = 'move      site/ to web'
+mkdir -p drive/site drive/brand drive/budget drive/party claims teams
+touch drive/site/index.html drive/budget/2027.ods drive/party/quiz.odt
+echo logo > drive/brand/logo.svg
+ln -s ../brand/logo.svg drive/site/logo.svg
+printf 'own site\nown budget\ncopy brand\n' > claims/web.claims
+printf 'own brand\nown budget\nrefer site\n' > claims/design.claims
+
+cat > expected <<'END'
+move      brand/ to design
+move      site/ to web
+refer     site/ for design
+repoint   site/logo.svg from ../brand/logo.svg to ../../../design/owned/brand/logo.svg
+copy      brand/ to web
+disputed  budget/ between design, web
+unclaimed party/
+END
+
+"$PROGRAM" plan drive claims teams > planned
+diff expected planned
+test -z "$(ls -A teams)"
+
+"$PROGRAM" apply drive claims teams > applied
+diff expected applied
+test "$(echo drive/* teams/*/*)" = \
+  'drive/budget drive/party teams/design/owned teams/design/references teams/web/copies teams/web/owned'
+test "$(cat teams/design/references/site/logo.svg)" = logo

@@ -1,0 +1,120 @@
+#!/usr/bin/env python3
+"""Runs the built program on what the simulated disk can't show."""
+import errno
+import os
+import struct
+import subprocess
+import time
+from pathlib import Path
+
+APPLY = [os.environ["PROGRAM"], "apply", "drive", "claims", "teams"]
+TOP = Path.cwd()
+
+
+def begin(name, **claims):
+    for folder in ("drive", "claims", "teams"):
+        (TOP / name / folder).mkdir(parents=True)
+    os.chdir(TOP / name)
+    for team, text in claims.items():
+        Path(f"claims/{team}.claims").write_text(text)
+
+
+def apply():
+    return subprocess.run(APPLY, check=True, stdout=subprocess.PIPE, text=True).stdout
+
+
+def awkward_names():
+    begin("names", web='own "\\xff\\x0a"')
+    os.mkdir(b"drive/\xff\n")
+    os.symlink(b"\xff\n", b"drive/\x1b[2J")
+    assert apply().splitlines()[::2] == ['move      "\\xff\\x0a/" to web', 'unclaimed "\\x1b[2J"']
+    assert os.readlink(b"drive/\x1b[2J") == b"../teams/web/owned/\xff\n"
+
+
+def acl(user_bits):
+    """Returns an ACL that gives user 7 these rights, and the file's group none."""
+    entries = [(1, 7, -1), (2, user_bits, 7), (4, 0, -1), (16, 7, -1), (32, 0, -1)]
+    return struct.pack("<I", 2) + b"".join(struct.pack("<HHi", *entry) for entry in entries)
+
+
+def access_lists():
+    begin("acls", web="own hr/a", pay="own hr/b\ncopy hr/a")
+    os.makedirs("drive/hr/b")
+    Path("drive/hr/a").write_text("a")
+    try:
+        os.setxattr("teams", "system.posix_acl_default", acl(7))  # Nothing may inherit this.
+    except OSError as error:
+        if error.errno != errno.EOPNOTSUPP:
+            raise
+        return print("this disk has no ACLs")
+
+    os.setxattr("drive/hr", "system.posix_acl_access", acl(5))
+    os.setxattr("drive/hr", "system.posix_acl_default", acl(4))
+    os.setxattr("drive/hr/a", "user.note", b"draft")
+    apply()
+    for part in ("teams/web/owned/hr", "teams/pay/owned/hr", "teams/pay/copies/hr"):
+        assert os.getxattr(part, "system.posix_acl_access") == acl(5)
+        assert os.getxattr(part, "system.posix_acl_default") == acl(4)
+    assert os.getxattr("teams/pay/copies/hr/a", "user.note") == b"draft"
+    for plain in ("teams/pay/copies/hr/a", "teams/pay/copies"):
+        assert "system.posix_acl_access" not in os.listxattr(plain)
+
+
+def sparse_file():
+    begin("sparse", web="copy disk.img")
+    with open("drive/disk.img", "wb") as file:
+        file.seek(1 << 27)
+        file.write(b"middle")
+        file.truncate(1 << 28)
+    apply()
+    subprocess.run(["cmp", "drive/disk.img", "teams/web/copies/disk.img"], check=True)
+    assert os.stat("teams/web/copies/disk.img").st_blocks * 512 < 1 << 23
+
+
+def path_beyond_the_kernels_limit():
+    names = ["d" * 200] * 30
+    begin("deep", web="own .", pay="copy .\nown " + "/".join(names) + "/g")
+    os.chdir("drive")
+    for name in names:
+        os.mkdir(name)
+        os.chdir(name)
+    Path("f").write_text("f")
+    Path("g").write_text("g")
+    os.chdir(TOP / "deep")
+    apply()
+    assert os.listdir("drive") == []
+    for home, name in (("web/owned", "f"), ("pay/owned", "g"), ("pay/copies", "f")):
+        os.chdir(TOP / "deep/teams" / home)
+        for folder in names:
+            os.chdir(folder)
+        assert os.listdir() == [name] and Path(name).read_text() == name
+
+
+def large_drive_with_a_kill():
+    folders, files = 300, 100
+    begin("large", web="own .", pay="".join(f"own {i}/0\n" for i in range(folders)), ops="refer .")
+    for i in range(folders):
+        os.mkdir(f"drive/{i}")
+        for j in range(files):
+            Path(f"drive/{i}/{j}").write_text(f"{i}/{j}")
+        os.symlink("0", f"drive/{i}/link")
+
+    with subprocess.Popen(APPLY, stdout=subprocess.DEVNULL) as first:
+        while first.poll() is None and not os.path.exists("teams/web/owned/0/1"):
+            time.sleep(0.001)
+        first.kill()
+    apply()
+
+    assert os.listdir("drive") == [] and sorted(os.listdir("teams")) == ["ops", "pay", "web"]
+    for i in range(folders):
+        assert Path(f"teams/web/owned/{i}/link").read_text() == f"{i}/0"
+        assert os.listdir(f"teams/pay/owned/{i}") == ["0"]
+        for j in range(files):
+            assert Path(f"teams/ops/references/{i}/{j}").read_text() == f"{i}/{j}"
+
+
+awkward_names()
+access_lists()
+sparse_file()
+path_beyond_the_kernels_limit()
+large_drive_with_a_kill()
