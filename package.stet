@@ -4,3 +4,6 @@ stet 55 sha384:26ddffcae810c9e652173bd82c143449b901fbec22662ef3d37be99e9c436ea6b
 limits src/main.stet
   may read anything  // A link in the drive can lead anywhere, and is traced.
   may edit $1, $3
+
+  only src/routes may use system.any_path
+  only src/staging may use FileControl.any_link_in

@@ -25,6 +25,9 @@ pub data Unfinished { cause: io.Error }
 pub fn is_pending(site: Site) -> Bool { site.teams.exists("{work_folder}/{journal_name}") }
 
 pub fn carry_out(site: Site, planned: [Step]) {
+  // No step is taken until all that's new has been made, and the journal is saved.
+  claim before finish(_, _, _) { staging.prepare returned _ and io.Folder.save returned _ }
+
   if planned.is_empty() { return }
   site.teams.make_folders(work_folder, mode: 0o700)
   work = open_work_folder(site)

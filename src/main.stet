@@ -32,6 +32,9 @@ Folders is cli.Cli { drive as "DRIVE", claims as "CLAIMS", teams as "TEAMS" }
 data Blocked {}
 
 fn preview(folders: Folders) {
+  // Looking at the plan changes nothing.
+  claim never uses files except [files.read, io.Folder.lock]
+
   opened = Site.open_to_read(folders.drive.path(), folders.teams.path())
   if journal.is_pending(opened) { fail site.Refusal.pending }
   _ = show_plan(opened, folders.claims.path())
@@ -48,6 +51,8 @@ fn apply(folders: Folders) {
 
 // Prints the plan, and returns it unless something blocks it.
 fn show_plan(opened: Site, claims_folder: Path) -> Plan {
+  claim if succeeds { result.obstacles.is_empty() }
+
   submitted = claims.read_folder(claims_folder)
   drive = tree.scan(opened.drive, opened.drive_root)
   teams = tree.scan(opened.teams, opened.teams_root, leaving_out: journal.work_folder)
