@@ -18,3 +18,31 @@
 5. What remains in the old drive is exactly the disputed and unclaimed material.
 6. A link that led to a file before the split leads to that file after it.
 7. Looking at the plan changes nothing, and the split lets nobody read what they couldn't before.
+
+## Other rules
+- If a team claims one path twice, `own` beats `copy`, and `copy` beats `refer`.
+- A claim on a path that's neither in the drive nor already handed out blocks the split, since a
+  broader claim would otherwise get what it meant. Claims don't follow links.
+- A file among the claims that isn't named TEAM.claims is refused, unless it's hidden.
+- Claims only apply to what's still in the old drive. What has moved is never taken back.
+- Files, links and empty folders are material. A folder that the split empties is removed, even if
+  it's unclaimed or disputed, but the top of the drive stays.
+- If a file's hard links would go to different teams, in one split or several, its claimed names
+  are disputed. A name that nobody claims remains.
+- Owners and groups aren't changed to suit a team. Copies, and each part of a divided folder, get
+  the original's permissions, group and ACLs, and its owner if root runs the split. A group that
+  can't be kept stops the split before it begins. Copied files lose their set-ID bits.
+- Folders that are already in TEAMS keep their permissions, and those above DRIVE aren't mirrored.
+  So rule 7 needs TEAMS to be as hard to reach as DRIVE is.
+- A copy or a reference that's already there isn't made again, or removed with its claim.
+- A pipe, a socket or a device can be moved, but a claim to copy one gets a reference.
+- A reference to a branch is one link if the branch stays together, and otherwise a folder of links.
+- A repointed link stays absolute or relative, and goes straight to its target. A copied link leads
+  to its team's copy if that team copies the target too.
+- A link to a divided folder leads to the owner's part, or else to the part that remains, or else
+  to the part of the first team by name.
+- A link that's broken inside the drive keeps its text. One to something that's missing elsewhere
+  keeps its address, since that disk may just be unmounted.
+- A folder that can't be read, in DRIVE or TEAMS, stops the split before it begins.
+- An interrupted split is finished as it was planned, by the same user, before the claims are read
+  again. Until then its journal is in TEAMS/.divide, and `plan` is refused.
