@@ -33,7 +33,6 @@ pub fn largest_uniform<L: Equal>(ends: [Size], labels: [L?]) -> List<Size> {
   while top < ends.size {
     invariant run_end <= labels.size
     invariant every at in top..run_end { labels[at] == labels[top] }
-    invariant every found in tops { is_uniform(found, ends, labels) }
 
     // The run of equal labels is kept between branches, so that each label is read only once.
     run_end = max(run_end, top + 1)

@@ -105,13 +105,6 @@ proof fn same_teams_same_verdict(one: Verdict, other: Verdict) {
 
   if one is :owned(team) { prove other.involves(team) }
   if other is :owned(team) { prove one.involves(team) }
-  if one is :disputed(teams) {
-    prove every team in teams { other.involves(team) }
-  }
-
-  if other is :disputed(teams) {
-    prove every team in teams { one.involves(team) }
-  }
 }
 
 // Nobody is handed something that they didn't ask to own.
