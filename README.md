@@ -71,8 +71,9 @@ TEAMS aren't found or repointed. A million files take about ten seconds and 550 
   the claims nor repeating one matters. Finding those claims, and the check on hard links that
   follows, are only tested.
 - Given each file's verdict, a branch is chosen to move only if everything in it has the same owner.
-  No file is in two such branches, and every owned file is in one. Scanning the drive, and turning
-  those branches into renames, are only tested.
+  No file is in two such branches, and every owned file is in one unless the planner holds it in
+  place. That it only does so to the drive's top and to folders that it merges is only tested, as
+  are scanning the drive and turning the branches into renames.
 - `plan` does nothing to files but read them and take a lock.
 - A new split takes no step until its copies, links and folders are made and its journal is saved.
 

@@ -25,6 +25,6 @@ test -z "$(ls -A teams)"
 
 "$PROGRAM" apply drive claims teams > applied
 diff expected applied
-test "$(echo drive/* teams/*/*)" = \
-  'drive/budget drive/party teams/design/owned teams/design/references teams/web/copies teams/web/owned'
+test "$(echo drive/*)" = 'drive/budget drive/party'
+test "$(cd teams && echo */*)" = 'design/owned design/references web/copies web/owned'
 test "$(cat teams/design/references/site/logo.svg)" = logo
