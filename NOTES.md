@@ -9,6 +9,8 @@
   have two owners. Links inside documents, and Windows shortcuts, aren't read.
 - **Could the teams' folders be on another file system?** Today that's refused, since a branch
   could then not move whole, with its owners, permissions and hard links.
+- **Should a split tighten a team's folder that's more open than the drive's?** Today it's blocked
+  until someone does so by hand, since that also shuts people out of what the team already has.
 
 ## Rules that must always hold
 1. No file is lost or overwritten, even if the split is cut short.
@@ -32,8 +34,11 @@
 - Owners and groups aren't changed to suit a team. Copies, and each part of a divided folder, get
   the original's permissions, group and ACLs, and its owner if root runs the split. A group that
   can't be kept stops the split before it begins. Copied files lose their set-ID bits.
-- Folders that are already in TEAMS keep their permissions, and those above DRIVE aren't mirrored.
-  So rule 7 needs TEAMS to be as hard to reach as DRIVE is.
+- Folders that are already in TEAMS keep their permissions. If something would be put in or below
+  one that lets someone list or enter it whom the drive's folder doesn't, the split is blocked.
+  Anyone is taken to be in any group, and NFSv4 and Samba ACLs have to be the same on both. Root,
+  the user who runs the split and the owner of the drive's folder count as let in already.
+- Folders above DRIVE aren't mirrored, so rule 7 needs TEAMS to be as hard to reach as DRIVE is.
 - A copy or a reference that's already there isn't made again, or removed with its claim.
 - A pipe, a socket or a device can be moved, but a claim to copy one gets a reference.
 - A reference to a branch is one link if the branch stays together, and otherwise a folder of links.

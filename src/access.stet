@@ -1,8 +1,10 @@
-// Asks the system, before a split begins, whether it would refuse any of the steps.
+// Asks the system, before a split begins, whether it would refuse any of the steps, or one would
+// expose something.
 import file_details
 import io
 import unix
 import ./plan { Obstacle }
+import ./privacy
 import ./site { Site }
 import ./steps { Home, Spot, Step }
 import ./survey { Survey }
@@ -28,6 +30,7 @@ pub fn find_obstacles(site: Site, survey: Survey, planned: [Step]) -> List<Obsta
     }
   }
 
+  for folder in privacy.find_exposures(site, planned) { obstacles.push(:too_open(folder)) }
   obstacles
 }
 

@@ -3,7 +3,7 @@ import ./branches
 import ./claims { Claim, Team }
 import ./links { View }
 import ./names
-import ./steps { Home, Repointing, Spot, Step }
+import ./steps { Home, Repointing, Spot, Step, Transfer }
 import ./survey { Link, Survey }
 import ./tree { Entry }
 
@@ -13,6 +13,7 @@ pub type Obstacle =
   | taken(at: Text)
   | read_only(folder: Spot)
   | other_volume(folder: Spot)
+  | too_open(folder: Transfer)
 
 pub type Plan {
   pub steps: List<Step> = [],

@@ -3,7 +3,7 @@ import ./claims { Claim }
 import ./names
 import ./plan { Obstacle, Plan }
 import ./settlement { Settlement }
-import ./steps { Spot, Step }
+import ./steps { Spot, Step, Transfer }
 import ./survey { Survey }
 import ./tree { Tree }
 
@@ -63,7 +63,13 @@ fn explain(obstacle: Obstacle) -> Text {
     :taken(at) => "{names.show(at)} is in the way, in the teams' folder"
     :read_only(folder) => "{show_spot(folder)} has to be changed, and this user may not"
     :other_volume(folder) => "{show_spot(folder)} isn't on the same mount as the teams' folder"
+    :too_open(folder) => explain_exposure(folder)
   }
+}
+
+fn explain_exposure(folder: Transfer) -> Text {
+  (part, original) = (names.show(folder.at), names.show(folder.path))
+  "{part}, in the teams' folder, is open to more people than {original} is"
 }
 
 fn show_claim(submitted: Claim) -> Text {

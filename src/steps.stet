@@ -45,6 +45,27 @@ pub type Step =
   | remove_folder(path: Text)
   | set_mode(at: Text, mode: Mode)
 
+// A path in the old drive, and the place in the teams' folder that stands for it.
+pub data Transfer { path: Text, at: Text }
+
+// Returns what the step gives to a team, if anything.
+pub fn Step.transfer(self) -> Transfer? {
+  match self {
+    :mirror_folder(path, at) | :copy_file(path, at) | :copy_link(path, at, _) => Transfer {
+      path,
+      at,
+    }
+    :move(path, team) => Transfer { path, at: Home.owned(team).spot(path).path }
+    :refer(path, team, _) => Transfer { path, at: Home.references(team).spot(path).path }
+    :make_team_folder(_)
+      | :remove_link(..)
+      | :repoint(_)
+      | :sync
+      | :remove_folder(_)
+      | :set_mode(..) => none
+  }
+}
+
 // Returns the folders whose names or permissions the step changes.
 pub fn Step.changed_folders(self) -> List<Spot> {
   match self {

@@ -9,6 +9,7 @@ from pathlib import Path
 
 APPLY = [os.environ["PROGRAM"], "apply", "drive", "claims", "teams"]
 TOP = Path.cwd()
+USER, GROUP = 2, 8  # The tags of an ACL's named entries.
 
 
 def begin(name, **claims):
@@ -31,9 +32,9 @@ def awkward_names():
     assert os.readlink(b"drive/\x1b[2J") == b"../teams/web/owned/\xff\n"
 
 
-def acl(user_bits):
-    """Returns an ACL that gives user 7 these rights, and the file's group none."""
-    entries = [(1, 7, -1), (2, user_bits, 7), (4, 0, -1), (16, 7, -1), (32, 0, -1)]
+def acl(bits, tag=USER, mask=7, rest=0):
+    """Returns an ACL that gives user or group 7 these rights, and all but the owner `rest`."""
+    entries = sorted([(1, 7, -1), (tag, bits, 7), (4, rest, -1), (16, mask, -1), (32, rest, -1)])
     return struct.pack("<I", 2) + b"".join(struct.pack("<HHi", *entry) for entry in entries)
 
 
@@ -58,6 +59,32 @@ def access_lists():
     assert os.getxattr("teams/pay/copies/hr/a", "user.note") == b"draft"
     for plain in ("teams/pay/copies/hr/a", "teams/pay/copies"):
         assert "system.posix_acl_access" not in os.listxattr(plain)
+    access_lists_changed_between_splits()
+
+
+def access_lists_changed_between_splits():
+    cases = [  # The ACL of the drive's folder, that of the team's, and the exit code.
+        (acl(5), acl(5), 0),
+        (acl(5), acl(0), 0),
+        (acl(0), acl(5, mask=2), 0),
+        (acl(5, GROUP), acl(7, GROUP), 0),
+        (acl(0), acl(5), 1),
+        (acl(4), acl(5), 1),
+        (acl(5, mask=4), acl(5), 1),
+        (acl(5), acl(5, GROUP), 1),
+        (acl(0, GROUP, rest=5), acl(5, GROUP, rest=5), 1),
+        (acl(0, rest=5), acl(0, mask=0, rest=5), 1),
+    ]
+    for number, (original, part, exit_code) in enumerate(cases):
+        begin(f"acls{number}", web="own hr/policy")
+        os.makedirs("drive/hr/policy")
+        Path("drive/hr/pay").touch()
+        apply()
+        os.setxattr("drive/hr", "system.posix_acl_access", original)
+        os.setxattr("teams/web/owned/hr", "system.posix_acl_access", part)
+        Path("claims/web.claims").write_text("own hr")
+        assert subprocess.run(APPLY, capture_output=True).returncode == exit_code, number
+        assert os.path.exists("drive/hr/pay") == (exit_code == 1)
 
 
 def sparse_file():

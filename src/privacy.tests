@@ -1,0 +1,80 @@
+// Changes permissions between two splits, with the real main.
+import file_details
+import io
+import server/scenarios { run_command }
+import ./helpers { apply, contents, metadata, submit, with_drive }
+
+const items: List<Text> = ["hr/policy", "hr/staff/list", "hr/staff/pay"]
+
+// Team a gets all of hr but the pay, which is disputed.
+fn after_first_split(scene: fn()) {
+  submitted: List<Str> = ["a: own hr", "a: own hr/staff/pay", "b: own hr/staff/pay"]
+  with_drive(items.map(item => item[..]), submitted, () => {
+    _ = apply()
+    scene()
+  })
+}
+
+fn set_mode(top: Path, folder: Str, mode: Int) {
+  file_details.set_metadata(io.Folder.open_to_edit(top), folder, mode: mode)
+}
+
+test "nothing moves into or below a folder that's more open than the drive's" with scenarios {
+  after_first_split(() => {
+    folder = each("", "hr", "hr/staff")
+    part = names.join("a/owned", folder)
+    set_mode("drive", folder, 0o700)
+    submit(["a: own hr"])
+    outcome = run_command("{each("plan", "apply")} drive claims teams")
+    expect outcome.exit_code == 1 and contents("drive") == ["hr/staff/pay"]
+    expect outcome.stdout.lines() == [
+      "move      hr/staff/pay to a",
+      "blocked   {part}, in the teams' folder, is open to more people than {names.show(folder)} is",
+    ]
+
+    set_mode("teams", part, 0o700)
+    expect apply() == ["move      hr/staff/pay to a"]
+  })
+}
+
+test "nor if the team has opened its folder, or given it away" with scenarios {
+  after_first_split(() => {
+    set_mode("drive", "hr", 0o750)
+    (mode, user, group) = each((0o751, 0, 0), (0o754, 0, 0), (0o750, 7, 0), (0o750, 0, 8))
+    set_mode("teams", "a/owned/hr", mode)
+    file_details.chown("teams/a/owned/hr", user, group)
+    submit(["a: own hr"])
+    expect run_command("apply drive claims teams").exit_code == 1
+  })
+}
+
+test "a copy or a reference isn't put in such a folder either" with scenarios {
+  word = each("copy", "refer")
+  with_drive(
+    ["hr/policy", each("hr/pay", "hr/pay/", "hr/pay -> x")],
+    ["a: {word} hr/policy"],
+    () => {
+      _ = apply()
+      before = contents("teams")
+      set_mode("drive", "hr", 0o700)
+      submit(["a: {word} hr"])
+      expect run_command("apply drive claims teams").exit_code == 1 and contents("teams") == before
+    },
+  )
+}
+
+test "a folder that gets nothing new doesn't block the split" with scenarios {
+  after_first_split(() => {
+    set_mode("drive", "hr", 0o700)
+    expect apply() == ["disputed  hr/staff/pay between a, b"]
+  })
+}
+
+test "a team may keep its folder more private than the drive's" with scenarios {
+  after_first_split(() => {
+    set_mode("teams", "a/owned/hr", 0o700)
+    submit(["a: own hr"])
+    expect apply() == ["move      hr/staff/pay to a"]
+    expect metadata("teams/a/owned/hr").mode == 0o700
+  })
+}
