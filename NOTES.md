@@ -50,4 +50,5 @@
   keeps its address, since that disk may just be unmounted.
 - A folder that can't be read, in DRIVE or TEAMS, stops the split before it begins.
 - An interrupted split is finished as it was planned, by the same user, before the claims are read
-  again. Until then its journal is in TEAMS/.divide, and `plan` is refused.
+  again. Until then its journal is in TEAMS/.divide, and `plan` is refused. It isn't finished while
+  a team's folder is more open than the drive's.

@@ -8,9 +8,11 @@ import io
 import system
 import unix
 import ./names
+import ./privacy
 import ./site { Refusal, Site }
 import ./staging
-import ./steps { Home, Repointing, Spot, Step }
+import ./steps { Home, Repointing, Spot, Step, Transfer }
+import ./tree { Mode }
 
 // This is in the teams' folder. No team has the name, as hidden files of claims are ignored.
 pub const work_folder = ".divide"
@@ -22,11 +24,14 @@ Journal is Bytes { is_saved = true }
 // The split has begun, and has to be finished by another run.
 pub data Unfinished { cause: io.Error }
 
+// The split can't be finished yet, since permissions have changed while it was interrupted.
+pub data Exposed { folder: Transfer }
+
 pub fn is_pending(site: Site) -> Bool { site.teams.exists("{work_folder}/{journal_name}") }
 
 pub fn carry_out(site: Site, planned: [Step]) {
   // No step is taken until all that's new has been made, and the journal is saved.
-  claim before finish(_, _, _) { staging.prepare returned _ and io.Folder.save returned _ }
+  claim before take_steps(_, _, _) { staging.prepare returned _ and io.Folder.save returned _ }
 
   if planned.is_empty() { return }
   site.teams.make_folders(work_folder, mode: 0o700)
@@ -65,12 +70,22 @@ pub fn recover(site: Site) -> Bool {
 
   {
     work.sync()  // The last run may have been killed before the journal's name was durable.
+    recheck_privacy(site, work, journal.steps)
     finish(site, work, journal.steps)
-  } catch cause {
+  } catch io.Error(cause) {
     fail Unfinished { cause }
   }
 
   true
+}
+
+// The new folders are put in place first, as they too have the permissions from before.
+fn recheck_privacy(site: Site, work: io.Folder, planned: [Step]) {
+  if planned.find_last_where(step => step is :mirror_folder(..)) is some(last) {
+    take_steps(site, work, planned[..last + 1])
+  }
+
+  if privacy.find_exposures(site, planned).first() is some(folder) { fail Exposed { folder } }
 }
 
 // Whoever can write a journal can have any file moved, so it has to be this user's.
@@ -81,6 +96,12 @@ fn open_work_folder(site: Site) -> io.Folder {
 }
 
 fn finish(site: Site, work: io.Folder, planned: [Step]) {
+  take_steps(site, work, planned)
+  work.remove(journal_name)
+  clear(site, work)
+}
+
+fn take_steps(site: Site, work: io.Folder, planned: [Step]) {
   var unsynced = Set<Spot>()
   for position, step in planned {
     staged = staging.name_for(position)
@@ -96,15 +117,20 @@ fn finish(site: Site, work: io.Folder, planned: [Step]) {
       :repoint(link) => replace_link(site, link, work, staged)
       :sync => sync_folders(site, replace(edit unsynced, Set()))
       :remove_folder(path) => remove_emptied(site.drive, path)
-      :set_mode(at, mode) => file_details.set_metadata(site.teams, at, mode: mode)
+      :set_mode(at, mode) => restore_mode(site.teams, at, mode)
     }
 
     unsynced.extend(step.changed_folders())
   }
 
   sync_folders(site, unsynced)
-  work.remove(journal_name)
-  clear(site, work)
+}
+
+// Takes back the rights that the owner was lent to fill the folder. It never grants one, as the
+// folder may have been made more private while the split was interrupted.
+fn restore_mode(teams: io.Folder, at: Str, mode: Mode) {
+  now = file_details.metadata_in(teams, at) else fail teams.error(at, :missing)
+  file_details.set_metadata(teams, at, mode: now.mode & (mode | 0o7077))
 }
 
 // Never replaces anything. If `from` is gone, it was moved before the interruption.

@@ -82,6 +82,10 @@ fn complain(exit_code: u8, message: Str) -> u8 {
   io.report(exit_code, "divide: {system.unquoted_line(message)}")
 }
 
+fn complain_unfinished(cause: Str) -> u8 {
+  complain(3, "{cause}; mend that, and apply again to finish")
+}
+
 fn main() -> u8 {
   options = cli.read<Options>("divide") catch e { return cli.report(e) }
   run(options.command) catch failure {
@@ -90,7 +94,8 @@ fn main() -> u8 {
       claims.Unreadable(unreadable) => complain(2, explain(unreadable))
       site.Refusal(refusal) => complain(2, refusal.message)
       io.Error(e) => complain(2, "{e}")
-      journal.Unfinished(e) => complain(3, "{e.cause}; mend that, and apply again to finish")
+      journal.Unfinished(e) => complain_unfinished("{e.cause}")
+      journal.Exposed(e) => complain_unfinished(report.explain_exposure(e.folder))
     }
   }
 

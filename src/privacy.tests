@@ -1,8 +1,8 @@
 // Changes permissions between two splits, with the real main.
 import file_details
 import io
-import server/scenarios { run_command }
-import ./helpers { apply, contents, metadata, submit, with_drive }
+import server/scenarios { main_host, run_command }
+import ./helpers { apply, contents, make, metadata, submit, with_drive }
 
 const items: List<Text> = ["hr/policy", "hr/staff/list", "hr/staff/pay"]
 
@@ -76,5 +76,34 @@ test "a team may keep its folder more private than the drive's" with scenarios {
     submit(["a: own hr"])
     expect apply() == ["move      hr/staff/pay to a"]
     expect metadata("teams/a/owned/hr").mode == 0o700
+  })
+}
+
+// Lets the disk fail later each time, until the split stops once `sign` exists.
+fn interrupt_at(sign: Path) {
+  var changes = 0
+  while not (io.exists("teams/.divide/journal") and io.exists(sign)) {
+    io.remove_tree("teams")
+    make("teams", [])
+    make("drive", ["hr/pay"])
+    main_host().edit_disk(disk => { disk.failing_changes = [changes] })
+    _ = run_command("apply drive claims teams")
+    changes += 1
+  }
+}
+
+test "a folder that's closed while a split is interrupted stays closed" with scenarios {
+  with_drive(["hr/pay", "hr/rest"], ["a: own hr/pay"], () => {
+    main_host().edit_disk(disk => { disk.ignores_modes = true })
+    set_mode("drive", "hr", 0o555)
+    interrupt_at(if each(true, false) { "teams/.divide" } else { "teams/a/owned/hr" })
+    set_mode("drive", "hr", 0o500)
+    outcome = run_command("apply drive claims teams")
+    expect outcome.exit_code == 3 and io.exists("drive/hr/pay")
+    expect outcome.stderr.starts_with("divide: a/owned/hr, in the teams' folder, is open to more")
+
+    set_mode("teams", "a/owned/hr", 0o700)
+    expect run_command("apply drive claims teams").exit_code == 0
+    expect contents("teams") == ["a/owned/hr/pay"] and metadata("teams/a/owned/hr").mode == 0o500
   })
 }

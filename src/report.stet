@@ -67,7 +67,7 @@ fn explain(obstacle: Obstacle) -> Text {
   }
 }
 
-fn explain_exposure(folder: Transfer) -> Text {
+pub fn explain_exposure(folder: Transfer) -> Text {
   (part, original) = (names.show(folder.at), names.show(folder.path))
   "{part}, in the teams' folder, is open to more people than {original} is"
 }
