@@ -11,6 +11,8 @@
   could then not move whole, with its owners, permissions and hard links.
 - **Should a split tighten a team's folder that's more open than the drive's?** Today it's blocked
   until someone does so by hand, since that also shuts people out of what the team already has.
+- **May root finish a split that another user began?** Today it may not, since that user could
+  write a journal that has root move anything. Root mends the cause, and the user applies again.
 
 ## Rules that must always hold
 1. No file is lost or overwritten, even if the split is cut short.
@@ -33,7 +35,8 @@
   are disputed. A name that nobody claims remains.
 - Owners and groups aren't changed to suit a team. Copies, and each part of a divided folder, get
   the original's permissions, group and ACLs, and its owner if root runs the split. A group that
-  can't be kept stops the split before it begins. Copied files lose their set-ID bits.
+  can't be kept stops the split before it begins. Copied files lose their set-ID bits. A user other
+  than root owns the folders that their split makes, and can always list and enter them.
 - Folders that are already in TEAMS keep their permissions. If something would be put in or below
   one that lets someone list or enter it whom the drive's folder doesn't, the split is blocked.
   Anyone is taken to be in any group, and NFSv4 and Samba ACLs have to be the same on both. Root,
@@ -49,6 +52,8 @@
 - A link that's broken inside the drive keeps its text. One to something that's missing elsewhere
   keeps its address, since that disk may just be unmounted.
 - A folder that can't be read, in DRIVE or TEAMS, stops the split before it begins.
+- So does an entry that has to be moved, removed or repointed in a sticky folder, if the user owns
+  neither and lacks root's privilege (CAP_FOWNER). The report lists it as blocked.
 - An interrupted split is finished as it was planned, by the same user, before the claims are read
   again. Until then its journal is in TEAMS/.divide, and `plan` is refused. It isn't finished while
   a team's folder is more open than the drive's.

@@ -12,6 +12,12 @@ import ./survey { Survey }
 // A rename needs both: a bind mount shares its device, and a Btrfs subvolume shares its mount.
 data Volume { device: Int, mount: Int? }
 
+// A step takes the name at `spot` from the entry that's now at `original`.
+data Removal { original: Spot, spot: Spot }
+
+const sticky_bit = 0o1000
+const cap_fowner = 1 << 3
+
 pub fn find_obstacles(site: Site, survey: Survey, planned: [Step]) -> List<Obstacle> {
   var folders = Set<Spot>()
   if not planned.is_empty() { folders.add(Spot { side: :teams, path: "" }) }
@@ -30,6 +36,7 @@ pub fn find_obstacles(site: Site, survey: Survey, planned: [Step]) -> List<Obsta
     }
   }
 
+  for spot in find_sticky(site, survey, planned) { obstacles.push(:sticky(spot)) }
   for folder in privacy.find_exposures(site, planned) { obstacles.push(:too_open(folder)) }
   obstacles
 }
@@ -41,6 +48,55 @@ fn folders_to_write(step: Step) -> List<Spot> {
     :repoint(link) => [link.original.parent()]
     else => step.changed_folders()
   }
+}
+
+// In a sticky folder, an entry can only be moved, removed or replaced by its owner or the folder's.
+fn find_sticky(site: Site, survey: Survey, planned: [Step]) -> Set<Spot> {
+  in_sticky_folders = planned.flat_map(removals_by).filter(removal => {
+    within = survey.tree(removal.spot.side)
+    within.find(removal.spot.parent().path) is some(at)
+      and (within.entries[at].mode & sticky_bit) != 0
+  })
+
+  if in_sticky_folders.is_empty() or acts_as_any_owner() { return Set() }
+  refused = in_sticky_folders.filter(removal => {
+    not is_mine(site, removal.original) and not is_mine(site, removal.spot.parent())
+  })
+
+  Set.of(refused.map(removal => removal.spot))
+}
+
+// A link is replaced in the folder that it moves with, or else in the one that it moves to.
+fn removals_by(step: Step) -> List<Removal> {
+  spot = match step {
+    :move(path, _) | :remove_folder(path) => Home.old_drive.spot(path)
+    :remove_link(at, _) => Spot { side: :teams, path: at }
+    :repoint(link) => {
+      return [link.original, link.spot].map(each => Removal { original: link.original, spot: each })
+    }
+    else => return []
+  }
+
+  [Removal { original: spot, spot }]
+}
+
+fn is_mine(site: Site, spot: Spot) -> Bool {
+  file_details.metadata_in(site.folder(spot.side), spot.path)?.user == Process.user()
+}
+
+// That's root's privilege, but a container can withhold it and a service can be granted it.
+pub fn acts_as_any_owner() -> Bool {
+  status = io.read_text("/proc/self/status") catch io.Error { reason: :missing | :denied, .. } {
+    ""
+  }
+
+  for line in status.lines() {
+    if line.strip_prefix("CapEff:")?.trim().parse_digits(16) is some(capabilities) {
+      return (capabilities & cap_fowner) != 0
+    }
+  }
+
+  Process.user() == 0
 }
 
 fn volume_of(folder: io.Folder) -> Volume {
@@ -55,6 +111,12 @@ fn volume_of(folder: io.Folder) -> Volume {
 
 // If the system can't say, as for a very long path, the step itself finds out.
 fn is_read_only(site: Site, spot: Spot) -> Bool {
-  site.path_of(spot) is some(path)
-    and FileInfo.check_access(path, :write) is :failed(:denied | :read_only)
+  path = site.path_of(spot) else return false
+
+  // The scan has entered any folder that holds something, but a team's may still be empty.
+  is_refused(path, :write) or (spot.side is :teams and is_refused(path, :execute))
+}
+
+fn is_refused(path: Path, wanted: unix.Access) -> Bool {
+  FileInfo.check_access(path, wanted) is :failed(:denied | :read_only)
 }

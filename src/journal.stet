@@ -7,6 +7,7 @@ import file_details
 import io
 import system
 import unix
+import ./access
 import ./names
 import ./privacy
 import ./site { Refusal, Site }
@@ -130,7 +131,11 @@ fn take_steps(site: Site, work: io.Folder, planned: [Step]) {
 // folder may have been made more private while the split was interrupted.
 fn restore_mode(teams: io.Folder, at: Str, mode: Mode) {
   now = file_details.metadata_in(teams, at) else fail teams.error(at, :missing)
-  file_details.set_metadata(teams, at, mode: now.mode & (mode | 0o7077))
+
+  // An ordinary user owns what they make, and couldn't finish the split after locking themselves
+  // out.
+  needed = if (mode & 0o500) == 0o500 or access.acts_as_any_owner() { 0 } else { 0o500 }
+  file_details.set_metadata(teams, at, mode: now.mode & (mode | needed | 0o7077))
 }
 
 // Never replaces anything. If `from` is gone, it was moved before the interruption.

@@ -13,6 +13,7 @@ pub type Obstacle =
   | taken(at: Text)
   | read_only(folder: Spot)
   | other_volume(folder: Spot)
+  | sticky(entry: Spot)
   | too_open(folder: Transfer)
 
 pub type Plan {

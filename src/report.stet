@@ -63,6 +63,7 @@ fn explain(obstacle: Obstacle) -> Text {
     :taken(at) => "{names.show(at)} is in the way, in the teams' folder"
     :read_only(folder) => "{show_spot(folder)} has to be changed, and this user may not"
     :other_volume(folder) => "{show_spot(folder)} isn't on the same mount as the teams' folder"
+    :sticky(entry) => "{show_spot(entry)} is another user's, in a sticky folder"
     :too_open(folder) => explain_exposure(folder)
   }
 }

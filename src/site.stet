@@ -17,7 +17,7 @@ pub table Refusal | message: Str {
   nested          | "the drive and the teams' folder have to be apart, with neither inside the other"
   pending         | "a split was interrupted; apply it again to finish it"
   other_split     | "an interrupted split has to be finished first, with the folders it began with"
-  other_user      | "another user began a split here, and has to finish it"
+  other_user      | "another user began a split here; mend what stopped it, and have them apply again"
   damaged_journal | "the journal of an interrupted split is damaged"
 }
 

@@ -74,8 +74,8 @@ fn remake_link(site: Site, original: Spot, text: Str, work: io.Folder, name: Str
   before =
     file_details.metadata_in(folder, original.path) else fail folder.error(original.path, :missing)
   make_link(work, name, text)
-  if Process.user() == 0 {
-    file_details.set_metadata(work, name, user: before.user, group: before.group)
+  file_details.set_metadata(work, name, user: before.user, group: before.group) catch e {
+    if e.reason is not :denied { fail e }
   }
 }
 

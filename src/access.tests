@@ -1,0 +1,104 @@
+// Runs the real main as a user other than root, on the simulated machine.
+import file_details
+import io
+import unix { FakeProcess }
+import server/scenarios { main_host, run_command }
+import ./helpers { apply, contents, make, submit, with_drive }
+import ./main
+
+const me = 5
+const colleague = 7
+
+fn main_as_me() -> u8 {
+  var process = FakeProcess.new()
+  process.own_user = me
+  with Process = take process { main.main() }
+}
+
+fn as_ordinary_user(items: [Str], submitted: [Str], scene: fn()) {
+  scenarios.run(main_as_me, autostart: false, () => {
+    become(me)
+    make("drive", items)
+    make("teams", [])
+    submit(submitted)
+    scene()
+  })
+}
+
+fn become(user: Int) {
+  main_host().edit_disk(disk => { disk.user = user })
+}
+
+fn give(path: Str, user: Int, mode: Int? = none) {
+  become(0)
+  file_details.set_metadata(io.Folder.open_to_edit("."), path, mode: mode, user: user)
+  become(me)
+}
+
+fn expect_blocked_by(entry: Str) {
+  before = contents("drive") + contents("teams")
+  outcome = run_command("{each("plan", "apply")} drive claims teams")
+  expect outcome.exit_code == 1 and contents("drive") + contents("teams") == before
+  expect outcome.stdout.ends_with("blocked   {entry} is another user's, in a sticky folder\n")
+}
+
+test "another's entry in a sticky folder can't be moved, removed or repointed" with scenarios {
+  (item, claimed) = each(("s/x", "s/x"), ("s/x/f", "s/x/f"), ("s/x -> ../f", "f"))
+  as_ordinary_user([item, "f", "s/rest"], ["web: own {claimed}"], () => {
+    give("drive/s", colleague, 0o1777)
+    give("drive/s/x", colleague)
+    expect_blocked_by("s/x")
+  })
+}
+
+test "the owner of the entry or of the folder can move it" with scenarios {
+  as_ordinary_user(["s/x"], ["web: own s/x"], () => {
+    (folder_owner, file_owner) = each((me, colleague), (colleague, me))
+    give("drive/s", folder_owner, 0o1777)
+    give("drive/s/x", file_owner)
+    expect apply() == ["move      s/x to web"]
+  })
+}
+
+test "so can root" with scenarios {
+  with_drive(["s/x"], ["web: own s/x"], () => {
+    file_details.chmod("drive/s", 0o1777)
+    file_details.chown("drive/s", colleague, none)
+    file_details.chown("drive/s/x", colleague, none)
+    expect apply() == ["move      s/x to web"]
+  })
+}
+
+test "a sticky folder moves whole, whoever's files are in it" with scenarios {
+  as_ordinary_user(["s/x"], ["web: own s"], () => {
+    give("drive/s", colleague, 0o1777)
+    give("drive/s/x", colleague)
+    expect apply() == ["move      s/ to web"]
+  })
+}
+
+test "but another's link in it can't then be repointed" with scenarios {
+  as_ordinary_user(["f", "s/x -> ../f"], ["web: own s"], () => {
+    give("drive/s", colleague, 0o1777)
+    give("drive/s/x", colleague)
+    expect_blocked_by("s/x")
+  })
+}
+
+test "another's link can't be repointed once it's in a team's sticky folder" with scenarios {
+  as_ordinary_user(["f", "x -> f"], ["web: own x"], () => {
+    make("teams", ["web/owned/"])
+    give("teams/web/owned", colleague, 0o1777)
+    give("drive/x", colleague)
+    expect_blocked_by("web/owned/x (in the teams' folder)")
+  })
+}
+
+test "nor can another's reference make way for a folder there" with scenarios {
+  as_ordinary_user(["a/f", "a/g"], ["web: own a/f", "pay: refer a"], () => {
+    make("teams", ["pay/references/a -> ../../../drive/a"])
+    give("teams/pay/references", colleague, 0o1777)
+    give("teams/pay/references/a", colleague)
+    expect_blocked_by("pay/references/a (in the teams' folder)")
+  })
+}

@@ -1,0 +1,147 @@
+#!/usr/bin/env python3
+"""Runs the built program among other people's files, with none of root's privileges.
+
+It takes root to give the files their owners. The program then keeps this user ID, but has no
+capabilities, so the kernel checks it as it does any ordinary user.
+"""
+import ctypes
+import os
+import random
+import subprocess
+import sys
+from collections import Counter
+from pathlib import Path
+
+TOP = Path.cwd()
+ME, COLLEAGUE = os.geteuid(), 7
+PR_SET_SECUREBITS, SECBIT_NOROOT = 28, 1
+
+
+def drop_privileges():
+    """The next program that this process runs gets no capabilities for being root's."""
+    ctypes.CDLL(None).prctl(PR_SET_SECUREBITS, SECBIT_NOROOT, 0, 0, 0)
+
+
+def unprivileged(*command):
+    return subprocess.run(command, preexec_fn=drop_privileges, capture_output=True, text=True)
+
+
+def divide(command):
+    return unprivileged(os.environ["PROGRAM"], command, "drive", "claims", "teams")
+
+
+def can_run():
+    Path("probe").touch(0o600)
+    try:
+        os.chown("probe", COLLEAGUE, -1)
+    except OSError:
+        return False
+    return unprivileged("cat", "probe").returncode != 0
+
+
+def begin(name):
+    for folder in ("drive", "claims", "teams"):
+        (TOP / name / folder).mkdir(parents=True)
+    os.chdir(TOP / name)
+
+
+def below(*tops):
+    walks = (step for top in tops for step in os.walk(top))
+    return sorted(f"{folder}/{name}" for folder, folders, files in walks for name in folders + files)
+
+
+def sticky_folder():
+    begin("sticky")
+    os.mkdir("drive/drop")
+    os.chmod("drive/drop", 0o1777)
+    for name in ("mine", "theirs", "unclaimed"):
+        Path("drive/drop", name).touch()
+    for path in ("drive/drop", "drive/drop/theirs"):
+        os.chown(path, COLLEAGUE, -1)
+    Path("claims/web.claims").write_text("own drop/mine\nown drop/theirs")
+
+    before = below("drive", "teams")
+    for command in ("plan", "apply"):
+        outcome = divide(command)
+        assert outcome.returncode == 1 and below("drive", "teams") == before, outcome
+        assert outcome.stdout.endswith("drop/theirs is another user's, in a sticky folder\n")
+
+    as_root = [os.environ["PROGRAM"], "apply", "drive", "claims", "teams"]
+    subprocess.run(as_root, check=True, stdout=subprocess.DEVNULL)
+    assert os.listdir("drive/drop") == ["unclaimed"]
+
+
+def folder_closed_to_its_owner():
+    begin("closed")
+    os.mkdir("drive/odd")
+    Path("drive/odd/f").touch()
+    os.chown("drive/odd", COLLEAGUE, -1)
+    os.chmod("drive/odd", 0o077)
+    Path("claims/web.claims").write_text("own odd/f")
+    assert divide("apply").returncode == 0
+    assert os.stat("teams/web/owned/odd").st_mode & 0o777 == 0o577
+
+
+def team_folder_that_cannot_be_entered():
+    begin("no_entry")
+    os.makedirs("teams/web/owned", 0o600)
+    Path("drive/f").touch()
+    Path("claims/web.claims").write_text("own f")
+    before = below("drive", "teams")
+    outcome = divide("apply")
+    assert outcome.returncode == 1 and below("drive", "teams") == before, outcome
+
+
+def fill(rng, folder, depth):
+    for name in rng.sample("abc", rng.randint(0 if depth else 2, 3)):
+        path = f"{folder}/{name}"
+        if depth < 2 and rng.random() < 0.6:
+            os.mkdir(path)
+            fill(rng, path, depth + 1)
+        elif rng.random() < 0.4:
+            os.symlink("../" * depth + rng.choice("abc"), path)
+        else:
+            Path(path).touch()
+
+
+def share_out(rng, paths):
+    for path in paths:
+        owner = rng.choice([ME, COLLEAGUE])
+        os.lchown(path, owner, -1)
+        if os.path.isdir(path) and not os.path.islink(path):
+            os.chmod(path, rng.choice([0o777] * 4 + [0o1777] * 4 + [0o755, 0o577, 0o677, 0o077]))
+
+
+def generated_drives():
+    """A split either finishes, or stops before it has changed anything."""
+    exit_codes = Counter()
+    for seed in range(150):
+        rng = random.Random(seed)
+        begin(f"generated{seed}")
+        fill(rng, "drive", 0)
+        share_out(rng, below("drive"))
+        for _ in range(2):
+            paths = ["."] + [path.removeprefix("drive/") for path in below("drive")]
+            for team in ("web", "pay"):
+                words = rng.choices(["own", "own", "copy", "refer"], k=2)
+                lines = [f"{word} {rng.choice(paths)}\n" for word in words]
+                Path(f"claims/{team}.claims").write_text("".join(lines))
+
+            before = below("drive", "teams")
+            outcome = divide("apply")
+            exit_codes[outcome.returncode] += 1
+            if outcome.returncode != 0:
+                assert outcome.returncode in (1, 2), (seed, outcome)
+                assert below("drive", "teams") == before, (seed, outcome)
+            share_out(rng, [path for path in below("teams") if rng.random() < 0.2])
+    assert exit_codes[0] > 50 and exit_codes[1] > 20, exit_codes
+
+
+if not can_run():
+    Path(os.environ["SKIP_FILE"]).write_text("it takes root to give files to another user")
+    sys.exit()
+
+sticky_folder()
+folder_closed_to_its_owner()
+team_folder_that_cannot_be_entered()
+generated_drives()
