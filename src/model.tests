@@ -1,9 +1,10 @@
-// Divides generated drives with the real main, and compares the disk with a slow model of the
-// rules. The model calls nothing of the program's.
+// Divides generated drives with the real main, and compares the disk and the report with a slow
+// model of the rules. The model calls nothing of the program's.
+import file_details
 import io
 import random { Rng }
 import system
-import server/scenarios
+import server/scenarios { run_command }
 import ./helpers { apply, contents, make, submit, with_drive }
 
 table Party {
@@ -19,6 +20,15 @@ table Word | text: Str {
 }
 
 data Wish { party: Party, word: Word, path: Text }
+
+// What the model remembers from one split to the next, by the paths that the drive began with.
+data History {
+  first_names: Map<Text, Text>,  // A regular file's hard links share one.
+  owners: Map<Text, Party> = Map(),
+}
+
+// A line of the report, such as "move", "a/b" and "to web".
+data Line { label: Text, path: Text, details: Text }
 
 fn covers(folder: Str, path: Str) -> Bool {
   folder == "." or path == folder or path.starts_with("{folder}/")
@@ -79,11 +89,45 @@ fn last_word(wishes: [Wish], party: Party, path: Str) -> Wish? {
   own.sorted_by(wish => (-specificity(wish), Int(wish.word))).first()
 }
 
-fn expected_home(wishes: [Wish], path: Str) -> Text {
+fn strongest_claimants(wishes: [Wish], path: Str) -> List<Party> {
   rivals =
     Party.all.filter_map(party => last_word(wishes, party, path)).filter(wish => wish.word is :owns)
   winners = rivals.filter(wish => rivals.all(other => specificity(other) <= specificity(wish)))
-  if winners is [winner] { "teams/{winner.party}/owned" } else { "drive" }
+  winners.map(wish => wish.party)
+}
+
+fn History.aliases(self, path: Str) -> List<Text> {
+  @first_names.keys().filter(name => @first_names.get(name) == @first_names.get(path))
+}
+
+// One party is an owner, and more are a dispute.
+fn History.contenders(self, wishes: [Wish], path: Str) -> List<Party> {
+  claimants = strongest_claimants(wishes, path)
+  if claimants.is_empty() or not @first_names.has(path) { return claimants }
+  Party.all.filter(party => @aliases(path).any(name => match @owners.get(name) {
+    some(owner) => owner == party
+    none => strongest_claimants(wishes, name).has(party)
+  }))
+}
+
+fn History.place(self, path: Str) -> Text {
+  if @owners.get(path) is some(party) { "teams/{party}/owned/{path}" } else { "drive/{path}" }
+}
+
+// Makes some of the drive's files hard links to others. Returns each file's first name.
+fn link_some_files(edit rng: Rng, items: [Text]) -> Map<Text, Text> {
+  var first_names = Map<Text, Text>()
+  for at, path in items.filter(item => path_of(item) == item) {
+    first_names[path] = path
+    if at > 0 and rng.below(3) == 0 {
+      first_names[path] = first_names.values()[rng.below(at)]
+      name = system.any_path("drive/{path}")
+      io.remove(name)
+      file_details.make_hard_link(system.any_path("drive/{first_names[path]}"), name)
+    }
+  }
+
+  first_names
 }
 
 // Follows links, as a user would.
@@ -96,53 +140,109 @@ fn read_through(path: Str) -> Text? {
   }
 }
 
-// Splits what's in the drive, and returns where each of those things should now be.
-fn split_and_compare(edit rng: Rng) -> List<(Text, Text)> {
-  paths = contents("drive").map(item => Text(path_of(item)))
-  if paths.is_empty() { return [] }
-  readings = paths.map(path => read_through("drive/{path}"))
-  wishes = any_wishes(edit rng, paths)
+fn material(top: Path) -> List<Text> { contents(top).map(item => Text(path_of(item))).sorted() }
+
+fn everything() -> List<Text> { contents("drive") + contents("teams") }
+
+fn parse_line(line: Str) -> Line {
+  words = line.words().list()
+  Line { label: words[0], path: words[1].trim_suffix("/"), details: words[2..].join(" ") }
+}
+
+// Applies the wishes, and returns the report, which the plan has to have shown.
+fn split(wishes: [Wish]) -> List<Line> {
   submit(wishes.map(wish => "{wish.party}: {wish.word.text} {wish.path}").map(line => line[..]))
+  before = everything()
+  planned = run_command("plan drive claims teams")
+  expect planned.exit_code == 0 and everything() == before
+  report = apply()
+  expect report.join("\n") == planned.stdout.trim_end()
+
+  divided = everything()
   _ = apply()
+  expect everything() == divided
+  report.map(line => parse_line(line))
+}
+
+// One line says what became of the path.
+fn History.expect_listed(self, report: [Line], path: Str, contenders: [Party]) {
+  fates = report.filter(line => {
+    line.label is "move" | "disputed" | "unclaimed" and covers(line.path, path)
+  })
+
+  expected = match contenders {
+    [] => "unclaimed "
+    [owner] => "move to {owner}"
+    else => "disputed between {contenders.map(party => party.name).sorted().join(", ")}"
+  }
+
+  is_noted = contenders.size > 1 and fates.any(line => @aliases(line.path).size > 1)
+  note = if is_noted { " (it has hard links)" } else { "" }
+  expect fates.map(line => "{line.label} {line.details}") == [expected + note]
+}
+
+// A link is listed as repointed exactly if its text has changed.
+fn expect_link_listed(report: [Line], path: Str, text_before: Str, place: Str) {
+  text = system.decode_file_name(file_details.link_target(system.any_path(place)))
+  changes = report.filter(line => line.label == "repoint" and line.path == path)
+  expect changes.size == (if text == text_before { 0 } else { 1 })
+  expect changes.all(line => line.details == "from {text_before} to {text}")
+}
+
+fn History.split_and_compare(edit self, edit rng: Rng) {
+  items = contents("drive")
+  paths = material("drive")
+  if paths.is_empty() { return }
+  readings = Map.of(paths, path => (path, read_through("drive/{path}")))
+  wishes = any_wishes(edit rng, paths)
+  verdicts = Map.of(paths, path => (path, @contenders(wishes, path)))
+  report = split(wishes)
+
+  for path, contenders in verdicts {
+    @expect_listed(report, path, contenders)
+    if contenders is [owner] { @owners[path] = owner }
+  }
+
+  expect material("drive") == paths.filter(path => not @owners.has(path))
+  for item in items {
+    if item.cut_text(" -> ") is (path, some(text)) {
+      expect_link_listed(report, path, text, @place(path))
+    }
+  }
 
   here = io.Folder.open_to_read(".")
-  homes = paths.map(path => expected_home(wishes, path))
-  expect contents("drive").map(item => Text(path_of(item))).sorted()
-    == paths.filter(path => expected_home(wishes, path) == "drive").sorted()
-  for at, path in paths {
+  for path, reading in readings {
     for party in Party.all {
-      expect here.exists("teams/{party}/owned/{path}") == (homes[at] == "teams/{party}/owned")
+      expect here.exists("teams/{party}/owned/{path}") == (@owners.get(path) == party)
       section = match last_word(wishes, party, path)?.word {
         some(:copies) => "copies"
         some(:refers) => "references"
         else => continue
       }
 
-      if readings[at] is not none {
-        expect read_through("teams/{party}/{section}/{path}") == readings[at]
+      if reading is not none {
+        expect read_through("teams/{party}/{section}/{path}") == reading
       }
     }
   }
+}
 
-  divided = contents("drive") + contents("teams")
-  _ = apply()
-  expect contents("drive") + contents("teams") == divided
-  List.filled_by(paths.size, at => (paths[at], "{homes[at]}/{paths[at]}"))
+fn compare_two_splits(seed: u32) {
+  var rng = random.new(seed)
+  items = any_items(edit rng)
+  with_drive(items.map(item => item[..]), [], () => {
+    var history = History { first_names: link_some_files(edit rng, items) }
+    readings = Map.of(material("drive"), path => (path, read_through("drive/{path}")))
+    for _ in 0..2 {
+      history.split_and_compare(edit rng)
+      for path, reading in readings {
+        if reading is not none { expect read_through(history.place(path)) == reading }
+      }
+    }
+  })
 }
 
 test "two splits in a row match the model, and cut no link to a file" (seed: u32) with scenarios {
   set_time_limit(120s)
-  var rng = random.new(seed)
-  items = any_items(edit rng)
-  with_drive(items.map(item => item[..]), [], () => {
-    paths = items.map(item => Text(path_of(item)))
-    readings = Map.of(paths, path => (path, read_through("drive/{path}")))
-    var places = Map<Text, Text>()
-    for _ in 0..2 {
-      for (path, place) in split_and_compare(edit rng) { places[path] = place }
-      for path, reading in readings {
-        if reading is not none { expect read_through(places[path]) == reading }
-      }
-    }
-  })
+  compare_two_splits(seed)
 }
