@@ -42,7 +42,8 @@
   Anyone is taken to be in any group, and NFSv4 and Samba ACLs have to be the same on both. Root,
   the user who runs the split and the owner of the drive's folder count as let in already.
 - Folders above DRIVE aren't mirrored, so rule 7 needs TEAMS to be as hard to reach as DRIVE is.
-- A copy or a reference that's already there isn't made again, or removed with its claim.
+- A copy or a reference that's already there isn't made again, or removed with its claim. A
+  reference to a branch goes on leading to all of it, even if it's no longer claimed.
 - A pipe, a socket or a device can be moved, but a claim to copy one gets a reference.
 - A reference to a branch is one link if the branch stays together, and otherwise a folder of links.
 - A repointed link stays absolute or relative, and goes straight to its target. A copied link leads

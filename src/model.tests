@@ -25,6 +25,7 @@ data Wish { party: Party, word: Word, path: Text }
 data History {
   first_names: Map<Text, Text>,  // A regular file's hard links share one.
   owners: Map<Text, Party> = Map(),
+  shares: Map<Text, Text> = Map(),  // What each copy and reference that was given should read as.
 }
 
 // A line of the report, such as "move", "a/b" and "to web".
@@ -214,17 +215,23 @@ fn History.split_and_compare(edit self, edit rng: Rng) {
   for path, reading in readings {
     for party in Party.all {
       expect here.exists("teams/{party}/owned/{path}") == (@owners.get(path) == party)
-      section = match last_word(wishes, party, path)?.word {
-        some(:copies) => "copies"
-        some(:refers) => "references"
+      (section, listing) = match last_word(wishes, party, path)?.word {
+        some(:copies) => ("copies", "copy to {party}")
+        some(:refers) => ("references", "refer for {party}")
         else => continue
       }
 
-      if reading is not none {
-        expect read_through("teams/{party}/{section}/{path}") == reading
+      share = "teams/{party}/{section}/{path}"
+      if reading is some(text) and not @shares.has(share) {
+        expect report.any(
+          line => "{line.label} {line.details}" == listing and covers(line.path, path)
+        )
+        @shares[share] = text
       }
     }
   }
+
+  for share, text in @shares { expect (share, read_through(share)) == (share, some(text)) }
 }
 
 fn compare_two_splits(seed: u32) {

@@ -32,7 +32,9 @@ pub fn make(survey: Survey) -> Plan {
   plan.check_claims(survey)
   plan.add_moves(survey)
   copiers = survey.teams_asking(:to_copy)
-  for team in survey.teams_asking(:to_refer).union(copiers) { plan.add_references(survey, team) }
+  earlier = find_earlier_references(survey)
+  referrers = survey.teams_asking(:to_refer).union(copiers).union(Set.of(earlier.keys()))
+  for team in referrers { plan.add_references(survey, team, earlier.get(team) else []) }
   for team in copiers { plan.add_copies(survey, team) }
   plan.add_repointing(survey)
   plan.order_steps()
@@ -108,12 +110,35 @@ fn Plan.link_text(self, survey: Survey, link: Link, home: Home) -> Text {
   View { survey, home, replaced_links: @replaced_links }.text_for(link)
 }
 
+// Returns the branches of the drive that each team has a link to from an earlier split.
+fn find_earlier_references(survey: Survey) -> Map<Team, List<Size>> {
+  var found = Map<Team, List<Size>>()
+  for spot, link in survey.links {
+    if spot.side is :drive { continue }
+    parts = names.parts(spot.path)
+    [team, "references", _, ..] = parts else continue
+    path = parts[2..].join("/")
+    top = survey.drive.find(path) else continue
+    if link.text == links.reference_text(survey, team, path, :old_drive) {
+      found.get_or_insert(team, []).push(top)
+    }
+  }
+
+  found
+}
+
 // A branch that ends up in one place gets one link. Any other gets a folder of links to its parts.
-fn Plan.add_references(edit self, survey: Survey, team: Team) {
+// The `earlier` branches count whether or not they're still claimed, or a part could be cut off.
+fn Plan.add_references(edit self, survey: Survey, team: Team, earlier: [Size]) {
   home = Home.references(team)
   entries = survey.drive.entries
+  var wanted = List.filled_by(entries.size, at => survey.is_referred_to(at, team))
+  for top in earlier {
+    for inside in top..entries[top].end { wanted[inside] = true }
+  }
+
   destinations: List<Home?> = List.filled_by(entries.size, at => {
-    if at == 0 or not survey.is_referred_to(at, team) { return none }
+    if at == 0 or not wanted[at] { return none }
     if survey.has_folder(home, entries[at].path) { none } else { survey.settled.home(at) }
   })
 
@@ -125,7 +150,7 @@ fn Plan.add_references(edit self, survey: Survey, team: Team) {
       if not survey.has(home, entry.path) { @add_reference(survey, at, team) }
       at = entry.end
     } else {
-      if survey.is_referred_to(at, team) { @provide_folder(survey, home, at) }
+      if wanted[at] { @provide_folder(survey, home, at) }
       at += 1
     }
   }

@@ -20,7 +20,9 @@ const divided: List<Text> = [
   "pay/owned/a/g/h",
   "pay/owned/b/f",
   "pay/references/a/f -> ../../../web/owned/a/f",
+  "pay/references/a/g -> ../../owned/a/g",
   "pay/references/a/link -> ../../../web/owned/a/link",
+  "pay/references/a/tie -> ../../../../drive/a/tie",
   "web/copies/b/f",
   "web/owned/a/f",
   "web/owned/a/link -> ../../../pay/owned/a/g/h",

@@ -50,3 +50,13 @@ test "a pipe can't be copied, so it's referred to" with scenarios {
     expect io.stat("teams/pay/references/a/pipe")?.kind == :pipe
   })
 }
+
+test "a reference outlasts its claim, even if its branch is then divided" with scenarios {
+  with_drive(["a/f", "a/g"], ["pay: refer a"], () => {
+    _ = apply()
+    submit([each("web: own a/f", "web: own a", "pay: refer a/f")])
+    _ = apply()
+    expect io.read_text("teams/pay/references/a/f") == "a/f"
+    expect io.read_text("teams/pay/references/a/g") == "a/g"
+  })
+}
