@@ -4,8 +4,9 @@ import file_details
 import io
 import random { Rng }
 import system
-import server/scenarios { run_command }
+import server/scenarios { main_host, run_command }
 import ./helpers { apply, contents, make, submit, with_drive }
+import ./readers
 
 table Party {
   web
@@ -26,6 +27,7 @@ data History {
   first_names: Map<Text, Text>,  // A regular file's hard links share one.
   owners: Map<Text, Party> = Map(),
   shares: Map<Text, Text> = Map(),  // What each copy and reference that was given should read as.
+  has_drifted: Bool = false,        // Whether permissions have changed since the first split.
 }
 
 // A line of the report, such as "move", "a/b" and "to web".
@@ -150,9 +152,23 @@ fn parse_line(line: Str) -> Line {
   Line { label: words[0], path: words[1].trim_suffix("/"), details: words[2..].join(" ") }
 }
 
+// Closes each folder that the split is blocked by, as an administrator would.
+fn mend_open_folders() {
+  before = everything()
+  planned = run_command("plan drive claims teams")
+  if planned.exit_code == 0 { return }
+  expect run_command("apply drive claims teams") == planned and everything() == before
+  for line in planned.stdout.lines().map(each => parse_line(each)) {
+    if line.label != "blocked" { continue }
+    expect line.details.contains("is open to more people")
+    readers.close("teams/{line.path.trim_suffix(",")}")
+  }
+}
+
 // Applies the wishes, and returns the report, which the plan has to have shown.
-fn split(wishes: [Wish]) -> List<Line> {
+fn History.split(self, wishes: [Wish]) -> List<Line> {
   submit(wishes.map(wish => "{wish.party}: {wish.word.text} {wish.path}").map(line => line[..]))
+  if @has_drifted { mend_open_folders() }
   before = everything()
   planned = run_command("plan drive claims teams")
   expect planned.exit_code == 0 and everything() == before
@@ -197,7 +213,9 @@ fn History.split_and_compare(edit self, edit rng: Rng) {
   readings = Map.of(paths, path => (path, read_through("drive/{path}")))
   wishes = any_wishes(edit rng, paths)
   verdicts = Map.of(paths, path => (path, @contenders(wishes, path)))
-  report = split(wishes)
+  readable = readers.who_reads_what()
+  report = @split(wishes)
+  expect readers.who_reads_what().difference(readable).keys() == []
 
   for path, contenders in verdicts {
     @expect_listed(report, path, contenders)
@@ -240,7 +258,11 @@ fn compare_two_splits(seed: u32) {
   with_drive(items.map(item => item[..]), [], () => {
     var history = History { first_names: link_some_files(edit rng, items) }
     readings = Map.of(material("drive"), path => (path, read_through("drive/{path}")))
-    for _ in 0..2 {
+    main_host().edit_disk(disk => { disk.ignores_modes = true })
+    readers.vary_permissions(edit rng)
+    for round in 0..2 {
+      history.has_drifted = round > 0 and rng.below(2) == 0
+      if history.has_drifted { readers.vary_permissions(edit rng) }
       history.split_and_compare(edit rng)
       for path, reading in readings {
         if reading is not none { expect read_through(history.place(path)) == reading }
@@ -249,7 +271,8 @@ fn compare_two_splits(seed: u32) {
   })
 }
 
-test "two splits in a row match the model, and cut no link to a file" (seed: u32) with scenarios {
+test "two splits in a row match the model, cut no link and expose no file" (seed: u32)
+    with scenarios {
   set_time_limit(120s)
   compare_two_splits(seed)
 }

@@ -1,0 +1,76 @@
+// A slow model of who can read what, since the simulated disk only enforces an owner's permissions.
+import file_details
+import io
+import random { Rng }
+import unix
+
+data Person { user: Int, groups: List<Int> }
+
+const users: List<Int> = [1, 2, 3]  // The last never owns anything.
+const memberships: List<List<Int>> = [[], [1], [2], [1, 2]]
+const modes: List<Int> = [0o755, 0o750, 0o700, 0o705, 0o711, 0o744, 0o550, 0o2770, 0o1777]
+const tops: List<Text> = ["drive", "teams"]
+
+// Gives some of the files and folders other owners, groups and modes.
+pub fn vary_permissions(edit rng: Rng) {
+  here = io.Folder.open_to_edit(".")
+  for path in [Text("drive")] + files_and_folders(here) {
+    if rng.below(3) > 0 { continue }
+    mode = modes[rng.below(modes.size)]
+    user = rng.below(3)
+    set_permissions(here, path, mode, user, rng.below(3))
+  }
+}
+
+// Leaves a folder to root alone.
+pub fn close(path: Str) {
+  set_permissions(io.Folder.open_to_edit("."), path, 0o700, 0, 0)
+}
+
+// Stet won't change another user's entry by its name in a folder that everyone can write.
+fn set_permissions(here: io.Folder, path: Str, mode: Int, user: Int, group: Int) {
+  here.rename(path, "aside", durable: false)
+  file_details.set_metadata(here, "aside", mode: mode, user: user, group: group)
+  here.rename("aside", path, durable: false)
+}
+
+// Files are known by their contents, so a copy counts as its original. Links lead nobody further
+// than a direct path does.
+pub fn who_reads_what() -> Set<Text> {
+  here = io.Folder.open_to_read(".")
+  var found = Set<Text>()
+  for path in files_and_folders(here) {
+    if here.stat(path)?.kind != :file { continue }
+    names = path.split('/').list()
+    way = List.filled_by(names.size, depth => {
+      file_details.metadata_in(here, names[..depth + 1].join("/")) else panic("it was listed")
+    })
+
+    text = here.read_text(path)
+    for user in users {
+      for groups in memberships {
+        person = Person { user, groups }
+        if way.all(metadata => person.may_open(metadata)) { found.add("{person} reads {text}") }
+      }
+    }
+  }
+
+  found
+}
+
+fn Person.may_open(self, metadata: unix.Metadata) -> Bool {
+  shift = if metadata.user == @user { 6 } else if @groups.has(metadata.group) { 3 } else { 0 }
+  right = if metadata.kind is :folder { 1 } else { 4 }
+  ((metadata.mode >> shift) & right) != 0
+}
+
+fn files_and_folders(here: io.Folder) -> List<Text> {
+  var paths = List<Text>()
+  for top in tops {
+    for entry in here.subfolder(top).walk("", _ => true) {
+      if entry.stat.kind is not :link { paths.push("{top}/{entry.name}") }
+    }
+  }
+
+  paths
+}
