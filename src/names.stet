@@ -5,6 +5,23 @@
 import codec
 import system
 
+part proofs/names
+
+// Whether `path` is `top` or below it.
+pub spec fn covers(top: Str, path: Str) -> Bool {
+  top.size == 0
+    or top == path
+    or (top.size < path.size and path.bytes[..top.size] == top.bytes and path[top.size] == '/')
+}
+
+// Whether `path` is `folder` and one more name.
+pub fn is_directly_in(path: Str, folder: Str) -> Bool {
+  match path.bytes.find_last('/') {
+    none => folder.is_empty() and not path.is_empty()
+    some(slash) => slash > 0 and path.bytes[..slash] == folder.bytes
+  }
+}
+
 pub fn join(folder: Str, below: Str) -> Text {
   if folder.is_empty() or below.is_empty() or folder == "/" {
     "{folder}{below}"

@@ -4,6 +4,9 @@ import file_trees
 import io
 import system
 import unix
+import ./names
+
+part proofs/tree
 
 pub type Mode = Int where 0 <= it <= 0o7777
 pub type Kind = folder | file | link(target: Text) | special
@@ -25,6 +28,51 @@ pub type Tree {
   pub readonly entries: List<Entry>,
   positions: Map<Text, Size>,
 }
+  claim is_laid_out(@entries)
+
+// Each entry fits with its neighbors, and no two have one path.
+pub spec fn is_laid_out(entries: [Entry]) -> Bool {
+  opaque
+  0 < entries.size <= 1 << 48
+    and every at in 0..entries.size { fits(entries, at) }
+    and every at in 0..entries.size {
+      every other in 0..at { entries[other].path != entries[at].path }
+    }
+}
+
+// Returns none if the entries aren't laid out as a tree.
+fn Tree.of(root: Str, take entries: List<Entry>) -> Tree? {
+  if entries.is_empty() { return none }
+  var positions = Map<Text, Size>()
+  for at, entry in entries {
+    invariant every done in 0..at {
+      fits(entries, done) and positions.get(entries[done].path) == done
+    }
+
+    if not fits(entries, at) or positions.has(entry.path) { return none }
+    positions[entry.path] = at
+  }
+
+  Tree { root, entries, positions }
+}
+
+fn fits(entries: [Entry], at: Size) -> Bool {
+  require at < entries.size
+
+  entry = entries[at]
+  if not (at < entry.end <= entries.size) { return false }
+  if at + 1 < entry.end and entries[at + 1].parent != at { return false }
+  if at == 0 {
+    return entry.path.is_empty() and entry.parent == 0 and entry.end == entries.size
+  }
+
+  if entry.parent >= at { return false }
+
+  folder = entries[entry.parent]
+  names.is_directly_in(entry.path, folder.path)
+    and entry.end <= folder.end <= entries.size
+    and (entry.end == folder.end or entries[entry.end].parent == entry.parent)
+}
 
 pub fn Tree.find(self, path: Str) -> Size? { @positions.get(path) }
 
@@ -41,21 +89,21 @@ pub fn Tree.is_material(self, at: Size) -> Bool { at > 0 and @entries[at].end ==
 
 // Fails if any folder can't be read, since what's in it could be anyone's.
 pub fn scan(folder: io.Folder, root: Str, leaving_out: Str = "") -> Tree {
-  var tree = Tree { root, entries: [], positions: Map() }, current: Size = 0
-  tree.add("", :folder, file_details.metadata_of(folder), 0)
+  var entries = List<Entry>(), current: Size = 0
+  add(edit entries, "", :folder, file_details.metadata_of(folder), 0)
   file_trees.walk_in(folder, found => {
     if found.relative_path == leaving_out.bytes { return :skip }
     match found.event {
       :failed(reason) => fail file_trees.error_at(found, reason)
       :leaving(..) => {
-        tree.entries[current].end = tree.entries.size
-        current = tree.entries[current].parent
+        entries[current].end = entries.size
+        current = entries[current].parent
       }
       :found(_) => {
         metadata = file_trees.metadata_of(found) else fail file_trees.error_at(found, :changed)
         kind = read_kind(found, metadata)
-        tree.add(system.decode_file_name(found.relative_path), kind, metadata, current)
-        if kind is :folder { current = tree.entries.size - 1 }
+        add(edit entries, system.decode_file_name(found.relative_path), kind, metadata, current)
+        if kind is :folder { current = entries.size - 1 }
       }
     }
 
@@ -63,23 +111,28 @@ pub fn scan(folder: io.Folder, root: Str, leaving_out: Str = "") -> Tree {
   })
 
   // The walk doesn't say that it has left a folder that was moved away meanwhile.
-  if current != 0 { fail folder.error(tree.entries[current].path, :changed) }
-  tree.entries[0].end = tree.entries.size
-  tree
+  if current != 0 { fail folder.error(entries[current].path, :changed) }
+  entries[0].end = entries.size
+  Tree.of(root, entries) else fail folder.error("", :changed)
 }
 
-fn Tree.add(edit self, path: Str, take kind: Kind, metadata: unix.Metadata, parent: Size) {
+fn add(
+  edit entries: List<Entry>,
+  path: Str,
+  take kind: Kind,
+  metadata: unix.Metadata,
+  parent: Size,
+) {
   has_other_names = kind is not :folder and metadata.links > 1
   inode = Inode { device: metadata.device, number: metadata.inode }
   shared_inode = if has_other_names { some(inode) } else { none }
-  @positions[path] = @entries.size
-  @entries.push(Entry {
+  entries.push(Entry {
     path,
     kind,
     mode: metadata.mode,
     shared_inode,
     parent,
-    end: @entries.size + 1,
+    end: entries.size + 1,
   })
 }
 

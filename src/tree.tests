@@ -22,3 +22,19 @@ test "a folder that can't be read isn't taken to be empty" {
   file_details.chmod("drive/locked", 0)
   expect scan(io.Folder.open_to_read("drive"), "/here/drive") fails io.Error { reason: :denied, .. }
 }
+
+test "entries that aren't laid out as a tree are refused" {
+  io.make_folders("drive/a/f")
+  io.make_folders("drive/b")
+  var entries = copy scan(io.Folder.open_to_read("drive"), "/here/drive").entries
+  expect Tree.of("/here/drive", entries) is not none
+
+  match each(0..4) {
+    0 => entries[3].path = "a"
+    1 => entries[2].path = "b/f"
+    2 => entries[1].end = 2
+    else => entries[1].end = 4
+  }
+
+  expect Tree.of("/here/drive", entries) is none
+}
