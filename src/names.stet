@@ -22,6 +22,11 @@ pub fn is_directly_in(path: Str, folder: Str) -> Bool {
   }
 }
 
+// Returns the number of names in a path.
+pub fn depth(path: Str) -> Size {
+  if path.is_empty() { 0 } else { path.bytes.count(byte => byte == '/') + 1 }
+}
+
 pub fn join(folder: Str, below: Str) -> Text {
   if folder.is_empty() or below.is_empty() or folder == "/" {
     "{folder}{below}"

@@ -17,10 +17,10 @@ spec fn stands(bid: Bid, bids: [Bid]) -> Bool {
   }
 }
 
-spec fn seeks_to_own(bid: Bid, bids: [Bid]) -> Bool { bid.ask == :to_own and stands(bid, bids) }
+pub spec fn seeks_to_own(bid: Bid, bids: [Bid]) -> Bool { bid.ask == :to_own and stands(bid, bids) }
 
 // Whether the team seeks to own the path, and nobody does so more specifically.
-spec fn contends(team: Team, bids: [Bid]) -> Bool {
+pub spec fn contends(team: Team, bids: [Bid]) -> Bool {
   any bid in bids {
     bid.team == team and seeks_to_own(bid, bids) and every other in bids {
       if seeks_to_own(other, bids) { other.depth <= bid.depth }
@@ -78,7 +78,12 @@ pub fn Verdict.teams(self) -> Set<Team> {
   }
 }
 
-spec fn Verdict.involves(self, team: Team) -> Bool {
+// It takes two to have a dispute.
+pub spec fn Verdict.is_proper(self) -> Bool {
+  if self is :disputed(teams) { teams.size >= 2 } else { true }
+}
+
+pub spec fn Verdict.involves(self, team: Team) -> Bool {
   match self {
     :unclaimed => false
     :owned(owner) => owner == team

@@ -1,9 +1,13 @@
 // Applies the claims to every file and folder in the old drive.
 import ./branches
 import ./claims { Claim, Team }
+import ./entitlement { has_best_claim }
+import ./names
 import ./rules { Bid, Verdict }
 import ./steps { Home }
 import ./tree { Inode, Tree }
+
+part proofs/settlement
 
 data Ruling { bids: List<Bid>, verdict: Verdict, copiers: Set<Team>, referrers: Set<Team> }
 
@@ -14,19 +18,57 @@ pub type Settlement {
 }
 
 pub fn settle(drive: Tree, teams: Tree, submitted: [Claim]) -> Settlement {
+  var rulings = rule_on_paths(drive, submitted)
+  reconcile_hard_links(drive, teams, edit rulings)
+  Settlement { parts: find_parts(drive, rulings), rulings }
+}
+
+spec fn Ruling.names_best_claimants(self, path: Str, submitted: [Claim]) -> Bool {
+  @verdict.is_proper() and every team: Team {
+    @verdict.involves(team) == has_best_claim(team, path, submitted)
+  }
+}
+
+fn rule_on_paths(drive: Tree, submitted: [Claim]) -> List<Frozen<Ruling>> {
+  claim result.size == drive.entries.size
+  claim every at in 0..result.size {
+    result[at].names_best_claimants(drive.entries[at].path, submitted)
+  } by {
+    best_claims_win(result[at], drive.entries[at].path, submitted)
+  }
+
   by_path = submitted.group_by(each => each.path)
   unclaimed = Frozen.of(rule_on([]))
   var rulings = List<Frozen<Ruling>>()
   for at, entry in drive.entries {
+    invariant rulings.size == at
+    invariant every done in 0..at { rulings[done].is_for(drive.entries[done].path, submitted) }
+
+    proof tree.entry_is_in_its_parent(drive.entries, at)
     inherited = if at == 0 { unclaimed } else { rulings[entry.parent] }
-    rulings.push(match by_path.get(entry.path) {
-      none => inherited
-      some(here) => Frozen.of(rule_on(inherited.bids + here.map(bid_for)))
-    })
+    prove are_bids_above(inherited.bids, entry.path, submitted) by {
+      if at > 0 {
+        bids_are_inherited(inherited.bids, drive.entries[entry.parent].path, entry.path, submitted)
+      }
+    }
+
+    ruling = match by_path.get(entry.path) {
+      none => {
+        proof bids_are_completed(inherited.bids, [], inherited.bids, entry.path, submitted)
+        inherited
+      }
+      some(here) => {
+        bids = inherited.bids + here.map(bid_for)
+        proof bids_are_completed(inherited.bids, here, bids, entry.path, submitted)
+        Frozen.of(rule_on(bids))
+      }
+    }
+
+    prove ruling.is_for(entry.path, submitted)
+    rulings.push(ruling)
   }
 
-  reconcile_hard_links(drive, teams, edit rulings)
-  Settlement { parts: find_parts(drive, rulings), rulings }
+  rulings
 }
 
 // A file can't have two owners under two names. So all the teams that would get one of its names,
@@ -68,11 +110,12 @@ fn find_parts(drive: Tree, rulings: [Frozen<Ruling>]) -> List<List<Home>> {
 }
 
 fn bid_for(submitted: Claim) -> Bid {
-  depth = if submitted.path.is_empty() { 0 } else { submitted.path.count("/") + 1 }
-  Bid { team: submitted.team, ask: submitted.ask, depth }
+  Bid { team: submitted.team, ask: submitted.ask, depth: names.depth(submitted.path) }
 }
 
 fn rule_on(take bids: List<Bid>) -> Ruling {
+  claim result.bids == old bids and result.is_decided()
+
   copiers = Set.of(rules.standing(bids, :to_copy).map(bid => bid.team))
   referrers = Set.of(rules.standing(bids, :to_refer).map(bid => bid.team))
   Ruling { verdict: rules.decide(bids), copiers, referrers, bids }
