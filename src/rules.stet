@@ -102,7 +102,7 @@ pub proof fn order_is_ignored(bids: [Bid], shuffled: [Bid]) {
   same_teams_same_verdict(decide(bids), decide(shuffled))
 }
 
-proof fn same_teams_same_verdict(one: Verdict, other: Verdict) {
+pub proof fn same_teams_same_verdict(one: Verdict, other: Verdict) {
   require every team: Team { one.involves(team) == other.involves(team) }
   require if one is :disputed(teams) { teams.size >= 2 }
   require if other is :disputed(teams) { teams.size >= 2 }

@@ -1,11 +1,11 @@
 // Applies the claims to every file and folder in the old drive.
 import ./branches
 import ./claims { Claim, Team }
-import ./entitlement { has_best_claim }
+import ./entitlement { claims_a_name, has_a_name, has_best_claim, is_contender }
 import ./names
 import ./rules { Bid, Verdict }
 import ./steps { Home }
-import ./tree { Inode, Tree }
+import ./tree { Entry, Inode, Tree }
 
 part proofs/settlement
 
@@ -18,9 +18,38 @@ pub type Settlement {
 }
 
 pub fn settle(drive: Tree, teams: Tree, submitted: [Claim]) -> Settlement {
+  claim result.follows(drive, teams, submitted)
+
   var rulings = rule_on_paths(drive, submitted)
+  spec by_path = rulings
   reconcile_hard_links(drive, teams, edit rulings)
+  prove every at in 0..rulings.size {
+    rulings[at].names_contenders(drive.entries[at], drive, teams, submitted)
+  } by {
+    reconciled_is_right(rulings[at], at, drive, teams, by_path, submitted)
+  }
+
   Settlement { parts: find_parts(drive, rulings), rulings }
+}
+
+// Each entry's verdict names exactly the teams that contend for it.
+pub spec fn Settlement.follows(self, drive: Tree, teams: Tree, submitted: [Claim]) -> Bool {
+  @rulings.size == drive.entries.size and every at in 0..@rulings.size {
+    @rulings[at].names_contenders(drive.entries[at], drive, teams, submitted)
+  }
+}
+
+spec fn Ruling.names_contenders(
+  self,
+  entry: Entry,
+  drive: Tree,
+  teams: Tree,
+  submitted: [Claim],
+) -> Bool {
+  opaque
+  @verdict.is_proper() and every team: Team {
+    @verdict.involves(team) == is_contender(team, entry, drive, teams, submitted)
+  }
 }
 
 spec fn Ruling.names_best_claimants(self, path: Str, submitted: [Claim]) -> Bool {
@@ -74,23 +103,67 @@ fn rule_on_paths(drive: Tree, submitted: [Claim]) -> List<Frozen<Ruling>> {
 // A file can't have two owners under two names. So all the teams that would get one of its names,
 // or already have one, are in dispute over those that are claimed.
 fn reconcile_hard_links(drive: Tree, teams: Tree, edit rulings: List<Frozen<Ruling>>) {
+  require rulings.size == drive.entries.size
+  claim rulings.size == drive.entries.size
+  claim every at in 0..rulings.size {
+    is_reconciled(rulings[at].verdict, at, drive, teams, old rulings)
+  }
+
+  spec before = rulings
+  contenders = find_contenders(drive, teams, rulings)
+  for at, entry in drive.entries {
+    invariant rulings.size == before.size
+    invariant every done in 0..at {
+      is_reconciled(rulings[done].verdict, done, drive, teams, before)
+    }
+
+    invariant every later in at..rulings.size { identical(rulings[later], before[later]) }
+
+    inode = entry.shared_inode else continue
+    if rulings[at].verdict is :unclaimed { continue }
+    verdict = Verdict.among(contenders[inode])
+    prove is_reconciled(verdict, at, drive, teams, before)
+    rulings[at].edit_value(ruling => { ruling.verdict = verdict })
+  }
+}
+
+fn find_contenders(drive: Tree, teams: Tree, rulings: [Frozen<Ruling>]) -> Map<Inode, Set<Team>> {
+  require rulings.size == drive.entries.size
+  claim every inode: Inode {
+    every team: Team {
+      lists(result, inode, team)
+        == (has_a_name(team, inode, teams.entries)
+          or gets_a_name(team, inode, drive.entries, rulings))
+    }
+  }
+
   var contenders = Map<Inode, Set<Team>>()
-  for entry in teams.entries {
+  for at, entry in teams.entries {
+    invariant every inode: Inode {
+      every team: Team {
+        lists(contenders, inode, team) == has_a_name(team, inode, teams.entries[..at])
+      }
+    }
+
     if entry.shared_inode is some(inode) and steps.owner_of(entry.path) is some(team) {
       contenders.get_or_insert(inode, Set()).add(team)
     }
   }
 
   for at, entry in drive.entries {
+    invariant every inode: Inode {
+      every team: Team {
+        lists(contenders, inode, team)
+          == (has_a_name(team, inode, teams.entries)
+            or gets_a_name(team, inode, drive.entries[..at], rulings))
+      }
+    }
+
     inode = entry.shared_inode else continue
     contenders.get_or_insert(inode, Set()).add_all(rulings[at].verdict.teams())
   }
 
-  for at, entry in drive.entries {
-    inode = entry.shared_inode else continue
-    if rulings[at].verdict is :unclaimed { continue }
-    rulings[at].edit_value(ruling => { ruling.verdict = Verdict.among(contenders[inode]) })
-  }
+  contenders
 }
 
 // A folder that nobody owns is only kept where it's needed to hold something.

@@ -24,8 +24,8 @@ pub fn Home.spot(self, path: Str) -> Spot {
 
 // Returns the team that owns what's at a path in the teams' folder, if it's among its owned files.
 pub fn owner_of(at: Str) -> Team? {
-  [team, "owned", ..] = names.parts(at) else return none
-  team
+  (team, some(rest)) = at.cut('/') else return none
+  if rest.cut('/').0 == "owned" { team } else { none }
 }
 
 // The link is at `original` before the moves, and at `spot` after them.

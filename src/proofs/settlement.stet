@@ -1,4 +1,4 @@
-// Lemmas that tie the bids on an entry to the claims that cover its path.
+// Terms and lemmas that tie an entry's ruling to the claims that cover it, and to its hard links.
 part of settlement
 
 spec fn Ruling.is_for(self, path: Str, submitted: [Claim]) -> Bool {
@@ -86,5 +86,83 @@ proof fn best_claims_win(ruling: Ruling, path: Str, submitted: [Claim]) {
 
   prove every team: Team {
     rules.contends(team, ruling.bids) == has_best_claim(team, path, submitted)
+  }
+}
+
+spec fn lists(contenders: Map<Inode, Set<Team>>, inode: Inode, team: Team) -> Bool {
+  contenders.get(inode) is some(teams) and teams.has(team)
+}
+
+spec fn gets_a_name(team: Team, inode: Inode, entries: [Entry], rulings: [Frozen<Ruling>]) -> Bool {
+  any at in 0..entries.size {
+    at < rulings.size and entries[at].shared_inode == inode and rulings[at].verdict.involves(team)
+  }
+}
+
+// Whether this is the entry's verdict once hard links are taken into account.
+spec fn is_reconciled(
+  verdict: Verdict,
+  at: Int,
+  drive: Tree,
+  teams: Tree,
+  by_path: [Frozen<Ruling>],
+) -> Bool {
+  if not (0 <= at < by_path.size and at < drive.entries.size) { return false }
+  inode = drive.entries[at].shared_inode else return identical(verdict, by_path[at].verdict)
+  if by_path[at].verdict is :unclaimed { return verdict is :unclaimed }
+  verdict.is_proper() and every team: Team {
+    verdict.involves(team)
+      == (has_a_name(team, inode, teams.entries)
+        or gets_a_name(team, inode, drive.entries, by_path))
+  }
+}
+
+proof fn reconciled_is_right(
+  ruling: Ruling,
+  at: Size,
+  drive: Tree,
+  teams: Tree,
+  by_path: [Frozen<Ruling>],
+  submitted: [Claim],
+) {
+  require by_path.size == drive.entries.size,
+    is_reconciled(ruling.verdict, at, drive, teams, by_path)
+  require every i in 0..by_path.size {
+    by_path[i].names_best_claimants(drive.entries[i].path, submitted)
+  }
+
+  claim ruling.names_contenders(drive.entries[at], drive, teams, submitted)
+
+  inode = drive.entries[at].shared_inode else return
+  prove every team: Team {
+    gets_a_name(team, inode, drive.entries, by_path)
+      == claims_a_name(team, inode, drive.entries, submitted)
+  }
+
+  path = drive.entries[at].path
+  match by_path[at].verdict {
+    :unclaimed => {}
+    :owned(team) => { prove has_best_claim(team, path, submitted) }
+    :disputed(rivals) => { prove has_best_claim(rivals.keys()[0], path, submitted) }
+  }
+}
+
+// An entry has an owner exactly when that team is its only contender.
+pub proof fn owner_is_entitled(
+  settled: Settlement,
+  drive: Tree,
+  teams: Tree,
+  submitted: [Claim],
+  at: Size,
+  team: Team,
+) {
+  require settled.follows(drive, teams, submitted), at < drive.entries.size
+  claim (settled.verdict(at) == :owned(team))
+    == entitlement.is_entitled(team, drive.entries[at], drive, teams, submitted)
+
+  prove settled.rulings[at].names_contenders(drive.entries[at], drive, teams, submitted)
+
+  if entitlement.is_entitled(team, drive.entries[at], drive, teams, submitted) {
+    rules.same_teams_same_verdict(settled.verdict(at), :owned(team))
   }
 }
