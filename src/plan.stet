@@ -7,6 +7,8 @@ import ./steps { Home, Repointing, Spot, Step, Transfer }
 import ./survey { Link, Survey }
 import ./tree { Entry }
 
+part proofs/plan
+
 // Any one of these stops the whole split before it begins.
 pub type Obstacle =
   | matches_nothing(Claim)  // If it's mistyped, a broader claim would get its files.
@@ -17,17 +19,23 @@ pub type Obstacle =
   | too_open(folder: Transfer)
 
 pub type Plan {
-  pub steps: List<Step> = [],
+  pub readonly steps: List<Step> = [],
   pub obstacles: List<Obstacle> = [],
   pub copied: List<(Size, Team)> = [],    // The largest branches that are copied in full.
   pub late: List<(Claim, Team)> = [],     // Claims on what an earlier split gave to another team.
   pub replaced_links: Set<Text> = Set(),  // The absolute paths of references that become folders.
   seen_folders: Set<Text> = Set(),
   folders: List<Step> = [],
+  moves: List<Step> = [],
+  links_and_copies: List<Step> = [],
   tidying: List<Step> = [],
 }
+  claim has_no_moves(@folders) and has_no_moves(@links_and_copies) and has_no_moves(@tidying)
 
 pub fn make(survey: Survey) -> Plan {
+  claim moves_only_what_is_settled(result.steps, survey)
+  claim moves_every_settled_file(result.steps, survey)
+
   var plan = Plan {}
   plan.check_claims(survey)
   plan.add_moves(survey)
@@ -39,6 +47,29 @@ pub fn make(survey: Survey) -> Plan {
   plan.add_repointing(survey)
   plan.order_steps()
   plan
+}
+
+// A move takes along everything below its path, so all of that has to be its team's alone.
+spec fn moves_only_what_is_settled(planned: [Step], survey: Survey) -> Bool {
+  every step in planned {
+    if step is :move(path, team) {
+      every entry in survey.drive.entries {
+        if names.covers(path, entry.path) { survey.entitles(team, entry) }
+      }
+    }
+  }
+}
+
+spec fn moves_every_settled_file(planned: [Step], survey: Survey) -> Bool {
+  every entry in survey.drive.entries {
+    every owner: Team {
+      if entry.kind is not :folder and survey.entitles(owner, entry) {
+        any step in planned {
+          step is :move(path, team) and team == owner and names.covers(path, entry.path)
+        }
+      }
+    }
+  }
 }
 
 fn Plan.check_claims(edit self, survey: Survey) {
@@ -56,6 +87,21 @@ fn Plan.check_claims(edit self, survey: Survey) {
 }
 
 fn Plan.add_moves(edit self, survey: Survey) {
+  claim moves_only_what_is_settled(@moves, survey) and moves_every_settled_file(@moves, survey)
+
+  tops = choose_branches(survey)
+  @moves = tops.map(top => {
+    owner = survey.settled.owner(top) else panic("what moves has an owner")
+    Step.move(survey.drive.entries[top].path, owner)
+  })
+
+  proof moves_are_right(@moves, tops, survey)
+  @add_folder_changes(survey, Set.of(tops))
+}
+
+fn choose_branches(survey: Survey) -> List<Size> {
+  claim are_settled_branches(result, survey)
+
   // The drive itself never moves, and a folder is merged into one that its owner already has.
   entries = survey.drive.entries
   fixed = List.filled_by(entries.size, at => {
@@ -63,13 +109,19 @@ fn Plan.add_moves(edit self, survey: Survey) {
     at == 0 or (entries[at].kind is :folder and survey.has(:owned(team), entries[at].path))
   })
 
-  tops = Set.of(survey.settled.movable(survey.drive.ends(), fixed))
+  proof tree.files_are_leaves(entries)
+  survey.settled.movable(survey.drive.ends(), fixed)
+}
+
+// Provides the folders that the branches at `tops` move into, and removes those that they empty.
+fn Plan.add_folder_changes(edit self, survey: Survey, tops: Set<Size>) {
+  entries = survey.drive.entries
   var at = 0
   while at < entries.size {
     entry = entries[at]
     owner = survey.settled.owner(at)
     if tops.has(at) {
-      @add_move(survey, entry, owner else panic("what moves has an owner"))
+      @make_room(survey, entry, owner else panic("what moves has an owner"))
       at = entry.end
     } else {
       if owner is some(team) { @provide_folder(survey, :owned(team), at) }
@@ -82,11 +134,10 @@ fn Plan.add_moves(edit self, survey: Survey) {
   }
 }
 
-fn Plan.add_move(edit self, survey: Survey, entry: Entry, team: Team) {
+fn Plan.make_room(edit self, survey: Survey, entry: Entry, team: Team) {
   @provide_folder(survey, :owned(team), entry.parent)
   at = Home.owned(team).spot(entry.path).path
   if survey.teams.find(at) is not none { @obstacles.push(:taken(at)) }
-  @steps.push(:move(entry.path, team))
 }
 
 fn Plan.add_repointing(edit self, survey: Survey) {
@@ -101,7 +152,12 @@ fn Plan.add_repointing(edit self, survey: Survey) {
     text = @link_text(survey, link, home)
     if text != link.text {
       spot = link.spot_in(home)
-      @steps.push(:repoint(Repointing { original: link.spot, spot, from: link.text, to: text }))
+      @links_and_copies.push(:repoint(Repointing {
+        original: link.spot,
+        spot,
+        from: link.text,
+        to: text,
+      }))
     }
   }
 }
@@ -160,7 +216,7 @@ fn Plan.add_reference(edit self, survey: Survey, at: Size, team: Team) {
   entry = survey.drive.entries[at]
   @provide_folder(survey, :references(team), entry.parent)
   text = links.reference_text(survey, team, entry.path, survey.settled.home(at))
-  @steps.push(:refer(entry.path, team, text))
+  @links_and_copies.push(:refer(entry.path, team, text))
 }
 
 // A copy that's already there is the team's to change, so it's never made again.
@@ -172,9 +228,9 @@ fn Plan.add_copies(edit self, survey: Survey, team: Team) {
     new_copies[at] = true
     @provide_folder(survey, home, if entry.kind is :folder { at } else { entry.parent })
     place = home.spot(entry.path).path
-    if entry.kind is :file { @steps.push(:copy_file(entry.path, place)) }
+    if entry.kind is :file { @links_and_copies.push(:copy_file(entry.path, place)) }
     if survey.links.get(Home.old_drive.spot(entry.path)) is some(link) {
-      @steps.push(:copy_link(entry.path, place, @link_text(survey, link, home)))
+      @links_and_copies.push(:copy_link(entry.path, place, @link_text(survey, link, home)))
     }
   }
 
@@ -224,6 +280,20 @@ fn Plan.needs_folder(edit self, survey: Survey, at: Str) -> Bool {
 // New folders are durable before anything goes into them, or a power cut could leave a file in one
 // that has no place yet. Folders are removed, or made read-only, last and from the inside out.
 fn Plan.order_steps(edit self) {
-  stages = [@folders, @steps, @tidying.reversed()].filter(stage => not stage.is_empty())
-  @steps = stages.join([Step.sync])
+  claim every step in @moves { @steps.has(step) }
+  claim every step in @steps {
+    if step is :move(..) { @moves.has(step) }
+  }
+
+  @steps = followed_by(followed_by(@folders, @moves + @links_and_copies), @tidying.reversed())
+}
+
+fn followed_by(take earlier: List<Step>, take later: List<Step>) -> List<Step> {
+  claim every step: Step {
+    step is :sync or result.has(step) == ((old earlier).has(step) or (old later).has(step))
+  }
+
+  if not earlier.is_empty() and not later.is_empty() { earlier.push(:sync) }
+  earlier.append(later)
+  earlier
 }

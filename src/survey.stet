@@ -1,10 +1,11 @@
 // Everything that's known before a split is planned.
 import ./claims { Ask, Claim, Team }
+import ./entitlement
 import ./names
 import ./routes { Route, Trees }
 import ./settlement { Settlement }
 import ./steps { Home, Side, Spot }
-import ./tree { Tree }
+import ./tree { Entry, Tree }
 
 // A symbolic link. It has no route if it's broken.
 pub data Link { spot: Spot, text: Text, route: Route? }
@@ -16,15 +17,26 @@ pub fn Link.spot_in(self, home: Home) -> Spot {
   if @spot.side is :drive { home.spot(@spot.path) } else { @spot }
 }
 
-pub data Survey {
-  drive: Tree,
-  teams: Tree,
-  submitted: List<Claim>,
-  settled: Settlement,
-  links: Map<Spot, Link>,  // The teams' links are here too, as they may lead to what moves now.
+pub type Survey {
+  pub readonly drive: Tree,
+  pub readonly teams: Tree,
+  pub readonly submitted: List<Claim>,
+  pub readonly settled: Settlement,
+  // The teams' links are here too, as they may lead to what moves now.
+  pub readonly links: Map<Spot, Link>,
+}
+  claim @settled.follows(@drive, @teams, @submitted)
+
+pub spec fn Survey.entitles(self, team: Team, entry: Entry) -> Bool {
+  opaque
+  entitlement.is_entitled(team, entry, @drive, @teams, @submitted)
 }
 
 pub fn Survey.new(take drive: Tree, take teams: Tree, take submitted: List<Claim>) -> Survey {
+  claim if succeeds {
+    identical((result.drive, result.teams, result.submitted), old (drive, teams, submitted))
+  }
+
   trees = Trees { drive, teams }
   found = find_links(trees, :drive, drive) + find_links(trees, :teams, teams)
   links = Map.of(found, link => (link.spot, link))

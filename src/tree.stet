@@ -61,6 +61,7 @@ fn fits(entries: [Entry], at: Size) -> Bool {
 
   entry = entries[at]
   if not (at < entry.end <= entries.size) { return false }
+  if entry.kind is not :folder and (at == 0 or entry.end > at + 1) { return false }
   if at + 1 < entry.end and entries[at + 1].parent != at { return false }
   if at == 0 {
     return entry.path.is_empty() and entry.parent == 0 and entry.end == entries.size

@@ -24,6 +24,11 @@ pub proof fn entry_is_in_its_parent(entries: [Entry], at: Size) {
   prove fits(entries, at)
 }
 
+pub proof fn files_are_leaves(entries: [Entry]) {
+  require is_laid_out(entries)
+  claim every at, entry in entries { entry.kind is :folder or (at > 0 and entry.end == at + 1) }
+}
+
 proof fn covered_is_in_range(entries: [Entry], top: Size, at: Size) {
   require is_laid_out(entries), top < entries.size, at < entries.size
   require names.covers(entries[top].path, entries[at].path)
