@@ -14,6 +14,7 @@ import ./site { Refusal, Site }
 import ./staging
 import ./steps { Home, Repointing, Spot, Step, Transfer }
 import ./tree { Mode }
+import ./claims { Team }
 
 // This is in the teams' folder. No team has the name, as hidden files of claims are ignored.
 pub const work_folder = ".divide"
@@ -33,6 +34,14 @@ pub fn is_pending(site: Site) -> Bool { site.teams.exists("{work_folder}/{journa
 pub fn carry_out(site: Site, planned: [Step]) {
   // No step is taken until all that's new has been made, and the journal is saved.
   claim before take_steps(_, _, _) { staging.prepare returned _ and io.Folder.save returned _ }
+
+  // The moves that are made are exactly those that were planned.
+  claim before hand_over(_, path, team) { planned.has(:move(path, team)) }
+  claim if succeeds {
+    every step in planned {
+      if step is :move(path, team) { hand_over(_, path, team) returned _ }
+    }
+  }
 
   if planned.is_empty() { return }
   site.teams.make_folders(work_folder, mode: 0o700)
@@ -103,13 +112,20 @@ fn finish(site: Site, work: io.Folder, planned: [Step]) {
 }
 
 fn take_steps(site: Site, work: io.Folder, planned: [Step]) {
+  claim before hand_over(_, path, team) { planned.has(:move(path, team)) }
+  claim if succeeds {
+    every step in planned {
+      if step is :move(path, team) { hand_over(_, path, team) returned _ }
+    }
+  }
+
   var unsynced = Set<Spot>()
   for position, step in planned {
     staged = staging.name_for(position)
     match step {
       :make_team_folder(at) | :mirror_folder(_, at) | :copy_file(_, at) | :copy_link(_, at, _) =>
         move_once(work, staged, site.teams, at)
-      :move(path, team) => move_once(site.drive, path, site.teams, Home.owned(team).spot(path).path)
+      :move(path, team) => hand_over(site, path, team)
       :refer(path, team, _) =>
         move_once(work, staged, site.teams, Home.references(team).spot(path).path)
       :remove_link(at, text) => if is_link_to(site.teams, at, text) {
@@ -136,6 +152,10 @@ fn restore_mode(teams: io.Folder, at: Str, mode: Mode) {
   // out.
   needed = if (mode & 0o500) == 0o500 or access.acts_as_any_owner() { 0 } else { 0o500 }
   file_details.set_metadata(teams, at, mode: now.mode & (mode | needed | 0o7077))
+}
+
+fn hand_over(site: Site, path: Str, team: Team) {
+  move_once(site.drive, path, site.teams, Home.owned(team).spot(path).path)
 }
 
 // Never replaces anything. If `from` is gone, it was moved before the interruption.

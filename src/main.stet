@@ -41,6 +41,9 @@ fn preview(folders: Folders) {
 }
 
 fn apply(folders: Folders) {
+  // What's carried out is what the planner made, with no step added or left out.
+  claim before journal.carry_out(_, steps) { last plan.make returned made and made.steps == steps }
+
   opened = Site.open_to_edit(folders.drive.path(), folders.teams.path())
   if journal.recover(opened) {
     io.print_error("divide: finished the split that was interrupted")

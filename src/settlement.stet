@@ -250,6 +250,17 @@ pub fn Settlement.movable(self, ends: [Size], fixed: [Bool]) -> List<Size> {
 
 // Returns the largest branches that are unclaimed, or in one dispute, throughout.
 pub fn Settlement.leftovers(self, drive: Tree) -> List<Size> {
+  require drive.entries.size == @rulings.size
+
+  // No material that stays behind is left out.
+  claim every at in 0..@rulings.size {
+    if drive.is_material(at) and @verdict(at) is not :owned(_) {
+      any top in result {
+        top <= at < drive.entries[top].end and @verdict(top) == @verdict(at)
+      }
+    }
+  }
+
   verdicts: List<Verdict?> = List.filled_by(@rulings.size, at => {
     if at == 0 or @verdict(at) is :owned(_) { none } else { some(@verdict(at)) }
   })
