@@ -76,7 +76,6 @@ pub proof fn only_the_best_claim_entitles(
     has_best_claim(rival, entry.path, submitted) == (rival == team)
   }
 
-  prove is_contender(team, entry, drive, teams, submitted)
   prove every rival: Team {
     if has_best_claim(rival, entry.path, submitted) {
       is_contender(rival, entry, drive, teams, submitted)
@@ -101,11 +100,6 @@ pub proof fn hard_links_have_one_owner(
 
   prove is_contender(team, entry, drive, teams, submitted)
   prove not is_contender(rival, entry, drive, teams, submitted)
-
-  if drive.entries.has(alias) and is_entitled(rival, alias, drive, teams, submitted) {
-    only_the_best_claim_entitles(rival, alias, drive, teams, submitted)
-    prove has_best_claim(rival, alias.path, submitted)
-  }
 }
 
 // Neither the order in which the claims arrived nor repeating one makes any difference.

@@ -109,7 +109,6 @@ fn choose_branches(survey: Survey) -> List<Size> {
     at == 0 or (entries[at].kind is :folder and survey.has(:owned(team), entries[at].path))
   })
 
-  proof tree.files_are_leaves(entries)
   survey.settled.movable(survey.drive.ends(), fixed)
 }
 

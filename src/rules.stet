@@ -49,11 +49,7 @@ pub fn decide(bids: [Bid]) -> Verdict {
   rivals = standing(bids, :to_own)
   deepest = rivals.max_by(bid => bid.depth) else return :unclaimed
   tied = rivals.filter(bid => bid.depth == deepest.depth)
-  prove every other in bids {
-    if seeks_to_own(other, bids) { other.depth <= deepest.depth }
-  }
 
-  prove every bid in tied { bids.has(bid) and seeks_to_own(bid, bids) }
   prove every bid in tied { contends(bid.team, bids) }
   Verdict.among(Set.of(tied.map(bid => bid.team)))
 }

@@ -82,10 +82,7 @@ fn rule_on_paths(drive: Tree, submitted: [Claim]) -> List<Frozen<Ruling>> {
     }
 
     ruling = match by_path.get(entry.path) {
-      none => {
-        proof bids_are_completed(inherited.bids, [], inherited.bids, entry.path, submitted)
-        inherited
-      }
+      none => inherited
       some(here) => {
         bids = inherited.bids + here.map(bid_for)
         proof bids_are_completed(inherited.bids, here, bids, entry.path, submitted)
@@ -93,7 +90,6 @@ fn rule_on_paths(drive: Tree, submitted: [Claim]) -> List<Frozen<Ruling>> {
       }
     }
 
-    prove ruling.is_for(entry.path, submitted)
     rulings.push(ruling)
   }
 
@@ -109,20 +105,11 @@ fn reconcile_hard_links(drive: Tree, teams: Tree, edit rulings: List<Frozen<Ruli
     is_reconciled(rulings[at].verdict, at, drive, teams, old rulings)
   }
 
-  spec before = rulings
   contenders = find_contenders(drive, teams, rulings)
   for at, entry in drive.entries {
-    invariant rulings.size == before.size
-    invariant every done in 0..at {
-      is_reconciled(rulings[done].verdict, done, drive, teams, before)
-    }
-
-    invariant every later in at..rulings.size { identical(rulings[later], before[later]) }
-
     inode = entry.shared_inode else continue
     if rulings[at].verdict is :unclaimed { continue }
     verdict = Verdict.among(contenders[inode])
-    prove is_reconciled(verdict, at, drive, teams, before)
     rulings[at].edit_value(ruling => { ruling.verdict = verdict })
   }
 }

@@ -36,6 +36,7 @@ proof fn bids_are_inherited(bids: [Bid], folder: Str, path: Str, submitted: [Cla
   require are_bids_on(bids, folder, submitted), names.is_directly_in(path, folder)
   claim are_bids_above(bids, path, submitted)
 
+  // This is why an entry only has to look at its folder's ruling, and at the claims that name it.
   prove every each in submitted {
     is_above(each.path, path) == names.covers(each.path, folder)
   } by {
@@ -57,9 +58,6 @@ proof fn bids_are_completed(
   }
 
   claim are_bids_on(bids, path, submitted)
-
-  prove every each in here { bids.has(bid_for(each)) }
-  prove every bid in inherited { bids.has(bid) }
 }
 
 // Deciding by the depths of the bids is deciding by which claim is inside which.
@@ -82,10 +80,6 @@ proof fn best_claims_win(ruling: Ruling, path: Str, submitted: [Claim]) {
       rules.seeks_to_own(bid_for(each), ruling.bids)
         == entitlement.asks_to_own(each, path, submitted)
     }
-  }
-
-  prove every team: Team {
-    rules.contends(team, ruling.bids) == has_best_claim(team, path, submitted)
   }
 }
 
@@ -133,12 +127,6 @@ proof fn reconciled_is_right(
 
   claim ruling.names_contenders(drive.entries[at], drive, teams, submitted)
 
-  inode = drive.entries[at].shared_inode else return
-  prove every team: Team {
-    gets_a_name(team, inode, drive.entries, by_path)
-      == claims_a_name(team, inode, drive.entries, submitted)
-  }
-
   path = drive.entries[at].path
   match by_path[at].verdict {
     :unclaimed => {}
@@ -159,8 +147,6 @@ pub proof fn owner_is_entitled(
   require settled.follows(drive, teams, submitted), at < drive.entries.size
   claim (settled.verdict(at) == :owned(team))
     == entitlement.is_entitled(team, drive.entries[at], drive, teams, submitted)
-
-  prove settled.rulings[at].names_contenders(drive.entries[at], drive, teams, submitted)
 
   if entitlement.is_entitled(team, drive.entries[at], drive, teams, submitted) {
     rules.same_teams_same_verdict(settled.verdict(at), :owned(team))
