@@ -55,7 +55,7 @@ own it, the most specific claim wins, and a tie is a dispute.
 | `broken` | a link that leads nowhere already |
 | `disputed`, `unclaimed` | what remains in the old drive |
 | `late` | a claim on something that an earlier split gave to another team |
-| `blocked` | something to mend first, such as a mistyped path or a name that's taken |
+| `blocked` | something to mend first, such as a mistyped path, a name that's taken, or a team's folder that's more open than the drive's |
 
 The exit code is 0 for success, even with disputes, and 1 if the split is blocked. It's 2 for any
 other failure before the split begins, and 3 if it began and couldn't finish. After that, or a kill
@@ -66,24 +66,41 @@ who may move everything, while nobody is working in the drive. Links that are ou
 TEAMS aren't found or repointed. A million files take about ten seconds and 550 MB, plus any copying.
 
 ## What's proved
-- Given the claims that cover a file, it goes to a team exactly when that team alone has the most
-  specific claim to own it. A tie is a dispute between just the tied teams, and neither the order of
-  the claims nor repeating one matters. Finding those claims, and the check on hard links that
-  follows, are only tested.
-- Given each file's verdict, a branch is chosen to move only if everything in it has the same owner.
-  No file is in two such branches, and every owned file is in one unless the planner holds it in
-  place. That it only does so to the drive's top and to folders that it merges is only tested, as
-  are scanning the drive and turning the branches into renames.
+The proofs start from the claims as they were read and the folders as they were scanned.
+
+- **Who owns a file.** It's a team's exactly when, of the claims whose paths cover it, that team
+  alone has the most specific one to own it, and no hard link is in the way. A tie is a dispute
+  between just the tied teams. Neither the order of the claims nor repeating one matters.
+- **Hard links.** A claimed name is disputed between all the teams that have, or have the best claim
+  to, any name of its file. So no file goes to two teams. Telling which team has a name from its
+  path in TEAMS is only tested.
+- **What moves.** Everything at or below a path that's planned to move is that team's alone, and
+  every file or link that has an owner is in a move to that owner. A new split makes no other move,
+  and if it succeeds it has made them all. That each move renames to the right place, that branches
+  are as large as they can be, and what becomes of empty and emptied folders are only tested.
+- **What's left.** Each file, link or empty folder with no owner is in one of the disputed or
+  unclaimed branches that the report is given. Printing them is only tested.
+- **Comparing permissions.** If a team's folder is judged as private as the drive's, it lets in no
+  new user, whatever their groups, with the exceptions in NOTES.md. The same permissions always
+  pass. Reading the modes and ACLs, and choosing which folders to compare, are only tested.
 - `plan` does nothing to files but read them and take a lock.
 - A new split takes no step until its copies, links and folders are made and its journal is saved.
 
 ## What's only tested
-- That the right things end up on the disk, that only disputed and unclaimed material remains, and
-  that links still lead to their files. Generated drives are split twice and compared with a model.
+- Reading the claims, scanning, and what ends up on the disk. Generated drives, with symbolic links,
+  hard links and varied permissions, are split twice and compared with a model. It checks that
+  only disputed and unclaimed material remains, that the report lists each file's fate, that `plan`
+  shows what `apply` does, and that links, copies and references still lead to their files.
+- That neither of those splits lets anyone read a file that they couldn't before, even if
+  permissions change in between.
 - That no file is lost after a kill, a power cut or a failing disk, that applying again finishes
   the split, and that two runs at once take turns.
-- That permissions and POSIX ACLs are kept. NFSv4 and Samba ACLs are copied too, but that, and
-  running as a user other than root on a real disk, aren't tested.
+- That permissions and POSIX ACLs are kept. NFSv4 and Samba ACLs are copied and compared too, but
+  that isn't tested.
+- That an ordinary user's split finishes, or stops before it changes anything. On a real disk this
+  runs with root's user ID and none of its privileges. Another user ID is only simulated.
 
-That nothing is overwritten, and that nothing outside DRIVE and TEAMS is changed, is checked at run
-time.
+## What's checked at run time
+- Nothing is overwritten, and nothing outside DRIVE and TEAMS is changed.
+- Each scan is laid out as a tree, with no path twice, as the proofs need.
+- Nothing is put in a team's folder that's more open than the drive's.
