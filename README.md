@@ -68,16 +68,16 @@ TEAMS aren't found or repointed. A million files take about ten seconds and 550 
 ## What's proved
 The proofs start from the claims as they were read and the folders as they were scanned.
 
-- **Who owns a file.** It's a team's exactly when, of the claims whose paths cover it, that team
-  alone has the most specific one to own it, and no hard link is in the way. A tie is a dispute
-  between just the tied teams. Neither the order of the claims nor repeating one matters.
+- **Who owns a file.** It's a team's exactly when, of each team's most specific claims that cover
+  it, that team alone has the most specific one to own it, and no hard link is in the way. A tie is
+  a dispute between just the tied teams. Neither the order of the claims nor repeating one matters.
 - **Hard links.** A claimed name is disputed between all the teams that have, or have the best claim
   to, any name of its file. So no file goes to two teams. Telling which team has a name from its
   path in TEAMS is only tested.
 - **What moves.** Everything at or below a path that's planned to move is that team's alone, and
-  every file or link that has an owner is in a move to that owner. A new split makes no other move,
-  and if it succeeds it has made them all. That each move renames to the right place, that branches
-  are as large as they can be, and what becomes of empty and emptied folders are only tested.
+  every file or link that has an owner is in a move to that owner. A new split asks for just those
+  moves, and for all of them if it succeeds. The renames themselves, that branches are as large as
+  they can be, and what becomes of empty and emptied folders are only tested.
 - **What's left.** Each file, link or empty folder with no owner is in one of the disputed or
   unclaimed branches that the report is given. Printing them is only tested.
 - **Comparing permissions.** If a team's folder is judged as private as the drive's, it lets in no
@@ -98,7 +98,8 @@ The proofs start from the claims as they were read and the folders as they were 
 - That permissions and POSIX ACLs are kept. NFSv4 and Samba ACLs are copied and compared too, but
   that isn't tested.
 - That an ordinary user's split finishes, or stops before it changes anything. On a real disk this
-  runs with root's user ID and none of its privileges. Another user ID is only simulated.
+  runs with root's user ID and none of its privileges. Another user ID is only simulated. A file
+  that's immutable or is a mount point isn't noticed beforehand, and stops any split with exit 3.
 
 ## What's checked at run time
 - Nothing is overwritten, and nothing outside DRIVE and TEAMS is changed.
