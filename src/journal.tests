@@ -2,7 +2,7 @@
 import bytes
 import file_details
 import io
-import server/scenarios { run_command }
+import server/scenarios { main_host, run_command }
 import ./helpers { contents, make, with_drive }
 
 const stranger = 7
@@ -27,5 +27,33 @@ test "a journal that's planted in one of root's shared folders isn't followed" w
     file_details.chmod("teams/.divide", 0o2775)
     expect run_command("apply drive claims teams").exit_code == 2
     expect contents("drive") == ["hr/pay"]
+  })
+}
+
+test "what's in the work folder is only acted on if nobody else could have put it there"
+    with scenarios {
+  with_drive(["hr/pay"], [], () => {
+    has_journal = each(true, false)
+    if has_journal { forge_journal() } else { make("teams", [".divide/minutes"]) }
+    owner = each(0, stranger)
+    others_rights = each(0, 0o020, 0o002, 0o070, 0o055, 0o1077, 0o2075)
+    file_details.chmod("teams/.divide", 0o700 | others_rights)
+    file_details.chown("teams/.divide", owner, none)
+
+    before = contents("drive") + contents("teams")
+    outcome = run_command("apply drive claims teams")
+    is_trusted = owner == 0 and others_rights == 0
+    expect outcome.exit_code == (if is_trusted { 0 } else { 2 })
+    expect (contents("drive") + contents("teams") == before) == not is_trusted
+  })
+}
+
+test "a disk that gives everything one mode can still be divided" with scenarios {
+  with_drive(["hr/pay"], [each("web: own hr", "web: own hr/pay")], () => {
+    main_host().edit_disk(disk => { disk.fixed_mode = each(0o755, 0o777) })
+    is_interrupted = each(true, false)
+    if is_interrupted { make("teams", [".divide/0"]) }
+    expect run_command("apply drive claims teams").exit_code == 0
+    expect contents("teams") == ["web/owned/hr/pay"]
   })
 }
