@@ -58,3 +58,5 @@
 - An interrupted split is finished as it was planned, by the same user, before the claims are read
   again. Until then its journal is in TEAMS/.divide, and `plan` is refused. It isn't finished while
   a team's folder is more open than the drive's.
+- A TEAMS/.divide that's open to anyone else is refused, and left as it is, unless the disk gives
+  every file the same mode.

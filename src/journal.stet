@@ -19,6 +19,7 @@ import ./claims { Team }
 // This is in the teams' folder. No team has the name, as hidden files of claims are ignored.
 pub const work_folder = ".divide"
 const journal_name = "journal"
+const probe_name = ".probe"
 
 data Journal { drive_root: Text, teams_root: Text, steps: List<Step> }
 Journal is Bytes { is_saved = true }
@@ -98,11 +99,24 @@ fn recheck_privacy(site: Site, work: io.Folder, planned: [Step]) {
   if privacy.find_exposures(site, planned).first() is some(folder) { fail Exposed { folder } }
 }
 
-// Whoever can write a journal can have any file moved, so it has to be this user's.
+// Whoever can write a journal can have any file moved, so the folder has to be this user's alone.
+// Owning it isn't enough, as others can rename a folder that this user shares with them.
 fn open_work_folder(site: Site) -> io.Folder {
   work = site.teams.subfolder(work_folder)
-  if file_details.metadata_of(work).user != Process.user() { fail Refusal.other_user }
+  metadata = file_details.metadata_of(work)
+  if metadata.user != Process.user() { fail Refusal.other_user }
+  if not is_private(metadata) and can_keep_private(work) { fail Refusal.open_journal }
   work
+}
+
+fn is_private(metadata: unix.Metadata) -> Bool { (metadata.mode & 0o077) == 0 }
+
+// Some disks give everything one mode. There nobody gains by a journal, and none can be private.
+fn can_keep_private(work: io.Folder) -> Bool {
+  work.remove(probe_name, durable: false)
+  made = file_details.metadata_of(work.create_new(probe_name, none, mode: 0o600))
+  work.remove(probe_name, durable: false)
+  is_private(made)
 }
 
 fn finish(site: Site, work: io.Folder, planned: [Step]) {

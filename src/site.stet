@@ -18,6 +18,7 @@ pub table Refusal | message: Str {
   pending         | "a split was interrupted; apply it again to finish it"
   other_split     | "an interrupted split has to be finished first, with the folders it began with"
   other_user      | "another user began a split here; mend what stopped it, and have them apply again"
+  open_journal    | ".divide, in the teams' folder, is open to others, who could have forged a split"
   damaged_journal | "the journal of an interrupted split is damaged"
 }
 
