@@ -107,3 +107,28 @@ test "a folder that's closed while a split is interrupted stays closed" with sce
     expect contents("teams") == ["a/owned/hr/pay"] and metadata("teams/a/owned/hr").mode == 0o500
   })
 }
+
+const nested_apply = "apply old/dept/drive claims new/teams"
+
+// The drive and the teams' folder each have folders of their own above them.
+fn with_nested_drive(submitted: [Str], scene: fn()) {
+  with_drive([], submitted, () => {
+    make("old", ["dept/drive/hr/pay", "dept/drive/memo"])
+    make("new", ["teams/"])
+    scene()
+  })
+}
+
+test "nothing leaves a drive that a folder above it keeps private" with scenarios {
+  with_nested_drive(["a: own hr"], () => {
+    set_mode("old", "dept", 0o750)
+    outcome = run_command(nested_apply)
+    expect outcome.exit_code == 1 and contents("new/teams") == []
+    expect outcome.stdout.ends_with(
+      "blocked   the teams' folder lets in people whom /here/old/dept, above the drive, keeps out\n"
+    )
+
+    set_mode("new", "teams", 0o750)
+    expect run_command(nested_apply).exit_code == 0
+  })
+}
