@@ -1,8 +1,10 @@
 // Changes permissions between two splits, with the real main.
 import file_details
 import io
+import random
 import server/scenarios { main_host, run_command }
 import ./helpers { apply, contents, make, metadata, submit, with_drive }
+import ./readers
 
 const items: List<Text> = ["hr/policy", "hr/staff/list", "hr/staff/pay"]
 
@@ -130,5 +132,22 @@ test "nothing leaves a drive that a folder above it keeps private" with scenario
 
     set_mode("new", "teams", 0o750)
     expect run_command(nested_apply).exit_code == 0
+  })
+}
+
+test "whatever the folders above them allow, a split adds no reader" (seed: u32) with scenarios {
+  var rng = random.new(seed)
+  tops: List<Text> = ["old", "new"]
+  with_nested_drive(["a: own hr", "b: copy ."], () => {
+    main_host().edit_disk(disk => { disk.ignores_modes = true })
+    readers.vary_permissions(edit rng, tops)
+    readable = readers.who_reads_what(tops)
+    if run_command(nested_apply).exit_code != 0 {
+      // Closing either folder on the way to the teams is always enough.
+      readers.close(if rng.below(2) == 0 { "new" } else { "new/teams" })
+      expect run_command(nested_apply).exit_code == 0
+    }
+
+    expect readers.who_reads_what(tops).difference(readable).keys() == []
   })
 }

@@ -9,12 +9,12 @@ data Person { user: Int, groups: List<Int> }
 const users: List<Int> = [1, 2, 3]  // The last never owns anything.
 const memberships: List<List<Int>> = [[], [1], [2], [1, 2]]
 const modes: List<Int> = [0o755, 0o750, 0o700, 0o705, 0o711, 0o744, 0o550, 0o2770, 0o1777]
-const tops: List<Text> = ["drive", "teams"]
+const side_by_side: List<Text> = ["drive", "teams"]
 
 // Gives some of the files and folders other owners, groups and modes.
-pub fn vary_permissions(edit rng: Rng) {
+pub fn vary_permissions(edit rng: Rng, tops: [Text] = side_by_side) {
   here = io.Folder.open_to_edit(".")
-  for path in [Text("drive")] + files_and_folders(here) {
+  for path in [tops[0]] + files_and_folders(here, tops) {
     if rng.below(3) > 0 { continue }
     mode = modes[rng.below(modes.size)]
     user = rng.below(3)
@@ -36,10 +36,10 @@ fn set_permissions(here: io.Folder, path: Str, mode: Int, user: Int, group: Int)
 
 // Files are known by their contents, so a copy counts as its original. Links lead nobody further
 // than a direct path does.
-pub fn who_reads_what() -> Set<Text> {
+pub fn who_reads_what(tops: [Text] = side_by_side) -> Set<Text> {
   here = io.Folder.open_to_read(".")
   var found = Set<Text>()
-  for path in files_and_folders(here) {
+  for path in files_and_folders(here, tops) {
     if here.stat(path)?.kind != :file { continue }
     names = path.split('/').list()
     way = List.filled_by(names.size, depth => {
@@ -64,7 +64,7 @@ fn Person.may_open(self, metadata: unix.Metadata) -> Bool {
   ((metadata.mode >> shift) & right) != 0
 }
 
-fn files_and_folders(here: io.Folder) -> List<Text> {
+fn files_and_folders(here: io.Folder, tops: [Text]) -> List<Text> {
   var paths = List<Text>()
   for top in tops {
     for entry in here.subfolder(top).walk("", _ => true) {
