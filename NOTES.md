@@ -41,7 +41,9 @@
   one that lets someone list or enter it whom the drive's folder doesn't, the split is blocked.
   Anyone is taken to be in any group, and NFSv4 and Samba ACLs have to be the same on both. Root,
   the user who runs the split and the owner of the drive's folder count as let in already.
-- Folders above DRIVE aren't mirrored, so rule 7 needs TEAMS to be as hard to reach as DRIVE is.
+- Folders above DRIVE aren't mirrored. If one keeps anyone out, the split is blocked unless TEAMS,
+  a folder above TEAMS or the drive's top is at least as strict. If the user can't list one of the
+  folders above, its mode is read but not its ACLs.
 - A copy or a reference that's already there isn't made again, or removed with its claim. A
   reference to a branch goes on leading to all of it, even if it's no longer claimed.
 - A pipe, a socket or a device can be moved, but a claim to copy one gets a reference.
@@ -57,6 +59,6 @@
   neither and lacks root's privilege (CAP_FOWNER). The report lists it as blocked.
 - An interrupted split is finished as it was planned, by the same user, before the claims are read
   again. Until then its journal is in TEAMS/.divide, and `plan` is refused. It isn't finished while
-  a team's folder is more open than the drive's.
+  a team's folder is more open than the drive's, or easier to reach.
 - A TEAMS/.divide that's open to anyone else is refused, and left as it is, unless the disk gives
   every file the same mode.

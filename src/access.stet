@@ -37,7 +37,7 @@ pub fn find_obstacles(site: Site, survey: Survey, planned: [Step]) -> List<Obsta
   }
 
   for spot in find_sticky(site, survey, planned) { obstacles.push(:sticky(spot)) }
-  for folder in privacy.find_exposures(site, planned) { obstacles.push(:too_open(folder)) }
+  for exposure in privacy.find_exposures(site, planned) { obstacles.push(:too_open(exposure)) }
   obstacles
 }
 

@@ -30,6 +30,16 @@ pub fn Audience.is_within(self, wider: Audience, exempt: [Int]) -> Bool {
     and @are_groups_within(wider)
 }
 
+pub fn Audience.admits_everyone(self) -> Bool {
+  claim every user: Int {
+    every memberships: Set<Int> {
+      if result { @admits(user, memberships) }
+    }
+  }
+
+  @admits_every_group() and @users.all((_, is_granted) => is_granted)
+}
+
 fn Audience.may_admit(self, user: Int) -> Bool {
   user == @owner or (@users.get(user) else (@others or @groups.any((_, is_granted) => is_granted)))
 }

@@ -9,10 +9,10 @@ import system
 import unix
 import ./access
 import ./names
-import ./privacy
+import ./privacy { Exposure }
 import ./site { Refusal, Site }
 import ./staging
-import ./steps { Home, Repointing, Spot, Step, Transfer }
+import ./steps { Home, Repointing, Spot, Step }
 import ./tree { Mode }
 import ./claims { Team }
 
@@ -28,7 +28,7 @@ Journal is Bytes { is_saved = true }
 pub data Unfinished { cause: io.Error }
 
 // The split can't be finished yet, since permissions have changed while it was interrupted.
-pub data Exposed { folder: Transfer }
+pub data Exposed { exposure: Exposure }
 
 pub fn is_pending(site: Site) -> Bool { site.teams.exists("{work_folder}/{journal_name}") }
 
@@ -96,7 +96,7 @@ fn recheck_privacy(site: Site, work: io.Folder, planned: [Step]) {
     take_steps(site, work, planned[..last + 1])
   }
 
-  if privacy.find_exposures(site, planned).first() is some(folder) { fail Exposed { folder } }
+  if privacy.find_exposures(site, planned).first() is some(exposure) { fail Exposed { exposure } }
 }
 
 // Whoever can write a journal can have any file moved, so the folder has to be this user's alone.

@@ -98,7 +98,7 @@ fn main() -> u8 {
       site.Refusal(refusal) => complain(2, refusal.message)
       io.Error(e) => complain(2, "{e}")
       journal.Unfinished(e) => complain_unfinished("{e.cause}")
-      journal.Exposed(e) => complain_unfinished(report.explain_exposure(e.folder))
+      journal.Exposed(e) => complain_unfinished(report.explain_exposure(e.exposure))
     }
   }
 

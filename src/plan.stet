@@ -3,7 +3,8 @@ import ./branches
 import ./claims { Claim, Team }
 import ./links { View }
 import ./names
-import ./steps { Home, Repointing, Spot, Step, Transfer }
+import ./privacy { Exposure }
+import ./steps { Home, Repointing, Spot, Step }
 import ./survey { Link, Survey }
 import ./tree { Entry }
 
@@ -16,7 +17,7 @@ pub type Obstacle =
   | read_only(folder: Spot)
   | other_volume(folder: Spot)
   | sticky(entry: Spot)
-  | too_open(folder: Transfer)
+  | too_open(Exposure)
 
 pub type Plan {
   pub readonly steps: List<Step> = [],

@@ -1,5 +1,6 @@
 // Checks that a team's folder guards what a split puts into it as well as the drive's folder does.
-// It began with the same permissions, but either may have been changed since.
+// It began with the same permissions, but either may have been changed since. The folders above the
+// drive guard its files too, and those aren't mirrored at all.
 import file_details
 import io
 import unix
@@ -7,6 +8,10 @@ import ./audience { Audience }
 import ./names
 import ./site { Site }
 import ./steps { Step, Transfer }
+
+pub type Exposure =
+  | open_part(Transfer)
+  | open_way(gate: Text)  // This folder above the drive keeps out someone who can enter the teams'.
 
 data Permissions { listing: Audience, entering: Audience, foreign: List<List<u8>?> }
 
@@ -23,9 +28,37 @@ const named_user_tag = 2
 const owning_group_tag = 4
 const named_group_tag = 8
 
+pub fn find_exposures(site: Site, planned: [Step]) -> List<Exposure> {
+  if planned.all(step => step.transfer() is none) { return [] }
+  find_bypassed_gates(site).map(gate => Exposure.open_way(gate))
+    + find_open_parts(site, planned).map(part => Exposure.open_part(part))
+}
+
+// Returns the folders above the drive that are stricter than anything on the way to a team's files.
+// That way ends with a mirror of the drive's top, which has to hide the names in it as well.
+fn find_bypassed_gates(site: Site) -> List<Text> {
+  gates = site.folders_above(:drive).filter(above => names.below(site.teams_root, above.0) is none)
+  if gates.is_empty() { return [] }
+  guards = site.folders_above(:teams).map(above => permissions_above(above.1))
+    + [permissions_of(site.teams)]
+  top = permissions_of(site.drive)
+  gates.filter_map(((name, path)) => {
+    gate = permissions_above(path)
+    is_kept = guards.any(guard => gate.lets_through(guard.entering, guard.foreign))
+      or (gate.lets_through(top.listing, top.foreign)
+        and gate.lets_through(top.entering, top.foreign))
+    if is_kept { none } else { name }
+  })
+}
+
+fn Permissions.lets_through(self, audience: Audience, foreign: [List<u8>?]) -> Bool {
+  is_open_to_all = @entering.admits_everyone() and @foreign.all(acl => acl is none)
+  is_open_to_all or (audience.is_within(@entering, exempt_users()) and foreign == @foreign)
+}
+
 // Returns the folders that the steps put something into or below, and that let in someone whom the
 // drive's folder keeps out. One that doesn't exist yet will be made with the right permissions.
-pub fn find_exposures(site: Site, planned: [Step]) -> List<Transfer> {
+fn find_open_parts(site: Site, planned: [Step]) -> List<Transfer> {
   var folders = Set<Transfer>()
   for step in planned {
     var transfer = step.transfer() else continue
@@ -44,8 +77,10 @@ pub fn find_exposures(site: Site, planned: [Step]) -> List<Transfer> {
 }
 
 // Root can read anything, and this user has already listed the original.
+fn exempt_users() -> List<Int> { [0, Process.user()] }
+
 fn Permissions.is_within(self, wider: Permissions) -> Bool {
-  exempt = [0, Process.user()]
+  exempt = exempt_users()
   @listing.is_within(wider.listing, exempt)
     and @entering.is_within(wider.entering, exempt)
     and @foreign == wider.foreign
@@ -61,6 +96,20 @@ fn permissions_at(top: io.Folder, path: Str) -> Permissions? {
   permissions_of(folder)
 }
 
+// A user may pass through a folder that they can't open, and then only its mode can be read.
+fn permissions_above(path: Path) -> Permissions {
+  folder = io.Folder.open_to_read(path) catch io.Error { reason: :denied, .. } {
+    metadata = file_details.metadata(path, true) else fail io.error(path, :missing)
+    return Permissions {
+      listing: audience_by_mode(metadata, read_bit),
+      entering: audience_by_mode(metadata, execute_bit),
+      foreign: foreign_acls.map(_ => none),
+    }
+  }
+
+  permissions_of(folder)
+}
+
 fn permissions_of(folder: io.Folder) -> Permissions {
   Permissions {
     listing: audience_of(folder, read_bit),
@@ -69,15 +118,19 @@ fn permissions_of(folder: io.Folder) -> Permissions {
   }
 }
 
+fn audience_by_mode(metadata: unix.Metadata, right: Int) -> Audience {
+  Audience {
+    owner: metadata.user,
+    users: Map(),
+    groups: Map.of_pairs([(metadata.group, ((metadata.mode >> 3) & right) != 0)]),
+    others: (metadata.mode & right) != 0,
+  }
+}
+
 fn audience_of(folder: io.Folder, right: Int) -> Audience {
   metadata = file_details.metadata_of(folder)
   group_bits = (metadata.mode >> 3) & 7
-  var found = Audience {
-    owner: metadata.user,
-    users: Map(),
-    groups: Map.of_pairs([(metadata.group, (group_bits & right) != 0)]),
-    others: (metadata.mode & right) != 0,
-  }
+  var found = audience_by_mode(metadata, right)
 
   // With an ACL, the group's bits are its mask. Linux ignores an ACL whose mask is empty.
   if group_bits == 0 { return found }

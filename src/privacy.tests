@@ -135,6 +135,23 @@ test "nothing leaves a drive that a folder above it keeps private" with scenario
   })
 }
 
+test "a drive that's as private as the folder above it can be divided anywhere" with scenarios {
+  with_nested_drive(["a: own hr"], () => {
+    set_mode("old", "dept", 0o750)
+    (mode, exit_code) = each((0o750, 0), (0o700, 0), (0o754, 1), (0o751, 1))
+    set_mode("old", "dept/drive", mode)
+    expect run_command(nested_apply).exit_code == exit_code
+  })
+}
+
+test "a folder above the drive counts even if it can't be listed" with scenarios {
+  with_nested_drive(["a: own hr"], () => {
+    (mode, exit_code) = each((0o111, 0), (0o110, 1))
+    set_mode("old", "dept", mode)
+    expect run_command(nested_apply).exit_code == exit_code
+  })
+}
+
 test "whatever the folders above them allow, a split adds no reader" (seed: u32) with scenarios {
   var rng = random.new(seed)
   tops: List<Text> = ["old", "new"]

@@ -2,8 +2,9 @@
 import ./claims { Claim }
 import ./names
 import ./plan { Obstacle, Plan }
+import ./privacy { Exposure }
 import ./settlement { Settlement }
-import ./steps { Spot, Step, Transfer }
+import ./steps { Spot, Step }
 import ./survey { Survey }
 import ./tree { Tree }
 
@@ -64,13 +65,19 @@ fn explain(obstacle: Obstacle) -> Text {
     :read_only(folder) => "{show_spot(folder)} has to be changed, and this user may not"
     :other_volume(folder) => "{show_spot(folder)} isn't on the same mount as the teams' folder"
     :sticky(entry) => "{show_spot(entry)} is another user's, in a sticky folder"
-    :too_open(folder) => explain_exposure(folder)
+    :too_open(exposure) => explain_exposure(exposure)
   }
 }
 
-pub fn explain_exposure(folder: Transfer) -> Text {
-  (part, original) = (names.show(folder.at), names.show(folder.path))
-  "{part}, in the teams' folder, is open to more people than {original} is"
+pub fn explain_exposure(exposure: Exposure) -> Text {
+  match exposure {
+    :open_part(folder) => {
+      (part, original) = (names.show(folder.at), names.show(folder.path))
+      "{part}, in the teams' folder, is open to more people than {original} is"
+    }
+    :open_way(gate) =>
+      "the teams' folder lets in people whom {names.show(gate)}, above the drive, keeps out"
+  }
 }
 
 fn show_claim(submitted: Claim) -> Text {

@@ -62,6 +62,19 @@ pub fn Site.path_of(self, spot: Spot) -> Path? {
   if spot.path.is_empty() { top } else { top.inside(spot.path) }
 }
 
+// Returns the absolute name and a path of each folder above the drive or the teams' folder.
+pub fn Site.folders_above(self, side: Side) -> List<(Text, Path)> {
+  var (name, path) = if side is :drive { (@drive_root, @paths.0) } else { (@teams_root, @paths.1) }
+  var found = List<(Text, Path)>()
+  while name != "/" {
+    name = Text(names.parent(name))
+    path = "{path}/.."
+    found.push((name, path))
+  }
+
+  found
+}
+
 pub fn Site.folder(self, side: Side) -> read io.Folder {
   match side {
     :drive => @drive

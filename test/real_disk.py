@@ -4,6 +4,7 @@ import errno
 import os
 import struct
 import subprocess
+import tempfile
 import time
 from pathlib import Path
 
@@ -60,6 +61,9 @@ def access_lists():
     for plain in ("teams/pay/copies/hr/a", "teams/pay/copies"):
         assert "system.posix_acl_access" not in os.listxattr(plain)
     access_lists_changed_between_splits()
+    access_list_above_the_drive("system.posix_acl_access")
+    if os.geteuid() == 0:
+        access_list_above_the_drive("security.NTACL")
 
 
 def access_lists_changed_between_splits():
@@ -85,6 +89,22 @@ def access_lists_changed_between_splits():
         Path("claims/web.claims").write_text("own hr")
         assert subprocess.run(APPLY, capture_output=True).returncode == exit_code, number
         assert os.path.exists("drive/hr/pay") == (exit_code == 1)
+
+
+def access_list_above_the_drive(kind):
+    # A script's own folder is private, which would guard the teams' folder too.
+    with tempfile.TemporaryDirectory(dir="/tmp") as public:
+        os.chmod(public, 0o755)
+        begin(public, web="own f")
+        os.makedirs("dept/shared")
+        Path("dept/shared/f").touch()
+        os.rmdir("drive")
+        os.symlink("dept/shared", "drive")  # It's the real folders above it that count.
+        os.setxattr("dept", kind, acl(0, rest=5))
+        assert subprocess.run(APPLY, capture_output=True).returncode == 1
+        os.setxattr("teams", kind, acl(0, rest=5))
+        apply()
+        assert os.listdir("dept/shared") == []
 
 
 def sparse_file():
