@@ -56,6 +56,23 @@ test "a copied link leads to the team's copy, or else to the original" with scen
   })
 }
 
+test "a copied link isn't cut by a link on its way that leads to the original" with scenarios {
+  items: List<Str> = ["d/f", "d/g", "l -> s/f", "s -> t", "t -> d"]
+  with_drive(items, [], () => {
+    // Either t isn't copied, or it was copied before d was.
+    if each(true, false) {
+      submit(["pay: copy t"])
+      _ = apply()
+      submit(["web: own d/f", "pay: copy ."])
+    } else {
+      submit(["web: own d/f", "pay: copy d", "pay: copy l", "pay: copy s"])
+    }
+
+    _ = apply()
+    expect io.read_text("teams/pay/copies/l") == "d/f"
+  })
+}
+
 test "a copy that doesn't fit stops the split before anything moves" with scenarios {
   with_drive(["f"], ["web: own f", "pay: copy f"], () => {
     io.save("drive/f", "x".repeat(100_000))
