@@ -73,6 +73,20 @@ fn any_items(edit rng: Rng) -> List<Text> {
   })
 }
 
+// Every link works, and most lead through earlier ones.
+fn any_tangle(edit rng: Rng) -> List<Text> {
+  var items: List<Text> = ["d/f", "d/g"], ways_in: List<Text> = ["d"]
+  for number in 0..5 {
+    (folder, up) = if rng.below(4) == 0 { ("d/", "../") } else { ("", "") }
+    way = ways_in[max(rng.below(ways_in.size), rng.below(ways_in.size))]
+    rest = if number == 0 { "" } else { ["", "/f", "/g"][rng.below(3)] }
+    items.push("{folder}{number} -> {up}{way}{rest}")
+    if rest == "" { ways_in.push("{folder}{number}") }
+  }
+
+  items
+}
+
 fn path_of(item: Str) -> Str { item.cut_text(" -> ").0.trim_suffix("/") }
 
 fn any_wishes(edit rng: Rng, paths: [Text]) -> List<Wish> {
@@ -80,6 +94,19 @@ fn any_wishes(edit rng: Rng, paths: [Text]) -> List<Wish> {
     word = [Word.owns, :owns, :owns, :copies, :refers][rng.below(5)]
     Wish { party: Party.all[rng.below(3)], word, path: any_branch(edit rng, paths) }
   })
+}
+
+// Each path is copied or not, and taken or not, whatever becomes of the others.
+fn any_narrow_wishes(edit rng: Rng, paths: [Text]) -> List<Wish> {
+  var wishes = List<Wish>()
+  for path in paths + (if paths.any(each => covers("d", each)) { ["d"] } else { [] }) {
+    if rng.below(3) > 0 { wishes.push(Wish { party: :pay, word: :copies, path }) }
+    if rng.below(3) == 0 {
+      wishes.push(Wish { party: if rng.below(2) == 0 { :web } else { :ops }, word: :owns, path })
+    }
+  }
+
+  wishes
 }
 
 fn specificity(wish: Wish) -> Int {
@@ -206,12 +233,12 @@ fn expect_link_listed(report: [Line], path: Str, text_before: Str, place: Str) {
   expect changes.all(line => line.details == "from {text_before} to {text}")
 }
 
-fn History.split_and_compare(edit self, edit rng: Rng) {
+fn History.split_and_compare(edit self, edit rng: Rng, is_tangled: Bool) {
   items = contents("drive")
   paths = material("drive")
   if paths.is_empty() { return }
   readings = Map.of(paths, path => (path, read_through("drive/{path}")))
-  wishes = any_wishes(edit rng, paths)
+  wishes = if is_tangled { any_narrow_wishes(edit rng, paths) } else { any_wishes(edit rng, paths) }
   verdicts = Map.of(paths, path => (path, @contenders(wishes, path)))
   readable = readers.who_reads_what()
   report = @split(wishes)
@@ -252,9 +279,9 @@ fn History.split_and_compare(edit self, edit rng: Rng) {
   for share, text in @shares { expect (share, read_through(share)) == (share, some(text)) }
 }
 
-fn compare_two_splits(seed: u32) {
+fn compare_two_splits(seed: u32, is_tangled: Bool) {
   var rng = random.new(seed)
-  items = any_items(edit rng)
+  items = if is_tangled { any_tangle(edit rng) } else { any_items(edit rng) }
   with_drive(items.map(item => item[..]), [], () => {
     var history = History { first_names: link_some_files(edit rng, items) }
     readings = Map.of(material("drive"), path => (path, read_through("drive/{path}")))
@@ -263,7 +290,7 @@ fn compare_two_splits(seed: u32) {
     for round in 0..2 {
       history.has_drifted = round > 0 and rng.below(2) == 0
       if history.has_drifted { readers.vary_permissions(edit rng) }
-      history.split_and_compare(edit rng)
+      history.split_and_compare(edit rng, is_tangled)
       for path, reading in readings {
         if reading is not none { expect read_through(history.place(path)) == reading }
       }
@@ -274,5 +301,10 @@ fn compare_two_splits(seed: u32) {
 test "two splits in a row match the model, cut no link and expose no file" (seed: u32)
     with scenarios {
   set_time_limit(120s)
-  compare_two_splits(seed)
+  compare_two_splits(seed, is_tangled: false)
+}
+
+test "so do two splits of a tangle of links" (seed: u32) with scenarios {
+  set_time_limit(120s)
+  compare_two_splits(seed, is_tangled: true)
 }
