@@ -24,8 +24,18 @@ pub fn View.text_for(self, link: Link) -> Text {
 fn View.is_intact(self, link: Link, route: Route) -> Bool {
   start = if link.is_absolute() { Home.old_drive } else { @home }
   route.passed.all(place => @has_part_in(place, start))
-    and route.stops.all(place => @home_of(place) == start and not @replaced_links.has(place))
+    and route.stops.all(place => @can_stop_at(place, start))
     and @home_of(route.target) == start
+}
+
+fn View.can_stop_at(self, place: Str, home: Home) -> Bool {
+  if @home_of(place) != home or @replaced_links.has(place) { return false }
+  if home is not :copies(_) { return true }
+
+  // A copied link only leads to the team's copies if it's made now, as is each link behind it.
+  path = names.below(place, @survey.drive.root) else panic("what's copied is in the drive")
+  link = @survey.links.get(Home.old_drive.spot(path)) else return true
+  not @survey.has(home, path) and link.route is some(route) and @can_stop_at(route.target, home)
 }
 
 // The link stays absolute or relative, as it was.
