@@ -60,6 +60,8 @@ def access_lists():
     assert os.getxattr("teams/pay/copies/hr/a", "user.note") == b"draft"
     for plain in ("teams/pay/copies/hr/a", "teams/pay/copies"):
         assert "system.posix_acl_access" not in os.listxattr(plain)
+    Path("teams/pay/copies/later").touch()
+    assert os.listxattr("teams/pay/copies/later") == []
     access_lists_changed_between_splits()
     access_list_above_the_drive("system.posix_acl_access")
     if os.geteuid() == 0:
