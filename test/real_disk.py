@@ -2,6 +2,7 @@
 """Runs the built program on what the simulated disk can't show."""
 import errno
 import os
+import random
 import struct
 import subprocess
 import tempfile
@@ -62,10 +63,40 @@ def access_lists():
         assert "system.posix_acl_access" not in os.listxattr(plain)
     Path("teams/pay/copies/later").touch()
     assert os.listxattr("teams/pay/copies/later") == []
+    access_lists_of_generated_drives()
     access_lists_changed_between_splits()
     access_list_above_the_drive("system.posix_acl_access")
     if os.geteuid() == 0:
         access_list_above_the_drive("security.NTACL")
+
+
+def permissions(path):
+    found = os.stat(path)
+    attributes = {name: os.getxattr(path, name) for name in os.listxattr(path)}
+    return found.st_mode, found.st_uid, found.st_gid, attributes
+
+
+def access_lists_of_generated_drives():
+    """All that a team gets has just its original's permissions, whatever TEAMS would hand down."""
+    folders, files = [".", "a", "a/b"], ["a/f", "a/b/g", "a/b/h"]
+    for seed in range(40):
+        rng = random.Random(seed)
+        begin(f"inherit{seed}", web="own a/b/g", pay="copy .", ops="refer .")
+        os.makedirs("drive/a/b")
+        for path in files:
+            Path("drive", path).touch()
+        for path in ["teams"] + [f"drive/{path}" for path in folders + files]:
+            os.chmod(path, rng.choice([0o755, 0o2770, 0o1777]) if os.path.isdir(path) else 0o640)
+            for kind in ["access", "default"] if os.path.isdir(path) else ["access"]:
+                if rng.random() < 0.5:
+                    os.setxattr(path, f"system.posix_acl_{kind}", acl(rng.randrange(8)))
+
+        originals = {path: permissions(f"drive/{path}") for path in folders + files}
+        apply()
+        given = {"web/owned": folders + ["a/b/g"], "pay/copies": originals, "ops/references": folders}
+        for home, paths in given.items():
+            for path in paths:
+                assert permissions(f"teams/{home}/{path}") == originals[path], (seed, home, path)
 
 
 def access_lists_changed_between_splits():
