@@ -9,9 +9,8 @@ import ./steps { Home, Spot, Step }
 
 // The extended attributes that control access or hold people's notes. The ordinary ACL isn't here,
 // as it's copied with the mode.
-const kept_attributes: List<Text> = [
-  "user.", "system.posix_acl_default", "system.nfs4_acl", "security.NTACL",
-]
+const kept_attributes: List<Text> = ["user.", default_acl, "system.nfs4_acl", "security.NTACL"]
+const default_acl = "system.posix_acl_default"
 
 // What a step needs is named after the step's position.
 pub fn name_for(position: Size) -> Text { "{position}" }
@@ -37,9 +36,17 @@ pub fn prepare(site: Site, work: io.Folder, planned: [Step]) {
 fn mirror_folder(original: io.Folder, work: io.Folder, name: Str) {
   work.make_folders(name, durable: false)
   mirror = work.subfolder(name)
+  drop_default_acl(mirror)
   copy_attributes(original.handle, mirror.handle) catch reason { fail original.error("", reason) }
   if not file_details.copy_permissions(original, mirror) { fail original.error("", :denied) }
   file_details.set_metadata(mirror, mode: file_details.metadata_of(original).mode | 0o700)
+}
+
+// A new folder inherits that of the teams' folder, and would hand it on to its own new files.
+fn drop_default_acl(folder: io.Folder) {
+  if FileInfo.get_attribute(folder.handle, default_acl) is not :ok(_) { return }
+  outcome = FileControl.set_attribute(folder.handle, default_acl, [])
+  if outcome is :failed(reason) { fail folder.error("", reason) }
 }
 
 // The copy doesn't get a set-user-ID or set-group-ID bit.
