@@ -7,9 +7,11 @@ capabilities, so the kernel checks it as it does any ordinary user.
 import ctypes
 import os
 import random
+import shutil
 import subprocess
 import sys
 from collections import Counter
+from contextlib import contextmanager
 from pathlib import Path
 
 TOP = Path.cwd()
@@ -92,6 +94,39 @@ def team_folder_that_cannot_be_entered():
     assert outcome.returncode == 1 and below("drive", "teams") == before, outcome
 
 
+@contextmanager
+def immutable(paths):
+    """Sets the flag for a while. Gives false if this machine or its disk doesn't allow that."""
+    def chattr(change):
+        return bool(shutil.which("chattr")) and all(
+            [subprocess.run(["chattr", change, path], capture_output=True).returncode == 0
+             for path in paths])
+
+    try:
+        yield chattr("+i")
+    finally:
+        chattr("-i")
+
+
+def immutable_file():
+    begin("immutable")
+    for name in "abc":
+        Path("drive", name).touch()
+    Path("claims/web.claims").write_text("own a\nown b\nown c")
+    before = below("drive", "teams")
+    with immutable(["drive/b"]) as is_set:
+        if not is_set:
+            return print("files can't be made immutable here")
+        for command in ("plan", "apply"):
+            as_root = [os.environ["PROGRAM"], command, "drive", "claims", "teams"]
+            for outcome in (divide(command), subprocess.run(as_root, capture_output=True, text=True)):
+                assert outcome.returncode == 1 and below("drive", "teams") == before, outcome
+                assert outcome.stdout.endswith("blocked   b is immutable, and can't be moved\n")
+
+    os.chmod("drive/b", 0o444)  # That's no obstacle.
+    assert divide("apply").returncode == 0 and os.listdir("drive") == []
+
+
 def fill(rng, folder, depth):
     for name in rng.sample("abc", rng.randint(0 if depth else 2, 3)):
         path = f"{folder}/{name}"
@@ -144,4 +179,5 @@ if not can_run():
 sticky_folder()
 folder_closed_to_its_owner()
 team_folder_that_cannot_be_entered()
+immutable_file()
 generated_drives()
