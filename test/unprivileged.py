@@ -97,15 +97,13 @@ def team_folder_that_cannot_be_entered():
 @contextmanager
 def immutable(paths):
     """Sets the flag for a while. Gives false if this machine or its disk doesn't allow that."""
-    def chattr(change):
-        return bool(shutil.which("chattr")) and all(
-            [subprocess.run(["chattr", change, path], capture_output=True).returncode == 0
-             for path in paths])
-
+    if not paths or not shutil.which("chattr"):
+        yield False
+        return
     try:
-        yield chattr("+i")
+        yield subprocess.run(["chattr", "-f", "+i", *paths]).returncode == 0
     finally:
-        chattr("-i")
+        subprocess.run(["chattr", "-Rf", "-i", "drive", "teams"])  # They may have moved with a folder.
 
 
 def immutable_file():
@@ -147,12 +145,12 @@ def share_out(rng, paths):
             os.chmod(path, rng.choice([0o777] * 4 + [0o1777] * 4 + [0o755, 0o577, 0o677, 0o077]))
 
 
-def generated_drives():
+def generated_drives(immutable_count):
     """A split either finishes, or stops before it has changed anything."""
     exit_codes = Counter()
     for seed in range(150):
         rng = random.Random(seed)
-        begin(f"generated{seed}")
+        begin(f"generated{immutable_count}-{seed}")
         fill(rng, "drive", 0)
         share_out(rng, below("drive"))
         for _ in range(2):
@@ -163,7 +161,9 @@ def generated_drives():
                 Path(f"claims/{team}.claims").write_text("".join(lines))
 
             before = below("drive", "teams")
-            outcome = divide("apply")
+            flaggable = [path for path in before if not os.path.islink(path)]
+            with immutable(rng.sample(flaggable, min(immutable_count, len(flaggable)))):
+                outcome = divide("apply")
             exit_codes[outcome.returncode] += 1
             if outcome.returncode != 0:
                 assert outcome.returncode in (1, 2), (seed, outcome)
@@ -180,4 +180,5 @@ sticky_folder()
 folder_closed_to_its_owner()
 team_folder_that_cannot_be_entered()
 immutable_file()
-generated_drives()
+generated_drives(immutable_count=0)
+generated_drives(immutable_count=1)
