@@ -57,6 +57,7 @@
 - A folder that can't be read, in DRIVE or TEAMS, stops the split before it begins.
 - So does an entry that has to be moved, removed or repointed in a sticky folder, if the user owns
   neither and lacks root's privilege (CAP_FOWNER). The report lists it as blocked.
+- An immutable file blocks the split if it has to move by itself, and not with its folder.
 - An interrupted split is finished as it was planned, by the same user, before the claims are read
   again. Until then its journal is in TEAMS/.divide, and `plan` is refused. It isn't finished while
   a team's folder is more open than the drive's, or easier to reach.

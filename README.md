@@ -98,8 +98,9 @@ The proofs start from the claims as they were read and the folders as they were 
 - That permissions and POSIX ACLs are kept. NFSv4 and Samba ACLs are copied and compared too, but
   that isn't tested.
 - That an ordinary user's split finishes, or stops before it changes anything. On a real disk this
-  runs with root's user ID and none of its privileges. Another user ID is only simulated. A file
-  that's immutable or is a mount point isn't noticed beforehand, and stops any split with exit 3.
+  runs with root's user ID and none of its privileges. Another user ID is only simulated. An
+  immutable file blocks the split. An entry that's append-only, or a file that's a mount point,
+  isn't noticed beforehand, and stops any split with exit 3.
 
 ## What's checked at run time
 - Nothing is overwritten, and nothing outside DRIVE and TEAMS is changed.

@@ -17,6 +17,7 @@ data Removal { original: Spot, spot: Spot }
 
 const sticky_bit = 0o1000
 const cap_fowner = 1 << 3
+const eperm = 1
 
 pub fn find_obstacles(site: Site, survey: Survey, planned: [Step]) -> List<Obstacle> {
   var folders = Set<Spot>()
@@ -37,6 +38,12 @@ pub fn find_obstacles(site: Site, survey: Survey, planned: [Step]) -> List<Obsta
   }
 
   for spot in find_sticky(site, survey, planned) { obstacles.push(:sticky(spot)) }
+  for step in planned {
+    if step is :move(path, _) and is_immutable_file(site, survey, path) {
+      obstacles.push(:immutable(path))
+    }
+  }
+
   for exposure in privacy.find_exposures(site, planned) { obstacles.push(:too_open(exposure)) }
   obstacles
 }
@@ -115,6 +122,16 @@ fn is_read_only(site: Site, spot: Spot) -> Bool {
 
   // The scan has entered any folder that holds something, but a team's may still be empty.
   is_refused(path, :write) or (spot.side is :teams and is_refused(path, :execute))
+}
+
+// The system answers EPERM for such a file, and EACCES for one that's only read-only. An immutable
+// folder is found as one that can't be changed.
+fn is_immutable_file(site: Site, survey: Survey, path: Str) -> Bool {
+  if survey.drive.kind_of(path) is not some(:file | :special) { return false }
+  place = site.path_of(Home.old_drive.spot(path)) else return false
+  FileInfo.forget_causes()
+  FileInfo.check_access(place, :write) is :failed(reason)
+    and FileInfo.take_cause(reason)?.number == eperm
 }
 
 fn is_refused(path: Path, wanted: unix.Access) -> Bool {

@@ -17,6 +17,7 @@ pub type Obstacle =
   | read_only(folder: Spot)
   | other_volume(folder: Spot)
   | sticky(entry: Spot)
+  | immutable(path: Text)
   | too_open(Exposure)
 
 pub type Plan {

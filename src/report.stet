@@ -65,6 +65,7 @@ fn explain(obstacle: Obstacle) -> Text {
     :read_only(folder) => "{show_spot(folder)} has to be changed, and this user may not"
     :other_volume(folder) => "{show_spot(folder)} isn't on the same mount as the teams' folder"
     :sticky(entry) => "{show_spot(entry)} is another user's, in a sticky folder"
+    :immutable(path) => "{names.show(path)} is immutable, and can't be moved"
     :too_open(exposure) => explain_exposure(exposure)
   }
 }
