@@ -119,6 +119,16 @@ test "a file that has taken a link's place isn't replaced" with scenarios {
   })
 }
 
+test "finishing a split says if a file that it had to move has gone" with scenarios {
+  with_drive(() => {
+    interrupt()
+    io.rename("drive/a/f", "drive/renamed")
+    warning = "divide: a/f has gone meanwhile, and isn't in the folder of web\n"
+    expect run_command(apply_command).stderr.starts_with(warning)
+    expect io.read_text("drive/renamed") == "a/f"
+  })
+}
+
 test "a move that left both names, as on NFS, is finished" with scenarios {
   with_drive(() => {
     interrupt()
