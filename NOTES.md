@@ -60,6 +60,7 @@
 - An immutable file blocks the split if it has to move by itself, and not with its folder.
 - An interrupted split is finished as it was planned, by the same user, before the claims are read
   again. Until then its journal is in TEAMS/.divide, and `plan` is refused. It isn't finished while
-  a team's folder is more open than the drive's, or easier to reach.
+  a team's folder is more open than the drive's, or easier to reach. Something that has left the
+  drive meanwhile, and that its team doesn't have, gets a warning, and the rest is finished.
 - A TEAMS/.divide that's open to anyone else is refused, and left as it is, unless the disk gives
   every file the same mode.

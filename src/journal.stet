@@ -169,10 +169,15 @@ fn restore_mode(teams: io.Folder, at: Str, mode: Mode) {
 }
 
 fn hand_over(site: Site, path: Str, team: Team) {
-  move_once(site.drive, path, site.teams, Home.owned(team).spot(path).path)
+  at = Home.owned(team).spot(path).path
+  move_once(site.drive, path, site.teams, at)
+  if site.teams.stat(at) is none {
+    (gone, owner) = (names.show(path), names.show(team))
+    io.print_error("divide: {gone} has gone meanwhile, and isn't in the folder of {owner}")
+  }
 }
 
-// Never replaces anything. If `from` is gone, it was moved before the interruption.
+// Never replaces anything. If `from` is gone, there's nothing left to do.
 fn move_once(source: io.Folder, from: Str, destination: io.Folder, to: Str) {
   source.rename_new(from, to, durable: false, into: destination) catch e {
     if e.reason is not (:missing | :exists) { fail e }

@@ -132,7 +132,8 @@ test "finishing a split says if a file that it had to move has gone" with scenar
 test "whatever has left the drive meanwhile, a move is either made or warned of" with scenarios {
   with_drive(() => {
     interrupt()
-    io.rename("drive/{each("a", "a/f", "a/g", "a/g/h", "a/link", "b", "b/f", "link")}", "elsewhere")
+    taken = each("a", "a/f", "a/g", "a/g/h", "a/link", "b", "b/f", "link")
+    io.Folder.open_to_edit(".").rename("drive/{taken}", "elsewhere")
     warnings = run_command(apply_command).stderr
     teams = io.Folder.open_to_read("teams")
     for (path, team) in [("a/f", "web"), ("a/g", "pay"), ("a/link", "web"), ("b/f", "pay")] {
