@@ -61,6 +61,24 @@ test "a broken link is reported, and moves as it is" with scenarios {
   })
 }
 
+test "so is a loop, a link to a broken link, and a file that's named as a folder" with scenarios {
+  with_drive(["b -> gone", "c -> b", "f", "loop -> loop", "slash -> f/"], ["web: own f"], () => {
+    expect apply().filter(line => not line.starts_with("unclaimed")) == [
+      "move      f to web",
+      "broken    b already leads nowhere",
+      "broken    c already leads nowhere",
+      "broken    loop already leads nowhere",
+      "broken    slash already leads nowhere",
+    ]
+  })
+}
+
+test "a link to a link to a divided folder is reported as partial too" with scenarios {
+  with_drive(["one -> p", "p/f", "p/g", "two -> one"], ["web: own .", "pay: own p/g"], () => {
+    expect apply().has("partial   two leads to only a part of p/, which is divided")
+  })
+}
+
 test "a team's link to a disputed file follows it once that's settled" with scenarios {
   with_drive(["a/link -> ../f", "f"], ["web: own a", "web: own f", "pay: own f"], () => {
     _ = apply()
