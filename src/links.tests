@@ -1,5 +1,8 @@
 // Divides drives that have links in them, with the real main.
+import file_details
 import io
+import random
+import system
 import server/scenarios
 import ./helpers { apply, contents, submit, with_drive }
 
@@ -76,6 +79,32 @@ test "so is a loop, a link to a broken link, and a file that's named as a folder
 test "a link to a link to a divided folder is reported as partial too" with scenarios {
   with_drive(["one -> p", "p/f", "p/g", "two -> one"], ["web: own .", "pay: own p/g"], () => {
     expect apply().has("partial   two leads to only a part of p/, which is divided")
+  })
+}
+
+// Lets the disk follow the links.
+fn inode_behind(name: Str) -> Int? {
+  found = file_details.metadata(system.any_path("drive/{name}"), true) catch _ { none }
+  found?.inode
+}
+
+test "the links that are reported are those that the disk finds broken or partial" (seed: u32)
+    with scenarios {
+  var rng = random.new(seed)
+  links: List<Text> = ["0", "1", "2", "3", "4"]
+  targets = links + ["p", "p", "p/f", "whole", "gone"]
+  items = links.map(link => {
+    "{link} -> {targets[rng.below(targets.size)]}{["", "", "/", "/.", "/f"][rng.below(5)]}"
+  }) + ["p/f", "p/g", "whole/f"]
+
+  with_drive(items.map(item => item[..]), ["web: own .", "pay: own p/g"], () => {
+    expected = links.filter_map(link => {
+      inode = inode_behind(link) else return "broken    {link} already leads nowhere"
+      if inode_behind("p") != inode { return none }
+      "partial   {link} leads to only a part of p/, which is divided"
+    })
+
+    expect apply().filter(line => line.words().first() is some("broken" | "partial")) == expected
   })
 }
 
