@@ -52,8 +52,9 @@
   to its team's copy if that team copies the target too.
 - A link to a divided folder leads to the owner's part, or else to the part that remains, or else
   to the part of the first team by name.
-- A link that's broken inside the drive keeps its text. One to something that's missing elsewhere
-  keeps its address, since that disk may just be unmounted.
+- A link that's broken inside the drive keeps its text, unless it leads to another link, which it
+  then follows. One to something that's missing elsewhere keeps its address, and isn't reported as
+  broken, since that disk may just be unmounted.
 - A folder that can't be read, in DRIVE or TEAMS, stops the split before it begins.
 - So does an entry that has to be moved, removed or repointed in a sticky folder, if the user owns
   neither and lacks root's privilege (CAP_FOWNER). The report lists it as blocked.

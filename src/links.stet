@@ -33,9 +33,10 @@ fn View.can_stop_at(self, place: Str, home: Home) -> Bool {
   if home is not :copies(_) { return true }
 
   // A copied link only leads to the team's copies if it's made now, as is each link behind it.
-  path = names.below(place, @survey.drive.root) else panic("what's copied is in the drive")
-  link = @survey.links.get(Home.old_drive.spot(path)) else return true
-  not @survey.has(home, path) and link.route is some(route) and @can_stop_at(route.target, home)
+  link = @survey.link_at(place) else return true
+  not @survey.has(home, link.spot.path)
+    and link.route is some(route)
+    and @can_stop_at(route.target, home)
 }
 
 // The link stays absolute or relative, as it was.

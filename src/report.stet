@@ -5,7 +5,7 @@ import ./plan { Obstacle, Plan }
 import ./privacy { Exposure }
 import ./settlement { Settlement }
 import ./steps { Spot, Step }
-import ./survey { Survey }
+import ./survey { Link, Survey }
 import ./tree { Tree }
 
 pub fn describe(survey: Survey, planned: Plan) -> Text {
@@ -39,23 +39,28 @@ fn describe_step(drive: Tree, step: Step) -> Text? {
 fn describe_unmended_links(survey: Survey, planned: Plan) -> Text {
   var text = ""
   for _, link in survey.links {
-    if planned.replaced_links.has(survey.absolute(link.spot)) { continue }
-    if link.route is some(route) {
-      if survey.locate(route.target) is some(at) and survey.settled.is_divided(at) {
-        folder = show_entry(survey.drive, at)
-        text.add(
-          line(
-            "partial",
-            "{show_spot(link.spot)} leads to only a part of {folder}, which is divided",
-          )
-        )
-      }
-    } else if link.spot.side is :drive {
-      text.add(line("broken", "{show_spot(link.spot)} already leads nowhere"))
+    shown = show_spot(link.spot)
+    if link.is_broken {
+      if link.spot.side is :drive { text.add(line("broken", "{shown} already leads nowhere")) }
+    } else if divided_folder_behind(survey, planned, link) is some(at) {
+      folder = show_entry(survey.drive, at)
+      text.add(line("partial", "{shown} leads to only a part of {folder}, which is divided"))
     }
   }
 
   text
+}
+
+// The link isn't broken, so it's not in a loop. A reference that's replaced leads to every part.
+fn divided_folder_behind(survey: Survey, planned: Plan, link: Link) -> Size? {
+  if planned.replaced_links.has(survey.absolute(link.spot)) { return none }
+  route = try link.route
+  if survey.link_at(route.target) is some(next) {
+    return divided_folder_behind(survey, planned, next)
+  }
+
+  at = try survey.locate(route.target)
+  if survey.settled.is_divided(at) { at } else { none }
 }
 
 fn explain(obstacle: Obstacle) -> Text {

@@ -25,6 +25,12 @@ pub fn Trees.trace(self, folder: Str, text: Str) -> Route? {
   @walk(folder, text, false, edit followed)
 }
 
+// Whether the link still gets somewhere if a link at the end of its route is followed too.
+pub fn Trees.leads_somewhere(self, folder: Str, text: Str) -> Bool {
+  var followed = 0
+  @walk(folder, text, true, edit followed) is not none
+}
+
 fn Trees.walk(self, folder: Str, text: Str, follows_last: Bool, edit followed: Int) -> Route? {
   var route = Route { target: folder }, pending = List<Text>(), outside_link: Text? = none
   route.start(text, edit pending)
@@ -60,6 +66,11 @@ fn Trees.walk(self, folder: Str, text: Str, follows_last: Bool, edit followed: I
 
     if @holds(route.target) { return none }
     while pending.pop() is some(rest) { route.target = names.join(route.target, rest) }
+  }
+
+  names_a_folder = text.ends_with("/") or text.ends_with("/.")
+  if names_a_folder and @holds(route.target) and @kind_at(route.target) is some(:file | :special) {
+    return none
   }
 
   // A link that ends at someone else's link goes on doing so, unless that one leads back here.

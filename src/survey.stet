@@ -7,8 +7,8 @@ import ./settlement { Settlement }
 import ./steps { Home, Side, Spot }
 import ./tree { Entry, Tree }
 
-// A symbolic link. It has no route if it's broken.
-pub data Link { spot: Spot, text: Text, route: Route? }
+// A symbolic link. One that's broken only has a route if that ends at another link.
+pub data Link { spot: Spot, text: Text, route: Route?, is_broken: Bool }
 
 pub fn Link.is_absolute(self) -> Bool { @text.starts_with("/") }
 
@@ -46,8 +46,9 @@ pub fn Survey.new(take drive: Tree, take teams: Tree, take submitted: List<Claim
 fn find_links(trees: Trees, side: Side, within: Tree) -> List<Link> {
   within.entries.filter_map(entry => {
     :link(text) = entry.kind else return none
-    route = trees.trace(names.join(within.root, names.parent(entry.path)), text)
-    Link { spot: Spot { side, path: entry.path }, text, route }
+    folder = names.join(within.root, names.parent(entry.path))
+    (route, is_broken) = (trees.trace(folder, text), not trees.leads_somewhere(folder, text))
+    Link { spot: Spot { side, path: entry.path }, text, route, is_broken }
   })
 }
 
@@ -77,6 +78,12 @@ pub fn Survey.absolute(self, spot: Spot) -> Text { names.join(@tree(spot.side).r
 
 pub fn Survey.tree(self, side: Side) -> read Tree {
   if side is :drive { @drive } else { @teams }
+}
+
+// Returns the link at an absolute path, if there's one in either tree.
+pub fn Survey.link_at(self, place: Str) -> read Link? {
+  side: Side = if names.below(place, @drive.root) is none { :teams } else { :drive }
+  @links.get(Spot { side, path: try names.below(place, @tree(side).root) })
 }
 
 // Returns the position of an absolute path, if it's in the drive.
