@@ -170,6 +170,20 @@ def path_beyond_the_kernels_limit():
         assert os.listdir() == [name] and Path(name).read_text() == name
 
 
+def plan_promptly():
+    """These plans take well under a second."""
+    command = [APPLY[0], "plan", *APPLY[2:]]
+    return subprocess.run(command, check=True, capture_output=True, text=True, timeout=20).stdout
+
+
+def repeated_claims():
+    # A team that lists the folder of each of its files writes claims like these.
+    begin("repeated", web="own .\n" * 20_000 + "".join(f"own {i}\n" for i in range(300)))
+    for i in range(300):
+        os.mkdir(f"drive/{i}")
+    assert len(plan_promptly().splitlines()) == 300
+
+
 def large_drive_with_a_kill():
     folders, files = 300, 100
     begin("large", web="own .", pay="".join(f"own {i}/0\n" for i in range(folders)), ops="refer .")
@@ -197,4 +211,5 @@ awkward_names()
 access_lists()
 sparse_file()
 path_beyond_the_kernels_limit()
+repeated_claims()
 large_drive_with_a_kill()
