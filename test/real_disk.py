@@ -184,6 +184,23 @@ def repeated_claims():
     assert len(plan_promptly().splitlines()) == 300
 
 
+def many_claims():
+    """However 60,000 claims are spread over teams, words and paths, they're settled promptly."""
+    begin("many")
+    paths = ["."] + [f"{i}" for i in range(20)] + [f"{i % 20}/{i}" for i in range(2000)]
+    for path in paths[1:]:
+        os.mkdir(f"drive/{path}")
+    for seed in range(12):
+        rng = random.Random(seed)
+        words = rng.sample(["own", "copy", "refer"], rng.randint(1, 3))
+        favorites = paths[:rng.choice([1, 21, len(paths)])]
+        for team in ("web", "pay", "ops"):
+            claimed = rng.choices(favorites, k=19_000) + rng.sample(paths, 1000)
+            lines = [f"{rng.choice(words)} {path}\n" for path in claimed]
+            Path(f"claims/{team}.claims").write_text("".join(lines))
+        plan_promptly()
+
+
 def large_drive_with_a_kill():
     folders, files = 300, 100
     begin("large", web="own .", pay="".join(f"own {i}/0\n" for i in range(folders)), ops="refer .")
@@ -211,5 +228,6 @@ awkward_names()
 access_lists()
 sparse_file()
 path_beyond_the_kernels_limit()
+many_claims()
 repeated_claims()
 large_drive_with_a_kill()
