@@ -84,7 +84,8 @@ fn rule_on_paths(drive: Tree, submitted: [Claim]) -> List<Frozen<Ruling>> {
     ruling = match by_path.get(entry.path) {
       none => inherited
       some(here) => {
-        bids = inherited.bids + here.map(bid_for)
+        // Repeats are dropped, since every bid is compared with every other.
+        bids = inherited.bids + Set.of(here.map(bid_for)).keys()
         proof bids_are_completed(inherited.bids, here, bids, entry.path, submitted)
         Frozen.of(rule_on(bids))
       }

@@ -51,7 +51,11 @@ proof fn bids_are_completed(
   path: Str,
   submitted: [Claim],
 ) {
-  require are_bids_above(inherited, path, submitted), bids == inherited + here.map(bid_for)
+  require are_bids_above(inherited, path, submitted)
+  require every bid: Bid {
+    bids.has(bid) == (inherited.has(bid) or here.map(bid_for).has(bid))
+  }
+
   require every each in here { submitted.has(each) and each.path == path }
   require every each in submitted {
     if each.path == path { here.has(each) }
