@@ -13,6 +13,19 @@
   until someone does so by hand, since that also shuts people out of what the team already has.
 - **May root finish a split that another user began?** Today it may not, since that user could
   write a journal that has root move anything. Root mends the cause, and the user applies again.
+- **Should a reference cover a file that's saved in the old drive after its branch has moved?**
+  Today the link goes on leading to the moved branch alone, and the report doesn't say so. If the
+  new material is then divided, that link blocks the split as being in the way.
+- **Should a claim on a branch that has partly moved be reported as `late`?** Today the team gets
+  what's left of the branch, and there's no line about the rest.
+- **Who may enter TEAMS/TEAM?** Today a split makes it like any new folder, under the umask or the
+  default ACL of TEAMS. With a umask of 077, the team can't reach its files until it's opened.
+- **Should a blocked split be allowed if someone insists?** Today it never is. Permissions are
+  compared without looking up anyone's groups, so a harmless change, such as giving a team's folder
+  a new owner, can block later splits.
+- **Must append-only entries and files that are mount points be found beforehand?** Today they stop
+  the split part way, with exit 3, until they're cleared. Finding the first would mean opening
+  every file that moves to write it.
 
 ## Rules that must always hold
 1. No file is lost or overwritten, even if the split is cut short.

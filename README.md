@@ -55,7 +55,7 @@ own it, the most specific claim wins, and a tie is a dispute.
 | `broken` | a link that leads nowhere already |
 | `disputed`, `unclaimed` | what remains in the old drive |
 | `late` | a claim on something that an earlier split gave to another team |
-| `blocked` | something to mend first, such as a mistyped path, a name that's taken, or a team's folder that's more open than the drive's |
+| `blocked` | something to mend first, such as a mistyped path, a name that's taken, or a team's folder that's more open than the drive's or those above it |
 
 The exit code is 0 for success, even with disputes, and 1 if the split is blocked. It's 2 for any
 other failure before the split begins, and 3 if it began and couldn't finish. After that, or a kill
@@ -82,7 +82,8 @@ The proofs start from the claims as they were read and the folders as they were 
   unclaimed branches that the report is given. Printing them is only tested.
 - **Comparing permissions.** If a team's folder is judged as private as the drive's, it lets in no
   new user, whatever their groups, with the exceptions in NOTES.md. The same permissions always
-  pass. Reading the modes and ACLs, and choosing which folders to compare, are only tested.
+  pass. Reading the modes and ACLs, choosing which folders to compare, and that a split is blocked
+  by the answer, are only tested. So is that a stricter folder passes.
 - `plan` does nothing to files but read them and take a lock.
 - A new split takes no step until its copies, links and folders are made and its journal is saved.
 
@@ -90,13 +91,15 @@ The proofs start from the claims as they were read and the folders as they were 
 - Reading the claims, scanning, and what ends up on the disk. Generated drives, with symbolic links,
   hard links and varied permissions, are split twice and compared with a model. It checks that
   only disputed and unclaimed material remains, that the report lists each file's fate, that `plan`
-  shows what `apply` does, and that links, copies and references still lead to their files.
+  shows what `apply` does, and that links, copies and references still lead to their files, even
+  through other links. The `broken` and `partial` lines are compared with where the links lead.
 - That neither of those splits lets anyone read a file that they couldn't before, even if
-  permissions change in between.
+  permissions change in between, or it was a folder above DRIVE that kept them out.
 - That no file is lost after a kill, a power cut or a failing disk, that applying again finishes
-  the split, and that two runs at once take turns.
-- That permissions and POSIX ACLs are kept. NFSv4 and Samba ACLs are copied and compared too, but
-  that isn't tested.
+  the split, that two runs at once take turns, and that a journal that others could have written
+  isn't followed.
+- That permissions and POSIX ACLs are kept, and that TEAMS hands none down to what a team gets.
+  NFSv4 and Samba ACLs are copied and compared too, but the only test is of a Samba ACL above DRIVE.
 - That an ordinary user's split finishes, or stops before it changes anything. On a real disk this
   runs with root's user ID and none of its privileges. Another user ID is only simulated. An
   immutable file blocks the split. An entry that's append-only, or a file that's a mount point,
@@ -105,4 +108,4 @@ The proofs start from the claims as they were read and the folders as they were 
 ## What's checked at run time
 - Nothing is overwritten, and nothing outside DRIVE and TEAMS is changed.
 - Each scan is laid out as a tree, with no path twice, as the proofs need.
-- Nothing is put in a team's folder that's more open than the drive's.
+- Nothing is put in a team's folder that's more open than the drive's, or easier to reach.
