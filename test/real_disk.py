@@ -93,7 +93,9 @@ def access_lists_of_generated_drives():
 
         originals = {path: permissions(f"drive/{path}") for path in folders + files}
         apply()
-        given = {"web/owned": folders + ["a/b/g"], "pay/copies": originals, "ops/references": folders}
+        given = {
+            "web/owned": folders + ["a/b/g"], "pay/copies": originals, "ops/references": folders,
+        }
         for home, paths in given.items():
             for path in paths:
                 assert permissions(f"teams/{home}/{path}") == originals[path], (seed, home, path)

@@ -103,7 +103,8 @@ def immutable(paths):
     try:
         yield subprocess.run(["chattr", "-f", "+i", *paths]).returncode == 0
     finally:
-        subprocess.run(["chattr", "-Rf", "-i", "drive", "teams"])  # They may have moved with a folder.
+        # They may have moved with a folder.
+        subprocess.run(["chattr", "-Rf", "-i", "drive", "teams"])
 
 
 def immutable_file():
@@ -117,7 +118,8 @@ def immutable_file():
             return print("files can't be made immutable here")
         for command in ("plan", "apply"):
             as_root = [os.environ["PROGRAM"], command, "drive", "claims", "teams"]
-            for outcome in (divide(command), subprocess.run(as_root, capture_output=True, text=True)):
+            privileged = subprocess.run(as_root, capture_output=True, text=True)
+            for outcome in (divide(command), privileged):
                 assert outcome.returncode == 1 and below("drive", "teams") == before, outcome
                 assert outcome.stdout.endswith("blocked   b is immutable, and can't be moved\n")
 
