@@ -22,8 +22,8 @@ def begin(name, **claims):
         Path(f"claims/{team}.claims").write_text(text)
 
 
-def apply():
-    return subprocess.run(APPLY, check=True, stdout=subprocess.PIPE, text=True).stdout
+def apply(umask=-1):
+    return subprocess.run(APPLY, check=True, stdout=subprocess.PIPE, text=True, umask=umask).stdout
 
 
 def awkward_names():
@@ -77,7 +77,8 @@ def permissions(path):
 
 
 def access_lists_of_generated_drives():
-    """All that a team gets has just its original's permissions, whatever TEAMS would hand down."""
+    """Whatever the umask, and whatever TEAMS would hand down, a team's folder is plain 0755, and
+    all that the team gets has just its original's permissions."""
     folders, files = [".", "a", "a/b"], ["a/f", "a/b/g", "a/b/h"]
     for seed in range(40):
         rng = random.Random(seed)
@@ -92,7 +93,10 @@ def access_lists_of_generated_drives():
                     os.setxattr(path, f"system.posix_acl_{kind}", acl(rng.randrange(8)))
 
         originals = {path: permissions(f"drive/{path}") for path in folders + files}
-        apply()
+        apply(umask=rng.randrange(0o100))
+        for team in ("web", "pay", "ops"):
+            mode, _, _, attributes = permissions(f"teams/{team}")
+            assert (mode & 0o7777, attributes) == (0o755, {}), (seed, team)
         given = {
             "web/owned": folders + ["a/b/g"], "pay/copies": originals, "ops/references": folders,
         }
