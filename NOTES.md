@@ -18,8 +18,6 @@
   new material is then divided, that link blocks the split as being in the way.
 - **Should a claim on a branch that has partly moved be reported as `late`?** Today the team gets
   what's left of the branch, and there's no line about the rest.
-- **Who may enter TEAMS/TEAM?** Today a split makes it like any new folder, under the umask or the
-  default ACL of TEAMS. With a umask of 077, the team can't reach its files until it's opened.
 - **Should a blocked split be allowed if someone insists?** Today it never is. Permissions are
   compared without looking up anyone's groups, so a harmless change, such as giving a team's folder
   a new owner, can block later splits.
@@ -35,6 +33,7 @@
 5. What remains in the old drive is exactly the disputed and unclaimed material.
 6. A link that led to a file before the split leads to that file after it.
 7. Looking at the plan changes nothing, and the split lets nobody read what they couldn't before.
+8. Who can reach a team's files never depends on the umask of whoever ran the split.
 
 ## Other rules
 - If a team claims one path twice, `own` beats `copy`, and `copy` beats `refer`.

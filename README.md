@@ -45,6 +45,9 @@ Write an awkward name in quotes, as the report does, with `\"`, `\\` and `\xNN` 
 For each file, a team's most specific claim says what that team wants. Of the teams that want to
 own it, the most specific claim wins, and a tie is a dispute.
 
+A new TEAMS/TEAM has permissions 0755 and no POSIX ACL, whatever the umask or the default ACL of
+TEAMS. The folders inside it guard the files, with the permissions that they had in the drive.
+
 ## The report
 
 | Line | Meaning |
@@ -98,8 +101,9 @@ The proofs start from the claims as they were read and the folders as they were 
 - That no file is lost after a kill, a power cut or a failing disk, that applying again finishes
   the split, that two runs at once take turns, and that a journal that others could have written
   isn't followed.
-- That permissions and POSIX ACLs are kept, and that TEAMS hands none down to what a team gets.
-  NFSv4 and Samba ACLs are copied and compared too, but the only test is of a Samba ACL above DRIVE.
+- That permissions and POSIX ACLs are kept, and that neither the umask nor TEAMS changes those of
+  a team's folder or of what it gets. NFSv4 and Samba ACLs are copied and compared too, but the only
+  test is of a Samba ACL above DRIVE.
 - That an ordinary user's split finishes, or stops before it changes anything. On a real disk this
   runs with root's user ID and none of its privileges. Another user ID is only simulated. An
   immutable file blocks the split. An entry that's append-only, or a file that's a mount point,

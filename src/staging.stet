@@ -11,6 +11,7 @@ import ./steps { Home, Spot, Step }
 // as it's copied with the mode.
 const kept_attributes: List<Text> = ["user.", default_acl, "system.nfs4_acl", "security.NTACL"]
 const default_acl = "system.posix_acl_default"
+const access_acl = "system.posix_acl_access"
 
 // What a step needs is named after the step's position.
 pub fn name_for(position: Size) -> Text { "{position}" }
@@ -19,7 +20,7 @@ pub fn prepare(site: Site, work: io.Folder, planned: [Step]) {
   for position, step in planned {
     name = name_for(position)
     match step {
-      :make_team_folder(_) => work.make_folders(name, durable: false)
+      :make_team_folder(_) => make_team_folder(work, name)
       :mirror_folder("", _) => mirror_folder(site.drive, work, name)
       :mirror_folder(path, _) => mirror_folder(site.drive.subfolder(path), work, name)
       :copy_file(path, _) => copy_file(site.drive.open(path), work, name)
@@ -33,19 +34,28 @@ pub fn prepare(site: Site, work: io.Folder, planned: [Step]) {
   work.sync_tree()
 }
 
+// Anyone may enter it, since the folders inside guard the files as the drive's did.
+fn make_team_folder(work: io.Folder, name: Str) {
+  work.make_folders(name, durable: false)
+  made = work.subfolder(name)
+  drop_acl(made, default_acl)
+  drop_acl(made, access_acl)
+  file_details.set_metadata(made, mode: 0o755)
+}
+
 fn mirror_folder(original: io.Folder, work: io.Folder, name: Str) {
   work.make_folders(name, durable: false)
   mirror = work.subfolder(name)
-  drop_default_acl(mirror)
+  drop_acl(mirror, default_acl)
   copy_attributes(original.handle, mirror.handle) catch reason { fail original.error("", reason) }
   if not file_details.copy_permissions(original, mirror) { fail original.error("", :denied) }
   file_details.set_metadata(mirror, mode: file_details.metadata_of(original).mode | 0o700)
 }
 
-// A new folder inherits that of the teams' folder, and would hand it on to its own new files.
-fn drop_default_acl(folder: io.Folder) {
-  if FileInfo.get_attribute(folder.handle, default_acl) is not :ok(_) { return }
-  outcome = FileControl.set_attribute(folder.handle, default_acl, [])
+// A new folder inherits the default ACL of the teams' folder, both for itself and to hand on.
+fn drop_acl(folder: io.Folder, acl: Str) {
+  if FileInfo.get_attribute(folder.handle, acl) is not :ok(_) { return }
+  outcome = FileControl.set_attribute(folder.handle, acl, [])
   if outcome is :failed(reason) { fail folder.error("", reason) }
 }
 
