@@ -60,3 +60,33 @@ test "a reference outlasts its claim, even if its branch is then divided" with s
     expect io.read_text("teams/pay/references/a/g") == "a/g"
   })
 }
+
+// The branch b has gone to ops, and web has a reference to it.
+fn after_b_has_moved(scene: fn()) {
+  with_drive(["b/x", "c"], ["ops: own b", "web: refer b"], () => {
+    expect apply() == ["move      b/ to ops", "refer     b/ for web", "unclaimed c"]
+    scene()
+    expect contents("teams/web/references") == ["b -> ../../ops/owned/b"]
+  })
+}
+
+const partial_b =
+  "partial   web/references/b (in the teams' folder) leads to only a part of b/, which is divided"
+
+test "a reference to a moved branch doesn't block the division of later files" with scenarios {
+  after_b_has_moved(() => {
+    make("drive", ["b/more", "b/new"])
+    submit(["ops: own b", "pay: own b/new", "web: refer b"])
+    expect apply()
+      == ["move      b/more to ops", "move      b/new to pay", partial_b, "unclaimed c"]
+    expect io.read_text("teams/web/references/b/more") == "b/more"
+  })
+}
+
+test "it's partial if the later files stay together, away from that branch" with scenarios {
+  after_b_has_moved(() => {
+    make("drive", [each("b/new", "b/new/", "b/new/f")])
+    submit(["web: refer {each(".", "b", "b/new")}", "pay: own {each("b", "c")}"])
+    expect apply().filter(line => line.starts_with("partial")) == [partial_b]
+  })
+}
