@@ -8,19 +8,19 @@ import server/scenarios { main_host, run_command }
 import ./helpers { apply, contents, make, submit, with_drive }
 import ./readers
 
-table Party {
+pub table Party {
   web
   pay
   ops
 }
 
-table Word | text: Str {
-  owns     | "own"
-  copies   | "copy"
-  refers   | "refer"
+pub table Word | text: Str {
+  owns         | "own"
+  copies       | "copy"
+  refers       | "refer"
 }
 
-data Wish { party: Party, word: Word, path: Text }
+pub data Wish { party: Party, word: Word, path: Text }
 
 // What the model remembers from one split to the next, by the paths that the drive began with.
 data History {
@@ -33,7 +33,7 @@ data History {
 // A line of the report, such as "move", "a/b" and "to web".
 data Line { label: Text, path: Text, details: Text }
 
-fn covers(folder: Str, path: Str) -> Bool {
+pub fn covers(folder: Str, path: Str) -> Bool {
   folder == "." or path == folder or path.starts_with("{folder}/")
 }
 
@@ -87,7 +87,7 @@ fn any_tangle(edit rng: Rng) -> List<Text> {
   items
 }
 
-fn path_of(item: Str) -> Str { item.cut_text(" -> ").0.trim_suffix("/") }
+pub fn path_of(item: Str) -> Str { item.cut_text(" -> ").0.trim_suffix("/") }
 
 fn any_wishes(edit rng: Rng, paths: [Text]) -> List<Wish> {
   List.filled_by(rng.below(9), _ => {
@@ -114,12 +114,12 @@ fn specificity(wish: Wish) -> Int {
 }
 
 // A team's most specific wish for the path, and of those the strongest.
-fn last_word(wishes: [Wish], party: Party, path: Str) -> Wish? {
+pub fn last_word(wishes: [Wish], party: Party, path: Str) -> Wish? {
   own = wishes.filter(wish => wish.party == party and covers(wish.path, path))
   own.sorted_by(wish => (-specificity(wish), Int(wish.word))).first()
 }
 
-fn strongest_claimants(wishes: [Wish], path: Str) -> List<Party> {
+pub fn strongest_claimants(wishes: [Wish], path: Str) -> List<Party> {
   rivals =
     Party.all.filter_map(party => last_word(wishes, party, path)).filter(wish => wish.word is :owns)
   winners = rivals.filter(wish => rivals.all(other => specificity(other) <= specificity(wish)))
@@ -170,9 +170,9 @@ fn read_through(path: Str) -> Text? {
   }
 }
 
-fn material(top: Path) -> List<Text> { contents(top).map(item => Text(path_of(item))).sorted() }
+pub fn material(top: Path) -> List<Text> { contents(top).map(item => Text(path_of(item))).sorted() }
 
-fn everything() -> List<Text> { contents("drive") + contents("teams") }
+pub fn everything() -> List<Text> { contents("drive") + contents("teams") }
 
 fn parse_line(line: Str) -> Line {
   words = line.words().list()

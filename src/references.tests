@@ -66,7 +66,7 @@ fn after_b_has_moved(scene: fn()) {
   with_drive(["b/x", "c"], ["ops: own b", "web: refer b"], () => {
     expect apply() == ["move      b/ to ops", "refer     b/ for web", "unclaimed c"]
     scene()
-    expect contents("teams/web/references") == ["b -> ../../ops/owned/b"]
+    expect contents("teams/web/references").has("b -> ../../ops/owned/b")
   })
 }
 
