@@ -13,9 +13,6 @@
   until someone does so by hand, since that also shuts people out of what the team already has.
 - **May root finish a split that another user began?** Today it may not, since that user could
   write a journal that has root move anything. Root mends the cause, and the user applies again.
-- **Should a reference cover a file that's saved in the old drive after its branch has moved?**
-  Today the link goes on leading to the moved branch alone, and the report doesn't say so. If the
-  new material is then divided, that link blocks the split as being in the way.
 - **Should a claim on a branch that has partly moved be reported as `late`?** Today the team gets
   what's left of the branch, and there's no line about the rest.
 - **Should a blocked split be allowed if someone insists?** Today it never is. Permissions are
@@ -58,6 +55,10 @@
   folders above, its mode is read but not its ACLs.
 - A copy or a reference that's already there isn't made again, or removed with its claim. A
   reference to a branch goes on leading to all of it, even if it's no longer claimed.
+- A reference that leads to a moved branch, or to a moved file, stays as it is. Nothing is made below
+  it, and it doesn't block. It gets one `partial` line if its team asks to refer to material in the
+  drive, at or below its path, that won't end up where it leads. A link there that leads to another
+  path, or to nothing, is in the way.
 - A pipe, a socket or a device can be moved, but a claim to copy one gets a reference.
 - A reference to a branch is one link if the branch stays together, and otherwise a folder of links.
 - A repointed link stays absolute or relative, and goes straight to its target. A copied link leads

@@ -54,7 +54,7 @@ TEAMS. The folders inside it guard the files, with the permissions that they had
 |-|-|
 | `move`, `copy`, `refer` | what a team gets |
 | `repoint` | a link that the split would cut, and how it's mended |
-| `partial` | a link to a folder that's divided, which can only lead to one of the parts |
+| `partial` | a link to a folder that's divided, which can only lead to one of the parts, or a reference to a moved branch that leaves out what's been saved in the old drive since |
 | `broken` | a link that leads nowhere already |
 | `disputed`, `unclaimed` | what remains in the old drive |
 | `late` | a claim on something that an earlier split gave to another team |
@@ -98,6 +98,8 @@ The proofs start from the claims as they were read and the folders as they were 
   through other links. The `broken` and `partial` lines are compared with where the links lead.
 - That neither of those splits lets anyone read a file that they couldn't before, even if
   permissions change in between, or it was a folder above DRIVE that kept them out.
+- Later rounds. New files are saved in a drive between four splits, and all that a team asks to
+  refer to has to be reached by its reference, or be under one that's reported as `partial`.
 - That no file is lost after a kill, a power cut or a failing disk, that applying again finishes
   the split, that two runs at once take turns, and that a journal that others could have written
   isn't followed.

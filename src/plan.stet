@@ -26,6 +26,8 @@ pub type Plan {
   pub copied: List<(Size, Team)> = [],    // The largest branches that are copied in full.
   pub late: List<(Claim, Team)> = [],     // Claims on what an earlier split gave to another team.
   pub replaced_links: Set<Text> = Set(),  // The absolute paths of references that become folders.
+  // References to moved branches, each with the drive's entry that it leaves out some of.
+  pub partial_references: Map<Spot, Size> = Map(),
   seen_folders: Set<Text> = Set(),
   folders: List<Step> = [],
   moves: List<Step> = [],
@@ -33,6 +35,9 @@ pub type Plan {
   tidying: List<Step> = [],
 }
   claim has_no_moves(@folders) and has_no_moves(@links_and_copies) and has_no_moves(@tidying)
+
+// A link from an earlier split. It stands for the drive's entry at `top`, and leads into `home`.
+data Reference { top: Size, home: Home }
 
 pub fn make(survey: Survey) -> Plan {
   claim moves_only_what_is_settled(result.steps, survey)
@@ -167,31 +172,43 @@ fn Plan.link_text(self, survey: Survey, link: Link, home: Home) -> Text {
   View { survey, home, replaced_links: @replaced_links }.text_for(link)
 }
 
-// Returns the branches of the drive that each team has a link to from an earlier split.
-fn find_earlier_references(survey: Survey) -> Map<Team, List<Size>> {
-  var found = Map<Team, List<Size>>()
-  for spot, link in survey.links {
-    if spot.side is :drive { continue }
-    parts = names.parts(spot.path)
-    [team, "references", _, ..] = parts else continue
-    path = parts[2..].join("/")
+// Returns each team's references from earlier splits, for paths that are in the drive now.
+fn find_earlier_references(survey: Survey) -> Map<Team, List<Reference>> {
+  var found = Map<Team, List<Reference>>()
+  for _, link in survey.links {
+    (team, path) = link.as_reference() else continue
     top = survey.drive.find(path) else continue
     if link.text == links.reference_text(survey, team, path, :old_drive) {
-      found.get_or_insert(team, []).push(top)
+      found.get_or_insert(team, []).push(Reference { top, home: :old_drive })
+    } else if moved_home_behind(survey, link, path) is some(home) {
+      found.get_or_insert(team, []).push(Reference { top, home })
     }
   }
 
   found
 }
 
+// Returns the home that the link leads into, if it leads to what has moved from this path.
+fn moved_home_behind(survey: Survey, link: Link, path: Str) -> Home? {
+  target = survey.teams.entries[try survey.target_in_teams(link)].path
+  home = Home.owned(try steps.owner_of(target))
+  if target == home.spot(path).path { home } else { none }
+}
+
 // A branch that ends up in one place gets one link. Any other gets a folder of links to its parts.
-// The `earlier` branches count whether or not they're still claimed, or a part could be cut off.
-fn Plan.add_references(edit self, survey: Survey, team: Team, earlier: [Size]) {
+// An `earlier` link to the drive counts whether or not it's still claimed, or a part could be cut
+// off. One to a moved branch stays as it is, so nothing can be made at or below it.
+fn Plan.add_references(edit self, survey: Survey, team: Team, earlier: [Reference]) {
   home = Home.references(team)
   entries = survey.drive.entries
   var wanted = List.filled_by(entries.size, at => survey.is_referred_to(at, team))
-  for top in earlier {
-    for inside in top..entries[top].end { wanted[inside] = true }
+  for reference in earlier {
+    top = reference.top
+    if leaves_something_out(survey, team, reference) {
+      @partial_references[home.spot(entries[top].path)] = top
+    }
+
+    for inside in top..entries[top].end { wanted[inside] = reference.home is :old_drive }
   }
 
   destinations: List<Home?> = List.filled_by(entries.size, at => {
@@ -211,6 +228,17 @@ fn Plan.add_references(edit self, survey: Survey, team: Team, earlier: [Size]) {
       at += 1
     }
   }
+}
+
+// Whether a reference to a moved branch won't lead to all that its team asks for at or below it.
+fn leaves_something_out(survey: Survey, team: Team, reference: Reference) -> Bool {
+  if reference.home is :old_drive { return false }
+  for at in reference.top..survey.drive.entries[reference.top].end {
+    is_wanted = survey.drive.is_material(at) and survey.is_referred_to(at, team)
+    if is_wanted and survey.settled.home(at) != reference.home { return true }
+  }
+
+  false
 }
 
 fn Plan.add_reference(edit self, survey: Survey, at: Size, team: Team) {

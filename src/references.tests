@@ -1,7 +1,7 @@
 // Claims to refer, through the real main.
 import file_details
 import io
-import server/scenarios
+import server/scenarios { run_command }
 import ./helpers { apply, contents, make, submit, with_drive }
 
 test "a branch that stays together gets one link, wherever it ends up" with scenarios {
@@ -88,5 +88,36 @@ test "it's partial if the later files stay together, away from that branch" with
     make("drive", [each("b/new", "b/new/", "b/new/f")])
     submit(["web: refer {each(".", "b", "b/new")}", "pay: own {each("b", "c")}"])
     expect apply().filter(line => line.starts_with("partial")) == [partial_b]
+  })
+}
+
+test "it isn't if all that its team asks for joins that branch" with scenarios {
+  after_b_has_moved(() => {
+    make("drive", ["b/more", "b/new"])
+    submit(["ops: own b/more", "web: refer b", each("ops: own b/new", "web: copy b/new")])
+    expect not apply().any(line => line.starts_with("partial") or line.starts_with("refer"))
+  })
+}
+
+test "a reference to a moved file is partial too, if its name is used again" with scenarios {
+  with_drive(["f"], ["ops: own f", "web: refer f"], () => {
+    _ = apply()
+    make("drive", ["f"])
+    submit(["web: refer f"])
+    expect apply() == [
+      "partial   web/references/f (in the teams' folder) leads to only a part of f, which is divided",
+      "unclaimed f",
+    ]
+  })
+}
+
+test "a link that leads anywhere else, or a file, is still in the way" with scenarios {
+  with_drive(["b/more", "b/new"], ["pay: own b/new", "web: refer b"], () => {
+    make("teams", ["ops/owned/c/x", "ops/copies/b/x"])
+    rest = each("", " -> /tmp", " -> ../../ops/owned/{each("b", "c")}", " -> ../../ops/copies/b")
+    make("teams", ["web/references/b{rest}"])
+    outcome = run_command("apply drive claims teams")
+    expect outcome.exit_code == 1
+    expect outcome.stdout.ends_with("web/references/b is in the way, in the teams' folder\n")
   })
 }

@@ -40,9 +40,11 @@ fn describe_unmended_links(survey: Survey, planned: Plan) -> Text {
   var text = ""
   for _, link in survey.links {
     shown = show_spot(link.spot)
-    if link.is_broken {
-      if link.spot.side is :drive { text.add(line("broken", "{shown} already leads nowhere")) }
-    } else if divided_folder_behind(survey, planned, link) is some(at) {
+    divided =
+      planned.partial_references.get(link.spot) else divided_folder_behind(survey, planned, link)
+    if link.is_broken and link.spot.side is :drive {
+      text.add(line("broken", "{shown} already leads nowhere"))
+    } else if divided is some(at) {
       folder = show_entry(survey.drive, at)
       text.add(line("partial", "{shown} leads to only a part of {folder}, which is divided"))
     }
@@ -51,9 +53,9 @@ fn describe_unmended_links(survey: Survey, planned: Plan) -> Text {
   text
 }
 
-// The link isn't broken, so it's not in a loop. A reference that's replaced leads to every part.
+// A link that isn't broken isn't in a loop. A reference that's replaced leads to every part.
 fn divided_folder_behind(survey: Survey, planned: Plan, link: Link) -> Size? {
-  if planned.replaced_links.has(survey.absolute(link.spot)) { return none }
+  if link.is_broken or planned.replaced_links.has(survey.absolute(link.spot)) { return none }
   route = try link.route
   if survey.link_at(route.target) is some(next) {
     return divided_folder_behind(survey, planned, next)

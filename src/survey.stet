@@ -17,6 +17,14 @@ pub fn Link.spot_in(self, home: Home) -> Spot {
   if @spot.side is :drive { home.spot(@spot.path) } else { @spot }
 }
 
+// If the link is among a team's references, returns that team and the path that it stands for.
+pub fn Link.as_reference(self) -> (Team, Text)? {
+  if @spot.side is :drive { return none }
+  parts = names.parts(@spot.path)
+  [team, "references", _, ..] = parts else return none
+  (team, parts[2..].join("/"))
+}
+
 pub type Survey {
   pub readonly drive: Tree,
   pub readonly teams: Tree,
@@ -88,3 +96,8 @@ pub fn Survey.link_at(self, place: Str) -> read Link? {
 
 // Returns the position of an absolute path, if it's in the drive.
 pub fn Survey.locate(self, place: Str) -> Size? { @drive.find(try names.below(place, @drive.root)) }
+
+// Returns the position of what a link leads to, if that's in the teams' folder.
+pub fn Survey.target_in_teams(self, link: Link) -> Size? {
+  @teams.find(try names.below((try link.route).target, @teams.root))
+}
