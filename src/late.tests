@@ -1,0 +1,52 @@
+// Claims on what an earlier split has moved, through the real main.
+import server/scenarios { run_command }
+import ./helpers { apply, make, submit, with_drive }
+
+test "a claim on a partly moved branch is told that it gets less" with scenarios {
+  with_drive(["b/x", "b/y"], ["ops: own b/x", "pay: refer b"], () => {
+    expect apply()
+      == ["move      b/x to ops", "refer     b/x for pay", "refer     b/y for pay", "unclaimed b/y"]
+
+    submit(["ops: own b/x", "pay: refer b", "web: copy b"])
+    expect apply() == [
+      "copy      b/ to web",
+      "unclaimed b/",
+      "late      web.claims:1: part of b has already moved to ops",
+    ]
+
+    submit(["ops: own b/x", "pay: refer b", "web: copy b/y", "web: refer b", "web: own b/x"])
+    expect run_command("plan drive claims teams").stdout.lines()
+      == ["unclaimed b/", "late      web.claims:3: b/x has already moved to ops"]
+  })
+}
+
+test "a claim to own misses what it would tie for, but not what it would lose" with scenarios {
+  with_drive(["b/y"], ["ops: own b/x", "pay: own b", "web: own b"], () => {
+    make("teams", ["ops/owned/b/x", "pay/owned/b/z"])
+    expect apply() == [
+      "disputed  b/ between pay, web",
+      "late      web.claims:1: part of b has already moved to pay",
+    ]
+  })
+}
+
+test "there's a line for each team, even if the path has left the drive" with scenarios {
+  with_drive(["c"], ["web: own b/y", "web: copy b"], () => {
+    make("teams", ["ops/owned/b/x", "pay/owned/b/z", "web/owned/b/y"])
+    expect apply() == [
+      "unclaimed c",
+      "late      web.claims:2: part of b has already moved to ops",
+      "late      web.claims:2: part of b has already moved to pay",
+    ]
+  })
+}
+
+test "a reference to a moved branch misses only what went elsewhere later" with scenarios {
+  with_drive(["b/x", "c"], ["ops: own b", "web: refer b"], () => {
+    _ = apply()
+    make("drive", ["b/more", "b/new"])
+    submit(["ops: own b", "pay: own b/new", "web: refer b"])
+    _ = apply()
+    expect apply() == ["unclaimed c", "late      web.claims:1: part of b has already moved to pay"]
+  })
+}
