@@ -111,6 +111,49 @@ fn expected_partial_lines(wishes: [Wish], divided: [Text], earlier: [Text]) -> L
   lines.keys()
 }
 
+// Whether the wish would get its party something more, were the holder's file still in the drive.
+fn misses(wishes: [Wish], wish: Wish, holder: Party, path: Str) -> Bool {
+  place = "teams/{holder}/owned/{path}"
+  if holder == wish.party or not is_there(place) or is_there("drive/{path}") { return false }
+  if last_word(wishes, wish.party, path) != wish { return false }
+  if wish.word is :owns {
+    return model.strongest_claimants(wishes, path).has(wish.party)
+  }
+
+  if gives_reference(wish, path) { return not is_reached(wish.party, path, place) }
+  not is_there("teams/{wish.party}/copies/{path}")
+}
+
+// Returns the party to name, if the wish's whole path has gone and its own party has nothing there.
+fn holder_of_all(wish: Wish) -> Party? {
+  if wish.path == "." or is_there("drive/{wish.path}") { return none }
+  sections = if wish.word is :owns { "owned" } else { "owned copies references" }
+  has_some = sections.words().any(section => is_there("teams/{wish.party}/{section}/{wish.path}"))
+  if has_some { return none }
+  parties_by_name.first_where(holder => is_there("teams/{holder}/owned/{wish.path}"))
+}
+
+fn expected_late_lines(wishes: [Wish]) -> List<Text> {
+  var lines = List<Text>()
+  for party in parties_by_name {
+    for index, wish in wishes.filter(each => each.party == party) {
+      start = "late      {party}.claims:{index + 1}:"
+      if holder_of_all(wish) is some(holder) {
+        lines.push("{start} {wish.path} has already moved to {holder}")
+        continue
+      }
+
+      for holder in parties_by_name {
+        if saveable.any(item => misses(wishes, wish, holder, path_of(item))) {
+          lines.push("{start} part of {wish.path} has already moved to {holder}")
+        }
+      }
+    }
+  }
+
+  lines
+}
+
 fn labeled(report: [Text], label: Str) -> List<Text> {
   report.filter(line => line.starts_with(label))
 }
@@ -126,6 +169,7 @@ fn split_and_compare(wishes: [Wish]) {
   planned = run_command("plan drive claims teams").stdout.lines().map(line => Text(line))
   expect labeled(planned, "blocked")
     == clashes.map(place => "blocked   {place} is in the way, in the teams' folder")
+  expect labeled(planned, "late") == expected_late_lines(wishes)
   if not clashes.is_empty() { return }
 
   earlier = references_to_what_has_moved()
@@ -134,7 +178,7 @@ fn split_and_compare(wishes: [Wish]) {
   expect labeled(planned, "partial") == expected_partial_lines(wishes, paths, earlier)
 
   divided = everything()
-  _ = apply()
+  expect labeled(apply(), "late") == expected_late_lines(wishes)
   expect everything() == divided
 }
 
