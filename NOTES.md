@@ -13,8 +13,6 @@
   until someone does so by hand, since that also shuts people out of what the team already has.
 - **May root finish a split that another user began?** Today it may not, since that user could
   write a journal that has root move anything. Root mends the cause, and the user applies again.
-- **Should a claim on a branch that has partly moved be reported as `late`?** Today the team gets
-  what's left of the branch, and there's no line about the rest.
 - **Should a blocked split be allowed if someone insists?** Today it never is. Permissions are
   compared without looking up anyone's groups, so a harmless change, such as giving a team's folder
   a new owner, can block later splits.
@@ -31,6 +29,7 @@
 6. A link that led to a file before the split leads to that file after it.
 7. Looking at the plan changes nothing, and the split lets nobody read what they couldn't before.
 8. Who can reach a team's files never depends on the umask of whoever ran the split.
+9. No claim misses a moved file without a `late` line.
 
 ## Other rules
 - If a team claims one path twice, `own` beats `copy`, and `copy` beats `refer`.
@@ -38,6 +37,11 @@
   broader claim would otherwise get what it meant. Claims don't follow links.
 - A file among the claims that isn't named TEAM.claims is refused, unless it's hidden.
 - Claims only apply to what's still in the old drive. What has moved is never taken back.
+- A claim whose path has left the drive, and whose team has nothing for that path, gets one `late`
+  line, which names the first team that has it. Any other gets a "part of" line for each team that
+  has something it misses. They go in the order of the claims, and then by that team's name.
+- What a claim misses is judged as the split begins, so a reference that this split makes or
+  repoints only counts from the next. A path that's in the drive again isn't missed.
 - Files, links and empty folders are material. A folder that the split empties is removed, even if
   it's unclaimed or disputed, but the top of the drive stays.
 - If a file's hard links would go to different teams, in one split or several, its claimed names

@@ -57,8 +57,14 @@ TEAMS. The folders inside it guard the files, with the permissions that they had
 | `partial` | a link to a folder that's divided, which can only lead to one of the parts, or a reference to a moved branch that leaves out what's been saved in the old drive since |
 | `broken` | a link that leads nowhere already |
 | `disputed`, `unclaimed` | what remains in the old drive |
-| `late` | a claim on something that an earlier split gave to another team |
+| `late` | a claim on something that an earlier split gave to another team, in whole or in part |
 | `blocked` | something to mend first, such as a mistyped path, a name that's taken, or a team's folder that's more open than the drive's or those above it |
+
+A claim *misses* a file or link that's in another team's owned folder, and no longer in the drive,
+if today's claims would have it win that, tie for it, or give a copy or a reference that its team
+doesn't have. A reference only counts if it leads to that very file or link. A claim that misses
+something gets a `late` line, which doesn't block. The program keeps no record of its moves, so
+whatever is in an owned folder counts as moved, even if it was saved there since.
 
 The exit code is 0 for success, even with disputes, and 1 if the split is blocked. It's 2 for any
 other failure before the split begins, and 3 if it began and couldn't finish. After that, or a kill
@@ -99,7 +105,8 @@ The proofs start from the claims as they were read and the folders as they were 
 - That neither of those splits lets anyone read a file that they couldn't before, even if
   permissions change in between, or it was a folder above DRIVE that kept them out.
 - Later rounds. New files are saved in a drive between four splits, and all that a team asks to
-  refer to has to be reached by its reference, or be under one that's reported as `partial`.
+  refer to has to be reached by its reference, or be under one that's reported as `partial`. The
+  `late` lines are compared with a model that tries each claim on each moved file.
 - That no file is lost after a kill, a power cut or a failing disk, that applying again finishes
   the split, that two runs at once take turns, and that a journal that others could have written
   isn't followed.

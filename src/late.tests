@@ -50,3 +50,28 @@ test "a reference to a moved branch misses only what went elsewhere later" with 
     expect apply() == ["unclaimed c", "late      web.claims:1: part of b has already moved to pay"]
   })
 }
+
+test "a reference to another file of the same name doesn't count" with scenarios {
+  with_drive([], ["web: refer b"], () => {
+    (spot, target) = each(("b", "../../ops/owned/b"), ("b/x", "../../../ops/owned/b/x"))
+    make("teams", ["ops/owned/b/x", "pay/owned/b/x", "web/references/{spot} -> {target}"])
+    expect apply() == ["late      web.claims:1: part of b has already moved to pay"]
+  })
+}
+
+test "what's saved in an owned folder counts as moved, unless it's only a folder" with scenarios {
+  with_drive(["b/x"], ["ops: own b", "web: copy b"], () => {
+    _ = apply()
+    make("teams", ["ops/owned/b/empty/"])
+    expect apply() == []
+    make("teams", [each("ops/owned/b/new", "ops/owned/b/link -> gone")])
+    expect apply() == ["late      web.claims:1: part of b has already moved to ops"]
+  })
+}
+
+test "a path that's in the drive again isn't missed" with scenarios {
+  with_drive(["b/x"], ["web: {each("own", "copy", "refer")} b"], () => {
+    make("teams", ["ops/owned/b/x"])
+    expect not apply().any(line => line.starts_with("late"))
+  })
+}

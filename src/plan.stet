@@ -1,6 +1,7 @@
 // Works out the steps of a split, and what would stand in their way. It touches no disk.
 import ./branches
 import ./claims { Claim, Team }
+import ./late { Misses }
 import ./links { View }
 import ./names
 import ./privacy { Exposure }
@@ -20,11 +21,14 @@ pub type Obstacle =
   | immutable(path: Text)
   | too_open(Exposure)
 
+// A claim on something that an earlier split gave to `holder`.
+pub data Late { asked: Claim, holder: Team, is_in_part: Bool }
+
 pub type Plan {
   pub readonly steps: List<Step> = [],
   pub obstacles: List<Obstacle> = [],
-  pub copied: List<(Size, Team)> = [],    // The largest branches that are copied in full.
-  pub late: List<(Claim, Team)> = [],     // Claims on what an earlier split gave to another team.
+  pub copied: List<(Size, Team)> = [],  // The largest branches that are copied in full.
+  pub late: List<Late> = [],
   pub replaced_links: Set<Text> = Set(),  // The absolute paths of references that become folders.
   // References to moved branches, each with the drive's entry that it leaves out some of.
   pub partial_references: Map<Spot, Size> = Map(),
@@ -81,16 +85,29 @@ spec fn moves_every_settled_file(planned: [Step], survey: Survey) -> Bool {
 
 fn Plan.check_claims(edit self, survey: Survey) {
   present = survey.teams.top_names()
-  for each in survey.submitted {
-    if survey.drive.find(each.path) is not none { continue }
-    if survey.has(:owned(each.team), each.path) { continue }
-    shares: List<Home> = [:copies(each.team), :references(each.team)]
-    if each.ask is not :to_own and shares.any(home => survey.has(home, each.path)) { continue }
-    match present.first_where(team => survey.has(:owned(team), each.path)) {
-      some(team) => @late.push((each, team))
-      none => @obstacles.push(:matches_nothing(each))
+  misses = Misses(survey)
+  for asked in survey.submitted {
+    if is_at_hand(survey, asked) {
+      for holder in misses.holders_for(asked) {
+        @late.push(Late { asked, holder, is_in_part: true })
+      }
+
+      continue
+    }
+
+    match present.first_where(team => survey.has(:owned(team), asked.path)) {
+      some(holder) => @late.push(Late { asked, holder, is_in_part: false })
+      none => @obstacles.push(:matches_nothing(asked))
     }
   }
+}
+
+// Whether the claim's path is still in the drive, or its team has something for that path.
+fn is_at_hand(survey: Survey, asked: Claim) -> Bool {
+  shares: List<Home> = [:copies(asked.team), :references(asked.team)]
+  survey.drive.find(asked.path) is not none
+    or survey.has(:owned(asked.team), asked.path)
+    or (asked.ask is not :to_own and shares.any(home => survey.has(home, asked.path)))
 }
 
 fn Plan.add_moves(edit self, survey: Survey) {

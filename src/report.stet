@@ -1,7 +1,7 @@
 // Describes a split, with a line for each thing that happens or is left.
 import ./claims { Claim }
 import ./names
-import ./plan { Obstacle, Plan }
+import ./plan { Late, Obstacle, Plan }
 import ./privacy { Exposure }
 import ./settlement { Settlement }
 import ./steps { Spot, Step }
@@ -16,10 +16,7 @@ pub fn describe(survey: Survey, planned: Plan) -> Text {
 
   text.add(describe_unmended_links(survey, planned))
   text.add(describe_leftovers(survey.drive, survey.settled))
-  for (late, owner) in planned.late {
-    text.add(line("late", "{show_claim(late)} has already moved to {names.show(owner)}"))
-  }
-
+  for late in planned.late { text.add(line("late", explain_late(late))) }
   for obstacle in planned.obstacles { text.add(line("blocked", explain(obstacle))) }
   text
 }
@@ -65,6 +62,11 @@ fn divided_folder_behind(survey: Survey, planned: Plan, link: Link) -> Size? {
   if survey.settled.is_divided(at) { at } else { none }
 }
 
+fn explain_late(late: Late) -> Text {
+  claimed = show_claim(late.asked, if late.is_in_part { "part of " } else { "" })
+  "{claimed} has already moved to {names.show(late.holder)}"
+}
+
 fn explain(obstacle: Obstacle) -> Text {
   match obstacle {
     :matches_nothing(submitted) => "{show_claim(submitted)} isn't in the drive"
@@ -88,8 +90,8 @@ pub fn explain_exposure(exposure: Exposure) -> Text {
   }
 }
 
-fn show_claim(submitted: Claim) -> Text {
-  "{claims.source(submitted.team, submitted.line_number)}: {names.show(submitted.path)}"
+fn show_claim(submitted: Claim, extent: Str = "") -> Text {
+  "{claims.source(submitted.team, submitted.line_number)}: {extent}{names.show(submitted.path)}"
 }
 
 fn describe_leftovers(drive: Tree, settled: Settlement) -> Text {

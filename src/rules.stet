@@ -54,6 +54,19 @@ pub fn decide(bids: [Bid]) -> Verdict {
   Verdict.among(Set.of(tied.map(bid => bid.team)))
 }
 
+// Returns the bids that win the path, tie for it, or get a copy of it or a reference to it.
+pub fn successful(bids: [Bid]) -> List<Bid> {
+  claim every bid: Bid {
+    result.has(bid)
+      == (bids.has(bid) and stands(bid, bids) and (bid.ask != :to_own or contends(bid.team, bids)))
+  }
+
+  contenders = decide(bids).teams()
+  standing(bids, :to_own).filter(bid => contenders.has(bid.team))
+    + standing(bids, :to_copy)
+    + standing(bids, :to_refer)
+}
+
 // Returns the verdict when these teams have an equal right to something.
 pub fn Verdict.among(take teams: Set<Team>) -> Verdict {
   claim every team: Team { result.involves(team) == (old teams).has(team) }

@@ -170,7 +170,7 @@ fn find_parts(drive: Tree, rulings: [Frozen<Ruling>]) -> List<List<Home>> {
   parts
 }
 
-fn bid_for(submitted: Claim) -> Bid {
+pub fn bid_for(submitted: Claim) -> Bid {
   Bid { team: submitted.team, ask: submitted.ask, depth: names.depth(submitted.path) }
 }
 

@@ -196,6 +196,8 @@ def many_claims():
     paths = ["."] + [f"{i}" for i in range(20)] + [f"{i % 20}/{i}" for i in range(2000)]
     for path in paths[1:]:
         os.mkdir(f"drive/{path}")
+        os.makedirs(f"teams/old/owned/{path}")
+        Path(f"teams/old/owned/{path}/moved").touch()  # Each claim is tried on these too.
     for seed in range(12):
         rng = random.Random(seed)
         words = rng.sample(["own", "copy", "refer"], rng.randint(1, 3))
