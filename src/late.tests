@@ -1,4 +1,5 @@
 // Claims on what an earlier split has moved, through the real main.
+import file_details
 import server/scenarios { run_command }
 import ./helpers { apply, make, submit, with_drive }
 
@@ -73,5 +74,22 @@ test "a path that's in the drive again isn't missed" with scenarios {
   with_drive(["b/x"], ["web: {each("own", "copy", "refer")} b"], () => {
     make("teams", ["ops/owned/b/x"])
     expect not apply().any(line => line.starts_with("late"))
+  })
+}
+
+test "a claim isn't late for what a reference to its branch leads to" with scenarios {
+  narrow = each("refer b/d", "refer b/d/x", "copy b/pipe")
+  with_drive(["b/d/x"], ["ops: own b", "web: refer b", "web: {narrow}"], () => {
+    file_details.make_pipe("drive/b/pipe", 0o644)
+    expect apply() == ["move      b/ to ops", "refer     b/ for web"]
+    expect apply() == []
+  })
+}
+
+test "it still is if it asks for more than a reference" with scenarios {
+  with_drive(["b/x"], ["ops: own b", "web: refer b"], () => {
+    _ = apply()
+    submit(["web: {each("own", "copy")} b/x"])
+    expect apply() == ["late      web.claims:1: b/x has already moved to ops"]
   })
 }
