@@ -154,6 +154,25 @@ fn expected_late_lines(wishes: [Wish]) -> List<Text> {
   lines
 }
 
+// Whatever the rules for late lines, none may name a party whose files the wish has all reached.
+fn expect_no_false_alarm(wishes: [Wish], late_lines: [Text]) {
+  for line in late_lines {
+    words = line.words().list()
+    (name, some(number)) =
+      words[1].trim_suffix(":").cut_text(".claims:") else panic("it has a place")
+    own = wishes.filter(each => each.party.name == name)
+    wish = own[(number.to_int() else panic("it has a number")) - 1]
+    home = "teams/{words[words.size - 1]}/owned"
+    held = saveable
+      .map(item => Text(path_of(item)))
+      .filter(path => covers(wish.path, path) and is_there("{home}/{path}"))
+    got = held.filter(
+      path => gives_reference(wish, path) and is_reached(wish.party, path, "{home}/{path}")
+    )
+    expect held.is_empty() or (line, got) != (line, held)
+  }
+}
+
 fn labeled(report: [Text], label: Str) -> List<Text> {
   report.filter(line => line.starts_with(label))
 }
@@ -178,7 +197,9 @@ fn split_and_compare(wishes: [Wish]) {
   expect labeled(planned, "partial") == expected_partial_lines(wishes, paths, earlier)
 
   divided = everything()
-  expect labeled(apply(), "late") == expected_late_lines(wishes)
+  late_again = labeled(apply(), "late")
+  expect_no_false_alarm(wishes, late_again)
+  expect late_again == expected_late_lines(wishes)
   expect everything() == divided
 }
 
