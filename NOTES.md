@@ -30,6 +30,8 @@
 7. Looking at the plan changes nothing, and the split lets nobody read what they couldn't before.
 8. Who can reach a team's files never depends on the umask of whoever ran the split.
 9. No claim misses a moved file without a `late` line.
+10. Applying again, with the claims and files untouched, changes nothing, and gives no `late` line
+    for anything that the claim got.
 
 ## Other rules
 - If a team claims one path twice, `own` beats `copy`, and `copy` beats `refer`.
@@ -38,8 +40,9 @@
 - A file among the claims that isn't named TEAM.claims is refused, unless it's hidden.
 - Claims only apply to what's still in the old drive. What has moved is never taken back.
 - A claim whose path has left the drive, and whose team has nothing for that path, gets one `late`
-  line, which names the first team that has it. Any other gets a "part of" line for each team that
-  has something it misses. They go in the order of the claims, and then by that team's name.
+  line, which names the first team that has it, unless it asks for a reference and one already
+  leads there. Any other gets a "part of" line for each team that has something it misses. They go
+  in the order of the claims, and then by that team's name.
 - What a claim misses is judged as the split begins, so a reference that this split makes or
   repoints only counts from the next. A path that's in the drive again isn't missed.
 - Files, links and empty folders are material. A folder that the split empties is removed, even if

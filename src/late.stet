@@ -39,6 +39,13 @@ pub fn Misses.holders_for(self, asked: Claim) -> List<Team> {
   found.keys().sorted()
 }
 
+// Whether the claim's team has what it asks for of the holder's entry at the claimed path, as it
+// may through a reference to a folder above that.
+pub fn Misses.is_met_from(self, survey: Survey, asked: Claim, holder: Team) -> Bool {
+  survey.teams.find(Home.owned(holder).spot(asked.path).path) is some(at)
+    and @has_share(survey, asked.team, asked.ask, at)
+}
+
 fn Misses.is_missed(self, survey: Survey, bid: Bid, at: Size) -> Bool {
   survey.drive.find(original_path(survey.teams.entries[at])) is none
     and not @has_share(survey, bid.team, bid.ask, at)

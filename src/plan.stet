@@ -87,18 +87,19 @@ fn Plan.check_claims(edit self, survey: Survey) {
   present = survey.teams.top_names()
   misses = Misses(survey)
   for asked in survey.submitted {
-    if is_at_hand(survey, asked) {
-      for holder in misses.holders_for(asked) {
-        @late.push(Late { asked, holder, is_in_part: true })
+    if not is_at_hand(survey, asked) {
+      holder = present.first_where(team => survey.has(:owned(team), asked.path)) else {
+        @obstacles.push(:matches_nothing(asked))
+        continue
       }
 
-      continue
+      if not misses.is_met_from(survey, asked, holder) {
+        @late.push(Late { asked, holder, is_in_part: false })
+        continue
+      }
     }
 
-    match present.first_where(team => survey.has(:owned(team), asked.path)) {
-      some(holder) => @late.push(Late { asked, holder, is_in_part: false })
-      none => @obstacles.push(:matches_nothing(asked))
-    }
+    for holder in misses.holders_for(asked) { @late.push(Late { asked, holder, is_in_part: true }) }
   }
 }
 

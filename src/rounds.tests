@@ -23,7 +23,10 @@ fn look_at(place: Str) -> unix.Metadata? {
   }
 }
 
-fn is_there(place: Str) -> Bool { io.Folder.open_to_read(".").exists(place) }
+// Follows no link.
+fn is_there(place: Str) -> Bool {
+  io.Folder.open_to_read(".").exists(place) catch io.Error { reason: :link, .. } { false }
+}
 
 fn has_moved(path: Str) -> Bool {
   Party.all.any(party => is_there("teams/{party}/owned/{path}"))
@@ -130,7 +133,10 @@ fn holder_of_all(wish: Wish) -> Party? {
   sections = if wish.word is :owns { "owned" } else { "owned copies references" }
   has_some = sections.words().any(section => is_there("teams/{wish.party}/{section}/{wish.path}"))
   if has_some { return none }
-  parties_by_name.first_where(holder => is_there("teams/{holder}/owned/{wish.path}"))
+  holder = try parties_by_name.first_where(each => is_there("teams/{each}/owned/{wish.path}"))
+  is_met = gives_reference(wish, wish.path)
+    and is_reached(wish.party, wish.path, "teams/{holder}/owned/{wish.path}")
+  if is_met { none } else { holder }
 }
 
 fn expected_late_lines(wishes: [Wish]) -> List<Text> {
