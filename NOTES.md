@@ -1,24 +1,8 @@
 # Notes
 
 ## Open questions
-- **May a team copy or refer to something that's disputed or unclaimed?** Today it may. Neither
-  claim competes for ownership, and the original stays in the old drive.
-- **Does a narrow `copy` or `refer` beat a broad `own`?** Today only within one team's claims, where
-  it gives that part up. It never takes anything from another team.
-- **What are links?** Today they're symbolic links. Hard links are names of one file, which can't
-  have two owners. Links inside documents, and Windows shortcuts, aren't read.
-- **Could the teams' folders be on another file system?** Today that's refused, since a branch
-  could then not move whole, with its owners, permissions and hard links.
-- **Should a split tighten a team's folder that's more open than the drive's?** Today it's blocked
-  until someone does so by hand, since that also shuts people out of what the team already has.
-- **May root finish a split that another user began?** Today it may not, since that user could
-  write a journal that has root move anything. Root mends the cause, and the user applies again.
-- **Should a blocked split be allowed if someone insists?** Today it never is. Permissions are
-  compared without looking up anyone's groups, so a harmless change, such as giving a team's folder
-  a new owner, can block later splits.
-- **Must append-only entries and files that are mount points be found beforehand?** Today they stop
-  the split part way, with exit 3, until they're cleared. Finding the first would mean opening
-  every file that moves to write it.
+- **Is `refer b/x` late if its team's reference to b already leads to b/x?** Today it isn't. It used
+  to be, and claims were to keep their `late` lines, but that one broke rule 10.
 
 ## Rules that must always hold
 1. No file is lost or overwritten, even if the split is cut short.
@@ -34,6 +18,16 @@
     for anything that the claim got.
 
 ## Other rules
+- A team may copy or refer to something that's disputed or unclaimed. Neither claim competes for
+  ownership, and the original stays in the old drive.
+- A narrow `copy` or `refer` beats a broad `own` only within one team's claims, where it gives that
+  part up. It never takes anything from another team.
+- Links are symbolic links. Hard links are names of one file, which can't have two owners. Links
+  inside documents, and Windows shortcuts, aren't read.
+- The teams' folders can't be on another file system, since a branch could then not move whole,
+  with its owners, permissions and hard links.
+- There's no way to override a block. Permissions are compared without looking up anyone's groups,
+  so a harmless change, such as giving a team's folder a new owner, can block later splits.
 - If a team claims one path twice, `own` beats `copy`, and `copy` beats `refer`.
 - A claim on a path that's neither in the drive nor already handed out blocks the split, since a
   broader claim would otherwise get what it meant. Claims don't follow links.
@@ -57,6 +51,8 @@
   one that lets someone list or enter it whom the drive's folder doesn't, the split is blocked.
   Anyone is taken to be in any group, and NFSv4 and Samba ACLs have to be the same on both. Root,
   the user who runs the split and the owner of the drive's folder count as let in already.
+- A split never tightens such a folder, since that also shuts people out of what the team already
+  has. It's blocked until someone does so by hand.
 - Folders above DRIVE aren't mirrored. If one keeps anyone out, the split is blocked unless TEAMS,
   a folder above TEAMS or the drive's top is at least as strict. If the user can't list one of the
   folders above, its mode is read but not its ACLs.
@@ -79,9 +75,13 @@
 - So does an entry that has to be moved, removed or repointed in a sticky folder, if the user owns
   neither and lacks root's privilege (CAP_FOWNER). The report lists it as blocked.
 - An immutable file blocks the split if it has to move by itself, and not with its folder.
+- Append-only entries, and files that are mount points, aren't found beforehand. They stop the split
+  part way, with exit 3, until they're cleared.
 - An interrupted split is finished as it was planned, by the same user, before the claims are read
   again. Until then its journal is in TEAMS/.divide, and `plan` is refused. It isn't finished while
   a team's folder is more open than the drive's, or easier to reach. Something that has left the
   drive meanwhile, and that its team doesn't have, gets a warning, and the rest is finished.
+- Not even root may finish a split that another user began, since that user could write a journal
+  that has root move anything. Root mends the cause, and the user applies again.
 - A TEAMS/.divide that's open to anyone else is refused, and left as it is, unless the disk gives
   every file the same mode.

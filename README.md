@@ -68,7 +68,8 @@ whatever is in an owned folder counts as moved, even if it was saved there since
 
 The exit code is 0 for success, even with disputes, and 1 if the split is blocked. It's 2 for any
 other failure before the split begins, and 3 if it began and couldn't finish. After that, or a kill
-or a power cut, apply again to finish it.
+or a power cut, apply again to finish it. There's no way to override a block. An entry that's
+append-only, or a file that's a mount point, isn't noticed beforehand, and stops the split with 3.
 
 TEAMS has to exist, on the same mount as DRIVE and outside it. Run the program as root, or as a user
 who may move everything, while nobody is working in the drive. Links that are outside DRIVE and
@@ -115,8 +116,7 @@ The proofs start from the claims as they were read and the folders as they were 
   test is of a Samba ACL above DRIVE.
 - That an ordinary user's split finishes, or stops before it changes anything. On a real disk this
   runs with root's user ID and none of its privileges. Another user ID is only simulated. An
-  immutable file blocks the split. An entry that's append-only, or a file that's a mount point,
-  isn't noticed beforehand, and stops any split with exit 3.
+  immutable file blocks the split.
 
 ## What's checked at run time
 - Nothing is overwritten, and nothing outside DRIVE and TEAMS is changed.
