@@ -58,10 +58,10 @@
   folders above, its mode is read but not its ACLs.
 - A copy or a reference that's already there isn't made again, or removed with its claim. A
   reference to a branch goes on leading to all of it, even if it's no longer claimed.
-- A reference that leads to a moved branch, or to a moved file, stays as it is. Nothing is made below
-  it, and it doesn't block. It gets one `partial` line if its team asks to refer to material in the
-  drive, at or below its path, that won't end up where it leads. A link there that leads to another
-  path, or to nothing, is in the way.
+- A reference that leads to a moved branch, or to a moved file, stays as it is. Nothing is made
+  below it, and it doesn't block. If its team asks to refer to material in the drive, at or below
+  its path, that won't end up where it leads, one `partial` line says so. A link there that leads
+  to another path, or to nothing, is in the way.
 - A pipe, a socket or a device can be moved, but a claim to copy one gets a reference.
 - A reference to a branch is one link if the branch stays together, and otherwise a folder of links.
 - A repointed link stays absolute or relative, and goes straight to its target. A copied link leads

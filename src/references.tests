@@ -121,3 +121,14 @@ test "a link that leads anywhere else, or a file, is still in the way" with scen
     expect outcome.stdout.ends_with("web/references/b is in the way, in the teams' folder\n")
   })
 }
+
+test "a reference to a moved link still says if the folder behind that is divided" with scenarios {
+  with_drive(["l -> p", "p/f", "p/g"], ["ops: own l", "web: refer l"], () => {
+    _ = apply()
+    make("drive", ["l"])
+    submit(["pay: own p/f", "web: refer l"])
+    start = "partial   web/references/l (in the teams' folder) leads to only a part of"
+    expect apply().filter(line => line.starts_with(start))
+      == ["{start} p/, which is divided", "{start} l, which is divided"]
+  })
+}

@@ -37,11 +37,16 @@ fn describe_unmended_links(survey: Survey, planned: Plan) -> Text {
   var text = ""
   for _, link in survey.links {
     shown = show_spot(link.spot)
-    divided =
-      planned.partial_references.get(link.spot) else divided_folder_behind(survey, planned, link)
     if link.is_broken and link.spot.side is :drive {
       text.add(line("broken", "{shown} already leads nowhere"))
-    } else if divided is some(at) {
+    }
+
+    // A reference to a moved link can leave out a part of two different things.
+    divided = [
+      divided_folder_behind(survey, planned, link),
+      planned.partial_references.get(link.spot),
+    ]
+    for at in Set.of(divided.filter_map(each => each)) {
       folder = show_entry(survey.drive, at)
       text.add(line("partial", "{shown} leads to only a part of {folder}, which is divided"))
     }
