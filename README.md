@@ -107,7 +107,8 @@ The proofs start from the claims as they were read and the folders as they were 
   permissions change in between, or it was a folder above DRIVE that kept them out.
 - Later rounds. New files are saved in a drive between four splits, and all that a team asks to
   refer to has to be reached by its reference, or be under one that's reported as `partial`. The
-  `late` lines are compared with a model that tries each claim on each moved file.
+  `late` lines are compared with a model that tries each claim on each moved file. Each split is
+  then repeated, which has to change nothing and give no `late` line for what a claim got.
 - That no file is lost after a kill, a power cut or a failing disk, that applying again finishes
   the split, that two runs at once take turns, and that a journal that others could have written
   isn't followed.
