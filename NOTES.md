@@ -1,8 +1,12 @@
 # Notes
 
 ## Open questions
-- **Is `refer b/x` late if its team's reference to b already leads to b/x?** Today it isn't. It used
-  to be, and claims were to keep their `late` lines, but that one broke rule 10.
+- **Should a folder that a handover empties go, if its holder wins the drive's folder of that
+  path?** Today it stays. Any split gives the winner that folder, so applying again would make it
+  anew, against rule 12.
+- **If one team gets all of a folder from several places, which goes whole?** Today it's the
+  drive's, or else the first holder's by name. The others are merged into it, with a `hand` line for
+  each thing in them.
 
 ## Rules that must always hold
 1. No file is lost or overwritten, even if the split is cut short.
@@ -16,29 +20,36 @@
 9. No claim misses a moved file without a `late` line.
 10. Applying again, with the claims and files untouched, changes nothing, and gives no `late` line
     for anything that the claim got.
+11. Nothing leaves a team's owned folder unless that team's own claim gives it up, and then only for
+    the one team that wins it.
+12. After a successful `apply --late`, a claim only misses a file where the holder hasn't given it
+    up, teams tie, hard links prevent it, or its path is in several places. Applying so again
+    changes nothing.
+13. A handover loses no file, cuts no link to a file, and lets nobody read what they couldn't
+    before, even if it's interrupted and finished later.
 
 ## Other rules
 - A team may copy or refer to something that's disputed or unclaimed. Neither claim competes for
   ownership, and the original stays in the old drive.
-- A narrow `copy` or `refer` beats a broad `own` only within one team's claims, where it gives that
-  part up. It never takes anything from another team.
+- A narrow `copy`, `refer` or `release` beats a broad `own` only within one team's claims, where it
+  gives that part up. It never takes anything from another team.
 - Links are symbolic links. Hard links are names of one file, which can't have two owners. Links
   inside documents, and Windows shortcuts, aren't read.
 - The teams' folders can't be on another file system, since a branch could then not move whole,
   with its owners, permissions and hard links.
 - There's no way to override a block. Permissions are compared without looking up anyone's groups,
   so a harmless change, such as giving a team's folder a new owner, can block later splits.
-- If a team claims one path twice, `own` beats `copy`, and `copy` beats `refer`.
+- If a team claims one path twice, the order of strength is `own`, `copy`, `refer`, `release`.
 - A claim on a path that's neither in the drive nor already handed out blocks the split, since a
   broader claim would otherwise get what it meant. Claims don't follow links.
 - A file among the claims that isn't named TEAM.claims is refused, unless it's hidden.
-- Claims only apply to what's still in the old drive. What has moved is never taken back.
+- Without `--late`, claims only apply to what's still in the old drive. A `release` is never late.
 - A claim whose path has left the drive, and whose team has nothing for that path, gets one `late`
   line, which names the first team that has it, unless it asks for a reference and one already
   leads there. Any other gets a "part of" line for each team that has something it misses. They go
   in the order of the claims, and then by that team's name.
-- What a claim misses is judged as the split begins, so a reference that this split makes or
-  repoints only counts from the next. A path that's in the drive again isn't missed.
+- Without `--late`, what a claim misses is judged as the split begins, so a reference that this
+  split makes or repoints only counts from the next. A path that's in the drive again isn't missed.
 - Files, links and empty folders are material. A folder that the split empties is removed, even if
   it's unclaimed or disputed, but the top of the drive stays.
 - If a file's hard links would go to different teams, in one split or several, its claimed names
@@ -58,10 +69,10 @@
   folders above, its mode is read but not its ACLs.
 - A copy or a reference that's already there isn't made again, or removed with its claim. A
   reference to a branch goes on leading to all of it, even if it's no longer claimed.
-- A reference that leads to a moved branch, or to a moved file, stays as it is. Nothing is made
-  below it, and it doesn't block. If its team asks to refer to material in the drive, at or below
-  its path, that won't end up where it leads, one `partial` line says so. A link there that leads
-  to another path, or to nothing, is in the way.
+- Without `--late`, a reference that leads to a moved branch, or to a moved file, stays as it is.
+  Nothing is made below it, and it doesn't block. If its team asks to refer to material in the
+  drive, at or below its path, that won't end up where it leads, one `partial` line says so. A link
+  there that leads to another path, or to nothing, is in the way.
 - A pipe, a socket or a device can be moved, but a claim to copy one gets a reference.
 - A reference to a branch is one link if the branch stays together, and otherwise a folder of links.
 - A repointed link stays absolute or relative, and goes straight to its target. A copied link leads
@@ -85,3 +96,24 @@
   that has root move anything. Root mends the cause, and the user applies again.
 - A TEAMS/.divide that's open to anyone else is refused, and left as it is, unless the disk gives
   every file the same mode.
+
+With `--late`:
+- A holder's folder goes whole if that folder and all that the holder has in it go to one team,
+  whatever other places have at its path. It doesn't if the receiver has the folder already, or gets
+  it from the drive or an earlier holder, or if the holder gets something in it now.
+- An empty folder that's handed to a team that has that folder is just removed, with no line.
+- A name of a file with hard links is only handed over if the receiver is then the only team that
+  has a name of it, or the best claim to one in the drive. Those in the drive then move too.
+- A link to a holder's folder only changes, or is `partial`, if something leaves that folder. The
+  holder counts as its owner until it gives the folder up or has nothing left in it.
+- A reference to the drive's folder becomes a folder of links too, if it leaves out something moved
+  that its team asks for.
+- Where a path is in several places and isn't a folder in all, the drive's is treated as without
+  `--late`. A reference goes on leading to the one that it did, and is `partial` if that leaves out
+  the drive's.
+- If a team asks to refer to what another team will have, anything else in that reference's place
+  blocks the split, since the claim would go on missing it.
+- If TEAMS/HOLDER keeps anyone out, nothing of the holder's is handed over or shared unless TEAMS,
+  TEAMS/RECEIVER, or the owned, copies or references folder that gets it, is at least as strict. A
+  new TEAMS/RECEIVER is still 0755, so make a stricter one by hand.
+- A blocked split's `late` lines are those that would be left if it went ahead.
