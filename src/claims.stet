@@ -6,15 +6,16 @@ pub type Team = Text
 
 // What a claim asks for. If a team asks twice for one path, the stronger claim counts.
 pub table Ask | word: Str | strength: Int {
-  to_own      | "own"     | 2
-  to_copy     | "copy"    | 1
-  to_refer    | "refer"   | 0
+  to_own      | "own"     | 3
+  to_copy     | "copy"    | 2
+  to_refer    | "refer"   | 1
+  to_release  | "release" | 0
 }
 
 pub data Claim { team: Team, ask: Ask, path: Text, line_number: Size }
 
 pub table Mistake | message: Str {
-  unknown_word    | "a claim begins with own, copy or refer"
+  unknown_word    | "a claim begins with own, copy, refer or release"
   no_path         | "the path is missing (write . for the whole drive)"
   bad_quotes      | `a quoted path ends with a quote, and its only escapes are \", \\ and \xNN`
   outside_drive   | "a path starts from the top of the drive, and has no .. in it"

@@ -56,6 +56,7 @@ fn Misses.has_share(self, survey: Survey, team: Team, ask: Ask, at: Size) -> Boo
   entry = survey.teams.entries[at]
   match ask {
     :to_own => false
+    :to_release => true  // It asks for nothing.
     :to_copy if entry.kind is not :special => survey.has(:copies(team), original_path(entry))
     :to_copy | :to_refer => @has_reference(survey, team, at)
   }

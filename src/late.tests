@@ -93,3 +93,14 @@ test "it still is if it asks for more than a reference" with scenarios {
     expect apply() == ["late      web.claims:1: b/x has already moved to ops"]
   })
 }
+
+test "a release is never late, and nor is the part that it takes out of a claim" with scenarios {
+  with_drive(
+    [],
+    ["web: {each("own", "copy", "release")} .", "web: release {each("b", "b/x")}"],
+    () => {
+      make("teams", ["ops/owned/b/x"])
+      expect apply() == []
+    },
+  )
+}

@@ -46,7 +46,7 @@ test "one disputed file keeps its branch from moving whole" with scenarios {
 test "claims that can't be read are refused" with scenarios {
   with_drive(["f"], ["web: own f", "web: take f"], () => {
     expect run_command(plan_command)
-      == refusal("web.claims:2: a claim begins with own, copy or refer")
+      == refusal("web.claims:2: a claim begins with own, copy, refer or release")
     io.save("claims/pay.txt", "own f")
     expect run_command(plan_command)
       == refusal("pay.txt is among the claims, but isn't named TEAM.claims")
@@ -62,6 +62,25 @@ test "a mistyped claim blocks the split" with scenarios {
   with_drive(["a/secret"], ["web: own a", "pay: own a/secert"], () => {
     expect run_command(plan_command)
       == blocked(["move      a/ to web", "blocked   pay.claims:1: a/secert isn't in the drive"])
+  })
+}
+
+test "a release takes a part out of its own team's broader claim" with scenarios {
+  (word, line) = each(
+    ("own", "move      a/f to web"),
+    ("copy", "copy      a/f to web"),
+    ("refer", "refer     a/f for web"),
+  )
+  with_drive(["a/f", "a/g"], ["web: {word} a", "web: release a/g", "pay: release a/f"], () => {
+    expect helpers.apply() == [line, if word == "own" { "unclaimed a/g" } else { "unclaimed a/" }]
+    expect contents("teams").size == 1
+  })
+}
+
+test "a mistyped release blocks the split too" with scenarios {
+  with_drive(["a/secret"], ["web: own a", "web: release a/secert"], () => {
+    expect run_command(plan_command)
+      == blocked(["move      a/ to web", "blocked   web.claims:2: a/secert isn't in the drive"])
   })
 }
 

@@ -18,6 +18,7 @@ pub table Word | text: Str {
   owns         | "own"
   copies       | "copy"
   refers       | "refer"
+  releases     | "release"
 }
 
 pub data Wish { party: Party, word: Word, path: Text }
@@ -91,7 +92,7 @@ pub fn path_of(item: Str) -> Str { item.cut_text(" -> ").0.trim_suffix("/") }
 
 fn any_wishes(edit rng: Rng, paths: [Text]) -> List<Wish> {
   List.filled_by(rng.below(9), _ => {
-    word = [Word.owns, :owns, :owns, :copies, :refers][rng.below(5)]
+    word = [Word.owns, :owns, :owns, :copies, :refers, :releases][rng.below(6)]
     Wish { party: Party.all[rng.below(3)], word, path: any_branch(edit rng, paths) }
   })
 }

@@ -56,7 +56,7 @@ fn any_wishes(edit rng: Rng) -> List<Wish> {
     .filter(folder => paths.any(path => covers(folder, path)))
   List.filled_by(2 + rng.below(4), _ => {
     among = if rng.below(4) == 0 { paths } else { folders }
-    word = [Word.owns, :owns, :refers, :refers, :copies][rng.below(5)]
+    word = [Word.owns, :owns, :refers, :refers, :copies, :releases][rng.below(6)]
     Wish { party: Party.all[rng.below(3)], word, path: among[rng.below(among.size)] }
   })
 }
@@ -143,6 +143,7 @@ fn expected_late_lines(wishes: [Wish]) -> List<Text> {
   var lines = List<Text>()
   for party in parties_by_name {
     for index, wish in wishes.filter(each => each.party == party) {
+      if wish.word is :releases { continue }
       start = "late      {party}.claims:{index + 1}:"
       if holder_of_all(wish) is some(holder) {
         lines.push("{start} {wish.path} has already moved to {holder}")

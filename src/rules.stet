@@ -58,7 +58,10 @@ pub fn decide(bids: [Bid]) -> Verdict {
 pub fn successful(bids: [Bid]) -> List<Bid> {
   claim every bid: Bid {
     result.has(bid)
-      == (bids.has(bid) and stands(bid, bids) and (bid.ask != :to_own or contends(bid.team, bids)))
+      == (bids.has(bid)
+        and stands(bid, bids)
+        and bid.ask != :to_release
+        and (bid.ask != :to_own or contends(bid.team, bids)))
   }
 
   contenders = decide(bids).teams()

@@ -19,14 +19,19 @@ test "a team doesn't dispute with itself" {
     == :owned("web")
 }
 
-test "a claim to copy or refer takes nothing from another team" {
-  word = each("copy", "refer")
+test "a claim to copy, refer or release takes nothing from another team" {
+  word = each("copy", "refer", "release")
   expect decide([bid("web", "own", 1), bid("pay", word, 2)]) == :owned("web")
   expect decide([bid("pay", word, 2)]) == :unclaimed
 }
 
 test "a team gives part of its claim up by making a narrower one" {
-  word = each("copy", "refer")
+  word = each("copy", "refer", "release")
   expect decide([bid("web", "own", 1), bid("web", word, 2)]) == :unclaimed
   expect decide([bid("web", "own", 1), bid("web", word, 2), bid("ops", "own", 0)]) == :owned("ops")
+}
+
+test "on one path, a release is the weakest claim" {
+  stronger = bid("web", each("own", "copy", "refer"), 1)
+  expect successful([bid("web", "release", 1), stronger]) == [stronger]
 }
