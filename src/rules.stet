@@ -70,6 +70,12 @@ pub fn successful(bids: [Bid]) -> List<Bid> {
     + standing(bids, :to_refer)
 }
 
+// Returns the teams whose last word on the path is anything but a claim to own it.
+pub fn yielders(bids: [Bid]) -> Set<Team> {
+  seekers = Set.of(standing(bids, :to_own).map(bid => bid.team))
+  Set.of(bids.map(bid => bid.team)).difference(seekers)
+}
+
 // Returns the verdict when these teams have an equal right to something.
 pub fn Verdict.among(take teams: Set<Team>) -> Verdict {
   claim every team: Team { result.involves(team) == (old teams).has(team) }

@@ -9,7 +9,17 @@ import ./tree { Entry, Inode, Tree }
 
 part proofs/settlement
 
-data Ruling { bids: List<Bid>, verdict: Verdict, copiers: Set<Team>, referrers: Set<Team> }
+pub data Ruling {
+  bids: List<Bid>,
+  verdict: Verdict,
+  copiers: Set<Team>,
+  referrers: Set<Team>,
+  yielders: Set<Team>,  // The teams that give the entry up, if they have it.
+}
+
+pub fn Ruling.winner(self) -> Team? {
+  if @verdict is :owned(team) { team } else { none }
+}
 
 // Both lists have an item for each entry of the drive.
 pub type Settlement {
@@ -58,7 +68,8 @@ spec fn Ruling.names_best_claimants(self, path: Str, submitted: [Claim]) -> Bool
   }
 }
 
-fn rule_on_paths(drive: Tree, submitted: [Claim]) -> List<Frozen<Ruling>> {
+// Returns a ruling for each entry, by its path alone.
+pub fn rule_on_paths(drive: Tree, submitted: [Claim]) -> List<Frozen<Ruling>> {
   claim result.size == drive.entries.size
   claim every at in 0..result.size {
     result[at].names_best_claimants(drive.entries[at].path, submitted)
@@ -179,14 +190,12 @@ fn rule_on(take bids: List<Bid>) -> Ruling {
 
   copiers = Set.of(rules.standing(bids, :to_copy).map(bid => bid.team))
   referrers = Set.of(rules.standing(bids, :to_refer).map(bid => bid.team))
-  Ruling { verdict: rules.decide(bids), copiers, referrers, bids }
+  Ruling { verdict: rules.decide(bids), copiers, referrers, yielders: rules.yielders(bids), bids }
 }
 
 pub fn Settlement.verdict(self, at: Size) -> read Verdict { @rulings[at].verdict }
 
-pub fn Settlement.owner(self, at: Size) -> Team? {
-  if @rulings[at].verdict is :owned(team) { team } else { none }
-}
+pub fn Settlement.owner(self, at: Size) -> Team? { @rulings[at].winner() }
 
 pub fn Settlement.wants_copy(self, at: Size, team: Str) -> Bool { @rulings[at].copiers.has(team) }
 

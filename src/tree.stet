@@ -88,6 +88,26 @@ pub fn Tree.top_names(self) -> List<Text> {
 // Files, links and empty folders are the material. Other folders only hold it.
 pub fn Tree.is_material(self, at: Size) -> Bool { at > 0 and @entries[at].end == at + 1 }
 
+// Returns whether each entry is at or below one of the paths.
+pub fn Tree.covered_by(self, paths: Set<Text>) -> List<Bool> {
+  var covered = List.filled(@entries.size, false)
+  for at, entry in @entries { covered[at] = covered[entry.parent] or paths.has(entry.path) }
+  covered
+}
+
+// Returns one of the folders as a tree of its own.
+pub fn Tree.branch(self, folder: Str) -> Tree {
+  top = @find(folder) else panic("the folder is in the tree")
+  entries = @entries[top..@entries[top].end].map(entry => Entry {
+    ..entry,
+    path: names.below(entry.path, folder) else panic("a folder covers its contents"),
+    parent: if entry.path == folder { 0 } else { entry.parent - top },
+    end: entry.end - top,
+  })
+
+  Tree.of(names.join(@root, folder), entries) else panic("a folder is laid out as its tree is")
+}
+
 // Fails if any folder can't be read, since what's in it could be anyone's.
 pub fn scan(folder: io.Folder, root: Str, leaving_out: Str = "") -> Tree {
   var entries = List<Entry>(), current: Size = 0

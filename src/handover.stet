@@ -1,0 +1,94 @@
+// Applies the claims to what's in the teams' owned folders, to decide what changes hands.
+import ./branches
+import ./claims { Claim, Team }
+import ./settlement { Ruling }
+import ./steps { Home }
+import ./tree { Inode, Tree }
+
+// A team's owned folder, with the paths that it stands for in the drive. Each list has an item for
+// each of its entries.
+pub type Holding {
+  pub readonly holder: Team,
+  pub readonly tree: Tree,
+  pub readonly receivers: List<Team?>,
+  rulings: List<Frozen<Ruling>>,
+}
+
+// Returns the holdings in the order of their holders' names.
+pub fn settle(drive: Tree, teams: Tree, submitted: [Claim]) -> List<Holding> {
+  holders = teams.top_names().filter(team => {
+    teams.kind_of(Home.owned(team).spot("").path) is some(:folder)
+  })
+
+  folders = holders.map(holder => (holder, teams.branch(Home.owned(holder).spot("").path)))
+  clashes = find_clashes(drive, folders)
+  var holdings = List<Holding>()
+  for (holder, folder) in take folders {
+    holdings.push(Holding(holder, folder, clashes, submitted))
+  }
+
+  contenders = find_contenders(drive, holdings, submitted)
+  for edit holding in holdings { holding.keep_hard_links_together(contenders) }
+  holdings
+}
+
+// Returns the paths that are in several places, and aren't folders in all of them.
+fn find_clashes(drive: Tree, folders: [(Team, Tree)]) -> Set<Text> {
+  var is_folder = Map.of(drive.entries, entry => (entry.path, entry.kind is :folder))
+  var clashes = Set<Text>()
+  for (_, folder) in folders {
+    for entry in folder.entries {
+      if not is_folder.has(entry.path) {
+        is_folder[entry.path] = entry.kind is :folder
+      } else if not (is_folder[entry.path] and entry.kind is :folder) {
+        clashes.add(entry.path)
+      }
+    }
+  }
+
+  clashes
+}
+
+fn Holding.new(holder: Team, take folder: Tree, clashes: Set<Text>, submitted: [Claim]) -> Holding {
+  rulings = settlement.rule_on_paths(folder, submitted)
+  clashing = folder.covered_by(clashes)
+  receivers: List<Team?> = List.filled_by(rulings.size, at => {
+    if clashing[at] or not rulings[at].yielders.has(holder) { none } else { rulings[at].winner() }
+  })
+
+  Holding { holder, tree: folder, receivers, rulings }
+}
+
+// Returns the teams that would have a name of each file, or the best claim to one in the drive.
+fn find_contenders(drive: Tree, holdings: [Holding], submitted: [Claim]) -> Map<Inode, Set<Team>> {
+  var contenders = Map<Inode, Set<Team>>()
+  for at, ruling in settlement.rule_on_paths(drive, submitted) {
+    inode = drive.entries[at].shared_inode else continue
+    contenders.get_or_insert(inode, Set()).add_all(ruling.verdict.teams())
+  }
+
+  for holding in holdings {
+    for at, entry in holding.tree.entries {
+      inode = entry.shared_inode else continue
+      contenders.get_or_insert(inode, Set()).add(holding.receivers[at] else holding.holder)
+    }
+  }
+
+  contenders
+}
+
+// A file can't have two owners under two names.
+fn Holding.keep_hard_links_together(edit self, contenders: Map<Inode, Set<Team>>) {
+  for at, entry in @tree.entries {
+    if entry.shared_inode is some(inode) and contenders[inode].size > 1 { @receivers[at] = none }
+  }
+}
+
+// Returns the largest branches that have one receiver throughout. Those that are `fixed` in place
+// don't count, though what's in them may.
+pub fn Holding.movable(self, fixed: [Bool]) -> List<Size> {
+  require fixed.size == @receivers.size
+
+  receivers = List.filled_by(fixed.size, at => if fixed[at] { none } else { @receivers[at] })
+  branches.largest_uniform(@tree.ends(), receivers)
+}
