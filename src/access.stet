@@ -6,7 +6,7 @@ import unix
 import ./plan { Obstacle }
 import ./privacy
 import ./site { Site }
-import ./steps { Home, Spot, Step }
+import ./steps { Spot, Step }
 import ./survey { Survey }
 
 // A rename needs both: a bind mount shares its device, and a Btrfs subvolume shares its mount.
@@ -39,9 +39,9 @@ pub fn find_obstacles(site: Site, survey: Survey, planned: [Step]) -> List<Obsta
 
   for spot in find_sticky(site, survey, planned) { obstacles.push(:sticky(spot)) }
   for step in planned {
-    if step is :move(path, _) and is_immutable_file(site, survey, path) {
-      obstacles.push(:immutable(path))
-    }
+    :move(source, path, _) = step else continue
+    spot = source.spot(path)
+    if is_immutable_file(site, survey, spot) { obstacles.push(:immutable(spot)) }
   }
 
   for exposure in privacy.find_exposures(site, planned) { obstacles.push(:too_open(exposure)) }
@@ -51,7 +51,7 @@ pub fn find_obstacles(site: Site, survey: Survey, planned: [Step]) -> List<Obsta
 // These are where they are now. Moving a folder changes its own entry for "..".
 fn folders_to_write(step: Step) -> List<Spot> {
   match step {
-    :move(path, _) => step.changed_folders() + [Home.old_drive.spot(path)]
+    :move(source, path, _) => step.changed_folders() + [source.spot(path)]
     :repoint(link) => [link.original.parent()]
     else => step.changed_folders()
   }
@@ -76,7 +76,8 @@ fn find_sticky(site: Site, survey: Survey, planned: [Step]) -> Set<Spot> {
 // A link is replaced in the folder that it moves with, or else in the one that it moves to.
 fn removals_by(step: Step) -> List<Removal> {
   spot = match step {
-    :move(path, _) | :remove_folder(path) => Home.old_drive.spot(path)
+    :move(source, path, _) => source.spot(path)
+    :remove_folder(folder) => folder
     :remove_link(at, _) => Spot { side: :teams, path: at }
     :repoint(link) => {
       return [link.original, link.spot].map(each => Removal { original: link.original, spot: each })
@@ -126,9 +127,9 @@ fn is_read_only(site: Site, spot: Spot) -> Bool {
 
 // The system answers EPERM for such a file, and EACCES for one that's only read-only. An immutable
 // folder is found as one that can't be changed.
-fn is_immutable_file(site: Site, survey: Survey, path: Str) -> Bool {
-  if survey.drive.kind_of(path) is not some(:file | :special) { return false }
-  place = site.path_of(Home.old_drive.spot(path)) else return false
+fn is_immutable_file(site: Site, survey: Survey, spot: Spot) -> Bool {
+  if survey.tree(spot.side).kind_of(spot.path) is not some(:file | :special) { return false }
+  place = site.path_of(spot) else return false
   FileInfo.forget_causes()
   FileInfo.check_access(place, :write) is :failed(reason)
     and FileInfo.take_cause(reason)?.number == eperm

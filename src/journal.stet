@@ -8,6 +8,7 @@ import io
 import system
 import unix
 import ./access
+import ./journal_v1 { JournalV1 }
 import ./names
 import ./privacy { Exposure }
 import ./site { Refusal, Site }
@@ -22,7 +23,15 @@ const journal_name = "journal"
 const probe_name = ".probe"
 
 data Journal { drive_root: Text, teams_root: Text, steps: List<Step> }
-Journal is Bytes { is_saved = true }
+
+Journal is Bytes {
+  is_saved = true
+  version = 2
+  fn upgrade(take old: JournalV1) -> Journal {
+    upgraded = old.steps.map(step => step.upgraded())
+    Journal { drive_root: old.drive_root, teams_root: old.teams_root, steps: upgraded }
+  }
+}
 
 // The split has begun, and has to be finished by another run.
 pub data Unfinished { cause: io.Error }
@@ -37,10 +46,10 @@ pub fn carry_out(site: Site, planned: [Step]) {
   claim before take_steps(_, _, _) { staging.prepare returned _ and io.Folder.save returned _ }
 
   // The moves that are made are exactly those that were planned.
-  claim before hand_over(_, path, team) { planned.has(:move(path, team)) }
+  claim before hand_over(_, source, path, team) { planned.has(:move(source, path, team)) }
   claim if succeeds {
     every step in planned {
-      if step is :move(path, team) { hand_over(_, path, team) returned _ }
+      if step is :move(source, path, team) { hand_over(_, source, path, team) returned _ }
     }
   }
 
@@ -126,10 +135,10 @@ fn finish(site: Site, work: io.Folder, planned: [Step]) {
 }
 
 fn take_steps(site: Site, work: io.Folder, planned: [Step]) {
-  claim before hand_over(_, path, team) { planned.has(:move(path, team)) }
+  claim before hand_over(_, source, path, team) { planned.has(:move(source, path, team)) }
   claim if succeeds {
     every step in planned {
-      if step is :move(path, team) { hand_over(_, path, team) returned _ }
+      if step is :move(source, path, team) { hand_over(_, source, path, team) returned _ }
     }
   }
 
@@ -137,17 +146,19 @@ fn take_steps(site: Site, work: io.Folder, planned: [Step]) {
   for position, step in planned {
     staged = staging.name_for(position)
     match step {
-      :make_team_folder(at) | :mirror_folder(_, at) | :copy_file(_, at) | :copy_link(_, at, _) =>
-        move_once(work, staged, site.teams, at)
-      :move(path, team) => hand_over(site, path, team)
-      :refer(path, team, _) =>
+      :make_team_folder(at)
+        | :mirror_folder(_, _, at)
+        | :copy_file(_, _, at)
+        | :copy_link(_, _, at, _) => move_once(work, staged, site.teams, at)
+      :move(source, path, team) => hand_over(site, source, path, team)
+      :refer(_, path, team, _) =>
         move_once(work, staged, site.teams, Home.references(team).spot(path).path)
       :remove_link(at, text) => if is_link_to(site.teams, at, text) {
         site.teams.remove(at, durable: false)
       }
       :repoint(link) => replace_link(site, link, work, staged)
       :sync => sync_folders(site, replace(edit unsynced, Set()))
-      :remove_folder(path) => remove_emptied(site.drive, path)
+      :remove_folder(folder) => remove_emptied(site, folder)
       :set_mode(at, mode) => restore_mode(site.teams, at, mode)
     }
 
@@ -168,11 +179,12 @@ fn restore_mode(teams: io.Folder, at: Str, mode: Mode) {
   file_details.set_metadata(teams, at, mode: now.mode & (mode | needed | 0o7077))
 }
 
-fn hand_over(site: Site, path: Str, team: Team) {
+fn hand_over(site: Site, source: Home, path: Str, team: Team) {
+  from = source.spot(path)
   at = Home.owned(team).spot(path).path
-  move_once(site.drive, path, site.teams, at)
+  move_once(site.folder(from.side), from.path, site.teams, at)
   if site.teams.stat(at) is none {
-    (gone, owner) = (names.show(path), names.show(team))
+    (gone, owner) = (names.show(from.path), names.show(team))
     io.print_error("divide: {gone} has gone meanwhile, and isn't in the folder of {owner}")
   }
 }
@@ -210,8 +222,10 @@ fn is_link_to(folder: io.Folder, path: Str, text: Str) -> Bool {
     and file_details.link_target_in(folder, path) == system.raw_name_bytes(text)
 }
 
-fn remove_emptied(drive: io.Folder, path: Str) {
-  if not drive.remove_folder_if_empty(path, durable: false) and drive.exists(path) {
+fn remove_emptied(site: Site, folder: Spot) {
+  top = site.folder(folder.side)
+  path = folder.path
+  if not top.remove_folder_if_empty(path, durable: false) and top.exists(path) {
     io.print_error("divide: {names.show(path)} stays, as something was added to it meanwhile")
   }
 }

@@ -1,5 +1,6 @@
 // Leaves a journal that the program didn't write, for the real main to find.
 import bytes
+import codec
 import file_details
 import io
 import server/scenarios { main_host, run_command }
@@ -13,7 +14,7 @@ fn forge_journal() {
   forged = Journal {
     drive_root: "/here/drive",
     teams_root: "/here/teams",
-    steps: [:make_team_folder("thief"), :move("hr/pay", "thief")],
+    steps: [:make_team_folder("thief"), :move(:old_drive, "hr/pay", "thief")],
   }
 
   io.save("teams/.divide/journal", bytes.encode(forged))
@@ -55,5 +56,18 @@ test "a disk that gives everything one mode can still be divided" with scenarios
     if is_interrupted { make("teams", [".divide/0"]) }
     expect run_command("apply drive claims teams").exit_code == 0
     expect contents("teams") == ["web/owned/hr/pay"]
+  })
+}
+
+test "a split that was begun before steps had sources is finished" with scenarios {
+  // That program saved this, to move b/x to ops and remove b.
+  saved = "83978f019dfcec4b2f686572652f647269766563c25f1843622f78436f7073c0e0c6c1e22941624b2f6865"
+    + "72652f7465616d73"
+  with_drive(["b/x"], [], () => {
+    make("teams", [".divide/", "ops/owned/b/"])
+    file_details.chmod("teams/.divide", 0o700)
+    io.save("teams/.divide/journal", codec.from_hex(saved) else panic("it's hex"))
+    expect run_command("apply drive claims teams").exit_code == 0
+    expect contents("drive") == [] and contents("teams") == ["ops/owned/b/x"]
   })
 }

@@ -18,7 +18,7 @@ pub type Obstacle =
   | read_only(folder: Spot)
   | other_volume(folder: Spot)
   | sticky(entry: Spot)
-  | immutable(path: Text)
+  | immutable(file: Spot)
   | too_open(Exposure)
 
 // A claim on something that an earlier split gave to `holder`.
@@ -63,7 +63,7 @@ pub fn make(survey: Survey) -> Plan {
 // A move takes along everything below its path, so all of that has to be its team's alone.
 spec fn moves_only_what_is_settled(planned: [Step], survey: Survey) -> Bool {
   every step in planned {
-    if step is :move(path, team) {
+    if step is :move(:old_drive, path, team) {
       every entry in survey.drive.entries {
         if names.covers(path, entry.path) { survey.entitles(team, entry) }
       }
@@ -76,7 +76,7 @@ spec fn moves_every_settled_file(planned: [Step], survey: Survey) -> Bool {
     every owner: Team {
       if entry.kind is not :folder and survey.entitles(owner, entry) {
         any step in planned {
-          step is :move(path, team) and team == owner and names.covers(path, entry.path)
+          step is :move(:old_drive, path, team) and team == owner and names.covers(path, entry.path)
         }
       }
     }
@@ -117,7 +117,7 @@ fn Plan.add_moves(edit self, survey: Survey) {
   tops = choose_branches(survey)
   @moves = tops.map(top => {
     owner = survey.settled.owner(top) else panic("what moves has an owner")
-    Step.move(survey.drive.entries[top].path, owner)
+    Step.move(:old_drive, survey.drive.entries[top].path, owner)
   })
 
   proof moves_are_right(@moves, tops, survey)
@@ -150,7 +150,7 @@ fn Plan.add_folder_changes(edit self, survey: Survey, tops: Set<Size>) {
     } else {
       if owner is some(team) { @provide_folder(survey, :owned(team), at) }
       if not survey.settled.has_part_in(at, :old_drive) {
-        @tidying.push(:remove_folder(entry.path))
+        @tidying.push(:remove_folder(Home.old_drive.spot(entry.path)))
       }
 
       at += 1
@@ -263,7 +263,7 @@ fn Plan.add_reference(edit self, survey: Survey, at: Size, team: Team) {
   entry = survey.drive.entries[at]
   @provide_folder(survey, :references(team), entry.parent)
   text = links.reference_text(survey, team, entry.path, survey.settled.home(at))
-  @links_and_copies.push(:refer(entry.path, team, text))
+  @links_and_copies.push(:refer(:old_drive, entry.path, team, text))
 }
 
 // A copy that's already there is the team's to change, so it's never made again.
@@ -275,9 +275,14 @@ fn Plan.add_copies(edit self, survey: Survey, team: Team) {
     new_copies[at] = true
     @provide_folder(survey, home, if entry.kind is :folder { at } else { entry.parent })
     place = home.spot(entry.path).path
-    if entry.kind is :file { @links_and_copies.push(:copy_file(entry.path, place)) }
+    if entry.kind is :file {
+      @links_and_copies.push(:copy_file(:old_drive, entry.path, place))
+    }
+
     if survey.links.get(Home.old_drive.spot(entry.path)) is some(link) {
-      @links_and_copies.push(:copy_link(entry.path, place, @link_text(survey, link, home)))
+      @links_and_copies.push(
+        :copy_link(:old_drive, entry.path, place, @link_text(survey, link, home))
+      )
     }
   }
 
@@ -297,7 +302,7 @@ fn Plan.provide_folder(edit self, survey: Survey, home: Home, folder: Size) {
 
   if home is :references(team) { @replace_reference(survey, team, entry.path) }
   if @needs_folder(survey, at) {
-    @folders.push(:mirror_folder(entry.path, at))
+    @folders.push(:mirror_folder(:old_drive, entry.path, at))
 
     // A read-only folder has to be filled first.
     if (entry.mode & 0o700) != 0o700 { @tidying.push(:set_mode(at, entry.mode)) }

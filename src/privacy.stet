@@ -7,7 +7,7 @@ import unix
 import ./audience { Audience }
 import ./names
 import ./site { Site }
-import ./steps { Step, Transfer }
+import ./steps { Spot, Step, Transfer }
 
 pub type Exposure =
   | open_part(Transfer)
@@ -63,15 +63,20 @@ fn find_open_parts(site: Site, planned: [Step]) -> List<Transfer> {
   for step in planned {
     var transfer = step.transfer() else continue
     while not transfer.path.is_empty() {
-      transfer = Transfer { path: names.parent(transfer.path), at: names.parent(transfer.at) }
+      transfer = Transfer {
+        ..transfer,
+        path: names.parent(transfer.path),
+        at: names.parent(transfer.at),
+      }
+
       if folders.has(transfer) { break }
       folders.add(transfer)
     }
   }
 
   folders.keys().filter(folder => {
-    permissions_at(site.teams, folder.at) is some(part)
-      and permissions_at(site.drive, folder.path) is some(original)
+    permissions_at(site, Spot { side: :teams, path: folder.at }) is some(part)
+      and permissions_at(site, folder.original()) is some(original)
       and not part.is_within(original)
   })
 }
@@ -87,9 +92,9 @@ fn Permissions.is_within(self, wider: Permissions) -> Bool {
 }
 
 // Returns none if there's no folder there.
-fn permissions_at(top: io.Folder, path: Str) -> Permissions? {
-  if path.is_empty() { return permissions_of(top) }
-  folder = top.subfolder(path) catch io.Error { reason: :missing | :not_folder | :link, .. } {
+fn permissions_at(site: Site, spot: Spot) -> Permissions? {
+  if spot.path.is_empty() { return permissions_of(site.folder(spot.side)) }
+  folder = site.subfolder(spot) catch io.Error { reason: :missing | :not_folder | :link, .. } {
     return none
   }
 

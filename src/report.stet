@@ -23,8 +23,8 @@ pub fn describe(survey: Survey, planned: Plan) -> Text {
 
 fn describe_step(drive: Tree, step: Step) -> Text? {
   match step {
-    :move(path, team) => line("move", "{show_path(drive, path)} to {names.show(team)}")
-    :refer(path, team, _) => line("refer", "{show_path(drive, path)} for {names.show(team)}")
+    :move(_, path, team) => line("move", "{show_path(drive, path)} to {names.show(team)}")
+    :refer(_, path, team, _) => line("refer", "{show_path(drive, path)} for {names.show(team)}")
     :repoint(link) => {
       change = "from {names.show(link.from)} to {names.show(link.to)}"
       line("repoint", "{show_spot(link.original)} {change}")
@@ -79,7 +79,7 @@ fn explain(obstacle: Obstacle) -> Text {
     :read_only(folder) => "{show_spot(folder)} has to be changed, and this user may not"
     :other_volume(folder) => "{show_spot(folder)} isn't on the same mount as the teams' folder"
     :sticky(entry) => "{show_spot(entry)} is another user's, in a sticky folder"
-    :immutable(path) => "{names.show(path)} is immutable, and can't be moved"
+    :immutable(file) => "{show_spot(file)} is immutable, and can't be moved"
     :too_open(exposure) => explain_exposure(exposure)
   }
 }
@@ -87,7 +87,7 @@ fn explain(obstacle: Obstacle) -> Text {
 pub fn explain_exposure(exposure: Exposure) -> Text {
   match exposure {
     :open_part(folder) => {
-      (part, original) = (names.show(folder.at), names.show(folder.path))
+      (part, original) = (names.show(folder.at), show_spot(folder.original()))
       "{part}, in the teams' folder, is open to more people than {original} is"
     }
     :open_way(gate) =>

@@ -75,6 +75,12 @@ pub fn Site.folders_above(self, side: Side) -> List<(Text, Path)> {
   found
 }
 
+pub fn Site.open(self, file: Spot) -> io.File { @folder(file.side).open(file.path) }
+
+pub fn Site.subfolder(self, folder: Spot) -> io.Folder {
+  @folder(folder.side).subfolder(folder.path)
+}
+
 pub fn Site.folder(self, side: Side) -> read io.Folder {
   match side {
     :drive => @drive

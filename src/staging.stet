@@ -5,7 +5,7 @@ import io
 import system
 import unix
 import ./site { Site }
-import ./steps { Home, Spot, Step }
+import ./steps { Spot, Step }
 
 // The extended attributes that control access or hold people's notes. The ordinary ACL isn't here,
 // as it's copied with the mode.
@@ -21,13 +21,14 @@ pub fn prepare(site: Site, work: io.Folder, planned: [Step]) {
     name = name_for(position)
     match step {
       :make_team_folder(_) => make_team_folder(work, name)
-      :mirror_folder("", _) => mirror_folder(site.drive, work, name)
-      :mirror_folder(path, _) => mirror_folder(site.drive.subfolder(path), work, name)
-      :copy_file(path, _) => copy_file(site.drive.open(path), work, name)
-      :copy_link(path, _, text) => remake_link(site, Home.old_drive.spot(path), text, work, name)
-      :refer(_, _, text) => make_link(work, name, text)
+      :mirror_folder(:old_drive, "", _) => mirror_folder(site.drive, work, name)
+      :mirror_folder(source, path, _) =>
+        mirror_folder(site.subfolder(source.spot(path)), work, name)
+      :copy_file(source, path, _) => copy_file(site.open(source.spot(path)), work, name)
+      :copy_link(source, path, _, text) => remake_link(site, source.spot(path), text, work, name)
+      :refer(_, _, _, text) => make_link(work, name, text)
       :repoint(link) => remake_link(site, link.original, link.to, work, name)
-      :move(_, _) | :remove_link(_, _) | :sync | :remove_folder(_) | :set_mode(_, _) => {}
+      :move(..) | :remove_link(_, _) | :sync | :remove_folder(_) | :set_mode(_, _) => {}
     }
   }
 

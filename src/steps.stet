@@ -31,32 +31,37 @@ pub fn owner_of(at: Str) -> Team? {
 // The link is at `original` before the moves, and at `spot` after them.
 pub data Repointing { original: Spot, spot: Spot, from: Text, to: Text }
 
-// `path` is in the old drive, and `at` is in the teams' folder.
+// `path` is in `source`, which is the old drive or an owned folder. `at` is in the teams' folder.
 pub type Step =
   | make_team_folder(at: Text)
-  | mirror_folder(path: Text, at: Text)  // Makes an empty folder with the original's permissions.
-  | move(path: Text, team: Team)
-  | copy_file(path: Text, at: Text)
-  | copy_link(path: Text, at: Text, text: Text)
-  | refer(path: Text, team: Team, text: Text)
+  | mirror_folder(source: Home, path: Text, at: Text)  // It gets the original's permissions.
+  | move(source: Home, path: Text, team: Team)
+  | copy_file(source: Home, path: Text, at: Text)
+  | copy_link(source: Home, path: Text, at: Text, text: Text)
+  | refer(source: Home, path: Text, team: Team, text: Text)
   | remove_link(at: Text, text: Text)
   | repoint(Repointing)
   | sync  // The steps before this are durable before any later one begins.
-  | remove_folder(path: Text)
+  | remove_folder(Spot)
   | set_mode(at: Text, mode: Mode)
 
-// A path in the old drive, and the place in the teams' folder that stands for it.
-pub data Transfer { path: Text, at: Text }
+// A path in its source, and the place in the teams' folder that stands for it.
+pub data Transfer { source: Home, path: Text, at: Text }
+
+pub fn Transfer.original(self) -> Spot { @source.spot(@path) }
 
 // Returns what the step gives to a team, if anything.
 pub fn Step.transfer(self) -> Transfer? {
   match self {
-    :mirror_folder(path, at) | :copy_file(path, at) | :copy_link(path, at, _) => Transfer {
+    :mirror_folder(source, path, at)
+      | :copy_file(source, path, at)
+      | :copy_link(source, path, at, _) => Transfer { source, path, at }
+    :move(source, path, team) => Transfer { source, path, at: Home.owned(team).spot(path).path }
+    :refer(source, path, team, _) => Transfer {
+      source,
       path,
-      at,
+      at: Home.references(team).spot(path).path,
     }
-    :move(path, team) => Transfer { path, at: Home.owned(team).spot(path).path }
-    :refer(path, team, _) => Transfer { path, at: Home.references(team).spot(path).path }
     :make_team_folder(_)
       | :remove_link(..)
       | :repoint(_)
@@ -69,15 +74,16 @@ pub fn Step.transfer(self) -> Transfer? {
 // Returns the folders whose names or permissions the step changes.
 pub fn Step.changed_folders(self) -> List<Spot> {
   match self {
-    :make_team_folder(at) | :mirror_folder(_, at) | :copy_file(_, at) | :copy_link(_, at, _) => [
-      Spot { side: :teams, path: at }.parent(),
-    ]
-    :move(path, team) => [Home.old_drive.spot(path).parent(), Home.owned(team).spot(path).parent()]
-    :refer(path, team, _) => [Home.references(team).spot(path).parent()]
+    :make_team_folder(at)
+      | :mirror_folder(_, _, at)
+      | :copy_file(_, _, at)
+      | :copy_link(_, _, at, _) => [Spot { side: :teams, path: at }.parent()]
+    :move(source, path, team) => [source.spot(path).parent(), Home.owned(team).spot(path).parent()]
+    :refer(_, path, team, _) => [Home.references(team).spot(path).parent()]
     :remove_link(at, _) => [Spot { side: :teams, path: at }.parent()]
     :repoint(link) => [link.spot.parent()]
     :sync => []
-    :remove_folder(path) => [Home.old_drive.spot(path).parent()]
+    :remove_folder(folder) => [folder.parent()]
     :set_mode(at, _) => [Spot { side: :teams, path: at }]
   }
 }

@@ -27,7 +27,7 @@ spec fn are_settled_branches(tops: [Size], survey: Survey) -> Bool {
 proof fn moves_are_right(moves: [Step], tops: [Size], survey: Survey) {
   require are_settled_branches(tops, survey), moves.size == tops.size
   require every i, top in tops {
-    moves[i] is :move(path, team)
+    moves[i] is :move(:old_drive, path, team)
       and path == survey.drive.entries[top].path
       and survey.settled.verdict(top) == :owned(team)
   }
