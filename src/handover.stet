@@ -12,6 +12,7 @@ pub type Holding {
   pub readonly tree: Tree,
   pub readonly receivers: List<Team?>,
   rulings: List<Frozen<Ruling>>,
+  parts: List<List<Home>> = [],  // The homes that get the entry's material, or keep it.
 }
 
 // Returns the holdings in the order of their holders' names.
@@ -28,7 +29,11 @@ pub fn settle(drive: Tree, teams: Tree, submitted: [Claim]) -> List<Holding> {
   }
 
   contenders = find_contenders(drive, holdings, submitted)
-  for edit holding in holdings { holding.keep_hard_links_together(contenders) }
+  for edit holding in holdings {
+    holding.keep_hard_links_together(contenders)
+    holding.parts = holding.find_parts()
+  }
+
   holdings
 }
 
@@ -83,6 +88,24 @@ fn Holding.keep_hard_links_together(edit self, contenders: Map<Inode, Set<Team>>
     if entry.shared_inode is some(inode) and contenders[inode].size > 1 { @receivers[at] = none }
   }
 }
+
+fn Holding.find_parts(self) -> List<List<Home>> {
+  var parts = List.filled(@receivers.size, List<Home>())
+  for at, entry in reverse @tree.entries {
+    if @tree.is_material(at) { parts[at].push(:owned(@receivers[at] else @holder)) }
+    for home in copy parts[at] { parts[entry.parent].push_unique(home) }
+  }
+
+  parts
+}
+
+pub fn Holding.source(self) -> Home { :owned(@holder) }
+
+pub fn Holding.receiver(self, at: Size) -> Team {
+  @receivers[at] else panic("what's handed over has a receiver")
+}
+
+pub fn Holding.has_part_in(self, at: Size, home: Home) -> Bool { @parts[at].has(home) }
 
 // Returns the largest branches that have one receiver throughout. Those that are `fixed` in place
 // don't count, though what's in them may.

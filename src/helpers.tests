@@ -69,6 +69,18 @@ pub fn apply() -> List<Text> {
   outcome.stdout.lines().map(line => Text(line))
 }
 
+// Settles late claims, and returns the lines of the report. The plan has to have shown the same,
+// and applying again has to change nothing.
+pub fn apply_late() -> List<Text> {
+  planned = run_command("plan --late drive claims teams")
+  outcome = run_command("apply drive claims teams --late")
+  expect outcome == planned and outcome.stderr == "" and outcome.exit_code == 0
+  settled = contents("drive") + contents("teams")
+  expect run_command("apply drive claims teams --late").exit_code == 0
+  expect contents("drive") + contents("teams") == settled
+  outcome.stdout.lines().map(line => Text(line))
+}
+
 pub fn metadata(path: Path) -> unix.Metadata {
   file_details.metadata(path, false) else panic("missing")
 }

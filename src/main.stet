@@ -1,5 +1,5 @@
-// divide plan DRIVE CLAIMS TEAMS
-// divide apply DRIVE CLAIMS TEAMS
+// divide plan DRIVE CLAIMS TEAMS [--late]
+// divide apply DRIVE CLAIMS TEAMS [--late]
 import cli
 import io
 import system
@@ -24,6 +24,7 @@ data Folders {
   drive: cli.File,   // the old shared drive
   claims: cli.File,  // a folder with a file TEAM.claims for each team
   teams: cli.File,   // the folder that gets a folder for each team
+  late: Bool,        // also settle claims on what has already moved
 }
 
 Options is cli.Cli { command as "COMMAND" }
@@ -37,7 +38,7 @@ fn preview(folders: Folders) {
 
   opened = Site.open_to_read(folders.drive.path(), folders.teams.path())
   if journal.is_pending(opened) { fail site.Refusal.pending }
-  _ = show_plan(opened, folders.claims.path())
+  _ = show_plan(opened, folders)
 }
 
 fn apply(folders: Folders) {
@@ -49,17 +50,17 @@ fn apply(folders: Folders) {
     io.print_error("divide: finished the split that was interrupted")
   }
 
-  journal.carry_out(opened, show_plan(opened, folders.claims.path()).steps)
+  journal.carry_out(opened, show_plan(opened, folders).steps)
 }
 
 // Prints the plan, and returns it unless something blocks it.
-fn show_plan(opened: Site, claims_folder: Path) -> Plan {
+fn show_plan(opened: Site, folders: Folders) -> Plan {
   claim if succeeds { result.obstacles.is_empty() }
 
-  submitted = claims.read_folder(claims_folder)
+  submitted = claims.read_folder(folders.claims.path())
   drive = tree.scan(opened.drive, opened.drive_root)
   teams = tree.scan(opened.teams, opened.teams_root, leaving_out: journal.work_folder)
-  survey = Survey(drive, teams, submitted)
+  survey = Survey(drive, teams, submitted, folders.late)
   var planned = plan.make(survey)
   planned.obstacles.append(access.find_obstacles(opened, survey, planned.steps))
   io.write_stdout(report.describe(survey, planned))

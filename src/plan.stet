@@ -1,6 +1,7 @@
 // Works out the steps of a split, and what would stand in their way. It touches no disk.
 import ./branches
 import ./claims { Claim, Team }
+import ./handover { Holding }
 import ./late { Misses }
 import ./links { View }
 import ./names
@@ -33,8 +34,11 @@ pub type Plan {
   // References to moved branches, each with the drive's entry that it leaves out some of.
   pub partial_references: Map<Spot, Size> = Map(),
   seen_folders: Set<Text> = Set(),
+  carried: Set<Text> = Set(),  // The folders that aren't there until a branch has moved.
   folders: List<Step> = [],
+  inner_folders: List<Step> = [],  // These go in carried ones, before the next holder's handovers.
   moves: List<Step> = [],
+  handovers: List<Step> = [],
   links_and_copies: List<Step> = [],
   tidying: List<Step> = [],
 }
@@ -50,6 +54,7 @@ pub fn make(survey: Survey) -> Plan {
   var plan = Plan {}
   plan.check_claims(survey)
   plan.add_moves(survey)
+  for holding in survey.holdings { plan.add_handovers(survey, holding) }
   copiers = survey.teams_asking(:to_copy)
   earlier = find_earlier_references(survey)
   referrers = survey.teams_asking(:to_refer).union(copiers).union(Set.of(earlier.keys()))
@@ -145,10 +150,19 @@ fn Plan.add_folder_changes(edit self, survey: Survey, tops: Set<Size>) {
     entry = entries[at]
     owner = survey.settled.owner(at)
     if tops.has(at) {
-      @make_room(survey, entry, owner else panic("what moves has an owner"))
+      @make_room(
+        survey,
+        :old_drive,
+        entries[at..entry.end],
+        owner else panic("what moves has an owner"),
+      )
       at = entry.end
     } else {
-      if owner is some(team) { @provide_folder(survey, :owned(team), at) }
+      // A folder that only gets a holder's material mirrors the holder's.
+      if owner is some(team) and not survey.has_held_part_in(entry.path, :owned(team)) {
+        @provide_folder(survey, :owned(team), :old_drive, entry.path)
+      }
+
       if not survey.settled.has_part_in(at, :old_drive) {
         @tidying.push(:remove_folder(Home.old_drive.spot(entry.path)))
       }
@@ -158,10 +172,49 @@ fn Plan.add_folder_changes(edit self, survey: Survey, tops: Set<Size>) {
   }
 }
 
-fn Plan.make_room(edit self, survey: Survey, entry: Entry, team: Team) {
-  @provide_folder(survey, :owned(team), entry.parent)
-  at = Home.owned(team).spot(entry.path).path
-  if survey.teams.find(at) is not none { @obstacles.push(:taken(at)) }
+fn Plan.make_room(edit self, survey: Survey, source: Home, branch: [Entry], team: Team) {
+  home = Home.owned(team)
+  @provide_folder(survey, home, source, names.parent(branch[0].path))
+  if survey.has(home, branch[0].path) { @obstacles.push(:taken(home.spot(branch[0].path).path)) }
+  for entry in branch {
+    if entry.kind is :folder { @carried.add(home.spot(entry.path).path) }
+  }
+}
+
+// A folder is merged into one that its receiver has, or gets from the drive or an earlier holder.
+fn Plan.add_handovers(edit self, survey: Survey, holding: Holding) {
+  entries = holding.tree.entries
+  tops = holding.movable(List.filled_by(entries.size, at => {
+    home = Home.owned(holding.receivers[at] else return true)
+    path = entries[at].path
+    entries[at].kind is :folder
+      and (survey.stays(holding, at) or survey.has(home, path) or @provides(home.spot(path).path))
+  }))
+
+  moves = tops.map(top => Step.move(holding.source(), entries[top].path, holding.receiver(top)))
+  @add_held_folder_changes(survey, holding, Set.of(tops))
+  @handovers = followed_by(@handovers, followed_by(replace(edit @inner_folders, []), moves))
+}
+
+// Provides the folders that the holder's material goes into, and removes those that it empties.
+fn Plan.add_held_folder_changes(edit self, survey: Survey, holding: Holding, tops: Set<Size>) {
+  source = holding.source()
+  entries = holding.tree.entries
+  var at = 0
+  while at < entries.size {
+    entry = entries[at]
+    if tops.has(at) {
+      @make_room(survey, source, entries[at..entry.end], holding.receiver(at))
+      at = entry.end
+    } else {
+      if holding.tree.is_material(at) and holding.receivers[at] is some(team) {
+        @provide_folder(survey, :owned(team), source, entry.path)
+      }
+
+      if not survey.stays(holding, at) { @tidying.push(:remove_folder(source.spot(entry.path))) }
+      at += 1
+    }
+  }
 }
 
 fn Plan.add_repointing(edit self, survey: Survey) {
@@ -242,7 +295,7 @@ fn Plan.add_references(edit self, survey: Survey, team: Team, earlier: [Referenc
       if not survey.has(home, entry.path) { @add_reference(survey, at, team) }
       at = entry.end
     } else {
-      if wanted[at] { @provide_folder(survey, home, at) }
+      if wanted[at] { @provide_folder(survey, home, :old_drive, entry.path) }
       at += 1
     }
   }
@@ -261,7 +314,7 @@ fn leaves_something_out(survey: Survey, team: Team, reference: Reference) -> Boo
 
 fn Plan.add_reference(edit self, survey: Survey, at: Size, team: Team) {
   entry = survey.drive.entries[at]
-  @provide_folder(survey, :references(team), entry.parent)
+  @provide_folder(survey, :references(team), :old_drive, names.parent(entry.path))
   text = links.reference_text(survey, team, entry.path, survey.settled.home(at))
   @links_and_copies.push(:refer(:old_drive, entry.path, team, text))
 }
@@ -273,7 +326,8 @@ fn Plan.add_copies(edit self, survey: Survey, team: Team) {
   for at, entry in survey.drive.entries {
     if at == 0 or not survey.is_copied(at, team) or survey.has(home, entry.path) { continue }
     new_copies[at] = true
-    @provide_folder(survey, home, if entry.kind is :folder { at } else { entry.parent })
+    folder = survey.drive.entries[if entry.kind is :folder { at } else { entry.parent }]
+    @provide_folder(survey, home, :old_drive, folder.path)
     place = home.spot(entry.path).path
     if entry.kind is :file {
       @links_and_copies.push(:copy_file(:old_drive, entry.path, place))
@@ -289,25 +343,31 @@ fn Plan.add_copies(edit self, survey: Survey, team: Team) {
   for top in branches.largest_uniform(survey.drive.ends(), new_copies) { @copied.push((top, team)) }
 }
 
-// Sees that a team's home has a folder that mirrors this one of the drive's, and those above it.
-fn Plan.provide_folder(edit self, survey: Survey, home: Home, folder: Size) {
-  entry = survey.drive.entries[folder]
-  at = home.spot(entry.path).path
-  if @seen_folders.has(at) { return }
-  if folder > 0 {
-    @provide_folder(survey, home, entry.parent)
+// Sees that a team's home has a folder that mirrors this one of the source's, and those above it.
+fn Plan.provide_folder(edit self, survey: Survey, home: Home, source: Home, path: Str) {
+  at = home.spot(path).path
+  if @provides(at) { return }
+  if not path.is_empty() {
+    @provide_folder(survey, home, source, names.parent(path))
   } else if @needs_folder(survey, names.parent(at)) {
     @folders.push(:make_team_folder(names.parent(at)))
   }
 
-  if home is :references(team) { @replace_reference(survey, team, entry.path) }
-  if @needs_folder(survey, at) {
-    @folders.push(:mirror_folder(:old_drive, entry.path, at))
-
-    // A read-only folder has to be filled first.
-    if (entry.mode & 0o700) != 0o700 { @tidying.push(:set_mode(at, entry.mode)) }
+  if home is :references(team) { @replace_reference(survey, team, path) }
+  if not @needs_folder(survey, at) { return }
+  if @carried.has(names.parent(at)) {
+    @inner_folders.push(:mirror_folder(source, path, at))
+    @carried.add(at)
+  } else {
+    @folders.push(:mirror_folder(source, path, at))
   }
+
+  // A read-only folder has to be filled first.
+  mode = survey.entry(source.spot(path)).mode
+  if (mode & 0o700) != 0o700 { @tidying.push(:set_mode(at, mode)) }
 }
+
+fn Plan.provides(self, at: Str) -> Bool { @seen_folders.has(at) or @carried.has(at) }
 
 // An earlier split's link to a branch makes way for a folder, if the branch is now to be divided.
 fn Plan.replace_reference(edit self, survey: Survey, team: Team, path: Str) {
@@ -337,7 +397,8 @@ fn Plan.order_steps(edit self) {
     if step is :move(..) { @moves.has(step) }
   }
 
-  @steps = followed_by(followed_by(@folders, @moves + @links_and_copies), @tidying.reversed())
+  filling = followed_by(@moves, @handovers) + @links_and_copies
+  @steps = followed_by(followed_by(@folders, filling), @tidying.reversed())
 }
 
 fn followed_by(take earlier: List<Step>, take later: List<Step>) -> List<Step> {

@@ -4,12 +4,12 @@ import ./names
 import ./plan { Late, Obstacle, Plan }
 import ./privacy { Exposure }
 import ./settlement { Settlement }
-import ./steps { Spot, Step }
+import ./steps { Home, Spot, Step }
 import ./survey { Link, Survey }
 import ./tree { Tree }
 
 pub fn describe(survey: Survey, planned: Plan) -> Text {
-  var text = planned.steps.filter_map(step => describe_step(survey.drive, step)).join("")
+  var text = planned.steps.filter_map(step => describe_step(survey, step)).join("")
   for (top, team) in planned.copied {
     text.add(line("copy", "{show_entry(survey.drive, top)} to {names.show(team)}"))
   }
@@ -21,10 +21,17 @@ pub fn describe(survey: Survey, planned: Plan) -> Text {
   text
 }
 
-fn describe_step(drive: Tree, step: Step) -> Text? {
+fn describe_step(survey: Survey, step: Step) -> Text? {
   match step {
-    :move(_, path, team) => line("move", "{show_path(drive, path)} to {names.show(team)}")
-    :refer(_, path, team, _) => line("refer", "{show_path(drive, path)} for {names.show(team)}")
+    :move(source, path, team) => match source {
+      :owned(holder) => line(
+        "hand",
+        "{show_path(survey, source, path)} from {names.show(holder)} to {names.show(team)}",
+      )
+      else => line("move", "{show_path(survey, source, path)} to {names.show(team)}")
+    }
+    :refer(source, path, team, _) =>
+      line("refer", "{show_path(survey, source, path)} for {names.show(team)}")
     :repoint(link) => {
       change = "from {names.show(link.from)} to {names.show(link.to)}"
       line("repoint", "{show_spot(link.original)} {change}")
@@ -122,8 +129,8 @@ fn show_entry(drive: Tree, at: Size) -> Text {
   names.show(if entry.kind is :folder and at > 0 { "{entry.path}/" } else { entry.path })
 }
 
-fn show_path(drive: Tree, path: Str) -> Text {
-  show_entry(drive, drive.find(path) else panic("the plan names only what's in the drive"))
+fn show_path(survey: Survey, source: Home, path: Str) -> Text {
+  names.show(if survey.entry(source.spot(path)).kind is :folder { "{path}/" } else { path })
 }
 
 fn show_spot(spot: Spot) -> Text {

@@ -1,6 +1,7 @@
 // Everything that's known before a split is planned.
 import ./claims { Ask, Claim, Team }
 import ./entitlement
+import ./handover { Holding }
 import ./names
 import ./routes { Route, Trees }
 import ./settlement { Settlement }
@@ -30,6 +31,7 @@ pub type Survey {
   pub readonly teams: Tree,
   pub readonly submitted: List<Claim>,
   pub readonly settled: Settlement,
+  pub readonly holdings: List<Holding>,  // There are none unless late claims are to be settled.
   // The teams' links are here too, as they may lead to what moves now.
   pub readonly links: Map<Spot, Link>,
 }
@@ -40,7 +42,12 @@ pub spec fn Survey.entitles(self, team: Team, entry: Entry) -> Bool {
   entitlement.is_entitled(team, entry, @drive, @teams, @submitted)
 }
 
-pub fn Survey.new(take drive: Tree, take teams: Tree, take submitted: List<Claim>) -> Survey {
+pub fn Survey.new(
+  take drive: Tree,
+  take teams: Tree,
+  take submitted: List<Claim>,
+  is_late: Bool,
+) -> Survey {
   claim if succeeds {
     identical((result.drive, result.teams, result.submitted), old (drive, teams, submitted))
   }
@@ -48,7 +55,9 @@ pub fn Survey.new(take drive: Tree, take teams: Tree, take submitted: List<Claim
   trees = Trees { drive, teams }
   found = find_links(trees, :drive, drive) + find_links(trees, :teams, teams)
   links = Map.of(found, link => (link.spot, link))
-  Survey { settled: settlement.settle(drive, teams, submitted), drive, teams, submitted, links }
+  holdings: List<Holding> = if is_late { handover.settle(drive, teams, submitted) } else { [] }
+  settled = settlement.settle(drive, teams, submitted)
+  Survey { drive, teams, submitted, settled, holdings, links }
 }
 
 fn find_links(trees: Trees, side: Side, within: Tree) -> List<Link> {
@@ -80,6 +89,24 @@ pub fn Survey.has(self, home: Home, path: Str) -> Bool {
 
 pub fn Survey.has_folder(self, home: Home, path: Str) -> Bool {
   @teams.kind_of(home.spot(path).path) is some(:folder)
+}
+
+// Whether anything that's in an owned folder, at or below this path, ends up in `home`.
+pub fn Survey.has_held_part_in(self, path: Str, home: Home) -> Bool {
+  @holdings.any(holding => holding.tree.find(path) is some(at) and holding.has_part_in(at, home))
+}
+
+// Whether the holder still has its entry after the split. TEAM/owned stays even if it's emptied.
+pub fn Survey.stays(self, holding: Holding, at: Size) -> Bool {
+  entry = holding.tree.entries[at]
+  if at == 0 or holding.has_part_in(at, holding.source()) { return true }
+  entry.kind is :folder
+    and (@has_held_part_in(entry.path, holding.source())
+      or (@drive.find(entry.path) is some(twin) and @settled.has_part_in(twin, holding.source())))
+}
+
+pub fn Survey.entry(self, spot: Spot) -> read Entry {
+  @tree(spot.side).entries[@tree(spot.side).find(spot.path) else panic("it was scanned")]
 }
 
 pub fn Survey.absolute(self, spot: Spot) -> Text { names.join(@tree(spot.side).root, spot.path) }
