@@ -3,6 +3,7 @@
 import file_details
 import io
 import unix
+import ./arrivals { Arrivals }
 import ./plan { Obstacle }
 import ./privacy
 import ./site { Site }
@@ -20,9 +21,12 @@ const cap_fowner = 1 << 3
 const eperm = 1
 
 pub fn find_obstacles(site: Site, survey: Survey, planned: [Step]) -> List<Obstacle> {
+  arrivals = Arrivals(planned)
   var folders = Set<Spot>()
   if not planned.is_empty() { folders.add(Spot { side: :teams, path: "" }) }
-  for step in planned { folders.extend(folders_to_write(step)) }
+  for step in planned {
+    for folder in folders_to_write(step) { folders.add(arrivals.before_moves(folder)) }
+  }
 
   destination = volume_of(site.teams)
   var obstacles = List<Obstacle>()
@@ -37,14 +41,17 @@ pub fn find_obstacles(site: Site, survey: Survey, planned: [Step]) -> List<Obsta
     }
   }
 
-  for spot in find_sticky(site, survey, planned) { obstacles.push(:sticky(spot)) }
+  for spot in find_sticky(site, survey, planned, arrivals) { obstacles.push(:sticky(spot)) }
   for step in planned {
     :move(source, path, _) = step else continue
     spot = source.spot(path)
     if is_immutable_file(site, survey, spot) { obstacles.push(:immutable(spot)) }
   }
 
-  for exposure in privacy.find_exposures(site, planned) { obstacles.push(:too_open(exposure)) }
+  for exposure in privacy.find_exposures(site, planned, arrivals) {
+    obstacles.push(:too_open(exposure))
+  }
+
   obstacles
 }
 
@@ -58,16 +65,20 @@ fn folders_to_write(step: Step) -> List<Spot> {
 }
 
 // In a sticky folder, an entry can only be moved, removed or replaced by its owner or the folder's.
-fn find_sticky(site: Site, survey: Survey, planned: [Step]) -> Set<Spot> {
+fn find_sticky(site: Site, survey: Survey, planned: [Step], arrivals: Arrivals) -> Set<Spot> {
   in_sticky_folders = planned.flat_map(removals_by).filter(removal => {
-    within = survey.tree(removal.spot.side)
-    within.find(removal.spot.parent().path) is some(at)
+    folder = arrivals.before_moves(removal.spot.parent())
+    is_repeat = removal.spot != removal.original and folder == removal.original.parent()
+    within = survey.tree(folder.side)
+    not is_repeat
+      and within.find(folder.path) is some(at)
       and (within.entries[at].mode & sticky_bit) != 0
   })
 
   if in_sticky_folders.is_empty() or acts_as_any_owner() { return Set() }
   refused = in_sticky_folders.filter(removal => {
-    not is_mine(site, removal.original) and not is_mine(site, removal.spot.parent())
+    not is_mine(site, removal.original)
+      and not is_mine(site, arrivals.before_moves(removal.spot.parent()))
   })
 
   Set.of(refused.map(removal => removal.spot))

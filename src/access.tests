@@ -35,9 +35,9 @@ fn give(path: Str, user: Int, mode: Int? = none) {
   become(me)
 }
 
-fn expect_blocked_by(entry: Str) {
+fn expect_blocked_by(entry: Str, options: Str = "") {
   before = contents("drive") + contents("teams")
-  outcome = run_command("{each("plan", "apply")} drive claims teams")
+  outcome = run_command("{each("plan", "apply")} drive claims teams{options}")
   expect outcome.exit_code == 1 and contents("drive") + contents("teams") == before
   expect outcome.stdout.ends_with("blocked   {entry} is another user's, in a sticky folder\n")
 }
@@ -100,5 +100,14 @@ test "nor can another's reference make way for a folder there" with scenarios {
     give("teams/pay/references", colleague, 0o1777)
     give("teams/pay/references/a", colleague)
     expect_blocked_by("pay/references/a (in the teams' folder)")
+  })
+}
+
+test "another's entry can't be handed over from a sticky folder" with scenarios {
+  as_ordinary_user([], ["ops: release s", "web: own s/x"], () => {
+    make("teams", ["ops/owned/s/x"])
+    give("teams/ops/owned/s", colleague, 0o1777)
+    give("teams/ops/owned/s/x", colleague)
+    expect_blocked_by("ops/owned/s/x (in the teams' folder)", " --late")
   })
 }

@@ -111,3 +111,13 @@ test "a holder's folder that can't be changed blocks the split" with scenarios {
     expect outcome.stdout.contains("blocked   {folder} (in the teams' folder) has to be changed")
   })
 }
+
+test "so does one that comes with the drive's branch, if a handover goes into it" with scenarios {
+  with_drive(["b/c/f"], ["ops: release b", "pay: own b"], () => {
+    make("teams", ["ops/owned/b/c/x"])
+    file_details.chmod("drive/b/c", 0o555)
+    outcome = run_command("apply drive claims teams --late")
+    expect outcome.exit_code == 1 and contents("teams") == ["ops/owned/b/c/x"]
+    expect outcome.stdout.ends_with("blocked   b/c has to be changed, and this user may not\n")
+  })
+}

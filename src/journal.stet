@@ -8,6 +8,7 @@ import io
 import system
 import unix
 import ./access
+import ./arrivals { Arrivals }
 import ./journal_v1 { JournalV1 }
 import ./names
 import ./privacy { Exposure }
@@ -43,7 +44,7 @@ pub fn is_pending(site: Site) -> Bool { site.teams.exists("{work_folder}/{journa
 
 pub fn carry_out(site: Site, planned: [Step]) {
   // No step is taken until all that's new has been made, and the journal is saved.
-  claim before take_steps(_, _, _) { staging.prepare returned _ and io.Folder.save returned _ }
+  claim before take_steps(_, _, _, _) { staging.prepare returned _ and io.Folder.save returned _ }
 
   // The moves that are made are exactly those that were planned.
   claim before hand_over(_, source, path, team) { planned.has(:move(source, path, team)) }
@@ -101,11 +102,32 @@ pub fn recover(site: Site) -> Bool {
 
 // The new folders are put in place first, as they too have the permissions from before.
 fn recheck_privacy(site: Site, work: io.Folder, planned: [Step]) {
-  if planned.find_last_where(step => step is :mirror_folder(..)) is some(last) {
-    take_steps(site, work, planned[..last + 1])
+  var taken: Size = 0
+  if until_sync(planned).find_last_where(step => step is :mirror_folder(..)) is some(last) {
+    taken = last + 1
+    take_steps(site, work, planned[..taken], 0)
   }
 
-  if privacy.find_exposures(site, planned).first() is some(exposure) { fail Exposed { exposure } }
+  refuse_exposure(site, planned)
+
+  // A holder's files may go into a folder that's only there once an earlier move has brought it.
+  for at in taken + 1..planned.size {
+    if planned[at - 1] is :sync and planned[at].transfer()?.source is some(:owned(_)) {
+      take_steps(site, work, planned[taken..at], taken)
+      taken = at
+      refuse_exposure(site, until_sync(planned[at..]))
+    }
+  }
+}
+
+fn until_sync(planned: [Step]) -> [Step] {
+  planned[..planned.find_where(step => step is :sync) else planned.size]
+}
+
+// Only folders that are in place are compared, so that the one that's named can be mended.
+fn refuse_exposure(site: Site, planned: [Step]) {
+  exposures = privacy.find_exposures(site, planned, Arrivals([]))
+  if exposures.first() is some(exposure) { fail Exposed { exposure } }
 }
 
 // Whoever can write a journal can have any file moved, so the folder has to be this user's alone.
@@ -129,12 +151,13 @@ fn can_keep_private(work: io.Folder) -> Bool {
 }
 
 fn finish(site: Site, work: io.Folder, planned: [Step]) {
-  take_steps(site, work, planned)
+  take_steps(site, work, planned, 0)
   work.remove(journal_name)
   clear(site, work)
 }
 
-fn take_steps(site: Site, work: io.Folder, planned: [Step]) {
+// `first` is the position in the journal of the first of these steps.
+fn take_steps(site: Site, work: io.Folder, planned: [Step], first: Size) {
   claim before hand_over(_, source, path, team) { planned.has(:move(source, path, team)) }
   claim if succeeds {
     every step in planned {
@@ -144,7 +167,7 @@ fn take_steps(site: Site, work: io.Folder, planned: [Step]) {
 
   var unsynced = Set<Spot>()
   for position, step in planned {
-    staged = staging.name_for(position)
+    staged = staging.name_for(first + position)
     match step {
       :make_team_folder(at)
         | :mirror_folder(_, _, at)

@@ -1,16 +1,18 @@
 // Checks that a team's folder guards what a split puts into it as well as the drive's folder does.
 // It began with the same permissions, but either may have been changed since. The folders above the
-// drive guard its files too, and those aren't mirrored at all.
+// drive guard its files too, and those aren't mirrored at all. A holder's folders guard its files
+// in the same way, with TEAMS/HOLDER above them.
 import file_details
 import io
 import unix
+import ./arrivals { Arrivals }
 import ./audience { Audience }
 import ./names
 import ./site { Site }
 import ./steps { Spot, Step, Transfer }
 
 pub type Exposure =
-  | open_part(Transfer)
+  | open_part(original: Spot, part: Text)
   | open_way(gate: Text)  // This folder above the drive keeps out someone who can enter the teams'.
 
 data Permissions { listing: Audience, entering: Audience, foreign: List<List<u8>?> }
@@ -28,10 +30,38 @@ const named_user_tag = 2
 const owning_group_tag = 4
 const named_group_tag = 8
 
-pub fn find_exposures(site: Site, planned: [Step]) -> List<Exposure> {
-  if planned.all(step => step.transfer() is none) { return [] }
-  find_bypassed_gates(site).map(gate => Exposure.open_way(gate))
-    + find_open_parts(site, planned).map(part => Exposure.open_part(part))
+pub fn find_exposures(site: Site, planned: [Step], arrivals: Arrivals) -> List<Exposure> {
+  folders = find_receiving_folders(planned)
+  var exposures = List<Exposure>()
+  if folders.any(folder => folder.source is :old_drive) {
+    for gate in find_bypassed_gates(site) { exposures.push(:open_way(gate)) }
+  }
+
+  for folder in folders {
+    spot = Spot { side: :teams, path: folder.at }
+    part =
+      (permissions_at(site, spot) else permissions_at(site, arrivals.model_for(spot))) else continue
+    if folder.path.is_empty()
+        and folder.source is :owned(_)
+        and bypasses_holder(site, folder, part) {
+      exposures.push_unique(:open_part(folder.original().parent(), spot.parent().path))
+    }
+
+    if permissions_at(site, folder.original()) is some(original) and not part.is_within(original) {
+      exposures.push(:open_part(folder.original(), folder.at))
+    }
+  }
+
+  exposures
+}
+
+// Whether TEAMS/HOLDER is stricter than anything from TEAMS down to the top of the receiver's home.
+// A TEAMS/RECEIVER that isn't there yet will let everyone in.
+fn bypasses_holder(site: Site, home: Transfer, top: Permissions) -> Bool {
+  gate = permissions_at(site, home.original().parent()) else return false
+  receiver = Spot { side: :teams, path: home.at }.parent()
+  guards = [receiver.parent(), receiver].filter_map(spot => permissions_at(site, spot))
+  not gate.is_kept_by(guards, top)
 }
 
 // Returns the folders above the drive that are stricter than anything on the way to a team's files.
@@ -43,12 +73,13 @@ fn find_bypassed_gates(site: Site) -> List<Text> {
     + [permissions_of(site.teams)]
   top = permissions_of(site.drive)
   gates.filter_map(((name, path)) => {
-    gate = permissions_above(path)
-    is_kept = guards.any(guard => gate.lets_through(guard.entering, guard.foreign))
-      or (gate.lets_through(top.listing, top.foreign)
-        and gate.lets_through(top.entering, top.foreign))
-    if is_kept { none } else { name }
+    if permissions_above(path).is_kept_by(guards, top) { none } else { name }
   })
+}
+
+fn Permissions.is_kept_by(self, guards: [Permissions], top: Permissions) -> Bool {
+  guards.any(guard => @lets_through(guard.entering, guard.foreign))
+    or (@lets_through(top.listing, top.foreign) and @lets_through(top.entering, top.foreign))
 }
 
 fn Permissions.lets_through(self, audience: Audience, foreign: [List<u8>?]) -> Bool {
@@ -56,9 +87,8 @@ fn Permissions.lets_through(self, audience: Audience, foreign: [List<u8>?]) -> B
   is_open_to_all or (audience.is_within(@entering, exempt_users()) and foreign == @foreign)
 }
 
-// Returns the folders that the steps put something into or below, and that let in someone whom the
-// drive's folder keeps out. One that doesn't exist yet will be made with the right permissions.
-fn find_open_parts(site: Site, planned: [Step]) -> List<Transfer> {
+// Returns the folders that the steps put something into or below.
+fn find_receiving_folders(planned: [Step]) -> List<Transfer> {
   var folders = Set<Transfer>()
   for step in planned {
     var transfer = step.transfer() else continue
@@ -74,11 +104,7 @@ fn find_open_parts(site: Site, planned: [Step]) -> List<Transfer> {
     }
   }
 
-  folders.keys().filter(folder => {
-    permissions_at(site, Spot { side: :teams, path: folder.at }) is some(part)
-      and permissions_at(site, folder.original()) is some(original)
-      and not part.is_within(original)
-  })
+  folders.keys()
 }
 
 // Root can read anything, and this user has already listed the original.

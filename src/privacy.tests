@@ -168,3 +168,69 @@ test "whatever the folders above them allow, a split adds no reader" (seed: u32)
     expect readers.who_reads_what(tops).difference(readable).keys() == []
   })
 }
+
+const late_apply = "apply drive claims teams --late"
+
+fn expect_too_open(part: Str, original: Str) {
+  before = contents("teams")
+  outcome = run_command(late_apply)
+  expect outcome.exit_code == 1 and contents("teams") == before
+  reason = "is open to more people than {original} (in the teams' folder) is"
+  expect outcome.stdout.lines().filter(line => line.starts_with("blocked"))
+    == ["blocked   {part}, in the teams' folder, {reason}"]
+}
+
+test "nothing is handed into a folder that's more open than the holder's" with scenarios {
+  with_drive([], ["ops: release b", "pay: own b", "art: release b", "art: own b/kept"], () => {
+    make("teams", ["ops/owned/b/x", "zoo/owned/b/kept"])
+    set_mode("teams", "ops/owned/b", 0o700)
+
+    // That folder is there already, or moves whole, or is mirrored.
+    make(".", ["{each("teams/pay/owned", "drive", "teams/art/owned")}/b/y"])
+    if each(true, false) { make(".", ["drive/b/kept"]) }
+    expect_too_open("pay/owned/b", "ops/owned/b")
+  })
+}
+
+test "nothing leaves a team whose own folder keeps it private" with scenarios {
+  with_drive([], ["ops: release b", "pay: own b"], () => {
+    make("teams", ["ops/owned/b/x"])
+    set_mode("teams", "ops", 0o750)
+    expect_too_open("pay", "ops")
+    make("teams", ["pay/"])
+    expect_too_open("pay", "ops")
+    set_mode("teams", each("", "pay", "ops/owned"), 0o750)
+    expect run_command(late_apply).exit_code == 0
+  })
+}
+
+test "a folder above the drive doesn't guard what has left it" with scenarios {
+  with_nested_drive(["ops: release b", "pay: own b"], () => {
+    make("new/teams", ["ops/owned/b/x"])
+    set_mode("old", "dept", 0o700)
+    expect run_command("{nested_apply} --late").exit_code == 0
+  })
+}
+
+test "a handover isn't finished if the holder has closed a folder meanwhile" with scenarios {
+  with_drive([], ["ops: release b", "ops: own b/c/y", "pay: own b"], () => {
+    var changes = 0
+    while not io.exists("teams/.divide/journal") {
+      io.remove_tree("teams")
+      make(".", ["drive/b/f", "teams/ops/owned/b/c/x", "teams/ops/owned/b/c/y"])
+      main_host().edit_disk(disk => { disk.failing_changes = [changes] })
+      _ = run_command(late_apply)
+      changes += 1
+    }
+
+    folder = each("", "/owned", "/owned/b", "/owned/b/c")
+    set_mode("teams", "ops{folder}", 0o700)
+    outcome = run_command("apply drive claims teams")
+    expect outcome.exit_code == 3 and io.exists("teams/ops/owned/b/c/x")
+    expect outcome.stderr.starts_with("divide: pay{folder}, in the teams' folder, is open to more")
+
+    set_mode("teams", "pay{folder}", 0o700)
+    expect run_command("apply drive claims teams").exit_code == 0
+    expect contents("teams") == ["ops/owned/b/c/y", "pay/owned/b/c/x", "pay/owned/b/f"]
+  })
+}

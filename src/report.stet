@@ -93,8 +93,8 @@ fn explain(obstacle: Obstacle) -> Text {
 
 pub fn explain_exposure(exposure: Exposure) -> Text {
   match exposure {
-    :open_part(folder) => {
-      (part, original) = (names.show(folder.at), show_spot(folder.original()))
+    :open_part(folder, at) => {
+      (part, original) = (names.show(at), show_spot(folder))
       "{part}, in the teams' folder, is open to more people than {original} is"
     }
     :open_way(gate) =>

@@ -1,0 +1,40 @@
+// Finds where the folders that a split gives a team come from. A holder's files can go into one
+// that comes from somewhere else, which then has to be checked before it's there.
+import ./names
+import ./steps { Spot, Step }
+
+// Both are by the path in the teams' folder.
+pub type Arrivals { moved: Map<Text, Spot> = Map(), mirrored: Map<Text, Spot> = Map() }
+
+pub fn Arrivals.new(planned: [Step]) -> Arrivals {
+  var found = Arrivals {}
+
+  // What comes from the drive only goes into the drive's own folders and their mirrors.
+  if not planned.any(step => step.transfer()?.source is some(:owned(_))) { return found }
+  for step in planned {
+    transfer = step.transfer() else continue
+    if step is :move(..) { found.moved[transfer.at] = transfer.original() }
+    if step is :mirror_folder(..) { found.mirrored[transfer.at] = transfer.original() }
+  }
+
+  found
+}
+
+// Returns where the folder that will be at this spot is before the moves.
+pub fn Arrivals.before_moves(self, folder: Spot) -> Spot {
+  var top = folder.path[..]
+  while folder.side is :teams and not top.is_empty() {
+    if @moved.get(top) is some(from) {
+      return Spot { side: from.side, path: from.path + folder.path.trim_prefix(top) }
+    }
+
+    top = names.parent(top)
+  }
+
+  folder
+}
+
+// Returns the folder whose permissions the one at this spot will have.
+pub fn Arrivals.model_for(self, folder: Spot) -> Spot {
+  @mirrored.get(folder.path) else @before_moves(folder)
+}
