@@ -27,15 +27,14 @@ pub spec fn is_contender(
   team: Team,
   entry: Entry,
   drive: Tree,
-  teams: Tree,
+  kept: [Entry],
   submitted: [Claim],
 ) -> Bool {
   opaque
   inode = entry.shared_inode else return has_best_claim(team, entry.path, submitted)
   is_claimed = any claimant: Team { has_best_claim(claimant, entry.path, submitted) }
   is_claimed
-    and (has_a_name(team, inode, teams.entries)
-      or claims_a_name(team, inode, drive.entries, submitted))
+    and (has_a_name(team, inode, kept) or claims_a_name(team, inode, drive.entries, submitted))
 }
 
 pub spec fn has_a_name(team: Team, inode: Inode, held: [Entry]) -> Bool {
@@ -55,11 +54,11 @@ pub spec fn is_entitled(
   team: Team,
   entry: Entry,
   drive: Tree,
-  teams: Tree,
+  kept: [Entry],
   submitted: [Claim],
 ) -> Bool {
   every rival: Team {
-    is_contender(rival, entry, drive, teams, submitted) == (rival == team)
+    is_contender(rival, entry, drive, kept, submitted) == (rival == team)
   }
 }
 
@@ -68,17 +67,17 @@ pub proof fn only_the_best_claim_entitles(
   team: Team,
   entry: Entry,
   drive: Tree,
-  teams: Tree,
+  kept: [Entry],
   submitted: [Claim],
 ) {
-  require drive.entries.has(entry), is_entitled(team, entry, drive, teams, submitted)
+  require drive.entries.has(entry), is_entitled(team, entry, drive, kept, submitted)
   claim every rival: Team {
     has_best_claim(rival, entry.path, submitted) == (rival == team)
   }
 
   prove every rival: Team {
     if has_best_claim(rival, entry.path, submitted) {
-      is_contender(rival, entry, drive, teams, submitted)
+      is_contender(rival, entry, drive, kept, submitted)
     }
   }
 }
@@ -90,16 +89,16 @@ pub proof fn hard_links_have_one_owner(
   entry: Entry,
   alias: Entry,
   drive: Tree,
-  teams: Tree,
+  kept: [Entry],
   submitted: [Claim],
 ) {
-  require is_entitled(team, entry, drive, teams, submitted), rival != team
+  require is_entitled(team, entry, drive, kept, submitted), rival != team
   require entry.shared_inode is not none, alias.shared_inode == entry.shared_inode
-  claim if drive.entries.has(alias) { not is_entitled(rival, alias, drive, teams, submitted) }
-  claim if teams.entries.has(alias) { steps.owner_of(alias.path) != rival }
+  claim if drive.entries.has(alias) { not is_entitled(rival, alias, drive, kept, submitted) }
+  claim if kept.has(alias) { steps.owner_of(alias.path) != rival }
 
-  prove is_contender(team, entry, drive, teams, submitted)
-  prove not is_contender(rival, entry, drive, teams, submitted)
+  prove is_contender(team, entry, drive, kept, submitted)
+  prove not is_contender(rival, entry, drive, kept, submitted)
 }
 
 // Neither the order in which the claims arrived nor repeating one makes any difference.

@@ -121,3 +121,23 @@ test "so does one that comes with the drive's branch, if a handover goes into it
     expect outcome.stdout.ends_with("blocked   b/c has to be changed, and this user may not\n")
   })
 }
+
+test "a hard link in the drive moves along with the name that's handed over" with scenarios {
+  with_drive(["g"], ["ops: release f", "pay: own ."], () => {
+    make("teams", ["ops/owned/"])
+    file_details.make_hard_link("drive/g", "teams/ops/owned/f")
+    expect apply()[0] == "disputed  g between ops, pay (it has hard links)"
+    expect transfers() == ["move      g to pay", "hand      f from ops to pay"]
+  })
+}
+
+test "it's still disputed with the holder if another team claims it" with scenarios {
+  with_drive(["g"], ["ops: release f", "pay: own f", "web: own g"], () => {
+    make("teams", ["ops/owned/"])
+    file_details.make_hard_link("drive/g", "teams/ops/owned/f")
+    expect apply_late() == [
+      "disputed  g between ops, web (it has hard links)",
+      "late      pay.claims:1: f has already moved to ops",
+    ]
+  })
+}

@@ -1,6 +1,7 @@
 // Applies the claims to what's in the teams' owned folders, to decide what changes hands.
 import ./branches
 import ./claims { Claim, Team }
+import ./names
 import ./settlement { Ruling }
 import ./steps { Home }
 import ./tree { Inode, Tree }
@@ -103,6 +104,13 @@ pub fn Holding.source(self) -> Home { :owned(@holder) }
 
 pub fn Holding.receiver(self, at: Size) -> Team {
   @receivers[at] else panic("what's handed over has a receiver")
+}
+
+// `place` is a path in the teams' folder.
+pub fn Holding.hands_over(self, place: Str) -> Bool {
+  names.below(place, @source().spot("").path) is some(path)
+    and @tree.find(path) is some(at)
+    and @receivers[at] is not none
 }
 
 pub fn Holding.has_part_in(self, at: Size, home: Home) -> Bool { @parts[at].has(home) }

@@ -27,25 +27,26 @@ pub type Settlement {
   parts: List<List<Home>>,        // The homes that get the entry, or a part of it.
 }
 
-pub fn settle(drive: Tree, teams: Tree, submitted: [Claim]) -> Settlement {
-  claim result.follows(drive, teams, submitted)
+// `kept` has the names of files with hard links that stay where they are in the teams' folder.
+pub fn settle(drive: Tree, kept: [Entry], submitted: [Claim]) -> Settlement {
+  claim result.follows(drive, kept, submitted)
 
   var rulings = rule_on_paths(drive, submitted)
   spec by_path = rulings
-  reconcile_hard_links(drive, teams, edit rulings)
+  reconcile_hard_links(drive, kept, edit rulings)
   prove every at in 0..rulings.size {
-    rulings[at].names_contenders(drive.entries[at], drive, teams, submitted)
+    rulings[at].names_contenders(drive.entries[at], drive, kept, submitted)
   } by {
-    reconciled_is_right(rulings[at], at, drive, teams, by_path, submitted)
+    reconciled_is_right(rulings[at], at, drive, kept, by_path, submitted)
   }
 
   Settlement { parts: find_parts(drive, rulings), rulings }
 }
 
 // Each entry's verdict names exactly the teams that contend for it.
-pub spec fn Settlement.follows(self, drive: Tree, teams: Tree, submitted: [Claim]) -> Bool {
+pub spec fn Settlement.follows(self, drive: Tree, kept: [Entry], submitted: [Claim]) -> Bool {
   @rulings.size == drive.entries.size and every at in 0..@rulings.size {
-    @rulings[at].names_contenders(drive.entries[at], drive, teams, submitted)
+    @rulings[at].names_contenders(drive.entries[at], drive, kept, submitted)
   }
 }
 
@@ -53,12 +54,12 @@ spec fn Ruling.names_contenders(
   self,
   entry: Entry,
   drive: Tree,
-  teams: Tree,
+  kept: [Entry],
   submitted: [Claim],
 ) -> Bool {
   opaque
   @verdict.is_proper() and every team: Team {
-    @verdict.involves(team) == is_contender(team, entry, drive, teams, submitted)
+    @verdict.involves(team) == is_contender(team, entry, drive, kept, submitted)
   }
 }
 
@@ -110,14 +111,14 @@ pub fn rule_on_paths(drive: Tree, submitted: [Claim]) -> List<Frozen<Ruling>> {
 
 // A file can't have two owners under two names. So all the teams that would get one of its names,
 // or already have one, are in dispute over those that are claimed.
-fn reconcile_hard_links(drive: Tree, teams: Tree, edit rulings: List<Frozen<Ruling>>) {
+fn reconcile_hard_links(drive: Tree, kept: [Entry], edit rulings: List<Frozen<Ruling>>) {
   require rulings.size == drive.entries.size
   claim rulings.size == drive.entries.size
   claim every at in 0..rulings.size {
-    is_reconciled(rulings[at].verdict, at, drive, teams, old rulings)
+    is_reconciled(rulings[at].verdict, at, drive, kept, old rulings)
   }
 
-  contenders = find_contenders(drive, teams, rulings)
+  contenders = find_contenders(drive, kept, rulings)
   for at, entry in drive.entries {
     inode = entry.shared_inode else continue
     if rulings[at].verdict is :unclaimed { continue }
@@ -126,21 +127,20 @@ fn reconcile_hard_links(drive: Tree, teams: Tree, edit rulings: List<Frozen<Ruli
   }
 }
 
-fn find_contenders(drive: Tree, teams: Tree, rulings: [Frozen<Ruling>]) -> Map<Inode, Set<Team>> {
+fn find_contenders(drive: Tree, kept: [Entry], rulings: [Frozen<Ruling>]) -> Map<Inode, Set<Team>> {
   require rulings.size == drive.entries.size
   claim every inode: Inode {
     every team: Team {
       lists(result, inode, team)
-        == (has_a_name(team, inode, teams.entries)
-          or gets_a_name(team, inode, drive.entries, rulings))
+        == (has_a_name(team, inode, kept) or gets_a_name(team, inode, drive.entries, rulings))
     }
   }
 
   var contenders = Map<Inode, Set<Team>>()
-  for at, entry in teams.entries {
+  for at, entry in kept {
     invariant every inode: Inode {
       every team: Team {
-        lists(contenders, inode, team) == has_a_name(team, inode, teams.entries[..at])
+        lists(contenders, inode, team) == has_a_name(team, inode, kept[..at])
       }
     }
 
@@ -153,7 +153,7 @@ fn find_contenders(drive: Tree, teams: Tree, rulings: [Frozen<Ruling>]) -> Map<I
     invariant every inode: Inode {
       every team: Team {
         lists(contenders, inode, team)
-          == (has_a_name(team, inode, teams.entries)
+          == (has_a_name(team, inode, kept)
             or gets_a_name(team, inode, drive.entries[..at], rulings))
       }
     }

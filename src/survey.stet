@@ -32,14 +32,15 @@ pub type Survey {
   pub readonly submitted: List<Claim>,
   pub readonly settled: Settlement,
   pub readonly holdings: List<Holding>,  // There are none unless late claims are to be settled.
+  pub readonly kept: List<Entry>,  // The teams' hard links, but for those that are handed over.
   // The teams' links are here too, as they may lead to what moves now.
   pub readonly links: Map<Spot, Link>,
 }
-  claim @settled.follows(@drive, @teams, @submitted)
+  claim @settled.follows(@drive, @kept, @submitted)
 
 pub spec fn Survey.entitles(self, team: Team, entry: Entry) -> Bool {
   opaque
-  entitlement.is_entitled(team, entry, @drive, @teams, @submitted)
+  entitlement.is_entitled(team, entry, @drive, @kept, @submitted)
 }
 
 pub fn Survey.new(
@@ -56,8 +57,12 @@ pub fn Survey.new(
   found = find_links(trees, :drive, drive) + find_links(trees, :teams, teams)
   links = Map.of(found, link => (link.spot, link))
   holdings: List<Holding> = if is_late { handover.settle(drive, teams, submitted) } else { [] }
-  settled = settlement.settle(drive, teams, submitted)
-  Survey { drive, teams, submitted, settled, holdings, links }
+  kept = teams.entries.filter(entry => {
+    entry.shared_inode is not none and not holdings.any(holding => holding.hands_over(entry.path))
+  })
+
+  settled = settlement.settle(drive, kept, submitted)
+  Survey { drive, teams, submitted, settled, holdings, kept, links }
 }
 
 fn find_links(trees: Trees, side: Side, within: Tree) -> List<Link> {

@@ -50,7 +50,7 @@ proof fn moves_are_right(moves: [Step], tops: [Size], survey: Survey) {
     }
   } by {
     settlement.owner_is_entitled(
-      survey.settled, survey.drive, survey.teams, survey.submitted, at, team,
+      survey.settled, survey.drive, survey.kept, survey.submitted, at, team,
     )
   }
 }

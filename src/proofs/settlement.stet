@@ -102,7 +102,7 @@ spec fn is_reconciled(
   verdict: Verdict,
   at: Int,
   drive: Tree,
-  teams: Tree,
+  kept: [Entry],
   by_path: [Frozen<Ruling>],
 ) -> Bool {
   if not (0 <= at < by_path.size and at < drive.entries.size) { return false }
@@ -110,8 +110,7 @@ spec fn is_reconciled(
   if by_path[at].verdict is :unclaimed { return verdict is :unclaimed }
   verdict.is_proper() and every team: Team {
     verdict.involves(team)
-      == (has_a_name(team, inode, teams.entries)
-        or gets_a_name(team, inode, drive.entries, by_path))
+      == (has_a_name(team, inode, kept) or gets_a_name(team, inode, drive.entries, by_path))
   }
 }
 
@@ -119,17 +118,17 @@ proof fn reconciled_is_right(
   ruling: Ruling,
   at: Size,
   drive: Tree,
-  teams: Tree,
+  kept: [Entry],
   by_path: [Frozen<Ruling>],
   submitted: [Claim],
 ) {
   require by_path.size == drive.entries.size,
-    is_reconciled(ruling.verdict, at, drive, teams, by_path)
+    is_reconciled(ruling.verdict, at, drive, kept, by_path)
   require every i in 0..by_path.size {
     by_path[i].names_best_claimants(drive.entries[i].path, submitted)
   }
 
-  claim ruling.names_contenders(drive.entries[at], drive, teams, submitted)
+  claim ruling.names_contenders(drive.entries[at], drive, kept, submitted)
 
   path = drive.entries[at].path
   match by_path[at].verdict {
@@ -143,16 +142,16 @@ proof fn reconciled_is_right(
 pub proof fn owner_is_entitled(
   settled: Settlement,
   drive: Tree,
-  teams: Tree,
+  kept: [Entry],
   submitted: [Claim],
   at: Size,
   team: Team,
 ) {
-  require settled.follows(drive, teams, submitted), at < drive.entries.size
+  require settled.follows(drive, kept, submitted), at < drive.entries.size
   claim (settled.verdict(at) == :owned(team))
-    == entitlement.is_entitled(team, drive.entries[at], drive, teams, submitted)
+    == entitlement.is_entitled(team, drive.entries[at], drive, kept, submitted)
 
-  if entitlement.is_entitled(team, drive.entries[at], drive, teams, submitted) {
+  if entitlement.is_entitled(team, drive.entries[at], drive, kept, submitted) {
     rules.same_teams_same_verdict(settled.verdict(at), :owned(team))
   }
 }
