@@ -115,6 +115,19 @@ pub fn Holding.hands_over(self, place: Str) -> Bool {
 
 pub fn Holding.has_part_in(self, at: Size, home: Home) -> Bool { @parts[at].has(home) }
 
+// Returns where links to the entry lead. For a divided folder that's its owner's part, or else the
+// holder's if that `stays`, or else the part of the first team by name.
+pub fn Holding.home(self, at: Size, stays: Bool) -> Home {
+  owner = if stays { @receivers[at] } else { @rulings[at].winner() }
+  if owner is some(team) and @has_part_in(at, :owned(team)) { return :owned(team) }
+  if stays { return @source() }
+  @parts[at].min_by(home => home.spot("").path) else panic("everything goes somewhere")
+}
+
+pub fn Holding.has_part_outside(self, at: Size, home: Home) -> Bool {
+  @parts[at].any(other => other != home)
+}
+
 // Returns the largest branches that have one receiver throughout. Those that are `fixed` in place
 // don't count, though what's in them may.
 pub fn Holding.movable(self, fixed: [Bool]) -> List<Size> {

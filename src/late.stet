@@ -3,9 +3,8 @@ import ./claims { Ask, Claim, Team }
 import ./names
 import ./rules { Bid }
 import ./settlement { bid_for }
-import ./steps { Home }
+import ./steps { Home, original_path }
 import ./survey { Survey }
-import ./tree { Entry }
 
 pub type Misses {
   referred: Map<Team, Set<Size>>,        // Where each team's references lead, in the teams' folder.
@@ -47,7 +46,7 @@ pub fn Misses.is_met_from(self, survey: Survey, asked: Claim, holder: Team) -> B
 }
 
 fn Misses.is_missed(self, survey: Survey, bid: Bid, at: Size) -> Bool {
-  survey.drive.find(original_path(survey.teams.entries[at])) is none
+  survey.drive.find(original_path(survey.teams.entries[at].path)) is none
     and not @has_share(survey, bid.team, bid.ask, at)
 }
 
@@ -57,7 +56,7 @@ fn Misses.has_share(self, survey: Survey, team: Team, ask: Ask, at: Size) -> Boo
   match ask {
     :to_own => false
     :to_release => true  // It asks for nothing.
-    :to_copy if entry.kind is not :special => survey.has(:copies(team), original_path(entry))
+    :to_copy if entry.kind is not :special => survey.has(:copies(team), original_path(entry.path))
     :to_copy | :to_refer => @has_reference(survey, team, at)
   }
 }
@@ -94,7 +93,7 @@ fn group_owned_files(survey: Survey, holder: Team, bids: Map<Text, Set<Bid>>) ->
   var group_of = List<Size>()  // This is indexed from `top`.
   for at in top..entries[top].end {
     entry = entries[at]
-    path = original_path(entry)
+    path = original_path(entry.path)
     var group: Size = if at == top { 0 } else { group_of[entry.parent - top] }
     if bids.get(path) is some(here) {
       groups.push(Group { path, bids: groups[group].bids + here.keys() })
@@ -107,10 +106,4 @@ fn group_owned_files(survey: Survey, holder: Team, bids: Map<Text, Set<Bid>>) ->
 
   groups.retain(group => not group.files.is_empty())
   groups
-}
-
-// Returns the path in the drive that an entry of TEAM/owned stands for.
-fn original_path(entry: read Entry) -> Str {
-  below_team = entry.path.cut('/').1 else panic("it's in an owned folder")
-  below_team.cut('/').1 else ""
 }

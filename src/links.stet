@@ -3,12 +3,20 @@ import ./claims { Team }
 import ./names
 import ./routes { Route }
 import ./steps { Home }
-import ./survey { Link, Survey }
+import ./survey { Link, Origin, Survey }
 
 // Returns the text of a team's reference to something in the drive that will be in `home`.
 pub fn reference_text(survey: Survey, team: Team, path: Str, home: Home) -> Text {
   reference = survey.absolute(Home.references(team).spot(path))
   names.relative(names.parent(reference), survey.absolute(home.spot(path)))
+}
+
+// Returns the home that an absolute path moves to. Whatever doesn't move, in the drive or outside
+// it, stays together with what remains in the old drive.
+pub fn destination(survey: Survey, place: Str) -> Home {
+  origin = survey.locate(place) else return :old_drive
+  home = survey.home(origin)
+  if home == survey.source(origin) { :old_drive } else { home }
 }
 
 // The split as it looks to a link that ends up in `home`. A copied link prefers its team's copies.
@@ -20,7 +28,6 @@ pub fn View.text_for(self, link: Link) -> Text {
   if @is_intact(link, route) { link.text } else { @direct_text(link, route) }
 }
 
-// What's outside the drive doesn't move, so it stays together with what remains in the old drive.
 fn View.is_intact(self, link: Link, route: Route) -> Bool {
   start = if link.is_absolute() { Home.old_drive } else { @home }
   route.passed.all(place => @has_part_in(place, start))
@@ -34,7 +41,7 @@ fn View.can_stop_at(self, place: Str, home: Home) -> Bool {
 
   // A copied link only leads to the team's copies if it's made now, as is each link behind it.
   link = @survey.link_at(place) else return true
-  not @survey.has(home, link.spot.path)
+  @survey.teams.find(link.spot_in(home).path) is none
     and link.route is some(route)
     and @can_stop_at(route.target, home)
 }
@@ -42,7 +49,10 @@ fn View.can_stop_at(self, place: Str, home: Home) -> Bool {
 // The link stays absolute or relative, as it was.
 fn View.direct_text(self, link: Link, route: Route) -> Text {
   target = match @survey.locate(route.target) {
-    some(at) => @survey.absolute(@home_of(route.target).spot(@survey.drive.entries[at].path))
+    some(origin) => {
+      home = if @copies(origin) { @home } else { @survey.home(origin) }
+      @survey.absolute(home.spot(@survey.path_of(origin)))
+    }
     none => route.target
   }
 
@@ -51,13 +61,20 @@ fn View.direct_text(self, link: Link, route: Route) -> Text {
 }
 
 fn View.has_part_in(self, place: Str, home: Home) -> Bool {
-  at = @survey.locate(place) else return home is :old_drive
-  if home is :copies(team) { return @survey.is_copied(at, team) }
-  @survey.settled.has_part_in(at, home)
+  origin = @survey.locate(place) else return home is :old_drive
+  match home {
+    :old_drive => @survey.has_part_in(origin, @survey.source(origin))
+    :copies(_) => @copies(origin)
+    else => @survey.has_part_in(origin, home)
+  }
 }
 
 fn View.home_of(self, place: Str) -> Home {
-  at = @survey.locate(place) else return :old_drive
-  if @home is :copies(team) and @survey.is_copied(at, team) { return @home }
-  @survey.settled.home(at)
+  if @survey.locate(place) is some(origin) and @copies(origin) { return @home }
+  destination(@survey, place)
+}
+
+// Whether this is the view from a team's copies, and the entry is among them.
+fn View.copies(self, origin: Origin) -> Bool {
+  @home is :copies(team) and origin.holding is none and @survey.is_copied(origin.at, team)
 }

@@ -4,7 +4,7 @@ import io
 import random
 import system
 import server/scenarios
-import ./helpers { apply, contents, submit, with_drive }
+import ./helpers { apply, apply_late, contents, make, submit, with_drive }
 
 test "a link is repointed whether it moves, its target does, or both" with scenarios {
   items: List<Str> = [
@@ -122,4 +122,43 @@ test "a link that stays with its file is still cut if a link on the way doesn't"
     _ = apply()
     expect contents("teams/web/owned") == ["one -> p/f", "p/f"]
   })
+}
+
+test "a handover repoints the links that it would cut, wherever they are" with scenarios {
+  with_drive(["l -> ../teams/ops/owned/b/x"], ["ops: release b", "pay: own b"], () => {
+    make("teams/ops/owned", ["b/in -> ./x", "b/out -> ../f", "b/x", "f", "l -> b/x"])
+    make("teams", ["web/l -> /here/teams/ops/owned/b"])
+    expect apply_late()
+      .has("repoint   ops/owned/b/out (in the teams' folder) from ../f to ../../../ops/owned/f")
+    expect contents("drive") == ["l -> ../teams/pay/owned/b/x"]
+    expect contents("teams") == [
+      "ops/owned/f",
+      "ops/owned/l -> ../../pay/owned/b/x",
+      "pay/owned/b/in -> ./x",
+      "pay/owned/b/out -> ../../../ops/owned/f",
+      "pay/owned/b/x",
+      "web/l -> /here/teams/pay/owned/b",
+    ]
+  })
+}
+
+test "so it does one that only passes through a folder that it empties" with scenarios {
+  with_drive([], ["ops: release b", "pay: own b/x"], () => {
+    make("teams/ops/owned", ["b/x", "c/", "f", "one -> b/../f", "two -> c/../f"])
+    _ = apply_late()
+    expect contents("teams/ops/owned") == ["c/", "f", "one -> f", "two -> c/../f"]
+  })
+}
+
+test "a link to a folder that a handover divides leads to its owner's part" with scenarios {
+  (claimed, owner) = each(("release b", "pay"), ("release b/x", "ops"))
+  with_drive(
+    ["l -> ../teams/ops/owned/b"],
+    ["ops: {claimed}", "ops: own b/y", "pay: own b"],
+    () => {
+      make("teams/ops/owned", ["b/x", "b/y"])
+      expect apply_late().has("partial   l leads to only a part of b/, which is divided")
+      expect contents("drive") == ["l -> ../teams/{owner}/owned/b"]
+    },
+  )
 }

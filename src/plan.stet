@@ -221,11 +221,7 @@ fn Plan.add_repointing(edit self, survey: Survey) {
   for _, link in survey.links {
     place = survey.absolute(link.spot)
     if @replaced_links.has(place) { continue }
-    home = match survey.locate(place) {
-      some(at) => survey.settled.home(at)
-      none => Home.old_drive
-    }
-
+    home = links.destination(survey, place)
     text = @link_text(survey, link, home)
     if text != link.text {
       spot = link.spot_in(home)

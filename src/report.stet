@@ -51,10 +51,9 @@ fn describe_unmended_links(survey: Survey, planned: Plan) -> Text {
     // A reference to a moved link can leave out a part of two different things.
     divided = [
       divided_folder_behind(survey, planned, link),
-      planned.partial_references.get(link.spot),
+      planned.partial_references.get(link.spot).map(at => show_entry(survey.drive, at)),
     ]
-    for at in Set.of(divided.filter_map(each => each)) {
-      folder = show_entry(survey.drive, at)
+    for folder in Set.of(divided.filter_map(each => each)) {
       text.add(line("partial", "{shown} leads to only a part of {folder}, which is divided"))
     }
   }
@@ -63,15 +62,16 @@ fn describe_unmended_links(survey: Survey, planned: Plan) -> Text {
 }
 
 // A link that isn't broken isn't in a loop. A reference that's replaced leads to every part.
-fn divided_folder_behind(survey: Survey, planned: Plan, link: Link) -> Size? {
+fn divided_folder_behind(survey: Survey, planned: Plan, link: Link) -> Text? {
   if link.is_broken or planned.replaced_links.has(survey.absolute(link.spot)) { return none }
   route = try link.route
   if survey.link_at(route.target) is some(next) {
     return divided_folder_behind(survey, planned, next)
   }
 
-  at = try survey.locate(route.target)
-  if survey.settled.is_divided(at) { at } else { none }
+  origin = try survey.locate(route.target)
+  if not survey.is_divided(origin) { return none }
+  show_path(survey, survey.source(origin), survey.path_of(origin))
 }
 
 fn explain_late(late: Late) -> Text {
@@ -130,7 +130,8 @@ fn show_entry(drive: Tree, at: Size) -> Text {
 }
 
 fn show_path(survey: Survey, source: Home, path: Str) -> Text {
-  names.show(if survey.entry(source.spot(path)).kind is :folder { "{path}/" } else { path })
+  is_folder = survey.entry(source.spot(path)).kind is :folder
+  names.show(if is_folder and not path.is_empty() { "{path}/" } else { path })
 }
 
 fn show_spot(spot: Spot) -> Text {

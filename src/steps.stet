@@ -28,6 +28,12 @@ pub fn owner_of(at: Str) -> Team? {
   if rest.cut('/').0 == "owned" { team } else { none }
 }
 
+// Returns the path in the drive that one in TEAM/owned stands for.
+pub fn original_path(at: Str) -> Str {
+  below_team = at.cut('/').1 else panic("it's in an owned folder")
+  below_team.cut('/').1 else ""
+}
+
 // The link is at `original` before the moves, and at `spot` after them.
 pub data Repointing { original: Spot, spot: Spot, from: Text, to: Text }
 

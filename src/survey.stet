@@ -13,9 +13,10 @@ pub data Link { spot: Spot, text: Text, route: Route?, is_broken: Bool }
 
 pub fn Link.is_absolute(self) -> Bool { @text.starts_with("/") }
 
-// Returns where the link is once it has gone to `home`. One that a team already has stays put.
+// Returns where the link is once it has gone to `home`. The old drive stands for staying put.
 pub fn Link.spot_in(self, home: Home) -> Spot {
-  if @spot.side is :drive { home.spot(@spot.path) } else { @spot }
+  if home is :old_drive { return @spot }
+  home.spot(if @spot.side is :drive { @spot.path[..] } else { steps.original_path(@spot.path) })
 }
 
 // If the link is among a team's references, returns that team and the path that it stands for.
@@ -25,6 +26,9 @@ pub fn Link.as_reference(self) -> (Team, Text)? {
   [team, "references", _, ..] = parts else return none
   (team, parts[2..].join("/"))
 }
+
+// An entry of one of the holdings, or else of the drive.
+pub data Origin { holding: Size?, at: Size }
 
 pub type Survey {
   pub readonly drive: Tree,
@@ -126,8 +130,41 @@ pub fn Survey.link_at(self, place: Str) -> read Link? {
   @links.get(Spot { side, path: try names.below(place, @tree(side).root) })
 }
 
-// Returns the position of an absolute path, if it's in the drive.
-pub fn Survey.locate(self, place: Str) -> Size? { @drive.find(try names.below(place, @drive.root)) }
+// Returns the entry at an absolute path, if it's in the drive or a holding.
+pub fn Survey.locate(self, place: Str) -> Origin? {
+  for index, holding in @holdings {
+    path = names.below(place, holding.tree.root) else continue
+    return Origin { holding: index, at: try holding.tree.find(path) }
+  }
+
+  Origin { holding: none, at: try @drive.find(try names.below(place, @drive.root)) }
+}
+
+pub fn Survey.path_of(self, origin: Origin) -> Str {
+  index = origin.holding else return @drive.entries[origin.at].path
+  @holdings[index].tree.entries[origin.at].path
+}
+
+pub fn Survey.source(self, origin: Origin) -> Home {
+  @holdings[origin.holding else return :old_drive].source()
+}
+
+// Returns where links to the entry lead after the split.
+pub fn Survey.home(self, origin: Origin) -> Home {
+  holding = @holdings[origin.holding else return @settled.home(origin.at)]
+  holding.home(origin.at, @stays(holding, origin.at))
+}
+
+pub fn Survey.has_part_in(self, origin: Origin, home: Home) -> Bool {
+  holding = @holdings[origin.holding else return @settled.has_part_in(origin.at, home)]
+  if home == holding.source() { return @stays(holding, origin.at) }
+  holding.has_part_in(origin.at, home)
+}
+
+pub fn Survey.is_divided(self, origin: Origin) -> Bool {
+  holding = @holdings[origin.holding else return @settled.is_divided(origin.at)]
+  holding.has_part_outside(origin.at, @home(origin))
+}
 
 // Returns the position of what a link leads to, if that's in the teams' folder.
 pub fn Survey.target_in_teams(self, link: Link) -> Size? {
