@@ -3,7 +3,7 @@ import file_details
 import io
 import system { FileTime }
 import server/scenarios { main_host, run_command }
-import ./helpers { apply, contents, make, metadata, submit, with_drive }
+import ./helpers { apply, apply_late, contents, make, metadata, submit, with_drive }
 
 test "a team gets its own copy, whoever has the original" with scenarios {
   submitted: List<Str> = ["web: own a", "web: own b", "ops: own b", "pay: copy ."]
@@ -79,5 +79,43 @@ test "a copy that doesn't fit stops the split before anything moves" with scenar
     main_host().edit_disk(disk => { disk.free_bytes = 50_000 })
     expect run_command("apply drive claims teams").exit_code == 2
     expect contents("drive") == ["f"] and contents("teams") == []
+  })
+}
+
+fn late_copies() -> List<Text> { apply_late().filter(line => line.starts_with("copy")) }
+
+test "a late copy needs no consent, and gathers a branch from wherever it is" with scenarios {
+  with_drive(["b/l -> ../../teams/ops/owned/b/x"], ["web: copy b"], () => {
+    make("teams", ["ops/owned/b/out -> ../f", "ops/owned/b/x", "ops/owned/f", "pay/owned/b/e/"])
+    expect late_copies() == ["copy      b/ to web"]
+    expect contents("teams/web/copies/b") == ["e/", "l -> x", "out -> ../../../ops/owned/f", "x"]
+    expect io.read_text("teams/web/copies/b/x") == "ops/owned/b/x"
+  })
+}
+
+test "a holder gets a copy of what it hands over, but not of what it keeps" with scenarios {
+  with_drive([], ["ops: copy .", "pay: own b/x"], () => {
+    make("teams/ops/owned", ["b/x", "b/y", "c/z"])
+    expect late_copies() == ["copy      b/x to ops"]
+    expect contents("teams/ops") == ["copies/b/x", "owned/b/y", "owned/c/z"]
+  })
+}
+
+test "of a path that's in several places, only the drive's is copied" with scenarios {
+  with_drive(["b/f"], ["web: copy ."], () => {
+    make("teams", [
+      "ops/owned/b/g", "ops/owned/x", "pay/owned/b", "pay/owned/l -> b", "pay/owned/x",
+    ])
+    expect late_copies() == ["copy      b/ to web", "copy      l to web"]
+    expect contents("teams/web/copies") == ["b/f", "l -> ../../pay/owned/b"]
+  })
+}
+
+test "a copied folder mirrors the first that it gets something from" with scenarios {
+  with_drive([each("b/", "b/f")], ["web: copy b", "web: release b/f"], () => {
+    make("teams", ["art/owned/b/f", "ops/owned/b/y", "ops-2/owned/b/x"])
+    file_details.chmod("teams/ops/owned/b", 0o550)
+    _ = apply_late()
+    expect metadata("teams/web/copies/b").mode == 0o550
   })
 }

@@ -12,6 +12,7 @@ pub type Holding {
   pub readonly holder: Team,
   pub readonly tree: Tree,
   pub readonly receivers: List<Team?>,
+  pub readonly clashing: List<Bool>,  // Whether it's at or below one of `find_clashes`.
   rulings: List<Frozen<Ruling>>,
   parts: List<List<Home>> = [],  // The homes that get the entry's material, or keep it.
 }
@@ -62,7 +63,7 @@ fn Holding.new(holder: Team, take folder: Tree, clashes: Set<Text>, submitted: [
     if clashing[at] or not rulings[at].yielders.has(holder) { none } else { rulings[at].winner() }
   })
 
-  Holding { holder, tree: folder, receivers, rulings }
+  Holding { holder, tree: folder, receivers, clashing, rulings }
 }
 
 // Returns the teams that would have a name of each file, or the best claim to one in the drive.

@@ -1,9 +1,10 @@
 // Works out what a link has to say after the split, to lead where it does now.
 import ./claims { Team }
+import ./estate { Origin }
 import ./names
 import ./routes { Route }
 import ./steps { Home }
-import ./survey { Link, Origin, Survey }
+import ./survey { Link, Survey }
 
 // Returns the text of a team's reference to something in the drive that will be in `home`.
 pub fn reference_text(survey: Survey, team: Team, path: Str, home: Home) -> Text {
@@ -76,5 +77,7 @@ fn View.home_of(self, place: Str) -> Home {
 
 // Whether this is the view from a team's copies, and the entry is among them.
 fn View.copies(self, origin: Origin) -> Bool {
-  @home is :copies(team) and origin.holding is none and @survey.is_copied(origin.at, team)
+  :copies(team) = @home else return false
+  at = @survey.scope().find(@survey.path_of(origin)) else return false
+  @survey.is_copied(at, team) and (origin.holding is none or @survey.is_settled_late(at))
 }

@@ -1,6 +1,7 @@
 // Works out the steps of a split, and what would stand in their way. It touches no disk.
 import ./branches
 import ./claims { Claim, Team }
+import ./estate { Origin }
 import ./handover { Holding }
 import ./late { Misses }
 import ./links { View }
@@ -43,6 +44,10 @@ pub type Plan {
   tidying: List<Step> = [],
 }
   claim has_no_moves(@folders) and has_no_moves(@links_and_copies) and has_no_moves(@tidying)
+
+// A folder of the survey's scope that's needed to hold something from `origin`, or else is bare,
+// and wanted for itself.
+data Need { folder: Size, origin: Origin, is_bare: Bool }
 
 // A link from an earlier split. It stands for the drive's entry at `top`, and leads into `home`.
 data Reference { top: Size, home: Home }
@@ -268,7 +273,10 @@ fn moved_home_behind(survey: Survey, link: Link, path: Str) -> Home? {
 fn Plan.add_references(edit self, survey: Survey, team: Team, earlier: [Reference]) {
   home = Home.references(team)
   entries = survey.drive.entries
-  var wanted = List.filled_by(entries.size, at => survey.is_referred_to(at, team))
+  var wanted = List.filled_by(
+    entries.size,
+    at => survey.is_referred_to(survey.scope().position(entries[at].path), team),
+  )
   for reference in earlier {
     top = reference.top
     if leaves_something_out(survey, team, reference) {
@@ -301,7 +309,8 @@ fn Plan.add_references(edit self, survey: Survey, team: Team, earlier: [Referenc
 fn leaves_something_out(survey: Survey, team: Team, reference: Reference) -> Bool {
   if reference.home is :old_drive { return false }
   for at in reference.top..survey.drive.entries[reference.top].end {
-    is_wanted = survey.drive.is_material(at) and survey.is_referred_to(at, team)
+    is_wanted = survey.drive.is_material(at)
+      and survey.is_referred_to(survey.scope().position(survey.drive.entries[at].path), team)
     if is_wanted and survey.settled.home(at) != reference.home { return true }
   }
 
@@ -318,25 +327,47 @@ fn Plan.add_reference(edit self, survey: Survey, at: Size, team: Team) {
 // A copy that's already there is the team's to change, so it's never made again.
 fn Plan.add_copies(edit self, survey: Survey, team: Team) {
   home = Home.copies(team)
-  var new_copies: List<Bool?> = List.filled(survey.drive.entries.size, none)
-  for at, entry in survey.drive.entries {
+  scope = survey.scope()
+  var new_copies: List<Bool?> = List.filled(scope.entries.size, none)
+  var needs = List<Need>()
+  for at, entry in scope.entries {
     if at == 0 or not survey.is_copied(at, team) or survey.has(home, entry.path) { continue }
     new_copies[at] = true
-    folder = survey.drive.entries[if entry.kind is :folder { at } else { entry.parent }]
-    @provide_folder(survey, home, :old_drive, folder.path)
+    origin = survey.origins(at)[0]
+    is_bare = entry.kind is :folder
+    needs.push(Need { folder: if is_bare { at } else { entry.parent }, origin, is_bare })
+    source = survey.source(origin)
     place = home.spot(entry.path).path
     if entry.kind is :file {
-      @links_and_copies.push(:copy_file(:old_drive, entry.path, place))
+      @links_and_copies.push(:copy_file(source, entry.path, place))
     }
 
-    if survey.links.get(Home.old_drive.spot(entry.path)) is some(link) {
-      @links_and_copies.push(
-        :copy_link(:old_drive, entry.path, place, @link_text(survey, link, home))
-      )
+    if survey.links.get(source.spot(entry.path)) is some(link) {
+      @links_and_copies.push(:copy_link(source, entry.path, place, @link_text(survey, link, home)))
     }
   }
 
-  for top in branches.largest_uniform(survey.drive.ends(), new_copies) { @copied.push((top, team)) }
+  @provide_folders(survey, home, needs)
+  for top in branches.largest_uniform(scope.ends(), new_copies) { @copied.push((top, team)) }
+}
+
+// Each folder mirrors the first place that it gets anything from. The needs are in the scope's
+// order.
+fn Plan.provide_folders(edit self, survey: Survey, home: Home, needs: [Need]) {
+  entries = survey.scope().entries
+  var innermost = List<Need>()
+  for need in needs {
+    is_filled = innermost.last() is some(outer)
+      and outer.is_bare
+      and outer.folder <= need.folder < entries[outer.folder].end
+    if is_filled { _ = innermost.pop() }
+    innermost.push(need)
+  }
+
+  innermost.sort_by_int(need => need.origin.holding else -1)
+  for need in innermost {
+    @provide_folder(survey, home, survey.source(need.origin), entries[need.folder].path)
+  }
 }
 
 // Sees that a team's home has a folder that mirrors this one of the source's, and those above it.

@@ -11,7 +11,7 @@ import ./tree { Tree }
 pub fn describe(survey: Survey, planned: Plan) -> Text {
   var text = planned.steps.filter_map(step => describe_step(survey, step)).join("")
   for (top, team) in planned.copied {
-    text.add(line("copy", "{show_entry(survey.drive, top)} to {names.show(team)}"))
+    text.add(line("copy", "{show_entry(survey.scope(), top)} to {names.show(team)}"))
   }
 
   text.add(describe_unmended_links(survey, planned))

@@ -197,11 +197,7 @@ pub fn Settlement.verdict(self, at: Size) -> read Verdict { @rulings[at].verdict
 
 pub fn Settlement.owner(self, at: Size) -> Team? { @rulings[at].winner() }
 
-pub fn Settlement.wants_copy(self, at: Size, team: Str) -> Bool { @rulings[at].copiers.has(team) }
-
-pub fn Settlement.wants_reference(self, at: Size, team: Str) -> Bool {
-  @rulings[at].referrers.has(team)
-}
+pub fn Settlement.ruling(self, at: Size) -> read Ruling { @rulings[at] }
 
 // The top of the old drive remains even if nothing is left in it.
 pub fn Settlement.has_part_in(self, at: Size, home: Home) -> Bool {

@@ -1,10 +1,11 @@
 // Everything that's known before a split is planned.
 import ./claims { Ask, Claim, Team }
 import ./entitlement
+import ./estate { Estate, Origin }
 import ./handover { Holding }
 import ./names
 import ./routes { Route, Trees }
-import ./settlement { Settlement }
+import ./settlement { Ruling, Settlement }
 import ./steps { Home, Side, Spot }
 import ./tree { Entry, Tree }
 
@@ -27,15 +28,13 @@ pub fn Link.as_reference(self) -> (Team, Text)? {
   (team, parts[2..].join("/"))
 }
 
-// An entry of one of the holdings, or else of the drive.
-pub data Origin { holding: Size?, at: Size }
-
 pub type Survey {
   pub readonly drive: Tree,
   pub readonly teams: Tree,
   pub readonly submitted: List<Claim>,
   pub readonly settled: Settlement,
   pub readonly holdings: List<Holding>,  // There are none unless late claims are to be settled.
+  estate: Estate?,  // Nor is there this.
   pub readonly kept: List<Entry>,  // The teams' hard links, but for those that are handed over.
   // The teams' links are here too, as they may lead to what moves now.
   pub readonly links: Map<Spot, Link>,
@@ -66,7 +65,8 @@ pub fn Survey.new(
   })
 
   settled = settlement.settle(drive, kept, submitted)
-  Survey { drive, teams, submitted, settled, holdings, kept, links }
+  whole: Estate? = if is_late { Estate(drive, holdings, submitted) } else { none }
+  Survey { drive, teams, submitted, settled, holdings, estate: whole, kept, links }
 }
 
 fn find_links(trees: Trees, side: Side, within: Tree) -> List<Link> {
@@ -82,13 +82,46 @@ pub fn Survey.teams_asking(self, ask: Ask) -> Set<Team> {
   Set.of(@submitted.filter(each => each.ask == ask).map(each => each.team))
 }
 
+// Returns all that can be copied or referred to. A lone `at`, below, is a position in it.
+pub fn Survey.scope(self) -> read Tree {
+  if @estate is some(whole) { whole.tree } else { @drive }
+}
+
+pub fn Survey.ruling(self, at: Size) -> read Ruling {
+  if @estate is some(whole) { return whole.rulings[at] }
+  @settled.ruling(at)
+}
+
+pub fn Survey.origins(self, at: Size) -> List<Origin> {
+  if @estate is some(whole) { whole.origins[at] } else { [Origin { holding: none, at }] }
+}
+
+// Whether claims are settled on what has moved from this path.
+pub fn Survey.is_settled_late(self, at: Size) -> Bool {
+  @estate is some(whole) and not whole.clashing[at]
+}
+
+// A team gets no copy of what it holds and keeps, and no reference to it.
+fn Survey.is_on_offer(self, at: Size, team: Str) -> Bool {
+  whole = @estate else return true
+  origins = whole.origins[at]
+  if origins[0].holding is none { return true }
+  not whole.clashing[at] and not origins.any(origin => {
+    @source(origin) == :owned(team) and @home(origin) == :owned(team)
+  })
+}
+
 // A pipe, a socket or a device has no contents to copy, so it's referred to instead.
 pub fn Survey.is_copied(self, at: Size, team: Str) -> Bool {
-  @settled.wants_copy(at, team) and @drive.entries[at].kind is not :special
+  @ruling(at).copiers.has(team)
+    and @scope().entries[at].kind is not :special
+    and @is_on_offer(at, team)
 }
 
 pub fn Survey.is_referred_to(self, at: Size, team: Str) -> Bool {
-  @settled.wants_reference(at, team) or (@settled.wants_copy(at, team) and not @is_copied(at, team))
+  is_asked_for = @ruling(at).referrers.has(team)
+    or (@ruling(at).copiers.has(team) and @scope().entries[at].kind is :special)
+  is_asked_for and @is_on_offer(at, team)
 }
 
 // Whether a team's home already has something for this path of the drive's.
@@ -115,7 +148,7 @@ pub fn Survey.stays(self, holding: Holding, at: Size) -> Bool {
 }
 
 pub fn Survey.entry(self, spot: Spot) -> read Entry {
-  @tree(spot.side).entries[@tree(spot.side).find(spot.path) else panic("it was scanned")]
+  @tree(spot.side).entries[@tree(spot.side).position(spot.path)]
 }
 
 pub fn Survey.absolute(self, spot: Spot) -> Text { names.join(@tree(spot.side).root, spot.path) }

@@ -77,6 +77,8 @@ fn fits(entries: [Entry], at: Size) -> Bool {
 
 pub fn Tree.find(self, path: Str) -> Size? { @positions.get(path) }
 
+pub fn Tree.position(self, path: Str) -> Size { @find(path) else panic("the path is in the tree") }
+
 pub fn Tree.kind_of(self, path: Str) -> Kind? { @entries[try @find(path)].kind }
 
 pub fn Tree.ends(self) -> List<Size> { @entries.map(entry => entry.end) }
@@ -97,7 +99,7 @@ pub fn Tree.covered_by(self, paths: Set<Text>) -> List<Bool> {
 
 // Returns one of the folders as a tree of its own.
 pub fn Tree.branch(self, folder: Str) -> Tree {
-  top = @find(folder) else panic("the folder is in the tree")
+  top = @position(folder)
   entries = @entries[top..@entries[top].end].map(entry => Entry {
     ..entry,
     path: names.below(entry.path, folder) else panic("a folder covers its contents"),
@@ -106,6 +108,34 @@ pub fn Tree.branch(self, folder: Str) -> Tree {
   })
 
   Tree.of(names.join(@root, folder), entries) else panic("a folder is laid out as its tree is")
+}
+
+// Lays entries out as a scan would. Of those with one path the first is kept, and one that has no
+// folder to be in is left out. The top has to be among them.
+pub fn assemble(root: Str, take loose: List<Entry>) -> Tree {
+  loose.sort_by(entry => system.raw_name_bytes(entry.path).replace("/", [0]))
+  var entries = List<Entry>(), current: Size = 0
+  for entry in take loose {
+    if entries.last() is some(previous) {
+      if previous.path == entry.path { continue }
+      while current > 0 and names.below(entry.path, entries[current].path) is none {
+        current = entries[current].parent
+      }
+
+      if not names.is_directly_in(entry.path, entries[current].path) { continue }
+    }
+
+    parent = current
+    if entry.kind is :folder { current = entries.size }
+    entries.push(Entry { ..entry, parent, end: entries.size + 1 })
+  }
+
+  for at in reverse 1..entries.size {
+    parent = entries[at].parent
+    entries[parent].end = max(entries[parent].end, entries[at].end)
+  }
+
+  Tree.of(root, entries) else panic("sorted paths are laid out as a tree")
 }
 
 // Fails if any folder can't be read, since what's in it could be anyone's.

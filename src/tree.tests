@@ -1,5 +1,6 @@
 import file_details
 import io
+import random
 import system { FakeDisk }
 
 with Fs, Disk, FileInfo, FileControl = FakeDisk.new()
@@ -37,4 +38,15 @@ test "entries that aren't laid out as a tree are refused" {
   }
 
   expect Tree.of("/here/drive", entries) is none
+}
+
+test "entries in any order are assembled as they were scanned" (seed: u32) {
+  for name in ["a/b/c", "a/b.txt", "a b", "a-/f", "ab", "é", system.decode_file_name([0x80])] {
+    io.Folder.open_or_create("drive").make_folders(name)
+  }
+
+  scanned = scan(io.Folder.open_to_read("drive"), "/here/drive").entries
+  var rng = random.new(seed), loose = scanned + scanned + [Entry { ..scanned[1], path: "a/no/f" }]
+  rng.shuffle(edit loose)
+  expect assemble("/here/drive", loose).entries == scanned
 }
