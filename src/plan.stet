@@ -7,6 +7,7 @@ import ./late { Misses }
 import ./links { View }
 import ./names
 import ./privacy { Exposure }
+import ./referrals { Reference, Referrals }
 import ./steps { Home, Repointing, Spot, Step }
 import ./survey { Link, Survey }
 import ./tree { Entry }
@@ -49,9 +50,6 @@ pub type Plan {
 // and wanted for itself.
 data Need { folder: Size, origin: Origin, is_bare: Bool }
 
-// A link from an earlier split. It stands for the drive's entry at `top`, and leads into `home`.
-data Reference { top: Size, home: Home }
-
 pub fn make(survey: Survey) -> Plan {
   claim moves_only_what_is_settled(result.steps, survey)
   claim moves_every_settled_file(result.steps, survey)
@@ -61,7 +59,7 @@ pub fn make(survey: Survey) -> Plan {
   plan.add_moves(survey)
   for holding in survey.holdings { plan.add_handovers(survey, holding) }
   copiers = survey.teams_asking(:to_copy)
-  earlier = find_earlier_references(survey)
+  earlier = referrals.find_earlier(survey)
   referrers = survey.teams_asking(:to_refer).union(copiers).union(Set.of(earlier.keys()))
   for team in referrers { plan.add_references(survey, team, earlier.get(team) else []) }
   for team in copiers { plan.add_copies(survey, team) }
@@ -244,84 +242,41 @@ fn Plan.link_text(self, survey: Survey, link: Link, home: Home) -> Text {
   View { survey, home, replaced_links: @replaced_links }.text_for(link)
 }
 
-// Returns each team's references from earlier splits, for paths that are in the drive now.
-fn find_earlier_references(survey: Survey) -> Map<Team, List<Reference>> {
-  var found = Map<Team, List<Reference>>()
-  for _, link in survey.links {
-    (team, path) = link.as_reference() else continue
-    top = survey.drive.find(path) else continue
-    if link.text == links.reference_text(survey, team, path, :old_drive) {
-      found.get_or_insert(team, []).push(Reference { top, home: :old_drive })
-    } else if moved_home_behind(survey, link, path) is some(home) {
-      found.get_or_insert(team, []).push(Reference { top, home })
-    }
-  }
-
-  found
-}
-
-// Returns the home that the link leads into, if it leads to what has moved from this path.
-fn moved_home_behind(survey: Survey, link: Link, path: Str) -> Home? {
-  target = survey.teams.entries[try survey.target_in_teams(link)].path
-  home = Home.owned(try steps.owner_of(target))
-  if target == home.spot(path).path { home } else { none }
-}
-
 // A branch that ends up in one place gets one link. Any other gets a folder of links to its parts.
-// An `earlier` link to the drive counts whether or not it's still claimed, or a part could be cut
-// off. One to a moved branch stays as it is, so nothing can be made at or below it.
 fn Plan.add_references(edit self, survey: Survey, team: Team, earlier: [Reference]) {
   home = Home.references(team)
-  entries = survey.drive.entries
-  var wanted = List.filled_by(
-    entries.size,
-    at => survey.is_referred_to(survey.scope().position(entries[at].path), team),
-  )
-  for reference in earlier {
-    top = reference.top
-    if leaves_something_out(survey, team, reference) {
-      @partial_references[home.spot(entries[top].path)] = top
-    }
-
-    for inside in top..entries[top].end { wanted[inside] = reference.home is :old_drive }
-  }
-
-  destinations: List<Home?> = List.filled_by(entries.size, at => {
-    if at == 0 or not wanted[at] { return none }
-    if survey.has_folder(home, entries[at].path) { none } else { survey.settled.home(at) }
+  entries = survey.scope().entries
+  wanted = Referrals(survey, team, earlier)
+  for top in wanted.partial { @partial_references[home.spot(entries[top].path)] = top }
+  linkable: List<Home?> = List.filled_by(entries.size, at => {
+    destination = try wanted.destinations[at]
+    is_folder =
+      at == 0 or (entries[at].kind is :folder and survey.has_folder(home, entries[at].path))
+    if is_folder { none } else { destination }
   })
 
-  tops = Set.of(branches.largest_uniform(survey.drive.ends(), destinations))
-  var at = 0
+  tops = Set.of(branches.largest_uniform(survey.scope().ends(), linkable))
+  var needs = List<Need>(), at = 0
   while at < entries.size {
-    entry = entries[at]
-    if tops.has(at) {
-      if not survey.has(home, entry.path) { @add_reference(survey, at, team) }
-      at = entry.end
-    } else {
-      if wanted[at] { @provide_folder(survey, home, :old_drive, entry.path) }
-      at += 1
+    if wanted.destinations[at] is some(destination) {
+      origins = survey.origins(at)
+      origin = origins.first_where(each => survey.home(each) == destination) else origins[0]
+      path = entries[at].path
+      if not tops.has(at) {
+        needs.push(Need { folder: at, origin: origins[0], is_bare: true })
+      } else if not survey.has(home, path) {
+        needs.push(Need { folder: entries[at].parent, origin, is_bare: false })
+        text = links.reference_text(survey, team, path, destination)
+        @links_and_copies.push(:refer(survey.source(origin), path, team, text))
+      } else if referrals.is_obstructed(survey, team, at, destination) {
+        @obstacles.push(:taken(home.spot(path).path))
+      }
     }
-  }
-}
 
-// Whether a reference to a moved branch won't lead to all that its team asks for at or below it.
-fn leaves_something_out(survey: Survey, team: Team, reference: Reference) -> Bool {
-  if reference.home is :old_drive { return false }
-  for at in reference.top..survey.drive.entries[reference.top].end {
-    is_wanted = survey.drive.is_material(at)
-      and survey.is_referred_to(survey.scope().position(survey.drive.entries[at].path), team)
-    if is_wanted and survey.settled.home(at) != reference.home { return true }
+    at = if tops.has(at) { entries[at].end } else { at + 1 }
   }
 
-  false
-}
-
-fn Plan.add_reference(edit self, survey: Survey, at: Size, team: Team) {
-  entry = survey.drive.entries[at]
-  @provide_folder(survey, :references(team), :old_drive, names.parent(entry.path))
-  text = links.reference_text(survey, team, entry.path, survey.settled.home(at))
-  @links_and_copies.push(:refer(:old_drive, entry.path, team, text))
+  @provide_folders(survey, home, needs)
 }
 
 // A copy that's already there is the team's to change, so it's never made again.
@@ -399,9 +354,8 @@ fn Plan.provides(self, at: Str) -> Bool { @seen_folders.has(at) or @carried.has(
 // An earlier split's link to a branch makes way for a folder, if the branch is now to be divided.
 fn Plan.replace_reference(edit self, survey: Survey, team: Team, path: Str) {
   spot = Home.references(team).spot(path)
-  text = links.reference_text(survey, team, path, :old_drive)
-  if survey.teams.kind_of(spot.path) == :link(text) {
-    @folders.push(:remove_link(spot.path, text))
+  if survey.links.get(spot) is some(link) and referrals.home_behind(survey, link) is not none {
+    @folders.push(:remove_link(spot.path, link.text))
     @replaced_links.add(survey.absolute(spot))
   }
 }

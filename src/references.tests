@@ -2,7 +2,7 @@
 import file_details
 import io
 import server/scenarios { run_command }
-import ./helpers { apply, contents, make, submit, with_drive }
+import ./helpers { apply, apply_late, contents, make, submit, with_drive }
 
 test "a branch that stays together gets one link, wherever it ends up" with scenarios {
   with_drive(["a/f", "b/f"], ["web: own a", "pay: refer ."], () => {
@@ -130,5 +130,58 @@ test "a reference to a moved link still says if the folder behind that is divide
     start = "partial   web/references/l (in the teams' folder) leads to only a part of"
     expect apply().filter(line => line.starts_with(start))
       == ["{start} p/, which is divided", "{start} l, which is divided"]
+  })
+}
+
+test "a late reference is one link if its branch ends up together" with scenarios {
+  with_drive(["b/y"], ["ops: refer b", "pay: own b", "web: refer ."], () => {
+    make("teams", ["ops/owned/b/x", "ops/owned/c/x", "web/owned/c/y"])
+    _ = apply_late()
+    expect contents("teams/ops/references") == ["b -> ../../pay/owned/b"]
+    expect contents("teams/web/references")
+      == ["b -> ../../pay/owned/b", "c/x -> ../../../ops/owned/c/x"]
+  })
+}
+
+test "a reference follows a handover, claimed or not, and leads to all that it did" with scenarios {
+  with_drive(["b/c/z", "b/x", "b/y"], ["ops: own b", "web: refer b"], () => {
+    _ = apply()
+    submit(["ops: release b", "pay: own b"])
+    _ = apply_late()
+    expect contents("teams/web/references") == ["b -> ../../pay/owned/b"]
+
+    make(".", ["{each("drive", "teams/art/owned")}/b/{each("y", "y/f", "other")}"])
+    submit(["pay: release b", "web: own b/x"])
+    expect not apply_late().any(line => line.starts_with("partial"))
+    expect contents("teams/web/references/b")
+      == ["c -> ../../../pay/owned/b/c", "x -> ../../owned/b/x", "y -> ../../../pay/owned/b/y"]
+  })
+}
+
+test "one that leaves out something that's asked for becomes a folder of links" with scenarios {
+  with_drive(["b/y"], ["web: refer b"], () => {
+    target = each("../../ops/owned/b", "../../../drive/b")
+    make("teams", ["ops/owned/b/x", "web/references/b -> {target}"])
+    expect apply_late().first_items(3)
+      == ["refer     b/x for web", "refer     b/y for web", "unclaimed b/"]
+    expect contents("teams/web/references/b")
+      == ["x -> ../../../ops/owned/b/x", "y -> ../../../../drive/b/y"]
+  })
+}
+
+test "it stays, and is partial, if all that it leaves out has a name in common" with scenarios {
+  after_b_has_moved(() => {
+    make("drive", ["b/x"])
+    submit(["web: refer b"])
+    expect apply_late() == [partial_b, "unclaimed b/", "unclaimed c"]
+  })
+}
+
+test "whatever else has a late reference's place is in the way" with scenarios {
+  with_drive([], ["web: refer f"], () => {
+    make("teams", ["ops/owned/f", "web/references/f{each("", "/", " -> ../../../drive/f")}"])
+    outcome = run_command("apply drive claims teams --late")
+    expect outcome.exit_code == 1
+    expect outcome.stdout.ends_with("web/references/f is in the way, in the teams' folder\n")
   })
 }

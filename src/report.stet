@@ -51,7 +51,7 @@ fn describe_unmended_links(survey: Survey, planned: Plan) -> Text {
     // A reference to a moved link can leave out a part of two different things.
     divided = [
       divided_folder_behind(survey, planned, link),
-      planned.partial_references.get(link.spot).map(at => show_entry(survey.drive, at)),
+      planned.partial_references.get(link.spot).map(at => show_entry(survey.scope(), at)),
     ]
     for folder in Set.of(divided.filter_map(each => each)) {
       text.add(line("partial", "{shown} leads to only a part of {folder}, which is divided"))
