@@ -1,7 +1,7 @@
 // Claims on what an earlier split has moved, through the real main.
 import file_details
 import server/scenarios { run_command }
-import ./helpers { apply, make, submit, with_drive }
+import ./helpers { apply, apply_late, make, submit, with_drive }
 
 test "a claim on a partly moved branch is told that it gets less" with scenarios {
   with_drive(["b/x", "b/y"], ["ops: own b/x", "pay: refer b"], () => {
@@ -103,4 +103,69 @@ test "a release is never late, and nor is the part that it takes out of a claim"
       expect apply() == []
     },
   )
+}
+
+test "a late team gets its copy at once, and the original once that's given up" with scenarios {
+  first: List<Str> = ["ops: own .", "ops: release d", "web: refer b"]
+  with_drive(["b/x", "b/y", "c/z", "d"], first, () => {
+    expect apply()
+      == ["move      b/ to ops", "move      c/ to ops", "refer     b/ for web", "unclaimed d"]
+
+    second = first + ["pay: own b/x", "pay: copy c"]
+    still_late = "late      pay.claims:1: b/x has already moved to ops"
+    submit(second)
+    expect apply_late() == ["copy      c/ to pay", "unclaimed d", still_late]
+
+    submit(second + ["ops: release b/x"])
+    expect apply() == ["unclaimed d", still_late]
+    expect apply_late() == [
+      "hand      b/x from ops to pay",
+      "refer     b/x for web",
+      "refer     b/y for web",
+      "unclaimed d",
+    ]
+    expect run_command("plan drive claims teams").stdout == "unclaimed d\n"
+  })
+}
+
+test "claims stay late if they tie, or the holder says nothing" with scenarios {
+  submitted: List<Str> = [
+    "ops: refer a", "ops: release b", "pay: own a", "pay: own b", "pay: own c", "web: own b",
+  ]
+  with_drive(["z"], submitted, () => {
+    make("teams/ops/owned", ["a/f", "b/f", "c/f"])
+    expect apply_late() == [
+      "hand      a/ from ops to pay",
+      "refer     a/ for ops",
+      "unclaimed z",
+      "late      pay.claims:2: b has already moved to ops",
+      "late      pay.claims:3: c has already moved to ops",
+      "late      web.claims:1: b has already moved to ops",
+    ]
+  })
+}
+
+test "a branch that has partly moved is settled in one split" with scenarios {
+  submitted: List<Str> = ["ops: release b", "pay: own b/x", "pay: own b/y", "web: copy b"]
+  with_drive(["b/y", "b/z"], submitted, () => {
+    make("teams/ops/owned", ["b/w", "b/x"])
+    expect apply_late() == [
+      "move      b/y to pay",
+      "hand      b/x from ops to pay",
+      "copy      b/ to web",
+      "unclaimed b/z",
+    ]
+  })
+}
+
+test "a claim stays late for a file whose path two teams have" with scenarios {
+  with_drive(["c"], ["web: refer b"], () => {
+    make("teams", ["ops/owned/b/x", "pay/owned/b/x", "pay/owned/b/y"])
+    expect apply_late() == [
+      "refer     b/y for web",
+      "unclaimed c",
+      "late      web.claims:1: part of b has already moved to ops",
+      "late      web.claims:1: part of b has already moved to pay",
+    ]
+  })
 }

@@ -5,6 +5,7 @@ import io
 import system
 import ./access
 import ./claims
+import ./forecast
 import ./journal
 import ./names
 import ./plan { Plan }
@@ -63,6 +64,10 @@ fn show_plan(opened: Site, folders: Folders) -> Plan {
   survey = Survey(drive, teams, submitted, folders.late)
   var planned = plan.make(survey)
   planned.obstacles.append(access.find_obstacles(opened, survey, planned.steps))
+  if folders.late and not planned.steps.is_empty() {
+    planned.late = plan.find_late(forecast.survey_after(survey, planned.steps))
+  }
+
   io.write_stdout(report.describe(survey, planned))
   if not planned.obstacles.is_empty() { fail Blocked {} }
   planned

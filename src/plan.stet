@@ -68,6 +68,12 @@ pub fn make(survey: Survey) -> Plan {
   plan
 }
 
+pub fn find_late(survey: Survey) -> List<Late> {
+  var plan = Plan {}
+  plan.check_claims(survey)
+  plan.late
+}
+
 // A move takes along everything below its path, so all of that has to be its team's alone.
 spec fn moves_only_what_is_settled(planned: [Step], survey: Survey) -> Bool {
   every step in planned {

@@ -162,8 +162,7 @@ test "one that leaves out something that's asked for becomes a folder of links" 
   with_drive(["b/y"], ["web: refer b"], () => {
     target = each("../../ops/owned/b", "../../../drive/b")
     make("teams", ["ops/owned/b/x", "web/references/b -> {target}"])
-    expect apply_late().first_items(3)
-      == ["refer     b/x for web", "refer     b/y for web", "unclaimed b/"]
+    expect apply_late() == ["refer     b/x for web", "refer     b/y for web", "unclaimed b/"]
     expect contents("teams/web/references/b")
       == ["x -> ../../../ops/owned/b/x", "y -> ../../../../drive/b/y"]
   })

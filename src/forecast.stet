@@ -1,0 +1,65 @@
+// Works out what a scan would find once a split's steps had been taken.
+import ./steps { Home, Side, Spot, Step }
+import ./survey { Survey }
+import ./tree { Entry, Kind }
+
+// The entries of each side, in no order. Only their paths and kinds are foreseen.
+data Forecast { drive: List<Entry> = [], teams: List<Entry> = [] }
+
+// Returns enough of the survey that a plain `plan` would then make to tell which claims are late.
+pub fn survey_after(survey: Survey, planned: [Step]) -> Survey {
+  var forecast = Forecast {}, moved = Map<Spot, Spot>(), removed = Set<Spot>()
+
+  // What's made comes first, so that a repointed link takes the place of the one that was scanned.
+  for step in planned {
+    match step {
+      :make_team_folder(at) | :mirror_folder(_, _, at) => forecast.add(in_teams(at), :folder)
+      :move(source, path, team) => moved[source.spot(path)] = Home.owned(team).spot(path)
+      :copy_file(_, _, at) => forecast.add(in_teams(at), :file)
+      :copy_link(_, _, at, text) => forecast.add(in_teams(at), :link(text))
+      :refer(_, path, team, text) => forecast.add(Home.references(team).spot(path), :link(text))
+      :remove_link(at, _) => removed.add(in_teams(at))
+      :repoint(link) => forecast.add(link.spot, :link(link.to))
+      :remove_folder(folder) => removed.add(folder)
+      :sync | :set_mode(..) => {}
+    }
+  }
+
+  for side in Side.all {
+    forecast.add_scanned(side, survey.tree(side).entries, moved, removed)
+  }
+
+  drive = tree.assemble(survey.drive.root, take forecast.drive)
+  teams = tree.assemble(survey.teams.root, take forecast.teams)
+  Survey(drive, teams, survey.submitted, is_late: false)
+}
+
+fn Forecast.add_scanned(
+  edit self,
+  side: Side,
+  entries: [Entry],
+  moved: Map<Spot, Spot>,
+  removed: Set<Spot>,
+) {
+  var at = 0
+  while at < entries.size {
+    top = Spot { side, path: entries[at].path }
+    if moved.get(top) is some(place) {
+      for entry in entries[at..entries[at].end] {
+        @add(in_teams(place.path + entry.path.trim_prefix(top.path)), entry.kind)
+      }
+
+      at = entries[at].end
+    } else {
+      if not removed.has(top) { @add(top, entries[at].kind) }
+      at += 1
+    }
+  }
+}
+
+fn Forecast.add(edit self, spot: Spot, take kind: Kind) {
+  edit entries = if spot.side is :drive { @drive } else { @teams }
+  entries.push(Entry { path: spot.path, kind, mode: 0, shared_inode: none, parent: 0, end: 0 })
+}
+
+fn in_teams(path: Str) -> Spot { Spot { side: :teams, path } }
