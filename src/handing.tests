@@ -141,3 +141,11 @@ test "it's still disputed with the holder if another team claims it" with scenar
     ]
   })
 }
+
+test "a team's file is in the way of a folder that it wins, as without --late" with scenarios {
+  with_drive(["b/x"], ["ops: own b", "ops: release b/x"], () => {
+    make("teams", ["ops/owned/b"])
+    outcome = run_command("apply drive claims teams --late")
+    expect outcome.exit_code == 1 and outcome == run_command("apply drive claims teams")
+  })
+}

@@ -133,9 +133,12 @@ pub fn Survey.has_folder(self, home: Home, path: Str) -> Bool {
   @teams.kind_of(home.spot(path).path) is some(:folder)
 }
 
-// Whether anything that's in an owned folder, at or below this path, ends up in `home`.
+// Whether any holder's folder of this path, or a part of one, ends up in `home`.
 pub fn Survey.has_held_part_in(self, path: Str, home: Home) -> Bool {
-  @holdings.any(holding => holding.tree.find(path) is some(at) and holding.has_part_in(at, home))
+  @holdings.any(holding => {
+    holding.tree.kind_of(path) is some(:folder)
+      and holding.has_part_in(holding.tree.position(path), home)
+  })
 }
 
 // Whether the holder still has its entry after the split. TEAM/owned stays even if it's emptied.
