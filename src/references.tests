@@ -184,3 +184,12 @@ test "whatever else has a late reference's place is in the way" with scenarios {
     expect outcome.stdout.ends_with("web/references/f is in the way, in the teams' folder\n")
   })
 }
+
+test "a reference to an empty folder makes way for links to what's held at its path"
+    with scenarios {
+  with_drive(["b/"], ["web: refer b"], () => {
+    target = each("../../pay/owned/b", "../../../drive/b")
+    make("teams", ["ops/owned/b/x", "pay/owned/b/", "web/references/b -> {target}"])
+    expect apply_late() == ["refer     b/x for web", "unclaimed b/"]
+  })
+}

@@ -76,6 +76,7 @@ fn Referrals.allow_for(edit self, survey: Survey, team: Team, reference: Referen
 
   if is_replaced {
     @keep_all_in_reach(survey, reference)
+    @destinations[top] = none  // It becomes a folder, even if all that's in it ends up together.
   } else {
     for at in top..end { @destinations[at] = none }
   }
