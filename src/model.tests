@@ -48,7 +48,7 @@ fn any_branch(edit rng: Rng, paths: [Text]) -> Text {
   if depth == 0 { "." } else { names[..depth].join("/") }
 }
 
-fn any_items(edit rng: Rng) -> List<Text> {
+pub fn any_items(edit rng: Rng) -> List<Text> {
   var paths = List<Text>(), link_paths = List<Text>()
   for _ in 0..20 {
     path = List.filled_by(1 + rng.below(3), _ => any_name(edit rng)).join("/")
@@ -90,7 +90,7 @@ fn any_tangle(edit rng: Rng) -> List<Text> {
 
 pub fn path_of(item: Str) -> Str { item.cut_text(" -> ").0.trim_suffix("/") }
 
-fn any_wishes(edit rng: Rng, paths: [Text]) -> List<Wish> {
+pub fn any_wishes(edit rng: Rng, paths: [Text]) -> List<Wish> {
   List.filled_by(rng.below(9), _ => {
     word = [Word.owns, :owns, :owns, :copies, :refers, :releases][rng.below(6)]
     Wish { party: Party.all[rng.below(3)], word, path: any_branch(edit rng, paths) }
@@ -162,7 +162,7 @@ fn link_some_files(edit rng: Rng, items: [Text]) -> Map<Text, Text> {
 }
 
 // Follows links, as a user would.
-fn read_through(path: Str) -> Text? {
+pub fn read_through(path: Str) -> Text? {
   io.read_text(system.any_path(path)) catch io.Error {
     reason: :missing | :is_folder | :not_folder | :invalid,
     ..,

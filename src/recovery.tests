@@ -162,3 +162,37 @@ test "a journal that's damaged, or another user's, isn't followed" with scenario
     expect io.exists("drive/b/f")
   })
 }
+
+test "whatever fails in a handover, applying again finishes it, even without --late"
+    with scenarios {
+  set_time_limit(120s)
+  claimed: List<Str> = ["ops: copy b", "ops: own b/c/y", "pay: own b"]
+  helpers.with_drive(["b/f"], claimed, () => {
+    make("teams/ops/owned", ["b/c/x", "b/c/y", "b/link -> c/y"])
+    make("teams", ["web/references/b -> ../../ops/owned/b"])
+    first = simulate(() => run_command("{apply_command} --late"))
+    here = io.Folder.open_to_read("teams")
+    expect ["ops", "pay"].count(team => here.exists("{team}/owned/b/c/x")) == 1
+
+    if first.exit_code != 0 {
+      has_begun = here.exists(".divide/journal")
+      expect run_command(if has_begun { apply_command } else { "{apply_command} --late" }).exit_code
+        == 0
+    }
+
+    power_loss()
+    expect contents("drive") == []
+      and contents("teams") == [
+        "ops/copies/b/c/x",
+        "ops/copies/b/f",
+        "ops/copies/b/link -> ../../owned/b/c/y",
+        "ops/owned/b/c/y",
+        "pay/owned/b/c/x",
+        "pay/owned/b/f",
+        "pay/owned/b/link -> ../../../ops/owned/b/c/y",
+        "web/references/b/c/x -> ../../../../pay/owned/b/c/x",
+        "web/references/b/c/y -> ../../../../ops/owned/b/c/y",
+        "web/references/b/link -> ../../../pay/owned/b/link",
+      ]
+  })
+}
