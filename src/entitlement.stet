@@ -21,8 +21,24 @@ pub spec fn has_best_claim(team: Team, path: Str, submitted: [Claim]) -> Bool {
   }
 }
 
+// Whether the team has a claim that covers the path, and its most specific one isn't to own it.
+pub spec fn gives_up(team: Team, path: Str, submitted: [Claim]) -> Bool {
+  opaque
+  has_spoken = any asked in submitted { asked.team == team and covers(asked.path, path) }
+  has_spoken and every asked in submitted {
+    not (asked.team == team and asks_to_own(asked, path, submitted))
+  }
+}
+
+// Whether the holder gives the path up, and the team alone has the best claim to it.
+pub spec fn may_take_over(team: Team, holder: Team, path: Str, submitted: [Claim]) -> Bool {
+  opaque
+  gives_up(holder, path, submitted)
+    and every rival: Team { has_best_claim(rival, path, submitted) == (rival == team) }
+}
+
 // A lone contender owns the entry, and several are in dispute over it. For a claimed name of a file
-// with hard links, they're the teams that have, or have the best claim to, any of its names.
+// with hard links, they're the teams that keep, or have the best claim to, any of its names.
 pub spec fn is_contender(
   team: Team,
   entry: Entry,

@@ -1,6 +1,7 @@
 // Applies the claims to what's in the teams' owned folders, to decide what changes hands.
 import ./branches
 import ./claims { Claim, Team }
+import ./entitlement
 import ./names
 import ./settlement { Ruling }
 import ./steps { Home }
@@ -17,8 +18,19 @@ pub type Holding {
   parts: List<List<Home>> = [],  // The homes that get the entry's material, or keep it.
 }
 
+// An entry only has a receiver if its holder gives it up, and that team alone wins it.
+pub spec fn Holding.follows(self, submitted: [Claim]) -> Bool {
+  @receivers.size == @tree.entries.size and every at, entry in @tree.entries {
+    if @receivers[at] is some(team) {
+      entitlement.may_take_over(team, @holder, entry.path, submitted)
+    }
+  }
+}
+
 // Returns the holdings in the order of their holders' names.
 pub fn settle(drive: Tree, teams: Tree, submitted: [Claim]) -> List<Holding> {
+  claim every holding in result { holding.follows(submitted) }
+
   holders = teams.top_names().filter(team => {
     teams.kind_of(Home.owned(team).spot("").path) is some(:folder)
   })
@@ -57,6 +69,8 @@ fn find_clashes(drive: Tree, folders: [(Team, Tree)]) -> Set<Text> {
 }
 
 fn Holding.new(holder: Team, take folder: Tree, clashes: Set<Text>, submitted: [Claim]) -> Holding {
+  claim result.follows(submitted)
+
   rulings = settlement.rule_on_paths(folder, submitted)
   clashing = folder.covered_by(clashes)
   receivers: List<Team?> = List.filled_by(rulings.size, at => {
@@ -132,7 +146,14 @@ pub fn Holding.has_part_outside(self, at: Size, home: Home) -> Bool {
 // Returns the largest branches that have one receiver throughout. Those that are `fixed` in place
 // don't count, though what's in them may.
 pub fn Holding.movable(self, fixed: [Bool]) -> List<Size> {
-  require fixed.size == @receivers.size
+  require fixed.size == @receivers.size, fixed.size == @tree.entries.size
+
+  claim every top in result {
+    top < fixed.size
+      and @tree.entries[top].end <= fixed.size
+      and @receivers[top] is some(team)
+      and every inside in top..@tree.entries[top].end { @receivers[inside] == team }
+  }
 
   receivers = List.filled_by(fixed.size, at => if fixed[at] { none } else { @receivers[at] })
   branches.largest_uniform(@tree.ends(), receivers)

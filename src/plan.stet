@@ -1,6 +1,7 @@
 // Works out the steps of a split, and what would stand in their way. It touches no disk.
 import ./branches
 import ./claims { Claim, Team }
+import ./entitlement
 import ./estate { Origin }
 import ./handover { Holding }
 import ./late { Misses }
@@ -45,6 +46,7 @@ pub type Plan {
   tidying: List<Step> = [],
 }
   claim has_no_moves(@folders) and has_no_moves(@links_and_copies) and has_no_moves(@tidying)
+  claim has_no_moves(@inner_folders)
 
 // A folder of the survey's scope that's needed to hold something from `origin`, or else is bare,
 // and wanted for itself.
@@ -53,6 +55,7 @@ data Need { folder: Size, origin: Origin, is_bare: Bool }
 pub fn make(survey: Survey) -> Plan {
   claim moves_only_what_is_settled(result.steps, survey)
   claim moves_every_settled_file(result.steps, survey)
+  claim hands_over_only_what_is_given_up(result.steps, survey)
 
   var plan = Plan {}
   plan.check_claims(survey)
@@ -92,6 +95,26 @@ spec fn moves_every_settled_file(planned: [Step], survey: Survey) -> Bool {
         any step in planned {
           step is :move(:old_drive, path, team) and team == owner and names.covers(path, entry.path)
         }
+      }
+    }
+  }
+}
+
+// Nothing leaves a team's folder unless that team gives it up, and then only for the one that wins.
+spec fn hands_over_only_what_is_given_up(planned: [Step], survey: Survey) -> Bool {
+  every step in planned {
+    if step is :move(source, path, team) and source is not :old_drive {
+      is_agreed(source, path, team, survey)
+    }
+  }
+}
+
+spec fn is_agreed(source: Home, path: Str, team: Team, survey: Survey) -> Bool {
+  opaque
+  any holding in survey.holdings {
+    source == :owned(holding.holder) and every entry in holding.tree.entries {
+      if names.covers(path, entry.path) {
+        entitlement.may_take_over(team, holding.holder, entry.path, survey.submitted)
       }
     }
   }
@@ -192,6 +215,9 @@ fn Plan.make_room(edit self, survey: Survey, source: Home, branch: [Entry], team
 
 // A folder is merged into one that its receiver has, or gets from the drive or an earlier holder.
 fn Plan.add_handovers(edit self, survey: Survey, holding: Holding) {
+  proved require any each in survey.holdings { identical(each, holding) }
+  claim if are_handovers(old @handovers, survey) { are_handovers(@handovers, survey) }
+
   entries = holding.tree.entries
   tops = holding.movable(List.filled_by(entries.size, at => {
     home = Home.owned(holding.receivers[at] else return true)
@@ -201,6 +227,13 @@ fn Plan.add_handovers(edit self, survey: Survey, holding: Holding) {
   }))
 
   moves = tops.map(top => Step.move(holding.source(), entries[top].path, holding.receiver(top)))
+  prove every top in tops {
+    holding.receivers[top] is some(team)
+      and is_agreed(holding.source(), entries[top].path, team, survey)
+  } by {
+    branch_is_agreed(survey, holding, top)
+  }
+
   @add_held_folder_changes(survey, holding, Set.of(tops))
   @handovers = followed_by(@handovers, followed_by(replace(edit @inner_folders, []), moves))
 }
@@ -381,7 +414,7 @@ fn Plan.needs_folder(edit self, survey: Survey, at: Str) -> Bool {
 fn Plan.order_steps(edit self) {
   claim every step in @moves { @steps.has(step) }
   claim every step in @steps {
-    if step is :move(..) { @moves.has(step) }
+    if step is :move(..) { @moves.has(step) or @handovers.has(step) }
   }
 
   filling = followed_by(@moves, @handovers) + @links_and_copies

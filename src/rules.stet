@@ -28,6 +28,12 @@ pub spec fn contends(team: Team, bids: [Bid]) -> Bool {
   }
 }
 
+// Whether the team has a last word on the path, and it's anything but a claim to own it.
+pub spec fn yields(team: Team, bids: [Bid]) -> Bool {
+  has_spoken = any bid in bids { bid.team == team }
+  has_spoken and every bid in bids { not (bid.team == team and seeks_to_own(bid, bids)) }
+}
+
 // Returns the bids that ask for this, and that their own teams haven't overridden.
 pub fn standing(bids: [Bid], ask: Ask) -> List<Bid> {
   claim every bid in result { bids.has(bid) and bid.ask == ask and stands(bid, bids) }
@@ -70,8 +76,9 @@ pub fn successful(bids: [Bid]) -> List<Bid> {
     + standing(bids, :to_refer)
 }
 
-// Returns the teams whose last word on the path is anything but a claim to own it.
 pub fn yielders(bids: [Bid]) -> Set<Team> {
+  claim every team: Team { result.has(team) == yields(team, bids) }
+
   seekers = Set.of(standing(bids, :to_own).map(bid => bid.team))
   Set.of(bids.map(bid => bid.team)).difference(seekers)
 }

@@ -63,9 +63,15 @@ spec fn Ruling.names_contenders(
   }
 }
 
-spec fn Ruling.names_best_claimants(self, path: Str, submitted: [Claim]) -> Bool {
+pub spec fn Ruling.names_best_claimants(self, path: Str, submitted: [Claim]) -> Bool {
   @verdict.is_proper() and every team: Team {
     @verdict.involves(team) == has_best_claim(team, path, submitted)
+  }
+}
+
+pub spec fn Ruling.names_yielders(self, path: Str, submitted: [Claim]) -> Bool {
+  every team: Team {
+    @yielders.has(team) == entitlement.gives_up(team, path, submitted)
   }
 }
 
@@ -74,6 +80,7 @@ pub fn rule_on_paths(drive: Tree, submitted: [Claim]) -> List<Frozen<Ruling>> {
   claim result.size == drive.entries.size
   claim every at in 0..result.size {
     result[at].names_best_claimants(drive.entries[at].path, submitted)
+      and result[at].names_yielders(drive.entries[at].path, submitted)
   } by {
     best_claims_win(result[at], drive.entries[at].path, submitted)
   }

@@ -40,6 +40,7 @@ pub type Survey {
   pub readonly links: Map<Spot, Link>,
 }
   claim @settled.follows(@drive, @kept, @submitted)
+  claim every holding in @holdings { holding.follows(@submitted) }
 
 pub spec fn Survey.entitles(self, team: Team, entry: Entry) -> Bool {
   opaque
@@ -54,6 +55,17 @@ pub fn Survey.new(
 ) -> Survey {
   claim if succeeds {
     identical((result.drive, result.teams, result.submitted), old (drive, teams, submitted))
+  }
+
+  // Without --late, nothing can be handed over, so every hard link that a team has is kept.
+  claim if succeeds and not is_late { result.holdings.is_empty() }
+  claim if succeeds {
+    every entry: Entry {
+      result.kept.has(entry)
+        == (result.teams.entries.has(entry)
+          and entry.shared_inode is not none
+          and not result.holdings.any(holding => holding.hands_over(entry.path)))
+    }
   }
 
   trees = Trees { drive, teams }

@@ -54,3 +54,32 @@ proof fn moves_are_right(moves: [Step], tops: [Size], survey: Survey) {
     )
   }
 }
+
+spec fn are_handovers(planned: [Step], survey: Survey) -> Bool {
+  every step in planned {
+    if step is :move(source, path, team) {
+      source is :owned(_) and is_agreed(source, path, team, survey)
+    }
+  }
+}
+
+proof fn branch_is_agreed(survey: Survey, holding: Holding, top: Size) {
+  require any each in survey.holdings { identical(each, holding) }
+  require top < holding.tree.entries.size, holding.tree.entries[top].end <= holding.receivers.size
+  require top < holding.receivers.size,
+    every inside in top..holding.tree.entries[top].end {
+      holding.receivers[inside] == holding.receivers[top]
+    }
+
+  claim if holding.receivers[top] is some(team) {
+    is_agreed(holding.source(), holding.tree.entries[top].path, team, survey)
+  }
+
+  entries = holding.tree.entries
+  prove holding.follows(survey.submitted)
+  prove every at in 0..entries.size {
+    names.covers(entries[top].path, entries[at].path) == (top <= at < entries[top].end)
+  } by {
+    tree.branch_is_range(entries, top, at)
+  }
+}

@@ -9,6 +9,7 @@ spec fn Ruling.is_decided(self) -> Bool {
   opaque
   @verdict.is_proper()
     and every team: Team { @verdict.involves(team) == rules.contends(team, @bids) }
+    and every team: Team { @yielders.has(team) == rules.yields(team, @bids) }
 }
 
 spec fn are_bids_on(bids: [Bid], path: Str, submitted: [Claim]) -> Bool {
@@ -68,6 +69,7 @@ proof fn bids_are_completed(
 proof fn best_claims_win(ruling: Ruling, path: Str, submitted: [Claim]) {
   require ruling.is_for(path, submitted)
   claim ruling.names_best_claimants(path, submitted)
+  claim ruling.names_yielders(path, submitted)
 
   prove every one in submitted {
     every other in submitted {
