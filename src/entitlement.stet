@@ -90,12 +90,6 @@ pub proof fn only_the_best_claim_entitles(
   claim every rival: Team {
     has_best_claim(rival, entry.path, submitted) == (rival == team)
   }
-
-  prove every rival: Team {
-    if has_best_claim(rival, entry.path, submitted) {
-      is_contender(rival, entry, drive, kept, submitted)
-    }
-  }
 }
 
 // No file goes to two teams under two names, in one split or in several.

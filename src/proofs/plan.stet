@@ -76,7 +76,6 @@ proof fn branch_is_agreed(survey: Survey, holding: Holding, top: Size) {
   }
 
   entries = holding.tree.entries
-  prove holding.follows(survey.submitted)
   prove every at in 0..entries.size {
     names.covers(entries[top].path, entries[at].path) == (top <= at < entries[top].end)
   } by {

@@ -41,6 +41,7 @@ proof fn bids_are_inherited(bids: [Bid], folder: Str, path: Str, submitted: [Cla
   prove every each in submitted {
     is_above(each.path, path) == names.covers(each.path, folder)
   } by {
+    // No path lies between an entry and its folder.
     names.covered_through_folder(each.path, folder, path)
   }
 }
@@ -136,7 +137,10 @@ proof fn reconciled_is_right(
   match by_path[at].verdict {
     :unclaimed => {}
     :owned(team) => { prove has_best_claim(team, path, submitted) }
-    :disputed(rivals) => { prove has_best_claim(rivals.keys()[0], path, submitted) }
+    :disputed(rivals) => {
+      // Any one of the rivals shows that the name is claimed.
+      prove has_best_claim(rivals.keys()[0], path, submitted)
+    }
   }
 }
 
