@@ -285,31 +285,32 @@ fn Plan.link_text(self, survey: Survey, link: Link, home: Home) -> Text {
 fn Plan.add_references(edit self, survey: Survey, team: Team, earlier: [Reference]) {
   home = Home.references(team)
   entries = survey.scope().entries
-  wanted = Referrals(survey, team, earlier)
-  for top in wanted.partial { @partial_references[home.spot(entries[top].path)] = top }
-  linkable: List<Home?> = List.filled_by(entries.size, at => {
-    destination = try wanted.destinations[at]
-    is_folder =
-      at == 0 or (entries[at].kind is :folder and survey.has_folder(home, entries[at].path))
-    if is_folder { none } else { destination }
-  })
+  var found = Referrals(survey, team, earlier)
+  for top in found.partial { @partial_references[home.spot(entries[top].path)] = top }
+  var destinations = take found.destinations
+  wanted = destinations.map(destination => destination is not none)
+  for at, entry in entries {
+    if wanted[at] and entry.kind is :folder and (at == 0 or survey.has_folder(home, entry.path)) {
+      destinations[at] = none
+    }
+  }
 
-  tops = Set.of(branches.largest_uniform(survey.scope().ends(), linkable))
+  tops = Set.of(branches.largest_uniform(survey.scope().ends(), destinations))
   var needs = List<Need>(), at = 0
   while at < entries.size {
-    if wanted.destinations[at] is some(destination) {
-      origins = survey.origins(at)
-      origin = origins.first_where(each => survey.home(each) == destination) else origins[0]
-      path = entries[at].path
-      if not tops.has(at) {
-        needs.push(Need { folder: at, origin: origins[0], is_bare: true })
-      } else if not survey.has(home, path) {
+    path = entries[at].path
+    if tops.has(at) and destinations[at] is some(destination) {
+      if not survey.has(home, path) {
+        origins = survey.origins(at)
+        origin = origins.first_where(each => survey.home(each) == destination) else origins[0]
         needs.push(Need { folder: entries[at].parent, origin, is_bare: false })
         text = links.reference_text(survey, team, path, destination)
         @links_and_copies.push(:refer(survey.source(origin), path, team, text))
       } else if referrals.is_obstructed(survey, team, at, destination) {
         @obstacles.push(:taken(home.spot(path).path))
       }
+    } else if wanted[at] {
+      needs.push(Need { folder: at, origin: survey.origins(at)[0], is_bare: true })
     }
 
     at = if tops.has(at) { entries[at].end } else { at + 1 }
