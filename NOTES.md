@@ -116,4 +116,6 @@ With `--late`:
 - If TEAMS/HOLDER keeps anyone out, nothing of the holder's is handed over or shared unless TEAMS,
   TEAMS/RECEIVER, or the owned, copies or references folder that gets it, is at least as strict. A
   new TEAMS/RECEIVER is still 0755, so make a stricter one by hand.
+- If a branch that a handover joins has gone while the split was interrupted, the split stops with
+  exit 3 until that folder is made by hand in the receiver's.
 - A blocked split's `late` lines are those that would be left if it went ahead.

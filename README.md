@@ -9,6 +9,8 @@ Build it with `stet build`, and put tmp/main on your PATH as `divide`.
     divide plan  DRIVE CLAIMS TEAMS    # shows what would happen
     divide apply DRIVE CLAIMS TEAMS    # shows it, and does it
 
+With `--late`, both also settle claims on what an earlier split has moved.
+
 ## An example
 
     mkdir -p drive/site drive/brand drive/budget drive/party claims teams
@@ -31,6 +33,20 @@ This prints:
 
 When the teams have agreed about the budget, change their claims and apply again.
 
+A week later, the press team asks for the brand, and design agrees to give it up:
+
+    printf 'own brand\ncopy site/index.html\n' > claims/press.claims
+    printf 'release brand\nown budget\nrefer site\n' > claims/design.claims
+    divide apply drive claims teams --late
+
+This prints:
+
+    hand      brand/ from design to press
+    repoint   web/owned/site/logo.svg (in the teams' folder) from ../../../design/owned/brand/logo.svg to ../../../press/owned/brand/logo.svg
+    copy      site/index.html to press
+    disputed  budget/ between design, web
+    unclaimed party/
+
 ## Claims
 CLAIMS has a file TEAM.claims for each team, with a claim on each line. A line that begins with `#`
 is a comment. A path starts from the top of the drive, which is `.`, and covers all that's below it.
@@ -41,6 +57,7 @@ Write an awkward name in quotes, as the report does, with `\"`, `\\` and `\xNN` 
 | `own PATH` | the original, if its claim wins | TEAMS/TEAM/owned/PATH |
 | `copy PATH` | a copy of its own | TEAMS/TEAM/copies/PATH |
 | `refer PATH` | a link to wherever the original ends up | TEAMS/TEAM/references/PATH |
+| `release PATH` | nothing, whatever its broader claims ask for | |
 
 For each file, a team's most specific claim says what that team wants. Of the teams that want to
 own it, the most specific claim wins, and a tie is a dispute.
@@ -48,23 +65,40 @@ own it, the most specific claim wins, and a tie is a dispute.
 A new TEAMS/TEAM has permissions 0755 and no POSIX ACL, whatever the umask or the default ACL of
 TEAMS. The folders inside it guard the files, with the permissions that they had in the drive.
 
+## Settling late claims
+With `--late`, what's in the owned folders is judged by today's claims, as if it were still in the
+drive. Without it, nothing that has moved is handed over or shared.
+
+- A file, link or empty folder is handed over if one team alone wins it and its holder has given it
+  up: the holder's most specific claim on it is `copy`, `refer` or `release`. A holder that says
+  nothing keeps it. Branches go whole where they can, and emptied folders are removed.
+- Copies and references need no consent, but a team gets none of what it holds and keeps.
+- A reference to a moved branch becomes a folder of links if a handover divides that branch, or if
+  it leaves out something that its team asks for.
+- Folders of one path count as one, wherever they are. If a path is in several places and isn't a
+  folder in all, nothing more is settled at or below it.
+- A holder's folders, including TEAMS/HOLDER, guard its files as the drive's do. If a receiver's
+  would let in anyone new, the split is blocked.
+
 ## The report
 
 | Line | Meaning |
 |-|-|
 | `move`, `copy`, `refer` | what a team gets |
+| `hand` | a branch that goes whole from one team's owned folder to another's |
 | `repoint` | a link that the split would cut, and how it's mended |
 | `partial` | a link to a folder that's divided, which can only lead to one of the parts, or a reference to a moved branch that leaves out what's been saved in the old drive since |
 | `broken` | a link that leads nowhere already |
 | `disputed`, `unclaimed` | what remains in the old drive |
 | `late` | a claim on something that an earlier split gave to another team, in whole or in part |
-| `blocked` | something to mend first, such as a mistyped path, a name that's taken, or a team's folder that's more open than the drive's or those above it |
+| `blocked` | something to mend first, such as a mistyped path, a name that's taken, or a team's folder that's more open than the drive's, a holder's or those above them |
 
 A claim *misses* a file or link that's in another team's owned folder, and no longer in the drive,
 if today's claims would have it win that, tie for it, or give a copy or a reference that its team
 doesn't have. A reference only counts if it leads to that very file or link. A claim that misses
 something gets a `late` line, which doesn't block. The program keeps no record of its moves, so
-whatever is in an owned folder counts as moved, even if it was saved there since.
+whatever is in an owned folder counts as moved, even if it was saved there since. With `--late`, the
+`late` lines are those that a plain `plan` would give straight afterwards.
 
 The exit code is 0 for success, even with disputes, and 1 if the split is blocked. It's 2 for any
 other failure before the split begins, and 3 if it began and couldn't finish. After that, or a kill
@@ -74,6 +108,8 @@ append-only, or a file that's a mount point, isn't noticed beforehand, and stops
 TEAMS has to exist, on the same mount as DRIVE and outside it. Run the program as root, or as a user
 who may move everything, while nobody is working in the drive. Links that are outside DRIVE and
 TEAMS aren't found or repointed. A million files take about ten seconds and 550 MB, plus any copying.
+With `--late` they take twice that or more, and a minute and 4 GB if each one is handed over and
+referred to by itself.
 
 ## What's proved
 The proofs start from the claims as they were read and the folders as they were scanned.
@@ -81,13 +117,17 @@ The proofs start from the claims as they were read and the folders as they were 
 - **Who owns a file.** It's a team's exactly when, of each team's most specific claims that cover
   it, that team alone has the most specific one to own it, and no hard link is in the way. A tie is
   a dispute between just the tied teams. Neither the order of the claims nor repeating one matters.
-- **Hard links.** A claimed name is disputed between all the teams that have, or have the best claim
-  to, any name of its file. So no file goes to two teams. Telling which team has a name from its
-  path in TEAMS is only tested.
+- **Hard links.** A claimed name is disputed between all the teams that keep, or have the best claim
+  to, any name of its file. So no file goes from the drive to two teams. Telling which team keeps a
+  name, and that a handover never parts a file's names, are only tested.
 - **What moves.** Everything at or below a path that's planned to move is that team's alone, and
   every file or link that has an owner is in a move to that owner. A new split asks for just those
   moves, and for all of them if it succeeds. The renames themselves, that branches are as large as
   they can be, and what becomes of empty and emptied folders are only tested.
+- **What's handed over.** Everything that a holder has at or below a path that's planned to be handed
+  over is given up by the holder's own claim, and the receiver alone has the best claim to it.
+  Without `--late` no handover is planned. A new split asks for just the planned ones, and for all
+  of them if it succeeds. That all that can be handed over is planned is only tested.
 - **What's left.** Each file, link or empty folder with no owner is in one of the disputed or
   unclaimed branches that the report is given. Printing them is only tested.
 - **Comparing permissions.** If a team's folder is judged as private as the drive's, it lets in no
@@ -109,9 +149,13 @@ The proofs start from the claims as they were read and the folders as they were 
   refer to has to be reached by its reference, or be under one that's reported as `partial`. The
   `late` lines are compared with a model that tries each claim on each moved file. Each split is
   then repeated, which has to change nothing and give no `late` line for what a claim got.
+- Settling late claims. Generated drives are split, added to and then settled twice with `--late`,
+  and a model says where each file ends up and which copies and references are due. No link to a
+  file may be cut and no reader added, the `late` lines have to be the next plan's, and applying
+  again has to change nothing.
 - That no file is lost after a kill, a power cut or a failing disk, that applying again finishes
-  the split, that two runs at once take turns, and that a journal that others could have written
-  isn't followed.
+  the split or the handover, that two runs at once take turns, and that a journal that others could
+  have written isn't followed.
 - That permissions and POSIX ACLs are kept, and that neither the umask nor TEAMS changes those of
   a team's folder or of what it gets. NFSv4 and Samba ACLs are copied and compared too, but the only
   test is of a Samba ACL above DRIVE.
@@ -122,4 +166,5 @@ The proofs start from the claims as they were read and the folders as they were 
 ## What's checked at run time
 - Nothing is overwritten, and nothing outside DRIVE and TEAMS is changed.
 - Each scan is laid out as a tree, with no path twice, as the proofs need.
-- Nothing is put in a team's folder that's more open than the drive's, or easier to reach.
+- Nothing is put in a team's folder that's more open than the drive's or the holder's, or easier to
+  reach.

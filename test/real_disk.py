@@ -232,6 +232,31 @@ def large_drive_with_a_kill():
             assert Path(f"teams/ops/references/{i}/{j}").read_text() == f"{i}/{j}"
 
 
+def large_handover_with_a_kill():
+    folders, files = 100, 100
+    kept = "".join(f"own {i}/0\n" for i in range(folders))
+    begin("handover", web=f"release .\n{kept}", pay="own .")
+    os.makedirs("teams/ops/references")
+    for i in range(folders):
+        os.makedirs(f"teams/web/owned/{i}")
+        for j in range(files):
+            Path(f"teams/web/owned/{i}/{j}").write_text(f"{i}/{j}")
+        os.symlink("0", f"teams/web/owned/{i}/link")
+        os.symlink(f"../../web/owned/{i}", f"teams/ops/references/{i}")
+
+    with subprocess.Popen([*APPLY, "--late"], stdout=subprocess.DEVNULL) as first:
+        while first.poll() is None and not os.path.exists("teams/pay/owned/0/1"):
+            time.sleep(0.001)
+        first.kill()
+    apply()
+
+    for i in range(folders):
+        assert Path(f"teams/pay/owned/{i}/link").read_text() == f"{i}/0"
+        assert os.listdir(f"teams/web/owned/{i}") == ["0"]
+        for j in range(files):
+            assert Path(f"teams/ops/references/{i}/{j}").read_text() == f"{i}/{j}"
+
+
 awkward_names()
 access_lists()
 sparse_file()
@@ -239,3 +264,4 @@ path_beyond_the_kernels_limit()
 many_claims()
 repeated_claims()
 large_drive_with_a_kill()
+large_handover_with_a_kill()

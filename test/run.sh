@@ -28,3 +28,21 @@ diff expected applied
 test "$(echo drive/*)" = 'drive/budget drive/party'
 test "$(cd teams && echo */*)" = 'design/owned design/references web/copies web/owned'
 test "$(cat teams/design/references/site/logo.svg)" = logo
+
+printf 'own brand\ncopy site/index.html\n' > claims/press.claims
+printf 'release brand\nown budget\nrefer site\n' > claims/design.claims
+
+cat > expected <<'END'
+hand      brand/ from design to press
+repoint   web/owned/site/logo.svg (in the teams' folder) from ../../../design/owned/brand/logo.svg to ../../../press/owned/brand/logo.svg
+copy      site/index.html to press
+disputed  budget/ between design, web
+unclaimed party/
+END
+
+"$PROGRAM" plan --late drive claims teams > planned
+diff expected planned
+"$PROGRAM" apply --late drive claims teams > applied
+diff expected applied
+test -z "$(ls -A teams/design/owned)"
+test "$(cat teams/design/references/site/logo.svg)" = logo
