@@ -196,3 +196,22 @@ test "whatever fails in a handover, applying again finishes it, even without --l
       ]
   })
 }
+
+test "a handover into a branch that has gone meanwhile waits for that folder" with scenarios {
+  helpers.with_drive([], ["ops: release b", "pay: own b"], () => {
+    var changes = 0
+    while not io.exists("teams/.divide/journal") {
+      io.remove_tree("teams")
+      make(".", ["drive/b/f", "teams/ops/owned/b/x"])
+      main_host().edit_disk(disk => { disk.failing_changes = [changes] })
+      _ = run_command("{apply_command} --late")
+      changes += 1
+    }
+
+    io.rename("drive/b", "elsewhere")
+    expect run_command(apply_command).exit_code == 3 and io.exists("teams/ops/owned/b/x")
+    make("teams", ["pay/owned/b/"])
+    expect run_command(apply_command).exit_code == 0
+    expect contents("teams") == ["ops/owned/", "pay/owned/b/x"]
+  })
+}
