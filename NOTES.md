@@ -1,12 +1,11 @@
 # Notes
 
 ## Open questions
-- **Should a folder that a handover empties go, if its holder wins the drive's folder of that
-  path?** Today it stays. Any split gives the winner that folder, so applying again would make it
-  anew, against rule 12.
-- **If one team gets all of a folder from several places, which goes whole?** Today it's the
-  drive's, or else the first holder's by name. The others are merged into it, with a `hand` line for
-  each thing in them.
+- **Should the index name files in private folders?** The ticket lists every file, for all the staff
+  to search, but rule 7 keeps a closed folder's names from them. Today such names are left out, with
+  a warning. The other way is a full index that only an administrator can read.
+- **Should a plain `apply` leave an index when it finishes an interrupted `apply --index`?** Today
+  it does, since a split is finished as it was planned, just as a handover is without `--late`.
 
 ## Rules that must always hold
 1. No file is lost or overwritten, even if the split is cut short.
@@ -27,6 +26,9 @@
     changes nothing.
 13. A handover loses no file, cuts no link to a file, and lets nobody read what they couldn't
     before, even if it's interrupted and finished later.
+14. After a successful `apply --index`, each line of the index after the first names something that
+    its team has.
+15. The index is never seen half written, even if the split is interrupted.
 
 ## Other rules
 - A team may copy or refer to something that's disputed or unclaimed. Neither claim competes for
@@ -101,6 +103,9 @@ With `--late`:
 - A holder's folder goes whole if that folder and all that the holder has in it go to one team,
   whatever other places have at its path. It doesn't if the receiver has the folder already, or gets
   it from the drive or an earlier holder, or if the holder gets something in it now.
+- If one team gets all of a folder from several places, the drive's goes whole, or else the first
+  holder's by name. The others are merged into it, with a `hand` line for each thing in them.
+- A folder that a handover empties stays if its holder wins the drive's folder of that path.
 - An empty folder that's handed to a team that has that folder is just removed, with no line.
 - A name of a file with hard links is only handed over if the receiver is then the only team that
   has a name of it, or the best claim to one in the drive. Those in the drive then move too.
@@ -119,3 +124,19 @@ With `--late`:
 - If a branch that a handover joins has gone while the split was interrupted, the split stops with
   exit 3 until that folder is made by hand in the receiver's.
 - A blocked split's `late` lines are those that would be left if it went ahead.
+
+With `--index`:
+- The index belongs to the user who ran the split, and only they may write it. It gets the group,
+  the ACLs and the read permissions of the drive's top each time that it's replaced. One whose lines
+  are up to date keeps the permissions that it has.
+- A name is only listed if all those readers can enter TEAMS/TEAM, list each folder from
+  TEAMS/TEAM/owned down to the name's own, and enter those above that one. A strict TEAMS doesn't
+  count as a guard, since it may be opened while the index stays. The `index` line doesn't count
+  what's left out.
+- Pipes, sockets and devices are listed as files, and so is each name of a file with hard links.
+- A link named index.txt is in the way, wherever it leads. So is a file that the user can't read,
+  or whose first line ends with CR LF. An empty file is too, but the first line needn't have a newline.
+- An index that has to change blocks the split if it's immutable, or another user's in a sticky
+  TEAMS.
+- The index is put in place last, from a new scan, so after an interruption it shows the folders as
+  they are by then. Something that has taken its name meanwhile stops the split with exit 3.
