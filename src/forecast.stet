@@ -8,6 +8,17 @@ data Forecast { drive: List<Entry> = [], teams: List<Entry> = [] }
 
 // Returns enough of the survey that a plain `plan` would then make to tell which claims are late.
 pub fn survey_after(survey: Survey, planned: [Step]) -> Survey {
+  var forecast = Forecast.of(survey, planned)
+  drive = tree.assemble(survey.drive.root, take forecast.drive)
+  teams = tree.assemble(survey.teams.root, take forecast.teams)
+  Survey(drive, teams, survey.submitted, is_late: false)
+}
+
+pub fn teams_after(survey: Survey, planned: [Step]) -> List<Entry> {
+  Forecast.of(survey, planned).teams
+}
+
+fn Forecast.of(survey: Survey, planned: [Step]) -> Forecast {
   var forecast = Forecast {}, moved = Map<Spot, Spot>(), removed = Set<Spot>()
 
   // What's made comes first, so that a repointed link takes the place of the one that was scanned.
@@ -29,9 +40,7 @@ pub fn survey_after(survey: Survey, planned: [Step]) -> Survey {
     forecast.add_scanned(side, survey.tree(side).entries, moved, removed)
   }
 
-  drive = tree.assemble(survey.drive.root, take forecast.drive)
-  teams = tree.assemble(survey.teams.root, take forecast.teams)
-  Survey(drive, teams, survey.submitted, is_late: false)
+  forecast
 }
 
 fn Forecast.add_scanned(

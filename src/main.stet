@@ -1,11 +1,12 @@
-// divide plan DRIVE CLAIMS TEAMS [--late]
-// divide apply DRIVE CLAIMS TEAMS [--late]
+// divide plan DRIVE CLAIMS TEAMS [--late] [--index]
+// divide apply DRIVE CLAIMS TEAMS [--late] [--index]
 import cli
 import io
 import system
 import ./access
 import ./claims
 import ./forecast
+import ./index
 import ./journal
 import ./names
 import ./plan { Plan }
@@ -26,6 +27,7 @@ data Folders {
   claims: cli.File,  // a folder with a file TEAM.claims for each team
   teams: cli.File,   // the folder that gets a folder for each team
   late: Bool,        // also settle claims on what has already moved
+  index: Bool,       // also list who has what in TEAMS/index.txt
 }
 
 Options is cli.Cli { command as "COMMAND" }
@@ -63,6 +65,10 @@ fn show_plan(opened: Site, folders: Folders) -> Plan {
   teams = tree.scan(opened.teams, opened.teams_root, leaving_out: journal.work_folder)
   survey = Survey(drive, teams, submitted, folders.late)
   var planned = plan.make(survey)
+  if folders.index {
+    planned.add_index(index.foresee(opened, survey, planned.steps))
+  }
+
   planned.obstacles.append(access.find_obstacles(opened, survey, planned.steps))
   if folders.late and not planned.steps.is_empty() {
     planned.late = plan.find_late(forecast.survey_after(survey, planned.steps))

@@ -42,6 +42,9 @@ pub fn parent(path: Str) -> Str {
   if folder.is_empty() { "/" } else { folder }
 }
 
+// Puts paths in the order of a scan, where a folder's contents come straight after it.
+pub fn sort_key(path: Str) -> List<u8> { system.raw_name_bytes(path).replace("/", [0]) }
+
 // Returns what follows `folder` in `path`, or none if `path` isn't that folder or below it.
 pub fn below(path: Str, folder: Str) -> Text? {
   if path == folder { return "" }

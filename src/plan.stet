@@ -4,6 +4,7 @@ import ./claims { Claim, Team }
 import ./entitlement
 import ./estate { Origin }
 import ./handover { Holding }
+import ./index { Index }
 import ./late { Misses }
 import ./links { View }
 import ./names
@@ -33,6 +34,7 @@ pub type Plan {
   pub obstacles: List<Obstacle> = [],
   pub copied: List<(Size, Team)> = [],  // The largest branches that are copied in full.
   pub late: List<Late> = [],
+  pub new_index: Index? = none,           // There's none unless it's asked for, and would change.
   pub replaced_links: Set<Text> = Set(),  // The absolute paths of references that become folders.
   // References to moved branches, each with the drive's entry that it leaves out some of.
   pub partial_references: Map<Spot, Size> = Map(),
@@ -69,6 +71,15 @@ pub fn make(survey: Survey) -> Plan {
   plan.add_repointing(survey)
   plan.order_steps()
   plan
+}
+
+// A new team could have the index's name.
+pub fn Plan.add_index(edit self, take foreseen: Index) {
+  if foreseen.standing is :in_the_way or @steps.has(:make_team_folder(index.file_name)) {
+    @obstacles.push_unique(:taken(index.file_name))
+  }
+
+  if foreseen.standing is not :up_to_date { @new_index = foreseen }
 }
 
 pub fn find_late(survey: Survey) -> List<Late> {

@@ -1,5 +1,6 @@
 // Describes a split, with a line for each thing that happens or is left.
 import ./claims { Claim }
+import ./index
 import ./names
 import ./plan { Late, Obstacle, Plan }
 import ./privacy { Exposure }
@@ -16,6 +17,10 @@ pub fn describe(survey: Survey, planned: Plan) -> Text {
 
   text.add(describe_unmended_links(survey, planned))
   text.add(describe_leftovers(survey.drive, survey.settled))
+  if planned.new_index is some(foreseen) {
+    text.add(line("index", "{foreseen.listed} listed in {index.file_name}"))
+  }
+
   for late in planned.late { text.add(line("late", explain_late(late))) }
   for obstacle in planned.obstacles { text.add(line("blocked", explain(obstacle))) }
   text

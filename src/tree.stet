@@ -113,7 +113,7 @@ pub fn Tree.branch(self, folder: Str) -> Tree {
 // Lays entries out as a scan would. Of those with one path the first is kept, and one that has no
 // folder to be in is left out. The top has to be among them.
 pub fn assemble(root: Str, take loose: List<Entry>) -> Tree {
-  loose.sort_by(entry => system.raw_name_bytes(entry.path).replace("/", [0]))
+  loose.sort_by(entry => names.sort_key(entry.path))
   var entries = List<Entry>(), current: Size = 0
   for entry in take loose {
     if entries.last() is some(previous) {
