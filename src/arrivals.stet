@@ -7,10 +7,13 @@ import ./steps { Spot, Step }
 pub type Arrivals { moved: Map<Text, Spot> = Map(), mirrored: Map<Text, Spot> = Map() }
 
 pub fn Arrivals.new(planned: [Step]) -> Arrivals {
-  var found = Arrivals {}
-
   // What comes from the drive only goes into the drive's own folders and their mirrors.
-  if not planned.any(step => step.transfer()?.source is some(:owned(_))) { return found }
+  if not planned.any(step => step.transfer()?.source is some(:owned(_))) { return Arrivals {} }
+  Arrivals.of_all(planned)
+}
+
+pub fn Arrivals.of_all(planned: [Step]) -> Arrivals {
+  var found = Arrivals {}
   for step in planned {
     transfer = step.transfer() else continue
     if step is :move(..) { found.moved[transfer.at] = transfer.original() }

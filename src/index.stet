@@ -3,8 +3,9 @@ import io
 import ./claims { Team }
 import ./forecast
 import ./names
+import ./sight { Sight }
 import ./site { Site }
-import ./steps { Step }
+import ./steps { Home, Step }
 import ./survey { Survey }
 import ./tree { Entry }
 
@@ -14,15 +15,23 @@ const heading = "# divide index\n"
 // How what has the index's name in the teams' folder compares with it.
 pub type Standing = missing | outdated | up_to_date | in_the_way
 
-pub data Index { text: Text, listed: Size, standing: Standing }
+// Files and links are `withheld` if the index would show their names to someone new.
+pub data Index { text: Text, listed: Size, withheld: Size, standing: Standing }
 
 data Line { path: Text, team: Team }
 
 // Returns the index of the owned folders as the steps will leave them.
 pub fn foresee(site: Site, survey: Survey, planned: [Step]) -> Index {
-  lines = lines_for(forecast.teams_after(survey, planned))
+  compile(site, forecast.teams_after(survey, planned), Sight(site, planned))
+}
+
+fn compile(site: Site, entries: [Entry], take sight: Sight) -> Index {
+  var lines = lines_for(entries)
+  total = lines.size
+  lines.retain(line => sight.can_find(site, Home.owned(line.team).spot(line.path)))
   text = describe(lines)
-  Index { standing: compare(site.teams, text), listed: lines.size, text }
+  standing = compare(site.teams, text)
+  Index { text, listed: lines.size, withheld: total - lines.size, standing }
 }
 
 // The entries are those of the teams' folder, in any order.

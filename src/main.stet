@@ -66,7 +66,12 @@ fn show_plan(opened: Site, folders: Folders) -> Plan {
   survey = Survey(drive, teams, submitted, folders.late)
   var planned = plan.make(survey)
   if folders.index {
-    planned.add_index(index.foresee(opened, survey, planned.steps))
+    foreseen = index.foresee(opened, survey, planned.steps)
+    if foreseen.withheld > 0 {
+      io.print_error("divide: {report.explain_withheld(foreseen)}")
+    }
+
+    planned.add_index(foreseen)
   }
 
   planned.obstacles.append(access.find_obstacles(opened, survey, planned.steps))

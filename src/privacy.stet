@@ -17,6 +17,11 @@ pub type Exposure =
 
 data Permissions { listing: Audience, entering: Audience, foreign: List<List<u8>?> }
 
+// Who can read the index. It belongs to this user, and has the read permissions of the drive's top.
+pub type Readership { audience: Audience, foreign: List<List<u8>?> }
+
+pub data Rights { may_list: Bool, may_enter: Bool }
+
 const read_bit = 4
 const execute_bit = 1
 
@@ -105,6 +110,26 @@ fn find_receiving_folders(planned: [Step]) -> List<Transfer> {
   }
 
   folders.keys()
+}
+
+pub fn Readership.new(site: Site) -> Readership {
+  top = permissions_of(site.drive)
+  metadata = file_details.metadata_of(site.drive)
+
+  // A mask without the right to read is empty on the index, where the ACL is then ignored.
+  is_acl_heeded = ((metadata.mode >> 3) & read_bit) != 0
+  audience = if is_acl_heeded { top.listing } else { audience_by_mode(metadata, read_bit) }
+  Readership { audience: Audience { ..audience, owner: Process.user() }, foreign: top.foreign }
+}
+
+// Returns what every one of the readers may do, or none if there's no folder there.
+pub fn Readership.rights_at(self, site: Site, spot: Spot) -> Rights? {
+  folder = try permissions_at(site, spot)
+  is_comparable = folder.foreign == @foreign or folder.foreign.all(acl => acl is none)
+  Rights {
+    may_list: is_comparable and @audience.is_within(folder.listing, exempt_users()),
+    may_enter: is_comparable and @audience.is_within(folder.entering, exempt_users()),
+  }
 }
 
 // Root can read anything, and this user has already listed the original.

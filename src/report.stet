@@ -1,6 +1,6 @@
 // Describes a split, with a line for each thing that happens or is left.
 import ./claims { Claim }
-import ./index
+import ./index { Index }
 import ./names
 import ./plan { Late, Obstacle, Plan }
 import ./privacy { Exposure }
@@ -105,6 +105,11 @@ pub fn explain_exposure(exposure: Exposure) -> Text {
     :open_way(gate) =>
       "the teams' folder lets in people whom {names.show(gate)}, above the drive, keeps out"
   }
+}
+
+pub fn explain_withheld(foreseen: Index) -> Text {
+  count = foreseen.withheld.with_noun("name", "names")
+  "{index.file_name} leaves out {count}, in folders that are closed to some of its readers"
 }
 
 fn show_claim(submitted: Claim, extent: Str = "") -> Text {
