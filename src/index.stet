@@ -7,7 +7,7 @@ import ./sight { Sight }
 import ./site { Site }
 import ./steps { Home, Step }
 import ./survey { Survey }
-import ./tree { Entry }
+import ./tree { Entry, Tree }
 
 pub const file_name = "index.txt"
 const heading = "# divide index\n"
@@ -24,6 +24,9 @@ data Line { path: Text, team: Team }
 pub fn foresee(site: Site, survey: Survey, planned: [Step]) -> Index {
   compile(site, forecast.teams_after(survey, planned), Sight(site, planned))
 }
+
+// Returns the index of the owned folders in a scan of the teams' folder.
+pub fn of_scan(site: Site, teams: Tree) -> Index { compile(site, teams.entries, Sight(site, [])) }
 
 fn compile(site: Site, entries: [Entry], take sight: Sight) -> Index {
   var lines = lines_for(entries)

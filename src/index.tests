@@ -1,8 +1,8 @@
 // Runs the real main with --index on a simulated machine.
 import file_details
 import io
-import server/scenarios { CommandResult, run_command }
-import ./helpers { contents, make, with_drive }
+import server/scenarios { CommandResult, main_host, run_command }
+import ./helpers { contents, make, metadata, submit, with_drive }
 
 const plan_command = "plan drive claims teams --index"
 const apply_command = "apply drive claims teams --index"
@@ -92,5 +92,114 @@ test "a file whose move is blocked is counted once" with scenarios {
       "blocked   {taken} is in the way, in the teams' folder",
     ])
     expect contents("teams") == [taken]
+  })
+}
+
+// The plan has to show the same.
+fn expect_applied(lines: [Str], options: Str = "") {
+  expect run_command("{plan_command}{options}") == printed(lines)
+  expect run_command("{apply_command}{options}") == printed(lines)
+}
+
+test "the index follows a split, a handover and what's been saved since" with scenarios {
+  items: List<Str> = [
+    "site/home.html", "site/news/may.html", "brand/logo.svg", "budget/2027.ods", "party/quiz.odt",
+  ]
+  lasting: List<Str> = [
+    "web: own site", "web: own budget", "web: copy brand", "design: own budget",
+    "design: refer site",
+  ]
+  left: List<Str> = ["disputed  budget/ between design, web", "unclaimed party/"]
+  with_drive(items, lasting + ["design: own brand"], () => {
+    given: List<Str> = [
+      "move      brand/ to design",
+      "move      site/ to web",
+      "refer     site/ for design",
+      "copy      brand/ to web",
+    ]
+    expect_applied(given + left + ["index     3 listed in index.txt"])
+    expect read_index()
+      == "# divide index\nbrand/logo.svg\tdesign\nsite/home.html\tweb\nsite/news/may.html\tweb\n"
+    written = io.stat("teams/index.txt")
+    expect_applied(left)
+    expect io.stat("teams/index.txt") == written
+
+    submit(lasting + ["design: release brand", "press: own brand", "press: own site/news"])
+    make("teams", ["web/owned/site/draft.html"])
+    expect_applied(
+      [
+        "hand      brand/ from design to press",
+        left[0],
+        left[1],
+        "index     4 listed in index.txt",
+        "late      press.claims:2: site/news has already moved to web",
+      ],
+      " --late",
+    )
+    expect read_index().lines() == [
+      "# divide index",
+      "brand/logo.svg\tpress",
+      "site/draft.html\tweb",
+      "site/home.html\tweb",
+      "site/news/may.html\tweb",
+    ]
+  })
+}
+
+test "an earlier index is replaced, even if nothing moves" with scenarios {
+  with_drive(["a", "b"], ["ops: own a", "pay: own a"], () => {
+    earlier = each("# divide index\ngone\tops\n", "# divide index")
+    io.save("teams/index.txt", earlier)
+    file_details.make_hard_link("teams/index.txt", "kept")
+    expect_applied([
+      "disputed  a between ops, pay",
+      "unclaimed b",
+      "index     0 listed in index.txt",
+    ])
+    expect read_index() == "# divide index\n" and contents("teams") == ["index.txt"]
+    expect io.read_text("kept") == earlier
+  })
+}
+
+test "without --index, none is made or updated" with scenarios {
+  with_drive(["a", "b"], ["ops: own a"], () => {
+    _ = helpers.apply()
+    expect contents("teams") == ["ops/owned/a"]
+    expect_applied(["unclaimed b", "index     1 listed in index.txt"])
+    submit(["ops: own b"])
+    expect helpers.apply() == ["move      b to ops"] and read_index() == "# divide index\na\tops\n"
+
+    // The new one is just as long.
+    io.remove("teams/ops/owned/a")
+    expect_applied(["index     1 listed in index.txt"])
+    expect read_index() == "# divide index\nb\tops\n"
+  })
+}
+
+test "lines go by the names themselves, and not by how they're quoted" with scenarios {
+  with_drive([], [], () => {
+    make("teams", ["z\t/owned/a", "z/owned/a", "z/owned/b\n", "z/owned/B"])
+    expect_applied(["index     4 listed in index.txt"])
+    expect read_index() == "# divide index\nB\tz\na\tz\na\t\"z\\x09\"\n\"b\\x0a\"\tz\n"
+  })
+}
+
+test "those who can list the drive can read the index, whatever the umask" with scenarios {
+  with_drive(["a"], ["ops: own a"], () => {
+    (drive_mode, index_mode) = each((0o777, 0o644), (0o2770, 0o640), (0o711, 0o600))
+    file_details.chown("drive", 7, 8)
+    file_details.chmod("drive", drive_mode)
+    main_host().edit_disk(disk => { disk.default_umask = each(0, 0o077) })
+    expect_applied(["move      a to ops", "index     1 listed in index.txt"])
+    made = metadata("teams/index.txt")
+    expect (made.mode, made.user, made.group) == (index_mode, 0, 8)
+  })
+}
+
+test "an index that can't be written stops the split before it begins" with scenarios {
+  with_drive(["a"], ["ops: own a"], () => {
+    main_host().edit_disk(disk => { disk.max_file_size = 16 })
+    expect run_command(apply_command).exit_code == 2
+    expect contents("drive") == ["a"] and contents("teams") == []
   })
 }

@@ -9,6 +9,7 @@ import system
 import unix
 import ./access
 import ./arrivals { Arrivals }
+import ./index { Index }
 import ./journal_v1 { JournalV1 }
 import ./names
 import ./privacy { Exposure }
@@ -22,6 +23,10 @@ import ./claims { Team }
 pub const work_folder = ".divide"
 const journal_name = "journal"
 const probe_name = ".probe"
+
+// The index as it was foreseen. Making it shows that one can be made, and holds the room for it.
+// It's there just if the split is to leave an index.
+const draft_name = "draft"
 
 data Journal { drive_root: Text, teams_root: Text, steps: List<Step> }
 
@@ -42,7 +47,7 @@ pub data Exposed { exposure: Exposure }
 
 pub fn is_pending(site: Site) -> Bool { site.teams.exists("{work_folder}/{journal_name}") }
 
-pub fn carry_out(site: Site, planned: [Step]) {
+pub fn carry_out(site: Site, planned: [Step], new_index: Index?) {
   // No step is taken until all that's new has been made, and the journal is saved.
   claim before take_steps(_, _, _, _) { staging.prepare returned _ and io.Folder.save returned _ }
 
@@ -54,10 +59,13 @@ pub fn carry_out(site: Site, planned: [Step]) {
     }
   }
 
-  if planned.is_empty() { return }
+  if planned.is_empty() and new_index is none { return }
   site.teams.make_folders(work_folder, mode: 0o700)
   work = open_work_folder(site)
-  staging.prepare(site, work, planned) catch e {
+  {
+    if new_index is some(foreseen) { staging.make_index(site, work, draft_name, foreseen.text) }
+    staging.prepare(site, work, planned)
+  } catch e {
     clear(site, work) catch _ {}  // The next run clears it, and `e` says more.
     fail e
   }
@@ -152,8 +160,28 @@ fn can_keep_private(work: io.Folder) -> Bool {
 
 fn finish(site: Site, work: io.Folder, planned: [Step]) {
   take_steps(site, work, planned, 0)
+  if work.exists(draft_name) { leave_index(site, work) }
   work.remove(journal_name)
   clear(site, work)
+}
+
+// The draft isn't used, as a file may have gone, or a folder been closed, since the split was
+// planned.
+fn leave_index(site: Site, work: io.Folder) {
+  name = index.file_name
+  found = index.of_scan(site, tree.scan(site.teams, site.teams_root, leaving_out: work_folder))
+  if found.standing is not :up_to_date {
+    work.open_to_write(draft_name, create: false).resize(0)
+    work.remove(name, durable: false)  // The last run may have stopped as it wrote this.
+    staging.make_index(site, work, name, found.text)
+    if found.standing is :outdated {
+      work.rename(name, name, durable: false, into: site.teams)
+    } else {
+      move_once(work, name, site.teams, name)
+    }
+  }
+
+  site.teams.sync()
 }
 
 // `first` is the position in the journal of the first of these steps.

@@ -46,14 +46,17 @@ fn preview(folders: Folders) {
 
 fn apply(folders: Folders) {
   // What's carried out is what the planner made, with no step added or left out.
-  claim before journal.carry_out(_, steps) { last plan.make returned made and made.steps == steps }
+  claim before journal.carry_out(_, steps, _) {
+    last plan.make returned made and made.steps == steps
+  }
 
   opened = Site.open_to_edit(folders.drive.path(), folders.teams.path())
   if journal.recover(opened) {
     io.print_error("divide: finished the split that was interrupted")
   }
 
-  journal.carry_out(opened, show_plan(opened, folders).steps)
+  planned = show_plan(opened, folders)
+  journal.carry_out(opened, planned.steps, planned.new_index)
 }
 
 // Prints the plan, and returns it unless something blocks it.

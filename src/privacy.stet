@@ -26,7 +26,7 @@ const read_bit = 4
 const execute_bit = 1
 
 // These aren't interpreted, so they have to be the same on both folders.
-const foreign_acls: List<Text> = ["system.nfs4_acl", "security.NTACL"]
+pub const foreign_acls: List<Text> = ["system.nfs4_acl", "security.NTACL"]
 
 // A POSIX ACL is a header, and then a tag, rights and an ID for each entry.
 const acl_header_size = 4

@@ -4,6 +4,7 @@ import file_details { Opened }
 import io
 import system
 import unix
+import ./privacy
 import ./site { Site }
 import ./steps { Spot, Step }
 
@@ -81,6 +82,24 @@ fn copy_file(original: io.File, work: io.Folder, name: Str) {
   made.close()
 }
 
+// Its readers are those that `privacy.Readership` stands for. Only this user may write it.
+pub fn make_index(site: Site, work: io.Folder, name: Str, text: Str) {
+  made = work.create_new(name, none, mode: 0o600)
+  made.add(text)
+  copy_attributes(site.drive.handle, made.handle, privacy.foreign_acls) catch reason {
+    fail made.error(reason)
+  }
+
+  if not file_details.copy_permissions(site.drive, made, mask: 0o444) {
+    fail site.drive.error("", :denied)
+  }
+
+  mode = file_details.metadata_of(made).mode | 0o600
+  file_details.set_metadata(made, mode: mode, user: Process.user())
+  made.sync()
+  made.close()
+}
+
 fn make_link(work: io.Folder, name: Str, text: Str) {
   outcome = FileControl.any_link_in(system.raw_name_bytes(text), work.handle, name)
   if outcome is :failed(reason) { fail work.error(name, reason) }
@@ -97,7 +116,7 @@ fn remake_link(site: Site, original: Spot, text: Str, work: io.Folder, name: Str
   }
 }
 
-fn copy_attributes(from: system.OpenFile, to: system.OpenFile) {
+fn copy_attributes(from: system.OpenFile, to: system.OpenFile, wanted: [Text] = kept_attributes) {
   attributes = match FileInfo.read_attributes(from) {
     :ok(found) => found
     :failed(:unsupported) => return
@@ -106,7 +125,7 @@ fn copy_attributes(from: system.OpenFile, to: system.OpenFile) {
 
   for attribute in attributes {
     name = attribute.utf8() else continue
-    if not kept_attributes.any(kept => name.starts_with(kept)) { continue }
+    if not wanted.any(kept => name.starts_with(kept)) { continue }
     match FileInfo.get_attribute(from, name) {
       :ok(value) => if FileControl.set_attribute(to, name, value) is :failed(reason) { fail reason }
       :failed(reason) => fail reason
