@@ -4,6 +4,7 @@ import file_details
 import io
 import unix
 import ./arrivals { Arrivals }
+import ./index
 import ./plan { Obstacle }
 import ./privacy
 import ./site { Site }
@@ -20,10 +21,15 @@ const sticky_bit = 0o1000
 const cap_fowner = 1 << 3
 const eperm = 1
 
-pub fn find_obstacles(site: Site, survey: Survey, planned: [Step]) -> List<Obstacle> {
+pub fn find_obstacles(
+  site: Site,
+  survey: Survey,
+  planned: [Step],
+  writes_index: Bool,
+) -> List<Obstacle> {
   arrivals = Arrivals(planned)
   var folders = Set<Spot>()
-  if not planned.is_empty() { folders.add(Spot { side: :teams, path: "" }) }
+  if writes_index or not planned.is_empty() { folders.add(Spot { side: :teams, path: "" }) }
   for step in planned {
     for folder in folders_to_write(step) { folders.add(arrivals.before_moves(folder)) }
   }
@@ -41,7 +47,14 @@ pub fn find_obstacles(site: Site, survey: Survey, planned: [Step]) -> List<Obsta
     }
   }
 
-  for spot in find_sticky(site, survey, planned, arrivals) { obstacles.push(:sticky(spot)) }
+  var removals = planned.flat_map(removals_by)
+  if writes_index and survey.teams.kind_of(index.file_name) is some(:file) {
+    earlier = Spot { side: :teams, path: index.file_name }
+    removals.push(Removal { original: earlier, spot: earlier })
+    if is_immutable_file(site, survey, earlier) { obstacles.push(:immutable(earlier)) }
+  }
+
+  for spot in find_sticky(site, survey, removals, arrivals) { obstacles.push(:sticky(spot)) }
   for step in planned {
     :move(source, path, _) = step else continue
     spot = source.spot(path)
@@ -65,8 +78,8 @@ fn folders_to_write(step: Step) -> List<Spot> {
 }
 
 // In a sticky folder, an entry can only be moved, removed or replaced by its owner or the folder's.
-fn find_sticky(site: Site, survey: Survey, planned: [Step], arrivals: Arrivals) -> Set<Spot> {
-  in_sticky_folders = planned.flat_map(removals_by).filter(removal => {
+fn find_sticky(site: Site, survey: Survey, removals: [Removal], arrivals: Arrivals) -> Set<Spot> {
+  in_sticky_folders = removals.filter(removal => {
     folder = arrivals.before_moves(removal.spot.parent())
     is_repeat = removal.spot != removal.original and folder == removal.original.parent()
     within = survey.tree(folder.side)

@@ -111,3 +111,14 @@ test "another's entry can't be handed over from a sticky folder" with scenarios 
     expect_blocked_by("ops/owned/s/x (in the teams' folder)", " --late")
   })
 }
+
+test "another's index in a sticky folder only blocks the split if it has to change" with scenarios {
+  as_ordinary_user(["f"], [], () => {
+    io.save("teams/index.txt", "# divide index\n")
+    give("teams/index.txt", colleague)
+    give("teams", colleague, 0o1777)
+    expect run_command("apply drive claims teams --index").exit_code == 0
+    submit(["web: own f"])
+    expect_blocked_by("index.txt (in the teams' folder)", " --index")
+  })
+}

@@ -77,7 +77,9 @@ fn show_plan(opened: Site, folders: Folders) -> Plan {
     planned.add_index(foreseen)
   }
 
-  planned.obstacles.append(access.find_obstacles(opened, survey, planned.steps))
+  planned.obstacles.append(
+    access.find_obstacles(opened, survey, planned.steps, planned.writes_index())
+  )
   if folders.late and not planned.steps.is_empty() {
     planned.late = plan.find_late(forecast.survey_after(survey, planned.steps))
   }

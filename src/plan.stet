@@ -82,6 +82,8 @@ pub fn Plan.add_index(edit self, take foreseen: Index) {
   if foreseen.standing is not :up_to_date { @new_index = foreseen }
 }
 
+pub fn Plan.writes_index(self) -> Bool { @new_index?.standing is some(:missing | :outdated) }
+
 pub fn find_late(survey: Survey) -> List<Late> {
   var plan = Plan {}
   plan.check_claims(survey)

@@ -28,8 +28,8 @@ def unprivileged(*command):
     return subprocess.run(command, preexec_fn=drop_privileges, capture_output=True, text=True)
 
 
-def divide(command):
-    return unprivileged(os.environ["PROGRAM"], command, "drive", "claims", "teams")
+def divide(command, *options):
+    return unprivileged(os.environ["PROGRAM"], command, "drive", "claims", "teams", *options)
 
 
 def can_run():
@@ -127,6 +127,21 @@ def immutable_file():
     assert divide("apply").returncode == 0 and os.listdir("drive") == []
 
 
+def index_that_cannot_be_written():
+    begin("index")
+    Path("drive/f").touch()
+    os.chmod("teams", 0o555)
+    assert divide("apply", "--index").returncode == 1
+    os.chmod("teams", 0o755)
+    assert divide("apply", "--index").returncode == 0
+
+    Path("claims/web.claims").write_text("own f")
+    with immutable(["teams/index.txt"]) as is_set:
+        if is_set:
+            outcome = divide("apply", "--index")
+            assert outcome.returncode == 1 and "is immutable" in outcome.stdout, outcome
+
+
 def fill(rng, folder, depth):
     for name in rng.sample("abc", rng.randint(0 if depth else 2, 3)):
         path = f"{folder}/{name}"
@@ -147,12 +162,12 @@ def share_out(rng, paths):
             os.chmod(path, rng.choice([0o777] * 4 + [0o1777] * 4 + [0o755, 0o577, 0o677, 0o077]))
 
 
-def generated_drives(immutable_count):
+def generated_drives(immutable_count, options=()):
     """A split either finishes, or stops before it has changed anything."""
     exit_codes = Counter()
     for seed in range(150):
         rng = random.Random(seed)
-        begin(f"generated{immutable_count}-{seed}")
+        begin(f"generated{immutable_count}{''.join(options)}-{seed}")
         fill(rng, "drive", 0)
         share_out(rng, below("drive"))
         for _ in range(2):
@@ -165,7 +180,7 @@ def generated_drives(immutable_count):
             before = below("drive", "teams")
             flaggable = [path for path in before if not os.path.islink(path)]
             with immutable(rng.sample(flaggable, min(immutable_count, len(flaggable)))):
-                outcome = divide("apply")
+                outcome = divide("apply", *options)
             exit_codes[outcome.returncode] += 1
             if outcome.returncode != 0:
                 assert outcome.returncode in (1, 2), (seed, outcome)
@@ -182,5 +197,7 @@ sticky_folder()
 folder_closed_to_its_owner()
 team_folder_that_cannot_be_entered()
 immutable_file()
+index_that_cannot_be_written()
 generated_drives(immutable_count=0)
 generated_drives(immutable_count=1)
+generated_drives(immutable_count=1, options=["--index"])
