@@ -58,9 +58,29 @@ pub fn who_reads_what(tops: [Text] = side_by_side) -> Set<Text> {
   found
 }
 
+// Whether everyone who can read the index could find this file of a team's by listing folders.
+pub fn is_plain_to_index_readers(team: Str, path: Str) -> Bool {
+  teams = io.Folder.open_to_read("teams")
+  index = file_details.metadata_in(teams, "index.txt") else panic("there's an index")
+  names = "{team}/owned/{path}".split('/').map(name => Text(name))
+  way = List.filled_by(names.size - 1, depth => {
+    file_details.metadata_in(teams, names[..depth + 1].join("/")) else panic("it was listed")
+  })
+
+  any_groups = memberships + memberships.map(groups => groups + [0])
+  people = users.flat_map(user => any_groups.map(groups => Person { user, groups }))
+  people.filter(person => person.may_open(index)).all(person => {
+    way[..way.size - 1].all(folder => person.may_open(folder))
+      and way[1..].all(folder => person.has_right(folder, 4))
+  })
+}
+
 fn Person.may_open(self, metadata: unix.Metadata) -> Bool {
+  @has_right(metadata, if metadata.kind is :folder { 1 } else { 4 })
+}
+
+fn Person.has_right(self, metadata: unix.Metadata, right: Int) -> Bool {
   shift = if metadata.user == @user { 6 } else if @groups.has(metadata.group) { 3 } else { 0 }
-  right = if metadata.kind is :folder { 1 } else { 4 }
   ((metadata.mode >> shift) & right) != 0
 }
 

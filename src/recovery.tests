@@ -215,3 +215,68 @@ test "a handover into a branch that has gone meanwhile waits for that folder" wi
     expect contents("teams") == ["ops/owned/", "pay/owned/b/x"]
   })
 }
+
+const index_command = "apply drive claims teams --index"
+const earlier_index = "# divide index\ngone\tops\n"
+const full_index = "# divide index\na\tops\nb/f\tops\n"
+
+fn read_index() -> Text? {
+  if io.exists("teams/index.txt") { io.read_text("teams/index.txt") } else { none }
+}
+
+test "whatever fails, the index is the old one or the whole new one" with scenarios {
+  set_time_limit(120s)
+  helpers.with_drive([], ["ops: own ."], () => {
+    (home, has_earlier) = each(("drive", false), ("drive", true), ("teams/ops/owned", true))
+    make(".", ["{home}/a", "{home}/b/f"])
+    if has_earlier { io.save("teams/index.txt", earlier_index) }
+    before = read_index()
+    first = simulate(() => run_command(index_command))
+    expect read_index() == before or (read_index() == full_index and contents("drive") == [])
+
+    if first.exit_code != 0 { expect run_command(index_command).exit_code == 0 }
+    power_loss()
+    expect read_index() == full_index and helpers.metadata("teams/index.txt").mode == 0o644
+    expect contents("teams") == ["index.txt", "ops/owned/a", "ops/owned/b/f"]
+  })
+}
+
+// The split has saved its journal, and moved nothing.
+fn with_index_interrupted(scene: fn()) {
+  helpers.with_drive([], ["ops: own ."], () => {
+    var changes = 0
+    while not io.exists("teams/.divide/journal") {
+      io.remove_tree("teams")
+      make(".", ["drive/a", "drive/b/f", "teams/"])
+      main_host().edit_disk(disk => { disk.failing_changes = [changes] })
+      _ = run_command(index_command)
+      changes += 1
+    }
+
+    expect contents("drive") == ["a", "b/f"]
+    scene()
+  })
+}
+
+test "an interrupted split's index is finished, even without --index" with scenarios {
+  with_index_interrupted(() => {
+    expect run_command(apply_command).exit_code == 0 and read_index() == full_index
+  })
+}
+
+test "that index leaves out what has gone, or been made private, meanwhile" with scenarios {
+  with_index_interrupted(() => {
+    if each(true, false) { io.remove("drive/b/f") } else { file_details.chmod("drive/b", 0o700) }
+    expect run_command(each(apply_command, index_command)).exit_code == 0
+    expect read_index() == "# divide index\na\tops\n"
+  })
+}
+
+test "it doesn't replace a file that has taken its name meanwhile" with scenarios {
+  with_index_interrupted(() => {
+    io.save("teams/index.txt", "Desks\n")
+    expect run_command(index_command).exit_code == 3 and read_index() == "Desks\n"
+    io.rename("teams/index.txt", "teams/desks.txt")
+    expect run_command(index_command).exit_code == 0 and read_index() == full_index
+  })
+}

@@ -213,3 +213,48 @@ test "late claims are settled as in the model, cut no link and expose no file" (
     }
   })
 }
+
+// Returns the lines that the index should have, going by what's on the disk now.
+fn expected_index() -> List<Text> {
+  var owned = List<(List<Text>, Text)>()
+  for item in take_stock() {
+    team = (item.holder else continue).name
+    if not item.is_folder and readers.is_plain_to_index_readers(team, item.path) {
+      owned.push((item.path.split('/').map(name => Text(name)), team))
+    }
+  }
+
+  owned.sorted().map(((names, team)) => "{names.join("/")}\t{team}\n")
+}
+
+fn index_and_compare(options: Str) {
+  before = read_through("teams/index.txt")
+  planned = run_command("plan drive claims teams {options}")
+  expect read_through("teams/index.txt") == before
+  expect run_command("apply drive claims teams {options}") == planned
+  after = read_through("teams/index.txt")
+  if planned.stdout.contains("blocked") {
+    expect planned.exit_code == 1 and after == before
+    return
+  }
+
+  lines = expected_index()
+  expect planned.exit_code == 0 and after == "# divide index\n{lines.join("")}"
+  expect planned.stdout.lines().filter(line => line.starts_with("index")).join("\n")
+    == (if after == before { "" } else { "index     {lines.size} listed in index.txt" })
+  expect not run_command("apply drive claims teams {options}").stdout.contains("index")
+}
+
+test "the index lists just what teams own and its readers could find" (seed: u32) with scenarios {
+  set_time_limit(120s)
+  var rng = random.new(seed)
+  with_drive(model.any_items(edit rng).map(item => item[..]), [], () => {
+    main_host().edit_disk(disk => { disk.ignores_modes = true })
+    for round in 0..3 {
+      if rng.below(3) == 0 { readers.vary_permissions(edit rng) }
+      submit(any_late_wishes(edit rng, take_stock()))
+      index_and_compare(if rng.below(3) == 0 { "--index" } else { "--index --late" })
+      save_more(edit rng, round)
+    }
+  })
+}
