@@ -168,6 +168,10 @@ fn finish(site: Site, work: io.Folder, planned: [Step]) {
 // The draft isn't used, as a file may have gone, or a folder been closed, since the split was
 // planned.
 fn leave_index(site: Site, work: io.Folder) {
+  // Only a file that's been written in full, and synced, is put in place.
+  claim before io.Folder.rename(_, from, _, _, _) { staging.make_index(name: from) returned _ }
+  claim before move_once(_, from, _, _) { staging.make_index(name: from) returned _ }
+
   name = index.file_name
   found = index.of_scan(site, tree.scan(site.teams, site.teams_root, leaving_out: work_folder))
   if found.standing is not :up_to_date {

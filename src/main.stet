@@ -62,6 +62,7 @@ fn apply(folders: Folders) {
 // Prints the plan, and returns it unless something blocks it.
 fn show_plan(opened: Site, folders: Folders) -> Plan {
   claim if succeeds { result.obstacles.is_empty() }
+  claim if succeeds and not folders.index { result.new_index is none }
 
   submitted = claims.read_folder(folders.claims.path())
   drive = tree.scan(opened.drive, opened.drive_root)

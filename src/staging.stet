@@ -84,6 +84,9 @@ fn copy_file(original: io.File, work: io.Folder, name: Str) {
 
 // Its readers are those that `privacy.Readership` stands for. Only this user may write it.
 pub fn make_index(site: Site, work: io.Folder, name: Str, text: Str) {
+  claim if succeeds { io.File.add returned _ and io.File.sync returned _ }
+  claim before io.File.add(_, written) { written == text.bytes and io.File.sync never called }
+
   made = work.create_new(name, none, mode: 0o600)
   made.add(text)
   copy_attributes(site.drive.handle, made.handle, privacy.foreign_acls) catch reason {
