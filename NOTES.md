@@ -134,8 +134,8 @@ With `--index`:
   count as a guard, since it may be opened while the index stays. The `index` line doesn't count
   what's left out.
 - Pipes, sockets and devices are listed as files, and so is each name of a file with hard links.
-- A link named index.txt is in the way, wherever it leads. So is a file that the user can't read,
-  or whose first line ends with CR LF. An empty file is too, but the first line needn't have a newline.
+- A link named index.txt is in the way, wherever it leads. So is a file that's empty, that the
+  user can't read, or whose first line ends with CR LF. That line needn't end with a newline.
 - An index that has to change blocks the split if it's immutable, or another user's in a sticky
   TEAMS.
 - The index is put in place last, from a new scan, so after an interruption it shows the folders as

@@ -9,7 +9,8 @@ Build it with `stet build`, and put tmp/main on your PATH as `divide`.
     divide plan  DRIVE CLAIMS TEAMS    # shows what would happen
     divide apply DRIVE CLAIMS TEAMS    # shows it, and does it
 
-With `--late`, both also settle claims on what an earlier split has moved.
+With `--late`, both also settle claims on what an earlier split has moved. With `--index`,
+`apply` also leaves a list of who has what.
 
 ## An example
 
@@ -47,6 +48,16 @@ This prints:
     disputed  budget/ between design, web
     unclaimed party/
 
+Someone finds the logo gone from the old drive. Leave an index, and they can look for it themselves:
+
+    divide apply drive claims teams --index
+    grep logo teams/index.txt
+
+The search prints each old path and its team, so the logo is now teams/press/owned/brand/logo.svg:
+
+    brand/logo.svg	press
+    site/logo.svg	web
+
 ## Claims
 CLAIMS has a file TEAM.claims for each team, with a claim on each line. A line that begins with `#`
 is a comment. A path starts from the top of the drive, which is `.`, and covers all that's below it.
@@ -80,6 +91,19 @@ drive. Without it, nothing that has moved is handed over or shared.
 - A holder's folders, including TEAMS/HOLDER, guard its files as the drive's do. If a receiver's
   would let in anyone new, the split is blocked.
 
+## The index
+TEAMS/index.txt describes the owned folders as the last `apply --index` left them, including what
+earlier splits moved and what teams had saved there. Other splits don't update it.
+
+- The first line is `# divide index`. Each file and link then has a line: its path from the top of
+  the old drive, a tab, and its team, quoted as in the report. They go by path, and then by team.
+- Empty folders, copies, references and what remains in the old drive aren't listed.
+- An earlier index, which is a plain file with that first line, is replaced unless it's up to date.
+  Anything else of that name blocks the split.
+- The index has the group and the read permissions of the drive's top, so it's for the drive's
+  staff. **Names in a folder that's closed to any of them are left out,** and a warning says how
+  many.
+
 ## The report
 
 | Line | Meaning |
@@ -90,6 +114,7 @@ drive. Without it, nothing that has moved is handed over or shared.
 | `partial` | a link to a folder that's divided, which can only lead to one of the parts, or a reference to a moved branch that leaves out what's been saved in the old drive since |
 | `broken` | a link that leads nowhere already |
 | `disputed`, `unclaimed` | what remains in the old drive |
+| `index` | how many files and links the index will list, if it's new or would change |
 | `late` | a claim on something that an earlier split gave to another team, in whole or in part |
 | `blocked` | something to mend first, such as a mistyped path, a name that's taken, or a team's folder that's more open than the drive's, a holder's or those above them |
 
@@ -109,7 +134,7 @@ TEAMS has to exist, on the same mount as DRIVE and outside it. Run the program a
 who may move everything, while nobody is working in the drive. Links that are outside DRIVE and
 TEAMS aren't found or repointed. A million files take about ten seconds and 550 MB, plus any copying.
 With `--late` they take twice that or more, and a minute and 4 GB if each one is handed over and
-referred to by itself.
+referred to by itself. `--index` adds about three seconds and 200 MB.
 
 ## What's proved
 The proofs start from the claims as they were read and the folders as they were scanned.
@@ -136,6 +161,8 @@ The proofs start from the claims as they were read and the folders as they were 
   by the answer, are only tested. So is that a stricter folder passes.
 - `plan` does nothing to files but read them and take a lock.
 - A new split takes no step until its copies, links and folders are made and its journal is saved.
+- A new index is only renamed into place once its text has been written and synced. What it says is
+  only tested.
 
 ## What's only tested
 - Reading the claims, scanning, and what ends up on the disk. Generated drives, with symbolic links,
@@ -153,12 +180,16 @@ The proofs start from the claims as they were read and the folders as they were 
   and a model says where each file ends up and which copies and references are due. No link to a
   file may be cut and no reader added, the `late` lines have to be the next plan's, and applying
   again has to change nothing.
-- That no file is lost after a kill, a power cut or a failing disk, that applying again finishes
+- The index. After each of three splits of a generated drive, with varied permissions, it has to
+  list just the files and links that teams own and that all its readers could find, and `plan` has
+  to have counted them. After a kill, a power cut or a failing disk, it's the old index or the whole
+  new one.
+ a kill, a power cut or a failing disk, that applying again finishes
   the split or the handover, that two runs at once take turns, and that a journal that others could
   have written isn't followed.
 - That permissions and POSIX ACLs are kept, and that neither the umask nor TEAMS changes those of
   a team's folder or of what it gets. NFSv4 and Samba ACLs are copied and compared too, but the only
-  test is of a Samba ACL above DRIVE.
+  tests are of a Samba ACL above DRIVE, and of one that guards names in the index.
 - That an ordinary user's split finishes, or stops before it changes anything. On a real disk this
   runs with root's user ID and none of its privileges. Another user ID is only simulated. An
   immutable file blocks the split.

@@ -22,8 +22,9 @@ def begin(name, **claims):
         Path(f"claims/{team}.claims").write_text(text)
 
 
-def apply(umask=-1):
-    return subprocess.run(APPLY, check=True, stdout=subprocess.PIPE, text=True, umask=umask).stdout
+def apply(*options, umask=-1):
+    command = [*APPLY, *options]
+    return subprocess.run(command, check=True, stdout=subprocess.PIPE, text=True, umask=umask).stdout
 
 
 def awkward_names():
@@ -66,7 +67,9 @@ def access_lists():
     access_lists_of_generated_drives()
     access_lists_changed_between_splits()
     access_list_above_the_drive("system.posix_acl_access")
+    access_lists_and_the_index("system.posix_acl_access")
     if os.geteuid() == 0:
+        access_lists_and_the_index("security.NTACL")
         access_list_above_the_drive("security.NTACL")
 
 
@@ -144,6 +147,26 @@ def access_list_above_the_drive(kind):
         os.setxattr("teams", kind, acl(0, rest=5))
         apply()
         assert os.listdir("dept/shared") == []
+
+
+def access_lists_and_the_index(kind):
+    """A folder that's closed to one user is only listed once the index is closed to them too."""
+    begin(f"index-{kind}", web="own .")
+    os.mkdir("drive/hr")
+    for path in ("drive/hr/smith", "drive/menu"):
+        Path(path).touch()
+    os.chmod("drive", 0o755)
+    os.setxattr("teams", "system.posix_acl_default", acl(7))  # The index may not inherit this.
+    os.setxattr("drive/hr", kind, acl(0, rest=5))
+    index = Path("teams/index.txt")
+    apply("--index")
+    assert index.read_text() == "# divide index\nmenu\tweb\n" and os.listxattr(index) == []
+
+    os.setxattr("drive", kind, acl(0, rest=5))
+    apply("--index")
+    assert index.read_text() == "# divide index\nhr/smith\tweb\nmenu\tweb\n"
+    assert index.stat().st_mode & 0o7777 == 0o644
+    assert struct.pack("<HHi", USER, 0, 7) in os.getxattr(index, kind)
 
 
 def sparse_file():
@@ -257,6 +280,22 @@ def large_handover_with_a_kill():
             assert Path(f"teams/ops/references/{i}/{j}").read_text() == f"{i}/{j}"
 
 
+def index_read_while_it_is_replaced():
+    begin("index", web="own .")
+    names = [f"{i:0200}" for i in range(20_000)]
+    for name in names:
+        Path("drive", name).touch()
+    index, old = Path("teams/index.txt"), "# divide index\n"
+    new = old + "".join(f"{name}\tweb\n" for name in names)
+    index.write_text(old)
+    runs = [subprocess.Popen([*APPLY, "--index"], stdout=subprocess.DEVNULL) for _ in range(2)]
+    seen = {old}
+    while any(run.poll() is None for run in runs):
+        seen.add(index.read_text())
+    assert [run.returncode for run in runs] == [0, 0]
+    assert seen <= {old, new} and index.read_text() == new
+
+
 awkward_names()
 access_lists()
 sparse_file()
@@ -265,3 +304,4 @@ many_claims()
 repeated_claims()
 large_drive_with_a_kill()
 large_handover_with_a_kill()
+index_read_while_it_is_replaced()

@@ -46,3 +46,7 @@ diff expected planned
 diff expected applied
 test -z "$(ls -A teams/design/owned)"
 test "$(cat teams/design/references/site/logo.svg)" = logo
+
+"$PROGRAM" apply drive claims teams --index > applied
+test "$(tail -n 1 applied)" = 'index     3 listed in index.txt'
+test "$(grep logo teams/index.txt)" = "$(printf 'brand/logo.svg\tpress\nsite/logo.svg\tweb')"
