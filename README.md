@@ -100,9 +100,9 @@ earlier splits moved and what teams had saved there. Other splits don't update i
 - Empty folders, copies, references and what remains in the old drive aren't listed.
 - An earlier index, which is a plain file with that first line, is replaced unless it's up to date.
   Anything else of that name blocks the split.
-- The index has the group and the read permissions of the drive's top, so it's for the drive's
+- A new index gets the group and the read permissions of the drive's top, so it's for the drive's
   staff. **Names in a folder that's closed to any of them are left out,** and a warning says how
-  many.
+  many. If you open the index to others by hand, they can read all that it lists.
 
 ## The report
 
@@ -181,9 +181,9 @@ The proofs start from the claims as they were read and the folders as they were 
   file may be cut and no reader added, the `late` lines have to be the next plan's, and applying
   again has to change nothing.
 - The index. After each of three splits of a generated drive, with varied permissions, it has to
-  list just the files and links that teams own and that all its readers could find, and `plan` has
-  to have counted them. After a kill, a power cut or a failing disk, it's the old index or the whole
-  new one.
+  list just the files and links that teams own and that all the drive's staff could find, and `plan`
+  has to have counted them. After a kill, a power cut or a failing disk, it's the old index or the
+  whole new one.
  a kill, a power cut or a failing disk, that applying again finishes
   the split or the handover, that two runs at once take turns, and that a journal that others could
   have written isn't followed.

@@ -203,3 +203,13 @@ test "an index that can't be written stops the split before it begins" with scen
     expect contents("drive") == ["a"] and contents("teams") == []
   })
 }
+
+test "an index that's up to date keeps permissions that were set by hand" with scenarios {
+  with_drive(["a"], ["ops: own a"], () => {
+    file_details.chmod("drive", 0o750)
+    expect_applied(["move      a to ops", "index     1 listed in index.txt"])
+    file_details.chmod("teams/index.txt", 0o744)
+    expect_applied([])
+    expect read_index() == "# divide index\na\tops\n" and metadata("teams/index.txt").mode == 0o744
+  })
+}

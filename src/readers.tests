@@ -58,10 +58,9 @@ pub fn who_reads_what(tops: [Text] = side_by_side) -> Set<Text> {
   found
 }
 
-// Whether everyone who can read the index could find this file of a team's by listing folders.
-pub fn is_plain_to_index_readers(team: Str, path: Str) -> Bool {
+// Whether everyone who can read such an index could find this file of a team's by listing folders.
+pub fn is_plain_to_readers_of(index: unix.Metadata, team: Str, path: Str) -> Bool {
   teams = io.Folder.open_to_read("teams")
-  index = file_details.metadata_in(teams, "index.txt") else panic("there's an index")
   names = "{team}/owned/{path}".split('/').map(name => Text(name))
   way = List.filled_by(names.size - 1, depth => {
     file_details.metadata_in(teams, names[..depth + 1].join("/")) else panic("it was listed")

@@ -4,6 +4,7 @@ import file_details
 import io
 import random { Rng }
 import system
+import unix
 import server/scenarios { main_host, run_command }
 import ./helpers { apply, apply_late, make, with_drive }
 import ./model { Party, Wish, Word, covers, last_word, material, read_through, strongest_claimants }
@@ -215,11 +216,11 @@ test "late claims are settled as in the model, cut no link and expose no file" (
 }
 
 // Returns the lines that the index should have, going by what's on the disk now.
-fn expected_index() -> List<Text> {
+fn expected_index(fresh: unix.Metadata) -> List<Text> {
   var owned = List<(List<Text>, Text)>()
   for item in take_stock() {
     team = (item.holder else continue).name
-    if not item.is_folder and readers.is_plain_to_index_readers(team, item.path) {
+    if not item.is_folder and readers.is_plain_to_readers_of(fresh, team, item.path) {
       owned.push((item.path.split('/').map(name => Text(name)), team))
     }
   }
@@ -238,7 +239,14 @@ fn index_and_compare(options: Str) {
     return
   }
 
-  lines = expected_index()
+  top = helpers.metadata("drive")
+  fresh = unix.Metadata { ..top, kind: :file, mode: (top.mode & 0o044) | 0o600, user: 0 }
+  if after != before {
+    made = helpers.metadata("teams/index.txt")
+    expect (made.mode, made.user, made.group) == (fresh.mode, fresh.user, fresh.group)
+  }
+
+  lines = expected_index(fresh)
   expect planned.exit_code == 0 and after == "# divide index\n{lines.join("")}"
   expect planned.stdout.lines().filter(line => line.starts_with("index")).join("\n")
     == (if after == before { "" } else { "index     {lines.size} listed in index.txt" })
