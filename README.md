@@ -137,32 +137,37 @@ With `--late` they take twice that or more, and a minute and 4 GB if each one is
 referred to by itself. `--index` adds about three seconds and 200 MB.
 
 ## What's proved
-The proofs start from the claims as they were read and the folders as they were scanned.
+The proofs start from the claims as they were read and the folders as they were scanned. They cover
+what's planned, and the order of the work. What ends up on the disk, what's printed, and finishing
+an interrupted split are only tested.
 
-- **Who owns a file.** It's a team's exactly when, of each team's most specific claims that cover
-  it, that team alone has the most specific one to own it, and no hard link is in the way. A tie is
-  a dispute between just the tied teams. Neither the order of the claims nor repeating one matters.
-- **Hard links.** A claimed name is disputed between all the teams that keep, or have the best claim
-  to, any name of its file. So no file goes from the drive to two teams. Telling which team keeps a
-  name, and that a handover never parts a file's names, are only tested.
-- **What moves.** Everything at or below a path that's planned to move is that team's alone, and
-  every file or link that has an owner is in a move to that owner. A new split asks for just those
-  moves, and for all of them if it succeeds. The renames themselves, that branches are as large as
-  they can be, and what becomes of empty and emptied folders are only tested.
-- **What's handed over.** Everything that a holder has at or below a path that's planned to be handed
-  over is given up by the holder's own claim, and the receiver alone has the best claim to it.
-  Without `--late` no handover is planned. A new split asks for just the planned ones, and for all
-  of them if it succeeds. That all that can be handed over is planned is only tested.
-- **What's left.** Each file, link or empty folder with no owner is in one of the disputed or
-  unclaimed branches that the report is given. Printing them is only tested.
-- **Comparing permissions.** If a team's folder is judged as private as the drive's, it lets in no
-  new user, whatever their groups, with the exceptions in NOTES.md. The same permissions always
-  pass. Reading the modes and ACLs, choosing which folders to compare, and that a split is blocked
-  by the answer, are only tested. So is that a stricter folder passes.
-- `plan` does nothing to files but read them and take a lock.
-- A new split takes no step until its copies, links and folders are made and its journal is saved.
-- A new index is only renamed into place once its text has been written and synced. What it says is
-  only tested.
+- **Who owns a file in the old drive.** Only each team's most specific claim on it counts. Of those
+  that ask to own it, the most specific wins, unless hard links prevent it. A tie is a dispute
+  between just the tied teams. Neither the order of the claims nor repeating one matters.
+- **Hard links.** No file goes from the drive to two teams under two names. If several teams keep
+  one of its names, or have the best claim to one, its claimed names are disputed between them all.
+  Telling which team keeps a name, and that a handover never parts a file's names, are only tested.
+- **What moves.** A branch is only planned to move if all that's in it is that team's alone. Every
+  file or link that has an owner is planned to move to that owner. That branches are as large as
+  they can be, and what becomes of empty and emptied folders, are only tested.
+- **What's handed over.** A handover is only planned with `--late`. The holder's own claims give up
+  all that was found in the branch, and the receiver alone has the best claim to it. Finding each
+  holder's files in the scan, and that no handover is missed, are only tested.
+- **A split follows its plan.** It tries only the planned moves and handovers, and has tried them
+  all if it succeeds.
+- **What's left.** Each file, link or empty folder with no owner is in a branch that's picked for a
+  `disputed` or `unclaimed` line.
+- **Comparing permissions.** The check on who can list a folder, or enter it, never passes a mode
+  and POSIX ACL that let in someone new, whatever their groups. Root, the user who runs the split
+  and the original folder's owner don't count as new. The same permissions always pass. It's only
+  tested that both checks are made on the right folders, with their permissions read correctly, that
+  failing one blocks the split, and that a stricter folder passes. Who can write isn't compared.
+- **`plan` changes nothing.** It only reads files and takes a lock.
+- **A split prepares first.** It takes no step until it has finished preparing and saved a journal.
+  That preparing makes every copy, link and folder, and that the journal has every step, are only
+  tested.
+- **A new index is written and synced before it's put in place.** What it lists, which names it
+  leaves out and who can read it are only tested.
 
 ## What's only tested
 - Reading the claims, scanning, and what ends up on the disk. Generated drives, with symbolic links,
@@ -184,7 +189,7 @@ The proofs start from the claims as they were read and the folders as they were 
   list just the files and links that teams own and that all the drive's staff could find, and `plan`
   has to have counted them. After a kill, a power cut or a failing disk, it's the old index or the
   whole new one.
- a kill, a power cut or a failing disk, that applying again finishes
+- That no file is lost after a kill, a power cut or a failing disk, that applying again finishes
   the split or the handover, that two runs at once take turns, and that a journal that others could
   have written isn't followed.
 - That permissions and POSIX ACLs are kept, and that neither the umask nor TEAMS changes those of
@@ -195,7 +200,7 @@ The proofs start from the claims as they were read and the folders as they were 
   immutable file blocks the split.
 
 ## What's checked at run time
-- Nothing is overwritten, and nothing outside DRIVE and TEAMS is changed.
+- No file is overwritten but an earlier index, and nothing outside DRIVE and TEAMS is changed.
 - Each scan is laid out as a tree, with no path twice, as the proofs need.
-- Nothing is put in a team's folder that's more open than the drive's or the holder's, or easier to
-  reach.
+- Nothing is put in a team's folder that more people can list, enter or reach than the drive's or
+  the holder's.
