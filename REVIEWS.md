@@ -84,3 +84,113 @@ Each was seen, and could hurt a user. Most follow from what README.md or NOTES.m
 9. **A claims file whose lines end in CR alone is one line.** If it begins with a comment, all its
    claims are ignored without a word, and another team's broader claim gets the files.
 10. **A link from outside DRIVE and TEAMS is cut** if its file moves, with no line in the report.
+
+## 2027-01-08, a second look, at f6a6692
+Five more bugs were found. None of them loses a file or gives one to the wrong team. The code hasn't
+changed since the review above, so its bugs and gaps are still open.
+
+### What was tried
+All of it ran through the built program.
+- 52,000 generated drives, each split up to five times, with people renaming, deleting and linking
+  things anywhere in TEAMS in between. Each split had to match its plan, keep every file and every
+  link to one, and change nothing when repeated. Only bug 3 showed, and the 40,000 drives that
+  couldn't have it all passed.
+- 4,257 runs of one `apply --late --index`, with an error or a signal put into each file-system call
+  in turn, or with a call refused throughout, as on NFS or an old kernel. Exits 1 and 2 changed
+  nothing, and applying again finished every split. Bug 1 and gap 7 came from this.
+- 50,000 divided folders, 50,000 claims, 50,000 names of one file, and 50 to 500 teams. Each took
+  15 s or less, but for 500 teams that all refer to everything and all hand over, stopped at 70 s.
+- Links into /proc and /dev, ways of spelling DRIVE and TEAMS, CLAIMS inside either, and work in the
+  drive while a split is interrupted.
+- Not tried: another user ID, other mounts, project quotas, power cuts, and real NFS or Samba.
+
+### Bugs, worst first
+Each begins with `mkdir drive claims teams`. "An ordinary user" is root's ID with no capabilities,
+as in test/unprivileged.py. Root sets each case up.
+
+**1. An ordinary user's split silently cuts a link that goes through someone's home folder.**
+Someone reaches the drive as ~/shared, and has made a link by that path.
+
+    mkdir drive/a home; echo 1 > drive/a/x
+    ln -s $PWD/drive home/shared; chown 1001 home; chmod 700 home
+    ln -s $PWD/home/shared/a/x drive/l
+    echo 'own a' > claims/web.claims
+    divide apply drive claims teams    # as an ordinary user
+
+- Right: by rule 6, l still leads to x. Root's plan repoints it. A user who can't trace the link
+  should at least be told so, as SPEC.md has the program show the links that a split would cut.
+- Seen: `move      a/ to web`, `unclaimed l`, no warning, and exit 0. drive/l leads nowhere. That
+  user's next split doesn't say so, and root's only says `broken    l already leads nowhere`.
+
+**2. A repointed link can let everyone read a file that they couldn't reach.** The file is in a
+folder that can be entered but not listed, so its name is what guards it.
+
+    mkdir -p drive/pub drive/priv drive/drop/k7Qz; echo secret > drive/drop/k7Qz/pay
+    ln -s ../drop/k7Qz drive/priv/latest; ln -s ../priv/latest/pay drive/pub/l
+    chown -R 1001:50 drive/priv drive/drop; chmod 700 drive/priv; chmod 711 drive/drop
+    echo 'own pub' > claims/web.claims
+    divide apply drive claims teams
+
+- Right: by rule 7, an ordinary user still can't read through l. Before the split they can neither
+  do that nor list drop, so they'd have to guess the name.
+- Seen: l is repointed to `../../../../drive/drop/k7Qz/pay`, past the closed folder, with exit 0. An
+  ordinary user's `cat teams/web/owned/pub/l` prints `secret`.
+
+**3. What one split reports as disputed, the next moves, with nothing changed.** It takes a symbolic
+link that has hard links, as in a snapshot made by `cp -al`.
+
+    mkdir drive/site drive/brand; echo 1 > drive/brand/logo
+    ln -s ../brand/logo drive/site/logo; cp -al drive/site drive/snapshot
+    echo 'own site' > claims/web.claims; printf 'own snapshot\nown brand\n' > claims/ops.claims
+    divide apply drive claims teams
+    divide apply drive claims teams
+
+- Right: by rule 10, the second changes nothing. Either both links stay disputed, or the first split
+  moves them.
+- Seen: the first says that site/logo and snapshot/logo are each disputed `between ops, web (it has
+  hard links)`. The second says `move      site/logo to web` and `move      snapshot/logo to ops`,
+  and does so.
+
+**4. An ordinary user's split can give a team's folder the wrong group, with no warning.** The user
+isn't in group 50.
+
+    mkdir drive/a; touch drive/a/x drive/a/y; chgrp 50 drive/a; chmod 2777 drive/a
+    echo 'own a/x' > claims/web.claims
+    divide apply drive claims teams    # as an ordinary user
+
+- Right: it stops. NOTES.md says "A group that can't be kept stops the split before it begins."
+- Seen: exit 0. teams/web/owned/a is still set-group-ID, but has the user's group. So a file that's
+  saved there later gets that group, where in drive/a it gets 50. It's the same at 2755, and a copy
+  of a 0644 file loses its group too.
+
+**5. A DRIVE or TEAMS that ends in `/.` can be refused,** if the drive's parent isn't above TEAMS.
+
+    mkdir old; mv drive old; touch old/drive/a; echo 'own a' > claims/web.claims
+    divide plan old/drive/. claims teams
+
+- Right: `move      a to web`, as for `old/drive`, which is the same folder.
+- Seen: exit 2, with `"(an invalid path, such as one with a name that's empty, . or .., or contains
+  a slash)": the path or the operation is invalid`. It's the same for `old/drive claims teams/.`.
+
+### For the owner to decide
+Each was seen, and could hurt a user.
+1. **A repointed link stops following a `current` link.** site/logo led to ../brand/current/logo,
+   and current to 2026. When brand moved whole, the link went straight to brand/2026/logo, so
+   pointing current at 2027 no longer reaches the site. It's the same if current is outside DRIVE.
+2. **A link that's made while a split is interrupted is cut when it's finished,** and is then
+   reported as one that "already leads nowhere".
+3. **Saving under a moved name while a split is interrupted stops it from finishing.** It exits 3
+   with `"teams/ops/owned/a": it already exists; mend that`. That names the team's original and not
+   the new drive/a, so it invites removing the wrong one. Links stay unmended meanwhile.
+4. **A copy repeats a file for each of its hard links.** A backup folder of 100 MB with 30 snapshots
+   became 3 GB, where `cp -a` made 100 MB. The plan doesn't say how much room the copies need.
+5. **Anyone who can list the drive can hold up `apply`,** with `flock -s drive sleep …`. It waits
+   without a word.
+6. **A folder's notes are lost if it's merged** into one that its team has. The drive's folder had
+   the attribute user.xdg.comment, and was removed. The team's didn't get it.
+7. **If root can't set a new folder's owner, the split succeeds with no warning.** With that one
+   call made to fail, a team's part of someone's 0750 folder was left as root's.
+8. **A claims file can't be a link to one outside CLAIMS,** such as in a team's own folder. It exits
+   2, with advice about package.stet and `Path.any_links` that a user can't follow.
+9. **An immutable empty folder isn't found beforehand** if its team has that folder already. The
+   plan passes, and the split stops part way with exit 3. README.md doesn't name this case.
