@@ -84,3 +84,12 @@ pub fn apply_late() -> List<Text> {
 pub fn metadata(path: Path) -> unix.Metadata {
   file_details.metadata(path, false) else panic("missing")
 }
+
+// The split has to be blocked, change nothing, and print what the plan does. Returns the reasons.
+pub fn apply_blocked(options: Str = "") -> List<Text> {
+  before = contents("drive") + contents("teams")
+  planned = run_command("plan drive claims teams {options}")
+  expect planned.exit_code == 1 and run_command("apply drive claims teams {options}") == planned
+  expect contents("drive") + contents("teams") == before
+  planned.stdout.lines().filter_map(line => Text(try line.strip_prefix("blocked   ")))
+}
