@@ -2,6 +2,7 @@
 import file_details
 import io
 import random { Rng }
+import system
 import unix
 
 data Person { user: Int, groups: List<Int> }
@@ -34,8 +35,8 @@ fn set_permissions(here: io.Folder, path: Str, mode: Int, user: Int, group: Int)
   here.rename("aside", path, durable: false)
 }
 
-// Files are known by their contents, so a copy counts as its original. Links lead nobody further
-// than a direct path does.
+// Files are known by their contents, so a copy counts as its original. Everyone knows every name,
+// so links lead nobody further than a direct path does.
 pub fn who_reads_what(tops: [Text] = side_by_side) -> Set<Text> {
   here = io.Folder.open_to_read(".")
   var found = Set<Text>()
@@ -56,6 +57,58 @@ pub fn who_reads_what(tops: [Text] = side_by_side) -> Set<Text> {
   }
 
   found
+}
+
+// The same for people who can't guess a name. Beyond those that are `well_known`, they learn names
+// by listing folders and reading links, and try each in every folder that they can enter.
+pub fn who_finds_what(well_known: [Text]) -> Set<Text> {
+  here = io.Folder.open_to_read(".")
+  clues = here.walk("", name => name != "claims").map(entry => Clue(here, entry.name))
+  var found = Set<Text>()
+  for user in users {
+    for groups in memberships {
+      person = Person { user, groups }
+      var known = Set.of(well_known), count = 0
+      while count < known.size {
+        count = known.size
+        for text in person.explore(clues, edit known) { found.add("{person} reads {text}") }
+      }
+    }
+  }
+
+  found
+}
+
+// The text is a link's, or a file's contents.
+data Clue { path: Text, metadata: unix.Metadata, text: Text }
+
+fn Clue.new(here: io.Folder, path: Str) -> Clue {
+  metadata = file_details.metadata_in(here, path) else panic("it was listed")
+  text: Text = match metadata.kind {
+    :link => system.decode_file_name(file_details.link_target_in(here, path))
+    :file => here.read_text(path)
+    else => ""
+  }
+
+  Clue { path, metadata, text }
+}
+
+// Returns the contents of the files that are found. Each folder comes before what's in it.
+fn Person.explore(self, clues: [Clue], edit known: Set<Text>) -> List<Text> {
+  var reached = Map<Text, unix.Metadata>(), texts = List<Text>()
+  for clue in clues {
+    if clue.path.cut_last('/') is (parent, some(name)) {
+      folder = reached.get(parent) else continue
+      if @has_right(folder, 4) { known.add(name) }
+      if not (known.has(name) and @may_open(folder)) { continue }
+    }
+
+    reached[clue.path] = clue.metadata
+    if clue.metadata.kind is :link { known.extend(clue.text.split('/').map(name => Text(name))) }
+    if clue.metadata.kind is :file and @may_open(clue.metadata) { texts.push(clue.text) }
+  }
+
+  texts
 }
 
 // Whether everyone who can read such an index could find this file of a team's by listing folders.

@@ -1,8 +1,10 @@
 // Divides drives whose links lead to files that only their names guard, with the real main.
 import file_details
 import io
-import server/scenarios
-import ./helpers { apply_blocked, make, with_drive }
+import random { Rng }
+import server/scenarios { run_command }
+import ./helpers { apply_blocked, make, submit, with_drive }
+import ./readers
 
 const gives_away = "would give away a private file"
 
@@ -18,5 +20,83 @@ test "a link that would spell out a guarded name blocks the split, once" with sc
   with_drive(["pub/l -> ../priv/latest/pay"], submitted, () => {
     make_private_file("drive")
     expect apply_blocked() == ["pub/l {gives_away}"]
+  })
+}
+
+fn any_of(edit rng: Rng, choices: [Text]) -> Text { choices[rng.below(choices.size)] }
+
+// No name is used twice, so that knowing one gives no other away.
+const maze: List<Text> = ["drive/a/b/c", "drive/d/e/f", "drive/g/h/i", "other/j/k/l"]
+
+const link_folders: List<List<Text>> = [
+  ["drive/p", "other/q", "drive/g/h"],
+  ["drive", "drive/a", "other/j"],
+  ["drive", "drive/d"],
+]
+
+// Each of the maze's paths gets a chain of links, which each go through the last and may go
+// further.
+fn any_links(edit rng: Rng) -> List<Text> {
+  var items = List<Text>()
+  for path in maze {
+    var (way, rest) = (Text(path[..5]), path[5..])
+    for folders in link_folders {
+      taken = min(rest.size, 2 * rng.below(4))
+      folder = any_of(edit rng, folders)
+      top = if rng.below(4) == 0 { "/here/" } else { "../".repeat(folder.count("/") + 1) }
+      link = "{folder}/{items.size}"
+      items.push("{link} -> {top}{way}{rest[..taken]}")
+      way = link
+      rest = rest[taken..]
+    }
+  }
+
+  items
+}
+
+fn any_claims(edit rng: Rng) -> List<Text> {
+  var lines: List<Text> = ["ops: release .", "web: release ."]
+  lines.push("{any_of(edit rng, ["ops", "web"])}: {any_of(edit rng, ["own", "copy"])} .")
+  for path in ["a", "a/b", "d", "g", "g/h"] {
+    word = ["own", "own", "copy", "refer"].get(rng.below(7)) else continue
+    lines.push("{any_of(edit rng, ["ops", "web"])}: {word} {path}")
+  }
+
+  lines
+}
+
+fn let_all_list_what_they_can_enter() {
+  here = io.Folder.open_to_edit(".")
+  for entry in here.walk("", _ => true).filter(each => each.stat.kind is :folder) {
+    mode = (file_details.metadata_in(here, entry.name) else panic("it was listed")).mode
+    file_details.set_metadata(here, entry.name, mode: mode | ((mode & 0o111) << 2))
+  }
+}
+
+test "no split lets anyone find a file, or is blocked where no name is guarded" (seed: u32)
+    with scenarios {
+  set_time_limit(120s)
+  var rng = random.new(seed)
+  well_known: List<Text> = ["ops", "web", "owned", "copies", "references"]
+  with_drive(["p/"], [], () => {
+    make("other", ["q/"])
+    file_details.chmod("drive/p", 0o700)
+    file_details.chmod("other/q", 0o700)
+    make(".", (maze + any_links(edit rng)).map(item => item[..]))
+    for folder in maze.flat_map(path => [Text(path[..7]), Text(path[..9])]) {
+      mode = [0o755, 0o750, 0o711, 0o710, 0o751][rng.below(5)]
+      file_details.set_metadata(io.Folder.open_to_edit("."), folder, mode: mode, group: 1)
+    }
+
+    for options in ["", "--late"] {
+      submit(any_claims(edit rng).map(line => line[..]))
+      found = readers.who_finds_what(well_known)
+      outcome = run_command("apply drive claims teams {options}")
+      expect readers.who_finds_what(well_known).difference(found).keys() == []
+      if outcome.exit_code == 0 { continue }
+      expect apply_blocked(options).all(reason => reason.ends_with(gives_away))
+      let_all_list_what_they_can_enter()
+      expect run_command("apply drive claims teams {options}").exit_code == 0
+    }
   })
 }
