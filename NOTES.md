@@ -79,6 +79,10 @@
 - A reference to a branch is one link if the branch stays together, and otherwise a folder of links.
 - A repointed link stays absolute or relative, and goes straight to its target. A copied link leads
   to its team's copy if that team copies the target too.
+- The folders down to a link's target are checked for guarded names both where the target is and
+  where it will be. One counts as guarding its names if this user can't list it, or if it has an
+  NFSv4 or Samba ACL that isn't the same as the drive's top has. Moves and references aren't checked,
+  so a guarded name above DRIVE doesn't block them.
 - A link to a divided folder leads to the owner's part, or else to the part that remains, or else
   to the part of the first team by name.
 - A link that's broken inside the drive keeps its text, unless it leads to another link, which it

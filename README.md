@@ -91,6 +91,18 @@ drive. Without it, nothing that has moved is handed over or shared.
 - A holder's folders, including TEAMS/HOLDER, guard its files as the drive's do. If a receiver's
   would let in anyone new, the split is blocked.
 
+## Links that block a split
+A folder *guards its names* if someone can enter it who can't list it, as at 0711. A link that gets
+a new text, when it's repointed or copied, goes straight to its target, and so spells out the names
+on the way. **If any folder down to that target guards its names, the split is blocked:**
+
+    blocked   pub/l would give away a private file
+
+Only names that the link's readers may not know count. They know those in the link's own path, and
+those that lead to DRIVE and TEAMS from a folder above both. If its old text went straight to the
+target, through no other link and with no `..` after a name, they know all but the way to DRIVE or
+TEAMS. To go on, remove the link, point it straight at its target yourself, or change that folder.
+
 ## The index
 TEAMS/index.txt describes the owned folders as the last `apply --index` left them, including what
 earlier splits moved and what teams had saved there. Other splits don't update it.

@@ -10,6 +10,7 @@ import ./index
 import ./journal
 import ./names
 import ./plan { Plan }
+import ./privacy
 import ./report
 import ./site { Site }
 import ./survey { Survey }
@@ -81,6 +82,10 @@ fn show_plan(opened: Site, folders: Folders) -> Plan {
   planned.obstacles.append(
     access.find_obstacles(opened, survey, planned.steps, planned.writes_index())
   )
+  for exposure in privacy.find_told_names(opened, planned.shortcuts) {
+    planned.obstacles.push(:too_open(exposure))
+  }
+
   if folders.late and not planned.steps.is_empty() {
     planned.late = plan.find_late(forecast.survey_after(survey, planned.steps))
   }

@@ -180,6 +180,12 @@ fn parse_line(line: Str) -> Line {
   Line { label: words[0], path: words[1].trim_suffix("/"), details: words[2..].join(" ") }
 }
 
+// Opens the folders that guard names, if the split is blocked because a link would tell one.
+pub fn mend_guarded_names(options: Str = "") {
+  planned = run_command("plan drive claims teams {options}")
+  if planned.stdout.contains("would give away a private file") { readers.unguard_names() }
+}
+
 // Closes each folder that the split is blocked by, as an administrator would.
 fn mend_open_folders() {
   before = everything()
@@ -196,6 +202,7 @@ fn mend_open_folders() {
 // Applies the wishes, and returns the report, which the plan has to have shown.
 fn History.split(self, wishes: [Wish]) -> List<Line> {
   submit(wishes.map(wish => "{wish.party}: {wish.word.text} {wish.path}").map(line => line[..]))
+  mend_guarded_names()
   if @has_drifted { mend_open_folders() }
   before = everything()
   planned = run_command("plan drive claims teams")

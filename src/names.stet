@@ -61,6 +61,25 @@ pub fn relative(folder: Str, target: Str) -> Text {
   if way.is_empty() { "." } else { way.join("/") }
 }
 
+// Returns the absolute path that a link's text spells from `folder`, if no link is on the way.
+pub fn resolve(folder: Str, text: Str) -> Text {
+  var place = Text(if text.starts_with("/") { "/" } else { folder })
+  for name in parts(text) { place = step(place, name) }
+  place
+}
+
+// Returns the absolute path of one name in a folder. The name may be "..".
+pub fn step(folder: Str, name: Str) -> Text {
+  if name == ".." { parent(folder) } else { join(folder, name) }
+}
+
+// Returns each folder down to an absolute path, and that path, but not "/".
+pub fn way_to(path: Str) -> List<Text> {
+  var way = List<Text>()
+  for name in parts(path) { way.push(join(way.last() else "/", name)) }
+  way
+}
+
 // Returns a path as one line that's safe for a terminal, and that a claim can use as it is.
 pub fn show(path: Str) -> Text {
   if path.is_empty() { return "." }

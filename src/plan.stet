@@ -10,6 +10,7 @@ import ./links { View }
 import ./names
 import ./privacy { Exposure }
 import ./referrals { Reference, Referrals }
+import ./shortcuts { Shortcut }
 import ./steps { Home, Repointing, Spot, Step }
 import ./survey { Link, Survey }
 import ./tree { Entry }
@@ -34,6 +35,7 @@ pub type Plan {
   pub obstacles: List<Obstacle> = [],
   pub copied: List<(Size, Team)> = [],  // The largest branches that are copied in full.
   pub late: List<Late> = [],
+  pub shortcuts: List<Shortcut> = [],
   pub new_index: Index? = none,           // There's none unless it's asked for, and would change.
   pub replaced_links: Set<Text> = Set(),  // The absolute paths of references that become folders.
   // References to moved branches, each with the drive's entry that it leaves out some of.
@@ -70,6 +72,7 @@ pub fn make(survey: Survey) -> Plan {
   for team in copiers { plan.add_copies(survey, team) }
   plan.add_repointing(survey)
   plan.order_steps()
+  plan.shortcuts = shortcuts.find(survey, plan.steps)
   plan
 }
 

@@ -8,12 +8,15 @@ import unix
 import ./arrivals { Arrivals }
 import ./audience { Audience }
 import ./names
+import ./routes
+import ./shortcuts { Shortcut }
 import ./site { Site }
 import ./steps { Spot, Step, Transfer }
 
 pub type Exposure =
   | open_part(original: Spot, part: Text)
   | open_way(gate: Text)  // This folder above the drive keeps out someone who can enter the teams'.
+  | told_name(link: Spot)  // Its new text would have a name that a folder guards.
 
 data Permissions { listing: Audience, entering: Audience, foreign: List<List<u8>?> }
 
@@ -60,6 +63,28 @@ pub fn find_exposures(site: Site, planned: [Step], arrivals: Arrivals) -> List<E
   exposures
 }
 
+pub fn find_told_names(site: Site, planned: [Shortcut]) -> List<Exposure> {
+  var folders = Set<Text>()
+  for shortcut in planned { folders.extend(shortcut.folders) }
+  folders.retain(folder => guards_names(site, folder))
+  telling = planned.filter(shortcut => shortcut.folders.any(folder => folders.has(folder)))
+  Set.of(telling.map(shortcut => shortcut.link)).map(link => Exposure.told_name(link))
+}
+
+// Whether someone can enter the folder at an absolute path who can't list it. That's assumed if its
+// ACLs can't be read, or it has a foreign one that isn't the drive's.
+fn guards_names(site: Site, place: Str) -> Bool {
+  folder = permissions_anywhere(site, place) catch e {
+    if e.reason is not (:denied | :missing | :not_folder | :invalid) { fail e }
+    return e.reason is :denied
+  }
+
+  not folder.entering.is_within(folder.listing, exempt_users())
+    or (folder.has_foreign_acl() and folder.foreign != permissions_of(site.drive).foreign)
+}
+
+fn Permissions.has_foreign_acl(self) -> Bool { @foreign.any(acl => acl is not none) }
+
 // Whether TEAMS/HOLDER is stricter than anything from TEAMS down to the top of the receiver's home.
 // A TEAMS/RECEIVER that isn't there yet will let everyone in.
 fn bypasses_holder(site: Site, home: Transfer, top: Permissions) -> Bool {
@@ -88,7 +113,7 @@ fn Permissions.is_kept_by(self, guards: [Permissions], top: Permissions) -> Bool
 }
 
 fn Permissions.lets_through(self, audience: Audience, foreign: [List<u8>?]) -> Bool {
-  is_open_to_all = @entering.admits_everyone() and @foreign.all(acl => acl is none)
+  is_open_to_all = @entering.admits_everyone() and not @has_foreign_acl()
   is_open_to_all or (audience.is_within(@entering, exempt_users()) and foreign == @foreign)
 }
 
@@ -125,7 +150,7 @@ pub fn Readership.new(site: Site) -> Readership {
 // Returns what every one of the readers may do, or none if there's no folder there.
 pub fn Readership.rights_at(self, site: Site, spot: Spot) -> Rights? {
   folder = try permissions_at(site, spot)
-  is_comparable = folder.foreign == @foreign or folder.foreign.all(acl => acl is none)
+  is_comparable = folder.foreign == @foreign or not folder.has_foreign_acl()
   Rights {
     may_list: is_comparable and @audience.is_within(folder.listing, exempt_users()),
     may_enter: is_comparable and @audience.is_within(folder.entering, exempt_users()),
@@ -150,6 +175,11 @@ fn permissions_at(site: Site, spot: Spot) -> Permissions? {
   }
 
   permissions_of(folder)
+}
+
+fn permissions_anywhere(site: Site, place: Str) -> Permissions {
+  spot = site.spot_at(place) else return permissions_of(routes.open_folder(place))
+  permissions_at(site, spot) else fail site.folder(spot.side).error(spot.path, :missing)
 }
 
 // A user may pass through a folder that they can't open, and then only its mode can be read.

@@ -28,6 +28,18 @@ pub fn close(path: Str) {
   set_permissions(io.Folder.open_to_edit("."), path, 0o700, 0, 0)
 }
 
+// Lets everyone who can enter a folder list it.
+pub fn unguard_names(tops: [Text] = side_by_side) {
+  here = io.Folder.open_to_edit(".")
+  for path in [tops[0]] + files_and_folders(here, tops) {
+    found = file_details.metadata_in(here, path) else panic("it was listed")
+    mode = found.mode | ((found.mode & 0o111) << 2)
+    if found.kind is :folder and mode != found.mode {
+      set_permissions(here, path, mode, found.user, found.group)
+    }
+  }
+}
+
 // Stet won't change another user's entry by its name in a folder that everyone can write.
 fn set_permissions(here: io.Folder, path: Str, mode: Int, user: Int, group: Int) {
   here.rename(path, "aside", durable: false)

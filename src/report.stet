@@ -104,6 +104,7 @@ pub fn explain_exposure(exposure: Exposure) -> Text {
     }
     :open_way(gate) =>
       "the teams' folder lets in people whom {names.show(gate)}, above the drive, keeps out"
+    :told_name(link) => "{show_spot(link)} would give away a private file"
   }
 }
 

@@ -35,12 +35,7 @@ fn Trees.walk(self, folder: Str, text: Str, follows_last: Bool, edit followed: I
   var route = Route { target: folder }, pending = List<Text>(), outside_link: Text? = none
   route.start(text, edit pending)
   while pending.pop() is some(name) {
-    place = if name == ".." {
-      Text(names.parent(route.target))
-    } else {
-      names.join(route.target, name)
-    }
-
+    place = names.step(route.target, name)
     is_ours = @holds(place)
     if is_ours { outside_link = none }
     kind = @kind_at(place)
@@ -93,6 +88,9 @@ fn Trees.kind_at(self, place: Str) -> Kind? {
   if names.below(place, @teams.root) is some(path) { return @teams.kind_of(path) }
   kind_outside(place) catch io.Error { reason: :denied | :invalid, .. } { none }
 }
+
+// Opens a folder that a route goes through, to read its permissions.
+pub fn open_folder(place: Str) -> io.Folder { io.Folder.open_to_read(system.any_path(place)) }
 
 // A link can name any path. Only its kind is read, and never a file's contents.
 fn kind_outside(place: Str) -> Kind? {

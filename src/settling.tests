@@ -165,6 +165,7 @@ fn settle_and_compare(stock: [Item], wishes: [Wish]) {
     return
   }
 
+  model.mend_guarded_names("--late")
   if not mend_open_folders() { return }
   readings = stock.map(item => read_through(item.place()))
   references = read_references(stock)

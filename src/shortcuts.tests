@@ -3,7 +3,7 @@ import file_details
 import io
 import random { Rng }
 import server/scenarios { run_command }
-import ./helpers { apply_blocked, make, submit, with_drive }
+import ./helpers { apply, apply_blocked, make, submit, with_drive }
 import ./readers
 
 const gives_away = "would give away a private file"
@@ -20,6 +20,54 @@ test "a link that would spell out a guarded name blocks the split, once" with sc
   with_drive(["pub/l -> ../priv/latest/pay"], submitted, () => {
     make_private_file("drive")
     expect apply_blocked() == ["pub/l {gives_away}"]
+  })
+}
+
+test "so does one that stays while its file moves, or whose file is outside" with scenarios {
+  with_drive(["l -> priv/latest/pay"], ["web: own drop"], () => {
+    make_private_file("drive")
+    expect apply_blocked() == ["l {gives_away}"]
+
+    make_private_file("other")
+    make("drive", ["out -> ../other/priv/{each("latest", "../drop/k7Qz")}/pay"])
+    submit(["web: own out"])
+    expect apply_blocked() == ["out {gives_away}"]
+  })
+}
+
+test "so does one that's handed over" with scenarios {
+  with_drive([], ["ops: release l", "web: own l"], () => {
+    make_private_file("teams/ops/owned")
+    make("teams/ops/owned", ["l -> priv/latest/pay"])
+    expect apply_blocked("--late") == ["ops/owned/l (in the teams' folder) {gives_away}"]
+  })
+}
+
+test "so does a copy that would lead to a guarded name among its team's copies" with scenarios {
+  with_drive(["l -> priv/latest/pay"], ["web: copy l", "web: copy drop"], () => {
+    make_private_file("drive")
+    make_private_file("teams/web/copies")
+    file_details.chmod("drive/drop", 0o700)
+    expect apply_blocked() == ["l {gives_away}"]
+  })
+}
+
+test "a link that keeps its text, or has the name already, gives nothing away" with scenarios {
+  items: List<Str> = ["pub/kept -> /here/drive/priv/latest/pay", "pub/l -> ../drop/k7Qz/pay"]
+  with_drive(items, ["web: own pub", "ops: copy pub"], () => {
+    make_private_file("drive")
+    expect apply().has("repoint   pub/l from ../drop/k7Qz/pay to ../../../../drive/drop/k7Qz/pay")
+  })
+}
+
+test "the way to the drive is guarded too, but not by a folder above both" with scenarios {
+  with_drive([], ["web: own l"], () => {
+    make("both", ["old/k7Qz/l -> pay", "old/k7Qz/pay", "teams/"])
+    (folder, exit_code) = each(("both/old", 1), ("both", 0))
+    file_details.set_metadata(io.Folder.open_to_edit("."), folder, mode: 0o711)
+    outcome = run_command("apply both/old/k7Qz claims both/teams")
+    expect outcome.exit_code == exit_code
+    expect outcome.stdout.ends_with("l {gives_away}\n") == (exit_code == 1)
   })
 }
 
@@ -65,14 +113,6 @@ fn any_claims(edit rng: Rng) -> List<Text> {
   lines
 }
 
-fn let_all_list_what_they_can_enter() {
-  here = io.Folder.open_to_edit(".")
-  for entry in here.walk("", _ => true).filter(each => each.stat.kind is :folder) {
-    mode = (file_details.metadata_in(here, entry.name) else panic("it was listed")).mode
-    file_details.set_metadata(here, entry.name, mode: mode | ((mode & 0o111) << 2))
-  }
-}
-
 test "no split lets anyone find a file, or is blocked where no name is guarded" (seed: u32)
     with scenarios {
   set_time_limit(120s)
@@ -95,7 +135,7 @@ test "no split lets anyone find a file, or is blocked where no name is guarded" 
       expect readers.who_finds_what(well_known).difference(found).keys() == []
       if outcome.exit_code == 0 { continue }
       expect apply_blocked(options).all(reason => reason.ends_with(gives_away))
-      let_all_list_what_they_can_enter()
+      readers.unguard_names(["drive", "teams", "other"])
       expect run_command("apply drive claims teams {options}").exit_code == 0
     }
   })

@@ -62,6 +62,12 @@ pub fn Site.path_of(self, spot: Spot) -> Path? {
   if spot.path.is_empty() { top } else { top.inside(spot.path) }
 }
 
+// Returns none if the absolute path is outside both folders.
+pub fn Site.spot_at(self, place: Str) -> Spot? {
+  if names.below(place, @drive_root) is some(path) { return Spot { side: :drive, path } }
+  Spot { side: :teams, path: try names.below(place, @teams_root) }
+}
+
 // Returns the absolute name and a path of each folder above the drive or the teams' folder.
 pub fn Site.folders_above(self, side: Side) -> List<(Text, Path)> {
   var (name, path) = if side is :drive { (@drive_root, @paths.0) } else { (@teams_root, @paths.1) }

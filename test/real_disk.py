@@ -68,9 +68,11 @@ def access_lists():
     access_lists_changed_between_splits()
     access_list_above_the_drive("system.posix_acl_access")
     access_lists_and_the_index("system.posix_acl_access")
+    access_list_that_guards_a_name("system.posix_acl_access")
     if os.geteuid() == 0:
         access_lists_and_the_index("security.NTACL")
         access_list_above_the_drive("security.NTACL")
+        access_list_that_guards_a_name("security.NTACL")
 
 
 def permissions(path):
@@ -167,6 +169,21 @@ def access_lists_and_the_index(kind):
     assert index.read_text() == "# divide index\nhr/smith\tweb\nmenu\tweb\n"
     assert index.stat().st_mode & 0o7777 == 0o644
     assert struct.pack("<HHi", USER, 0, 7) in os.getxattr(index, kind)
+
+
+def access_list_that_guards_a_name(kind):
+    """One user may enter drop, but not list it."""
+    begin(f"guarded-{kind}", web="own l")
+    os.makedirs("drive/drop/k7Qz/pay")
+    os.mkdir("drive/priv", 0o700)
+    os.symlink("../drop/k7Qz", "drive/priv/latest")
+    os.symlink("priv/latest/pay", "drive/l")
+    os.setxattr("drive/drop", kind, acl(1, rest=5))
+    outcome = subprocess.run(APPLY, capture_output=True, text=True)
+    assert outcome.returncode == 1, outcome
+    assert outcome.stdout.endswith("blocked   l would give away a private file\n")
+    os.removexattr("drive/drop", kind)
+    apply()
 
 
 def sparse_file():

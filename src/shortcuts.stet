@@ -1,0 +1,52 @@
+// Finds the names that a split would write into links, and that their readers may not know. A name
+// is all that guards a file whose folder can be entered but not listed.
+import ./names
+import ./steps { Spot, Step }
+import ./survey { Link, Survey }
+
+// The link's new text would tell a name in each of the folders, whose paths are absolute.
+pub data Shortcut { link: Spot, folders: List<Text> }
+
+pub fn find(survey: Survey, planned: [Step]) -> List<Shortcut> {
+  planned.filter_map(step => match step {
+    :repoint(link) => Shortcut.of(survey, survey.links[link.original], link.spot, link.to)
+    :copy_link(source, path, at, text) =>
+      Shortcut.of(survey, survey.links[source.spot(path)], Spot { side: :teams, path: at }, text)
+    else => none
+  })
+}
+
+// The link, or its copy, will be at `spot` and hold `text`.
+fn Shortcut.of(survey: Survey, link: Link, spot: Spot, text: Str) -> Shortcut? {
+  if text == link.text { return none }
+  old_target = (try link.route).target
+  folder = survey.absolute(spot.parent())
+  var told = names.way_to(names.resolve(folder, text))
+  if goes_straight(survey.absolute(link.spot.parent()), link.text, old_target) {
+    // All that's new is where the drive or the teams' folder is.
+    told.retain(place => count_tops_in(survey, place) > 0)
+  } else {
+    // A folder that isn't there yet will have the permissions of one of these.
+    told.append(names.way_to(old_target))
+  }
+
+  told.retain(place => names.below(folder, place) is none and not is_at_the_fork(survey, place))
+  if told.is_empty() { return none }
+  Shortcut { link: link.spot, folders: told.map(place => Text(names.parent(place))) }
+}
+
+// Whether the text goes through no link, and into no folder that it leaves again.
+fn goes_straight(folder: Str, text: Str, target: Str) -> Bool {
+  parts = names.parts(text)
+  not parts[parts.count(name => name == "..")..].has("..") and names.resolve(folder, text) == target
+}
+
+// Whether this is where the way to the drive leaves the way to the teams' folder, or the reverse.
+// Those who use the one are taken to know of the other beside it.
+fn is_at_the_fork(survey: Survey, place: Str) -> Bool {
+  count_tops_in(survey, place) == 1 and count_tops_in(survey, names.parent(place)) == 2
+}
+
+fn count_tops_in(survey: Survey, place: Str) -> Size {
+  steps.Side.all.count(side => names.below(survey.tree(side).root, place) is not none)
+}
