@@ -96,8 +96,9 @@
   part way, with exit 3, until they're cleared.
 - An interrupted split is finished as it was planned, by the same user, before the claims are read
   again. Until then its journal is in TEAMS/.divide, and `plan` is refused. It isn't finished while
-  a team's folder is more open than the drive's, or easier to reach. Something that has left the
-  drive meanwhile, and that its team doesn't have, gets a warning, and the rest is finished.
+  a team's folder is more open than the drive's, or easier to reach, or while one of its links would
+  tell a guarded name. Something that has left the drive meanwhile, and that its team doesn't have,
+  gets a warning, and the rest is finished.
 - Not even root may finish a split that another user began, since that user could write a journal
   that has root move anything. Root mends the cause, and the user applies again.
 - A TEAMS/.divide that's open to anyone else is refused, and left as it is, unless the disk gives

@@ -13,6 +13,7 @@ import ./index { Index }
 import ./journal_v1 { JournalV1 }
 import ./names
 import ./privacy { Exposure }
+import ./shortcuts { Shortcut }
 import ./site { Refusal, Site }
 import ./staging
 import ./steps { Home, Repointing, Spot, Step }
@@ -28,7 +29,12 @@ const probe_name = ".probe"
 // It's there just if the split is to leave an index.
 const draft_name = "draft"
 
-data Journal { drive_root: Text, teams_root: Text, steps: List<Step> }
+data Journal {
+  drive_root: Text,
+  teams_root: Text,
+  steps: List<Step>,
+  shortcuts: List<Shortcut> = [],
+}
 
 Journal is Bytes {
   is_saved = true
@@ -47,7 +53,7 @@ pub data Exposed { exposure: Exposure }
 
 pub fn is_pending(site: Site) -> Bool { site.teams.exists("{work_folder}/{journal_name}") }
 
-pub fn carry_out(site: Site, planned: [Step], new_index: Index?) {
+pub fn carry_out(site: Site, planned: [Step], shortcuts: [Shortcut], new_index: Index?) {
   // No step is taken until all that's new has been made, and the journal is saved.
   claim before take_steps(_, _, _, _) { staging.prepare returned _ and io.Folder.save returned _ }
 
@@ -70,7 +76,13 @@ pub fn carry_out(site: Site, planned: [Step], new_index: Index?) {
     fail e
   }
 
-  journal = Journal { drive_root: site.drive_root, teams_root: site.teams_root, steps: planned }
+  journal = Journal {
+    drive_root: site.drive_root,
+    teams_root: site.teams_root,
+    steps: planned,
+    shortcuts,
+  }
+
   {
     work.save(journal_name, bytes.encode(journal))
     finish(site, work, planned)
@@ -99,6 +111,7 @@ pub fn recover(site: Site) -> Bool {
 
   {
     work.sync()  // The last run may have been killed before the journal's name was durable.
+    refuse(privacy.find_told_names(site, journal.shortcuts))
     recheck_privacy(site, work, journal.steps)
     finish(site, work, journal.steps)
   } catch io.Error(cause) {
@@ -134,7 +147,10 @@ fn until_sync(planned: [Step]) -> [Step] {
 
 // Only folders that are in place are compared, so that the one that's named can be mended.
 fn refuse_exposure(site: Site, planned: [Step]) {
-  exposures = privacy.find_exposures(site, planned, Arrivals([]))
+  refuse(privacy.find_exposures(site, planned, Arrivals([])))
+}
+
+fn refuse(exposures: [Exposure]) {
   if exposures.first() is some(exposure) { fail Exposed { exposure } }
 }
 

@@ -47,7 +47,7 @@ fn preview(folders: Folders) {
 
 fn apply(folders: Folders) {
   // What's carried out is what the planner made, with no step added or left out.
-  claim before journal.carry_out(_, steps, _) {
+  claim before journal.carry_out(_, steps, _, _) {
     last plan.make returned made and made.steps == steps
   }
 
@@ -57,7 +57,7 @@ fn apply(folders: Folders) {
   }
 
   planned = show_plan(opened, folders)
-  journal.carry_out(opened, planned.steps, planned.new_index)
+  journal.carry_out(opened, planned.steps, planned.shortcuts, planned.new_index)
 }
 
 // Prints the plan, and returns it unless something blocks it.

@@ -2,8 +2,8 @@
 import file_details
 import io
 import random { Rng }
-import server/scenarios { run_command }
-import ./helpers { apply, apply_blocked, make, submit, with_drive }
+import server/scenarios { main_host, run_command }
+import ./helpers { apply, apply_blocked, contents, make, submit, with_drive }
 import ./readers
 
 const gives_away = "would give away a private file"
@@ -68,6 +68,31 @@ test "the way to the drive is guarded too, but not by a folder above both" with 
     outcome = run_command("apply both/old/k7Qz claims both/teams")
     expect outcome.exit_code == exit_code
     expect outcome.stdout.ends_with("l {gives_away}\n") == (exit_code == 1)
+  })
+}
+
+test "a split isn't finished if a name has been guarded while it was interrupted" with scenarios {
+  link = "pub/l -> ../priv/latest/pay"
+  with_drive([link], ["web: {each("own", "copy")} pub"], () => {
+    make_private_file("drive")
+    file_details.chmod("drive/drop", 0o700)
+    var changes = 0
+    while not io.exists("teams/.divide/journal") {
+      io.remove_tree("teams")
+      make(".", ["teams/"])
+      if not io.exists("drive/pub") { make("drive", [link]) }
+      main_host().edit_disk(disk => { disk.failing_changes = [changes] })
+      _ = run_command("apply drive claims teams")
+      changes += 1
+    }
+
+    file_details.chmod("drive/drop", 0o711)
+    outcome = run_command("apply drive claims teams")
+    expect outcome.exit_code == 3 and outcome.stderr.starts_with("divide: pub/l {gives_away};")
+    expect not contents("teams").any(item => item.starts_with("web/") and item.contains("k7Qz"))
+
+    file_details.chmod("drive/drop", 0o700)
+    expect run_command("apply drive claims teams").exit_code == 0
   })
 }
 
