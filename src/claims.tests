@@ -1,5 +1,7 @@
 import io
 import system { FakeDisk }
+import server/scenarios { run_command }
+import ./helpers { apply, with_drive }
 
 test "a file has a claim on each line that isn't blank or a comment" {
   expect parse("web", "\u{feff}own site\r\n\n# a comment\n  copy\tbrand/logo #2.svg \nrefer .") == [
@@ -34,4 +36,31 @@ test "each file in the folder is a team's" with Fs, Disk, FileInfo, FileControl 
 
   io.save("claims/pay.claims.txt", "own d")
   expect read_folder("claims") fails Unreadable.stray_file("pay.claims.txt")
+}
+
+test "a comment that ends in CR alone doesn't hide the claims after it" with scenarios {
+  with_drive(["pay/x", "y"], ["ops: own ."], () => {
+    io.save("claims/pay.claims", "# pay team\rown pay\r")
+    expect apply() == ["move      pay/ to pay", "move      y to ops"]
+  })
+}
+
+test "CR alone counts in line numbers, and CR LF counts once" with scenarios {
+  with_drive(["pay/x", "y"], [], () => {
+    io.save("claims/pay.claims", "# pay team\r\nown pay\r\rown typo\n")
+    outcome = run_command("plan drive claims teams")
+    expect outcome.exit_code == 1
+      and outcome.stdout.lines() == [
+        "move      pay/ to pay",
+        "unclaimed y",
+        "blocked   pay.claims:4: typo isn't in the drive",
+      ]
+  })
+}
+
+test "a name with a CR in it can be claimed by an escape" with scenarios {
+  with_drive(["a\rb", "y"], [], () => {
+    io.save("claims/pay.claims", "own \"a\\x0db\"\rcopy y\r")
+    expect apply() == [`move      "a\x0db" to pay`, "copy      y to pay", "unclaimed y"]
+  })
 }
