@@ -11,6 +11,32 @@ test "a file has a claim on each line that isn't blank or a comment" {
   ]
 }
 
+table Ending | text: Str {
+  lf         | "\n"
+  cr_lf      | "\r\n"
+  cr         | "\r"
+}
+
+table Content | text: Str {
+  blank       | " "
+  comment     | "# own b"
+  asking      | "own a"
+}
+
+test "however its lines end, every claim is read, with its line's number" (
+  lines: List<(Content, Ending)>,
+) {
+  var written = "", expected = List<Claim>()
+  for index, (content, ending) in lines {
+    written.add("{content.text}{ending.text}")
+    if content is :asking {
+      expected.push(Claim { team: "web", ask: :to_own, path: "a", line_number: index + 1 })
+    }
+  }
+
+  expect parse("web", written) == expected
+}
+
 test "every spelling of a path gives the same claim" {
   path = each("a/b", "a/b/", "./a//b", "a/./b/.", `"a/\x62"`)
   expect parse_line("own {path}") == (:to_own, "a/b")
