@@ -29,6 +29,7 @@
 14. After a successful `apply --index`, each line of the index after the first names something that
     its team has.
 15. The index is never seen half written, even if the split is interrupted.
+16. No claim is ignored without a word.
 
 ## Other rules
 - A team may copy or refer to something that's disputed or unclaimed. Neither claim competes for

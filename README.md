@@ -59,9 +59,10 @@ The search prints each old path and its team, so the logo is now teams/press/own
     site/logo.svg	web
 
 ## Claims
-CLAIMS has a file TEAM.claims for each team, with a claim on each line. A line that begins with `#`
-is a comment. A path starts from the top of the drive, which is `.`, and covers all that's below it.
-Write an awkward name in quotes, as the report does, with `\"`, `\\` and `\xNN` as escapes.
+CLAIMS has a file TEAM.claims for each team, with a claim on each line. A line ends with LF, CR LF
+or CR, and one that begins with `#` is a comment. A path starts from the top of the drive, which is
+`.`, and covers all that's below it. Write an awkward name in quotes, as the report does, with
+`\"`, `\\` and `\xNN` as escapes.
 
 | Claim | The team gets | In |
 |-|-|-|

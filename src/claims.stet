@@ -46,8 +46,8 @@ pub fn read_folder(folder: Path) -> List<Claim> {
 
 pub fn parse(team: Str, contents: [u8]) -> List<Claim> {
   var found = List<Claim>()
-  for index, untrimmed in (contents.strip_prefix(byte_order_mark) else contents).split('\n')
-      .list() {
+  text = with_lf_endings(contents.strip_prefix(byte_order_mark) else contents)
+  for index, untrimmed in text.split('\n').list() {
     line = untrimmed.trim()
     if line.is_empty() or line.starts_with("#") { continue }
     line_number = index + 1
@@ -60,6 +60,8 @@ pub fn parse(team: Str, contents: [u8]) -> List<Claim> {
 
   found
 }
+
+fn with_lf_endings(text: [u8]) -> List<u8> { text.replace("\r\n", "\n").replace("\r", "\n") }
 
 fn parse_line(line: [u8]) -> (Ask, Text) {
   gap = line.find_in(blanks) else line.size
