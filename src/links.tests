@@ -4,7 +4,7 @@ import io
 import random
 import system
 import server/scenarios
-import ./helpers { apply, apply_late, contents, make, submit, with_drive }
+import ./helpers { apply, apply_blocked, apply_late, contents, make, submit, with_drive }
 
 test "a link is repointed whether it moves, its target does, or both" with scenarios {
   items: List<Str> = [
@@ -161,4 +161,34 @@ test "a link to a folder that a handover divides leads to its owner's part" with
       expect contents("drive") == ["l -> ../teams/{owner}/owned/b"]
     },
   )
+}
+
+const unfollowable = "can't be followed by this user"
+
+// Someone reaches the drive as ~/shared, and this user may not enter their home.
+fn make_closed_home() {
+  make("home", ["shared -> /here/drive"])
+  file_details.chmod("home", 0o070)
+}
+
+test "a link that this user can't follow blocks a move, but not a copy" with scenarios {
+  with_drive(["a/x", "l -> /here/home/shared/a/x"], ["web: own a"], () => {
+    make_closed_home()
+    expect apply_blocked() == ["l {unfollowable}"]
+    submit(["web: copy a", "ops: refer a"])
+    expect apply() == ["refer     a/ for ops", "copy      a/ to web", "unclaimed a/", "unclaimed l"]
+
+    file_details.chmod("home", 0o700)
+    submit(["web: own a"])
+    expect apply().has("repoint   l from /here/home/shared/a/x to /here/teams/web/owned/a/x")
+  })
+}
+
+test "it blocks a handover too, as does a link to it" with scenarios {
+  with_drive(["m -> ../teams/web/l"], ["ops: release a", "pay: own a"], () => {
+    make_closed_home()
+    make("teams", [each("ops/owned/a/x", "ops/owned/a/"), "pay/owned/a/", "web/l -> /here/home/f"])
+    expect apply_blocked("--late")
+      == ["m {unfollowable}", "web/l (in the teams' folder) {unfollowable}"]
+  })
 }
