@@ -189,6 +189,55 @@ def generated_drives(immutable_count, options=()):
     assert exit_codes[0] > 50 and exit_codes[1] > 20, exit_codes
 
 
+def any_link_text(rng, number):
+    """Returns a way to one of two files, or to an earlier link, that may pass a closed folder."""
+    way = rng.choice(["drive"] * 4 + ["home/shared", "home/../drive", "drive/empty/..", "way"])
+    return f"../{way}/{rng.choice(['a/x', 'y', 'empty/gone', *map(str, range(number))])}"
+
+
+def read_through(link):
+    return Path(link).read_text() if os.path.isfile(link) else None
+
+
+def generated_links():
+    """A move is blocked by just the links that the kernel won't follow, and else none is cut."""
+    exit_codes = Counter()
+    for seed in range(100):
+        rng = random.Random(seed)
+        begin(f"links-{seed}")
+        for folder in ("drive/a", "drive/empty", "home"):
+            os.mkdir(folder)
+        for path in ("drive/a/x", "drive/y"):
+            Path(path).write_text(path)
+        os.symlink("../drive", "home/shared")
+        os.symlink(rng.choice(["drive", "home/shared"]), "way")
+        links = {f"drive/{number}": f"{number}" for number in range(3)}
+        links["teams/3"] = "3 (in the teams' folder)"
+        for number, link in enumerate(links):
+            os.symlink(any_link_text(rng, number), link)
+        for folder, closed in (("home", 0o700), ("drive/empty", 0o744)):
+            os.chown(folder, COLLEAGUE, -1)
+            os.chmod(folder, rng.choice([closed, 0o755]))
+        Path("claims/web.claims").write_text("own a")
+
+        readings = [read_through(link) for link in links]
+        expected = [
+            f"blocked   {name} can't be followed by this user"
+            for link, name in links.items()
+            if "denied" in unprivileged("env", "LC_ALL=C", "stat", "-L", link).stderr
+        ]
+        outcome = divide("apply")
+        exit_codes[outcome.returncode] += 1
+        blocked = [line for line in outcome.stdout.splitlines() if line.startswith("blocked")]
+        assert (outcome.returncode, blocked) == (1 if expected else 0, expected), (seed, outcome)
+        if expected:
+            assert os.path.exists("drive/a/x")
+            as_root = [os.environ["PROGRAM"], "apply", "drive", "claims", "teams"]
+            subprocess.run(as_root, check=True, stdout=subprocess.DEVNULL)
+        assert [read_through(link) for link in links] == readings, seed
+    assert exit_codes[0] > 20 and exit_codes[1] > 20, exit_codes
+
+
 if not can_run():
     Path(os.environ["SKIP_FILE"]).write_text("it takes root to give files to another user")
     sys.exit()
@@ -201,3 +250,4 @@ index_that_cannot_be_written()
 generated_drives(immutable_count=0)
 generated_drives(immutable_count=1)
 generated_drives(immutable_count=1, options=["--index"])
+generated_links()
