@@ -89,6 +89,8 @@
 - A link that's broken inside the drive keeps its text, unless it leads to another link, which it
   then follows. One to something that's missing elsewhere keeps its address, and isn't reported as
   broken, since that disk may just be unmounted.
+- A link that the user can't follow also blocks a split that only merges an empty folder into one
+  that its team has. One through /proc/self, such as to /dev/stdout, isn't traced and doesn't block.
 - A folder that can't be read, in DRIVE or TEAMS, stops the split before it begins.
 - So does an entry that has to be moved, removed or repointed in a sticky folder, if the user owns
   neither and lacks root's privilege (CAP_FOWNER). The report lists it as blocked.

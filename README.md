@@ -104,6 +104,13 @@ those that lead to DRIVE and TEAMS from a folder above both. If its old text wen
 target, through no other link and with no `..` after a name, they know all but the way to DRIVE or
 TEAMS. To go on, remove the link, point it straight at its target yourself, or change that folder.
 
+An ordinary user can't see where a link leads if it goes through a folder that they may not enter,
+such as someone's home. **If the split would move or hand over anything, each such link in DRIVE or
+TEAMS blocks it,** even one that has nothing to do with the drive. Run the split as root, or remove
+the link.
+
+    blocked   l can't be followed by this user
+
 ## The index
 TEAMS/index.txt describes the owned folders as the last `apply --index` left them, including what
 earlier splits moved and what teams had saved there. Other splits don't update it.

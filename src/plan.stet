@@ -21,6 +21,7 @@ part proofs/plan
 pub type Obstacle =
   | matches_nothing(Claim)  // If it's mistyped, a broader claim would get its files.
   | taken(at: Text)
+  | unfollowable(link: Spot)
   | read_only(folder: Spot)
   | other_volume(folder: Spot)
   | sticky(entry: Spot)
@@ -72,6 +73,7 @@ pub fn make(survey: Survey) -> Plan {
   for team in copiers { plan.add_copies(survey, team) }
   plan.add_repointing(survey)
   plan.order_steps()
+  plan.check_links(survey)
   plan.shortcuts = shortcuts.find(survey, plan.steps)
   plan
 }
@@ -290,6 +292,14 @@ fn Plan.add_repointing(edit self, survey: Survey) {
         to: text,
       }))
     }
+  }
+}
+
+// Whatever leaves its place could cut a link that this user can't follow.
+fn Plan.check_links(edit self, survey: Survey) {
+  if not @steps.any(step => step is :move(..) | :remove_folder(_)) { return }
+  for spot, link in survey.links {
+    if link.outcome.is_refused { @obstacles.push(:unfollowable(spot)) }
   }
 }
 

@@ -49,7 +49,7 @@ fn describe_unmended_links(survey: Survey, planned: Plan) -> Text {
   var text = ""
   for _, link in survey.links {
     shown = show_spot(link.spot)
-    if link.is_broken and link.spot.side is :drive {
+    if link.outcome.is_broken and link.spot.side is :drive {
       text.add(line("broken", "{shown} already leads nowhere"))
     }
 
@@ -68,7 +68,10 @@ fn describe_unmended_links(survey: Survey, planned: Plan) -> Text {
 
 // A link that isn't broken isn't in a loop. A reference that's replaced leads to every part.
 fn divided_folder_behind(survey: Survey, planned: Plan, link: Link) -> Text? {
-  if link.is_broken or planned.replaced_links.has(survey.absolute(link.spot)) { return none }
+  if link.outcome.is_broken or planned.replaced_links.has(survey.absolute(link.spot)) {
+    return none
+  }
+
   route = try link.route
   if survey.link_at(route.target) is some(next) {
     return divided_folder_behind(survey, planned, next)
@@ -88,6 +91,7 @@ fn explain(obstacle: Obstacle) -> Text {
   match obstacle {
     :matches_nothing(submitted) => "{show_claim(submitted)} isn't in the drive"
     :taken(at) => "{names.show(at)} is in the way, in the teams' folder"
+    :unfollowable(link) => "{show_spot(link)} can't be followed by this user"
     :read_only(folder) => "{show_spot(folder)} has to be changed, and this user may not"
     :other_volume(folder) => "{show_spot(folder)} isn't on the same mount as the teams' folder"
     :sticky(entry) => "{show_spot(entry)} is another user's, in a sticky folder"

@@ -14,6 +14,11 @@ pub data Route {
   target: Text,
 }
 
+// What comes of following a link all the way. One that `is_refused` to this user may lead anywhere.
+pub data Outcome { is_broken: Bool, is_refused: Bool }
+
+data Progress { links_followed: Int = 0, is_refused: Bool = false }
+
 // The links in these trees can be repointed, so a route can rely on them and may end at one. Other
 // links can't be, so a route includes their routes.
 pub data Trees { drive: read Tree, teams: read Tree }
@@ -21,17 +26,18 @@ pub data Trees { drive: read Tree, teams: read Tree }
 // Returns the route of a link in `folder` that holds `text`, or none if the link is broken. What
 // can't be found outside the two trees is taken to be there, as its disk may just be unmounted.
 pub fn Trees.trace(self, folder: Str, text: Str) -> Route? {
-  var followed = 0
-  @walk(folder, text, false, edit followed)
+  var progress = Progress {}
+  @walk(folder, text, false, edit progress)
 }
 
-// Whether the link still gets somewhere if a link at the end of its route is followed too.
-pub fn Trees.leads_somewhere(self, folder: Str, text: Str) -> Bool {
-  var followed = 0
-  @walk(folder, text, true, edit followed) is not none
+// A link at the end of the route is followed too.
+pub fn Trees.follow(self, folder: Str, text: Str) -> Outcome {
+  var progress = Progress {}
+  is_broken = @walk(folder, text, true, edit progress) is none
+  Outcome { is_broken, is_refused: progress.is_refused }
 }
 
-fn Trees.walk(self, folder: Str, text: Str, follows_last: Bool, edit followed: Int) -> Route? {
+fn Trees.walk(self, folder: Str, text: Str, follows_last: Bool, edit progress: Progress) -> Route? {
   var route = Route { target: folder }, pending = List<Text>(), outside_link: Text? = none
   route.start(text, edit pending)
   while pending.pop() is some(name) {
@@ -39,16 +45,20 @@ fn Trees.walk(self, folder: Str, text: Str, follows_last: Bool, edit followed: I
     is_ours = @holds(place)
     if is_ours { outside_link = none }
     kind = @kind_at(place)
+    if (kind is none or name == "..") and @is_refused(route.target, name) {
+      progress.is_refused = true
+    }
+
     if kind is some(:link(inner)) and (follows_last or not is_ours or not pending.is_empty()) {
-      followed += 1
-      if followed > max_links_followed { return none }
+      progress.links_followed += 1
+      if progress.links_followed > max_links_followed { return none }
       if not is_ours {
         if pending.is_empty() and outside_link is none { outside_link = place }
         route.start(inner, edit pending)
         continue
       }
 
-      route.target = (try @walk(route.target, inner, true, edit followed)).target
+      route.target = (try @walk(route.target, inner, true, edit progress)).target
       route.stops.append([place, route.target])
     } else {
       route.target = place
@@ -87,6 +97,25 @@ fn Trees.kind_at(self, place: Str) -> Kind? {
   if names.below(place, @drive.root) is some(path) { return @drive.kind_of(path) }
   if names.below(place, @teams.root) is some(path) { return @teams.kind_of(path) }
   kind_outside(place) catch io.Error { reason: :denied | :invalid, .. } { none }
+}
+
+// Whether the system won't let this user look the name up. The scan has entered each folder that
+// holds something. Stet's own refusal of /proc/self doesn't count, or /dev/stdout would block root.
+fn Trees.is_refused(self, folder: Str, name: Str) -> Bool {
+  if has_contents(@drive, folder) or has_contents(@teams, folder) { return false }
+  FileInfo.forget_causes()
+  _ = kind_outside(names.join(folder, name)) catch e {
+    if e.reason is not (:denied | :invalid) { fail e }
+    return e.reason is :denied and FileInfo.take_cause(e.reason) is not none
+  }
+
+  false
+}
+
+fn has_contents(within: Tree, place: Str) -> Bool {
+  names.below(place, within.root) is some(path)
+    and within.find(path) is some(at)
+    and within.entries[at].end > at + 1
 }
 
 // Opens a folder that a route goes through, to read its permissions.

@@ -4,13 +4,13 @@ import ./entitlement
 import ./estate { Estate, Origin }
 import ./handover { Holding }
 import ./names
-import ./routes { Route, Trees }
+import ./routes { Outcome, Route, Trees }
 import ./settlement { Ruling, Settlement }
 import ./steps { Home, Side, Spot }
 import ./tree { Entry, Tree }
 
 // A symbolic link. One that's broken only has a route if that ends at another link.
-pub data Link { spot: Spot, text: Text, route: Route?, is_broken: Bool }
+pub data Link { spot: Spot, text: Text, route: Route?, outcome: Outcome }
 
 pub fn Link.is_absolute(self) -> Bool { @text.starts_with("/") }
 
@@ -85,8 +85,8 @@ fn find_links(trees: Trees, side: Side, within: Tree) -> List<Link> {
   within.entries.filter_map(entry => {
     :link(text) = entry.kind else return none
     folder = names.join(within.root, names.parent(entry.path))
-    (route, is_broken) = (trees.trace(folder, text), not trees.leads_somewhere(folder, text))
-    Link { spot: Spot { side, path: entry.path }, text, route, is_broken }
+    (route, outcome) = (trees.trace(folder, text), trees.follow(folder, text))
+    Link { spot: Spot { side, path: entry.path }, text, route, outcome }
   })
 }
 

@@ -35,6 +35,13 @@ def awkward_names():
     assert os.readlink(b"drive/\x1b[2J") == b"../teams/web/owned/\xff\n"
 
 
+def links_to_a_process():
+    begin("proc", web="own .")
+    os.symlink("/dev/stdout", "drive/log")
+    os.symlink("/proc/self/mounts", "drive/mtab")
+    assert apply() == "move      log to web\nmove      mtab to web\n"
+
+
 def acl(bits, tag=USER, mask=7, rest=0):
     """Returns an ACL that gives user or group 7 these rights, and all but the owner `rest`."""
     entries = sorted([(1, 7, -1), (tag, bits, 7), (4, rest, -1), (16, mask, -1), (32, rest, -1)])
@@ -314,6 +321,7 @@ def index_read_while_it_is_replaced():
 
 
 awkward_names()
+links_to_a_process()
 access_lists()
 sparse_file()
 path_beyond_the_kernels_limit()
