@@ -2,7 +2,7 @@
 import file_details
 import io
 import server/scenarios { run_command }
-import ./helpers { apply, apply_late, contents, make, submit, with_drive }
+import ./helpers { apply, apply_blocked, apply_late, contents, make, submit, with_drive }
 
 test "a branch that stays together gets one link, wherever it ends up" with scenarios {
   with_drive(["a/f", "b/f"], ["web: own a", "pay: refer ."], () => {
@@ -191,5 +191,38 @@ test "a reference to an empty folder makes way for links to what's held at its p
     target = each("../../pay/owned/b", "../../../drive/b")
     make("teams", ["ops/owned/b/x", "pay/owned/b/", "web/references/b -> {target}"])
     expect apply_late() == ["refer     b/x for web", "unclaimed b/"]
+  })
+}
+
+fn in_the_way(path: Str) -> Text { "web/references/{path} is in the way, in the teams' folder" }
+
+fn expect_blocked_report(command: Str, first_line: Str, path: Str) {
+  outcome = run_command(command)
+  expect outcome.exit_code == 1 and outcome.stdout == "{first_line}\nblocked   {in_the_way(path)}\n"
+}
+
+test "a file or a stray link in a reference's place blocks, while it's claimed" with scenarios {
+  with_drive(["b/new"], ["web: refer b"], () => {
+    make("teams", ["web/references/b{each("", " -> ../../ops/owned/b", " -> /tmp")}"])
+    command = "apply drive claims teams {each("", "--late")}"
+    expect_blocked_report(command, "unclaimed b/", "b")
+    submit(["ops: own b", "web: refer b"])
+    expect_blocked_report(command, "move      b/ to ops", "b")
+    submit(["ops: own b", "web: # nothing now"])
+    expect apply() == ["move      b/ to ops"]
+  })
+}
+
+test "so does a folder in a file's place" with scenarios {
+  with_drive(["a"], ["ops: own a", "pay: own a", "web: refer a"], () => {
+    make("teams", ["web/references/a/note"])
+    expect_blocked_report("plan drive claims teams --late", "disputed  a between ops, pay", "a")
+  })
+}
+
+test "a folder in a folder's place is filled" with scenarios {
+  with_drive(["b/x", "b/y"], ["web: refer b"], () => {
+    make("teams", ["web/references/b/note"])
+    expect apply() == ["refer     b/x for web", "refer     b/y for web", "unclaimed b/"]
   })
 }
