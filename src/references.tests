@@ -3,6 +3,7 @@ import file_details
 import io
 import server/scenarios { run_command }
 import ./helpers { apply, apply_blocked, apply_late, contents, make, submit, with_drive }
+import ./model { everything, read_through }
 
 test "a branch that stays together gets one link, wherever it ends up" with scenarios {
   with_drive(["a/f", "b/f"], ["web: own a", "pay: refer ."], () => {
@@ -224,5 +225,31 @@ test "a folder in a folder's place is filled" with scenarios {
   with_drive(["b/x", "b/y"], ["web: refer b"], () => {
     make("teams", ["web/references/b/note"])
     expect apply() == ["refer     b/x for web", "refer     b/y for web", "unclaimed b/"]
+  })
+}
+
+test "whatever a team has among its references, it reaches its file or is told what to remove"
+    with scenarios {
+  set_time_limit(120s)
+  submitted: List<Str> = [
+    "web: refer {each(".", "b/x")}",
+    "ops: {each("own b", "own b/x", "own b/y", "release b")}",
+  ]
+  with_drive(["b/x", "b/y", "c/x"], submitted, () => {
+    (path, options) = (each("b", "b/x"), each("", "--late"))
+    targets = ["drive/{path}", "drive/c", "drive/c/x", "teams/ops/owned/{path}", "gone"]
+    rests: List<Text> = ["", "/"] + targets.map(place => " -> /here/{place}")
+    make("teams", ["web/references/{path}{each(rests)}"])
+    was_reached = read_through("teams/web/references/{path}") == "b/x"
+    if run_command("apply drive claims teams {options}").exit_code != 0 {
+      expect apply_blocked(options) == [in_the_way(path)] and not was_reached
+      io.Folder.open_to_edit("teams/web/references").remove(path)
+      expect run_command("apply drive claims teams {options}").exit_code == 0
+    }
+
+    expect read_through("teams/web/references/b/x") == "b/x"
+    divided = everything()
+    expect run_command("apply drive claims teams {options}").exit_code == 0
+    expect everything() == divided
   })
 }
