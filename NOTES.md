@@ -74,8 +74,7 @@
   reference to a branch goes on leading to all of it, even if it's no longer claimed.
 - Without `--late`, a reference that leads to a moved branch, or to a moved file, stays as it is.
   Nothing is made below it, and it doesn't block. If its team asks to refer to material in the
-  drive, at or below its path, that won't end up where it leads, one `partial` line says so. A link
-  there that leads to another path, or to nothing, is in the way.
+  drive, at or below its path, that won't end up where it leads, one `partial` line says so.
 - A pipe, a socket or a device can be moved, but a claim to copy one gets a reference.
 - A reference to a branch is one link if the branch stays together, and otherwise a folder of links.
 - A repointed link stays absolute or relative, and goes straight to its target. A copied link leads
@@ -124,8 +123,7 @@ With `--late`:
 - Where a path is in several places and isn't a folder in all, the drive's is treated as without
   `--late`. A reference goes on leading to the one that it did, and is `partial` if that leaves out
   the drive's.
-- If a team asks to refer to what another team will have, anything else in that reference's place
-  blocks the split, since the claim would go on missing it.
+- Something in the place of a reference to what has already moved blocks the split too.
 - If TEAMS/HOLDER keeps anyone out, nothing of the holder's is handed over or shared unless TEAMS,
   TEAMS/RECEIVER, or the owned, copies or references folder that gets it, is at least as strict. A
   new TEAMS/RECEIVER is still 0755, so make a stricter one by hand.

@@ -74,6 +74,9 @@ or CR, and one that begins with `#` is a comment. A path starts from the top of 
 For each file, a team's most specific claim says what that team wants. Of the teams that want to
 own it, the most specific claim wins, and a tie is a dispute.
 
+If a reference's place has a dead link, a link to another path, a file, or a folder where the
+original is a file, that's in the way, and blocks the split. A folder in a folder's place is filled.
+
 A new TEAMS/TEAM has permissions 0755 and no POSIX ACL, whatever the umask or the default ACL of
 TEAMS. The folders inside it guard the files, with the permissions that they had in the drive.
 

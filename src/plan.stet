@@ -332,7 +332,7 @@ fn Plan.add_references(edit self, survey: Survey, team: Team, earlier: [Referenc
         needs.push(Need { folder: entries[at].parent, origin, is_bare: false })
         text = links.reference_text(survey, team, path, destination)
         @links_and_copies.push(:refer(survey.source(origin), path, team, text))
-      } else if referrals.is_obstructed(survey, team, at, destination) {
+      } else if not referrals.leads_to_drive(survey, team, path) {
         @obstacles.push(:taken(home.spot(path).path))
       }
     } else if wanted[at] {

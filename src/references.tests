@@ -208,7 +208,8 @@ test "a file or a stray link in a reference's place blocks, while it's claimed" 
     command = "apply drive claims teams {each("", "--late")}"
     expect_blocked_report(command, "unclaimed b/", "b")
     submit(["ops: own b", "web: refer b"])
-    expect_blocked_report(command, "move      b/ to ops", "b")
+    expect_blocked_report("apply drive claims teams", "move      b/ to ops", "b")
+    expect apply_blocked("--late") == [in_the_way("b")]
     submit(["ops: own b", "web: # nothing now"])
     expect apply() == ["move      b/ to ops"]
   })

@@ -115,12 +115,8 @@ fn is_left_out(survey: Survey, team: Team, at: Size, home: Home) -> Bool {
     })
 }
 
-// Whether something else has the place of a reference, so that a late claim would go on missing
-// what ends up in `home`.
-pub fn is_obstructed(survey: Survey, team: Team, at: Size, home: Home) -> Bool {
-  if not survey.is_settled_late(at) or home is :old_drive { return false }
-  path = survey.scope().entries[at].path
+// Whether the team has a link for this path that leads to the drive's, and so will follow it.
+pub fn leads_to_drive(survey: Survey, team: Team, path: Str) -> Bool {
   link = survey.links.get(Home.references(team).spot(path))
-  survey.has(:references(team), path)
-    and link?.route?.target != survey.absolute(Home.old_drive.spot(path))
+  link?.route?.target == survey.absolute(Home.old_drive.spot(path))
 }
