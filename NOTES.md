@@ -45,6 +45,8 @@
 - If a team claims one path twice, the order of strength is `own`, `copy`, `refer`, `release`.
 - A claim on a path that's neither in the drive nor already handed out blocks the split, since a
   broader claim would otherwise get what it meant. Claims don't follow links.
+- A claim to refer to a path that's neither in the drive nor in an owned folder only gets a warning,
+  if its team still has something for that path among its references or copies.
 - A file among the claims that isn't named TEAM.claims is refused, unless it's hidden.
 - Without `--late`, claims only apply to what's still in the old drive. A `release` is never late.
 - A claim whose path has left the drive, and whose team has nothing for that path, gets one `late`

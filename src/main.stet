@@ -70,6 +70,7 @@ fn show_plan(opened: Site, folders: Folders) -> Plan {
   teams = tree.scan(opened.teams, opened.teams_root, leaving_out: journal.work_folder)
   survey = Survey(drive, teams, submitted, folders.late)
   var planned = plan.make(survey)
+  for asked in planned.dangling { io.print_error("divide: {report.explain_dangling(asked)}") }
   if folders.index {
     foreseen = index.foresee(opened, survey, planned.steps)
     if foreseen.withheld > 0 {

@@ -36,6 +36,7 @@ pub type Plan {
   pub obstacles: List<Obstacle> = [],
   pub copied: List<(Size, Team)> = [],  // The largest branches that are copied in full.
   pub late: List<Late> = [],
+  pub dangling: List<Claim> = [],  // Claims to refer to something that has gone.
   pub shortcuts: List<Shortcut> = [],
   pub new_index: Index? = none,           // There's none unless it's asked for, and would change.
   pub replaced_links: Set<Text> = Set(),  // The absolute paths of references that become folders.
@@ -154,8 +155,13 @@ fn Plan.check_claims(edit self, survey: Survey) {
       }
     }
 
+    if asked.ask is :to_refer and has_gone(survey, present, asked.path) { @dangling.push(asked) }
     for holder in misses.holders_for(asked) { @late.push(Late { asked, holder, is_in_part: true }) }
   }
+}
+
+fn has_gone(survey: Survey, teams: [Team], path: Str) -> Bool {
+  survey.drive.find(path) is none and not teams.any(team => survey.has(:owned(team), path))
 }
 
 // Whether the claim's path is still in the drive, or its team has something for that path.

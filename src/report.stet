@@ -117,6 +117,10 @@ pub fn explain_withheld(foreseen: Index) -> Text {
   "{index.file_name} leaves out {count}, in folders that are closed to some of its readers"
 }
 
+pub fn explain_dangling(asked: Claim) -> Text {
+  "{show_claim(asked)} isn't in the drive or an owned folder, so there's nothing to refer to"
+}
+
 fn show_claim(submitted: Claim, extent: Str = "") -> Text {
   "{claims.source(submitted.team, submitted.line_number)}: {extent}{names.show(submitted.path)}"
 }
