@@ -192,3 +192,27 @@ test "it blocks a handover too, as does a link to it" with scenarios {
       == ["m {unfollowable}", "web/l (in the teams' folder) {unfollowable}"]
   })
 }
+
+test "each name of a symbolic link moves by itself, in the first split" with scenarios {
+  items: List<Str> = ["brand/logo", "site/logo -> ../brand/logo", "snapshot/"]
+  with_drive(items, ["web: own site", "ops: own snapshot", "ops: own brand"], () => {
+    file_details.make_hard_link("drive/site/logo", "drive/snapshot/logo")
+    expect apply() == [
+      "move      brand/ to ops",
+      "move      site/ to web",
+      "move      snapshot/ to ops",
+      "repoint   site/logo from ../brand/logo to ../../../ops/owned/brand/logo",
+    ]
+    expect contents("teams/ops/owned") == ["brand/logo", "snapshot/logo -> ../brand/logo"]
+    expect apply() == []
+  })
+}
+
+test "and is handed over by itself" with scenarios {
+  with_drive([], ["ops: release l", "pay: own l", "web: own n"], () => {
+    make("teams/ops/owned", ["l -> /tmp"])
+    file_details.make_hard_link("teams/ops/owned/l", "teams/ops/owned/m")
+    file_details.make_hard_link("teams/ops/owned/l", "drive/n")
+    expect apply_late() == ["move      n to web", "hand      l from ops to pay"]
+  })
+}
