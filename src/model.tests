@@ -161,6 +161,16 @@ fn link_some_files(edit rng: Rng, items: [Text]) -> Map<Text, Text> {
   first_names
 }
 
+// Gives some of the symbolic links a second name. That mustn't change what becomes of either.
+pub fn link_some_links(edit rng: Rng, top: Str) {
+  if not io.exists(system.any_path(top)) { return }
+  for item in contents(system.any_path(top)) {
+    (path, some(_)) = item.cut_text(" -> ") else continue
+    if rng.below(2) == 0 { continue }
+    file_details.make_hard_link(system.any_path("{top}/{path}"), system.any_path("{top}/{path}~"))
+  }
+}
+
 // Follows links, as a user would.
 pub fn read_through(path: Str) -> Text? {
   io.read_text(system.any_path(path)) catch io.Error {
@@ -292,6 +302,7 @@ fn compare_two_splits(seed: u32, is_tangled: Bool) {
   items = if is_tangled { any_tangle(edit rng) } else { any_items(edit rng) }
   with_drive(items.map(item => item[..]), [], () => {
     var history = History { first_names: link_some_files(edit rng, items) }
+    link_some_links(edit rng, "drive")
     readings = Map.of(material("drive"), path => (path, read_through("drive/{path}")))
     main_host().edit_disk(disk => { disk.ignores_modes = true })
     readers.vary_permissions(edit rng)

@@ -207,6 +207,7 @@ test "late claims are settled as in the model, cut no link and expose no file" (
       model.any_wishes(edit rng, material("drive")) + [Wish { party: :ops, word: :owns, path: "." }]
     )
     _ = apply()
+    model.link_some_links(edit rng, "teams/ops/owned")
     for round in 0..2 {
       save_more(edit rng, round)
       if rng.below(4) == 0 { readers.vary_permissions(edit rng) }
