@@ -58,7 +58,8 @@
 - Files, links and empty folders are material. A folder that the split empties is removed, even if
   it's unclaimed or disputed, but the top of the drive stays.
 - If a file's hard links would go to different teams, in one split or several, its claimed names
-  are disputed. A name that nobody claims remains.
+  are disputed. A name that nobody claims remains. Each name of a symbolic link is judged by itself,
+  in handovers too.
 - Owners and groups aren't changed to suit a team. Copies, and each part of a divided folder, get
   the original's permissions, group and ACLs, and its owner if root runs the split. A group that
   can't be kept stops the split before it begins. Copied files lose their set-ID bits. A user other

@@ -170,6 +170,7 @@ an interrupted split are only tested.
 - **Hard links.** No file goes from the drive to two teams under two names. If several teams keep
   one of its names, or have the best claim to one, its claimed names are disputed between them all.
   Telling which team keeps a name, and that a handover never parts a file's names, are only tested.
+  So is that a symbolic link doesn't count as such a file, and each of its names is judged alone.
 - **What moves.** A branch is only planned to move if all that's in it is that team's alone. Every
   file or link that has an owner is planned to move to that owner. That branches are as large as
   they can be, and what becomes of empty and emptied folders, are only tested.

@@ -174,7 +174,8 @@ fn add(
   metadata: unix.Metadata,
   parent: Size,
 ) {
-  has_other_names = kind is not :folder and metadata.links > 1
+  // Each name of a symbolic link stands alone, since repointing it would part it from the others.
+  has_other_names = kind is :file | :special and metadata.links > 1
   inode = Inode { device: metadata.device, number: metadata.inode }
   shared_inode = if has_other_names { some(inode) } else { none }
   entries.push(Entry {
