@@ -204,12 +204,28 @@ test "an index that can't be written stops the split before it begins" with scen
   })
 }
 
-test "an index that's up to date keeps permissions that were set by hand" with scenarios {
+test "an index is replaced if the drive has been closed, or it's been opened" with scenarios {
+  with_drive(["a"], ["ops: own a"], () => {
+    expect_applied(["move      a to ops", "index     1 listed in index.txt"])
+    file_details.chmod("drive", 0o700)
+    file_details.chmod("teams/ops", 0o700)
+    for mode in [0o644, 0o640, 0o404] {
+      file_details.chmod("teams/index.txt", mode)
+      expect_applied(["index     1 listed in index.txt"])
+      expect read_index() == "# divide index\na\tops\n"
+      expect metadata("teams/index.txt").mode == 0o600
+      expect_applied([])
+    }
+  })
+}
+
+test "one that lets in no more readers keeps permissions that were set by hand" with scenarios {
   with_drive(["a"], ["ops: own a"], () => {
     file_details.chmod("drive", 0o750)
     expect_applied(["move      a to ops", "index     1 listed in index.txt"])
-    file_details.chmod("teams/index.txt", 0o744)
+    mode = each(0o600, 0o400, 0o751)
+    file_details.chmod("teams/index.txt", mode)
     expect_applied([])
-    expect read_index() == "# divide index\na\tops\n" and metadata("teams/index.txt").mode == 0o744
+    expect read_index() == "# divide index\na\tops\n" and metadata("teams/index.txt").mode == mode
   })
 }
