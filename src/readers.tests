@@ -131,12 +131,20 @@ pub fn is_plain_to_readers_of(index: unix.Metadata, team: Str, path: Str) -> Boo
     file_details.metadata_in(teams, names[..depth + 1].join("/")) else panic("it was listed")
   })
 
-  any_groups = memberships + memberships.map(groups => groups + [0])
-  people = users.flat_map(user => any_groups.map(groups => Person { user, groups }))
-  people.filter(person => person.may_open(index)).all(person => {
+  readers_of(index).all(person => {
     way[..way.size - 1].all(folder => person.may_open(folder))
       and way[1..].all(folder => person.has_right(folder, 4))
   })
+}
+
+pub fn has_more_readers(file: unix.Metadata, other: unix.Metadata) -> Bool {
+  not readers_of(file).all(person => person.may_open(other))
+}
+
+fn readers_of(file: unix.Metadata) -> List<Person> {
+  any_groups = memberships + memberships.map(groups => groups + [0])
+  people = users.flat_map(user => any_groups.map(groups => Person { user, groups }))
+  people.filter(person => person.may_open(file))
 }
 
 fn Person.may_open(self, metadata: unix.Metadata) -> Bool {

@@ -232,6 +232,7 @@ fn expected_index(fresh: unix.Metadata) -> List<Text> {
 
 fn index_and_compare(options: Str) {
   before = read_through("teams/index.txt")
+  earlier = file_details.metadata("teams/index.txt", false)
   planned = run_command("plan drive claims teams {options}")
   expect read_through("teams/index.txt") == before
   expect run_command("apply drive claims teams {options}") == planned
@@ -243,15 +244,16 @@ fn index_and_compare(options: Str) {
 
   top = helpers.metadata("drive")
   fresh = unix.Metadata { ..top, kind: :file, mode: (top.mode & 0o044) | 0o600, user: 0 }
-  if after != before {
-    made = helpers.metadata("teams/index.txt")
-    expect (made.mode, made.user, made.group) == (fresh.mode, fresh.user, fresh.group)
-  }
+  is_kept =
+    after == before and earlier is some(old_one) and not readers.has_more_readers(old_one, fresh)
+  (found, due) =
+    (helpers.metadata("teams/index.txt"), if is_kept { earlier else fresh } else { fresh })
+  expect (found.mode, found.user, found.group) == (due.mode, due.user, due.group)
 
   lines = expected_index(fresh)
   expect planned.exit_code == 0 and after == "# divide index\n{lines.join("")}"
   expect planned.stdout.lines().filter(line => line.starts_with("index")).join("\n")
-    == (if after == before { "" } else { "index     {lines.size} listed in index.txt" })
+    == (if is_kept { "" } else { "index     {lines.size} listed in index.txt" })
   expect not run_command("apply drive claims teams {options}").stdout.contains("index")
 }
 
@@ -265,6 +267,19 @@ test "the index lists just what teams own and its readers could find" (seed: u32
       submit(any_late_wishes(edit rng, take_stock()))
       index_and_compare(if rng.below(3) == 0 { "--index" } else { "--index --late" })
       save_more(edit rng, round)
+    }
+  })
+}
+
+test "however permissions change, it has no reader that a new one wouldn't" (seed: u32)
+    with scenarios {
+  set_time_limit(120s)
+  var rng = random.new(seed)
+  with_drive(["a"], ["ops: own a"], () => {
+    main_host().edit_disk(disk => { disk.ignores_modes = true })
+    for _ in 0..6 {
+      index_and_compare("--index")
+      readers.vary_permissions(edit rng)
     }
   })
 }
