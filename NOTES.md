@@ -137,7 +137,10 @@ With `--late`:
 With `--index`:
 - The index belongs to the user who ran the split, and only they may write it. It gets the group,
   the ACLs and the read permissions of the drive's top each time that it's replaced. One whose lines
-  are up to date keeps the permissions that it has.
+  are up to date keeps the permissions that it has, unless they let in another reader. Its owner
+  counts as a reader.
+- An index whose Samba ACL isn't the same as the drive's top has is taken to let in another reader,
+  unless its mode shuts everyone else out, or the top is open to all. On NFSv4 only its mode counts.
 - A name is only listed if all those readers can enter TEAMS/TEAM, list each folder from
   TEAMS/TEAM/owned down to the name's own, and enter those above that one. A strict TEAMS doesn't
   count as a guard, since it may be opened while the index stays. The `index` line doesn't count

@@ -125,7 +125,9 @@ earlier splits moved and what teams had saved there. Other splits don't update i
   Anything else of that name blocks the split.
 - A new index gets the group and the read permissions of the drive's top, so it's for the drive's
   staff. **Names in a folder that's closed to any of them are left out,** and a warning says how
-  many. If you open the index to others by hand, they can read all that it lists.
+  many.
+- An index that lets in a reader whom a new one wouldn't is out of date, even if it was opened by
+  hand. So after closing the drive, run `apply --index`. One that's only stricter is left alone.
 
 ## The report
 

@@ -3,6 +3,7 @@ import io
 import ./claims { Team }
 import ./forecast
 import ./names
+import ./privacy { Readership }
 import ./sight { Sight }
 import ./site { Site }
 import ./steps { Home, Step }
@@ -33,7 +34,7 @@ fn compile(site: Site, entries: [Entry], take sight: Sight) -> Index {
   total = lines.size
   lines.retain(line => sight.can_find(site, Home.owned(line.team).spot(line.path)))
   text = describe(lines)
-  standing = compare(site.teams, text)
+  standing = compare(site, text)
   Index { text, listed: lines.size, withheld: total - lines.size, standing }
 }
 
@@ -61,11 +62,12 @@ fn describe(lines: [Line]) -> Text {
 }
 
 // A file that can't be read can't be known for an index.
-fn compare(teams: io.Folder, text: Str) -> Standing {
-  found = teams.stat(file_name) else return :missing
+fn compare(site: Site, text: Str) -> Standing {
+  found = site.teams.stat(file_name) else return :missing
   if found.kind is not :file { return :in_the_way }
-  file = teams.open(file_name) catch io.Error { reason: :denied, .. } { return :in_the_way }
+  file = site.teams.open(file_name) catch io.Error { reason: :denied, .. } { return :in_the_way }
   start = file.read_exact(0, min(found.size, heading.size)) else fail file.error(:changed)
   if start.cut('\n').0 != heading.trim_end().bytes { return :in_the_way }
+  if not Readership(site).covers(file) { return :outdated }
   if found.size == text.size and file.read_all() == text.bytes { :up_to_date } else { :outdated }
 }

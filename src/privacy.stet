@@ -4,6 +4,7 @@
 // in the same way, with TEAMS/HOLDER above them.
 import file_details
 import io
+import system
 import unix
 import ./arrivals { Arrivals }
 import ./audience { Audience }
@@ -30,6 +31,7 @@ const execute_bit = 1
 
 // These aren't interpreted, so they have to be the same on both folders.
 pub const foreign_acls: List<Text> = ["system.nfs4_acl", "security.NTACL"]
+const samba_acl = 1  // This is its position among those.
 
 // A POSIX ACL is a header, and then a tag, rights and an ID for each entry.
 const acl_header_size = 4
@@ -147,6 +149,17 @@ pub fn Readership.new(site: Site) -> Readership {
   Readership { audience: Audience { ..audience, owner: Process.user() }, foreign: top.foreign }
 }
 
+// Whether everyone who can read an earlier index is among them. Its NFSv4 ACL isn't compared, as
+// the server fits that to a file's mode, so that not even a new index has the same as the drive.
+pub fn Readership.covers(self, index: io.File) -> Bool {
+  metadata = file_details.metadata_of(index)
+  earlier = read_permissions(index.handle, metadata) catch reason { fail index.error(reason) }
+  nobody = Audience { owner: Process.user(), users: Map(), groups: Map(), others: false }
+  is_comparable = earlier.foreign[samba_acl] == @foreign[samba_acl]
+    or (@audience.admits_everyone() and @foreign[samba_acl] is none)
+  earlier.listing.is_within(if is_comparable { @audience } else { nobody }, exempt_users())
+}
+
 // Returns what every one of the readers may do, or none if there's no folder there.
 pub fn Readership.rights_at(self, site: Site, spot: Spot) -> Rights? {
   folder = try permissions_at(site, spot)
@@ -197,10 +210,15 @@ fn permissions_above(path: Path) -> Permissions {
 }
 
 fn permissions_of(folder: io.Folder) -> Permissions {
+  metadata = file_details.metadata_of(folder)
+  read_permissions(folder.handle, metadata) catch reason { fail folder.error("", reason) }
+}
+
+fn read_permissions(opened: system.OpenFile, metadata: unix.Metadata) -> Permissions {
   Permissions {
-    listing: audience_of(folder, read_bit),
-    entering: audience_of(folder, execute_bit),
-    foreign: foreign_acls.map(name => attribute(folder, name)),
+    listing: audience_of(opened, metadata, read_bit),
+    entering: audience_of(opened, metadata, execute_bit),
+    foreign: foreign_acls.map(name => attribute(opened, name)),
   }
 }
 
@@ -213,17 +231,16 @@ fn audience_by_mode(metadata: unix.Metadata, right: Int) -> Audience {
   }
 }
 
-fn audience_of(folder: io.Folder, right: Int) -> Audience {
-  metadata = file_details.metadata_of(folder)
+fn audience_of(opened: system.OpenFile, metadata: unix.Metadata, right: Int) -> Audience {
   group_bits = (metadata.mode >> 3) & 7
   var found = audience_by_mode(metadata, right)
 
   // With an ACL, the group's bits are its mask. Linux ignores an ACL whose mask is empty.
   if group_bits == 0 { return found }
-  acl = attribute(folder, "system.posix_acl_access") else return found
+  acl = attribute(opened, "system.posix_acl_access") else return found
   for at in acl_header_size..acl.size by acl_entry_size {
     (some(tag), some(rights), some(id)) =
-      (acl.le16(at), acl.le16(at + 2), acl.le32(at + 4)) else fail folder.error("", :invalid)
+      (acl.le16(at), acl.le16(at + 2), acl.le32(at + 4)) else fail system.FsError.invalid
 
     is_granted = (Int(rights) & group_bits & right) != 0
     if tag == named_user_tag { found.users[id] = is_granted }
@@ -236,10 +253,10 @@ fn audience_of(folder: io.Folder, right: Int) -> Audience {
   found
 }
 
-fn attribute(folder: io.Folder, name: Str) -> List<u8>? {
-  match FileInfo.get_attribute(folder.handle, name) {
+fn attribute(opened: system.OpenFile, name: Str) -> List<u8>? {
+  match FileInfo.get_attribute(opened, name) {
     :ok(value) => value
     :failed(:missing | :unsupported) => none
-    :failed(reason) => fail folder.error("", reason)
+    :failed(reason) => fail reason
   }
 }

@@ -9,7 +9,7 @@ const warning =
 
 // The plan has to find that an index of just these lines is up to date.
 fn expect_listed(lines: Str, stderr: Str = "") {
-  io.save("teams/index.txt", "# divide index\n{lines}")
+  io.save_private("teams/index.txt", "# divide index\n{lines}")
   planned = run_command("plan drive claims teams --index --late")
   expect planned.exit_code == 0 and planned.stderr == stderr
   expect not planned.stdout.contains("index")

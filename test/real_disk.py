@@ -75,10 +75,12 @@ def access_lists():
     access_lists_changed_between_splits()
     access_list_above_the_drive("system.posix_acl_access")
     access_lists_and_the_index("system.posix_acl_access")
+    access_list_that_closes_the_index("system.posix_acl_access")
     access_list_that_guards_a_name("system.posix_acl_access")
     if os.geteuid() == 0:
         access_lists_and_the_index("security.NTACL")
         access_list_above_the_drive("security.NTACL")
+        access_list_that_closes_the_index("security.NTACL")
         access_list_that_guards_a_name("security.NTACL")
 
 
@@ -176,6 +178,21 @@ def access_lists_and_the_index(kind):
     assert index.read_text() == "# divide index\nhr/smith\tweb\nmenu\tweb\n"
     assert index.stat().st_mode & 0o7777 == 0o644
     assert struct.pack("<HHi", USER, 0, 7) in os.getxattr(index, kind)
+
+
+def access_list_that_closes_the_index(kind):
+    begin(f"closing-{kind}")
+    replaced = "index     0 listed in index.txt\n"
+    os.chmod("drive", 0o755)
+    assert apply("--index") == replaced
+    os.setxattr("drive", kind, acl(0, rest=5))
+    assert [apply("--index"), apply("--index")] == [replaced, ""]
+    os.setxattr("teams/index.txt", kind, acl(4, rest=4))
+    assert [apply("--index"), apply("--index")] == [replaced, ""]
+
+    os.chmod("teams/index.txt", 0o600)
+    os.setxattr("drive", kind, acl(0, GROUP, rest=5))
+    assert apply("--index") == ""
 
 
 def access_list_that_guards_a_name(kind):
