@@ -1,6 +1,7 @@
 // Runs the real main with --index on a simulated machine.
 import file_details
 import io
+import system
 import server/scenarios { CommandResult, main_host, run_command }
 import ./helpers { contents, make, metadata, submit, with_drive }
 
@@ -227,5 +228,17 @@ test "one that lets in no more readers keeps permissions that were set by hand" 
     file_details.chmod("teams/index.txt", mode)
     expect_applied([])
     expect read_index() == "# divide index\na\tops\n" and metadata("teams/index.txt").mode == mode
+  })
+}
+
+test "a link to the index that's made before it leads to it afterwards" with scenarios {
+  with_drive(["l -> ../teams/index.txt"], ["web: own l"], () => {
+    expect_applied([
+      "move      l to web",
+      "repoint   l from ../teams/index.txt to ../../index.txt",
+      "index     1 listed in index.txt",
+    ])
+    expect io.read_text(system.any_path("teams/web/owned/l")) == read_index()
+    expect_applied([])
   })
 }
