@@ -216,3 +216,21 @@ test "and is handed over by itself" with scenarios {
     expect apply_late() == ["move      n to web", "hand      l from ops to pay"]
   })
 }
+
+test "a link to anything that's missing outside the drive leads to it once it's there"
+    with scenarios {
+  set_time_limit(120s)
+  target = "{each("other", "teams", "teams/art", "teams/ops/owned/b", "teams/web/owned")}/new"
+  text = each("../../{target}", "/here/{target}", "../up/{target}", "../next", "../../teams/next")
+  items: List<Text> = ["a/l -> {text}", "next -> ../{target}", "up -> .."]
+  (asked, place) =
+    each(("own", "teams/web/owned"), ("copy", "teams/web/copies"), ("release", "drive"))
+  submitted: List<Str> = ["web: {asked} a", "pay: own .", "pay: release a", "ops: release b"]
+  with_drive(items.map(item => item[..]), submitted, () => {
+    make("teams", ["next -> ../{target}", "ops/owned/b/x"])
+    report = if each(true, false) { apply() } else { apply_late() }
+    expect report.filter(line => line.starts_with("broken")) == []
+    make(".", [target])
+    expect io.read_text(system.any_path("{place}/a/l")) == target
+  })
+}
