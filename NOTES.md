@@ -89,8 +89,8 @@
 - A link to a divided folder leads to the owner's part, or else to the part that remains, or else
   to the part of the first team by name.
 - A link that's broken inside the drive keeps its text, unless it leads to another link, which it
-  then follows. One to something that's missing elsewhere keeps its address, and isn't reported as
-  broken, since that disk may just be unmounted.
+  then follows. One to something that's missing elsewhere, even in TEAMS, keeps its address, and
+  isn't reported as broken. But a link in TEAMS to something that's missing there keeps its text.
 - A link that the user can't follow also blocks a split that only merges an empty folder into one
   that its team has. One through /proc/self, such as to /dev/stdout, isn't traced and doesn't block.
 - A folder that can't be read, in DRIVE or TEAMS, stops the split before it begins.

@@ -17,7 +17,7 @@ pub data Route {
 // What comes of following a link all the way. One that `is_refused` to this user may lead anywhere.
 pub data Outcome { is_broken: Bool, is_refused: Bool }
 
-data Progress { links_followed: Int = 0, is_refused: Bool = false }
+data Progress { began_in_drive: Bool, links_followed: Int = 0, is_refused: Bool = false }
 
 // The links in these trees can be repointed, so a route can rely on them and may end at one. Other
 // links can't be, so a route includes their routes.
@@ -25,17 +25,20 @@ pub data Trees { drive: read Tree, teams: read Tree }
 
 // Returns the route of a link in `folder` that holds `text`, or none if the link is broken. What
 // can't be found outside the two trees is taken to be there, as its disk may just be unmounted.
+// For a link in the drive, so is what can't be found in the teams' folder, such as a first index.
 pub fn Trees.trace(self, folder: Str, text: Str) -> Route? {
-  var progress = Progress {}
+  var progress = @begin(folder)
   @walk(folder, text, false, edit progress)
 }
 
 // A link at the end of the route is followed too.
 pub fn Trees.follow(self, folder: Str, text: Str) -> Outcome {
-  var progress = Progress {}
+  var progress = @begin(folder)
   is_broken = @walk(folder, text, true, edit progress) is none
   Outcome { is_broken, is_refused: progress.is_refused }
 }
+
+fn Trees.begin(self, folder: Str) -> Progress { Progress { began_in_drive: @is_in_drive(folder) } }
 
 fn Trees.walk(self, folder: Str, text: Str, follows_last: Bool, edit progress: Progress) -> Route? {
   var route = Route { target: folder }, pending = List<Text>(), outside_link: Text? = none
@@ -69,7 +72,13 @@ fn Trees.walk(self, folder: Str, text: Str, follows_last: Bool, edit progress: P
       continue
     }
 
-    if @holds(route.target) { return none }
+    is_broken = if progress.began_in_drive {
+      @is_in_drive(route.target)
+    } else {
+      @holds(route.target)
+    }
+
+    if is_broken { return none }
     while pending.pop() is some(rest) { route.target = names.join(route.target, rest) }
   }
 
@@ -90,8 +99,10 @@ fn Route.start(edit self, text: Str, edit pending: List<Text>) {
 }
 
 fn Trees.holds(self, place: Str) -> Bool {
-  (names.below(place, @drive.root) else names.below(place, @teams.root)) is not none
+  @is_in_drive(place) or names.below(place, @teams.root) is not none
 }
+
+fn Trees.is_in_drive(self, place: Str) -> Bool { names.below(place, @drive.root) is not none }
 
 fn Trees.kind_at(self, place: Str) -> Kind? {
   if names.below(place, @drive.root) is some(path) { return @drive.kind_of(path) }
