@@ -27,12 +27,20 @@ fn Shortcut.of(survey: Survey, link: Link, spot: Spot, text: Str) -> Shortcut? {
     told.retain(place => count_tops_in(survey, place) > 0)
   } else {
     // A folder that isn't there yet will have the permissions of one of these.
-    told.append(names.way_to(old_target))
+    for source in sources_of(survey, old_target) { told.append(names.way_to(source)) }
   }
 
   told.retain(place => names.below(folder, place) is none and not is_at_the_fork(survey, place))
   if told.is_empty() { return none }
   Shortcut { link: link.spot, folders: told.map(place => Text(names.parent(place))) }
+}
+
+// Returns where the target is now. One that a team doesn't have yet may come with this very split.
+fn sources_of(survey: Survey, target: Str) -> List<Text> {
+  at = names.below(target, survey.teams.root) else return [target]
+  if survey.teams.find(at) is not none or names.depth(at) <= 2 { return [target] }
+  tops = [survey.drive.root] + survey.holdings.map(holding => holding.tree.root)
+  tops.map(top => names.join(top, steps.original_path(at)))
 }
 
 // Whether the text goes through no link, and into no folder that it leaves again.

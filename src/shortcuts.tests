@@ -52,6 +52,20 @@ test "so does a copy that would lead to a guarded name among its team's copies" 
   })
 }
 
+test "so does a link to where a guarded name is about to be" with scenarios {
+  (word, section) = each(("own", "owned"), ("copy", "copies"), ("refer", "references"))
+  items: List<Text> = ["l -> priv/next/pay", "priv/next -> ../../teams/ops/{section}/drop/k7Qz"]
+  with_drive(
+    items.map(item => item[..]),
+    ["web: own l", "ops: {word} drop", "art: release ."],
+    () => {
+      make_private_file(each("drive", "teams/art/owned"))
+      file_details.chmod("drive/priv", 0o700)
+      expect apply_blocked("--late") == ["l {gives_away}"]
+    },
+  )
+}
+
 test "a link that keeps its text, or has the name already, gives nothing away" with scenarios {
   items: List<Str> = ["pub/kept -> /here/drive/priv/latest/pay", "pub/l -> ../drop/k7Qz/pay"]
   with_drive(items, ["web: own pub", "ops: copy pub"], () => {
