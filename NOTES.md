@@ -1,11 +1,13 @@
 # Notes
 
 ## Open questions
-- **Should the index name files in private folders?** The ticket lists every file, for all the staff
-  to search, but rule 7 keeps a closed folder's names from them. Today such names are left out, with
-  a warning. The other way is a full index that only an administrator can read.
-- **Should a plain `apply` leave an index when it finishes an interrupted `apply --index`?** Today
-  it does, since a split is finished as it was planned, just as a handover is without `--late`.
+- **Should a `refer` claim block if its path is nowhere, and only a dead reference is left?** The
+  ticket blocks where the path moves or remains. Today this case gets a warning, since a block would
+  stop every later split once an owner deleted something that another team refers to.
+- **Should a `copy` claim say that something else has its copy's place?** Rule 16 suggests so, but
+  that's a gap in REVIEWS.md which the ticket leaves. Today whatever is there counts as the copy.
+- **Can the drive's own path be a secret,** as below a 0711 folder that isn't above TEAMS? Today a
+  repointed or copied link that would tell it blocks the split, but a move or a reference doesn't.
 
 ## Rules that must always hold
 1. No file is lost or overwritten, even if the split is cut short.
@@ -13,7 +15,7 @@
 3. Equally specific ownership claims are left unsettled, whatever order they arrived in.
 4. A branch never moves whole if something inside it belongs to another team or is in dispute.
 5. What remains in the old drive is exactly the disputed and unclaimed material.
-6. A link that led to a file before the split leads to that file after it.
+6. A link in DRIVE or TEAMS that led to a file before the split leads to that file after it.
 7. Looking at the plan changes nothing, and the split lets nobody read what they couldn't before.
 8. Who can reach a team's files never depends on the umask of whoever ran the split.
 9. No claim misses a moved file without a `late` line.
@@ -84,8 +86,8 @@
   to its team's copy if that team copies the target too.
 - The folders down to a link's target are checked for guarded names both where the target is and
   where it will be. One counts as guarding its names if this user can't list it, or if it has an
-  NFSv4 or Samba ACL that isn't the same as the drive's top has. Moves and references aren't checked,
-  so a guarded name above DRIVE doesn't block them.
+  NFSv4 or Samba ACL that isn't the same as the drive's top has. The names of teams, and of their
+  owned and copies folders, count as known to the readers of a link that already goes straight.
 - A link to a divided folder leads to the owner's part, or else to the part that remains, or else
   to the part of the first team by name.
 - A link that's broken inside the drive keeps its text, unless it leads to another link, which it
@@ -150,5 +152,6 @@ With `--index`:
   user can't read, or whose first line ends with CR LF. That line needn't end with a newline.
 - An index that has to change blocks the split if it's immutable, or another user's in a sticky
   TEAMS.
+- A plain `apply` leaves the index too, if it finishes an interrupted `apply --index`.
 - The index is put in place last, from a new scan, so after an interruption it shows the folders as
   they are by then. Something that has taken its name meanwhile stops the split with exit 3.

@@ -137,11 +137,11 @@ earlier splits moved and what teams had saved there. Other splits don't update i
 | `hand` | a branch that goes whole from one team's owned folder to another's |
 | `repoint` | a link that the split would cut, and how it's mended |
 | `partial` | a link to a folder that's divided, which can only lead to one of the parts, or a reference to a moved branch that leaves out what's been saved in the old drive since |
-| `broken` | a link that leads nowhere already |
+| `broken` | a link in the drive that leads nowhere already, unless what's missing is outside the drive |
 | `disputed`, `unclaimed` | what remains in the old drive |
 | `index` | how many files and links the index will list, if it's new or would change |
 | `late` | a claim on something that an earlier split gave to another team, in whole or in part |
-| `blocked` | something to mend first, such as a mistyped path, a name that's taken, or a team's folder that's more open than the drive's, a holder's or those above them |
+| `blocked` | something to mend first, such as a mistyped path, a name that's taken, a link that can't safely be mended, or a team's folder that's more open than the drive's, a holder's or those above them |
 
 A claim *misses* a file or link that's in another team's owned folder, and no longer in the drive,
 if today's claims would have it win that, tie for it, or give a copy or a reference that its team
@@ -203,6 +203,10 @@ an interrupted split are only tested.
   through other links. The `broken` and `partial` lines are compared with where the links lead.
 - That neither of those splits lets anyone read a file that they couldn't before, even if
   permissions change in between, or it was a folder above DRIVE that kept them out.
+- That no repointed or copied link gives away a guarded name. On generated drives, people who only
+  know the names that they can list, or read in links, find no new file after a split or a handover.
+- That a team reaches what it asks to refer to, or the split is blocked, if a file, a folder or a
+  stray link has the reference's place.
 - Later rounds. New files are saved in a drive between four splits, and all that a team asks to
   refer to has to be reached by its reference, or be under one that's reported as `partial`. The
   `late` lines are compared with a model that tries each claim on each moved file. Each split is
@@ -213,17 +217,17 @@ an interrupted split are only tested.
   again has to change nothing.
 - The index. After each of three splits of a generated drive, with varied permissions, it has to
   list just the files and links that teams own and that all the drive's staff could find, and `plan`
-  has to have counted them. After a kill, a power cut or a failing disk, it's the old index or the
-  whole new one.
+  has to have counted them. It's left with no reader that a new one wouldn't have. After a kill, a
+  power cut or a failing disk, it's the old index or the whole new one.
 - That no file is lost after a kill, a power cut or a failing disk, that applying again finishes
   the split or the handover, that two runs at once take turns, and that a journal that others could
   have written isn't followed.
 - That permissions and POSIX ACLs are kept, and that neither the umask nor TEAMS changes those of
   a team's folder or of what it gets. NFSv4 and Samba ACLs are copied and compared too, but the only
-  tests are of a Samba ACL above DRIVE, and of one that guards names in the index.
+  tests are of a Samba ACL above DRIVE, on the index, and on a folder whose names it guards.
 - That an ordinary user's split finishes, or stops before it changes anything. On a real disk this
   runs with root's user ID and none of its privileges. Another user ID is only simulated. An
-  immutable file blocks the split.
+  immutable file blocks the split, and so does a link that the kernel won't follow for that user.
 
 ## What's checked at run time
 - No file is overwritten but an earlier index, and nothing outside DRIVE and TEAMS is changed.

@@ -194,3 +194,6 @@ Each was seen, and could hurt a user.
    2, with advice about package.stet and `Path.any_links` that a user can't follow.
 9. **An immutable empty folder isn't found beforehand** if its team has that folder already. The
    plan passes, and the split stops part way with exit 3. README.md doesn't name this case.
+
+## Fixed since
+From the first review, bug 1 and gaps 3 and 9. From the second, bugs 1, 2 and 3. The rest are open.
