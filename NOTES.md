@@ -1,37 +1,26 @@
 # Notes
 
-## Open questions
-- **Should a `refer` claim block if its path is nowhere, and only a dead reference is left?** The
-  ticket blocks where the path moves or remains. Today this case gets a warning, since a block would
-  stop every later split once an owner deleted something that another team refers to.
-- **Should a `copy` claim say that something else has its copy's place?** Rule 16 suggests so, but
-  that's a gap in REVIEWS.md which the ticket leaves. Today whatever is there counts as the copy.
-- **Can the drive's own path be a secret,** as below a 0711 folder that isn't above TEAMS? Today a
-  repointed or copied link that would tell it blocks the split, but a move or a reference doesn't.
-
 ## Rules that must always hold
+A split includes its handovers, and counts as one split if it's interrupted and finished later.
+
 1. No file is lost or overwritten, even if the split is cut short.
 2. Every moved file has exactly one owning team: the one with the most specific claim to own it.
 3. Equally specific ownership claims are left unsettled, whatever order they arrived in.
 4. A branch never moves whole if something inside it belongs to another team or is in dispute.
 5. What remains in the old drive is exactly the disputed and unclaimed material.
 6. A link in DRIVE or TEAMS that led to a file before the split leads to that file after it.
-7. Looking at the plan changes nothing, and the split lets nobody read what they couldn't before.
+7. A split lets nobody read what they couldn't before.
 8. Who can reach a team's files never depends on the umask of whoever ran the split.
-9. No claim misses a moved file without a `late` line.
-10. Applying again, with the claims and files untouched, changes nothing, and gives no `late` line
-    for anything that the claim got.
-11. Nothing leaves a team's owned folder unless that team's own claim gives it up, and then only for
+9. Looking at the plan changes nothing.
+10. Applying again, with the same options and the claims and files untouched, changes nothing, and
+    gives no `late` line for anything that the claim got.
+11. No claim is ignored without a word. One that misses a moved file gets a `late` line.
+12. Nothing leaves a team's owned folder unless that team's own claim gives it up, and then only for
     the one team that wins it.
-12. After a successful `apply --late`, a claim only misses a file where the holder hasn't given it
-    up, teams tie, hard links prevent it, or its path is in several places. Applying so again
-    changes nothing.
-13. A handover loses no file, cuts no link to a file, and lets nobody read what they couldn't
-    before, even if it's interrupted and finished later.
-14. After a successful `apply --index`, each line of the index after the first names something that
-    its team has.
-15. The index is never seen half written, even if the split is interrupted.
-16. No claim is ignored without a word.
+13. After a successful `apply --late`, a claim only misses a file where the holder hasn't given it
+    up, teams tie, hard links prevent it, or its path is in several places.
+14. The index is never seen half written. After a successful `apply --index`, each of its lines
+    after the first names something that its team has.
 
 ## Other rules
 - A team may copy or refer to something that's disputed or unclaimed. Neither claim competes for
@@ -47,8 +36,8 @@
 - If a team claims one path twice, the order of strength is `own`, `copy`, `refer`, `release`.
 - A claim on a path that's neither in the drive nor already handed out blocks the split, since a
   broader claim would otherwise get what it meant. Claims don't follow links.
-- A claim to refer to a path that's neither in the drive nor in an owned folder only gets a warning,
-  if its team still has something for that path among its references or copies.
+- A `refer` claim on something that has gone from the drive and the owned folders gets a warning and
+  doesn't block, if its team still has something for that path, such as a dead reference or a copy.
 - A file among the claims that isn't named TEAM.claims is refused, unless it's hidden.
 - Without `--late`, claims only apply to what's still in the old drive. A `release` is never late.
 - A claim whose path has left the drive, and whose team has nothing for that path, gets one `late`
@@ -75,8 +64,10 @@
 - Folders above DRIVE aren't mirrored. If one keeps anyone out, the split is blocked unless TEAMS,
   a folder above TEAMS or the drive's top is at least as strict. If the user can't list one of the
   folders above, its mode is read but not its ACLs.
-- A copy or a reference that's already there isn't made again, or removed with its claim. A
-  reference to a branch goes on leading to all of it, even if it's no longer claimed.
+- A team's copies are its own to change, so whatever has a copied file's place counts as that copy,
+  and meets the claim.
+- A reference that's already there isn't made again. Neither it nor a copy is removed with its
+  claim, and a reference to a branch goes on leading to all of it.
 - Without `--late`, a reference that leads to a moved branch, or to a moved file, stays as it is.
   Nothing is made below it, and it doesn't block. If its team asks to refer to material in the
   drive, at or below its path, that won't end up where it leads, one `partial` line says so.
@@ -88,6 +79,8 @@
   where it will be. One counts as guarding its names if this user can't list it, or if it has an
   NFSv4 or Samba ACL that isn't the same as the drive's top has. The names of teams, and of their
   owned and copies folders, count as known to the readers of a link that already goes straight.
+- The drive's own path isn't promised to stay secret. A repointed or copied link that would tell a
+  guarded name in it blocks the split, but a move or a reference doesn't.
 - A link to a divided folder leads to the owner's part, or else to the part that remains, or else
   to the part of the first team by name.
 - A link that's broken inside the drive keeps its text, unless it leads to another link, which it
