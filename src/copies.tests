@@ -34,6 +34,15 @@ test "a copy that's already there is the team's, and isn't made again" with scen
   })
 }
 
+test "whatever has a copied file's place counts as that copy" with scenarios {
+  with_drive(["a", "b", "c"], ["web: copy ."], () => {
+    make("teams", ["web/copies/a", "web/copies/b/note"])
+    expect apply() == ["copy      c to web", "unclaimed a", "unclaimed b", "unclaimed c"]
+    expect contents("teams/web/copies") == ["a", "b/note", "c"]
+    expect io.read_text("teams/web/copies/a") == "web/copies/a"
+  })
+}
+
 test "a copy keeps permissions, owner and time, but never runs as its owner" with scenarios {
   with_drive(["a/f"], ["pay: copy a"], () => {
     file_details.chown("drive/a/f", 7, 8)

@@ -54,6 +54,50 @@ test "claims that can't be read are refused" with scenarios {
   })
 }
 
+test "a hidden file, a byte order mark and a path's spelling don't break a tie" with scenarios {
+  with_drive(["a/b/f", "a/c"], ["ops: \u{feff}own a/./b/", "pay: own a/b", "web: own a"], () => {
+    io.save("claims/.web.claims.swp", "own a/b/f\n")
+    expect helpers.apply() == ["move      a/c to web", "disputed  a/b/ between ops, pay"]
+  })
+}
+
+test "of a team's claims on one path, the strongest counts" with scenarios {
+  submitted: List<Str> = [
+    "web: release a", "web: own a", "web: copy a", "web: refer b", "web: copy b", "web: refer c",
+    "web: release c",
+  ]
+  with_drive(["a", "b", "c"], submitted, () => {
+    expect helpers.apply() == [
+      "move      a to web",
+      "refer     c for web",
+      "copy      b to web",
+      "unclaimed b",
+      "unclaimed c",
+    ]
+  })
+}
+
+test "no team's claims are applied if another's can't be read" with scenarios {
+  with_drive(["pay/x", "y"], ["ops: own .", "pay: own pay"], () => {
+    (name, text, complaint) = each(
+      (
+        "pay.claims",
+        "# pay team\nown pay\nowm y\n",
+        ":3: a claim begins with own, copy, refer or release",
+      ),
+      (
+        "pay.claims",
+        "own pay/../y\n",
+        ":1: a path starts from the top of the drive, and has no .. in it",
+      ),
+      ("web.txt", "own y\n", " is among the claims, but isn't named TEAM.claims"),
+    )
+    io.save("claims/{name}", text)
+    expect run_command(apply_command) == refusal("{name}{complaint}")
+    expect contents("drive") == ["pay/x", "y"] and contents("teams") == []
+  })
+}
+
 fn blocked(lines: [Str]) -> CommandResult {
   CommandResult { ..printed(lines), exit_code: 1, stderr: "divide: the split is blocked\n" }
 }
@@ -102,9 +146,10 @@ test "nothing is moved onto something that a team has" with scenarios {
 }
 
 test "the teams' folder can't be in the drive, or hold it" with scenarios {
-  with_drive(["inner/"], [], () => {
-    expect run_command("plan drive claims {each("drive", "drive/inner", ".")}")
+  with_drive(["a", "inner/"], ["ops: own a"], () => {
+    expect run_command("{each("plan", "apply")} drive claims {each("drive", "drive/inner", ".")}")
       == refusal("the drive and the teams' folder have to be apart, with neither inside the other")
+    expect contents("drive") == ["a", "inner/"]
   })
 }
 

@@ -255,13 +255,23 @@ test "whatever a team has among its references, it reaches its file or is told w
   })
 }
 
+const has_gone = "isn't in the drive or an owned folder, so there's nothing to refer to"
+
 test "a claim whose reference has outlived its original gets a warning" with scenarios {
   after_b_has_moved(() => {
     io.rename("teams/ops/owned/b", "teams/ops/owned/b-2026")
     submit(["web: refer b"])
     outcome = run_command("{each("plan", "apply")} drive claims teams {each("", "--late")}")
     expect outcome.exit_code == 0 and outcome.stdout == "unclaimed c\n"
-    reason = "isn't in the drive or an owned folder, so there's nothing to refer to"
-    expect outcome.stderr == "divide: web.claims:1: b {reason}\n"
+    expect outcome.stderr == "divide: web.claims:1: b {has_gone}\n"
+  })
+}
+
+test "a claim to refer to something of which only a copy is left gets a warning" with scenarios {
+  with_drive(["c"], ["web: own c", "web: refer b"], () => {
+    make("teams", ["web/copies/b"])
+    outcome = run_command("apply drive claims teams")
+    expect outcome.exit_code == 0 and outcome.stdout == "move      c to web\n"
+    expect outcome.stderr == "divide: web.claims:2: b {has_gone}\n"
   })
 }
