@@ -5,8 +5,12 @@ import ./rules { Bid }
 import ./settlement { bid_for }
 import ./steps { Home, original_path }
 import ./survey { Survey }
+import ./whereabouts
 
-pub type Misses {
+// A claim on something that an earlier split gave to `holder`.
+pub data Late { asked: Claim, holder: Team, is_in_part: Bool }
+
+type Misses {
   referred: Map<Team, Set<Size>>,        // Where each team's references lead, in the teams' folder.
   holders: Map<(Text, Bid), Set<Team>>,  // Who has what a claim misses, by its path and its bid.
 }
@@ -15,7 +19,23 @@ pub type Misses {
 // They're given by their positions in the teams' folder.
 data Group { path: Text, bids: List<Bid>, files: List<Size> = [] }
 
-pub fn Misses.new(survey: Survey) -> Misses {
+// Returns the late claims in the order that they were submitted.
+pub fn find(survey: Survey) -> List<Late> {
+  teams = survey.teams.top_names()
+  misses = Misses(survey)
+  survey.submitted.flat_map(asked => {
+    if not whereabouts.is_at_hand(survey, asked) {
+      holder = whereabouts.first_holder(survey, teams, asked.path) else return []
+      if not misses.is_met_from(survey, asked, holder) {
+        return [Late { asked, holder, is_in_part: false }]
+      }
+    }
+
+    misses.holders_for(asked).map(holder => Late { asked, holder, is_in_part: true })
+  })
+}
+
+fn Misses.new(survey: Survey) -> Misses {
   var misses = Misses { referred: find_referred(survey), holders: Map() }
   bids_by_path = find_bids(survey.submitted)
   for holder in survey.teams.top_names() {
@@ -33,14 +53,14 @@ pub fn Misses.new(survey: Survey) -> Misses {
 }
 
 // Returns the teams that have something which the claim misses, in the order of their names.
-pub fn Misses.holders_for(self, asked: Claim) -> List<Team> {
+fn Misses.holders_for(self, asked: Claim) -> List<Team> {
   found = @holders.get((asked.path, bid_for(asked))) else return []
   found.keys().sorted()
 }
 
 // Whether the claim's team has what it asks for of the holder's entry at the claimed path, as it
 // may through a reference to a folder above that.
-pub fn Misses.is_met_from(self, survey: Survey, asked: Claim, holder: Team) -> Bool {
+fn Misses.is_met_from(self, survey: Survey, asked: Claim, holder: Team) -> Bool {
   survey.teams.find(Home.owned(holder).spot(asked.path).path) is some(at)
     and @has_share(survey, asked.team, asked.ask, at)
 }

@@ -8,13 +8,16 @@ import ./claims
 import ./forecast
 import ./index
 import ./journal
+import ./late { Late }
 import ./names
 import ./plan { Plan }
 import ./privacy
 import ./report
 import ./site { Site }
+import ./steps { Step }
 import ./survey { Survey }
 import ./tree
+import ./whereabouts
 
 // Divides a shared drive among the teams that claim parts of it.
 data Options { command: Command }
@@ -47,8 +50,8 @@ fn preview(folders: Folders) {
 
 fn apply(folders: Folders) {
   // What's carried out is what the planner made, with no step added or left out.
-  claim before journal.carry_out(_, steps, _, _) {
-    last plan.make returned made and made.steps == steps
+  claim before journal.carry_out(_, carried_out, _, _) {
+    last plan.make returned made and made.steps == carried_out
   }
 
   opened = Site.open_to_edit(folders.drive.path(), folders.teams.path())
@@ -70,7 +73,10 @@ fn show_plan(opened: Site, folders: Folders) -> Plan {
   teams = tree.scan(opened.teams, opened.teams_root, leaving_out: journal.work_folder)
   survey = Survey(drive, teams, submitted, folders.late)
   var planned = plan.make(survey)
-  for asked in planned.dangling { io.print_error("divide: {report.explain_dangling(asked)}") }
+  for asked in whereabouts.find_dangling(survey) {
+    io.print_error("divide: {report.explain_dangling(asked)}")
+  }
+
   if folders.index {
     foreseen = index.foresee(opened, survey, planned.steps)
     if foreseen.withheld > 0 {
@@ -87,13 +93,18 @@ fn show_plan(opened: Site, folders: Folders) -> Plan {
     planned.obstacles.push(:too_open(exposure))
   }
 
-  if folders.late and not planned.steps.is_empty() {
-    planned.late = plan.find_late(forecast.survey_after(survey, planned.steps))
-  }
-
-  io.write_stdout(report.describe(survey, planned))
+  io.write_stdout(report.describe(survey, planned, find_late(survey, planned.steps)))
   if not planned.obstacles.is_empty() { fail Blocked {} }
   planned
+}
+
+// A split that settles late claims only reports those that it will leave unsettled.
+fn find_late(survey: Survey, planned: [Step]) -> List<Late> {
+  if survey.settles_late_claims() and not planned.is_empty() {
+    late.find(forecast.survey_after(survey, planned))
+  } else {
+    late.find(survey)
+  }
 }
 
 fn run(command: Command) {

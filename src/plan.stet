@@ -5,7 +5,6 @@ import ./entitlement
 import ./estate { Origin }
 import ./handover { Holding }
 import ./index { Index }
-import ./late { Misses }
 import ./links { View }
 import ./names
 import ./privacy { Exposure }
@@ -14,6 +13,7 @@ import ./shortcuts { Shortcut }
 import ./steps { Home, Repointing, Spot, Step }
 import ./survey { Link, Survey }
 import ./tree { Entry }
+import ./whereabouts
 
 part proofs/plan
 
@@ -28,15 +28,10 @@ pub type Obstacle =
   | immutable(file: Spot)
   | too_open(Exposure)
 
-// A claim on something that an earlier split gave to `holder`.
-pub data Late { asked: Claim, holder: Team, is_in_part: Bool }
-
 pub type Plan {
   pub readonly steps: List<Step> = [],
   pub obstacles: List<Obstacle> = [],
   pub copied: List<(Size, Team)> = [],  // The largest branches that are copied in full.
-  pub late: List<Late> = [],
-  pub dangling: List<Claim> = [],  // Claims to refer to something that has gone.
   pub shortcuts: List<Shortcut> = [],
   pub new_index: Index? = none,           // There's none unless it's asked for, and would change.
   pub replaced_links: Set<Text> = Set(),  // The absolute paths of references that become folders.
@@ -64,7 +59,7 @@ pub fn make(survey: Survey) -> Plan {
   claim hands_over_only_what_is_given_up(result.steps, survey)
 
   var plan = Plan {}
-  plan.check_claims(survey)
+  for asked in whereabouts.find_mistyped(survey) { plan.obstacles.push(:matches_nothing(asked)) }
   plan.add_moves(survey)
   for holding in survey.holdings { plan.add_handovers(survey, holding) }
   copiers = survey.teams_asking(:to_copy)
@@ -89,12 +84,6 @@ pub fn Plan.add_index(edit self, take foreseen: Index) {
 }
 
 pub fn Plan.writes_index(self) -> Bool { @new_index?.standing is some(:missing | :outdated) }
-
-pub fn find_late(survey: Survey) -> List<Late> {
-  var plan = Plan {}
-  plan.check_claims(survey)
-  plan.late
-}
 
 // A move takes along everything below its path, so all of that has to be its team's alone.
 spec fn moves_only_what_is_settled(planned: [Step], survey: Survey) -> Bool {
@@ -137,39 +126,6 @@ spec fn is_agreed(source: Home, path: Str, team: Team, survey: Survey) -> Bool {
       }
     }
   }
-}
-
-fn Plan.check_claims(edit self, survey: Survey) {
-  present = survey.teams.top_names()
-  misses = Misses(survey)
-  for asked in survey.submitted {
-    if not is_at_hand(survey, asked) {
-      holder = present.first_where(team => survey.has(:owned(team), asked.path)) else {
-        @obstacles.push(:matches_nothing(asked))
-        continue
-      }
-
-      if not misses.is_met_from(survey, asked, holder) {
-        @late.push(Late { asked, holder, is_in_part: false })
-        continue
-      }
-    }
-
-    if asked.ask is :to_refer and has_gone(survey, present, asked.path) { @dangling.push(asked) }
-    for holder in misses.holders_for(asked) { @late.push(Late { asked, holder, is_in_part: true }) }
-  }
-}
-
-fn has_gone(survey: Survey, teams: [Team], path: Str) -> Bool {
-  survey.drive.find(path) is none and not teams.any(team => survey.has(:owned(team), path))
-}
-
-// Whether the claim's path is still in the drive, or its team has something for that path.
-fn is_at_hand(survey: Survey, asked: Claim) -> Bool {
-  shares: List<Home> = [:copies(asked.team), :references(asked.team)]
-  survey.drive.find(asked.path) is not none
-    or survey.has(:owned(asked.team), asked.path)
-    or (asked.ask is not :to_own and shares.any(home => survey.has(home, asked.path)))
 }
 
 fn Plan.add_moves(edit self, survey: Survey) {

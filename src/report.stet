@@ -1,15 +1,16 @@
 // Describes a split, with a line for each thing that happens or is left.
 import ./claims { Claim }
 import ./index { Index }
+import ./late { Late }
 import ./names
-import ./plan { Late, Obstacle, Plan }
+import ./plan { Obstacle, Plan }
 import ./privacy { Exposure }
 import ./settlement { Settlement }
 import ./steps { Home, Spot, Step }
 import ./survey { Link, Survey }
 import ./tree { Tree }
 
-pub fn describe(survey: Survey, planned: Plan) -> Text {
+pub fn describe(survey: Survey, planned: Plan, late_claims: [Late]) -> Text {
   var text = planned.steps.filter_map(step => describe_step(survey, step)).join("")
   for (top, team) in planned.copied {
     text.add(line("copy", "{show_entry(survey.scope(), top)} to {names.show(team)}"))
@@ -21,7 +22,7 @@ pub fn describe(survey: Survey, planned: Plan) -> Text {
     text.add(line("index", "{foreseen.listed} listed in {index.file_name}"))
   }
 
-  for late in planned.late { text.add(line("late", explain_late(late))) }
+  for missed in late_claims { text.add(line("late", explain_late(missed))) }
   for obstacle in planned.obstacles { text.add(line("blocked", explain(obstacle))) }
   text
 }
@@ -82,9 +83,9 @@ fn divided_folder_behind(survey: Survey, planned: Plan, link: Link) -> Text? {
   show_path(survey, survey.source(origin), survey.path_of(origin))
 }
 
-fn explain_late(late: Late) -> Text {
-  claimed = show_claim(late.asked, if late.is_in_part { "part of " } else { "" })
-  "{claimed} has already moved to {names.show(late.holder)}"
+fn explain_late(missed: Late) -> Text {
+  claimed = show_claim(missed.asked, if missed.is_in_part { "part of " } else { "" })
+  "{claimed} has already moved to {names.show(missed.holder)}"
 }
 
 fn explain(obstacle: Obstacle) -> Text {

@@ -90,6 +90,8 @@ fn find_links(trees: Trees, side: Side, within: Tree) -> List<Link> {
   })
 }
 
+pub fn Survey.settles_late_claims(self) -> Bool { @estate is not none }
+
 pub fn Survey.teams_asking(self, ask: Ask) -> Set<Team> {
   Set.of(@submitted.filter(each => each.ask == ask).map(each => each.team))
 }
