@@ -5,7 +5,7 @@ import io
 import unix
 import ./arrivals { Arrivals }
 import ./index
-import ./plan { Obstacle }
+import ./obstacles { Obstacle }
 import ./privacy
 import ./site { Site }
 import ./steps { Spot, Step }
@@ -35,15 +35,15 @@ pub fn find_obstacles(
   }
 
   destination = volume_of(site.teams)
-  var obstacles = List<Obstacle>()
+  var found = List<Obstacle>()
   for spot in folders {
     if survey.tree(spot.side).kind_of(spot.path) is not some(:folder) { continue }
     top = site.folder(spot.side)
     volume = if spot.path.is_empty() { volume_of(top) } else { volume_of(top.subfolder(spot.path)) }
     if volume != destination {
-      obstacles.push(:other_volume(spot))
+      found.push(:other_volume(spot))
     } else if is_read_only(site, spot) {
-      obstacles.push(:read_only(spot))
+      found.push(:read_only(spot))
     }
   }
 
@@ -51,21 +51,21 @@ pub fn find_obstacles(
   if writes_index and survey.teams.kind_of(index.file_name) is some(:file) {
     earlier = Spot { side: :teams, path: index.file_name }
     removals.push(Removal { original: earlier, spot: earlier })
-    if is_immutable_file(site, survey, earlier) { obstacles.push(:immutable(earlier)) }
+    if is_immutable_file(site, survey, earlier) { found.push(:immutable(earlier)) }
   }
 
-  for spot in find_sticky(site, survey, removals, arrivals) { obstacles.push(:sticky(spot)) }
+  for spot in find_sticky(site, survey, removals, arrivals) { found.push(:sticky(spot)) }
   for step in planned {
     :move(source, path, _) = step else continue
     spot = source.spot(path)
-    if is_immutable_file(site, survey, spot) { obstacles.push(:immutable(spot)) }
+    if is_immutable_file(site, survey, spot) { found.push(:immutable(spot)) }
   }
 
   for exposure in privacy.find_exposures(site, planned, arrivals) {
-    obstacles.push(:too_open(exposure))
+    found.push(:too_open(exposure))
   }
 
-  obstacles
+  found
 }
 
 // These are where they are now. Moving a folder changes its own entry for "..".

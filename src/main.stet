@@ -3,15 +3,12 @@
 import cli
 import io
 import system
-import ./access
 import ./claims
-import ./forecast
-import ./index
+import ./index { Index }
 import ./journal
-import ./late { Late }
 import ./names
-import ./plan { Plan }
-import ./privacy
+import ./plan
+import ./proposal { Proposal }
 import ./report
 import ./site { Site }
 import ./steps { Step }
@@ -55,16 +52,13 @@ fn apply(folders: Folders) {
   }
 
   opened = Site.open_to_edit(folders.drive.path(), folders.teams.path())
-  if journal.recover(opened) {
-    io.print_error("divide: finished the split that was interrupted")
-  }
-
-  planned = show_plan(opened, folders)
-  journal.carry_out(opened, planned.steps, planned.shortcuts, planned.new_index)
+  if journal.recover(opened) { warn("finished the split that was interrupted") }
+  proposed = show_plan(opened, folders)
+  journal.carry_out(opened, proposed.plan.steps, proposed.plan.shortcuts, proposed.new_index)
 }
 
 // Prints the plan, and returns it unless something blocks it.
-fn show_plan(opened: Site, folders: Folders) -> Plan {
+fn show_plan(opened: Site, folders: Folders) -> Proposal {
   claim if succeeds { result.obstacles.is_empty() }
   claim if succeeds and not folders.index { result.new_index is none }
 
@@ -72,40 +66,24 @@ fn show_plan(opened: Site, folders: Folders) -> Plan {
   drive = tree.scan(opened.drive, opened.drive_root)
   teams = tree.scan(opened.teams, opened.teams_root, leaving_out: journal.work_folder)
   survey = Survey(drive, teams, submitted, folders.late)
-  var planned = plan.make(survey)
-  for asked in whereabouts.find_dangling(survey) {
-    io.print_error("divide: {report.explain_dangling(asked)}")
-  }
+  for asked in whereabouts.find_dangling(survey) { warn(report.explain_dangling(asked)) }
 
-  if folders.index {
-    foreseen = index.foresee(opened, survey, planned.steps)
-    if foreseen.withheld > 0 {
-      io.print_error("divide: {report.explain_withheld(foreseen)}")
-    }
-
-    planned.add_index(foreseen)
-  }
-
-  planned.obstacles.append(
-    access.find_obstacles(opened, survey, planned.steps, planned.writes_index())
-  )
-  for exposure in privacy.find_told_names(opened, planned.shortcuts) {
-    planned.obstacles.push(:too_open(exposure))
-  }
-
-  io.write_stdout(report.describe(survey, planned, find_late(survey, planned.steps)))
-  if not planned.obstacles.is_empty() { fail Blocked {} }
-  planned
+  planned = plan.make(survey)
+  new_index = if folders.index { foresee_index(opened, survey, planned.steps) } else { none }
+  proposed = Proposal(opened, survey, planned, new_index)
+  io.write_stdout(report.describe(survey, proposed))
+  if not proposed.obstacles.is_empty() { fail Blocked {} }
+  proposed
 }
 
-// A split that settles late claims only reports those that it will leave unsettled.
-fn find_late(survey: Survey, planned: [Step]) -> List<Late> {
-  if survey.settles_late_claims() and not planned.is_empty() {
-    late.find(forecast.survey_after(survey, planned))
-  } else {
-    late.find(survey)
-  }
+// Returns none if the index wouldn't change.
+fn foresee_index(opened: Site, survey: Survey, planned: [Step]) -> Index? {
+  foreseen = index.foresee(opened, survey, planned)
+  if foreseen.withheld > 0 { warn(report.explain_withheld(foreseen)) }
+  if foreseen.standing is :up_to_date { none } else { foreseen }
 }
+
+fn warn(message: Str) { io.print_error("divide: {message}") }
 
 fn run(command: Command) {
   match command {

@@ -1,39 +1,24 @@
-// Works out the steps of a split, and what would stand in their way. It touches no disk.
+// Works out the steps of a split. It touches no disk.
 import ./branches
-import ./claims { Claim, Team }
+import ./claims { Team }
 import ./entitlement
 import ./estate { Origin }
 import ./handover { Holding }
-import ./index { Index }
 import ./links { View }
 import ./names
-import ./privacy { Exposure }
 import ./referrals { Reference, Referrals }
 import ./shortcuts { Shortcut }
 import ./steps { Home, Repointing, Spot, Step }
 import ./survey { Link, Survey }
 import ./tree { Entry }
-import ./whereabouts
 
 part proofs/plan
 
-// Any one of these stops the whole split before it begins.
-pub type Obstacle =
-  | matches_nothing(Claim)  // If it's mistyped, a broader claim would get its files.
-  | taken(at: Text)
-  | unfollowable(link: Spot)
-  | read_only(folder: Spot)
-  | other_volume(folder: Spot)
-  | sticky(entry: Spot)
-  | immutable(file: Spot)
-  | too_open(Exposure)
-
 pub type Plan {
   pub readonly steps: List<Step> = [],
-  pub obstacles: List<Obstacle> = [],
+  pub taken: List<Text> = [],  // The paths in the teams' folder where something is in the way.
   pub copied: List<(Size, Team)> = [],  // The largest branches that are copied in full.
   pub shortcuts: List<Shortcut> = [],
-  pub new_index: Index? = none,           // There's none unless it's asked for, and would change.
   pub replaced_links: Set<Text> = Set(),  // The absolute paths of references that become folders.
   // References to moved branches, each with the drive's entry that it leaves out some of.
   pub partial_references: Map<Spot, Size> = Map(),
@@ -59,7 +44,6 @@ pub fn make(survey: Survey) -> Plan {
   claim hands_over_only_what_is_given_up(result.steps, survey)
 
   var plan = Plan {}
-  for asked in whereabouts.find_mistyped(survey) { plan.obstacles.push(:matches_nothing(asked)) }
   plan.add_moves(survey)
   for holding in survey.holdings { plan.add_handovers(survey, holding) }
   copiers = survey.teams_asking(:to_copy)
@@ -69,21 +53,9 @@ pub fn make(survey: Survey) -> Plan {
   for team in copiers { plan.add_copies(survey, team) }
   plan.add_repointing(survey)
   plan.order_steps()
-  plan.check_links(survey)
   plan.shortcuts = shortcuts.find(survey, plan.steps)
   plan
 }
-
-// A new team could have the index's name.
-pub fn Plan.add_index(edit self, take foreseen: Index) {
-  if foreseen.standing is :in_the_way or @steps.has(:make_team_folder(index.file_name)) {
-    @obstacles.push_unique(:taken(index.file_name))
-  }
-
-  if foreseen.standing is not :up_to_date { @new_index = foreseen }
-}
-
-pub fn Plan.writes_index(self) -> Bool { @new_index?.standing is some(:missing | :outdated) }
 
 // A move takes along everything below its path, so all of that has to be its team's alone.
 spec fn moves_only_what_is_settled(planned: [Step], survey: Survey) -> Bool {
@@ -187,7 +159,7 @@ fn Plan.add_folder_changes(edit self, survey: Survey, tops: Set<Size>) {
 fn Plan.make_room(edit self, survey: Survey, source: Home, branch: [Entry], team: Team) {
   home = Home.owned(team)
   @provide_folder(survey, home, source, names.parent(branch[0].path))
-  if survey.has(home, branch[0].path) { @obstacles.push(:taken(home.spot(branch[0].path).path)) }
+  if survey.has(home, branch[0].path) { @taken.push(home.spot(branch[0].path).path) }
   for entry in branch {
     if entry.kind is :folder { @carried.add(home.spot(entry.path).path) }
   }
@@ -257,14 +229,6 @@ fn Plan.add_repointing(edit self, survey: Survey) {
   }
 }
 
-// Whatever leaves its place could cut a link that this user can't follow.
-fn Plan.check_links(edit self, survey: Survey) {
-  if not @steps.any(step => step is :move(..) | :remove_folder(_)) { return }
-  for spot, link in survey.links {
-    if link.outcome.is_refused { @obstacles.push(:unfollowable(spot)) }
-  }
-}
-
 fn Plan.link_text(self, survey: Survey, link: Link, home: Home) -> Text {
   View { survey, home, replaced_links: @replaced_links }.text_for(link)
 }
@@ -295,7 +259,7 @@ fn Plan.add_references(edit self, survey: Survey, team: Team, earlier: [Referenc
         text = links.reference_text(survey, team, path, destination)
         @links_and_copies.push(:refer(survey.source(origin), path, team, text))
       } else if not referrals.leads_to_drive(survey, team, path) {
-        @obstacles.push(:taken(home.spot(path).path))
+        @taken.push(home.spot(path).path)
       }
     } else if wanted[at] {
       needs.push(Need { folder: at, origin: survey.origins(at)[0], is_bare: true })
@@ -394,7 +358,7 @@ fn Plan.needs_folder(edit self, survey: Survey, at: Str) -> Bool {
   @seen_folders.add(at)
   kind = survey.teams.kind_of(at) else return true
   if @replaced_links.has(survey.absolute(Spot { side: :teams, path: at })) { return true }
-  if kind is not :folder { @obstacles.push(:taken(at)) }
+  if kind is not :folder { @taken.push(at) }
   false
 }
 

@@ -3,14 +3,17 @@ import ./claims { Claim }
 import ./index { Index }
 import ./late { Late }
 import ./names
-import ./plan { Obstacle, Plan }
+import ./obstacles { Obstacle }
+import ./plan { Plan }
 import ./privacy { Exposure }
+import ./proposal { Proposal }
 import ./settlement { Settlement }
 import ./steps { Home, Spot, Step }
 import ./survey { Link, Survey }
 import ./tree { Tree }
 
-pub fn describe(survey: Survey, planned: Plan, late_claims: [Late]) -> Text {
+pub fn describe(survey: Survey, proposed: Proposal) -> Text {
+  planned = proposed.plan
   var text = planned.steps.filter_map(step => describe_step(survey, step)).join("")
   for (top, team) in planned.copied {
     text.add(line("copy", "{show_entry(survey.scope(), top)} to {names.show(team)}"))
@@ -18,12 +21,12 @@ pub fn describe(survey: Survey, planned: Plan, late_claims: [Late]) -> Text {
 
   text.add(describe_unmended_links(survey, planned))
   text.add(describe_leftovers(survey.drive, survey.settled))
-  if planned.new_index is some(foreseen) {
+  if proposed.new_index is some(foreseen) {
     text.add(line("index", "{foreseen.listed} listed in {index.file_name}"))
   }
 
-  for missed in late_claims { text.add(line("late", explain_late(missed))) }
-  for obstacle in planned.obstacles { text.add(line("blocked", explain(obstacle))) }
+  for missed in proposed.late { text.add(line("late", explain_late(missed))) }
+  for obstacle in proposed.obstacles { text.add(line("blocked", explain(obstacle))) }
   text
 }
 
