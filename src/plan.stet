@@ -3,12 +3,13 @@ import ./branches
 import ./claims { Team }
 import ./entitlement
 import ./estate { Origin }
+import ./groundwork { Groundwork }
 import ./handover { Holding }
 import ./links { View }
 import ./names
 import ./referrals { Reference, Referrals }
 import ./shortcuts { Shortcut }
-import ./steps { Home, Repointing, Spot, Step }
+import ./steps { Home, Repointing, Spot, Step, has_no_moves }
 import ./survey { Link, Survey }
 import ./tree { Entry }
 
@@ -22,17 +23,12 @@ pub type Plan {
   pub replaced_links: Set<Text> = Set(),  // The absolute paths of references that become folders.
   // References to moved branches, each with the drive's entry that it leaves out some of.
   pub partial_references: Map<Spot, Size> = Map(),
-  seen_folders: Set<Text> = Set(),
-  carried: Set<Text> = Set(),  // The folders that aren't there until a branch has moved.
-  folders: List<Step> = [],
-  inner_folders: List<Step> = [],  // These go in carried ones, before the next holder's handovers.
+  ground: Groundwork = Groundwork(),
   moves: List<Step> = [],
   handovers: List<Step> = [],
   links_and_copies: List<Step> = [],
-  tidying: List<Step> = [],
 }
-  claim has_no_moves(@folders) and has_no_moves(@links_and_copies) and has_no_moves(@tidying)
-  claim has_no_moves(@inner_folders)
+  claim has_no_moves(@links_and_copies)
 
 // A folder of the survey's scope that's needed to hold something from `origin`, or else is bare,
 // and wanted for itself.
@@ -53,6 +49,8 @@ pub fn make(survey: Survey) -> Plan {
   for team in copiers { plan.add_copies(survey, team) }
   plan.add_repointing(survey)
   plan.order_steps()
+  plan.taken = plan.ground.taken
+  plan.replaced_links = plan.ground.replaced_links
   plan.shortcuts = shortcuts.find(survey, plan.steps)
   plan
 }
@@ -134,7 +132,7 @@ fn Plan.add_folder_changes(edit self, survey: Survey, tops: Set<Size>) {
     entry = entries[at]
     owner = survey.settled.owner(at)
     if tops.has(at) {
-      @make_room(
+      @ground.make_room(
         survey,
         :old_drive,
         entries[at..entry.end],
@@ -144,24 +142,15 @@ fn Plan.add_folder_changes(edit self, survey: Survey, tops: Set<Size>) {
     } else {
       // A folder that only gets a holder's material mirrors the holder's.
       if owner is some(team) and not survey.has_held_part_in(entry.path, :owned(team)) {
-        @provide_folder(survey, :owned(team), :old_drive, entry.path)
+        @ground.provide_folder(survey, :owned(team), :old_drive, entry.path)
       }
 
       if not survey.settled.has_part_in(at, :old_drive) {
-        @tidying.push(:remove_folder(Home.old_drive.spot(entry.path)))
+        @ground.remove_emptied(Home.old_drive.spot(entry.path))
       }
 
       at += 1
     }
-  }
-}
-
-fn Plan.make_room(edit self, survey: Survey, source: Home, branch: [Entry], team: Team) {
-  home = Home.owned(team)
-  @provide_folder(survey, home, source, names.parent(branch[0].path))
-  if survey.has(home, branch[0].path) { @taken.push(home.spot(branch[0].path).path) }
-  for entry in branch {
-    if entry.kind is :folder { @carried.add(home.spot(entry.path).path) }
   }
 }
 
@@ -175,7 +164,9 @@ fn Plan.add_handovers(edit self, survey: Survey, holding: Holding) {
     home = Home.owned(holding.receivers[at] else return true)
     path = entries[at].path
     entries[at].kind is :folder
-      and (survey.stays(holding, at) or survey.has(home, path) or @provides(home.spot(path).path))
+      and (survey.stays(holding, at)
+        or survey.has(home, path)
+        or @ground.provides(home.spot(path).path))
   }))
 
   moves = tops.map(top => Step.move(holding.source(), entries[top].path, holding.receiver(top)))
@@ -187,7 +178,7 @@ fn Plan.add_handovers(edit self, survey: Survey, holding: Holding) {
   }
 
   @add_held_folder_changes(survey, holding, Set.of(tops))
-  @handovers = followed_by(@handovers, followed_by(replace(edit @inner_folders, []), moves))
+  @handovers = followed_by(@handovers, followed_by(@ground.take_inner_folders(), moves))
 }
 
 // Provides the folders that the holder's material goes into, and removes those that it empties.
@@ -198,14 +189,14 @@ fn Plan.add_held_folder_changes(edit self, survey: Survey, holding: Holding, top
   while at < entries.size {
     entry = entries[at]
     if tops.has(at) {
-      @make_room(survey, source, entries[at..entry.end], holding.receiver(at))
+      @ground.make_room(survey, source, entries[at..entry.end], holding.receiver(at))
       at = entry.end
     } else {
       if holding.tree.is_material(at) and holding.receivers[at] is some(team) {
-        @provide_folder(survey, :owned(team), source, entry.path)
+        @ground.provide_folder(survey, :owned(team), source, entry.path)
       }
 
-      if not survey.stays(holding, at) { @tidying.push(:remove_folder(source.spot(entry.path))) }
+      if not survey.stays(holding, at) { @ground.remove_emptied(source.spot(entry.path)) }
       at += 1
     }
   }
@@ -214,7 +205,7 @@ fn Plan.add_held_folder_changes(edit self, survey: Survey, holding: Holding, top
 fn Plan.add_repointing(edit self, survey: Survey) {
   for _, link in survey.links {
     place = survey.absolute(link.spot)
-    if @replaced_links.has(place) { continue }
+    if @ground.replaced_links.has(place) { continue }
     home = links.destination(survey, place)
     text = @link_text(survey, link, home)
     if text != link.text {
@@ -230,7 +221,7 @@ fn Plan.add_repointing(edit self, survey: Survey) {
 }
 
 fn Plan.link_text(self, survey: Survey, link: Link, home: Home) -> Text {
-  View { survey, home, replaced_links: @replaced_links }.text_for(link)
+  View { survey, home, replaced_links: @ground.replaced_links }.text_for(link)
 }
 
 // A branch that ends up in one place gets one link. Any other gets a folder of links to its parts.
@@ -259,7 +250,7 @@ fn Plan.add_references(edit self, survey: Survey, team: Team, earlier: [Referenc
         text = links.reference_text(survey, team, path, destination)
         @links_and_copies.push(:refer(survey.source(origin), path, team, text))
       } else if not referrals.leads_to_drive(survey, team, path) {
-        @taken.push(home.spot(path).path)
+        @ground.note_taken(home.spot(path))
       }
     } else if wanted[at] {
       needs.push(Need { folder: at, origin: survey.origins(at)[0], is_bare: true })
@@ -313,53 +304,8 @@ fn Plan.provide_folders(edit self, survey: Survey, home: Home, needs: [Need]) {
 
   innermost.sort_by_int(need => need.origin.holding else -1)
   for need in innermost {
-    @provide_folder(survey, home, survey.source(need.origin), entries[need.folder].path)
+    @ground.provide_folder(survey, home, survey.source(need.origin), entries[need.folder].path)
   }
-}
-
-// Sees that a team's home has a folder that mirrors this one of the source's, and those above it.
-fn Plan.provide_folder(edit self, survey: Survey, home: Home, source: Home, path: Str) {
-  at = home.spot(path).path
-  if @provides(at) { return }
-  if not path.is_empty() {
-    @provide_folder(survey, home, source, names.parent(path))
-  } else if @needs_folder(survey, names.parent(at)) {
-    @folders.push(:make_team_folder(names.parent(at)))
-  }
-
-  if home is :references(team) { @replace_reference(survey, team, path) }
-  if not @needs_folder(survey, at) { return }
-  if @carried.has(names.parent(at)) {
-    @inner_folders.push(:mirror_folder(source, path, at))
-    @carried.add(at)
-  } else {
-    @folders.push(:mirror_folder(source, path, at))
-  }
-
-  // A read-only folder has to be filled first.
-  mode = survey.entry(source.spot(path)).mode
-  if (mode & 0o700) != 0o700 { @tidying.push(:set_mode(at, mode)) }
-}
-
-fn Plan.provides(self, at: Str) -> Bool { @seen_folders.has(at) or @carried.has(at) }
-
-// An earlier split's link to a branch makes way for a folder, if the branch is now to be divided.
-fn Plan.replace_reference(edit self, survey: Survey, team: Team, path: Str) {
-  spot = Home.references(team).spot(path)
-  if survey.links.get(spot) is some(link) and referrals.home_behind(survey, link) is not none {
-    @folders.push(:remove_link(spot.path, link.text))
-    @replaced_links.add(survey.absolute(spot))
-  }
-}
-
-// Returns true the first time that it's asked about a folder that doesn't exist.
-fn Plan.needs_folder(edit self, survey: Survey, at: Str) -> Bool {
-  if @seen_folders.has(at) { return false }
-  @seen_folders.add(at)
-  kind = survey.teams.kind_of(at) else return true
-  if @replaced_links.has(survey.absolute(Spot { side: :teams, path: at })) { return true }
-  if kind is not :folder { @taken.push(at) }
-  false
 }
 
 // New folders are durable before anything goes into them, or a power cut could leave a file in one
@@ -371,7 +317,7 @@ fn Plan.order_steps(edit self) {
   }
 
   filling = followed_by(@moves, @handovers) + @links_and_copies
-  @steps = followed_by(followed_by(@folders, filling), @tidying.reversed())
+  @steps = followed_by(followed_by(@ground.folders, filling), @ground.tidying.reversed())
 }
 
 fn followed_by(take earlier: List<Step>, take later: List<Step>) -> List<Step> {

@@ -51,6 +51,10 @@ pub type Step =
   | remove_folder(Spot)
   | set_mode(at: Text, mode: Mode)
 
+pub spec fn has_no_moves(planned: [Step]) -> Bool {
+  every step in planned { step is not :move(..) }
+}
+
 // A path in its source, and the place in the teams' folder that stands for it.
 pub data Transfer { source: Home, path: Text, at: Text }
 

@@ -3,10 +3,6 @@ part of plan
 
 import ../settlement
 
-spec fn has_no_moves(planned: [Step]) -> Bool {
-  every step in planned { step is not :move(..) }
-}
-
 // Each branch has one owner throughout, and every file that has an owner is in one of them.
 spec fn are_settled_branches(tops: [Size], survey: Survey) -> Bool {
   entries = survey.drive.entries
