@@ -2,6 +2,7 @@
 part of plan
 
 import ../settlement
+import ../tree
 
 // Each branch has one owner throughout, and every file that has an owner is in one of them.
 spec fn are_settled_branches(tops: [Size], survey: Survey) -> Bool {
