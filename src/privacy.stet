@@ -4,12 +4,11 @@
 // in the same way, with TEAMS/HOLDER above them.
 import file_details
 import io
-import system
 import unix
 import ./arrivals { Arrivals }
 import ./audience { Audience }
 import ./names
-import ./routes
+import ./permissions { ForeignAcls, Permissions, audience_by_mode, exempt_users, read_bit }
 import ./shortcuts { Shortcut }
 import ./site { Site }
 import ./steps { Spot, Step, Transfer }
@@ -19,26 +18,10 @@ pub type Exposure =
   | open_way(gate: Text)  // This folder above the drive keeps out someone who can enter the teams'.
   | told_name(link: Spot)  // Its new text would have a name that a folder guards.
 
-data Permissions { listing: Audience, entering: Audience, foreign: List<List<u8>?> }
-
 // Who can read the index. It belongs to this user, and has the read permissions of the drive's top.
-pub type Readership { audience: Audience, foreign: List<List<u8>?> }
+pub type Readership { audience: Audience, foreign: ForeignAcls }
 
 pub data Rights { may_list: Bool, may_enter: Bool }
-
-const read_bit = 4
-const execute_bit = 1
-
-// These aren't interpreted, so they have to be the same on both folders.
-pub const foreign_acls: List<Text> = ["system.nfs4_acl", "security.NTACL"]
-const samba_acl = 1  // This is its position among those.
-
-// A POSIX ACL is a header, and then a tag, rights and an ID for each entry.
-const acl_header_size = 4
-const acl_entry_size = 8
-const named_user_tag = 2
-const owning_group_tag = 4
-const named_group_tag = 8
 
 pub fn find_exposures(site: Site, planned: [Step], arrivals: Arrivals) -> List<Exposure> {
   folders = find_receiving_folders(planned)
@@ -50,14 +33,15 @@ pub fn find_exposures(site: Site, planned: [Step], arrivals: Arrivals) -> List<E
   for folder in folders {
     spot = Spot { side: :teams, path: folder.at }
     part =
-      (permissions_at(site, spot) else permissions_at(site, arrivals.model_for(spot))) else continue
+      (Permissions.at(site, spot) else Permissions.at(site, arrivals.model_for(spot))) else continue
     if folder.path.is_empty()
         and folder.source is :owned(_)
         and bypasses_holder(site, folder, part) {
       exposures.push_unique(:open_part(folder.original().parent(), spot.parent().path))
     }
 
-    if permissions_at(site, folder.original()) is some(original) and not part.is_within(original) {
+    if Permissions.at(site, folder.original()) is some(original)
+        and not is_as_private(part, original) {
       exposures.push(:open_part(folder.original(), folder.at))
     }
   }
@@ -76,24 +60,22 @@ pub fn find_told_names(site: Site, planned: [Shortcut]) -> List<Exposure> {
 // Whether someone can enter the folder at an absolute path who can't list it. That's assumed if its
 // ACLs can't be read, or it has a foreign one that isn't the drive's.
 fn guards_names(site: Site, place: Str) -> Bool {
-  folder = permissions_anywhere(site, place) catch e {
+  folder = Permissions.at_absolute(site, place) catch e {
     if e.reason is not (:denied | :missing | :not_folder | :invalid) { fail e }
     return e.reason is :denied
   }
 
   not folder.entering.is_within(folder.listing, exempt_users())
-    or (folder.has_foreign_acl() and folder.foreign != permissions_of(site.drive).foreign)
+    or (not folder.foreign.is_empty() and folder.foreign != Permissions.of(site.drive).foreign)
 }
-
-fn Permissions.has_foreign_acl(self) -> Bool { @foreign.any(acl => acl is not none) }
 
 // Whether TEAMS/HOLDER is stricter than anything from TEAMS down to the top of the receiver's home.
 // A TEAMS/RECEIVER that isn't there yet will let everyone in.
 fn bypasses_holder(site: Site, home: Transfer, top: Permissions) -> Bool {
-  gate = permissions_at(site, home.original().parent()) else return false
+  gate = Permissions.at(site, home.original().parent()) else return false
   receiver = Spot { side: :teams, path: home.at }.parent()
-  guards = [receiver.parent(), receiver].filter_map(spot => permissions_at(site, spot))
-  not gate.is_kept_by(guards, top)
+  guards = [receiver.parent(), receiver].filter_map(spot => Permissions.at(site, spot))
+  not is_kept_by(gate, guards, top)
 }
 
 // Returns the folders above the drive that are stricter than anything on the way to a team's files.
@@ -101,22 +83,24 @@ fn bypasses_holder(site: Site, home: Transfer, top: Permissions) -> Bool {
 fn find_bypassed_gates(site: Site) -> List<Text> {
   gates = site.folders_above(:drive).filter(above => names.below(site.teams_root, above.0) is none)
   if gates.is_empty() { return [] }
-  guards = site.folders_above(:teams).map(above => permissions_above(above.1))
-    + [permissions_of(site.teams)]
-  top = permissions_of(site.drive)
+  guards = site.folders_above(:teams).map(above => Permissions.on_the_way(above.1))
+    + [Permissions.of(site.teams)]
+  top = Permissions.of(site.drive)
   gates.filter_map(((name, path)) => {
-    if permissions_above(path).is_kept_by(guards, top) { none } else { name }
+    if is_kept_by(Permissions.on_the_way(path), guards, top) { none } else { name }
   })
 }
 
-fn Permissions.is_kept_by(self, guards: [Permissions], top: Permissions) -> Bool {
-  guards.any(guard => @lets_through(guard.entering, guard.foreign))
-    or (@lets_through(top.listing, top.foreign) and @lets_through(top.entering, top.foreign))
+// Whether one of the guards, or else the top, keeps out everyone that the gate does.
+fn is_kept_by(gate: Permissions, guards: [Permissions], top: Permissions) -> Bool {
+  guards.any(guard => lets_through(gate, guard.entering, guard.foreign))
+    or (lets_through(gate, top.listing, top.foreign)
+      and lets_through(gate, top.entering, top.foreign))
 }
 
-fn Permissions.lets_through(self, audience: Audience, foreign: [List<u8>?]) -> Bool {
-  is_open_to_all = @entering.admits_everyone() and not @has_foreign_acl()
-  is_open_to_all or (audience.is_within(@entering, exempt_users()) and foreign == @foreign)
+fn lets_through(gate: Permissions, audience: Audience, foreign: ForeignAcls) -> Bool {
+  is_open_to_all = gate.entering.admits_everyone() and gate.foreign.is_empty()
+  is_open_to_all or (audience.is_within(gate.entering, exempt_users()) and foreign == gate.foreign)
 }
 
 // Returns the folders that the steps put something into or below.
@@ -140,7 +124,7 @@ fn find_receiving_folders(planned: [Step]) -> List<Transfer> {
 }
 
 pub fn Readership.new(site: Site) -> Readership {
-  top = permissions_of(site.drive)
+  top = Permissions.of(site.drive)
   metadata = file_details.metadata_of(site.drive)
 
   // A mask without the right to read is empty on the index, where the ACL is then ignored.
@@ -152,111 +136,26 @@ pub fn Readership.new(site: Site) -> Readership {
 // Whether everyone who can read an earlier index is among them. Its NFSv4 ACL isn't compared, as
 // the server fits that to a file's mode, so that not even a new index has the same as the drive.
 pub fn Readership.covers(self, index: io.File) -> Bool {
-  metadata = file_details.metadata_of(index)
-  earlier = read_permissions(index.handle, metadata) catch reason { fail index.error(reason) }
+  earlier = Permissions.of_file(index)
   nobody = Audience { owner: Process.user(), users: Map(), groups: Map(), others: false }
-  is_comparable = earlier.foreign[samba_acl] == @foreign[samba_acl]
-    or (@audience.admits_everyone() and @foreign[samba_acl] is none)
+  is_comparable = earlier.foreign.samba == @foreign.samba
+    or (@audience.admits_everyone() and @foreign.samba is none)
   earlier.listing.is_within(if is_comparable { @audience } else { nobody }, exempt_users())
 }
 
 // Returns what every one of the readers may do, or none if there's no folder there.
 pub fn Readership.rights_at(self, site: Site, spot: Spot) -> Rights? {
-  folder = try permissions_at(site, spot)
-  is_comparable = folder.foreign == @foreign or not folder.has_foreign_acl()
+  folder = try Permissions.at(site, spot)
+  is_comparable = folder.foreign == @foreign or folder.foreign.is_empty()
   Rights {
     may_list: is_comparable and @audience.is_within(folder.listing, exempt_users()),
     may_enter: is_comparable and @audience.is_within(folder.entering, exempt_users()),
   }
 }
 
-// Root can read anything, and this user has already listed the original.
-fn exempt_users() -> List<Int> { [0, Process.user()] }
-
-fn Permissions.is_within(self, wider: Permissions) -> Bool {
+fn is_as_private(part: Permissions, original: Permissions) -> Bool {
   exempt = exempt_users()
-  @listing.is_within(wider.listing, exempt)
-    and @entering.is_within(wider.entering, exempt)
-    and @foreign == wider.foreign
-}
-
-// Returns none if there's no folder there.
-fn permissions_at(site: Site, spot: Spot) -> Permissions? {
-  if spot.path.is_empty() { return permissions_of(site.folder(spot.side)) }
-  folder = site.subfolder(spot) catch io.Error { reason: :missing | :not_folder | :link, .. } {
-    return none
-  }
-
-  permissions_of(folder)
-}
-
-fn permissions_anywhere(site: Site, place: Str) -> Permissions {
-  spot = site.spot_at(place) else return permissions_of(routes.open_folder(place))
-  permissions_at(site, spot) else fail site.folder(spot.side).error(spot.path, :missing)
-}
-
-// A user may pass through a folder that they can't open, and then only its mode can be read.
-fn permissions_above(path: Path) -> Permissions {
-  folder = io.Folder.open_to_read(path) catch io.Error { reason: :denied, .. } {
-    metadata = file_details.metadata(path, true) else fail io.error(path, :missing)
-    return Permissions {
-      listing: audience_by_mode(metadata, read_bit),
-      entering: audience_by_mode(metadata, execute_bit),
-      foreign: foreign_acls.map(_ => none),
-    }
-  }
-
-  permissions_of(folder)
-}
-
-fn permissions_of(folder: io.Folder) -> Permissions {
-  metadata = file_details.metadata_of(folder)
-  read_permissions(folder.handle, metadata) catch reason { fail folder.error("", reason) }
-}
-
-fn read_permissions(opened: system.OpenFile, metadata: unix.Metadata) -> Permissions {
-  Permissions {
-    listing: audience_of(opened, metadata, read_bit),
-    entering: audience_of(opened, metadata, execute_bit),
-    foreign: foreign_acls.map(name => attribute(opened, name)),
-  }
-}
-
-fn audience_by_mode(metadata: unix.Metadata, right: Int) -> Audience {
-  Audience {
-    owner: metadata.user,
-    users: Map(),
-    groups: Map.of_pairs([(metadata.group, ((metadata.mode >> 3) & right) != 0)]),
-    others: (metadata.mode & right) != 0,
-  }
-}
-
-fn audience_of(opened: system.OpenFile, metadata: unix.Metadata, right: Int) -> Audience {
-  group_bits = (metadata.mode >> 3) & 7
-  var found = audience_by_mode(metadata, right)
-
-  // With an ACL, the group's bits are its mask. Linux ignores an ACL whose mask is empty.
-  if group_bits == 0 { return found }
-  acl = attribute(opened, "system.posix_acl_access") else return found
-  for at in acl_header_size..acl.size by acl_entry_size {
-    (some(tag), some(rights), some(id)) =
-      (acl.le16(at), acl.le16(at + 2), acl.le32(at + 4)) else fail system.FsError.invalid
-
-    is_granted = (Int(rights) & group_bits & right) != 0
-    if tag == named_user_tag { found.users[id] = is_granted }
-    if tag == owning_group_tag { found.groups[metadata.group] = is_granted }
-    if tag == named_group_tag {
-      found.groups[id] = is_granted or found.groups.get(id) == true
-    }
-  }
-
-  found
-}
-
-fn attribute(opened: system.OpenFile, name: Str) -> List<u8>? {
-  match FileInfo.get_attribute(opened, name) {
-    :ok(value) => value
-    :failed(:missing | :unsupported) => none
-    :failed(reason) => fail reason
-  }
+  part.listing.is_within(original.listing, exempt)
+    and part.entering.is_within(original.entering, exempt)
+    and part.foreign == original.foreign
 }

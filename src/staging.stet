@@ -4,15 +4,13 @@ import file_details { Opened }
 import io
 import system
 import unix
-import ./privacy
+import ./permissions { access_acl, default_acl, nfs4_acl, samba_acl }
 import ./site { Site }
 import ./steps { Spot, Step }
 
 // The extended attributes that control access or hold people's notes. The ordinary ACL isn't here,
 // as it's copied with the mode.
-const kept_attributes: List<Text> = ["user.", default_acl, "system.nfs4_acl", "security.NTACL"]
-const default_acl = "system.posix_acl_default"
-const access_acl = "system.posix_acl_access"
+const kept_attributes: List<Text> = ["user.", default_acl, nfs4_acl, samba_acl]
 
 // What a step needs is named after the step's position.
 pub fn name_for(position: Size) -> Text { "{position}" }
@@ -89,7 +87,7 @@ pub fn make_index(site: Site, work: io.Folder, name: Str, text: Str) {
 
   made = work.create_new(name, none, mode: 0o600)
   made.add(text)
-  copy_attributes(site.drive.handle, made.handle, privacy.foreign_acls) catch reason {
+  copy_attributes(site.drive.handle, made.handle, [nfs4_acl, samba_acl]) catch reason {
     fail made.error(reason)
   }
 
