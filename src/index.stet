@@ -3,8 +3,7 @@ import io
 import ./claims { Team }
 import ./forecast
 import ./names
-import ./privacy { Readership }
-import ./sight { Sight }
+import ./sight { Readership, Sight }
 import ./site { Site }
 import ./steps { Home, Step }
 import ./survey { Survey }

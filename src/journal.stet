@@ -111,7 +111,7 @@ pub fn recover(site: Site) -> Bool {
 
   {
     work.sync()  // The last run may have been killed before the journal's name was durable.
-    refuse(privacy.find_told_names(site, journal.shortcuts))
+    refuse(shortcuts.find_told_names(site, journal.shortcuts))
     recheck_privacy(site, work, journal.steps)
     finish(site, work, journal.steps)
   } catch io.Error(cause) {

@@ -4,6 +4,7 @@ import ./claims { Claim }
 import ./index { Index }
 import ./plan { Plan }
 import ./privacy { Exposure }
+import ./shortcuts
 import ./site { Site }
 import ./steps { Spot, Step }
 import ./survey { Survey }
@@ -27,7 +28,7 @@ pub fn find(site: Site, survey: Survey, planned: Plan, new_index: Index?) -> Lis
     + find_taken(planned, new_index).map(at => Obstacle.taken(at))
     + find_unfollowable(survey, planned.steps).map(link => Obstacle.unfollowable(link))
     + access.find_obstacles(site, survey, planned.steps, writes_index)
-    + privacy.find_told_names(site, planned.shortcuts).map(told => Obstacle.too_open(told))
+    + shortcuts.find_told_names(site, planned.shortcuts).map(told => Obstacle.too_open(told))
 }
 
 // A new team could have the index's name.

@@ -2,14 +2,10 @@
 // It began with the same permissions, but either may have been changed since. The folders above the
 // drive guard its files too, and those aren't mirrored at all. A holder's folders guard its files
 // in the same way, with TEAMS/HOLDER above them.
-import file_details
-import io
-import unix
 import ./arrivals { Arrivals }
 import ./audience { Audience }
 import ./names
-import ./permissions { ForeignAcls, Permissions, audience_by_mode, exempt_users, read_bit }
-import ./shortcuts { Shortcut }
+import ./permissions { ForeignAcls, Permissions, exempt_users }
 import ./site { Site }
 import ./steps { Spot, Step, Transfer }
 
@@ -17,11 +13,6 @@ pub type Exposure =
   | open_part(original: Spot, part: Text)
   | open_way(gate: Text)  // This folder above the drive keeps out someone who can enter the teams'.
   | told_name(link: Spot)  // Its new text would have a name that a folder guards.
-
-// Who can read the index. It belongs to this user, and has the read permissions of the drive's top.
-pub type Readership { audience: Audience, foreign: ForeignAcls }
-
-pub data Rights { may_list: Bool, may_enter: Bool }
 
 pub fn find_exposures(site: Site, planned: [Step], arrivals: Arrivals) -> List<Exposure> {
   folders = find_receiving_folders(planned)
@@ -47,26 +38,6 @@ pub fn find_exposures(site: Site, planned: [Step], arrivals: Arrivals) -> List<E
   }
 
   exposures
-}
-
-pub fn find_told_names(site: Site, planned: [Shortcut]) -> List<Exposure> {
-  var folders = Set<Text>()
-  for shortcut in planned { folders.extend(shortcut.folders) }
-  folders.retain(folder => guards_names(site, folder))
-  telling = planned.filter(shortcut => shortcut.folders.any(folder => folders.has(folder)))
-  Set.of(telling.map(shortcut => shortcut.link)).map(link => Exposure.told_name(link))
-}
-
-// Whether someone can enter the folder at an absolute path who can't list it. That's assumed if its
-// ACLs can't be read, or it has a foreign one that isn't the drive's.
-fn guards_names(site: Site, place: Str) -> Bool {
-  folder = Permissions.at_absolute(site, place) catch e {
-    if e.reason is not (:denied | :missing | :not_folder | :invalid) { fail e }
-    return e.reason is :denied
-  }
-
-  not folder.entering.is_within(folder.listing, exempt_users())
-    or (not folder.foreign.is_empty() and folder.foreign != Permissions.of(site.drive).foreign)
 }
 
 // Whether TEAMS/HOLDER is stricter than anything from TEAMS down to the top of the receiver's home.
@@ -121,36 +92,6 @@ fn find_receiving_folders(planned: [Step]) -> List<Transfer> {
   }
 
   folders.keys()
-}
-
-pub fn Readership.new(site: Site) -> Readership {
-  top = Permissions.of(site.drive)
-  metadata = file_details.metadata_of(site.drive)
-
-  // A mask without the right to read is empty on the index, where the ACL is then ignored.
-  is_acl_heeded = ((metadata.mode >> 3) & read_bit) != 0
-  audience = if is_acl_heeded { top.listing } else { audience_by_mode(metadata, read_bit) }
-  Readership { audience: Audience { ..audience, owner: Process.user() }, foreign: top.foreign }
-}
-
-// Whether everyone who can read an earlier index is among them. Its NFSv4 ACL isn't compared, as
-// the server fits that to a file's mode, so that not even a new index has the same as the drive.
-pub fn Readership.covers(self, index: io.File) -> Bool {
-  earlier = Permissions.of_file(index)
-  nobody = Audience { owner: Process.user(), users: Map(), groups: Map(), others: false }
-  is_comparable = earlier.foreign.samba == @foreign.samba
-    or (@audience.admits_everyone() and @foreign.samba is none)
-  earlier.listing.is_within(if is_comparable { @audience } else { nobody }, exempt_users())
-}
-
-// Returns what every one of the readers may do, or none if there's no folder there.
-pub fn Readership.rights_at(self, site: Site, spot: Spot) -> Rights? {
-  folder = try Permissions.at(site, spot)
-  is_comparable = folder.foreign == @foreign or folder.foreign.is_empty()
-  Rights {
-    may_list: is_comparable and @audience.is_within(folder.listing, exempt_users()),
-    may_enter: is_comparable and @audience.is_within(folder.entering, exempt_users()),
-  }
 }
 
 fn is_as_private(part: Permissions, original: Permissions) -> Bool {

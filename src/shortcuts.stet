@@ -1,6 +1,9 @@
 // Finds the names that a split would write into links, and that their readers may not know. A name
 // is all that guards a file whose folder can be entered but not listed.
 import ./names
+import ./permissions { Permissions, exempt_users }
+import ./privacy { Exposure }
+import ./site { Site }
 import ./steps { Spot, Step }
 import ./survey { Link, Survey }
 
@@ -57,4 +60,25 @@ fn is_at_the_fork(survey: Survey, place: Str) -> Bool {
 
 fn count_tops_in(survey: Survey, place: Str) -> Size {
   steps.Side.all.count(side => names.below(survey.tree(side).root, place) is not none)
+}
+
+// Returns the links that would tell a name which its folder guards, as the disk is now.
+pub fn find_told_names(site: Site, planned: [Shortcut]) -> List<Exposure> {
+  var folders = Set<Text>()
+  for shortcut in planned { folders.extend(shortcut.folders) }
+  folders.retain(folder => guards_names(site, folder))
+  telling = planned.filter(shortcut => shortcut.folders.any(folder => folders.has(folder)))
+  Set.of(telling.map(shortcut => shortcut.link)).map(link => Exposure.told_name(link))
+}
+
+// Whether someone can enter the folder at an absolute path who can't list it. That's assumed if its
+// ACLs can't be read, or it has a foreign one that isn't the drive's.
+fn guards_names(site: Site, place: Str) -> Bool {
+  folder = Permissions.at_absolute(site, place) catch e {
+    if e.reason is not (:denied | :missing | :not_folder | :invalid) { fail e }
+    return e.reason is :denied
+  }
+
+  not folder.entering.is_within(folder.listing, exempt_users())
+    or (not folder.foreign.is_empty() and folder.foreign != Permissions.of(site.drive).foreign)
 }

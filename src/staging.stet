@@ -80,7 +80,7 @@ fn copy_file(original: io.File, work: io.Folder, name: Str) {
   made.close()
 }
 
-// Its readers are those that `privacy.Readership` stands for. Only this user may write it.
+// Its readers are those that `sight.Readership` stands for. Only this user may write it.
 pub fn make_index(site: Site, work: io.Folder, name: Str, text: Str) {
   claim if succeeds { io.File.add returned _ and io.File.sync returned _ }
   claim before io.File.add(_, written) { written == text.bytes and io.File.sync never called }
