@@ -3,7 +3,7 @@ import file_details
 import io
 import system
 import unix
-import server/scenarios { run_command }
+import server/scenarios { main_host, run_command }
 import ./main
 
 // Each item is a file, a folder that ends in a slash, or "link -> target". A file holds its own
@@ -92,4 +92,18 @@ pub fn apply_blocked(options: Str = "") -> List<Text> {
   expect planned.exit_code == 1 and run_command("apply drive claims teams {options}") == planned
   expect contents("drive") + contents("teams") == before
   planned.stdout.lines().filter_map(line => Text(try line.strip_prefix("blocked   ")))
+}
+
+// Lets the disk fail later each time, until the command stops with its journal saved and `once`
+// in place. Each try begins with an empty teams' folder, and `set_up` puts back what else it needs.
+pub fn interrupt(command: Str, set_up: fn(), once: Path = "teams") {
+  var changes = 0
+  while not (io.exists("teams/.divide/journal") and io.exists(once)) {
+    io.remove_tree("teams")
+    make("teams", [])
+    set_up()
+    main_host().edit_disk(disk => { disk.failing_changes = [changes] })
+    _ = run_command(command)
+    changes += 1
+  }
 }

@@ -3,7 +3,7 @@ import file_details
 import io
 import random
 import server/scenarios { main_host, run_command }
-import ./helpers { apply, contents, make, metadata, submit, with_drive }
+import ./helpers { apply, contents, interrupt, make, metadata, submit, with_drive }
 import ./readers
 
 const items: List<Text> = ["hr/policy", "hr/staff/list", "hr/staff/pay"]
@@ -81,24 +81,12 @@ test "a team may keep its folder more private than the drive's" with scenarios {
   })
 }
 
-// Lets the disk fail later each time, until the split stops once `sign` exists.
-fn interrupt_at(sign: Path) {
-  var changes = 0
-  while not (io.exists("teams/.divide/journal") and io.exists(sign)) {
-    io.remove_tree("teams")
-    make("teams", [])
-    make("drive", ["hr/pay"])
-    main_host().edit_disk(disk => { disk.failing_changes = [changes] })
-    _ = run_command("apply drive claims teams")
-    changes += 1
-  }
-}
-
 test "a folder that's closed while a split is interrupted stays closed" with scenarios {
   with_drive(["hr/pay", "hr/rest"], ["a: own hr/pay"], () => {
     main_host().edit_disk(disk => { disk.ignores_modes = true })
     set_mode("drive", "hr", 0o555)
-    interrupt_at(if each(true, false) { "teams/.divide" } else { "teams/a/owned/hr" })
+    sign: Path = if each(true, false) { "teams/.divide" } else { "teams/a/owned/hr" }
+    interrupt("apply drive claims teams", () => make("drive", ["hr/pay"]), once: sign)
     set_mode("drive", "hr", 0o500)
     outcome = run_command("apply drive claims teams")
     expect outcome.exit_code == 3 and io.exists("drive/hr/pay")
@@ -214,14 +202,9 @@ test "a folder above the drive doesn't guard what has left it" with scenarios {
 
 test "a handover isn't finished if the holder has closed a folder meanwhile" with scenarios {
   with_drive([], ["ops: release b", "ops: own b/c/y", "pay: own b"], () => {
-    var changes = 0
-    while not io.exists("teams/.divide/journal") {
-      io.remove_tree("teams")
+    interrupt(late_apply, () => {
       make(".", ["drive/b/f", "teams/ops/owned/b/c/x", "teams/ops/owned/b/c/y"])
-      main_host().edit_disk(disk => { disk.failing_changes = [changes] })
-      _ = run_command(late_apply)
-      changes += 1
-    }
+    })
 
     folder = each("", "/owned", "/owned/b", "/owned/b/c")
     set_mode("teams", "ops{folder}", 0o700)

@@ -1,9 +1,8 @@
 // Interrupts the real main in every way that the simulated machine can.
 import file_details
 import io
-import server/scenarios { check_concurrent, main_host, power_loss, run_command }
-import ./helpers { contents, make, submit }
-import ./main
+import server/scenarios { check_concurrent, power_loss, run_command }
+import ./helpers { contents, interrupt, make, with_drive }
 
 const apply_command = "apply drive claims teams"
 
@@ -28,17 +27,15 @@ const divided: List<Text> = [
   "web/owned/a/link -> ../../../pay/owned/a/g/h",
 ]
 
-fn start_afresh() {
+fn make_undivided() {
   io.remove_tree("drive")
-  io.remove_tree("teams")
   make("drive", items.map(item => item[..]))
   make("teams", ["pay/references/a -> ../../../drive/a"])  // As an earlier split would leave it.
 }
 
-fn with_drive(scene: fn()) {
-  scenarios.run(main.main, autostart: false, () => {
-    start_afresh()
-    submit(submitted.map(line => line[..]))
+fn with_undivided_drive(scene: fn()) {
+  with_drive([], submitted.map(line => line[..]), () => {
+    make_undivided()
     scene()
   })
 }
@@ -50,7 +47,7 @@ fn expect_divided() {
 
 test "whatever fails, no file is lost, and applying again finishes the split" with scenarios {
   set_time_limit(120s)
-  with_drive(() => {
+  with_undivided_drive(() => {
     first = simulate(() => run_command(apply_command))
     for item in items.filter(each => not each.contains(" -> ")) {
       places: List<Text> = ["drive", "teams/web/owned", "teams/pay/owned"]
@@ -66,7 +63,7 @@ test "whatever fails, no file is lost, and applying again finishes the split" wi
 
 test "two commands at once act as if one ran after the other" with scenarios {
   set_time_limit(120s)
-  with_drive(() => {
+  with_undivided_drive(() => {
     check_concurrent(
       "{each("plan", "apply")} drive claims teams",
       "{each("plan", "apply")} drive claims teams",
@@ -74,22 +71,17 @@ test "two commands at once act as if one ran after the other" with scenarios {
   })
 }
 
-// Lets the disk fail later each time, until the split stops just before it moves b/f.
-fn interrupt() {
-  var changes = 0
-  while not (io.exists("teams/.divide/journal") and io.exists("teams/pay/owned/b")) {
-    start_afresh()
-    main_host().edit_disk(disk => { disk.failing_changes = [changes] })
-    _ = run_command(apply_command)
-    changes += 1
-  }
-
-  expect io.exists("drive/b/f")
+// The split has stopped just before it moves b/f.
+fn with_split_interrupted(scene: fn()) {
+  with_undivided_drive(() => {
+    interrupt(apply_command, () => make_undivided(), once: "teams/pay/owned/b")
+    expect io.exists("drive/b/f")
+    scene()
+  })
 }
 
 test "an interrupted split is finished before anything else is done" with scenarios {
-  with_drive(() => {
-    interrupt()
+  with_split_interrupted(() => {
     expect run_command("plan drive claims teams").stderr
       == "divide: a split was interrupted; apply it again to finish it\n"
     make("other", ["b/f"])
@@ -101,8 +93,7 @@ test "an interrupted split is finished before anything else is done" with scenar
 }
 
 test "finishing a split overwrites nothing that has appeared meanwhile" with scenarios {
-  with_drive(() => {
-    interrupt()
+  with_split_interrupted(() => {
     io.save("teams/pay/owned/b/f", "new")
     expect run_command(apply_command).exit_code == 3
     expect io.read_text("teams/pay/owned/b/f") == "new" and io.read_text("drive/b/f") == "b/f"
@@ -110,8 +101,7 @@ test "finishing a split overwrites nothing that has appeared meanwhile" with sce
 }
 
 test "a file that has taken a link's place isn't replaced" with scenarios {
-  with_drive(() => {
-    interrupt()
+  with_split_interrupted(() => {
     io.remove("drive/link")
     io.save("drive/link", "new")
     expect run_command(apply_command).stderr.contains("link was changed meanwhile")
@@ -120,8 +110,7 @@ test "a file that has taken a link's place isn't replaced" with scenarios {
 }
 
 test "finishing a split says if a file that it had to move has gone" with scenarios {
-  with_drive(() => {
-    interrupt()
+  with_split_interrupted(() => {
     io.rename("drive/a/f", "drive/renamed")
     warning = "divide: a/f has gone meanwhile, and isn't in the folder of web\n"
     expect run_command(apply_command).stderr.starts_with(warning)
@@ -130,8 +119,7 @@ test "finishing a split says if a file that it had to move has gone" with scenar
 }
 
 test "whatever has left the drive meanwhile, a move is either made or warned of" with scenarios {
-  with_drive(() => {
-    interrupt()
+  with_split_interrupted(() => {
     taken = each("a", "a/f", "a/g", "a/g/h", "a/link", "b", "b/f", "link")
     io.Folder.open_to_edit(".").rename("drive/{taken}", "elsewhere")
     warnings = run_command(apply_command).stderr
@@ -144,8 +132,7 @@ test "whatever has left the drive meanwhile, a move is either made or warned of"
 }
 
 test "a move that left both names, as on NFS, is finished" with scenarios {
-  with_drive(() => {
-    interrupt()
+  with_split_interrupted(() => {
     file_details.make_hard_link("drive/b/f", "teams/pay/owned/b/f")
     expect run_command(apply_command).exit_code == 0
     expect_divided()
@@ -153,8 +140,7 @@ test "a move that left both names, as on NFS, is finished" with scenarios {
 }
 
 test "a journal that's damaged, or another user's, isn't followed" with scenarios {
-  with_drive(() => {
-    interrupt()
+  with_split_interrupted(() => {
     io.save("teams/.divide/journal", "nonsense")
     expect run_command(apply_command).stderr.contains("is damaged")
     file_details.chown("teams/.divide", 7, none)
@@ -167,7 +153,7 @@ test "whatever fails in a handover, applying again finishes it, even without --l
     with scenarios {
   set_time_limit(120s)
   claimed: List<Str> = ["ops: copy b", "ops: own b/c/y", "pay: own b"]
-  helpers.with_drive(["b/f"], claimed, () => {
+  with_drive(["b/f"], claimed, () => {
     make("teams/ops/owned", ["b/c/x", "b/c/y", "b/link -> c/y"])
     make("teams", ["web/references/b -> ../../ops/owned/b"])
     first = simulate(() => run_command("{apply_command} --late"))
@@ -198,16 +184,8 @@ test "whatever fails in a handover, applying again finishes it, even without --l
 }
 
 test "a handover into a branch that has gone meanwhile waits for that folder" with scenarios {
-  helpers.with_drive([], ["ops: release b", "pay: own b"], () => {
-    var changes = 0
-    while not io.exists("teams/.divide/journal") {
-      io.remove_tree("teams")
-      make(".", ["drive/b/f", "teams/ops/owned/b/x"])
-      main_host().edit_disk(disk => { disk.failing_changes = [changes] })
-      _ = run_command("{apply_command} --late")
-      changes += 1
-    }
-
+  with_drive([], ["ops: release b", "pay: own b"], () => {
+    interrupt("{apply_command} --late", () => make(".", ["drive/b/f", "teams/ops/owned/b/x"]))
     io.rename("drive/b", "elsewhere")
     expect run_command(apply_command).exit_code == 3 and io.exists("teams/ops/owned/b/x")
     make("teams", ["pay/owned/b/"])
@@ -226,7 +204,7 @@ fn read_index() -> Text? {
 
 test "whatever fails, the index is the old one or the whole new one" with scenarios {
   set_time_limit(120s)
-  helpers.with_drive([], ["ops: own ."], () => {
+  with_drive([], ["ops: own ."], () => {
     (home, has_earlier) = each(("drive", false), ("drive", true), ("teams/ops/owned", true))
     make(".", ["{home}/a", "{home}/b/f"])
     if has_earlier { io.save("teams/index.txt", earlier_index) }
@@ -243,16 +221,8 @@ test "whatever fails, the index is the old one or the whole new one" with scenar
 
 // The split has saved its journal, and moved nothing.
 fn with_index_interrupted(scene: fn()) {
-  helpers.with_drive([], ["ops: own ."], () => {
-    var changes = 0
-    while not io.exists("teams/.divide/journal") {
-      io.remove_tree("teams")
-      make(".", ["drive/a", "drive/b/f", "teams/"])
-      main_host().edit_disk(disk => { disk.failing_changes = [changes] })
-      _ = run_command(index_command)
-      changes += 1
-    }
-
+  with_drive([], ["ops: own ."], () => {
+    interrupt(index_command, () => make(".", ["drive/a", "drive/b/f"]))
     expect contents("drive") == ["a", "b/f"]
     scene()
   })

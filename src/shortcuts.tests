@@ -3,7 +3,7 @@ import file_details
 import io
 import random { Rng }
 import server/scenarios { main_host, run_command }
-import ./helpers { apply, apply_blocked, contents, make, submit, with_drive }
+import ./helpers { apply, apply_blocked, contents, interrupt, make, submit, with_drive }
 import ./readers
 
 const gives_away = "would give away a private file"
@@ -90,15 +90,9 @@ test "a split isn't finished if a name has been guarded while it was interrupted
   with_drive([link], ["web: {each("own", "copy")} pub"], () => {
     make_private_file("drive")
     file_details.chmod("drive/drop", 0o700)
-    var changes = 0
-    while not io.exists("teams/.divide/journal") {
-      io.remove_tree("teams")
-      make(".", ["teams/"])
+    interrupt("apply drive claims teams", () => {
       if not io.exists("drive/pub") { make("drive", [link]) }
-      main_host().edit_disk(disk => { disk.failing_changes = [changes] })
-      _ = run_command("apply drive claims teams")
-      changes += 1
-    }
+    })
 
     file_details.chmod("drive/drop", 0o711)
     outcome = run_command("apply drive claims teams")
