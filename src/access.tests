@@ -3,7 +3,7 @@ import file_details
 import io
 import unix { FakeProcess }
 import server/scenarios { main_host, run_command }
-import ./helpers { apply, contents, make, submit, with_drive }
+import ./helpers { apply, apply_blocked, make, submit, with_drive }
 import ./main
 
 const me = 5
@@ -35,19 +35,14 @@ fn give(path: Str, user: Int, mode: Int? = none) {
   become(me)
 }
 
-fn expect_blocked_by(entry: Str, options: Str = "") {
-  before = contents("drive") + contents("teams")
-  outcome = run_command("{each("plan", "apply")} drive claims teams{options}")
-  expect outcome.exit_code == 1 and contents("drive") + contents("teams") == before
-  expect outcome.stdout.ends_with("blocked   {entry} is another user's, in a sticky folder\n")
-}
+const sticky = "is another user's, in a sticky folder"
 
 test "another's entry in a sticky folder can't be moved, removed or repointed" with scenarios {
   (item, claimed) = each(("s/x", "s/x"), ("s/x/f", "s/x/f"), ("s/x -> ../f", "f"))
   as_ordinary_user([item, "f", "s/rest"], ["web: own {claimed}"], () => {
     give("drive/s", colleague, 0o1777)
     give("drive/s/x", colleague)
-    expect_blocked_by("s/x")
+    expect apply_blocked() == ["s/x {sticky}"]
   })
 }
 
@@ -81,7 +76,7 @@ test "but another's link in it can't then be repointed" with scenarios {
   as_ordinary_user(["f", "s/x -> ../f"], ["web: own s"], () => {
     give("drive/s", colleague, 0o1777)
     give("drive/s/x", colleague)
-    expect_blocked_by("s/x")
+    expect apply_blocked() == ["s/x {sticky}"]
   })
 }
 
@@ -90,7 +85,7 @@ test "another's link can't be repointed once it's in a team's sticky folder" wit
     make("teams", ["web/owned/"])
     give("teams/web/owned", colleague, 0o1777)
     give("drive/x", colleague)
-    expect_blocked_by("web/owned/x (in the teams' folder)")
+    expect apply_blocked() == ["web/owned/x (in the teams' folder) {sticky}"]
   })
 }
 
@@ -99,7 +94,7 @@ test "nor can another's reference make way for a folder there" with scenarios {
     make("teams", ["pay/references/a -> ../../../drive/a"])
     give("teams/pay/references", colleague, 0o1777)
     give("teams/pay/references/a", colleague)
-    expect_blocked_by("pay/references/a (in the teams' folder)")
+    expect apply_blocked() == ["pay/references/a (in the teams' folder) {sticky}"]
   })
 }
 
@@ -108,7 +103,7 @@ test "another's entry can't be handed over from a sticky folder" with scenarios 
     make("teams", ["ops/owned/s/x"])
     give("teams/ops/owned/s", colleague, 0o1777)
     give("teams/ops/owned/s/x", colleague)
-    expect_blocked_by("ops/owned/s/x (in the teams' folder)", " --late")
+    expect apply_blocked("--late") == ["ops/owned/s/x (in the teams' folder) {sticky}"]
   })
 }
 
@@ -119,6 +114,6 @@ test "another's index in a sticky folder only blocks the split if it has to chan
     give("teams", colleague, 0o1777)
     expect run_command("apply drive claims teams --index").exit_code == 0
     submit(["web: own f"])
-    expect_blocked_by("index.txt (in the teams' folder)", " --index")
+    expect apply_blocked("--index") == ["index.txt (in the teams' folder) {sticky}"]
   })
 }

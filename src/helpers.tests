@@ -3,7 +3,7 @@ import file_details
 import io
 import system
 import unix
-import server/scenarios { main_host, run_command }
+import server/scenarios { CommandResult, main_host, run_command }
 import ./main
 
 // Each item is a file, a folder that ends in a slash, or "link -> target". A file holds its own
@@ -43,6 +43,8 @@ pub fn contents(top: Path) -> List<Text> {
   items.sorted()
 }
 
+pub fn everything() -> List<Text> { contents("drive") + contents("teams") }
+
 // Replaces all the claims. Each is written as "team: claim".
 pub fn submit(lines: [Str]) {
   io.remove_tree("claims")
@@ -62,6 +64,14 @@ pub fn with_drive(items: [Str], submitted: [Str], scene: fn()) {
   })
 }
 
+pub fn printed(lines: [Str]) -> CommandResult {
+  CommandResult { stdout: lines.map(line => "{line}\n").join("") }
+}
+
+pub fn blocked(lines: [Str]) -> CommandResult {
+  CommandResult { ..printed(lines), exit_code: 1, stderr: "divide: the split is blocked\n" }
+}
+
 // Returns the lines of the report.
 pub fn apply() -> List<Text> {
   outcome = run_command("apply drive claims teams")
@@ -75,9 +85,9 @@ pub fn apply_late() -> List<Text> {
   planned = run_command("plan --late drive claims teams")
   outcome = run_command("apply drive claims teams --late")
   expect outcome == planned and outcome.stderr == "" and outcome.exit_code == 0
-  settled = contents("drive") + contents("teams")
+  settled = everything()
   expect run_command("apply drive claims teams --late").exit_code == 0
-  expect contents("drive") + contents("teams") == settled
+  expect everything() == settled
   outcome.stdout.lines().map(line => Text(line))
 }
 
@@ -85,13 +95,21 @@ pub fn metadata(path: Path) -> unix.Metadata {
   file_details.metadata(path, false) else panic("missing")
 }
 
-// The split has to be blocked, change nothing, and print what the plan does. Returns the reasons.
-pub fn apply_blocked(options: Str = "") -> List<Text> {
-  before = contents("drive") + contents("teams")
+// The split has to be blocked, change nothing, and print what the plan does. Returns the report.
+pub fn blocked_report(options: Str = "") -> Text {
+  before = everything()
   planned = run_command("plan drive claims teams {options}")
   expect planned.exit_code == 1 and run_command("apply drive claims teams {options}") == planned
-  expect contents("drive") + contents("teams") == before
-  planned.stdout.lines().filter_map(line => Text(try line.strip_prefix("blocked   ")))
+  expect everything() == before
+  planned.stdout
+}
+
+// Returns just the reasons, which have to end that report.
+pub fn apply_blocked(options: Str = "") -> List<Text> {
+  report = blocked_report(options)
+  reasons = report.lines().filter_map(line => Text(try line.strip_prefix("blocked   ")))
+  expect report.ends_with(reasons.map(reason => "blocked   {reason}\n").join(""))
+  reasons
 }
 
 // Lets the disk fail later each time, until the command stops with its journal saved and `once`

@@ -2,20 +2,12 @@
 import file_details
 import io
 import system
-import server/scenarios { CommandResult, main_host, run_command }
-import ./helpers { contents, make, metadata, submit, with_drive }
+import server/scenarios { main_host, run_command }
+import ./helpers { blocked, contents, make, metadata, printed, submit, with_drive }
 
 const plan_command = "plan drive claims teams --index"
 const apply_command = "apply drive claims teams --index"
 const in_the_way = "blocked   index.txt is in the way, in the teams' folder"
-
-fn printed(lines: [Str]) -> CommandResult {
-  CommandResult { stdout: lines.map(line => "{line}\n").join("") }
-}
-
-fn blocked(lines: [Str]) -> CommandResult {
-  CommandResult { ..printed(lines), exit_code: 1, stderr: "divide: the split is blocked\n" }
-}
 
 fn read_index() -> Text { io.read_text("teams/index.txt") }
 

@@ -4,7 +4,7 @@ import codec
 import file_details
 import io
 import server/scenarios { main_host, run_command }
-import ./helpers { contents, make, with_drive }
+import ./helpers { contents, everything, make, with_drive }
 
 const stranger = 7
 
@@ -41,11 +41,11 @@ test "what's in the work folder is only acted on if nobody else could have put i
     file_details.chmod("teams/.divide", 0o700 | others_rights)
     file_details.chown("teams/.divide", owner, none)
 
-    before = contents("drive") + contents("teams")
+    before = everything()
     outcome = run_command("apply drive claims teams")
     is_trusted = owner == 0 and others_rights == 0
     expect outcome.exit_code == (if is_trusted { 0 } else { 2 })
-    expect (contents("drive") + contents("teams") == before) == not is_trusted
+    expect (everything() == before) == not is_trusted
   })
 }
 

@@ -2,14 +2,10 @@
 import file_details
 import io
 import server/scenarios { CommandResult, main_host, run_command }
-import ./helpers { contents, make, metadata, submit, with_drive }
+import ./helpers { blocked, contents, make, metadata, printed, submit, with_drive }
 
 const plan_command = "plan drive claims teams"
 const apply_command = "apply drive claims teams"
-
-fn printed(lines: [Str]) -> CommandResult {
-  CommandResult { stdout: lines.map(line => "{line}\n").join("") }
-}
 
 fn refusal(message: Str) -> CommandResult {
   CommandResult { exit_code: 2, stderr: "divide: {message}\n" }
@@ -96,10 +92,6 @@ test "no team's claims are applied if another's can't be read" with scenarios {
     expect run_command(apply_command) == refusal("{name}{complaint}")
     expect contents("drive") == ["pay/x", "y"] and contents("teams") == []
   })
-}
-
-fn blocked(lines: [Str]) -> CommandResult {
-  CommandResult { ..printed(lines), exit_code: 1, stderr: "divide: the split is blocked\n" }
 }
 
 test "a mistyped claim blocks the split" with scenarios {

@@ -5,7 +5,7 @@ import io
 import random { Rng }
 import system
 import server/scenarios { main_host, run_command }
-import ./helpers { apply, contents, make, submit, with_drive }
+import ./helpers { apply, contents, everything, make, submit, with_drive }
 import ./readers
 
 pub table Party {
@@ -22,6 +22,11 @@ pub table Word | text: Str {
 }
 
 pub data Wish { party: Party, word: Word, path: Text }
+
+pub fn submit_wishes(wishes: [Wish]) {
+  lines = wishes.map(wish => "{wish.party}: {wish.word.text} {wish.path}")
+  submit(lines.map(line => line[..]))
+}
 
 // What the model remembers from one split to the next, by the paths that the drive began with.
 data History {
@@ -183,8 +188,6 @@ pub fn read_through(path: Str) -> Text? {
 
 pub fn material(top: Path) -> List<Text> { contents(top).map(item => Text(path_of(item))).sorted() }
 
-pub fn everything() -> List<Text> { contents("drive") + contents("teams") }
-
 fn parse_line(line: Str) -> Line {
   words = line.words().list()
   Line { label: words[0], path: words[1].trim_suffix("/"), details: words[2..].join(" ") }
@@ -211,7 +214,7 @@ fn mend_open_folders() {
 
 // Applies the wishes, and returns the report, which the plan has to have shown.
 fn History.split(self, wishes: [Wish]) -> List<Line> {
-  submit(wishes.map(wish => "{wish.party}: {wish.word.text} {wish.path}").map(line => line[..]))
+  submit_wishes(wishes)
   mend_guarded_names()
   if @has_drifted { mend_open_folders() }
   before = everything()

@@ -3,7 +3,7 @@ import file_details
 import io
 import random
 import server/scenarios { main_host, run_command }
-import ./helpers { apply, contents, interrupt, make, metadata, submit, with_drive }
+import ./helpers { apply, apply_blocked, contents, interrupt, make, metadata, submit, with_drive }
 import ./readers
 
 const items: List<Text> = ["hr/policy", "hr/staff/list", "hr/staff/pay"]
@@ -159,13 +159,8 @@ test "whatever the folders above them allow, a split adds no reader" (seed: u32)
 
 const late_apply = "apply drive claims teams --late"
 
-fn expect_too_open(part: Str, original: Str) {
-  before = contents("teams")
-  outcome = run_command(late_apply)
-  expect outcome.exit_code == 1 and contents("teams") == before
-  reason = "is open to more people than {original} (in the teams' folder) is"
-  expect outcome.stdout.lines().filter(line => line.starts_with("blocked"))
-    == ["blocked   {part}, in the teams' folder, {reason}"]
+fn too_open(part: Str, original: Str) -> Text {
+  "{part}, in the teams' folder, is open to more people than {original} (in the teams' folder) is"
 }
 
 test "nothing is handed into a folder that's more open than the holder's" with scenarios {
@@ -176,7 +171,7 @@ test "nothing is handed into a folder that's more open than the holder's" with s
     // That folder is there already, or moves whole, or is mirrored.
     make(".", ["{each("teams/pay/owned", "drive", "teams/art/owned")}/b/y"])
     if each(true, false) { make(".", ["drive/b/kept"]) }
-    expect_too_open("pay/owned/b", "ops/owned/b")
+    expect apply_blocked("--late") == [too_open("pay/owned/b", "ops/owned/b")]
   })
 }
 
@@ -184,9 +179,9 @@ test "nothing leaves a team whose own folder keeps it private" with scenarios {
   with_drive([], ["ops: release b", "pay: own b"], () => {
     make("teams", ["ops/owned/b/x"])
     set_mode("teams", "ops", 0o750)
-    expect_too_open("pay", "ops")
+    expect apply_blocked("--late") == [too_open("pay", "ops")]
     make("teams", ["pay/"])
-    expect_too_open("pay", "ops")
+    expect apply_blocked("--late") == [too_open("pay", "ops")]
     set_mode("teams", each("", "pay", "ops/owned"), 0o750)
     expect run_command(late_apply).exit_code == 0
   })

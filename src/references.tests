@@ -2,8 +2,10 @@
 import file_details
 import io
 import server/scenarios { run_command }
-import ./helpers { apply, apply_blocked, apply_late, contents, make, submit, with_drive }
-import ./model { everything, read_through }
+import ./helpers {
+  apply, apply_blocked, apply_late, blocked_report, contents, everything, make, submit, with_drive,
+}
+import ./model { read_through }
 
 test "a branch that stays together gets one link, wherever it ends up" with scenarios {
   with_drive(["a/f", "b/f"], ["web: own a", "pay: refer ."], () => {
@@ -197,18 +199,13 @@ test "a reference to an empty folder makes way for links to what's held at its p
 
 fn in_the_way(path: Str) -> Text { "web/references/{path} is in the way, in the teams' folder" }
 
-fn expect_blocked_report(command: Str, first_line: Str, path: Str) {
-  outcome = run_command(command)
-  expect outcome.exit_code == 1 and outcome.stdout == "{first_line}\nblocked   {in_the_way(path)}\n"
-}
-
 test "a file or a stray link in a reference's place blocks, while it's claimed" with scenarios {
   with_drive(["b/new"], ["web: refer b"], () => {
     make("teams", ["web/references/b{each("", " -> ../../ops/owned/b", " -> /tmp")}"])
-    command = "apply drive claims teams {each("", "--late")}"
-    expect_blocked_report(command, "unclaimed b/", "b")
+    block = "blocked   {in_the_way("b")}\n"
+    expect blocked_report(each("", "--late")) == "unclaimed b/\n{block}"
     submit(["ops: own b", "web: refer b"])
-    expect_blocked_report("apply drive claims teams", "move      b/ to ops", "b")
+    expect blocked_report() == "move      b/ to ops\n{block}"
     expect apply_blocked("--late") == [in_the_way("b")]
     submit(["ops: own b", "web: # nothing now"])
     expect apply() == ["move      b/ to ops"]
@@ -218,7 +215,7 @@ test "a file or a stray link in a reference's place blocks, while it's claimed" 
 test "so does a folder in a file's place" with scenarios {
   with_drive(["a"], ["ops: own a", "pay: own a", "web: refer a"], () => {
     make("teams", ["web/references/a/note"])
-    expect_blocked_report("plan drive claims teams --late", "disputed  a between ops, pay", "a")
+    expect blocked_report("--late") == "disputed  a between ops, pay\nblocked   {in_the_way("a")}\n"
   })
 }
 

@@ -6,8 +6,8 @@ import random { Rng }
 import system
 import unix
 import server/scenarios { run_command }
-import ./helpers { apply, contents, make, submit, with_drive }
-import ./model { Party, Wish, Word, covers, everything, last_word, material, path_of }
+import ./helpers { apply, contents, everything, make, with_drive }
+import ./model { Party, Wish, Word, covers, last_word, material, path_of, submit_wishes }
 
 // All that's ever saved. There's little, so that later files land where earlier ones were.
 const saveable: List<Text> = [
@@ -185,7 +185,7 @@ fn labeled(report: [Text], label: Str) -> List<Text> {
 }
 
 fn split_and_compare(wishes: [Wish]) {
-  submit(wishes.map(wish => "{wish.party}: {wish.word.text} {wish.path}").map(line => line[..]))
+  submit_wishes(wishes)
   paths = material("drive")
 
   // All that can be in the way here is a file that its owner already has one of.

@@ -7,7 +7,9 @@ import system
 import unix
 import server/scenarios { main_host, run_command }
 import ./helpers { apply, apply_late, make, with_drive }
-import ./model { Party, Wish, Word, covers, last_word, material, read_through, strongest_claimants }
+import ./model {
+  Party, Wish, Word, covers, last_word, material, read_through, strongest_claimants, submit_wishes,
+}
 import ./readers
 
 // A file, link or empty folder, in a holder's owned folder or else the drive.
@@ -103,11 +105,6 @@ fn any_late_wishes(edit rng: Rng, stock: [Item]) -> List<Wish> {
   wishes
 }
 
-fn submit(wishes: [Wish]) {
-  lines = wishes.map(wish => "{wish.party}: {wish.word.text} {wish.path}")
-  helpers.submit(lines.map(line => line[..]))
-}
-
 // Closes each folder that the split is blocked by, as an administrator would. Returns false if
 // one isn't there yet.
 fn mend_open_folders() -> Bool {
@@ -157,7 +154,7 @@ fn expected_shares(stock: [Item], wishes: [Wish]) -> Map<Text, Text?> {
 }
 
 fn settle_and_compare(stock: [Item], wishes: [Wish]) {
-  submit(wishes)
+  submit_wishes(wishes)
   fates = stock.map(item => settled(stock, wishes, item))
   planned = run_command("plan drive claims teams --late")
   if planned.stdout.contains("is in the way") {
@@ -203,7 +200,7 @@ test "late claims are settled as in the model, cut no link and expose no file" (
   var rng = random.new(seed)
   with_drive(model.any_items(edit rng).map(item => item[..]), [], () => {
     main_host().edit_disk(disk => { disk.ignores_modes = true })
-    submit(
+    submit_wishes(
       model.any_wishes(edit rng, material("drive")) + [Wish { party: :ops, word: :owns, path: "." }]
     )
     _ = apply()
@@ -264,7 +261,7 @@ test "the index lists just what teams own and its readers could find" (seed: u32
     main_host().edit_disk(disk => { disk.ignores_modes = true })
     for round in 0..3 {
       if rng.below(3) == 0 { readers.vary_permissions(edit rng) }
-      submit(any_late_wishes(edit rng, take_stock()))
+      submit_wishes(any_late_wishes(edit rng, take_stock()))
       index_and_compare(if rng.below(3) == 0 { "--index" } else { "--index --late" })
       save_more(edit rng, round)
     }
