@@ -13,6 +13,9 @@ APPLY = [os.environ["PROGRAM"], "apply", "drive", "claims", "teams"]
 TOP = Path.cwd()
 USER, GROUP = 2, 8  # The tags of an ACL's named entries.
 
+# Only root can set a Samba ACL.
+ACL_KINDS = ["system.posix_acl_access"] + (["security.NTACL"] if os.geteuid() == 0 else [])
+
 
 def begin(name, **claims):
     for folder in ("drive", "claims", "teams"):
@@ -48,17 +51,23 @@ def acl(bits, tag=USER, mask=7, rest=0):
     return struct.pack("<I", 2) + b"".join(struct.pack("<HHi", *entry) for entry in entries)
 
 
-def access_lists():
-    begin("acls", web="own hr/a", pay="own hr/b\ncopy hr/a")
-    os.makedirs("drive/hr/b")
-    Path("drive/hr/a").write_text("a")
+def disk_has_access_lists():
+    probe = TOP / "probe"
+    probe.mkdir()
     try:
-        os.setxattr("teams", "system.posix_acl_default", acl(7))  # Nothing may inherit this.
+        os.setxattr(probe, "system.posix_acl_default", acl(7))
     except OSError as error:
         if error.errno != errno.EOPNOTSUPP:
             raise
-        return print("this disk has no ACLs")
+        return False
+    return True
 
+
+def access_lists_are_kept():
+    begin("acls", web="own hr/a", pay="own hr/b\ncopy hr/a")
+    os.makedirs("drive/hr/b")
+    Path("drive/hr/a").write_text("a")
+    os.setxattr("teams", "system.posix_acl_default", acl(7))  # Nothing may inherit this.
     os.setxattr("drive/hr", "system.posix_acl_access", acl(5))
     os.setxattr("drive/hr", "system.posix_acl_default", acl(4))
     os.setxattr("drive/hr/a", "user.note", b"draft")
@@ -71,17 +80,6 @@ def access_lists():
         assert "system.posix_acl_access" not in os.listxattr(plain)
     Path("teams/pay/copies/later").touch()
     assert os.listxattr("teams/pay/copies/later") == []
-    access_lists_of_generated_drives()
-    access_lists_changed_between_splits()
-    access_list_above_the_drive("system.posix_acl_access")
-    access_lists_and_the_index("system.posix_acl_access")
-    access_list_that_closes_the_index("system.posix_acl_access")
-    access_list_that_guards_a_name("system.posix_acl_access")
-    if os.geteuid() == 0:
-        access_lists_and_the_index("security.NTACL")
-        access_list_above_the_drive("security.NTACL")
-        access_list_that_closes_the_index("security.NTACL")
-        access_list_that_guards_a_name("security.NTACL")
 
 
 def permissions(path):
@@ -339,7 +337,6 @@ def index_read_while_it_is_replaced():
 
 awkward_names()
 links_to_a_process()
-access_lists()
 sparse_file()
 path_beyond_the_kernels_limit()
 many_claims()
@@ -347,3 +344,15 @@ repeated_claims()
 large_drive_with_a_kill()
 large_handover_with_a_kill()
 index_read_while_it_is_replaced()
+
+if disk_has_access_lists():
+    access_lists_are_kept()
+    access_lists_of_generated_drives()
+    access_lists_changed_between_splits()
+    for acl_kind in ACL_KINDS:
+        access_list_above_the_drive(acl_kind)
+        access_lists_and_the_index(acl_kind)
+        access_list_that_closes_the_index(acl_kind)
+        access_list_that_guards_a_name(acl_kind)
+else:
+    print("this disk has no ACLs")

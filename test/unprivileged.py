@@ -28,8 +28,16 @@ def unprivileged(*command):
     return subprocess.run(command, preexec_fn=drop_privileges, capture_output=True, text=True)
 
 
+def command_line(command, *options):
+    return [os.environ["PROGRAM"], command, "drive", "claims", "teams", *options]
+
+
 def divide(command, *options):
-    return unprivileged(os.environ["PROGRAM"], command, "drive", "claims", "teams", *options)
+    return unprivileged(*command_line(command, *options))
+
+
+def divide_as_root(command):
+    return subprocess.run(command_line(command), capture_output=True, text=True)
 
 
 def can_run():
@@ -68,8 +76,7 @@ def sticky_folder():
         assert outcome.returncode == 1 and below("drive", "teams") == before, outcome
         assert outcome.stdout.endswith("drop/theirs is another user's, in a sticky folder\n")
 
-    as_root = [os.environ["PROGRAM"], "apply", "drive", "claims", "teams"]
-    subprocess.run(as_root, check=True, stdout=subprocess.DEVNULL)
+    divide_as_root("apply").check_returncode()
     assert os.listdir("drive/drop") == ["unclaimed"]
 
 
@@ -117,9 +124,7 @@ def immutable_file():
         if not is_set:
             return print("files can't be made immutable here")
         for command in ("plan", "apply"):
-            as_root = [os.environ["PROGRAM"], command, "drive", "claims", "teams"]
-            privileged = subprocess.run(as_root, capture_output=True, text=True)
-            for outcome in (divide(command), privileged):
+            for outcome in (divide_as_root(command), divide(command)):
                 assert outcome.returncode == 1 and below("drive", "teams") == before, outcome
                 assert outcome.stdout.endswith("blocked   b is immutable, and can't be moved\n")
 
@@ -232,8 +237,7 @@ def generated_links():
         assert (outcome.returncode, blocked) == (1 if expected else 0, expected), (seed, outcome)
         if expected:
             assert os.path.exists("drive/a/x")
-            as_root = [os.environ["PROGRAM"], "apply", "drive", "claims", "teams"]
-            subprocess.run(as_root, check=True, stdout=subprocess.DEVNULL)
+            divide_as_root("apply").check_returncode()
         assert [read_through(link) for link in links] == readings, seed
     assert exit_codes[0] > 20 and exit_codes[1] > 20, exit_codes
 
