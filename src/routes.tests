@@ -33,6 +33,23 @@ test "a link to a link ends there" {
   expect route_of("../../{name}")?.target == "/here/{name}"
 }
 
+test "a chain of outside links ends at the first that never leads back through the drive" {
+  make("other", [
+    "one -> two",
+    "two -> current",
+    "detour -> ../drive/../other/one",
+    "far -> detour",
+  ])
+  expect route_of("../../other/{each("one", "detour", "far")}")?.target == "/here/other/one"
+}
+
+test "a route can go through 40 links, and no more" {
+  (top, count) = (each("drive", "other"), each(40, 41))
+  chain = List.filled_by(count, at => "{top}/{at + 1} -> {at}") + ["{top}/0/f"]
+  make(".", chain.map(item => item[..]))
+  expect (route_of("../../{top}/{count}/f") is none) == (count > 40)
+}
+
 test "a link that's broken inside the drive has no route" {
   expect route_of(each("gone", "gone/../f", "f/g", "f/..", "../loop/f", "../to_file/g")) is none
 }
