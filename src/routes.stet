@@ -17,85 +17,135 @@ pub data Route {
 // What comes of following a link all the way. One that `is_refused` to this user may lead anywhere.
 pub data Outcome { is_broken: Bool, is_refused: Bool }
 
-data Progress { began_in_drive: Bool, links_followed: Int = 0, is_refused: Bool = false }
-
 // The links in these trees can be repointed, so a route can rely on them and may end at one. Other
 // links can't be, so a route includes their routes.
 pub data Trees { drive: read Tree, teams: read Tree }
 
-// Returns the route of a link in `folder` that holds `text`, or none if the link is broken. What
-// can't be found outside the two trees is taken to be there, as its disk may just be unmounted.
-// For a link in the drive, so is what can't be found in the teams' folder, such as a first index.
+// What's kept while one link is traced, over all the links that it goes through.
+data Tracer { trees: Trees, began_in_drive: Bool, texts_read: Int = 0, is_refused: Bool = false }
+
+// The way that a link's text leads, as far as `end`. If that's another link, `onward` is its text.
+data Leg { route: Route, end: Text, onward: Text? }
+
+fn Leg.new(take route: Route, take onward: Text? = none) -> Leg {
+  Leg { end: route.target, route, onward }
+}
+
+// Where a link leads in the end. There's no kind if nothing is there.
+data Destination { place: Text, kind: Kind? }
+
+// Returns the route of a link in `folder` that holds `text`, or none if the link is broken.
 pub fn Trees.trace(self, folder: Str, text: Str) -> Route? {
-  var progress = @begin(folder)
-  @walk(folder, text, false, edit progress)
+  var tracer = Tracer(self, folder)
+  Leg { route, end, .. } = try tracer.walk_past_outside_links(folder, text)
+  if @takes_file_for_folder(text, end) { none } else { route }
 }
 
 // A link at the end of the route is followed too.
 pub fn Trees.follow(self, folder: Str, text: Str) -> Outcome {
-  var progress = @begin(folder)
-  is_broken = @walk(folder, text, true, edit progress) is none
-  Outcome { is_broken, is_refused: progress.is_refused }
+  var tracer = Tracer(self, folder)
+  is_broken = tracer.find_end(folder, text) is none
+  Outcome { is_broken, is_refused: tracer.is_refused }
 }
 
-fn Trees.begin(self, folder: Str) -> Progress { Progress { began_in_drive: @is_in_drive(folder) } }
+fn Tracer.new(trees: Trees, folder: Str) -> Tracer {
+  Tracer { trees, began_in_drive: trees.is_in_drive(folder) }
+}
 
-fn Trees.walk(self, folder: Str, text: Str, follows_last: Bool, edit progress: Progress) -> Route? {
-  var route = Route { target: folder }, pending = List<Text>(), outside_link: Text? = none
-  route.start(text, edit pending)
+// Returns where the text leads once every link has been followed.
+fn Tracer.find_end(edit self, folder: Str, text: Str) -> Text? {
+  leg = try @walk_past_outside_links(folder, text)
+  end = if leg.onward is some(inner) { (try @go_through(leg.end, inner)).place } else { leg.end }
+  if @trees.takes_file_for_folder(text, end) { none } else { end }
+}
+
+fn Tracer.go_through(edit self, link: Str, text: Str) -> Destination? {
+  place = try @find_end(names.parent(link), text)
+  Destination { kind: @trees.kind_at(place), place }
+}
+
+// Goes on from each outside link that the text ends at. The route's target stays at such a link,
+// unless the way on from it leads back into the trees.
+fn Tracer.walk_past_outside_links(edit self, folder: Str, text: Str) -> Leg? {
+  var leg = try @walk(folder, text)
+  while leg.onward is some(inner) and not @trees.holds(leg.end) {
+    next = try @walk(names.parent(leg.end), inner)
+    if next.route.passed.any(place => @trees.holds(place)) { leg.route.target = next.end }
+    leg.route.passed.append(next.route.passed)
+    leg.route.stops.append(next.route.stops)
+    leg.end = next.end
+    leg.onward = next.onward
+  }
+
+  leg
+}
+
+// Takes the text's names in turn. It follows the links on the way, but not one at the end.
+fn Tracer.walk(edit self, folder: Str, text: Str) -> Leg? {
+  var route = Route { target: folder }, pending = List<Text>()
+  if not @read_text(text, edit route, edit pending) { return none }
   while pending.pop() is some(name) {
-    place = names.step(route.target, name)
-    is_ours = @holds(place)
-    if is_ours { outside_link = none }
-    kind = @kind_at(place)
-    if (kind is none or name == "..") and @is_refused(route.target, name) {
-      progress.is_refused = true
-    }
-
-    if kind is some(:link(inner)) and (follows_last or not is_ours or not pending.is_empty()) {
-      progress.links_followed += 1
-      if progress.links_followed > max_links_followed { return none }
-      if not is_ours {
-        if pending.is_empty() and outside_link is none { outside_link = place }
-        route.start(inner, edit pending)
-        continue
+    kind = @step_to(name, edit route)
+    match kind {
+      some(:folder) => route.passed.push(route.target)
+      some(:link(inner)) if pending.is_empty() => return Leg(route, onward: inner)
+      some(:link(inner)) if @trees.holds(route.target) => {
+        reached = try @go_through(route.target, inner)
+        route.stops.append([route.target, reached.place])
+        route.target = reached.place
+        if reached.kind is not some(:folder) { return @stop_short(route, pending) }
       }
-
-      route.target = (try @walk(route.target, inner, true, edit progress)).target
-      route.stops.append([place, route.target])
-    } else {
-      route.target = place
-      if kind is some(:folder) { route.passed.push(place) }
+      some(:link(inner)) => {
+        // An outside link's names take the place of its own.
+        route.target = Text(names.parent(route.target))
+        if not @read_text(inner, edit route, edit pending) { return none }
+      }
+      some(:file | :special) if pending.is_empty() => {}
+      else => return @stop_short(route, pending)
     }
-
-    if @kind_at(route.target) is some(found) and (found is :folder or pending.is_empty()) {
-      continue
-    }
-
-    is_broken = if progress.began_in_drive {
-      @is_in_drive(route.target)
-    } else {
-      @holds(route.target)
-    }
-
-    if is_broken { return none }
-    while pending.pop() is some(rest) { route.target = names.join(route.target, rest) }
   }
 
-  names_a_folder = text.ends_with("/") or text.ends_with("/.")
-  if names_a_folder and @holds(route.target) and @kind_at(route.target) is some(:file | :special) {
-    return none
-  }
-
-  // A link that ends at someone else's link goes on doing so, unless that one leads back here.
-  if outside_link is some(link) and not follows_last { route.target = link }
-  route
+  Leg(route)
 }
 
-// Puts the names in a link's text before those that are pending.
-fn Route.start(edit self, text: Str, edit pending: List<Text>) {
-  if text.starts_with("/") { @target = "/" }
+// Puts the names in a link's text before those that are pending, whose next is last. Returns false
+// if that's one link too many. The first text is that of the link being traced, and doesn't count.
+fn Tracer.read_text(edit self, text: Str, edit route: Route, edit pending: List<Text>) -> Bool {
+  if @texts_read > max_links_followed { return false }
+  @texts_read += 1
+  if text.starts_with("/") { route.target = "/" }
   for name in reverse names.parts(text) { pending.push(name) }
+  true
+}
+
+// Moves the route's target on by one name, and returns what's there.
+fn Tracer.step_to(edit self, name: Str, edit route: Route) -> Kind? {
+  place = names.step(route.target, name)
+  kind = @trees.kind_at(place)
+  if (kind is none or name == "..") and @trees.is_refused(route.target, name) { @is_refused = true }
+  route.target = place
+  kind
+}
+
+// Ends a walk at something that's missing, or isn't the folder that the pending names need. Outside
+// the two trees, it's taken to be there, as its disk may just be unmounted. For a link in the
+// drive, so is something in the teams' folder, such as a first index. Otherwise the link is broken.
+fn Tracer.stop_short(self, take route: Route, pending: [Text]) -> Leg? {
+  is_broken = if @began_in_drive {
+    @trees.is_in_drive(route.target)
+  } else {
+    @trees.holds(route.target)
+  }
+
+  if is_broken { return none }
+  for name in reverse pending { route.target = names.join(route.target, name) }
+  Leg(route)
+}
+
+fn Trees.takes_file_for_folder(self, text: Str, target: Str) -> Bool {
+  (text.ends_with("/") or text.ends_with("/."))
+    and @holds(target)
+    and @kind_at(target) is some(:file | :special)
 }
 
 fn Trees.holds(self, place: Str) -> Bool {
