@@ -27,7 +27,7 @@ pub fn find_obstacles(
   planned: [Step],
   writes_index: Bool,
 ) -> List<Obstacle> {
-  arrivals = Arrivals(planned)
+  arrivals = Arrivals.for_held_material(planned)
   var folders = Set<Spot>()
   if writes_index or not planned.is_empty() { folders.add(Spot { side: :teams, path: "" }) }
   for step in planned {

@@ -6,13 +6,14 @@ import ./steps { Spot, Step }
 // Both are by the path in the teams' folder.
 pub type Arrivals { moved: Map<Text, Spot> = Map(), mirrored: Map<Text, Spot> = Map() }
 
-pub fn Arrivals.new(planned: [Step]) -> Arrivals {
-  // What comes from the drive only goes into the drive's own folders and their mirrors.
+// Finds nothing unless something is handed over or shared from an owned folder. What comes from the
+// drive only goes into the drive's own folders and their mirrors, which need no such check.
+pub fn Arrivals.for_held_material(planned: [Step]) -> Arrivals {
   if not planned.any(step => step.transfer()?.source is some(:owned(_))) { return Arrivals {} }
-  Arrivals.of_all(planned)
+  Arrivals(planned)
 }
 
-pub fn Arrivals.of_all(planned: [Step]) -> Arrivals {
+pub fn Arrivals.new(planned: [Step]) -> Arrivals {
   var found = Arrivals {}
   for step in planned {
     transfer = step.transfer() else continue

@@ -47,7 +47,7 @@ fn lines_for(entries: [Entry]) -> List<Line> {
 
 fn line_for(entry: Entry) -> Line? {
   team = try steps.owner_of(entry.path)
-  path = steps.original_path(entry.path)
+  path = steps.path_in_home(entry.path)
   if entry.kind is :folder or path.is_empty() { none } else { Line { path, team } }
 }
 

@@ -58,10 +58,10 @@ pub fn carry_out(site: Site, planned: [Step], shortcuts: [Shortcut], new_index: 
   claim before take_steps(_, _, _, _) { staging.prepare returned _ and io.Folder.save returned _ }
 
   // The moves that are made are exactly those that were planned.
-  claim before hand_over(_, source, path, team) { planned.has(:move(source, path, team)) }
+  claim before make_move(_, source, path, team) { planned.has(:move(source, path, team)) }
   claim if succeeds {
     every step in planned {
-      if step is :move(source, path, team) { hand_over(_, source, path, team) returned _ }
+      if step is :move(source, path, team) { make_move(_, source, path, team) returned _ }
     }
   }
 
@@ -112,7 +112,7 @@ pub fn recover(site: Site) -> Bool {
   {
     work.sync()  // The last run may have been killed before the journal's name was durable.
     refuse(shortcuts.find_told_names(site, journal.shortcuts))
-    recheck_privacy(site, work, journal.steps)
+    resume_while_private(site, work, journal.steps)
     finish(site, work, journal.steps)
   } catch io.Error(cause) {
     fail Unfinished { cause }
@@ -121,8 +121,10 @@ pub fn recover(site: Site) -> Bool {
   true
 }
 
-// The new folders are put in place first, as they too have the permissions from before.
-fn recheck_privacy(site: Site, work: io.Folder, planned: [Step]) {
+// Takes as many of the steps as it needs to compare each receiving folder with its original again,
+// and stops before anything goes into one that's too open. The new folders are put in place first,
+// as they too have the permissions from before the interruption.
+fn resume_while_private(site: Site, work: io.Folder, planned: [Step]) {
   var taken: Size = 0
   if until_sync(planned).find_last_where(step => step is :mirror_folder(..)) is some(last) {
     taken = last + 1
@@ -206,10 +208,10 @@ fn leave_index(site: Site, work: io.Folder) {
 
 // `first` is the position in the journal of the first of these steps.
 fn take_steps(site: Site, work: io.Folder, planned: [Step], first: Size) {
-  claim before hand_over(_, source, path, team) { planned.has(:move(source, path, team)) }
+  claim before make_move(_, source, path, team) { planned.has(:move(source, path, team)) }
   claim if succeeds {
     every step in planned {
-      if step is :move(source, path, team) { hand_over(_, source, path, team) returned _ }
+      if step is :move(source, path, team) { make_move(_, source, path, team) returned _ }
     }
   }
 
@@ -221,7 +223,7 @@ fn take_steps(site: Site, work: io.Folder, planned: [Step], first: Size) {
         | :mirror_folder(_, _, at)
         | :copy_file(_, _, at)
         | :copy_link(_, _, at, _) => move_once(work, staged, site.teams, at)
-      :move(source, path, team) => hand_over(site, source, path, team)
+      :move(source, path, team) => make_move(site, source, path, team)
       :refer(_, path, team, _) =>
         move_once(work, staged, site.teams, Home.references(team).spot(path).path)
       :remove_link(at, text) => if is_link_to(site.teams, at, text) {
@@ -250,7 +252,7 @@ fn restore_mode(teams: io.Folder, at: Str, mode: Mode) {
   file_details.set_metadata(teams, at, mode: now.mode & (mode | needed | 0o7077))
 }
 
-fn hand_over(site: Site, source: Home, path: Str, team: Team) {
+fn make_move(site: Site, source: Home, path: Str, team: Team) {
   from = source.spot(path)
   at = Home.owned(team).spot(path).path
   move_once(site.folder(from.side), from.path, site.teams, at)

@@ -3,7 +3,7 @@ import ./claims { Ask, Claim, Team }
 import ./names
 import ./rules { Bid }
 import ./settlement { bid_for }
-import ./steps { Home, original_path }
+import ./steps { Home, path_in_home }
 import ./survey { Survey }
 import ./whereabouts
 
@@ -66,7 +66,7 @@ fn Misses.is_met_from(self, survey: Survey, asked: Claim, holder: Team) -> Bool 
 }
 
 fn Misses.is_missed(self, survey: Survey, bid: Bid, at: Size) -> Bool {
-  survey.drive.find(original_path(survey.teams.entries[at].path)) is none
+  survey.drive.find(path_in_home(survey.teams.entries[at].path)) is none
     and not @has_share(survey, bid.team, bid.ask, at)
 }
 
@@ -76,7 +76,7 @@ fn Misses.has_share(self, survey: Survey, team: Team, ask: Ask, at: Size) -> Boo
   match ask {
     :to_own => false
     :to_release => true  // It asks for nothing.
-    :to_copy if entry.kind is not :special => survey.has(:copies(team), original_path(entry.path))
+    :to_copy if entry.kind is not :special => survey.has(:copies(team), path_in_home(entry.path))
     :to_copy | :to_refer => @has_reference(survey, team, at)
   }
 }
@@ -113,7 +113,7 @@ fn group_owned_files(survey: Survey, holder: Team, bids: Map<Text, Set<Bid>>) ->
   var group_of = List<Size>()  // This is indexed from `top`.
   for at in top..entries[top].end {
     entry = entries[at]
-    path = original_path(entry.path)
+    path = path_in_home(entry.path)
     var group: Size = if at == top { 0 } else { group_of[entry.parent - top] }
     if bids.get(path) is some(here) {
       groups.push(Group { path, bids: groups[group].bids + here.keys() })

@@ -147,8 +147,8 @@ fn describe_leftovers(drive: Tree, settled: Settlement) -> Text {
 fn line(label: Str, details: Str) -> Text { "{label.pad_end(10)}{details}\n" }
 
 // A folder is shown with a slash after it.
-fn show_entry(drive: Tree, at: Size) -> Text {
-  entry = drive.entries[at]
+fn show_entry(within: Tree, at: Size) -> Text {
+  entry = within.entries[at]
   names.show(if entry.kind is :folder and at > 0 { "{entry.path}/" } else { entry.path })
 }
 

@@ -76,27 +76,27 @@ pub spec fn Ruling.names_yielders(self, path: Str, submitted: [Claim]) -> Bool {
 }
 
 // Returns a ruling for each entry, by its path alone.
-pub fn rule_on_paths(drive: Tree, submitted: [Claim]) -> List<Frozen<Ruling>> {
-  claim result.size == drive.entries.size
+pub fn rule_on_paths(within: Tree, submitted: [Claim]) -> List<Frozen<Ruling>> {
+  claim result.size == within.entries.size
   claim every at in 0..result.size {
-    result[at].names_best_claimants(drive.entries[at].path, submitted)
-      and result[at].names_yielders(drive.entries[at].path, submitted)
+    result[at].names_best_claimants(within.entries[at].path, submitted)
+      and result[at].names_yielders(within.entries[at].path, submitted)
   } by {
-    best_claims_win(result[at], drive.entries[at].path, submitted)
+    best_claims_win(result[at], within.entries[at].path, submitted)
   }
 
   by_path = submitted.group_by(each => each.path)
   unclaimed = Frozen.of(rule_on([]))
   var rulings = List<Frozen<Ruling>>()
-  for at, entry in drive.entries {
+  for at, entry in within.entries {
     invariant rulings.size == at
-    invariant every done in 0..at { rulings[done].is_for(drive.entries[done].path, submitted) }
+    invariant every done in 0..at { rulings[done].is_for(within.entries[done].path, submitted) }
 
-    proof tree.entry_is_in_its_parent(drive.entries, at)
+    proof tree.entry_is_in_its_parent(within.entries, at)
     inherited = if at == 0 { unclaimed } else { rulings[entry.parent] }
     prove are_bids_above(inherited.bids, entry.path, submitted) by {
       if at > 0 {
-        bids_are_inherited(inherited.bids, drive.entries[entry.parent].path, entry.path, submitted)
+        bids_are_inherited(inherited.bids, within.entries[entry.parent].path, entry.path, submitted)
       }
     }
 

@@ -43,7 +43,7 @@ fn sources_of(survey: Survey, target: Str) -> List<Text> {
   at = names.below(target, survey.teams.root) else return [target]
   if survey.teams.find(at) is not none or names.depth(at) <= 2 { return [target] }
   tops = [survey.drive.root] + survey.holdings.map(holding => holding.tree.root)
-  tops.map(top => names.join(top, steps.original_path(at)))
+  tops.map(top => names.join(top, steps.path_in_home(at)))
 }
 
 // Whether the text goes through no link, and into no folder that it leaves again.

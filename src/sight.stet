@@ -55,7 +55,7 @@ pub type Sight {
 pub fn Sight.new(site: Site, planned: [Step]) -> Sight {
   Sight {
     readers: Readership(site),
-    arrivals: Arrivals.of_all(planned),
+    arrivals: Arrivals(planned),
     is_forecast: not planned.is_empty(),
   }
 }

@@ -28,9 +28,9 @@ pub fn owner_of(at: Str) -> Team? {
   if rest.cut('/').0 == "owned" { team } else { none }
 }
 
-// Returns the path in the drive that one in TEAM/owned stands for.
-pub fn original_path(at: Str) -> Str {
-  below_team = at.cut('/').1 else panic("it's in an owned folder")
+// Undoes `Home.spot`, for a path among a team's owned files, its copies or its references.
+pub fn path_in_home(at: Str) -> Str {
+  below_team = at.cut('/').1 else panic("it's below a team's folder")
   below_team.cut('/').1 else ""
 }
 

@@ -17,7 +17,7 @@ pub fn Link.is_absolute(self) -> Bool { @text.starts_with("/") }
 // Returns where the link is once it has gone to `home`. The old drive stands for staying put.
 pub fn Link.spot_in(self, home: Home) -> Spot {
   if home is :old_drive { return @spot }
-  home.spot(if @spot.side is :drive { @spot.path[..] } else { steps.original_path(@spot.path) })
+  home.spot(if @spot.side is :drive { @spot.path[..] } else { steps.path_in_home(@spot.path) })
 }
 
 // If the link is among a team's references, returns that team and the path that it stands for.
