@@ -1,3 +1,4 @@
+// Checks which branches are to change hands. late_moves.tests has the real main move them.
 import file_details
 import io
 import system { FakeDisk }
