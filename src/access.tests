@@ -46,7 +46,7 @@ test "another's entry in a sticky folder can't be moved, removed or repointed" w
   })
 }
 
-test "the owner of the entry or of the folder can move it" with scenarios {
+test "an entry in a sticky folder can be moved by its owner or the folder's" with scenarios {
   as_ordinary_user(["s/x"], ["web: own s/x"], () => {
     (folder_owner, file_owner) = each((me, colleague), (colleague, me))
     give("drive/s", folder_owner, 0o1777)
@@ -55,7 +55,7 @@ test "the owner of the entry or of the folder can move it" with scenarios {
   })
 }
 
-test "so can root" with scenarios {
+test "root can move another's entry in a sticky folder" with scenarios {
   with_drive(["s/x"], ["web: own s/x"], () => {
     file_details.chmod("drive/s", 0o1777)
     file_details.chown("drive/s", colleague, none)
@@ -72,7 +72,7 @@ test "a sticky folder moves whole, whoever's files are in it" with scenarios {
   })
 }
 
-test "but another's link in it can't then be repointed" with scenarios {
+test "another's link can't be repointed in a sticky folder that moves whole" with scenarios {
   as_ordinary_user(["f", "s/x -> ../f"], ["web: own s"], () => {
     give("drive/s", colleague, 0o1777)
     give("drive/s/x", colleague)
@@ -89,7 +89,7 @@ test "another's link can't be repointed once it's in a team's sticky folder" wit
   })
 }
 
-test "nor can another's reference make way for a folder there" with scenarios {
+test "another's reference in a sticky folder can't make way for a folder" with scenarios {
   as_ordinary_user(["a/f", "a/g"], ["web: own a/f", "pay: refer a"], () => {
     make("teams", ["pay/references/a -> ../../../drive/a"])
     give("teams/pay/references", colleague, 0o1777)

@@ -25,13 +25,13 @@ test "a holder gives something up by any claim but one to own it" {
   expect handed([consent, "pay: own b"]) == ["b ops pay"]
 }
 
-test "it keeps what it says nothing about, or still claims, however broadly" {
+test "a holder keeps what it says nothing about, or still claims, however broadly" {
   make("teams", ["ops/owned/b/x", "ops/owned/c"])
   expect handed([each("ops: own .", "ops: release c", "web: release b"), "pay: own b/x"]) == []
   expect handed(["ops: release b", "ops: own b", "pay: own b/x"]) == []
 }
 
-test "it keeps what others tie for, or nobody wins, so that the branch doesn't go whole" {
+test "a holder keeps what others tie for, or nobody wins, so that the branch doesn't go whole" {
   make("teams", ["ops/owned/b/x", "ops/owned/b/y"])
   expect handed(["ops: release b", "pay: own b", "pay: release b/y"]) == ["b/x ops pay"]
   expect handed(["ops: release b", "pay: own b", "web: own b", "web: copy b/x"]) == ["b/x ops pay"]

@@ -56,7 +56,7 @@ test "a file that isn't an index blocks the split, but only with --index" with s
   })
 }
 
-test "so does a folder, a link or a file that can't be read" with scenarios {
+test "a folder, a link or an unreadable file named index.txt blocks the split" with scenarios {
   with_drive([], [], () => {
     item = each("index.txt/", "index.txt -> real", "index.txt -> nowhere", "index.txt")
     make("teams", [item])
@@ -66,7 +66,7 @@ test "so does a folder, a link or a file that can't be read" with scenarios {
   })
 }
 
-test "so does the folder of a team that's named index.txt" with scenarios {
+test "the folder of a team that's named index.txt is in the index's way" with scenarios {
   with_drive(["a"], ["index.txt: own a"], () => {
     earlier = each("", "# divide index\n", "Desks\n")
     if earlier != "" { io.save("teams/index.txt", earlier) }
@@ -154,7 +154,7 @@ test "an earlier index is replaced, even if nothing moves" with scenarios {
   })
 }
 
-test "without --index, none is made or updated" with scenarios {
+test "without --index, no index is made or updated" with scenarios {
   with_drive(["a", "b"], ["ops: own a"], () => {
     _ = helpers.apply()
     expect contents("teams") == ["ops/owned/a"]
@@ -169,7 +169,7 @@ test "without --index, none is made or updated" with scenarios {
   })
 }
 
-test "lines go by the names themselves, and not by how they're quoted" with scenarios {
+test "the index's lines go by the names themselves, and not by how they're quoted" with scenarios {
   with_drive([], [], () => {
     make("teams", ["z\t/owned/a", "z/owned/a", "z/owned/b\n", "z/owned/B"])
     expect_applied(["index     4 listed in index.txt"])
@@ -212,7 +212,8 @@ test "an index is replaced if the drive has been closed, or it's been opened" wi
   })
 }
 
-test "one that lets in no more readers keeps permissions that were set by hand" with scenarios {
+test "an index that lets in no more readers keeps permissions that were set by hand"
+    with scenarios {
   with_drive(["a"], ["ops: own a"], () => {
     file_details.chmod("drive", 0o750)
     expect_applied(["move      a to ops", "index     1 listed in index.txt"])

@@ -63,7 +63,7 @@ test "the index lists just what teams own and its readers could find" (seed: u32
   })
 }
 
-test "however permissions change, it has no reader that a new one wouldn't" (seed: u32)
+test "however permissions change, the index has no reader that a new one wouldn't" (seed: u32)
     with scenarios {
   set_time_limit(120s)
   var rng = random.new(seed)

@@ -31,7 +31,7 @@ test "a claim to own misses what it would tie for, but not what it would lose" w
   })
 }
 
-test "there's a line for each team, even if the path has left the drive" with scenarios {
+test "there's a late line for each holder, even if the path has left the drive" with scenarios {
   with_drive(["c"], ["web: own b/y", "web: copy b"], () => {
     make("teams", ["ops/owned/b/x", "pay/owned/b/z", "web/owned/b/y"])
     expect apply() == [
@@ -52,7 +52,7 @@ test "a reference to a moved branch misses only what went elsewhere later" with 
   })
 }
 
-test "a reference to another file of the same name doesn't count" with scenarios {
+test "a reference to another file of the same name doesn't meet a claim" with scenarios {
   with_drive([], ["web: refer b"], () => {
     (spot, target) = each(("b", "../../ops/owned/b"), ("b/x", "../../../ops/owned/b/x"))
     make("teams", ["ops/owned/b/x", "pay/owned/b/x", "web/references/{spot} -> {target}"])
@@ -86,7 +86,7 @@ test "a claim isn't late for what a reference to its branch leads to" with scena
   })
 }
 
-test "it still is if it asks for more than a reference" with scenarios {
+test "a claim to own or copy is late even if its team has a reference" with scenarios {
   with_drive(["b/x"], ["ops: own b", "web: refer b"], () => {
     _ = apply()
     submit(["web: {each("own", "copy")} b/x"])

@@ -42,7 +42,7 @@ test "an emptied folder is removed, even if its holder still claims it" with sce
   })
 }
 
-test "it stays if its holder wins the drive's, as the next split would make it again"
+test "an emptied folder stays if its holder wins the drive's, as the next split would remake it"
     with scenarios {
   with_drive(
     ["b/y"],
@@ -112,7 +112,8 @@ test "a holder's folder that can't be changed blocks the split" with scenarios {
   })
 }
 
-test "so does one that comes with the drive's branch, if a handover goes into it" with scenarios {
+test "a read-only folder from the drive blocks the split if a handover goes into it"
+    with scenarios {
   with_drive(["b/c/f"], ["ops: release b", "pay: own b"], () => {
     make("teams", ["ops/owned/b/c/x"])
     file_details.chmod("drive/b/c", 0o555)
@@ -131,7 +132,8 @@ test "a hard link in the drive moves along with the name that's handed over" wit
   })
 }
 
-test "it's still disputed with the holder if another team claims it" with scenarios {
+test "a hard link in the drive is disputed with the holder if a third team claims it"
+    with scenarios {
   with_drive(["g"], ["ops: release f", "pay: own f", "web: own g"], () => {
     make("teams", ["ops/owned/"])
     file_details.make_hard_link("drive/g", "teams/ops/owned/f")

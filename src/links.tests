@@ -64,7 +64,8 @@ test "a broken link is reported, and moves as it is" with scenarios {
   })
 }
 
-test "so is a loop, a link to a broken link, and a file that's named as a folder" with scenarios {
+test "a loop, a link to a broken link and a file named as a folder are reported broken"
+    with scenarios {
   with_drive(["b -> gone", "c -> b", "f", "loop -> loop", "slash -> f/"], ["web: own f"], () => {
     expect apply().filter(line => not line.starts_with("unclaimed")) == [
       "move      f to web",
@@ -76,7 +77,7 @@ test "so is a loop, a link to a broken link, and a file that's named as a folder
   })
 }
 
-test "a link to a link to a divided folder is reported as partial too" with scenarios {
+test "a link to a link to a divided folder is reported as partial" with scenarios {
   with_drive(["one -> p", "p/f", "p/g", "two -> one"], ["web: own .", "pay: own p/g"], () => {
     expect apply().has("partial   two leads to only a part of p/, which is divided")
   })
@@ -142,7 +143,7 @@ test "a handover repoints the links that it would cut, wherever they are" with s
   })
 }
 
-test "so it does one that only passes through a folder that it empties" with scenarios {
+test "a handover repoints a link that only passes through a folder that it empties" with scenarios {
   with_drive([], ["ops: release b", "pay: own b/x"], () => {
     make("teams/ops/owned", ["b/x", "c/", "f", "one -> b/../f", "two -> c/../f"])
     _ = apply_late()
@@ -184,7 +185,7 @@ test "a link that this user can't follow blocks a move, but not a copy" with sce
   })
 }
 
-test "it blocks a handover too, as does a link to it" with scenarios {
+test "a link that this user can't follow blocks a handover, as does a link to it" with scenarios {
   with_drive(["m -> ../teams/web/l"], ["ops: release a", "pay: own a"], () => {
     make_closed_home()
     make("teams", [each("ops/owned/a/x", "ops/owned/a/"), "pay/owned/a/", "web/l -> /here/home/f"])
@@ -208,7 +209,7 @@ test "each name of a symbolic link moves by itself, in the first split" with sce
   })
 }
 
-test "and is handed over by itself" with scenarios {
+test "each name of a symbolic link is handed over by itself" with scenarios {
   with_drive([], ["ops: release l", "pay: own l", "web: own n"], () => {
     make("teams/ops/owned", ["l -> /tmp"])
     file_details.make_hard_link("teams/ops/owned/l", "teams/ops/owned/m")

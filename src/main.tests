@@ -113,7 +113,7 @@ test "a release takes a part out of its own team's broader claim" with scenarios
   })
 }
 
-test "a mistyped release blocks the split too" with scenarios {
+test "a mistyped release blocks the split" with scenarios {
   with_drive(["a/secret"], ["web: own a", "web: release a/secert"], () => {
     expect run_command(plan_command)
       == blocked(["move      a/ to web", "blocked   web.claims:2: a/secert isn't in the drive"])
@@ -211,7 +211,7 @@ test "a file doesn't go to two teams under two names" with scenarios {
   })
 }
 
-test "nor does it in two splits" with scenarios {
+test "a file's two names don't go to two teams in two splits" with scenarios {
   with_drive(["f"], ["web: own f"], () => {
     file_details.make_hard_link("drive/f", "drive/same")
     expect helpers.apply() == ["move      f to web", "unclaimed same"]

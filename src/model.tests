@@ -326,7 +326,8 @@ test "two splits in a row match the model, cut no link and expose no file" (seed
   compare_two_splits(seed, is_tangled: false)
 }
 
-test "so do two splits of a tangle of links" (seed: u32) with scenarios {
+test "two splits of a tangle of links match the model, cut no link and expose no file" (seed: u32)
+    with scenarios {
   set_time_limit(120s)
   compare_two_splits(seed, is_tangled: true)
 }

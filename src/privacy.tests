@@ -39,7 +39,7 @@ test "nothing moves into or below a folder that's more open than the drive's" wi
   })
 }
 
-test "nor if the team has opened its folder, or given it away" with scenarios {
+test "nothing moves into a folder that its team has opened, or given away" with scenarios {
   after_first_split(() => {
     set_mode("drive", "hr", 0o750)
     (mode, user, group) = each((0o751, 0, 0), (0o754, 0, 0), (0o750, 7, 0), (0o750, 0, 8))
@@ -50,7 +50,7 @@ test "nor if the team has opened its folder, or given it away" with scenarios {
   })
 }
 
-test "a copy or a reference isn't put in such a folder either" with scenarios {
+test "no copy or reference is put in a folder that's more open than the drive's" with scenarios {
   word = each("copy", "refer")
   with_drive(
     ["hr/policy", each("hr/pay", "hr/pay/", "hr/pay -> x")],
@@ -140,7 +140,8 @@ test "a folder above the drive counts even if it can't be listed" with scenarios
   })
 }
 
-test "whatever the folders above them allow, a split adds no reader" (seed: u32) with scenarios {
+test "whatever the folders above DRIVE and TEAMS allow, a split adds no reader" (seed: u32)
+    with scenarios {
   var rng = random.new(seed)
   tops: List<Text> = ["old", "new"]
   with_nested_drive(["a: own hr", "b: copy ."], () => {

@@ -234,7 +234,8 @@ test "an interrupted split's index is finished, even without --index" with scena
   })
 }
 
-test "that index leaves out what has gone, or been made private, meanwhile" with scenarios {
+test "an interrupted split's index leaves out what has since gone or been made private"
+    with scenarios {
   with_index_interrupted(() => {
     if each(true, false) { io.remove("drive/b/f") } else { file_details.chmod("drive/b", 0o700) }
     expect run_command(each(apply_command, index_command)).exit_code == 0
@@ -242,7 +243,7 @@ test "that index leaves out what has gone, or been made private, meanwhile" with
   })
 }
 
-test "it doesn't replace a file that has taken its name meanwhile" with scenarios {
+test "an interrupted split's index doesn't replace a file that has taken its name" with scenarios {
   with_index_interrupted(() => {
     io.save("teams/index.txt", "Desks\n")
     expect run_command(index_command).exit_code == 3 and read_index() == "Desks\n"

@@ -86,7 +86,8 @@ test "a reference to a moved branch doesn't block the division of later files" w
   })
 }
 
-test "it's partial if the later files stay together, away from that branch" with scenarios {
+test "a reference to a moved branch is partial if later files stay together elsewhere"
+    with scenarios {
   after_b_has_moved(() => {
     make("drive", [each("b/new", "b/new/", "b/new/f")])
     submit(["web: refer {each(".", "b", "b/new")}", "pay: own {each("b", "c")}"])
@@ -94,7 +95,8 @@ test "it's partial if the later files stay together, away from that branch" with
   })
 }
 
-test "it isn't if all that its team asks for joins that branch" with scenarios {
+test "a reference isn't partial if all that its team asks for joins its moved branch"
+    with scenarios {
   after_b_has_moved(() => {
     make("drive", ["b/more", "b/new"])
     submit(["ops: own b/more", "web: refer b", each("ops: own b/new", "web: copy b/new")])
@@ -102,7 +104,7 @@ test "it isn't if all that its team asks for joins that branch" with scenarios {
   })
 }
 
-test "a reference to a moved file is partial too, if its name is used again" with scenarios {
+test "a reference to a moved file is partial if its name is used again" with scenarios {
   with_drive(["f"], ["ops: own f", "web: refer f"], () => {
     _ = apply()
     make("drive", ["f"])
@@ -114,7 +116,7 @@ test "a reference to a moved file is partial too, if its name is used again" wit
   })
 }
 
-test "a link that leads anywhere else, or a file, is still in the way" with scenarios {
+test "a stray link or a file is in the way of references to a divided branch" with scenarios {
   with_drive(["b/more", "b/new"], ["pay: own b/new", "web: refer b"], () => {
     make("teams", ["ops/owned/c/x", "ops/copies/b/x"])
     rest = each("", " -> /tmp", " -> ../../ops/owned/{each("b", "c")}", " -> ../../ops/copies/b")
@@ -161,7 +163,7 @@ test "a reference follows a handover, claimed or not, and leads to all that it d
   })
 }
 
-test "one that leaves out something that's asked for becomes a folder of links" with scenarios {
+test "with --late, a reference that leaves something out becomes a folder of links" with scenarios {
   with_drive(["b/y"], ["web: refer b"], () => {
     target = each("../../ops/owned/b", "../../../drive/b")
     make("teams", ["ops/owned/b/x", "web/references/b -> {target}"])
@@ -171,7 +173,8 @@ test "one that leaves out something that's asked for becomes a folder of links" 
   })
 }
 
-test "it stays, and is partial, if all that it leaves out has a name in common" with scenarios {
+test "with --late, a reference stays partial if it only leaves out a path that's in two places"
+    with scenarios {
   after_b_has_moved(() => {
     make("drive", ["b/x"])
     submit(["web: refer b"])
@@ -212,14 +215,14 @@ test "a file or a stray link in a reference's place blocks, while it's claimed" 
   })
 }
 
-test "so does a folder in a file's place" with scenarios {
+test "a folder in the place of a file's reference blocks the split" with scenarios {
   with_drive(["a"], ["ops: own a", "pay: own a", "web: refer a"], () => {
     make("teams", ["web/references/a/note"])
     expect blocked_report("--late") == "disputed  a between ops, pay\nblocked   {in_the_way("a")}\n"
   })
 }
 
-test "a folder in a folder's place is filled" with scenarios {
+test "a folder in the place of a folder's reference is filled with links" with scenarios {
   with_drive(["b/x", "b/y"], ["web: refer b"], () => {
     make("teams", ["web/references/b/note"])
     expect apply() == ["refer     b/x for web", "refer     b/y for web", "unclaimed b/"]

@@ -23,7 +23,8 @@ test "a link that would spell out a guarded name blocks the split, once" with sc
   })
 }
 
-test "so does one that stays while its file moves, or whose file is outside" with scenarios {
+test "a link to a guarded name blocks if only its file moves, or its file is outside"
+    with scenarios {
   with_drive(["l -> priv/latest/pay"], ["web: own drop"], () => {
     make_private_file("drive")
     expect apply_blocked() == ["l {gives_away}"]
@@ -35,7 +36,7 @@ test "so does one that stays while its file moves, or whose file is outside" wit
   })
 }
 
-test "so does one that's handed over" with scenarios {
+test "a link that would spell out a guarded name blocks its handover" with scenarios {
   with_drive([], ["ops: release l", "web: own l"], () => {
     make_private_file("teams/ops/owned")
     make("teams/ops/owned", ["l -> priv/latest/pay"])
@@ -43,7 +44,8 @@ test "so does one that's handed over" with scenarios {
   })
 }
 
-test "so does a copy that would lead to a guarded name among its team's copies" with scenarios {
+test "a copied link that would lead to a guarded name among its team's copies blocks"
+    with scenarios {
   with_drive(["l -> priv/latest/pay"], ["web: copy l", "web: copy drop"], () => {
     make_private_file("drive")
     make_private_file("teams/web/copies")
@@ -52,7 +54,7 @@ test "so does a copy that would lead to a guarded name among its team's copies" 
   })
 }
 
-test "so does a link to where a guarded name is about to be" with scenarios {
+test "a link to where a guarded name is about to be blocks the split" with scenarios {
   (word, section) = each(("own", "owned"), ("copy", "copies"), ("refer", "references"))
   items: List<Text> = ["l -> priv/next/pay", "priv/next -> ../../teams/ops/{section}/drop/k7Qz"]
   with_drive(
