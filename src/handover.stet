@@ -3,6 +3,7 @@ import ./branches
 import ./claims { Claim, Team }
 import ./entitlement
 import ./names
+import ./parts { Parts }
 import ./settlement { Ruling }
 import ./steps { Home }
 import ./tree { Inode, Tree }
@@ -15,7 +16,7 @@ pub type Holding {
   pub readonly receivers: List<Team?>,
   pub readonly clashing: List<Bool>,  // Whether it's at or below one of `find_clashes`.
   rulings: List<Frozen<Ruling>>,
-  parts: List<List<Home>> = [],  // The homes that get the entry's material, or keep it.
+  parts: Parts = Parts {},  // These are found once the receivers are final.
 }
 
 // An entry only has a receiver if its holder gives it up, and that team alone wins it.
@@ -45,7 +46,7 @@ pub fn settle(drive: Tree, teams: Tree, submitted: [Claim]) -> List<Holding> {
   contenders = find_contenders(drive, holdings, submitted)
   for edit holding in holdings {
     holding.keep_hard_links_together(contenders)
-    holding.parts = holding.find_parts()
+    holding.parts = Parts(holding.tree, at => holding.own_home(at))
   }
 
   holdings
@@ -105,14 +106,9 @@ fn Holding.keep_hard_links_together(edit self, contenders: Map<Inode, Set<Team>>
   }
 }
 
-fn Holding.find_parts(self) -> List<List<Home>> {
-  var parts = List.filled(@receivers.size, List<Home>())
-  for at, entry in reverse @tree.entries {
-    if @tree.is_material(at) { parts[at].push(:owned(@receivers[at] else @holder)) }
-    for home in copy parts[at] { parts[entry.parent].push_unique(home) }
-  }
-
-  parts
+// Unlike the drive's folders, a holder's only go where their material does, whoever wins them.
+fn Holding.own_home(self, at: Size) -> Home? {
+  if @tree.is_material(at) { Home.owned(@receivers[at] else @holder) } else { none }
 }
 
 pub fn Holding.source(self) -> Home { :owned(@holder) }
@@ -128,19 +124,19 @@ pub fn Holding.hands_over(self, place: Str) -> Bool {
     and @receivers[at] is not none
 }
 
-pub fn Holding.has_part_in(self, at: Size, home: Home) -> Bool { @parts[at].has(home) }
+pub fn Holding.has_part_in(self, at: Size, home: Home) -> Bool { @parts.has_one_in(at, home) }
 
-// Returns where links to the entry lead. For a divided folder that's its owner's part, or else the
-// holder's if that `stays`, or else the part of the first team by name.
+// While the entry `stays` with its holder, a winner only counts as its owner if it's given up.
 pub fn Holding.home(self, at: Size, stays: Bool) -> Home {
-  owner = if stays { @receivers[at] } else { @rulings[at].winner() }
-  if owner is some(team) and @has_part_in(at, :owned(team)) { return :owned(team) }
-  if stays { return @source() }
-  @parts[at].min_by(home => home.spot("").path) else panic("everything goes somewhere")
+  if stays {
+    @parts.home_for_links(at, @receivers[at], remainder: @source())
+  } else {
+    @parts.home_for_links(at, @rulings[at].winner(), remainder: none)
+  }
 }
 
 pub fn Holding.has_part_outside(self, at: Size, home: Home) -> Bool {
-  @parts[at].any(other => other != home)
+  @parts.has_one_outside(at, home)
 }
 
 // Returns the largest branches that have one receiver throughout. Those that are `fixed` in place

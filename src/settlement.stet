@@ -3,6 +3,7 @@ import ./branches
 import ./claims { Claim, Team }
 import ./entitlement { claims_a_name, has_a_name, has_best_claim, is_contender }
 import ./names
+import ./parts { Parts }
 import ./rules { Bid, Verdict }
 import ./steps { Home }
 import ./tree { Entry, Inode, Tree }
@@ -21,10 +22,10 @@ pub fn Ruling.winner(self) -> Team? {
   if @verdict is :owned(team) { team } else { none }
 }
 
-// Both lists have an item for each entry of the drive.
 pub type Settlement {
-  rulings: List<Frozen<Ruling>>,  // An entry that no claim names shares its folder's.
-  parts: List<List<Home>>,        // The homes that get the entry, or a part of it.
+  // There's one for each entry of the drive. An entry that no claim names shares its folder's.
+  rulings: List<Frozen<Ruling>>,
+  parts: Parts,
 }
 
 // `kept` has the names of files with hard links that stay where they are in the teams' folder.
@@ -40,7 +41,7 @@ pub fn settle(drive: Tree, kept: [Entry], submitted: [Claim]) -> Settlement {
     reconciled_is_right(rulings[at], at, drive, kept, by_path, submitted)
   }
 
-  Settlement { parts: find_parts(drive, rulings), rulings }
+  Settlement { parts: Parts(drive, at => own_home(drive, at, rulings[at])), rulings }
 }
 
 // Each entry's verdict names exactly the teams that contend for it.
@@ -172,20 +173,10 @@ fn find_contenders(drive: Tree, kept: [Entry], rulings: [Frozen<Ruling>]) -> Map
   contenders
 }
 
-// A folder that nobody owns is only kept where it's needed to hold something.
-fn find_parts(drive: Tree, rulings: [Frozen<Ruling>]) -> List<List<Home>> {
-  var parts = List.filled(rulings.size, List<Home>())
-  for at, entry in reverse drive.entries {
-    if rulings[at].verdict is :owned(team) {
-      parts[at].push_unique(:owned(team))
-    } else if drive.is_material(at) {
-      parts[at].push(:old_drive)
-    }
-
-    for home in copy parts[at] { parts[entry.parent].push_unique(home) }
-  }
-
-  parts
+// A folder's owner always gets it. One that nobody owns is only kept where it holds something.
+fn own_home(drive: Tree, at: Size, ruling: Ruling) -> Home? {
+  if ruling.verdict is :owned(team) { return Home.owned(team) }
+  if drive.is_material(at) { Home.old_drive } else { none }
 }
 
 pub fn bid_for(submitted: Claim) -> Bid {
@@ -208,18 +199,15 @@ pub fn Settlement.ruling(self, at: Size) -> read Ruling { @rulings[at] }
 
 // The top of the old drive remains even if nothing is left in it.
 pub fn Settlement.has_part_in(self, at: Size, home: Home) -> Bool {
-  @parts[at].has(home) or (at == 0 and home is :old_drive)
+  @parts.has_one_in(at, home) or (at == 0 and home is :old_drive)
 }
 
-// Returns where links to the entry lead. For a divided folder that's its owner's part, or else the
-// part that remains, or else the part of the first team by name.
 pub fn Settlement.home(self, at: Size) -> Home {
-  if @owner(at) is some(team) { return :owned(team) }
-  if @has_part_in(at, :old_drive) { return :old_drive }
-  @parts[at].min_by(home => home.spot("").path) else panic("everything goes somewhere")
+  remainder: Home? = if @has_part_in(at, :old_drive) { Home.old_drive } else { none }
+  @parts.home_for_links(at, @owner(at), remainder)
 }
 
-pub fn Settlement.is_divided(self, at: Size) -> Bool { @parts[at].any(home => home != @home(at)) }
+pub fn Settlement.is_divided(self, at: Size) -> Bool { @parts.has_one_outside(at, @home(at)) }
 
 // Returns the largest branches that have one owner throughout. Those that are `fixed` in place
 // don't count, though what's in them may.
