@@ -43,7 +43,11 @@ pub fn settle(drive: Tree, teams: Tree, submitted: [Claim]) -> List<Holding> {
     holdings.push(Holding(holder, folder, clashes, submitted))
   }
 
-  contenders = find_contenders(drive, holdings, submitted)
+  contenders = settlement.find_contenders(
+    drive,
+    settlement.rule_on_paths(drive, submitted),
+    holdings.flat_map(holding => holding.would_be_keepers()),
+  )
   for edit holding in holdings {
     holding.keep_hard_links_together(contenders)
     holding.parts = Parts(holding.tree, at => holding.own_home(at))
@@ -81,22 +85,14 @@ fn Holding.new(holder: Team, take folder: Tree, clashes: Set<Text>, submitted: [
   Holding { holder, tree: folder, receivers, clashing, rulings }
 }
 
-// Returns the teams that would have a name of each file, or the best claim to one in the drive.
-fn find_contenders(drive: Tree, holdings: [Holding], submitted: [Claim]) -> Map<Inode, Set<Team>> {
-  var contenders = Map<Inode, Set<Team>>()
-  for at, ruling in settlement.rule_on_paths(drive, submitted) {
-    inode = drive.entries[at].shared_inode else continue
-    contenders.get_or_insert(inode, Set()).add_all(ruling.verdict.teams())
+// Returns the file that each hard link names, and who would have that name if it were judged alone.
+fn Holding.would_be_keepers(self) -> List<(Inode, Team)> {
+  var keepers = List<(Inode, Team)>()
+  for at, entry in @tree.entries {
+    if entry.shared_inode is some(inode) { keepers.push((inode, @receivers[at] else @holder)) }
   }
 
-  for holding in holdings {
-    for at, entry in holding.tree.entries {
-      inode = entry.shared_inode else continue
-      contenders.get_or_insert(inode, Set()).add(holding.receivers[at] else holding.holder)
-    }
-  }
-
-  contenders
+  keepers
 }
 
 // A file can't have two owners under two names.

@@ -126,7 +126,7 @@ fn reconcile_hard_links(drive: Tree, kept: [Entry], edit rulings: List<Frozen<Ru
     is_reconciled(rulings[at].verdict, at, drive, kept, old rulings)
   }
 
-  contenders = find_contenders(drive, kept, rulings)
+  contenders = find_contenders(drive, rulings, find_keepers(kept))
   for at, entry in drive.entries {
     inode = entry.shared_inode else continue
     if rulings[at].verdict is :unclaimed { continue }
@@ -135,34 +135,46 @@ fn reconcile_hard_links(drive: Tree, kept: [Entry], edit rulings: List<Frozen<Ru
   }
 }
 
-fn find_contenders(drive: Tree, kept: [Entry], rulings: [Frozen<Ruling>]) -> Map<Inode, Set<Team>> {
+// Returns the file and the owner of each of these names that's in an owned folder.
+fn find_keepers(kept: [Entry]) -> List<(Inode, Team)> {
+  claim every inode: Inode {
+    every team: Team { result.has((inode, team)) == has_a_name(team, inode, kept) }
+  }
+
+  kept.filter_map(entry => some((try entry.shared_inode, try steps.owner_of(entry.path))))
+}
+
+// For each file with hard links, returns the teams that have the best claim to one of its names in
+// the drive, and the `keepers`, which have a name of it in their owned folders.
+pub fn find_contenders(
+  drive: Tree,
+  rulings: [Frozen<Ruling>],
+  keepers: [(Inode, Team)],
+) -> Map<Inode, Set<Team>> {
   require rulings.size == drive.entries.size
   claim every inode: Inode {
     every team: Team {
       lists(result, inode, team)
-        == (has_a_name(team, inode, kept) or gets_a_name(team, inode, drive.entries, rulings))
+        == (keepers.has((inode, team)) or gets_a_name(team, inode, drive.entries, rulings))
     }
   }
 
   var contenders = Map<Inode, Set<Team>>()
-  for at, entry in kept {
+  for at, (file, keeper) in keepers {
     invariant every inode: Inode {
       every team: Team {
-        lists(contenders, inode, team) == has_a_name(team, inode, kept[..at])
+        lists(contenders, inode, team) == keepers[..at].has((inode, team))
       }
     }
 
-    if entry.shared_inode is some(inode) and steps.owner_of(entry.path) is some(team) {
-      contenders.get_or_insert(inode, Set()).add(team)
-    }
+    contenders.get_or_insert(file, Set()).add(keeper)
   }
 
   for at, entry in drive.entries {
     invariant every inode: Inode {
       every team: Team {
         lists(contenders, inode, team)
-          == (has_a_name(team, inode, kept)
-            or gets_a_name(team, inode, drive.entries[..at], rulings))
+          == (keepers.has((inode, team)) or gets_a_name(team, inode, drive.entries[..at], rulings))
       }
     }
 
