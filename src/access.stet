@@ -29,7 +29,7 @@ pub fn find_obstacles(
 ) -> List<Obstacle> {
   arrivals = Arrivals.for_held_material(planned)
   var folders = Set<Spot>()
-  if writes_index or not planned.is_empty() { folders.add(Spot { side: :teams, path: "" }) }
+  if writes_index or not planned.is_empty() { folders.add(Spot.in_teams("")) }
   for step in planned {
     for folder in folders_to_write(step) { folders.add(arrivals.before_moves(folder)) }
   }
@@ -49,7 +49,7 @@ pub fn find_obstacles(
 
   var removals = planned.flat_map(removals_by)
   if writes_index and survey.teams.kind_of(index.file_name) is some(:file) {
-    earlier = Spot { side: :teams, path: index.file_name }
+    earlier = Spot.in_teams(index.file_name)
     removals.push(Removal { original: earlier, spot: earlier })
     if is_immutable_file(site, survey, earlier) { found.push(:immutable(earlier)) }
   }
@@ -101,8 +101,7 @@ fn find_sticky(site: Site, survey: Survey, removals: [Removal], arrivals: Arriva
 fn removals_by(step: Step) -> List<Removal> {
   spot = match step {
     :move(source, path, _) => source.spot(path)
-    :remove_folder(folder) => folder
-    :remove_link(at, _) => Spot { side: :teams, path: at }
+    :remove_folder(_) | :remove_link(..) => step.place()
     :repoint(link) => {
       return [link.original, link.spot].map(each => Removal { original: link.original, spot: each })
     }

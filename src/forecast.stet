@@ -1,5 +1,5 @@
 // Works out what a scan would find once a split's steps had been taken.
-import ./steps { Home, Side, Spot, Step }
+import ./steps { Side, Spot, Step }
 import ./survey { Survey }
 import ./tree { Entry, Kind }
 
@@ -24,14 +24,12 @@ fn Forecast.of(survey: Survey, planned: [Step]) -> Forecast {
   // What's made comes first, so that a repointed link takes the place of the one that was scanned.
   for step in planned {
     match step {
-      :make_team_folder(at) | :mirror_folder(_, _, at) => forecast.add(in_teams(at), :folder)
-      :move(source, path, team) => moved[source.spot(path)] = Home.owned(team).spot(path)
-      :copy_file(_, _, at) => forecast.add(in_teams(at), :file)
-      :copy_link(_, _, at, text) => forecast.add(in_teams(at), :link(text))
-      :refer(_, path, team, text) => forecast.add(Home.references(team).spot(path), :link(text))
-      :remove_link(at, _) => removed.add(in_teams(at))
-      :repoint(link) => forecast.add(link.spot, :link(link.to))
-      :remove_folder(folder) => removed.add(folder)
+      :make_team_folder(_) | :mirror_folder(..) => forecast.add(step.place(), :folder)
+      :move(source, path, _) => moved[source.spot(path)] = step.place()
+      :copy_file(..) => forecast.add(step.place(), :file)
+      :copy_link(_, _, _, text) | :refer(_, _, _, text) => forecast.add(step.place(), :link(text))
+      :repoint(link) => forecast.add(step.place(), :link(link.to))
+      :remove_link(..) | :remove_folder(_) => removed.add(step.place())
       :sync | :set_mode(..) => {}
     }
   }
@@ -55,7 +53,7 @@ fn Forecast.add_scanned(
     top = Spot { side, path: entries[at].path }
     if moved.get(top) is some(place) {
       for entry in entries[at..entries[at].end] {
-        @add(in_teams(place.path + entry.path.trim_prefix(top.path)), entry.kind)
+        @add(Spot.in_teams(place.path + entry.path.trim_prefix(top.path)), entry.kind)
       }
 
       at = entries[at].end
@@ -70,5 +68,3 @@ fn Forecast.add(edit self, spot: Spot, take kind: Kind) {
   edit entries = if spot.side is :drive { @drive } else { @teams }
   entries.push(Entry { path: spot.path, kind, mode: 0, shared_inode: none, parent: 0, end: 0 })
 }
-
-fn in_teams(path: Str) -> Spot { Spot { side: :teams, path } }

@@ -81,7 +81,7 @@ fn Groundwork.needs_folder(edit self, survey: Survey, at: Str) -> Bool {
   if @seen_folders.has(at) { return false }
   @seen_folders.add(at)
   kind = survey.teams.kind_of(at) else return true
-  if @replaced_links.has(survey.absolute(Spot { side: :teams, path: at })) { return true }
+  if @replaced_links.has(survey.absolute(Spot.in_teams(at))) { return true }
   if kind is not :folder { @taken.push(at) }
   false
 }

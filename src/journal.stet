@@ -58,10 +58,13 @@ pub fn carry_out(site: Site, planned: [Step], shortcuts: [Shortcut], new_index: 
   claim before take_steps(_, _, _, _) { staging.prepare returned _ and io.Folder.save returned _ }
 
   // The moves that are made are exactly those that were planned.
-  claim before make_move(_, source, path, team) { planned.has(:move(source, path, team)) }
+  claim before make_move(_, source, path, team, to) {
+    planned.has(:move(source, path, team)) and to == Home.owned(team).spot(path)
+  }
+
   claim if succeeds {
     every step in planned {
-      if step is :move(source, path, team) { make_move(_, source, path, team) returned _ }
+      if step is :move(source, path, team) { make_move(_, source, path, team, _) returned _ }
     }
   }
 
@@ -208,10 +211,13 @@ fn leave_index(site: Site, work: io.Folder) {
 
 // `first` is the position in the journal of the first of these steps.
 fn take_steps(site: Site, work: io.Folder, planned: [Step], first: Size) {
-  claim before make_move(_, source, path, team) { planned.has(:move(source, path, team)) }
+  claim before make_move(_, source, path, team, to) {
+    planned.has(:move(source, path, team)) and to == Home.owned(team).spot(path)
+  }
+
   claim if succeeds {
     every step in planned {
-      if step is :move(source, path, team) { make_move(_, source, path, team) returned _ }
+      if step is :move(source, path, team) { make_move(_, source, path, team, _) returned _ }
     }
   }
 
@@ -219,13 +225,9 @@ fn take_steps(site: Site, work: io.Folder, planned: [Step], first: Size) {
   for position, step in planned {
     staged = staging.name_for(first + position)
     match step {
-      :make_team_folder(at)
-        | :mirror_folder(_, _, at)
-        | :copy_file(_, _, at)
-        | :copy_link(_, _, at, _) => move_once(work, staged, site.teams, at)
-      :move(source, path, team) => make_move(site, source, path, team)
-      :refer(_, path, team, _) =>
-        move_once(work, staged, site.teams, Home.references(team).spot(path).path)
+      :make_team_folder(_) | :mirror_folder(..) | :copy_file(..) | :copy_link(..) | :refer(..) =>
+        move_once(work, staged, site.teams, step.place().path)
+      :move(source, path, team) => make_move(site, source, path, team, step.place())
       :remove_link(at, text) => if is_link_to(site.teams, at, text) {
         site.teams.remove(at, durable: false)
       }
@@ -252,11 +254,10 @@ fn restore_mode(teams: io.Folder, at: Str, mode: Mode) {
   file_details.set_metadata(teams, at, mode: now.mode & (mode | needed | 0o7077))
 }
 
-fn make_move(site: Site, source: Home, path: Str, team: Team) {
+fn make_move(site: Site, source: Home, path: Str, team: Team, to: Spot) {
   from = source.spot(path)
-  at = Home.owned(team).spot(path).path
-  move_once(site.folder(from.side), from.path, site.teams, at)
-  if site.teams.stat(at) is none {
+  move_once(site.folder(from.side), from.path, site.teams, to.path)
+  if site.teams.stat(to.path) is none {
     (gone, owner) = (names.show(from.path), names.show(team))
     io.print_error("divide: {gone} has gone meanwhile, and isn't in the folder of {owner}")
   }

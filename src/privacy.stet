@@ -22,7 +22,7 @@ pub fn find_exposures(site: Site, planned: [Step], arrivals: Arrivals) -> List<E
   }
 
   for folder in folders {
-    spot = Spot { side: :teams, path: folder.at }
+    spot = Spot.in_teams(folder.at)
     part =
       (Permissions.at(site, spot) else Permissions.at(site, arrivals.model_for(spot))) else continue
     if folder.path.is_empty()
@@ -44,7 +44,7 @@ pub fn find_exposures(site: Site, planned: [Step], arrivals: Arrivals) -> List<E
 // A TEAMS/RECEIVER that isn't there yet will let everyone in.
 fn bypasses_holder(site: Site, home: Transfer, top: Permissions) -> Bool {
   gate = Permissions.at(site, home.original().parent()) else return false
-  receiver = Spot { side: :teams, path: home.at }.parent()
+  receiver = Spot.in_teams(home.at).parent()
   guards = [receiver.parent(), receiver].filter_map(spot => Permissions.at(site, spot))
   not is_kept_by(gate, guards, top)
 }

@@ -13,8 +13,8 @@ pub data Shortcut { link: Spot, folders: List<Text> }
 pub fn find(survey: Survey, planned: [Step]) -> List<Shortcut> {
   planned.filter_map(step => match step {
     :repoint(link) => Shortcut.of(survey, survey.links[link.original], link.spot, link.to)
-    :copy_link(source, path, at, text) =>
-      Shortcut.of(survey, survey.links[source.spot(path)], Spot { side: :teams, path: at }, text)
+    :copy_link(source, path, _, text) =>
+      Shortcut.of(survey, survey.links[source.spot(path)], step.place(), text)
     else => none
   })
 }

@@ -65,7 +65,7 @@ pub fn Site.path_of(self, spot: Spot) -> Path? {
 // Returns none if the absolute path is outside both folders.
 pub fn Site.spot_at(self, place: Str) -> Spot? {
   if names.below(place, @drive_root) is some(path) { return Spot { side: :drive, path } }
-  Spot { side: :teams, path: try names.below(place, @teams_root) }
+  Spot.in_teams(try names.below(place, @teams_root))
 }
 
 // Returns the absolute name and a path of each folder above the drive or the teams' folder.

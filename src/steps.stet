@@ -10,6 +10,10 @@ pub type Home = old_drive | owned(Team) | copies(Team) | references(Team)
 pub type Side = drive | teams
 pub data Spot { side: Side, path: Text }
 
+pub fn Spot.in_teams(take path: Text) -> Spot { Spot { side: :teams, path } }
+
+pub fn Spot.parent(self) -> Spot { Spot { side: @side, path: names.parent(@path) } }
+
 // Returns the place in this home for a path of the old drive.
 pub fn Home.spot(self, path: Str) -> Spot {
   section = match self {
@@ -19,7 +23,7 @@ pub fn Home.spot(self, path: Str) -> Spot {
     :references(team) => "{team}/references"
   }
 
-  Spot { side: :teams, path: names.join(section, path) }
+  Spot.in_teams(names.join(section, path))
 }
 
 // Returns the team that owns what's at a path in the teams' folder, if it's among its owned files.
@@ -60,18 +64,31 @@ pub data Transfer { source: Home, path: Text, at: Text }
 
 pub fn Transfer.original(self) -> Spot { @source.spot(@path) }
 
+// Returns where the step puts something, or what it changes or removes.
+pub fn Step.place(self) -> Spot {
+  match self {
+    :make_team_folder(at)
+      | :mirror_folder(_, _, at)
+      | :copy_file(_, _, at)
+      | :copy_link(_, _, at, _)
+      | :remove_link(at, _)
+      | :set_mode(at, _) => Spot.in_teams(at)
+    :move(_, path, team) => Home.owned(team).spot(path)
+    :refer(_, path, team, _) => Home.references(team).spot(path)
+    :repoint(link) => link.spot
+    :remove_folder(folder) => folder
+    :sync => panic("a sync has no place")
+  }
+}
+
 // Returns what the step gives to a team, if anything.
 pub fn Step.transfer(self) -> Transfer? {
   match self {
-    :mirror_folder(source, path, at)
-      | :copy_file(source, path, at)
-      | :copy_link(source, path, at, _) => Transfer { source, path, at }
-    :move(source, path, team) => Transfer { source, path, at: Home.owned(team).spot(path).path }
-    :refer(source, path, team, _) => Transfer {
-      source,
-      path,
-      at: Home.references(team).spot(path).path,
-    }
+    :mirror_folder(source, path, _)
+      | :move(source, path, _)
+      | :copy_file(source, path, _)
+      | :copy_link(source, path, _, _)
+      | :refer(source, path, _, _) => Transfer { source, path, at: @place().path }
     :make_team_folder(_)
       | :remove_link(..)
       | :repoint(_)
@@ -84,18 +101,9 @@ pub fn Step.transfer(self) -> Transfer? {
 // Returns the folders whose names or permissions the step changes.
 pub fn Step.changed_folders(self) -> List<Spot> {
   match self {
-    :make_team_folder(at)
-      | :mirror_folder(_, _, at)
-      | :copy_file(_, _, at)
-      | :copy_link(_, _, at, _) => [Spot { side: :teams, path: at }.parent()]
-    :move(source, path, team) => [source.spot(path).parent(), Home.owned(team).spot(path).parent()]
-    :refer(_, path, team, _) => [Home.references(team).spot(path).parent()]
-    :remove_link(at, _) => [Spot { side: :teams, path: at }.parent()]
-    :repoint(link) => [link.spot.parent()]
     :sync => []
-    :remove_folder(folder) => [folder.parent()]
-    :set_mode(at, _) => [Spot { side: :teams, path: at }]
+    :set_mode(..) => [@place()]
+    :move(source, path, _) => [source.spot(path).parent(), @place().parent()]
+    else => [@place().parent()]
   }
 }
-
-pub fn Spot.parent(self) -> Spot { Spot { side: @side, path: names.parent(@path) } }
