@@ -8,15 +8,16 @@ import ./plan { Plan }
 import ./privacy { Exposure }
 import ./proposal { Proposal }
 import ./settlement { Settlement }
-import ./steps { Home, Spot, Step }
+import ./steps { Spot, Step }
 import ./survey { Link, Survey }
-import ./tree { Tree }
+import ./tree { Kind, Tree }
 
 pub fn describe(survey: Survey, proposed: Proposal) -> Text {
   planned = proposed.plan
   var text = planned.steps.filter_map(step => describe_step(survey, step)).join("")
   for (top, team) in planned.copied {
-    text.add(line("copy", "{show_entry(survey.scope(), top)} to {names.show(team)}"))
+    entry = survey.scope().entries[top]
+    text.add(line("copy", "{show_path(entry.path, entry.kind)} to {names.show(team)}"))
   }
 
   text.add(describe_unmended_links(survey, planned))
@@ -32,15 +33,12 @@ pub fn describe(survey: Survey, proposed: Proposal) -> Text {
 
 fn describe_step(survey: Survey, step: Step) -> Text? {
   match step {
-    :move(source, path, team) => match source {
-      :owned(holder) => line(
-        "hand",
-        "{show_path(survey, source, path)} from {names.show(holder)} to {names.show(team)}",
-      )
-      else => line("move", "{show_path(survey, source, path)} to {names.show(team)}")
+    :move(source, path, team) | :refer(source, path, team, _) => {
+      given = show_path(path, survey.entry(source.spot(path)).kind)
+      if step is :refer(..) { return line("refer", "{given} for {names.show(team)}") }
+      :owned(holder) = source else return line("move", "{given} to {names.show(team)}")
+      line("hand", "{given} from {names.show(holder)} to {names.show(team)}")
     }
-    :refer(source, path, team, _) =>
-      line("refer", "{show_path(survey, source, path)} for {names.show(team)}")
     :repoint(link) => {
       change = "from {names.show(link.from)} to {names.show(link.to)}"
       line("repoint", "{show_spot(link.original)} {change}")
@@ -60,7 +58,10 @@ fn describe_unmended_links(survey: Survey, planned: Plan) -> Text {
     // A reference to a moved link can leave out a part of two different things.
     divided = [
       divided_folder_behind(survey, planned, link),
-      planned.partial_references.get(link.spot).map(at => show_entry(survey.scope(), at)),
+      planned.partial_references.get(link.spot).map(at => {
+        entry = survey.scope().entries[at]
+        show_path(entry.path, entry.kind)
+      }),
     ]
     for folder in Set.of(divided.filter_map(each => each)) {
       text.add(line("partial", "{shown} leads to only a part of {folder}, which is divided"))
@@ -83,7 +84,8 @@ fn divided_folder_behind(survey: Survey, planned: Plan, link: Link) -> Text? {
 
   origin = try survey.locate(route.target)
   if not survey.is_divided(origin) { return none }
-  show_path(survey, survey.source(origin), survey.path_of(origin))
+  path = survey.path_of(origin)
+  show_path(path, survey.entry(survey.source(origin).spot(path)).kind)
 }
 
 fn explain_late(missed: Late) -> Text {
@@ -132,12 +134,14 @@ fn show_claim(submitted: Claim, extent: Str = "") -> Text {
 fn describe_leftovers(drive: Tree, settled: Settlement) -> Text {
   var disputed = "", unclaimed = ""
   for top in settled.leftovers(drive) {
+    entry = drive.entries[top]
+    shown = show_path(entry.path, entry.kind)
     if settled.verdict(top) is :disputed(teams) {
       rivals = teams.keys().sorted().map(team => names.show(team)).join(", ")
-      note = if drive.entries[top].shared_inode is none { "" } else { " (it has hard links)" }
-      disputed.add(line("disputed", "{show_entry(drive, top)} between {rivals}{note}"))
+      note = if entry.shared_inode is none { "" } else { " (it has hard links)" }
+      disputed.add(line("disputed", "{shown} between {rivals}{note}"))
     } else {
-      unclaimed.add(line("unclaimed", show_entry(drive, top)))
+      unclaimed.add(line("unclaimed", shown))
     }
   }
 
@@ -147,14 +151,8 @@ fn describe_leftovers(drive: Tree, settled: Settlement) -> Text {
 fn line(label: Str, details: Str) -> Text { "{label.pad_end(10)}{details}\n" }
 
 // A folder is shown with a slash after it.
-fn show_entry(within: Tree, at: Size) -> Text {
-  entry = within.entries[at]
-  names.show(if entry.kind is :folder and at > 0 { "{entry.path}/" } else { entry.path })
-}
-
-fn show_path(survey: Survey, source: Home, path: Str) -> Text {
-  is_folder = survey.entry(source.spot(path)).kind is :folder
-  names.show(if is_folder and not path.is_empty() { "{path}/" } else { path })
+fn show_path(path: Str, kind: Kind) -> Text {
+  names.show(if kind is :folder and not path.is_empty() { "{path}/" } else { path })
 }
 
 fn show_spot(spot: Spot) -> Text {
