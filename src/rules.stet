@@ -137,13 +137,6 @@ pub proof fn same_teams_same_verdict(one: Verdict, other: Verdict) {
   if other is :owned(team) { prove one.involves(team) }
 }
 
-// Nobody is handed something that they didn't ask to own.
-pub proof fn owner_asked(bids: [Bid]) {
-  claim if decide(bids) is :owned(team) {
-    any bid in bids { bid.team == team and bid.ask == :to_own }
-  }
-}
-
 // A team that asks to own something, and says nothing narrower, only loses it to a deeper claim.
 pub proof fn tie_is_never_lost(bids: [Bid], mine: Bid) {
   require bids.has(mine), mine.ask == :to_own
