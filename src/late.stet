@@ -5,7 +5,6 @@ import ./rules { Bid }
 import ./settlement { bid_for }
 import ./steps { Home, path_in_home }
 import ./survey { Survey }
-import ./whereabouts
 
 // A claim on something that an earlier split gave to `holder`.
 pub data Late { asked: Claim, holder: Team, is_in_part: Bool }
@@ -21,18 +20,20 @@ data Group { path: Text, bids: List<Bid>, files: List<Size> = [] }
 
 // Returns the late claims in the order that they were submitted.
 pub fn find(survey: Survey) -> List<Late> {
-  teams = survey.teams.top_names()
   misses = Misses(survey)
-  survey.submitted.flat_map(asked => {
-    if not whereabouts.is_at_hand(survey, asked) {
-      holder = whereabouts.first_holder(survey, teams, asked.path) else return []
-      if not misses.is_met_from(survey, asked, holder) {
-        return [Late { asked, holder, is_in_part: false }]
+  var found = List<Late>()
+  for at, asked in survey.submitted {
+    match survey.whereabouts[at] {
+      :nowhere => {}
+      :held_by(holder) if not misses.is_met_from(survey, asked, holder) =>
+        found.push(Late { asked, holder, is_in_part: false })
+      else => for holder in misses.holders_for(asked) {
+        found.push(Late { asked, holder, is_in_part: true })
       }
     }
+  }
 
-    misses.holders_for(asked).map(holder => Late { asked, holder, is_in_part: true })
-  })
+  found
 }
 
 fn Misses.new(survey: Survey) -> Misses {

@@ -8,6 +8,7 @@ import ./routes { Outcome, Route, Trees }
 import ./settlement { Ruling, Settlement }
 import ./steps { Home, Side, Spot }
 import ./tree { Entry, Tree }
+import ./whereabouts { Whereabouts }
 
 // A symbolic link. One that's broken only has a route if that ends at another link.
 pub data Link { spot: Spot, text: Text, route: Route?, outcome: Outcome }
@@ -32,6 +33,7 @@ pub type Survey {
   pub readonly drive: Tree,
   pub readonly teams: Tree,
   pub readonly submitted: List<Claim>,
+  pub readonly whereabouts: List<Whereabouts>,  // There's one for each claim.
   pub readonly settled: Settlement,
   pub readonly holdings: List<Holding>,  // There are none unless late claims are to be settled.
   estate: Estate?,  // Nor is there this.
@@ -78,7 +80,18 @@ pub fn Survey.new(
 
   settled = settlement.settle(drive, kept, submitted)
   whole: Estate? = if is_late { Estate(drive, holdings, submitted) } else { none }
-  Survey { drive, teams, submitted, settled, holdings, estate: whole, kept, links }
+  located = whereabouts.find(drive, teams, submitted)
+  Survey {
+    drive,
+    teams,
+    submitted,
+    whereabouts: located,
+    settled,
+    holdings,
+    estate: whole,
+    kept,
+    links,
+  }
 }
 
 fn find_links(trees: Trees, side: Side, within: Tree) -> List<Link> {
