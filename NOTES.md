@@ -52,9 +52,9 @@ A split includes its handovers, and counts as one split if it's interrupted and 
   are disputed. A name that nobody claims remains. Each name of a symbolic link is judged by itself,
   in handovers too.
 - Owners and groups aren't changed to suit a team. Copies, and each part of a divided folder, get
-  the original's permissions, group and ACLs, and its owner if root runs the split. A group that
-  can't be kept stops the split before it begins. Copied files lose their set-ID bits. A user other
-  than root owns the folders that their split makes, and can always list and enter them.
+  the original's permissions, group and ACLs, and its owner if root runs the split. README.md's
+  known limits say when a group or an owner isn't kept. Copied files lose their set-ID bits. A user
+  other than root can always list and enter the folders that their split makes.
 - Folders that are already in TEAMS keep their permissions. If something would be put in or below
   one that lets someone list or enter it whom the drive's folder doesn't, the split is blocked.
   Anyone is taken to be in any group, and NFSv4 and Samba ACLs have to be the same on both. Root,

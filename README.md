@@ -170,15 +170,60 @@ earlier splits moved and what teams had saved there. Other splits don't update i
   Anything else of that name blocks the split.
 - A new index gets the group and the read permissions of the drive's top, so it's for the drive's
   staff. **Names in a folder that's closed to any of them are left out,** and a warning says how
-  many.
+  many, but for one case among the known limits.
 - An index that lets in a reader whom a new one wouldn't is out of date, even if it was opened by
   hand. So after closing the drive, run `apply --index`. One that's only stricter is left alone.
 
 ## Known limits
-- Only symbolic links in DRIVE and TEAMS are repointed. A link from anywhere else, a link inside a
-  document or a Windows shortcut is cut if its file moves, with no line in the report.
-- An entry that's append-only, or a file that's a mount point, isn't noticed beforehand. It stops
-  the split part way, with exit code 3, until it's cleared.
+You're most likely to meet these:
+
+- **A repointed link stops following a `current` link.** If it led to brand/current/logo, and
+  current to 2026, it now goes straight to brand/2026/logo, wherever current is pointed later.
+- **Work during an interruption can leave a stale copy or a cut link.** The split is finished as it
+  was planned, with no warning. So a copy has the text and the permissions that its file had before,
+  and a link that was made meanwhile isn't repointed.
+- **A copy repeats a file for each of its hard links,** so a folder of snapshots can grow many times
+  over. The plan doesn't say how much room the copies need.
+- **Only symbolic links in DRIVE and TEAMS are repointed.** A link from anywhere else, a link inside
+  a document or a Windows shortcut is cut if its file moves, with no line in the report.
+
+### Claims and paths
+- Deleting an owned file that a claim names blocks every later split until that claim is removed,
+  unless it's a `copy`, `refer` or `release` claim whose team still has a copy or a reference.
+- A new file with an old name isn't copied to a team that has a copy of the old one, and no line
+  says so. A copied link to it leads to the old copy.
+- A claims file can't be a link to a file outside CLAIMS. That exits with 2, and with advice about
+  package.stet that doesn't apply.
+- A DRIVE or TEAMS that ends in `/.` can be refused as an invalid path. Leave that ending off.
+
+### Permissions
+- The right to write isn't compared, so a file can go into a team's folder where more people can
+  remove or replace it.
+- An ordinary user owns the folders that their split makes, which can shut out the original's owner.
+- An ordinary user can't give a new folder or a copy a group that they aren't in. That stops the
+  split before it begins, unless the group has the same rights as everyone else. Then the folder or
+  the copy silently gets another group, as does whatever is later saved in a set-group-ID folder.
+- If root can't set a new folder's owner, the folder stays root's, with no warning.
+- A folder's notes, which are extended attributes such as user.xdg.comment, are lost if it's merged
+  into one that its team already has.
+
+### The index
+- The index can be empty, with a warning, on an ordinary drive. That happens if the drive's top is
+  0755 and its folders are 2770, or if their Samba ACLs differ from the top's. A TEAMS/TEAM of 0750
+  can likewise leave out all of that team's files.
+- An ordinary user's `index` line can count names that are then left out with no warning, if they're
+  in a part of someone else's folder. The next `apply --index` gives the warning.
+- The index belongs to whoever ran the split, so the owner of a 0700 drive can't read root's index.
+
+### Splits that stop or wait
+- An append-only entry, a file that's a mount point, and an immutable empty folder that its team
+  already has aren't noticed beforehand. Each stops the split part way, with exit code 3, until it's
+  cleared.
+- Saving a file in the drive under a name that an interrupted split has moved stops that split from
+  finishing. The error names the team's original, but it's the new file that has to be moved aside.
+  Links stay unmended until then.
+- Anyone who can list the drive can lock it, and `apply` then waits without a word.
+- A copy of a sparse file stays sparse, but its holes are read, so a large disk image takes minutes.
 - A million files take about ten seconds and 550 MB, plus any copying. With `--late` they take twice
   that or more, and a minute and 4 GB if each one is handed over and referred to by itself.
   `--index` adds about three seconds and 200 MB.
