@@ -25,42 +25,30 @@ A split includes its handovers, and counts as one split if it's interrupted and 
 ## Other rules
 - A team may copy or refer to something that's disputed or unclaimed. Neither claim competes for
   ownership, and the original stays in the old drive.
-- A narrow `copy`, `refer` or `release` beats a broad `own` only within one team's claims, where it
-  gives that part up. It never takes anything from another team.
-- Links are symbolic links. Hard links are names of one file, which can't have two owners. Links
-  inside documents, and Windows shortcuts, aren't read.
-- The teams' folders can't be on another file system, since a branch could then not move whole,
-  with its owners, permissions and hard links.
-- There's no way to override a block. Permissions are compared without looking up anyone's groups,
-  so a harmless change, such as giving a team's folder a new owner, can block later splits.
 - If a team claims one path twice, the order of strength is `own`, `copy`, `refer`, `release`.
 - A claim on a path that's neither in the drive nor already handed out blocks the split, since a
   broader claim would otherwise get what it meant. Claims don't follow links.
 - A `refer` claim on something that has gone from the drive and the owned folders gets a warning and
   doesn't block, if its team still has something for that path, such as a dead reference or a copy.
 - A file among the claims that isn't named TEAM.claims is refused, unless it's hidden.
-- Without `--late`, claims only apply to what's still in the old drive. A `release` is never late.
 - A claim whose path has left the drive, and whose team has nothing for that path, gets one `late`
   line, which names the first team that has it, unless it asks for a reference and one already
   leads there. Any other gets a "part of" line for each team that has something it misses. They go
-  in the order of the claims, and then by that team's name.
+  in the order of the claims, and then by that team's name. A `release` is never late.
 - Without `--late`, what a claim misses is judged as the split begins, so a reference that this
-  split makes or repoints only counts from the next. A path that's in the drive again isn't missed.
+  split makes or repoints only counts from the next.
 - Files, links and empty folders are material. A folder that the split empties is removed, even if
   it's unclaimed or disputed, but the top of the drive stays.
-- If a file's hard links would go to different teams, in one split or several, its claimed names
-  are disputed. A name that nobody claims remains. Each name of a symbolic link is judged by itself,
-  in handovers too.
+- If a file's hard links are disputed, a name of it that nobody claims remains as unclaimed.
 - Owners and groups aren't changed to suit a team. Copies, and each part of a divided folder, get
   the original's permissions, group and ACLs, and its owner if root runs the split. README.md's
   known limits say when a group or an owner isn't kept. Copied files lose their set-ID bits. A user
   other than root can always list and enter the folders that their split makes.
-- Folders that are already in TEAMS keep their permissions. If something would be put in or below
-  one that lets someone list or enter it whom the drive's folder doesn't, the split is blocked.
-  Anyone is taken to be in any group, and NFSv4 and Samba ACLs have to be the same on both. Root,
-  the user who runs the split and the owner of the drive's folder count as let in already.
-- A split never tightens such a folder, since that also shuts people out of what the team already
-  has. It's blocked until someone does so by hand.
+- Folders that are already in TEAMS keep their permissions, since tightening one would shut people
+  out of what the team already has. One that's too open blocks the split until it's mended by hand,
+  if something would be put in or below it.
+- Permissions are compared as if anyone could be in any group, and NFSv4 and Samba ACLs have to be
+  the same on both folders. So a harmless change, such as a new owner, can block later splits.
 - Folders above DRIVE aren't mirrored. If one keeps anyone out, the split is blocked unless TEAMS,
   a folder above TEAMS or the drive's top is at least as strict. If the user can't list one of the
   folders above, its mode is read but not its ACLs.
@@ -73,8 +61,8 @@ A split includes its handovers, and counts as one split if it's interrupted and 
   drive, at or below its path, that won't end up where it leads, one `partial` line says so.
 - A pipe, a socket or a device can be moved, but a claim to copy one gets a reference.
 - A reference to a branch is one link if the branch stays together, and otherwise a folder of links.
-- A repointed link stays absolute or relative, and goes straight to its target. A copied link leads
-  to its team's copy if that team copies the target too.
+- A repointed link stays absolute or relative. A copied link leads to its team's copy if that team
+  copies the target too.
 - The folders down to a link's target are checked for guarded names both where the target is and
   where it will be. One counts as guarding its names if this user can't list it, or if it has an
   NFSv4 or Samba ACL that isn't the same as the drive's top has. The names of teams, and of their
@@ -89,11 +77,9 @@ A split includes its handovers, and counts as one split if it's interrupted and 
 - A link that the user can't follow also blocks a split that only merges an empty folder into one
   that its team has. One through /proc/self, such as to /dev/stdout, isn't traced and doesn't block.
 - A folder that can't be read, in DRIVE or TEAMS, stops the split before it begins.
-- So does an entry that has to be moved, removed or repointed in a sticky folder, if the user owns
-  neither and lacks root's privilege (CAP_FOWNER). The report lists it as blocked.
+- An entry that has to be moved, removed or repointed in a sticky folder blocks the split, if the
+  user owns neither and lacks root's privilege (CAP_FOWNER).
 - An immutable file blocks the split if it has to move by itself, and not with its folder.
-- Append-only entries, and files that are mount points, aren't found beforehand. They stop the split
-  part way, with exit 3, until they're cleared.
 - An interrupted split is finished as it was planned, by the same user, before the claims are read
   again. Until then its journal is in TEAMS/.divide, and `plan` is refused. It isn't finished while
   a team's folder is more open than the drive's, or easier to reach, or while one of its links would
@@ -121,19 +107,15 @@ With `--late`:
 - Where a path is in several places and isn't a folder in all, the drive's is treated as without
   `--late`. A reference goes on leading to the one that it did, and is `partial` if that leaves out
   the drive's.
-- Something in the place of a reference to what has already moved blocks the split too.
 - If TEAMS/HOLDER keeps anyone out, nothing of the holder's is handed over or shared unless TEAMS,
-  TEAMS/RECEIVER, or the owned, copies or references folder that gets it, is at least as strict. A
-  new TEAMS/RECEIVER is still 0755, so make a stricter one by hand.
+  TEAMS/RECEIVER, or the owned, copies or references folder that gets it, is at least as strict.
 - If a branch that a handover joins has gone while the split was interrupted, the split stops with
   exit 3 until that folder is made by hand in the receiver's.
 - A blocked split's `late` lines are those that would be left if it went ahead.
 
 With `--index`:
-- The index belongs to the user who ran the split, and only they may write it. It gets the group,
-  the ACLs and the read permissions of the drive's top each time that it's replaced. One whose lines
-  are up to date keeps the permissions that it has, unless they let in another reader. Its owner
-  counts as a reader.
+- Only the index's owner may write it, and that owner counts as one of its readers. A new index gets
+  the ACLs of the drive's top.
 - An index whose Samba ACL isn't the same as the drive's top has is taken to let in another reader,
   unless its mode shuts everyone else out, or the top is open to all. On NFSv4 only its mode counts.
 - A name is only listed if all those readers can enter TEAMS/TEAM, list each folder from
