@@ -12,8 +12,8 @@ A split includes its handovers, and counts as one split if it's interrupted and 
 7. A split lets nobody read what they couldn't before.
 8. Who can reach a team's files never depends on the umask of whoever ran the split.
 9. Looking at the plan changes nothing.
-10. Applying again, with the same options and the claims and files untouched, changes nothing, and
-    gives no `late` line for anything that the claim got.
+10. Applying again, with the claims and files untouched, changes nothing, and gives no `late` line
+    for anything that the claim got. That goes for a repeated `apply --late` too.
 11. No claim is ignored without a word. One that misses a moved file gets a `late` line.
 12. Nothing leaves a team's owned folder unless that team's own claim gives it up, and then only for
     the one team that wins it.
@@ -39,7 +39,8 @@ A split includes its handovers, and counts as one split if it's interrupted and 
   split makes or repoints only counts from the next.
 - Files, links and empty folders are material. A folder that the split empties is removed, even if
   it's unclaimed or disputed, but the top of the drive stays.
-- If a file's hard links are disputed, a name of it that nobody claims remains as unclaimed.
+- If a file's hard links are disputed, a name of it that nobody claims remains as unclaimed. Each
+  name of a symbolic link is judged by itself, in handovers too.
 - Owners and groups aren't changed to suit a team. Copies, and each part of a divided folder, get
   the original's permissions, group and ACLs, and its owner if root runs the split. README.md's
   known limits say when a group or an owner isn't kept. Copied files lose their set-ID bits. A user
@@ -118,7 +119,7 @@ With `--index`:
   the ACLs of the drive's top.
 - An index whose Samba ACL isn't the same as the drive's top has is taken to let in another reader,
   unless its mode shuts everyone else out, or the top is open to all. On NFSv4 only its mode counts.
-- A name is only listed if all those readers can enter TEAMS/TEAM, list each folder from
+- A name is only listed if all the index's readers can enter TEAMS/TEAM, list each folder from
   TEAMS/TEAM/owned down to the name's own, and enter those above that one. A strict TEAMS doesn't
   count as a guard, since it may be opened while the index stays. The `index` line doesn't count
   what's left out.
